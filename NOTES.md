@@ -1,0 +1,15 @@
+# Notes
+
+## Open questions about the spec
+- **What is a "whole character"?** Taken as what a player sees as one (a Unicode grapheme), so a letter keeps its accents and a flag keeps both halves.
+- **Does "throughout" reach a term that the fallback language lacks too?** Such a term is borrowed in its turn, and uses the plural rules of the language that it was written in, since its forms fit no others.
+- **Is a default form a "fallback"?** Both kinds are reported, apart: text that came from another language, and a default that stood in for a missing category, gender or case.
+
+## Rules that must always hold
+1. A form for the exact number beats one for its plural category, which beats the default.
+2. A borrowed message reads just as it does in the language that it came from, with that language's plural rules.
+3. An item is named in the case that was asked for, and the words around it agree with its gender.
+4. Text that won't fit is cut only between whole characters, and its full length is reported.
+5. No fallback is silent.
+6. Formatting never allocates.
+7. A damaged block or a wrong argument never crashes the game.
