@@ -1,0 +1,75 @@
+// Fills the caller's buffer, measures what doesn't fit, and cuts between whole characters.
+
+must not panic
+
+import unicode
+
+const max_code_point_size = 4
+
+// The longest character that can be kept as the last one before a cut. Telling whether it's
+// complete takes a copy on the stack. The longest emoji has 35 bytes.
+const max_last_character_size = 252
+
+pub type TooLong {}
+
+// The buffer isn't held here, so each call has to be given the same one.
+pub type Output {
+  // The size of all the text so far, whether or not it fitted.
+  pub readonly full_size: Size = 0,
+  // The first bytes that didn't fit. They tell whether the buffer ends inside a character.
+  spill: [u8; max_code_point_size] = [0; max_code_point_size],
+}
+
+pub fn Output.new() -> Output { Output {} }
+
+pub inline fn Output.write(edit self, edit buffer: [u8], bytes: [u8]) fails TooLong {
+  end = @full_size + bytes.size
+  if end > buffer.size { return @overflow(edit buffer, bytes) }
+  buffer[@full_size..end].copy_from(bytes)
+  @full_size = end
+}
+
+fn Output.overflow(edit self, edit buffer: [u8], bytes: [u8]) fails TooLong {
+  start = @full_size
+  @full_size = Size.of(start + bytes.size) else fail TooLong {}
+  if start < buffer.size {
+    fitting = bytes.first_items(buffer.size - start)
+    buffer[start..start + fitting.size].copy_from(fitting)
+  }
+
+  for at in max(start, buffer.size)..min(@full_size, buffer.size + max_code_point_size) {
+    @spill[at - buffer.size] = bytes[at - start]
+  }
+}
+
+pub fn Output.write_number(edit self, edit buffer: [u8], number: Int) fails TooLong {
+  number.write_digits(10, digit => @write(edit buffer, [u8(digit)]))
+}
+
+// Returns how many bytes of the buffer hold whole characters, and zeroes any part of one that
+// follows them. Returns none if the text had to be cut and isn't UTF-8.
+pub fn Output.finish(self, edit buffer: [u8]) -> Size? {
+  if @full_size <= buffer.size { return @full_size }
+  kept = try whole_size(buffer, @spill.first_items(@full_size - buffer.size))
+  buffer[kept..].fill(0)
+  kept
+}
+
+// Returns the last boundary between characters in `fitted`, a text that goes on with `spill`.
+fn whole_size(fitted: [u8], spill: [u8]) -> Size? {
+  require spill.size <= max_code_point_size
+
+  text = try fitted.trim_partial_char().utf8()
+  if text.is_empty() { return 0 }
+  last_start = unicode.grapheme_start(text, text.size - 1)
+  last_size = text.size - last_start
+  if last_size > max_last_character_size { return last_start }
+
+  // The last character is whole unless the next code point belongs to it.
+  var window = [u8(0); max_last_character_size + 2 * max_code_point_size]
+  tail = fitted[last_start..]
+  window[..tail.size].copy_from(tail)
+  window[tail.size..tail.size + spill.size].copy_from(spill)
+  joined = try window[..tail.size + spill.size].trim_partial_char().utf8()
+  if unicode.grapheme_start(joined, last_size) == last_size { text.size } else { last_start }
+}
