@@ -1,0 +1,73 @@
+// The two things that a block is made of.
+//
+// A *number* is an unsigned LEB128 varint.
+//
+// A *table* is an array whose items all take the same number of bytes, the fewest that hold its
+// largest. It's the number `count * 8 + width - 1`, and then the items, lowest byte first.
+
+must not panic
+
+import leb128
+
+// An item is fetched with one 8-byte load, so this many bytes have to follow the last table.
+pub const padding = 7
+
+pub data Damaged {}
+
+pub fn put_number(edit bytes: List<u8>, number: Size) { leb128.put(edit bytes, u64(number)) }
+
+pub fn put_table(edit bytes: List<u8>, items: [u64]) {
+  var width = 1
+  for item in items { width = max(width, item.bit_width().ceil_div(8)) }
+  put_number(edit bytes, items.size * 8 + width - 1)
+  for item in items { bytes.extend(item.le_bytes()[..width]) }
+}
+
+// Says where a table is. Its methods have to be given the bytes that it was read from.
+pub type Table { start: Size, pub readonly size: Size, width: Width }
+
+type Width = Int where 1 <= it <= 8
+
+pub inline fn Table.bits(self, bytes: [u8], index: Int) -> u64 fails Damaged {
+  if not 0 <= index < @size { fail Damaged {} }
+  word = bytes.le64(@start + index * @width) else fail Damaged {}
+  word & (u64.max_value() >> (64 - 8 * @width))
+}
+
+// Returns an item that's a position, a count or an index.
+pub inline fn Table.get(self, bytes: [u8], index: Int) -> Size fails Damaged {
+  Size.of(@bits(bytes, index)) else fail Damaged {}
+}
+
+pub data Reader { bytes: [u8], at: Size }
+
+pub inline fn Reader.byte(edit self) -> u8 fails Damaged {
+  byte = @bytes.get(@at) else fail Damaged {}
+  @at += 1
+  byte
+}
+
+pub inline fn Reader.number(edit self) -> Size fails Damaged {
+  var at: Int = @at
+  number = leb128.read(@bytes, edit at) else fail Damaged {}
+  @at = at
+  Size.of(number) else fail Damaged {}
+}
+
+pub inline fn Reader.skip(edit self, distance: Int) fails Damaged {
+  if not 0 <= distance <= @bytes.size - @at { fail Damaged {} }
+  @at += distance
+}
+
+pub inline fn Reader.slice(edit self, size: Size) -> [u8] fails Damaged {
+  start = @at
+  @skip(size)
+  @bytes[start..@at]
+}
+
+pub inline fn Reader.table(edit self) -> Table fails Damaged {
+  header = @number()
+  found = Table { start: @at, size: header / 8, width: header % 8 + 1 }
+  @skip(found.size * found.width)
+  found
+}
