@@ -1,0 +1,64 @@
+// A language's plural rules, and the code that they compile to.
+//
+// The code gives a count's *slot*: the position of its category among those that the language has.
+// So a jump table needs no room for the others. The code is a series of numbers:
+//
+//   how many rules there are, and for each: its slot and how many conditions it has,
+//   and for each of those: the modulus or 0, low, high, and 1 if it's negated or else 0
+
+must only panic explicitly
+
+import ./packed { Damaged, Reader, put_number }
+
+pub type Category = zero | one | two | few | many | other
+
+pub type Modulus = Size where it >= 1
+
+// Tests whether a count, or its remainder, is from `low` to `high` inclusive.
+pub data Condition { modulus: Modulus?, low: Size, high: Size, is_negated: Bool }
+
+pub data Rule { category: Category, conditions: List<Condition> }
+
+// Returns the category of each slot. Slot 0 is `other`, where a count goes if no rule takes it.
+pub fn categories(rules: [Rule]) -> List<Category> {
+  var found: List<Category> = [:other]
+  for rule in rules { found.push_unique(rule.category) }
+  found
+}
+
+pub fn put(edit code: List<u8>, rules: [Rule]) {
+  slots = categories(rules)
+  put_number(edit code, rules.size)
+  for rule in rules {
+    put_number(edit code, slots.find(rule.category) else panic("each rule's category has a slot"))
+    put_number(edit code, rule.conditions.size)
+    for condition in rule.conditions {
+      put_number(edit code, condition.modulus else 0)
+      put_number(edit code, condition.low)
+      put_number(edit code, condition.high)
+      put_number(edit code, Int(condition.is_negated))
+    }
+  }
+}
+
+// Runs the rules whose code is at `start`. A negative count goes with its positive.
+pub fn slot_of(bytes: [u8], start: Size, count: Int) -> Size fails Damaged {
+  magnitude = u64(i128(count).abs())
+  var code = Reader { bytes, at: start }
+  for _ in 0..code.number() {
+    slot = code.number()
+    var holds = true
+    for _ in 0..code.number() {
+      modulus = u64(code.number())
+      low = u64(code.number())
+      high = u64(code.number())
+      is_negated = code.number() == 1
+      tested = if modulus == 0 { magnitude } else { magnitude % modulus }
+      if (low <= tested <= high) == is_negated { holds = false }
+    }
+
+    if holds { return slot }
+  }
+
+  0
+}
