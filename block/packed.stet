@@ -28,6 +28,8 @@ pub type Table { start: Size, pub readonly size: Size, width: Width }
 
 type Width = Int where 1 <= it <= 8
 
+pub fn Table.empty() -> Table { Table { start: 0, size: 0, width: 1 } }
+
 pub inline fn Table.bits(self, bytes: [u8], index: Int) -> u64 fails Damaged {
   if not 0 <= index < @size { fail Damaged {} }
   word = bytes.le64(@start + index * @width) else fail Damaged {}

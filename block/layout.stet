@@ -1,0 +1,129 @@
+// Writes and opens a block, which is laid out as:
+//
+//   magic      "PRLY" and the version, 1
+//   pool       names and code, with each distinct piece stored once
+//   directory  a table for each Section, in order
+//   footer     where the directory starts (8 bytes), and the CRC-32 of all before it (4 bytes)
+//
+// A position is counted from the start of the block, so 0 is free to mean "none".
+
+must only panic explicitly
+
+import crc
+import ./packed { Damaged, Reader, Table }
+
+const magic = "PRLY"
+const version: u8 = 1
+const checksum_size = 4
+const footer_size = 8 + checksum_size
+
+// The footer doubles as the last table's padding.
+claim footer_size >= packed.padding
+
+// A table of names has their positions, in sorted order, and a name's index is its id. A table of
+// code has a row for each language.
+pub type Section = language_names | message_names | message_code
+
+const section_count = Section.all.size
+
+pub type Writer { bytes: List<u8>, pooled: Map<List<u8>, Size> }
+
+pub fn Writer.new() -> Writer { Writer { bytes: concat([magic, [version]]), pooled: Map() } }
+
+// Puts a piece in the pool, unless it's there already, and returns its position.
+pub fn Writer.add(edit self, piece: [u8]) -> u64 {
+  position: Size = @pooled.get_or_insert(piece, @bytes.size)
+  if position == @bytes.size { @bytes.extend(piece) }
+  u64(position)
+}
+
+// Adds bytes with their size in front, for `Block.string` to read.
+pub fn Writer.add_string(edit self, string: [u8]) -> u64 {
+  var piece = List<u8>()
+  packed.put_number(edit piece, string.size)
+  piece.extend(string)
+  @add(piece)
+}
+
+pub fn Writer.finish(take self, tables: Map<Section, List<u64>>) -> List<u8> {
+  var bytes = take @bytes
+  directory_start = bytes.size
+  for section in Section.all {
+    packed.put_table(edit bytes, tables.get(section) else panic("each section has a table"))
+  }
+
+  bytes.put_le64(u64(directory_start))
+  bytes.put_le32(crc.crc32(0, bytes))
+  bytes
+}
+
+pub type LoadError = not_a_block | unknown_version(u8) | damaged
+
+pub LoadError is Shown {
+  fn text(self) -> Text {
+    match self {
+      :not_a_block => "this isn't a block of messages"
+      :unknown_version(found) => "the block is of version {found}, and not {version}"
+      :damaged => "the block is damaged"
+    }
+  }
+}
+
+pub type Block {
+  pub readonly bytes: List<u8>,
+  pub readonly checksum: u32,
+  tables: [Table; section_count],
+}
+
+pub fn Block.open(take bytes: List<u8>) -> Block fails LoadError {
+  if not bytes.starts_with(magic) { fail :not_a_block }
+  if bytes.size <= magic.size + footer_size { fail :damaged }
+  if bytes[magic.size] != version { fail :unknown_version(bytes[magic.size]) }
+  checksum = bytes.load_le32(bytes.size - checksum_size)
+  if crc.crc32(0, bytes[..bytes.size - checksum_size]) != checksum { fail :damaged }
+
+  directory_start = Size.of(bytes.load_le64(bytes.size - footer_size)) else fail :damaged
+  var directory = Reader { bytes, at: directory_start }
+  var tables = [Table.empty(); section_count]
+  for edit found in tables {
+    found = directory.table() catch _ { fail :damaged }
+  }
+
+  Block { bytes, checksum, tables }
+}
+
+pub inline fn Block.count(self, section: Section) -> Size { @tables[Int(section)].size }
+
+pub inline fn Block.item(self, section: Section, index: Int) -> Size fails Damaged {
+  @tables[Int(section)].get(@bytes, index)
+}
+
+// Reads a table that has a row for each language, and a column for each name in `columns`.
+pub inline fn Block.cell(
+  self,
+  section: Section,
+  language: Size,
+  columns: Section,
+  column: Size,
+) -> Size fails Damaged {
+  index = Size.of(i128(language) * @count(columns) + column) else fail Damaged {}
+  @item(section, index)
+}
+
+pub inline fn Block.string(self, section: Section, index: Int) -> [u8] fails Damaged {
+  var reader = Reader { bytes: @bytes, at: @item(section, index) }
+  size = reader.number()
+  reader.slice(size)
+}
+
+pub fn Block.find(self, names: Section, name: Str) -> Size? fails Damaged {
+  var low: Size = 0, high = @count(names)
+  while low < high {
+    middle = (low + high) / 2
+    found = @string(names, middle)
+    if found == name.bytes { return middle }
+    if found.less(name) { low = middle + 1 } else { high = middle }
+  }
+
+  none
+}
