@@ -1,0 +1,25 @@
+// The instruction set.
+//
+// A translation compiles to a *routine*: the id of the language that it's written in, and then its
+// instructions. Each is a byte followed by its operands, which are numbers and tables (see packed).
+
+// Leaves the routine.
+pub const end: u8 = 0
+
+// Every opcode from here up writes the bytes that follow it, and says how many there are. Longer
+// text takes several instructions.
+pub const first_text: u8 = 8
+pub const max_text_size = 256 - Int(first_text)
+
+pub fn text(size: Int) -> u8 {
+  require 1 <= size <= max_text_size
+  claim result >= first_text and text_size(result) == size
+
+  first_text + u8(size - 1)
+}
+
+pub fn text_size(opcode: u8) -> Size {
+  require opcode >= first_text
+
+  Int(opcode - first_text) + 1
+}

@@ -1,0 +1,36 @@
+// Compiles a whole Source, and gathers its routines and names into one block.
+
+import /block/layout { Section, Writer }
+import /source { Source, Translation }
+import ./emitter
+import ./mistakes { Mistake, Problem }
+import ./symbols { Grid, Names, Symbols, mistake_in }
+
+pub fn link(source: Source) -> List<u8> fails Mistake {
+  symbols = Symbols(source) catch Problem(problem) { fail Mistake { problem } }
+  messages = compile_each(source.messages, message => emitter.message(symbols, message))
+
+  var writer = Writer.new(), tables = Map<Section, List<u64>>()
+  tables[:language_names] = add_names(edit writer, symbols.language_names)
+  tables[:message_names] = add_names(edit writer, symbols.message_names)
+  tables[:message_code] = add_routines(edit writer, symbols.messages, messages)
+  writer.finish(tables)
+}
+
+fn compile_each<T>(
+  translations: [Translation],
+  compile: fn(Translation) -> T fails Problem,
+) -> List<T> fails Mistake {
+  translations.map(translation => {
+    compile(translation) catch problem { fail mistake_in(translation, problem) }
+  })
+}
+
+fn add_names(edit writer: Writer, names: Names) -> List<u64> {
+  names.ids.map((name, _) => writer.add_string(name))
+}
+
+// Going row by row keeps a language's routines together, since a game reads only one language.
+fn add_routines(edit writer: Writer, grid: Grid, routines: [List<u8>]) -> List<u64> {
+  grid.flatten().map(cell => if cell is some(index) { writer.add(routines[index]) } else { 0 })
+}

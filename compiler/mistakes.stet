@@ -1,0 +1,26 @@
+// What the compiler refuses, in words for a translator.
+
+pub type NameKind = language | message
+
+pub type Problem = unknown(NameKind, Text) | repeated(NameKind, Text)
+
+// `language` and `name` say where the problem is, as far as they apply.
+pub data Mistake { language: Text? = none, name: Text? = none, problem: Problem }
+
+pub Problem is Shown {
+  fn text(self) -> Text {
+    match self {
+      :unknown(kind, name) => "there's no {kind.name} \"{name}\""
+      :repeated(kind, name) => "the {kind.name} \"{name}\" is given twice"
+    }
+  }
+}
+
+pub Mistake is Shown {
+  fn text(self) -> Text {
+    var place = ""
+    if @language is some(language) { place.add("{language}: ") }
+    if @name is some(name) { place.add("{name}: ") }
+    "{place}{@problem}"
+  }
+}

@@ -1,0 +1,70 @@
+// Gives each name in a Source its id, and works out which translations each language uses.
+
+import /source { Declaration, Language, Source, Translation }
+import ./mistakes { Mistake, NameKind, Problem }
+
+// A name's id is its position in sorted order.
+pub type Names { kind: NameKind, pub readonly ids: Map<Text, Size> }
+
+pub fn Names.new(kind: NameKind, names: [Text]) -> Names fails Problem {
+  check_distinct(kind, names)
+  var ids = Map<Text, Size>()
+  for id, name in names.sorted() { ids[name] = id }
+  Names { kind, ids }
+}
+
+pub fn Names.id(self, name: Str) -> Size fails Problem {
+  @ids.get(name) else fail :unknown(@kind, name)
+}
+
+pub fn check_distinct(kind: NameKind, names: [Text]) fails Problem {
+  var seen = Set<Text>()
+  for name in names {
+    if seen.has(name) { fail :repeated(kind, name) }
+    seen.add(name)
+  }
+}
+
+// For each language and name, the index in the Source of the translation that's used, if any.
+pub type Grid = List<List<Size?>>
+
+// Each list is indexed by id.
+pub data Symbols {
+  language_names: Names,
+  message_names: Names,
+  languages: List<Language>,
+  declarations: List<Declaration>,
+  messages: Grid,
+}
+
+pub fn Symbols.new(source: Source) -> Symbols fails Mistake | Problem {
+  language_names = Names(:language, source.languages.map(language => language.name))
+  message_names = Names(:message, source.declarations.map(declaration => declaration.name))
+  languages = source.languages.sorted_by(language => language.name)
+  Symbols {
+    messages: grid(source.messages, message_names, language_names),
+    declarations: source.declarations.sorted_by(declaration => declaration.name),
+    language_names,
+    message_names,
+    languages,
+  }
+}
+
+fn grid(translations: [Translation], names: Names, languages: Names) -> Grid fails Mistake {
+  var own: Grid = List.filled(languages.ids.size, List<Size?>.filled(names.ids.size, none))
+  for index, translation in translations {
+    {
+      edit cell = own[languages.id(translation.language)][names.id(translation.name)]
+      if cell is not none { fail Problem.repeated(names.kind, translation.name) }
+      cell = index
+    } catch problem {
+      fail mistake_in(translation, problem)
+    }
+  }
+
+  own
+}
+
+pub fn mistake_in(translation: Translation, take problem: Problem) -> Mistake {
+  Mistake { language: translation.language, name: translation.name, problem }
+}
