@@ -8,7 +8,7 @@ must only panic explicitly
 part machine/interpreter
 
 import ./block/layout { Block, Section }
-import ./block/opcodes
+import ./block/opcodes { ParameterKind }
 import ./block/packed { Damaged, Reader }
 import ./machine/output { Output, TooLong }
 
@@ -59,6 +59,8 @@ fn Catalog.id_at(self, index: Size) -> Id { Id { index, checksum: @block.checksu
 
 fn Catalog.owns(self, id: Id) -> Bool { id.checksum == @block.checksum }
 
+pub type Argument = count(Int) | text(Str)
+
 pub data Report {
   // The text is `buffer[..written]`, in UTF-8.
   written: Size,
@@ -68,12 +70,19 @@ pub data Report {
 
 pub fn Report.is_cut(self) -> Bool { @written < @full_size }
 
-pub type FormatError = foreign_id | untranslated_message | too_long | damaged
+pub type FormatError =
+  | foreign_id
+  // The position of the first argument that's missing, extra or of the wrong kind.
+  | wrong_argument(Size)
+  | untranslated_message
+  | too_long
+  | damaged
 
 pub FormatError is Shown {
   fn text(self) -> Text {
     match self {
       :foreign_id => "an id is from another catalog"
+      :wrong_argument(index) => "argument {index} doesn't match the message's declaration"
       :untranslated_message => "the message has no translation that this language can use"
       :too_long => "the text is too long to measure"
       :damaged => "the block is damaged"
@@ -84,10 +93,15 @@ pub FormatError is Shown {
 // Writes a message at the start of `buffer`. If it fits, the rest of the buffer is left alone.
 // Otherwise it's cut between whole characters, and the rest is zeroed. After a failure the buffer
 // may hold part of the text.
-pub fn Catalog.format(self, language: LanguageId, message: MessageId, edit buffer: [u8]) -> Report
-    fails FormatError {
+pub fn Catalog.format(
+  self,
+  language: LanguageId,
+  message: MessageId,
+  arguments: [Argument],
+  edit buffer: [u8],
+) -> Report fails FormatError {
   if not (@owns(language.id) and @owns(message.id)) { fail :foreign_id }
-  var machine = Machine { catalog: self, language: language.id.index }
+  var machine = Machine { catalog: self, language: language.id.index, arguments }
   machine.format(message.id.index, edit buffer) catch failure {
     fail match failure {
       FormatError(error) => error

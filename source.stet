@@ -4,9 +4,11 @@
 
 pub module
 
+import ./block/opcodes
 import ./compiler/linker
 import ./compiler/mistakes
 
+pub type ParameterKind = opcodes.ParameterKind
 pub type Mistake = mistakes.Mistake
 pub type Problem = mistakes.Problem
 pub type NameKind = mistakes.NameKind
@@ -18,15 +20,18 @@ pub type Source {
 }
 
 internal data Language { name: Text }
-internal data Declaration { name: Text }
+internal data Declaration { name: Text, parameters: List<(Text, ParameterKind)> }
 internal data Translation { language: Text, name: Text, parts: List<Part> }
 
 pub fn Source.new() -> Source { Source {} }
 
 pub fn Source.add_language(edit self, name: Str) { @languages.push(Language { name }) }
 
-// Declares a message that the game can ask for.
-pub fn Source.declare(edit self, name: Str) { @declarations.push(Declaration { name }) }
+// Declares a message that the game can ask for. Translations refer to its parameters by name, and
+// the game passes its arguments in this order.
+pub fn Source.declare(edit self, name: Str, take parameters: List<(Text, ParameterKind)> = []) {
+  @declarations.push(Declaration { name, parameters })
+}
 
 // Adds one language's wording of a declared message.
 pub fn Source.add_message(edit self, language: Str, name: Str, take parts: List<Part>) {
@@ -38,6 +43,9 @@ pub fn Source.add_message(edit self, language: Str, name: Str, take parts: List<
 pub fn Source.compile(self) -> List<u8> fails Mistake { linker.link(self) }
 
 // A piece of a translation. Make one with the functions below.
-pub type Part = | text(Text)
+pub type Part = text(Text) | show(Text)
 
 pub fn text(words: Str) -> Part { :text(words) }
+
+// Writes an argument.
+pub fn show(parameter: Str) -> Part { :show(parameter) }

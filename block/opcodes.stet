@@ -6,6 +6,12 @@
 // Leaves the routine.
 pub const end: u8 = 0
 
+// `write_count count` writes a count in decimal.
+pub const write_count: u8 = 1
+
+// `write_string argument` writes a text argument.
+pub const write_string: u8 = 2
+
 // Every opcode from here up writes the bytes that follow it, and says how many there are. Longer
 // text takes several instructions.
 pub const first_text: u8 = 8
@@ -23,3 +29,6 @@ pub fn text_size(opcode: u8) -> Size {
 
   Int(opcode - first_text) + 1
 }
+
+// A message's *signature* has a byte for each parameter, which is its kind's position here.
+pub type ParameterKind = count | text

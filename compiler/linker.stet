@@ -1,7 +1,7 @@
 // Compiles a whole Source, and gathers its routines and names into one block.
 
 import /block/layout { Section, Writer }
-import /source { Source, Translation }
+import /source { Declaration, Source, Translation }
 import ./emitter
 import ./mistakes { Mistake, Problem }
 import ./symbols { Grid, Names, Symbols, mistake_in }
@@ -13,6 +13,7 @@ pub fn link(source: Source) -> List<u8> fails Mistake {
   var writer = Writer.new(), tables = Map<Section, List<u64>>()
   tables[:language_names] = add_names(edit writer, symbols.language_names)
   tables[:message_names] = add_names(edit writer, symbols.message_names)
+  tables[:signatures] = symbols.declarations.map(declared => writer.add_string(signature(declared)))
   tables[:message_code] = add_routines(edit writer, symbols.messages, messages)
   writer.finish(tables)
 }
@@ -28,6 +29,10 @@ fn compile_each<T>(
 
 fn add_names(edit writer: Writer, names: Names) -> List<u64> {
   names.ids.map((name, _) => writer.add_string(name))
+}
+
+fn signature(declaration: Declaration) -> List<u8> {
+  declaration.parameters.map(((_, kind)) => u8(Int(kind)))
 }
 
 // Going row by row keeps a language's routines together, since a game reads only one language.

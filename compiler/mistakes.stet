@@ -1,6 +1,6 @@
 // What the compiler refuses, in words for a translator.
 
-pub type NameKind = language | message
+pub type NameKind = language | message | parameter
 
 pub type Problem = unknown(NameKind, Text) | repeated(NameKind, Text)
 

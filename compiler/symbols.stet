@@ -40,6 +40,12 @@ pub data Symbols {
 pub fn Symbols.new(source: Source) -> Symbols fails Mistake | Problem {
   language_names = Names(:language, source.languages.map(language => language.name))
   message_names = Names(:message, source.declarations.map(declaration => declaration.name))
+  for declaration in source.declarations {
+    check_distinct(:parameter, declaration.parameters.map(((name, _)) => name)) catch problem {
+      fail Mistake { name: declaration.name, problem }
+    }
+  }
+
   languages = source.languages.sorted_by(language => language.name)
   Symbols {
     messages: grid(source.messages, message_names, language_names),

@@ -7,11 +7,13 @@ type Machine {
   catalog: read Catalog,
   // The language that the caller asked for.
   language: Size,
+  arguments: [Argument],
   output: Output = Output.new(),
 }
 
 fn Machine.format(edit self, message: Size, edit buffer: [u8]) -> Report {
   block = @catalog.block
+  @check_arguments(block.string(:signatures, message))
   start = block.cell(:message_code, @language, :message_names, message)
   if start == 0 { fail FormatError.untranslated_message }
   var header = Reader { bytes: block.bytes, at: start }
@@ -19,6 +21,21 @@ fn Machine.format(edit self, message: Size, edit buffer: [u8]) -> Report {
   @run(header.at, edit buffer)
   written = @output.finish(edit buffer) else fail Damaged {}
   Report { written, full_size: @output.full_size }
+}
+
+// All of them are checked, used or not, so that a mistake can't hide until some other language or
+// count needs the argument.
+fn Machine.check_arguments(self, signature: [u8]) fails FormatError {
+  for index, argument in @arguments {
+    kind: ParameterKind = match argument {
+      :count(_) => :count
+      :text(_) => :text
+    }
+
+    if signature.get(index) != u8(Int(kind)) { fail :wrong_argument(index) }
+  }
+
+  if @arguments.size < signature.size { fail :wrong_argument(@arguments.size) }
 }
 
 fn Machine.run(edit self, start: Size, edit buffer: [u8]) {
@@ -32,7 +49,17 @@ fn Machine.run(edit self, start: Size, edit buffer: [u8]) {
 
     match opcode {
       opcodes.end => return
+      opcodes.write_count => @output.write_number(edit buffer, @count(code.number()))
+      opcodes.write_string => {
+        some(:text(string)) = @arguments.get(code.number()) else fail Damaged {}
+        @output.write(edit buffer, string)
+      }
       else => fail Damaged {}
     }
   }
+}
+
+fn Machine.count(self, operand: Size) -> Int fails Damaged {
+  some(:count(count)) = @arguments.get(operand) else fail Damaged {}
+  count
 }

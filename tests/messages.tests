@@ -1,6 +1,6 @@
 import parley
-import parley/source { Mistake, Source, text }
-import ./helpers { load, say }
+import parley/source { Source, text }
+import ./helpers { load, mistake_in, say }
 
 fn menu() -> Source {
   var texts = Source()
@@ -35,7 +35,7 @@ test "text of any length comes out whole, and the rest of the buffer is left alo
   texts.add_message("velmic", "quit", [text(words)])
   catalog = load(texts)
   var buffer = List.filled(words.size + 40, u8('.'))
-  report = catalog.format(catalog.language("velmic"), catalog.message("quit"), edit buffer)
+  report = catalog.format(catalog.language("velmic"), catalog.message("quit"), [], edit buffer)
   expect report.written == words.size and buffer == concat([words, ".".repeat(40)])
 }
 
@@ -44,16 +44,9 @@ test "an id from before an update is refused" {
   before = load(texts)
   texts.declare("about")
   after = load(texts)
-  expect after.format(
-    after.language("common"),
-    before.message("quit"),
-    edit buffer,
-  ) fails :foreign_id
-  expect after.format(
-    before.language("common"),
-    after.message("quit"),
-    edit buffer,
-  ) fails :foreign_id
+  (common, quit) = (after.language("common"), after.message("quit"))
+  expect after.format(common, before.message("quit"), [], edit buffer) fails :foreign_id
+  expect after.format(before.language("common"), quit, [], edit buffer) fails :foreign_id
 }
 
 test "a source with nothing in it compiles" {
@@ -63,8 +56,7 @@ test "a source with nothing in it compiles" {
 fn mistake_after(change: fn(edit Source)) -> Text {
   var texts = menu()
   change(edit texts)
-  _ = texts.compile() catch mistake { return "{mistake}" }
-  "no mistake"
+  mistake_in(texts)
 }
 
 test "an unknown or repeated name is a mistake" {

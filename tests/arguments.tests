@@ -1,0 +1,41 @@
+import parley { FormatError }
+import parley/source { Part, Source, show, text }
+import ./helpers { load, mistake_in, say }
+
+fn with_score(take parts: List<Part>) -> Source {
+  var texts = Source()
+  texts.add_language("common")
+  texts.declare("score", [("team", :text), ("points", :count)])
+  texts.add_message("common", "score", parts)
+  texts
+}
+
+test "a translation uses the arguments in any order" (team: Text, points: Int) {
+  catalog = load(with_score([show("points"), text(" to "), show("team"), show("team")]))
+  said = say(catalog, "common", "score", [:text(team), :count(points)], room: 24 + 2 * team.size)
+  expect said.text == "{points} to {team}{team}"
+}
+
+test "a cut doesn't part an argument from the accent that follows it" {
+  catalog = load(with_score([show("team"), text("\u{301}")]))
+  said = say(catalog, "common", "score", [:text("Zoe"), :count(0)], room: 3)
+  expect said.text == "Zo" and said.report.full_size == 5
+}
+
+test "a wrong argument is refused, even if this translation doesn't use it" {
+  catalog = load(with_score([text("Goal!")]))
+  expect say(catalog, "common", "score", [:count(1), :count(1)]) fails FormatError.wrong_argument(0)
+  expect say(catalog, "common", "score", [:text("a")]) fails FormatError.wrong_argument(1)
+  expect say(catalog, "common", "score", [
+    :text("a"),
+    :count(1),
+    :count(2),
+  ]) fails FormatError.wrong_argument(2)
+}
+
+test "an unknown or repeated parameter is a mistake" {
+  expect mistake_in(with_score([show("pints")])) == `common: score: there's no parameter "pints"`
+  var texts = with_score([])
+  texts.declare("duel", [("who", :text), ("who", :text)])
+  expect mistake_in(texts) == `duel: the parameter "who" is given twice`
+}
