@@ -7,9 +7,11 @@ must only panic explicitly
 
 part machine/interpreter
 
+import leb128
 import ./block/layout { Block, Section }
 import ./block/opcodes { ParameterKind }
 import ./block/packed { Damaged, Reader }
+import ./block/plural_rules
 import ./machine/output { Output, TooLong }
 
 pub type LoadError = layout.LoadError
@@ -66,9 +68,18 @@ pub data Report {
   written: Size,
   // The size of buffer that the whole text needs.
   full_size: Size,
+  fallback: Fallback,
+}
+
+// What stood in for wording that's missing. It covers the whole text, even a part that was cut.
+pub data Fallback {
+  // A default form stood in for a plural category, apart from `other`.
+  default_plural: Bool = false,
 }
 
 pub fn Report.is_cut(self) -> Bool { @written < @full_size }
+
+pub fn Report.used_fallback(self) -> Bool { @fallback != Fallback {} }
 
 pub type FormatError =
   | foreign_id

@@ -5,9 +5,14 @@
 pub module
 
 import ./block/opcodes
+import ./block/plural_rules
 import ./compiler/linker
 import ./compiler/mistakes
 
+pub type Category = plural_rules.Category
+pub type Rule = plural_rules.Rule
+pub type Condition = plural_rules.Condition
+pub type Modulus = plural_rules.Modulus
 pub type ParameterKind = opcodes.ParameterKind
 pub type Mistake = mistakes.Mistake
 pub type Problem = mistakes.Problem
@@ -19,13 +24,16 @@ pub type Source {
   internal messages: List<Translation> = [],
 }
 
-internal data Language { name: Text }
+internal data Language { name: Text, plurals: List<Rule> }
 internal data Declaration { name: Text, parameters: List<(Text, ParameterKind)> }
 internal data Translation { language: Text, name: Text, parts: List<Part> }
 
 pub fn Source.new() -> Source { Source {} }
 
-pub fn Source.add_language(edit self, name: Str) { @languages.push(Language { name }) }
+// A count has the category of the first of `plurals` that holds, or else `:other`.
+pub fn Source.add_language(edit self, name: Str, take plurals: List<Rule> = []) {
+  @languages.push(Language { name, plurals })
+}
 
 // Declares a message that the game can ask for. Translations refer to its parameters by name, and
 // the game passes its arguments in this order.
@@ -42,10 +50,47 @@ pub fn Source.add_message(edit self, language: Str, name: Str, take parts: List<
 // order in which things were added makes no difference to the block.
 pub fn Source.compile(self) -> List<u8> fails Mistake { linker.link(self) }
 
+// A rule holds when all of its conditions do. For "or", give a category several rules.
+pub fn rule(category: Category, take conditions: List<Condition>) -> Rule {
+  Rule { category, conditions }
+}
+
+// Holds if the count, without its sign, is from `low` to `high` inclusive. With `modulo`, it tests
+// the remainder instead.
+pub fn count_in(low: Size, high: Size, modulo: Modulus? = none) -> Condition {
+  require low <= high
+
+  Condition { modulus: modulo, low, high, is_negated: false }
+}
+
+pub fn count_not_in(low: Size, high: Size, modulo: Modulus? = none) -> Condition {
+  require low <= high
+
+  Condition { modulus: modulo, low, high, is_negated: true }
+}
+
 // A piece of a translation. Make one with the functions below.
-pub type Part = text(Text) | show(Text)
+pub type Part = text(Text) | show(Text) | by_count(Text, Choice<CountKey>)
+
+pub data Choice<K> { forms: List<Form<K>>, otherwise: List<Part> }
+pub data Form<K> { key: K, parts: List<Part> }
+pub type CountKey = exactly(Int) | category(Category)
 
 pub fn text(words: Str) -> Part { :text(words) }
 
 // Writes an argument.
 pub fn show(parameter: Str) -> Part { :show(parameter) }
+
+// Chooses by a count. A form for the exact number beats one for its category, which beats
+// `otherwise`, whatever order they're in.
+pub fn by_count(count: Str, take forms: List<Form<CountKey>>, take otherwise: List<Part>) -> Part {
+  :by_count(count, Choice { forms, otherwise })
+}
+
+pub fn exactly(count: Int, take parts: List<Part>) -> Form<CountKey> {
+  Form { key: :exactly(count), parts }
+}
+
+pub fn plural(category: Category, take parts: List<Part>) -> Form<CountKey> {
+  Form { key: :category(category), parts }
+}

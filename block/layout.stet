@@ -22,7 +22,7 @@ claim footer_size >= packed.padding
 
 // A table of names has their positions, in sorted order, and a name's index is its id. A table of
 // code has a row for each language.
-pub type Section = language_names | message_names | signatures | message_code
+pub type Section = language_names | message_names | plural_rules | signatures | message_code
 
 const section_count = Section.all.size
 

@@ -12,6 +12,16 @@ pub const write_count: u8 = 1
 // `write_string argument` writes a text argument.
 pub const write_string: u8 = 2
 
+// `jump distance` skips that many bytes. No instruction goes backward.
+pub const jump: u8 = 3
+
+// A choice ends with a *jump table*, which gives for each slot how many bytes to skip after the
+// table. The default form comes first, so it's the one at distance 0.
+//
+// `by_count count exact_counts jumps` has a slot for each of the language's plural categories (see
+// plural_rules), and then one for each exact count. Those are zigzag codes, in rising order.
+pub const by_count: u8 = 4
+
 // Every opcode from here up writes the bytes that follow it, and says how many there are. Longer
 // text takes several instructions.
 pub const first_text: u8 = 8

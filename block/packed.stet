@@ -41,6 +41,19 @@ pub inline fn Table.get(self, bytes: [u8], index: Int) -> Size fails Damaged {
   Size.of(@bits(bytes, index)) else fail Damaged {}
 }
 
+// Searches a table whose items are in rising order.
+pub fn Table.find(self, bytes: [u8], item: u64) -> Size? fails Damaged {
+  var low: Size = 0, high = @size
+  while low < high {
+    middle = (low + high) / 2
+    found = @bits(bytes, middle)
+    if found == item { return middle }
+    if found < item { low = middle + 1 } else { high = middle }
+  }
+
+  none
+}
+
 pub data Reader { bytes: [u8], at: Size }
 
 pub inline fn Reader.byte(edit self) -> u8 fails Damaged {

@@ -26,8 +26,9 @@ pub fn categories(rules: [Rule]) -> List<Category> {
   found
 }
 
-pub fn put(edit code: List<u8>, rules: [Rule]) {
+pub fn compile(rules: [Rule]) -> List<u8> {
   slots = categories(rules)
+  var code = List<u8>()
   put_number(edit code, rules.size)
   for rule in rules {
     put_number(edit code, slots.find(rule.category) else panic("each rule's category has a slot"))
@@ -39,6 +40,8 @@ pub fn put(edit code: List<u8>, rules: [Rule]) {
       put_number(edit code, Int(condition.is_negated))
     }
   }
+
+  code
 }
 
 // Runs the rules whose code is at `start`. A negative count goes with its positive.

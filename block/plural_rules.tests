@@ -1,7 +1,5 @@
 fn category_of(rules: [Rule], count: Int) -> Category {
-  var code = List<u8>()
-  put(edit code, rules)
-  categories(rules)[slot_of(code, 0, count)]
+  categories(rules)[slot_of(compile(rules), 0, count)]
 }
 
 fn ending(modulus: Modulus, low: Size, high: Size, is_negated: Bool = false) -> Condition {

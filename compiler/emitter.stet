@@ -1,28 +1,44 @@
 // Compiles one translation to a routine.
 
+import leb128
 import /block/opcodes
-import /block/packed { put_number }
-import /source { ParameterKind, Part, Translation }
+import /block/packed { put_number, put_table }
+import /block/plural_rules
+import /source { Choice, CountKey, Language, ParameterKind, Part, Translation }
 import ./mistakes { Problem }
-import ./symbols { Symbols }
+import ./symbols { Symbols, check_distinct }
 
 pub fn message(symbols: Symbols, translation: Translation) -> List<u8> fails Problem {
   parameters = symbols.declarations[symbols.message_names.id(translation.name)].parameters
-  emitter = Emitter { parameters }
+  language = symbols.language_names.id(translation.language)
+  emitter = Emitter { language: symbols.languages[language], parameters }
   var code = List<u8>()
-  put_number(edit code, symbols.language_names.id(translation.language))
-  for part in translation.parts { code += emitter.compile_part(part) }
-  code.push(opcodes.end)
+  put_number(edit code, language)
+  code + emitter.sequence(translation.parts, is_last: true)
+}
+
+type Emitter { language: read Language, parameters: [(Text, ParameterKind)] }
+
+// Where `is_last` is true, nothing follows in the routine, and the code ends by leaving it.
+fn Emitter.sequence(self, parts: [Part], is_last: Bool) -> List<u8> fails Problem {
+  if parts.is_empty() and is_last { return [opcodes.end] }
+  var code = List<u8>()
+  for index, part in parts {
+    code += @compile_part(part, is_last and index == parts.size - 1)
+  }
+
   code
 }
 
-type Emitter { parameters: [(Text, ParameterKind)] }
-
-fn Emitter.compile_part(self, part: Part) -> List<u8> fails Problem {
-  match part {
+fn Emitter.compile_part(self, part: Part, is_last: Bool) -> List<u8> fails Problem {
+  var code = match part {
     :text(words) => text(words)
     :show(parameter) => @show(parameter)
+    :by_count(count, choice) => return @by_count(count, choice, is_last)
   }
+
+  if is_last { code.push(opcodes.end) }
+  code
 }
 
 fn Emitter.show(self, parameter: Str) -> List<u8> fails Problem {
@@ -31,6 +47,76 @@ fn Emitter.show(self, parameter: Str) -> List<u8> fails Problem {
     :count => instruction(opcodes.write_count, [index])
     :text => instruction(opcodes.write_string, [index])
   }
+}
+
+fn Emitter.by_count(self, count: Str, choice: Choice<CountKey>, is_last: Bool) -> List<u8>
+    fails Problem {
+  check_distinct(:form, choice.forms.map(form => match form.key {
+    :exactly(number) => "{number}"
+    :category(category) => "{category.name}"
+  }))
+
+  var exact_counts = List<u64>()
+  for form in choice.forms {
+    if form.key is :exactly(number) { exact_counts.push(leb128.zigzag(number)) }
+  }
+
+  exact_counts.sort()
+  var slots =
+    plural_rules.categories(@language.plurals).map(category => CountKey.category(category))
+  for exact in exact_counts { slots.push(:exactly(leb128.from_zigzag(exact))) }
+
+  var code = instruction(opcodes.by_count, [@count(count)])
+  put_table(edit code, exact_counts)
+  code + @branches(choice, slots, is_last)
+}
+
+// Compiles a jump table and the forms that it leads to. `slots` has the key that each slot stands
+// for. A form with no slot, such as a category that the language lacks, is checked and left out.
+fn Emitter.branches<K: Key + Copy>(self, choice: Choice<K>, slots: [K], is_last: Bool) -> List<u8>
+    fails Problem {
+  var compiled = Map<K, List<u8>>()
+  for form in choice.forms { compiled[form.key] = @sequence(form.parts, is_last) }
+  otherwise = @sequence(choice.otherwise, is_last)
+  jump_table(otherwise, slots.map(key => compiled.swap_remove(key)), is_last)
+}
+
+fn jump_table(take otherwise: List<u8>, slots: [List<u8>?], is_last: Bool) -> List<u8> {
+  var arms: List<List<u8>> = [otherwise]
+  for slot in slots {
+    if slot is some(arm) { arms.push(arm) }
+  }
+
+  // Each arm jumps over the later ones. A jump's size depends on theirs, so this works backward.
+  var later_size: Size = 0
+  for index in reverse 0..arms.size {
+    if not is_last and index < arms.size - 1 {
+      arms[index] += instruction(opcodes.jump, [later_size])
+    }
+
+    later_size += arms[index].size
+  }
+
+  var distances = List<u64>(), distance = 0, passed = 0
+  for slot in slots {
+    if slot is none {
+      distances.push(0)
+    } else {
+      distance += arms[passed].size
+      passed += 1
+      distances.push(u64(distance))
+    }
+  }
+
+  var code = List<u8>()
+  put_table(edit code, distances)
+  code + arms.flatten()
+}
+
+fn Emitter.count(self, name: Str) -> Size fails Problem {
+  (index, kind) = @parameter(name)
+  if kind is not :count { fail :not_a_count(name) }
+  index
 }
 
 fn Emitter.parameter(self, name: Str) -> (Size, ParameterKind) fails Problem {

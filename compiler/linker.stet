@@ -1,6 +1,7 @@
 // Compiles a whole Source, and gathers its routines and names into one block.
 
 import /block/layout { Section, Writer }
+import /block/plural_rules
 import /source { Declaration, Source, Translation }
 import ./emitter
 import ./mistakes { Mistake, Problem }
@@ -13,6 +14,8 @@ pub fn link(source: Source) -> List<u8> fails Mistake {
   var writer = Writer.new(), tables = Map<Section, List<u64>>()
   tables[:language_names] = add_names(edit writer, symbols.language_names)
   tables[:message_names] = add_names(edit writer, symbols.message_names)
+  tables[:plural_rules] =
+    symbols.languages.map(language => writer.add(plural_rules.compile(language.plurals)))
   tables[:signatures] = symbols.declarations.map(declared => writer.add_string(signature(declared)))
   tables[:message_code] = add_routines(edit writer, symbols.messages, messages)
   writer.finish(tables)

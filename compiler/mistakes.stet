@@ -1,8 +1,8 @@
 // What the compiler refuses, in words for a translator.
 
-pub type NameKind = language | message | parameter
+pub type NameKind = language | message | parameter | form
 
-pub type Problem = unknown(NameKind, Text) | repeated(NameKind, Text)
+pub type Problem = unknown(NameKind, Text) | repeated(NameKind, Text) | not_a_count(Text)
 
 // `language` and `name` say where the problem is, as far as they apply.
 pub data Mistake { language: Text? = none, name: Text? = none, problem: Problem }
@@ -12,6 +12,7 @@ pub Problem is Shown {
     match self {
       :unknown(kind, name) => "there's no {kind.name} \"{name}\""
       :repeated(kind, name) => "the {kind.name} \"{name}\" is given twice"
+      :not_a_count(name) => "the parameter \"{name}\" isn't a count"
     }
   }
 }

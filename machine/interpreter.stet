@@ -9,7 +9,11 @@ type Machine {
   language: Size,
   arguments: [Argument],
   output: Output = Output.new(),
+  fallback: Fallback = Fallback {},
 }
+
+// `language` is the one that it's written in, which decides what its jump tables' slots mean.
+data Routine { language: Size, start: Size }
 
 fn Machine.format(edit self, message: Size, edit buffer: [u8]) -> Report {
   block = @catalog.block
@@ -17,10 +21,10 @@ fn Machine.format(edit self, message: Size, edit buffer: [u8]) -> Report {
   start = block.cell(:message_code, @language, :message_names, message)
   if start == 0 { fail FormatError.untranslated_message }
   var header = Reader { bytes: block.bytes, at: start }
-  _ = header.number()
-  @run(header.at, edit buffer)
+  language = header.number()
+  @run(Routine { language, start: header.at }, edit buffer)
   written = @output.finish(edit buffer) else fail Damaged {}
-  Report { written, full_size: @output.full_size }
+  Report { written, full_size: @output.full_size, fallback: @fallback }
 }
 
 // All of them are checked, used or not, so that a mistake can't hide until some other language or
@@ -38,8 +42,8 @@ fn Machine.check_arguments(self, signature: [u8]) fails FormatError {
   if @arguments.size < signature.size { fail :wrong_argument(@arguments.size) }
 }
 
-fn Machine.run(edit self, start: Size, edit buffer: [u8]) {
-  var code = Reader { bytes: @catalog.block.bytes, at: start }
+fn Machine.run(edit self, routine: Routine, edit buffer: [u8]) {
+  var code = Reader { bytes: @catalog.block.bytes, at: routine.start }
   loop {
     opcode = code.byte()
     if opcode >= opcodes.first_text {
@@ -54,9 +58,31 @@ fn Machine.run(edit self, start: Size, edit buffer: [u8]) {
         some(:text(string)) = @arguments.get(code.number()) else fail Damaged {}
         @output.write(edit buffer, string)
       }
+      opcodes.jump => {
+        distance = code.number()
+        code.skip(distance)
+      }
+      opcodes.by_count => {
+        count = @count(code.number())
+        @choose_by_count(edit code, routine.language, count)
+      }
       else => fail Damaged {}
     }
   }
+}
+
+inline fn Machine.choose_by_count(edit self, edit code: Reader, language: Size, count: Int) {
+  exact_counts = code.table()
+  jumps = code.table()
+  slot = if exact_counts.find(code.bytes, leb128.zigzag(count)) is some(index) {
+    jumps.size - exact_counts.size + index
+  } else {
+    plural_rules.slot_of(code.bytes, @catalog.block.item(:plural_rules, language), count)
+  }
+
+  distance = jumps.get(code.bytes, slot)
+  if distance == 0 and slot != 0 { @fallback.default_plural = true }
+  code.skip(distance)
 }
 
 fn Machine.count(self, operand: Size) -> Int fails Damaged {

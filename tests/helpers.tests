@@ -1,5 +1,16 @@
 import parley { Argument, Catalog, Report }
-import parley/source { Source }
+import parley/source { Rule, Source, count_in, count_not_in, rule }
+
+pub fn common_plurals() -> List<Rule> { [rule(:one, [count_in(1, 1)])] }
+
+// The last digit decides, except in the teens.
+pub fn velmic_plurals() -> List<Rule> {
+  not_teen = count_not_in(11, 19, modulo: 100)
+  [
+    rule(:one, [count_in(1, 1, modulo: 10), not_teen]),
+    rule(:few, [count_in(2, 4, modulo: 10), not_teen]),
+  ]
+}
 
 pub fn load(texts: Source) -> Catalog { Catalog.load(texts.compile()) }
 
