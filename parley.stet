@@ -41,12 +41,17 @@ pub fn Catalog.message(self, name: Str) -> MessageId fails LookupError {
   MessageId { id: @find(:message_names, name) }
 }
 
-pub type LookupError = unknown_name(Text) | damaged
+pub fn Catalog.language_name(self, language: LanguageId) -> Str fails LookupError {
+  @name_of(:language_names, language.id)
+}
+
+pub type LookupError = unknown_name(Text) | foreign_id | damaged
 
 pub LookupError is Shown {
   fn text(self) -> Text {
     match self {
       :unknown_name(name) => "the catalog has no \"{name}\""
+      :foreign_id => "an id is from another catalog"
       :damaged => "the block is damaged"
     }
   }
@@ -55,6 +60,12 @@ pub LookupError is Shown {
 fn Catalog.find(self, names: Section, name: Str) -> Id fails LookupError {
   found = @block.find(names, name) catch _ { fail :damaged }
   @id_at(found else fail :unknown_name(name))
+}
+
+fn Catalog.name_of(self, names: Section, id: Id) -> Str fails LookupError {
+  if not @owns(id) { fail :foreign_id }
+  name = @block.string(names, id.index) catch _ { fail :damaged }
+  name.utf8() else fail :damaged
 }
 
 fn Catalog.id_at(self, index: Size) -> Id { Id { index, checksum: @block.checksum } }
@@ -73,6 +84,8 @@ pub data Report {
 
 // What stood in for wording that's missing. It covers the whole text, even a part that was cut.
 pub data Fallback {
+  // The language that the message was borrowed from.
+  message_from: LanguageId? = none,
   // A default form stood in for a plural category, apart from `other`.
   default_plural: Bool = false,
 }

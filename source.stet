@@ -24,15 +24,21 @@ pub type Source {
   internal messages: List<Translation> = [],
 }
 
-internal data Language { name: Text, plurals: List<Rule> }
+internal data Language { name: Text, plurals: List<Rule>, fallback: Text? }
 internal data Declaration { name: Text, parameters: List<(Text, ParameterKind)> }
 internal data Translation { language: Text, name: Text, parts: List<Part> }
 
 pub fn Source.new() -> Source { Source {} }
 
-// A count has the category of the first of `plurals` that holds, or else `:other`.
-pub fn Source.add_language(edit self, name: Str, take plurals: List<Rule> = []) {
-  @languages.push(Language { name, plurals })
+// A count has the category of the first of `plurals` that holds, or else `:other`. What a language
+// lacks is borrowed from `fallback`, then from that language's fallback, and so on.
+pub fn Source.add_language(
+  edit self,
+  name: Str,
+  take plurals: List<Rule> = [],
+  take fallback: Text? = none,
+) {
+  @languages.push(Language { name, plurals, fallback })
 }
 
 // Declares a message that the game can ask for. Translations refer to its parameters by name, and

@@ -21,7 +21,7 @@ const footer_size = 8 + checksum_size
 claim footer_size >= packed.padding
 
 // A table of names has their positions, in sorted order, and a name's index is its id. A table of
-// code has a row for each language.
+// code has a row for each language, in which fallbacks have already been followed.
 pub type Section = language_names | message_names | plural_rules | signatures | message_code
 
 const section_count = Section.all.size

@@ -47,8 +47,14 @@ pub fn Symbols.new(source: Source) -> Symbols fails Mistake | Problem {
   }
 
   languages = source.languages.sorted_by(language => language.name)
+  chains = languages.map(language => {
+    fallback_chain(language.name, languages, language_names) catch problem {
+      fail Mistake { language: language.name, problem }
+    }
+  })
+
   Symbols {
-    messages: grid(source.messages, message_names, language_names),
+    messages: grid(source.messages, message_names, language_names, chains),
     declarations: source.declarations.sorted_by(declaration => declaration.name),
     language_names,
     message_names,
@@ -56,7 +62,20 @@ pub fn Symbols.new(source: Source) -> Symbols fails Mistake | Problem {
   }
 }
 
-fn grid(translations: [Translation], names: Names, languages: Names) -> Grid fails Mistake {
+// Returns the ids of the languages to look in, starting with the named one.
+fn fallback_chain(name: Str, languages: [Language], names: Names) -> List<Size> fails Problem {
+  var id = names.id(name), chain: List<Size> = [id]
+  while languages[id].fallback is some(fallback) {
+    id = names.id(fallback)
+    if chain.has(id) { fail :circular_fallback }
+    chain.push(id)
+  }
+
+  chain
+}
+
+fn grid(translations: [Translation], names: Names, languages: Names, chains: [List<Size>]) -> Grid
+    fails Mistake {
   var own: Grid = List.filled(languages.ids.size, List<Size?>.filled(names.ids.size, none))
   for index, translation in translations {
     {
@@ -68,7 +87,9 @@ fn grid(translations: [Translation], names: Names, languages: Names) -> Grid fai
     }
   }
 
-  own
+  chains.map(chain => List.filled_by(names.ids.size, id => {
+    own[try chain.first_where(language => own[language][id] is not none)][id]
+  }))
 }
 
 pub fn mistake_in(translation: Translation, take problem: Problem) -> Mistake {

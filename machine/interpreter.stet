@@ -22,6 +22,10 @@ fn Machine.format(edit self, message: Size, edit buffer: [u8]) -> Report {
   if start == 0 { fail FormatError.untranslated_message }
   var header = Reader { bytes: block.bytes, at: start }
   language = header.number()
+  if language != @language {
+    @fallback.message_from = LanguageId { id: @catalog.id_at(language) }
+  }
+
   @run(Routine { language, start: header.at }, edit buffer)
   written = @output.finish(edit buffer) else fail Damaged {}
   Report { written, full_size: @output.full_size, fallback: @fallback }

@@ -1,0 +1,49 @@
+import parley { FormatError }
+import parley/source { Source, by_count, plural, show, text }
+import ./helpers { common_plurals, load, mistake_in, say, velmic_plurals }
+
+fn three_languages() -> Source {
+  var texts = Source()
+  texts.add_language("hill velmic", fallback: "velmic")
+  texts.add_language("velmic", velmic_plurals(), fallback: "common")
+  texts.add_language("common", common_plurals())
+  texts.declare("coins", [("n", :count)])
+  coins = by_count("n", [plural(:one, [text(" coin")])], [text(" coins")])
+  texts.add_message("common", "coins", [show("n"), coins])
+  texts
+}
+
+test "a borrowed message keeps its own plural rules" {
+  // Velmic would call 21 `one`, and Hill Velmic wouldn't call even 1 that.
+  catalog = load(three_languages())
+  language = each("velmic", "hill velmic")
+  expect say(catalog, language, "coins", [:count(1)]).text == "1 coin"
+  said = say(catalog, language, "coins", [:count(21)])
+  expect said.text == "21 coins" and said.report.used_fallback()
+  expect catalog.language_name(try said.report.fallback.message_from) == "common"
+}
+
+test "the nearest language that has the message is used" {
+  var texts = three_languages()
+  texts.add_message("velmic", "coins", [text("groši")])
+  catalog = load(texts)
+  said = say(catalog, "hill velmic", "coins", [:count(2)])
+  expect said.text == "groši" and said.report.fallback.message_from == catalog.language("velmic")
+  expect not say(catalog, "velmic", "coins", [:count(2)]).report.used_fallback()
+}
+
+test "a language doesn't borrow from those that fall back on it" {
+  var texts = three_languages()
+  texts.declare("festival")
+  texts.add_message("velmic", "festival", [text("Slava!")])
+  expect say(load(texts), "common", "festival") fails FormatError.untranslated_message
+}
+
+test "a fallback has to exist, and can't lead back" {
+  var unknown = Source(), circle = Source()
+  unknown.add_language("a", fallback: "b")
+  expect mistake_in(unknown) == `a: there's no language "b"`
+  circle.add_language("a", fallback: "b")
+  circle.add_language("b", fallback: each("a", "b"))
+  expect mistake_in(circle) == "a: its fallbacks go round in a circle"
+}
