@@ -29,9 +29,11 @@ data Id { index: Size, checksum: u32 }
 
 pub type LanguageId { id: Id }
 pub type MessageId { id: Id }
+pub type TermId { id: Id }
 
 pub LanguageId is Equal
 pub MessageId is Equal
+pub TermId is Equal
 
 pub fn Catalog.language(self, name: Str) -> LanguageId fails LookupError {
   LanguageId { id: @find(:language_names, name) }
@@ -41,8 +43,16 @@ pub fn Catalog.message(self, name: Str) -> MessageId fails LookupError {
   MessageId { id: @find(:message_names, name) }
 }
 
+pub fn Catalog.term(self, name: Str) -> TermId fails LookupError {
+  TermId { id: @find(:term_names, name) }
+}
+
 pub fn Catalog.language_name(self, language: LanguageId) -> Str fails LookupError {
   @name_of(:language_names, language.id)
+}
+
+pub fn Catalog.term_name(self, term: TermId) -> Str fails LookupError {
+  @name_of(:term_names, term.id)
 }
 
 pub type LookupError = unknown_name(Text) | foreign_id | damaged
@@ -72,7 +82,7 @@ fn Catalog.id_at(self, index: Size) -> Id { Id { index, checksum: @block.checksu
 
 fn Catalog.owns(self, id: Id) -> Bool { id.checksum == @block.checksum }
 
-pub type Argument = count(Int) | text(Str)
+pub type Argument = count(Int) | text(Str) | item(TermId)
 
 pub data Report {
   // The text is `buffer[..written]`, in UTF-8.
@@ -86,6 +96,8 @@ pub data Report {
 pub data Fallback {
   // The language that the message was borrowed from.
   message_from: LanguageId? = none,
+  // The first term that wasn't in the language of the text around it, and where it came from.
+  term_from: (TermId, LanguageId)? = none,
   // A default form stood in for a plural category, apart from `other`.
   default_plural: Bool = false,
 }
@@ -99,6 +111,7 @@ pub type FormatError =
   // The position of the first argument that's missing, extra or of the wrong kind.
   | wrong_argument(Size)
   | untranslated_message
+  | untranslated_item(TermId)
   | too_long
   | damaged
 
@@ -108,6 +121,7 @@ pub FormatError is Shown {
       :foreign_id => "an id is from another catalog"
       :wrong_argument(index) => "argument {index} doesn't match the message's declaration"
       :untranslated_message => "the message has no translation that this language can use"
+      :untranslated_item(_) => "an item has no name that this language can use"
       :too_long => "the text is too long to measure"
       :damaged => "the block is damaged"
     }
@@ -130,7 +144,7 @@ pub fn Catalog.format(
     fail match failure {
       FormatError(error) => error
       TooLong(_) => FormatError.too_long
-      Damaged(_) => FormatError.damaged
+      Damaged(_) | TooDeep(_) => FormatError.damaged
     }
   }
 }

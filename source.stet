@@ -22,6 +22,7 @@ pub type Source {
   internal languages: List<Language> = [],
   internal declarations: List<Declaration> = [],
   internal messages: List<Translation> = [],
+  internal terms: List<Translation> = [],
 }
 
 internal data Language { name: Text, plurals: List<Rule>, fallback: Text? }
@@ -52,6 +53,12 @@ pub fn Source.add_message(edit self, language: Str, name: Str, take parts: List<
   @messages.push(Translation { language, name, parts })
 }
 
+// Adds one language's wording of a term: an item's name, or any phrase that messages share. A term
+// has one parameter, "count".
+pub fn Source.add_term(edit self, language: Str, name: Str, take parts: List<Part>) {
+  @terms.push(Translation { language, name, parts })
+}
+
 // Returns the block for `parley.Catalog.load`, or fails with the first mistake that it finds. The
 // order in which things were added makes no difference to the block.
 pub fn Source.compile(self) -> List<u8> fails Mistake { linker.link(self) }
@@ -76,8 +83,10 @@ pub fn count_not_in(low: Size, high: Size, modulo: Modulus? = none) -> Condition
 }
 
 // A piece of a translation. Make one with the functions below.
-pub type Part = text(Text) | show(Text) | by_count(Text, Choice<CountKey>)
+pub type Part = text(Text) | show(Text) | name(Noun, Inflection) | by_count(Text, Choice<CountKey>)
 
+pub type Noun = term(Text) | parameter(Text)
+pub data Inflection { count: Text? = none }
 pub data Choice<K> { forms: List<Form<K>>, otherwise: List<Part> }
 pub data Form<K> { key: K, parts: List<Part> }
 pub type CountKey = exactly(Int) | category(Category)
@@ -86,6 +95,16 @@ pub fn text(words: Str) -> Part { :text(words) }
 
 // Writes an argument.
 pub fn show(parameter: Str) -> Part { :show(parameter) }
+
+// Writes a term. It's given the value of the parameter that `count` names, or else 1.
+pub fn term(name: Str, take count: Text? = none) -> Part {
+  :name(:term(name), Inflection { count })
+}
+
+// Like `term`, for the term that the game passed as an item.
+pub fn item(parameter: Str, take count: Text? = none) -> Part {
+  :name(:parameter(parameter), Inflection { count })
+}
 
 // Chooses by a count. A form for the exact number beats one for its category, which beats
 // `otherwise`, whatever order they're in.

@@ -22,7 +22,14 @@ claim footer_size >= packed.padding
 
 // A table of names has their positions, in sorted order, and a name's index is its id. A table of
 // code has a row for each language, in which fallbacks have already been followed.
-pub type Section = language_names | message_names | plural_rules | signatures | message_code
+pub type Section =
+  | language_names
+  | message_names
+  | term_names
+  | plural_rules
+  | signatures
+  | message_code
+  | term_code
 
 const section_count = Section.all.size
 

@@ -22,6 +22,9 @@ pub const jump: u8 = 3
 // plural_rules), and then one for each exact count. Those are zigzag codes, in rising order.
 pub const by_count: u8 = 4
 
+// `call_term noun count` runs a term's routine.
+pub const call_term: u8 = 5
+
 // Every opcode from here up writes the bytes that follow it, and says how many there are. Longer
 // text takes several instructions.
 pub const first_text: u8 = 8
@@ -40,5 +43,17 @@ pub fn text_size(opcode: u8) -> Size {
   Int(opcode - first_text) + 1
 }
 
+// A *count* operand is the number 1, the count that this term was given, or an argument.
+pub const count_of_one = 0
+pub const count_of_term = 1
+pub const first_count_argument = 2
+
+// A *noun* operand is a term or an argument, told apart by its lowest bit.
+pub fn term_noun(id: Size) -> Size { 2 * id }
+pub fn argument_noun(index: Size) -> Size { 2 * index + 1 }
+
+// Each running term takes a frame of the caller's stack, which this limit keeps small.
+pub const max_term_depth = 64
+
 // A message's *signature* has a byte for each parameter, which is its kind's position here.
-pub type ParameterKind = count | text
+pub type ParameterKind = count | text | item

@@ -4,20 +4,42 @@ import leb128
 import /block/opcodes
 import /block/packed { put_number, put_table }
 import /block/plural_rules
-import /source { Choice, CountKey, Language, ParameterKind, Part, Translation }
+import /source { Choice, CountKey, Inflection, Language, Noun, ParameterKind, Part, Translation }
 import ./mistakes { Problem }
 import ./symbols { Symbols, check_distinct }
 
 pub fn message(symbols: Symbols, translation: Translation) -> List<u8> fails Problem {
   parameters = symbols.declarations[symbols.message_names.id(translation.name)].parameters
-  language = symbols.language_names.id(translation.language)
-  emitter = Emitter { language: symbols.languages[language], parameters }
+  routine(symbols, translation, parameters, is_term: false)
+}
+
+const term_parameters: List<(Text, ParameterKind)> = [("count", :count)]
+
+pub fn term(symbols: Symbols, translation: Translation) -> List<u8> fails Problem {
+  routine(symbols, translation, term_parameters, is_term: true)
+}
+
+fn routine(
+  symbols: Symbols,
+  translation: Translation,
+  parameters: [(Text, ParameterKind)],
+  is_term: Bool,
+) -> List<u8> fails Problem {
+  language_id = symbols.language_names.id(translation.language)
+  emitter = Emitter { symbols, language_id, parameters, is_term }
   var code = List<u8>()
-  put_number(edit code, language)
+  put_number(edit code, language_id)
   code + emitter.sequence(translation.parts, is_last: true)
 }
 
-type Emitter { language: read Language, parameters: [(Text, ParameterKind)] }
+type Emitter {
+  symbols: read Symbols,
+  language_id: Size,
+  parameters: [(Text, ParameterKind)],
+  is_term: Bool,
+}
+
+fn Emitter.language(self) -> read Language { @symbols.languages[@language_id] }
 
 // Where `is_last` is true, nothing follows in the routine, and the code ends by leaving it.
 fn Emitter.sequence(self, parts: [Part], is_last: Bool) -> List<u8> fails Problem {
@@ -34,6 +56,7 @@ fn Emitter.compile_part(self, part: Part, is_last: Bool) -> List<u8> fails Probl
   var code = match part {
     :text(words) => text(words)
     :show(parameter) => @show(parameter)
+    :name(noun, inflection) => @call_term(noun, inflection)
     :by_count(count, choice) => return @by_count(count, choice, is_last)
   }
 
@@ -44,9 +67,15 @@ fn Emitter.compile_part(self, part: Part, is_last: Bool) -> List<u8> fails Probl
 fn Emitter.show(self, parameter: Str) -> List<u8> fails Problem {
   (index, kind) = @parameter(parameter)
   match kind {
-    :count => instruction(opcodes.write_count, [index])
+    :count => instruction(opcodes.write_count, [@count(parameter)])
     :text => instruction(opcodes.write_string, [index])
+    :item => @call_term(:parameter(parameter), Inflection {})
   }
+}
+
+fn Emitter.call_term(self, noun: Noun, inflection: Inflection) -> List<u8> fails Problem {
+  count = if inflection.count is some(name) { @count(name) } else { opcodes.count_of_one }
+  instruction(opcodes.call_term, [@noun(noun), count])
 }
 
 fn Emitter.by_count(self, count: Str, choice: Choice<CountKey>, is_last: Bool) -> List<u8>
@@ -63,7 +92,7 @@ fn Emitter.by_count(self, count: Str, choice: Choice<CountKey>, is_last: Bool) -
 
   exact_counts.sort()
   var slots =
-    plural_rules.categories(@language.plurals).map(category => CountKey.category(category))
+    plural_rules.categories(@language().plurals).map(category => CountKey.category(category))
   for exact in exact_counts { slots.push(:exactly(leb128.from_zigzag(exact))) }
 
   var code = instruction(opcodes.by_count, [@count(count)])
@@ -116,7 +145,21 @@ fn jump_table(take otherwise: List<u8>, slots: [List<u8>?], is_last: Bool) -> Li
 fn Emitter.count(self, name: Str) -> Size fails Problem {
   (index, kind) = @parameter(name)
   if kind is not :count { fail :not_a_count(name) }
-  index
+  if @is_term { opcodes.count_of_term } else { opcodes.first_count_argument + index }
+}
+
+fn Emitter.noun(self, noun: Noun) -> Size fails Problem {
+  match noun {
+    :term(name) => {
+      _ = @symbols.term_translation(@language_id, name)
+      opcodes.term_noun(@symbols.term_names.id(name))
+    }
+    :parameter(name) => {
+      (index, kind) = @parameter(name)
+      if kind is not :item { fail :not_an_item(name) }
+      opcodes.argument_noun(index)
+    }
+  }
 }
 
 fn Emitter.parameter(self, name: Str) -> (Size, ParameterKind) fails Problem {

@@ -5,19 +5,24 @@ import /block/plural_rules
 import /source { Declaration, Source, Translation }
 import ./emitter
 import ./mistakes { Mistake, Problem }
+import ./nesting
 import ./symbols { Grid, Names, Symbols, mistake_in }
 
 pub fn link(source: Source) -> List<u8> fails Mistake {
   symbols = Symbols(source) catch Problem(problem) { fail Mistake { problem } }
   messages = compile_each(source.messages, message => emitter.message(symbols, message))
+  terms = compile_each(source.terms, term => emitter.term(symbols, term))
+  nesting.check_terms(symbols, source.terms)
 
   var writer = Writer.new(), tables = Map<Section, List<u64>>()
   tables[:language_names] = add_names(edit writer, symbols.language_names)
   tables[:message_names] = add_names(edit writer, symbols.message_names)
+  tables[:term_names] = add_names(edit writer, symbols.term_names)
   tables[:plural_rules] =
     symbols.languages.map(language => writer.add(plural_rules.compile(language.plurals)))
   tables[:signatures] = symbols.declarations.map(declared => writer.add_string(signature(declared)))
   tables[:message_code] = add_routines(edit writer, symbols.messages, messages)
+  tables[:term_code] = add_routines(edit writer, symbols.terms, terms)
   writer.finish(tables)
 }
 

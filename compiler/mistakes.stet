@@ -1,12 +1,18 @@
 // What the compiler refuses, in words for a translator.
 
-pub type NameKind = language | message | parameter | form
+import /block/opcodes { max_term_depth }
+
+pub type NameKind = language | message | term | parameter | form
 
 pub type Problem =
   | unknown(NameKind, Text)
   | repeated(NameKind, Text)
   | not_a_count(Text)
+  | not_an_item(Text)
+  | untranslated_term(Text)
   | circular_fallback
+  | circular_term(Text)
+  | terms_too_deep
 
 // `language` and `name` say where the problem is, as far as they apply.
 pub data Mistake { language: Text? = none, name: Text? = none, problem: Problem }
@@ -17,7 +23,11 @@ pub Problem is Shown {
       :unknown(kind, name) => "there's no {kind.name} \"{name}\""
       :repeated(kind, name) => "the {kind.name} \"{name}\" is given twice"
       :not_a_count(name) => "the parameter \"{name}\" isn't a count"
+      :not_an_item(name) => "the parameter \"{name}\" isn't an item"
+      :untranslated_term(name) => "neither this language nor a fallback has the term \"{name}\""
       :circular_fallback => "its fallbacks go round in a circle"
+      :circular_term(name) => "the term \"{name}\" contains itself"
+      :terms_too_deep => "terms are nested more than {max_term_depth} deep"
     }
   }
 }

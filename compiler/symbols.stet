@@ -32,14 +32,17 @@ pub type Grid = List<List<Size?>>
 pub data Symbols {
   language_names: Names,
   message_names: Names,
+  term_names: Names,
   languages: List<Language>,
   declarations: List<Declaration>,
   messages: Grid,
+  terms: Grid,
 }
 
 pub fn Symbols.new(source: Source) -> Symbols fails Mistake | Problem {
   language_names = Names(:language, source.languages.map(language => language.name))
   message_names = Names(:message, source.declarations.map(declaration => declaration.name))
+  term_names = Names(:term, Set.of(source.terms.map(term => term.name)).keys())
   for declaration in source.declarations {
     check_distinct(:parameter, declaration.parameters.map(((name, _)) => name)) catch problem {
       fail Mistake { name: declaration.name, problem }
@@ -55,11 +58,18 @@ pub fn Symbols.new(source: Source) -> Symbols fails Mistake | Problem {
 
   Symbols {
     messages: grid(source.messages, message_names, language_names, chains),
+    terms: grid(source.terms, term_names, language_names, chains),
     declarations: source.declarations.sorted_by(declaration => declaration.name),
     language_names,
     message_names,
+    term_names,
     languages,
   }
+}
+
+// Returns the index in the Source of the translation that a language uses for a term.
+pub fn Symbols.term_translation(self, language: Size, name: Str) -> Size fails Problem {
+  @terms[language][@term_names.id(name)] else fail :untranslated_term(name)
 }
 
 // Returns the ids of the languages to look in, starting with the named one.

@@ -15,6 +15,9 @@ type Machine {
 // `language` is the one that it's written in, which decides what its jump tables' slots mean.
 data Routine { language: Size, start: Size }
 
+// What a term is told about the sentence that it's in.
+data Inflection { count: Int = 1 }
+
 fn Machine.format(edit self, message: Size, edit buffer: [u8]) -> Report {
   block = @catalog.block
   @check_arguments(block.string(:signatures, message))
@@ -26,7 +29,7 @@ fn Machine.format(edit self, message: Size, edit buffer: [u8]) -> Report {
     @fallback.message_from = LanguageId { id: @catalog.id_at(language) }
   }
 
-  @run(Routine { language, start: header.at }, edit buffer)
+  @run(Routine { language, start: header.at }, Inflection {}, edit buffer)
   written = @output.finish(edit buffer) else fail Damaged {}
   Report { written, full_size: @output.full_size, fallback: @fallback }
 }
@@ -38,6 +41,7 @@ fn Machine.check_arguments(self, signature: [u8]) fails FormatError {
     kind: ParameterKind = match argument {
       :count(_) => :count
       :text(_) => :text
+      :item(item) => if @catalog.owns(item.id) { :item } else { fail :foreign_id }
     }
 
     if signature.get(index) != u8(Int(kind)) { fail :wrong_argument(index) }
@@ -46,7 +50,9 @@ fn Machine.check_arguments(self, signature: [u8]) fails FormatError {
   if @arguments.size < signature.size { fail :wrong_argument(@arguments.size) }
 }
 
-fn Machine.run(edit self, routine: Routine, edit buffer: [u8]) {
+fn Machine.run(edit self, routine: Routine, inflection: Inflection, edit buffer: [u8]) {
+  max_depth opcodes.max_term_depth + 1
+
   var code = Reader { bytes: @catalog.block.bytes, at: routine.start }
   loop {
     opcode = code.byte()
@@ -57,7 +63,7 @@ fn Machine.run(edit self, routine: Routine, edit buffer: [u8]) {
 
     match opcode {
       opcodes.end => return
-      opcodes.write_count => @output.write_number(edit buffer, @count(code.number()))
+      opcodes.write_count => @output.write_number(edit buffer, @count(code.number(), inflection))
       opcodes.write_string => {
         some(:text(string)) = @arguments.get(code.number()) else fail Damaged {}
         @output.write(edit buffer, string)
@@ -67,8 +73,13 @@ fn Machine.run(edit self, routine: Routine, edit buffer: [u8]) {
         code.skip(distance)
       }
       opcodes.by_count => {
-        count = @count(code.number())
+        count = @count(code.number(), inflection)
         @choose_by_count(edit code, routine.language, count)
+      }
+      opcodes.call_term => {
+        term = @term(code.number(), routine.language)
+        count = @count(code.number(), inflection)
+        @run(term, Inflection { count }, edit buffer)
       }
       else => fail Damaged {}
     }
@@ -89,7 +100,36 @@ inline fn Machine.choose_by_count(edit self, edit code: Reader, language: Size, 
   code.skip(distance)
 }
 
-fn Machine.count(self, operand: Size) -> Int fails Damaged {
-  some(:count(count)) = @arguments.get(operand) else fail Damaged {}
+fn Machine.count(self, operand: Size, inflection: Inflection) -> Int fails Damaged {
+  if operand == opcodes.count_of_one { return 1 }
+  if operand == opcodes.count_of_term { return inflection.count }
+  some(:count(count)) = @arguments.get(operand - opcodes.first_count_argument) else fail Damaged {}
   count
+}
+
+// Finds the term that a noun operand stands for, as text written in `language` should have it.
+fn Machine.term(edit self, noun: Size, language: Size) -> Routine {
+  var term = TermId { id: @catalog.id_at(noun / 2) }
+  if noun % 2 == 1 {
+    some(:item(item)) = @arguments.get(noun / 2) else fail Damaged {}
+    term = item
+  }
+
+  block = @catalog.block
+  var start = block.cell(:term_code, language, :term_names, term.id.index)
+
+  // A borrowed message can be given an item that only the player's own language names.
+  if start == 0 {
+    start = block.cell(:term_code, @language, :term_names, term.id.index)
+  }
+
+  if start == 0 { fail FormatError.untranslated_item(term) }
+
+  var header = Reader { bytes: block.bytes, at: start }
+  written_in = header.number()
+  if written_in != language and @fallback.term_from is none {
+    @fallback.term_from = (term, LanguageId { id: @catalog.id_at(written_in) })
+  }
+
+  Routine { language: written_in, start: header.at }
 }
