@@ -100,6 +100,8 @@ pub data Fallback {
   term_from: (TermId, LanguageId)? = none,
   // A default form stood in for a plural category, apart from `other`.
   default_plural: Bool = false,
+  // A default form stood in for a case that was asked for.
+  default_case: Bool = false,
 }
 
 pub fn Report.is_cut(self) -> Bool { @written < @full_size }

@@ -25,7 +25,7 @@ pub type Source {
   internal terms: List<Translation> = [],
 }
 
-internal data Language { name: Text, plurals: List<Rule>, fallback: Text? }
+internal data Language { name: Text, plurals: List<Rule>, fallback: Text?, cases: List<Text> }
 internal data Declaration { name: Text, parameters: List<(Text, ParameterKind)> }
 internal data Translation { language: Text, name: Text, parts: List<Part> }
 
@@ -38,8 +38,9 @@ pub fn Source.add_language(
   name: Str,
   take plurals: List<Rule> = [],
   take fallback: Text? = none,
+  take cases: List<Text> = [],
 ) {
-  @languages.push(Language { name, plurals, fallback })
+  @languages.push(Language { name, plurals, fallback, cases })
 }
 
 // Declares a message that the game can ask for. Translations refer to its parameters by name, and
@@ -83,10 +84,15 @@ pub fn count_not_in(low: Size, high: Size, modulo: Modulus? = none) -> Condition
 }
 
 // A piece of a translation. Make one with the functions below.
-pub type Part = text(Text) | show(Text) | name(Noun, Inflection) | by_count(Text, Choice<CountKey>)
+pub type Part =
+  | text(Text)
+  | show(Text)
+  | name(Noun, Inflection)
+  | by_count(Text, Choice<CountKey>)
+  | by_case(Choice<Text>)
 
 pub type Noun = term(Text) | parameter(Text)
-pub data Inflection { count: Text? = none }
+pub data Inflection { case: Text? = none, count: Text? = none }
 pub data Choice<K> { forms: List<Form<K>>, otherwise: List<Part> }
 pub data Form<K> { key: K, parts: List<Part> }
 pub type CountKey = exactly(Int) | category(Category)
@@ -96,14 +102,15 @@ pub fn text(words: Str) -> Part { :text(words) }
 // Writes an argument.
 pub fn show(parameter: Str) -> Part { :show(parameter) }
 
-// Writes a term. It's given the value of the parameter that `count` names, or else 1.
-pub fn term(name: Str, take count: Text? = none) -> Part {
-  :name(:term(name), Inflection { count })
+// Writes a term in `case`. Inside a term, leaving that out passes down the case that it was asked
+// for. The term's count is the value of the parameter that `count` names, or else 1.
+pub fn term(name: Str, take case: Text? = none, take count: Text? = none) -> Part {
+  :name(:term(name), Inflection { case, count })
 }
 
 // Like `term`, for the term that the game passed as an item.
-pub fn item(parameter: Str, take count: Text? = none) -> Part {
-  :name(:parameter(parameter), Inflection { count })
+pub fn item(parameter: Str, take case: Text? = none, take count: Text? = none) -> Part {
+  :name(:parameter(parameter), Inflection { case, count })
 }
 
 // Chooses by a count. A form for the exact number beats one for its category, which beats
@@ -119,3 +126,10 @@ pub fn exactly(count: Int, take parts: List<Part>) -> Form<CountKey> {
 pub fn plural(category: Category, take parts: List<Part>) -> Form<CountKey> {
   Form { key: :category(category), parts }
 }
+
+// In a term, chooses by the case that it was asked for.
+pub fn by_case(take forms: List<Form<Text>>, take otherwise: List<Part>) -> Part {
+  :by_case(Choice { forms, otherwise })
+}
+
+pub fn form(name: Str, take parts: List<Part>) -> Form<Text> { Form { key: name, parts } }

@@ -26,7 +26,11 @@ pub type Section =
   | language_names
   | message_names
   | term_names
+  | case_names
   | plural_rules
+  // For each language and case, its slot in that language's jump tables plus 1, or 0 if it has
+  // none.
+  | case_slots
   | signatures
   | message_code
   | term_code

@@ -22,8 +22,15 @@ pub const jump: u8 = 3
 // plural_rules), and then one for each exact count. Those are zigzag codes, in rising order.
 pub const by_count: u8 = 4
 
-// `call_term noun count` runs a term's routine.
+// `call_term noun count case` runs a term's routine. With no case, it passes on this routine's.
 pub const call_term: u8 = 5
+
+// `by_case jumps` has a slot for each of the language's cases.
+pub const by_case: u8 = 6
+
+// A *feature* operand, such as a case, is its id plus 1, or else this. Ids are the same in every
+// language, so a borrowed term understands a case of the same name.
+pub const no_feature = 0
 
 // Every opcode from here up writes the bytes that follow it, and says how many there are. Longer
 // text takes several instructions.

@@ -5,7 +5,7 @@ import /block/opcodes
 import /block/packed { put_number, put_table }
 import /block/plural_rules
 import /source { Choice, CountKey, Inflection, Language, Noun, ParameterKind, Part, Translation }
-import ./mistakes { Problem }
+import ./mistakes { NameKind, Problem }
 import ./symbols { Symbols, check_distinct }
 
 pub fn message(symbols: Symbols, translation: Translation) -> List<u8> fails Problem {
@@ -58,6 +58,7 @@ fn Emitter.compile_part(self, part: Part, is_last: Bool) -> List<u8> fails Probl
     :show(parameter) => @show(parameter)
     :name(noun, inflection) => @call_term(noun, inflection)
     :by_count(count, choice) => return @by_count(count, choice, is_last)
+    :by_case(choice) => return @by_case(choice, is_last)
   }
 
   if is_last { code.push(opcodes.end) }
@@ -75,7 +76,13 @@ fn Emitter.show(self, parameter: Str) -> List<u8> fails Problem {
 
 fn Emitter.call_term(self, noun: Noun, inflection: Inflection) -> List<u8> fails Problem {
   count = if inflection.count is some(name) { @count(name) } else { opcodes.count_of_one }
-  instruction(opcodes.call_term, [@noun(noun), count])
+  var case: Size = opcodes.no_feature
+  if inflection.case is some(name) {
+    check_declared(:case, name, @language().cases)
+    case = @symbols.case_names.id(name) + 1
+  }
+
+  instruction(opcodes.call_term, [@noun(noun), count, case])
 }
 
 fn Emitter.by_count(self, count: Str, choice: Choice<CountKey>, is_last: Bool) -> List<u8>
@@ -98,6 +105,21 @@ fn Emitter.by_count(self, count: Str, choice: Choice<CountKey>, is_last: Bool) -
   var code = instruction(opcodes.by_count, [@count(count)])
   put_table(edit code, exact_counts)
   code + @branches(choice, slots, is_last)
+}
+
+fn Emitter.by_case(self, choice: Choice<Text>, is_last: Bool) -> List<u8> fails Problem {
+  if not @is_term { fail :case_outside_term }
+  check_forms(:case, choice, @language().cases)
+  instruction(opcodes.by_case, []) + @branches(choice, @language().cases, is_last)
+}
+
+fn check_forms(kind: NameKind, choice: Choice<Text>, declared: [Text]) fails Problem {
+  check_distinct(:form, choice.forms.map(form => form.key))
+  for form in choice.forms { check_declared(kind, form.key, declared) }
+}
+
+fn check_declared(kind: NameKind, name: Str, declared: [Text]) fails Problem {
+  if not declared.has(name) { fail :unknown(kind, name) }
 }
 
 // Compiles a jump table and the forms that it leads to. `slots` has the key that each slot stands

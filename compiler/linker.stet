@@ -18,8 +18,11 @@ pub fn link(source: Source) -> List<u8> fails Mistake {
   tables[:language_names] = add_names(edit writer, symbols.language_names)
   tables[:message_names] = add_names(edit writer, symbols.message_names)
   tables[:term_names] = add_names(edit writer, symbols.term_names)
+  tables[:case_names] = add_names(edit writer, symbols.case_names)
   tables[:plural_rules] =
     symbols.languages.map(language => writer.add(plural_rules.compile(language.plurals)))
+  tables[:case_slots] =
+    symbols.languages.flat_map(language => slots(symbols.case_names, language.cases))
   tables[:signatures] = symbols.declarations.map(declared => writer.add_string(signature(declared)))
   tables[:message_code] = add_routines(edit writer, symbols.messages, messages)
   tables[:term_code] = add_routines(edit writer, symbols.terms, terms)
@@ -37,6 +40,10 @@ fn compile_each<T>(
 
 fn add_names(edit writer: Writer, names: Names) -> List<u64> {
   names.ids.map((name, _) => writer.add_string(name))
+}
+
+fn slots(names: Names, declared: [Text]) -> List<u64> {
+  names.ids.map((name, _) => if declared.find(name) is some(slot) { u64(slot + 1) } else { 0 })
 }
 
 fn signature(declaration: Declaration) -> List<u8> {

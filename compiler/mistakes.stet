@@ -2,7 +2,7 @@
 
 import /block/opcodes { max_term_depth }
 
-pub type NameKind = language | message | term | parameter | form
+pub type NameKind = language | message | term | case | parameter | form
 
 pub type Problem =
   | unknown(NameKind, Text)
@@ -10,6 +10,7 @@ pub type Problem =
   | not_a_count(Text)
   | not_an_item(Text)
   | untranslated_term(Text)
+  | case_outside_term
   | circular_fallback
   | circular_term(Text)
   | terms_too_deep
@@ -25,6 +26,7 @@ pub Problem is Shown {
       :not_a_count(name) => "the parameter \"{name}\" isn't a count"
       :not_an_item(name) => "the parameter \"{name}\" isn't an item"
       :untranslated_term(name) => "neither this language nor a fallback has the term \"{name}\""
+      :case_outside_term => "only a term can choose by case"
       :circular_fallback => "its fallbacks go round in a circle"
       :circular_term(name) => "the term \"{name}\" contains itself"
       :terms_too_deep => "terms are nested more than {max_term_depth} deep"

@@ -13,6 +13,11 @@ pub fn Names.new(kind: NameKind, names: [Text]) -> Names fails Problem {
   Names { kind, ids }
 }
 
+// For names that several languages may each give.
+fn Names.merging(kind: NameKind, names: [Text]) -> Names fails Problem {
+  Names(kind, Set.of(names).keys())
+}
+
 pub fn Names.id(self, name: Str) -> Size fails Problem {
   @ids.get(name) else fail :unknown(@kind, name)
 }
@@ -33,6 +38,7 @@ pub data Symbols {
   language_names: Names,
   message_names: Names,
   term_names: Names,
+  case_names: Names,
   languages: List<Language>,
   declarations: List<Declaration>,
   messages: Grid,
@@ -40,15 +46,11 @@ pub data Symbols {
 }
 
 pub fn Symbols.new(source: Source) -> Symbols fails Mistake | Problem {
+  check_lists(source)
   language_names = Names(:language, source.languages.map(language => language.name))
   message_names = Names(:message, source.declarations.map(declaration => declaration.name))
-  term_names = Names(:term, Set.of(source.terms.map(term => term.name)).keys())
-  for declaration in source.declarations {
-    check_distinct(:parameter, declaration.parameters.map(((name, _)) => name)) catch problem {
-      fail Mistake { name: declaration.name, problem }
-    }
-  }
-
+  term_names = Names.merging(:term, source.terms.map(term => term.name))
+  case_names = Names.merging(:case, source.languages.flat_map(language => language.cases))
   languages = source.languages.sorted_by(language => language.name)
   chains = languages.map(language => {
     fallback_chain(language.name, languages, language_names) catch problem {
@@ -63,6 +65,7 @@ pub fn Symbols.new(source: Source) -> Symbols fails Mistake | Problem {
     language_names,
     message_names,
     term_names,
+    case_names,
     languages,
   }
 }
@@ -70,6 +73,20 @@ pub fn Symbols.new(source: Source) -> Symbols fails Mistake | Problem {
 // Returns the index in the Source of the translation that a language uses for a term.
 pub fn Symbols.term_translation(self, language: Size, name: Str) -> Size fails Problem {
   @terms[language][@term_names.id(name)] else fail :untranslated_term(name)
+}
+
+fn check_lists(source: Source) fails Mistake {
+  for declaration in source.declarations {
+    check_distinct(:parameter, declaration.parameters.map(((name, _)) => name)) catch problem {
+      fail Mistake { name: declaration.name, problem }
+    }
+  }
+
+  for language in source.languages {
+    check_distinct(:case, language.cases) catch problem {
+      fail Mistake { language: language.name, problem }
+    }
+  }
 }
 
 // Returns the ids of the languages to look in, starting with the named one.

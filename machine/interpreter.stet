@@ -16,7 +16,7 @@ type Machine {
 data Routine { language: Size, start: Size }
 
 // What a term is told about the sentence that it's in.
-data Inflection { count: Int = 1 }
+data Inflection { count: Int = 1, case: Size = opcodes.no_feature }
 
 fn Machine.format(edit self, message: Size, edit buffer: [u8]) -> Report {
   block = @catalog.block
@@ -79,7 +79,13 @@ fn Machine.run(edit self, routine: Routine, inflection: Inflection, edit buffer:
       opcodes.call_term => {
         term = @term(code.number(), routine.language)
         count = @count(code.number(), inflection)
-        @run(term, Inflection { count }, edit buffer)
+        asked = code.number()
+        case = if asked == opcodes.no_feature { inflection.case } else { asked }
+        @run(term, Inflection { count, case }, edit buffer)
+      }
+      opcodes.by_case => {
+        is_missing = @choose_by_feature(edit code, routine.language, :case, inflection.case)
+        if is_missing { @fallback.default_case = true }
       }
       else => fail Damaged {}
     }
@@ -98,6 +104,27 @@ inline fn Machine.choose_by_count(edit self, edit code: Reader, language: Size, 
   distance = jumps.get(code.bytes, slot)
   if distance == 0 and slot != 0 { @fallback.default_plural = true }
   code.skip(distance)
+}
+
+table FeatureKind | names: Section | slots: Section {
+  case            | :case_names    | :case_slots
+}
+
+// Returns true if the default had to stand in for the feature.
+inline fn Machine.choose_by_feature(
+  self,
+  edit code: Reader,
+  language: Size,
+  kind: FeatureKind,
+  feature: Size,
+) -> Bool {
+  jumps = code.table()
+  if feature == opcodes.no_feature { return false }
+  slot = @catalog.block.cell(kind.slots, language, kind.names, feature - 1) - 1
+  if slot < 0 { return true }
+  distance = jumps.get(code.bytes, slot)
+  code.skip(distance)
+  distance == 0
 }
 
 fn Machine.count(self, operand: Size, inflection: Inflection) -> Int fails Damaged {

@@ -1,0 +1,59 @@
+import parley/source { Part, Source, by_case, by_count, form, item, plural, show, term, text }
+import ./helpers { Said, load, mistake_in, say, velmic_plurals }
+
+fn armory(take message: List<Part>) -> Source {
+  var texts = Source()
+  texts.add_language("common", cases: ["genitive"])
+  texts.add_language("velmic", velmic_plurals(), "common", cases: [
+    "accusative", "genitive", "dative",
+  ])
+  texts.add_term("common", "wolf", [text("wolf"), by_case([form("genitive", [text("'s")])], [])])
+  texts.add_term("velmic", "king", [text("kral"), by_case([form("genitive", [text("a")])], [])])
+  accusative = by_count("count", [plural(:one, [text("u")])], [text("i")])
+  endings = by_case([form("genitive", [text("y")]), form("accusative", [accusative])], [text("a")])
+  texts.add_term("velmic", "axe", [text("sekir"), endings])
+  texts.add_term("velmic", "king's axe", [term("king", case: "genitive"), text(" "), term("axe")])
+  texts.declare("take", [("what", :item), ("n", :count)])
+  texts.add_message("velmic", "take", message)
+  texts
+}
+
+fn said(take message: List<Part>, name: Str) -> Said {
+  catalog = load(armory(message))
+  say(catalog, "velmic", "take", [:item(catalog.term(name)), :count(7)])
+}
+
+fn declined(name: Str, case: Str) -> (Text, Bool) {
+  answer = said([item("what", case: case)], name)
+  (answer.text, answer.report.fallback.default_case)
+}
+
+test declined {
+  "axe", "accusative"        => ("sekiru", false)
+  "axe", "genitive"          => ("sekiry", false)
+  "axe", "dative"            => ("sekira", true)
+  // The axe takes the case that's passed down, and the king keeps his own.
+  "king's axe", "accusative" => ("krala sekiru", false)
+  // A borrowed term knows a case by its name, though its language lists them differently.
+  "wolf", "genitive"         => ("wolf's", false)
+  "wolf", "accusative"       => ("wolf", true)
+}
+
+test "a term that's asked for no case has its default form, which is no fallback" {
+  answer = said([show("what")], "axe")
+  expect answer.text == "sekira" and not answer.report.used_fallback()
+}
+
+test "a case and a count last for one mention" {
+  expect said([item("what", "accusative", "n"), text(" "), item("what")], "axe").text
+    == "sekiri sekira"
+}
+
+test "a case has to be one of the language's, and only a term chooses by it" {
+  expect mistake_in(armory([item("what", case: "vocative")]))
+    == `velmic: take: there's no case "vocative"`
+  expect mistake_in(armory([by_case([], [])])) == "velmic: take: only a term can choose by case"
+  var texts = armory([])
+  texts.add_term("common", "axe", [by_case([form("dative", [])], [])])
+  expect mistake_in(texts) == `common: axe: there's no case "dative"`
+}
