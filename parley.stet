@@ -30,10 +30,12 @@ data Id { index: Size, checksum: u32 }
 pub type LanguageId { id: Id }
 pub type MessageId { id: Id }
 pub type TermId { id: Id }
+pub type GenderId { id: Id }
 
 pub LanguageId is Equal
 pub MessageId is Equal
 pub TermId is Equal
+pub GenderId is Equal
 
 pub fn Catalog.language(self, name: Str) -> LanguageId fails LookupError {
   LanguageId { id: @find(:language_names, name) }
@@ -45,6 +47,11 @@ pub fn Catalog.message(self, name: Str) -> MessageId fails LookupError {
 
 pub fn Catalog.term(self, name: Str) -> TermId fails LookupError {
   TermId { id: @find(:term_names, name) }
+}
+
+// A gender's id stands for that name in every language.
+pub fn Catalog.gender(self, name: Str) -> GenderId fails LookupError {
+  GenderId { id: @find(:gender_names, name) }
 }
 
 pub fn Catalog.language_name(self, language: LanguageId) -> Str fails LookupError {
@@ -82,7 +89,7 @@ fn Catalog.id_at(self, index: Size) -> Id { Id { index, checksum: @block.checksu
 
 fn Catalog.owns(self, id: Id) -> Bool { id.checksum == @block.checksum }
 
-pub type Argument = count(Int) | text(Str) | item(TermId)
+pub type Argument = count(Int) | text(Str) | item(TermId) | person(Str, GenderId?)
 
 pub data Report {
   // The text is `buffer[..written]`, in UTF-8.
@@ -102,6 +109,8 @@ pub data Fallback {
   default_plural: Bool = false,
   // A default form stood in for a case that was asked for.
   default_case: Bool = false,
+  // A default form stood in for an item's or a person's gender.
+  default_gender: Bool = false,
 }
 
 pub fn Report.is_cut(self) -> Bool { @written < @full_size }

@@ -25,9 +25,16 @@ pub type Source {
   internal terms: List<Translation> = [],
 }
 
-internal data Language { name: Text, plurals: List<Rule>, fallback: Text?, cases: List<Text> }
+internal data Language {
+  name: Text,
+  plurals: List<Rule>,
+  fallback: Text?,
+  cases: List<Text>,
+  genders: List<Text>,
+}
+
 internal data Declaration { name: Text, parameters: List<(Text, ParameterKind)> }
-internal data Translation { language: Text, name: Text, parts: List<Part> }
+internal data Translation { language: Text, name: Text, parts: List<Part>, gender: Text? = none }
 
 pub fn Source.new() -> Source { Source {} }
 
@@ -39,8 +46,9 @@ pub fn Source.add_language(
   take plurals: List<Rule> = [],
   take fallback: Text? = none,
   take cases: List<Text> = [],
+  take genders: List<Text> = [],
 ) {
-  @languages.push(Language { name, plurals, fallback, cases })
+  @languages.push(Language { name, plurals, fallback, cases, genders })
 }
 
 // Declares a message that the game can ask for. Translations refer to its parameters by name, and
@@ -56,8 +64,14 @@ pub fn Source.add_message(edit self, language: Str, name: Str, take parts: List<
 
 // Adds one language's wording of a term: an item's name, or any phrase that messages share. A term
 // has one parameter, "count".
-pub fn Source.add_term(edit self, language: Str, name: Str, take parts: List<Part>) {
-  @terms.push(Translation { language, name, parts })
+pub fn Source.add_term(
+  edit self,
+  language: Str,
+  name: Str,
+  take parts: List<Part>,
+  take gender: Text? = none,
+) {
+  @terms.push(Translation { language, name, parts, gender })
 }
 
 // Returns the block for `parley.Catalog.load`, or fails with the first mistake that it finds. The
@@ -90,6 +104,7 @@ pub type Part =
   | name(Noun, Inflection)
   | by_count(Text, Choice<CountKey>)
   | by_case(Choice<Text>)
+  | by_gender(Noun, Choice<Text>)
 
 pub type Noun = term(Text) | parameter(Text)
 pub data Inflection { case: Text? = none, count: Text? = none }
@@ -132,4 +147,14 @@ pub fn by_case(take forms: List<Form<Text>>, take otherwise: List<Part>) -> Part
   :by_case(Choice { forms, otherwise })
 }
 
+// Chooses by the gender of an item or a person.
+pub fn by_gender(parameter: Str, take forms: List<Form<Text>>, take otherwise: List<Part>) -> Part {
+  :by_gender(:parameter(parameter), Choice { forms, otherwise })
+}
+
+pub fn by_term_gender(name: Str, take forms: List<Form<Text>>, take otherwise: List<Part>) -> Part {
+  :by_gender(:term(name), Choice { forms, otherwise })
+}
+
+// The form for a case or a gender.
 pub fn form(name: Str, take parts: List<Part>) -> Form<Text> { Form { key: name, parts } }

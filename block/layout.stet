@@ -27,10 +27,13 @@ pub type Section =
   | message_names
   | term_names
   | case_names
+  | gender_names
   | plural_rules
   // For each language and case, its slot in that language's jump tables plus 1, or 0 if it has
   // none.
   | case_slots
+  // The same, for genders.
+  | gender_slots
   | signatures
   | message_code
   | term_code

@@ -1,7 +1,8 @@
 // The instruction set.
 //
-// A translation compiles to a *routine*: the id of the language that it's written in, and then its
-// instructions. Each is a byte followed by its operands, which are numbers and tables (see packed).
+// A translation compiles to a *routine*: the id of the language that it's written in, a term's
+// gender as a feature operand, and then its instructions. Each is a byte followed by its operands,
+// which are numbers and tables (see packed).
 
 // Leaves the routine.
 pub const end: u8 = 0
@@ -9,7 +10,7 @@ pub const end: u8 = 0
 // `write_count count` writes a count in decimal.
 pub const write_count: u8 = 1
 
-// `write_string argument` writes a text argument.
+// `write_string argument` writes a text argument, or a person's name.
 pub const write_string: u8 = 2
 
 // `jump distance` skips that many bytes. No instruction goes backward.
@@ -28,8 +29,11 @@ pub const call_term: u8 = 5
 // `by_case jumps` has a slot for each of the language's cases.
 pub const by_case: u8 = 6
 
-// A *feature* operand, such as a case, is its id plus 1, or else this. Ids are the same in every
-// language, so a borrowed term understands a case of the same name.
+// `by_gender noun jumps` has a slot for each of the language's genders. The noun may be a person.
+pub const by_gender: u8 = 7
+
+// A *feature* operand is a case's or a gender's id plus 1, or else this. Ids are the same in every
+// language, so borrowed text understands a case or a gender of the same name.
 pub const no_feature = 0
 
 // Every opcode from here up writes the bytes that follow it, and says how many there are. Longer
@@ -63,4 +67,4 @@ pub fn argument_noun(index: Size) -> Size { 2 * index + 1 }
 pub const max_term_depth = 64
 
 // A message's *signature* has a byte for each parameter, which is its kind's position here.
-pub type ParameterKind = count | text | item
+pub type ParameterKind = count | text | item | person

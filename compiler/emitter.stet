@@ -6,7 +6,7 @@ import /block/packed { put_number, put_table }
 import /block/plural_rules
 import /source { Choice, CountKey, Inflection, Language, Noun, ParameterKind, Part, Translation }
 import ./mistakes { NameKind, Problem }
-import ./symbols { Symbols, check_distinct }
+import ./symbols { Names, Symbols, check_distinct }
 
 pub fn message(symbols: Symbols, translation: Translation) -> List<u8> fails Problem {
   parameters = symbols.declarations[symbols.message_names.id(translation.name)].parameters
@@ -29,6 +29,13 @@ fn routine(
   emitter = Emitter { symbols, language_id, parameters, is_term }
   var code = List<u8>()
   put_number(edit code, language_id)
+  if is_term {
+    put_number(
+      edit code,
+      feature(translation.gender, symbols.gender_names, emitter.language().genders),
+    )
+  }
+
   code + emitter.sequence(translation.parts, is_last: true)
 }
 
@@ -59,6 +66,7 @@ fn Emitter.compile_part(self, part: Part, is_last: Bool) -> List<u8> fails Probl
     :name(noun, inflection) => @call_term(noun, inflection)
     :by_count(count, choice) => return @by_count(count, choice, is_last)
     :by_case(choice) => return @by_case(choice, is_last)
+    :by_gender(noun, choice) => return @by_gender(noun, choice, is_last)
   }
 
   if is_last { code.push(opcodes.end) }
@@ -66,22 +74,17 @@ fn Emitter.compile_part(self, part: Part, is_last: Bool) -> List<u8> fails Probl
 }
 
 fn Emitter.show(self, parameter: Str) -> List<u8> fails Problem {
-  (index, kind) = @parameter(parameter)
-  match kind {
+  match @kind_of(parameter) {
     :count => instruction(opcodes.write_count, [@count(parameter)])
-    :text => instruction(opcodes.write_string, [index])
+    :text | :person => instruction(opcodes.write_string, [@index_of(parameter)])
     :item => @call_term(:parameter(parameter), Inflection {})
   }
 }
 
 fn Emitter.call_term(self, noun: Noun, inflection: Inflection) -> List<u8> fails Problem {
+  if noun is :parameter(name) and @kind_of(name) is not :item { fail :not_an_item(name) }
   count = if inflection.count is some(name) { @count(name) } else { opcodes.count_of_one }
-  var case: Size = opcodes.no_feature
-  if inflection.case is some(name) {
-    check_declared(:case, name, @language().cases)
-    case = @symbols.case_names.id(name) + 1
-  }
-
+  case = feature(inflection.case, @symbols.case_names, @language().cases)
   instruction(opcodes.call_term, [@noun(noun), count, case])
 }
 
@@ -111,6 +114,20 @@ fn Emitter.by_case(self, choice: Choice<Text>, is_last: Bool) -> List<u8> fails 
   if not @is_term { fail :case_outside_term }
   check_forms(:case, choice, @language().cases)
   instruction(opcodes.by_case, []) + @branches(choice, @language().cases, is_last)
+}
+
+fn Emitter.by_gender(self, noun: Noun, choice: Choice<Text>, is_last: Bool) -> List<u8>
+    fails Problem {
+  if noun is :parameter(name) and @kind_of(name) is :count | :text { fail :has_no_gender(name) }
+  check_forms(:gender, choice, @language().genders)
+  instruction(opcodes.by_gender, [@noun(noun)]) + @branches(choice, @language().genders, is_last)
+}
+
+// Returns the operand for a case or a gender, which has to be one that the language declared.
+fn feature(name: Text?, names: Names, declared: [Text]) -> Size fails Problem {
+  given = name else return opcodes.no_feature
+  check_declared(names.kind, given, declared)
+  names.id(given) + 1
 }
 
 fn check_forms(kind: NameKind, choice: Choice<Text>, declared: [Text]) fails Problem {
@@ -165,9 +182,8 @@ fn jump_table(take otherwise: List<u8>, slots: [List<u8>?], is_last: Bool) -> Li
 }
 
 fn Emitter.count(self, name: Str) -> Size fails Problem {
-  (index, kind) = @parameter(name)
-  if kind is not :count { fail :not_a_count(name) }
-  if @is_term { opcodes.count_of_term } else { opcodes.first_count_argument + index }
+  if @kind_of(name) is not :count { fail :not_a_count(name) }
+  if @is_term { opcodes.count_of_term } else { opcodes.first_count_argument + @index_of(name) }
 }
 
 fn Emitter.noun(self, noun: Noun) -> Size fails Problem {
@@ -176,18 +192,16 @@ fn Emitter.noun(self, noun: Noun) -> Size fails Problem {
       _ = @symbols.term_translation(@language_id, name)
       opcodes.term_noun(@symbols.term_names.id(name))
     }
-    :parameter(name) => {
-      (index, kind) = @parameter(name)
-      if kind is not :item { fail :not_an_item(name) }
-      opcodes.argument_noun(index)
-    }
+    :parameter(name) => opcodes.argument_noun(@index_of(name))
   }
 }
 
-fn Emitter.parameter(self, name: Str) -> (Size, ParameterKind) fails Problem {
-  index =
-    @parameters.find_where(((declared, _)) => declared == name) else fail :unknown(:parameter, name)
-  (index, @parameters[index].1)
+fn Emitter.index_of(self, parameter: Str) -> Size fails Problem {
+  @parameters.find_where(((name, _)) => name == parameter) else fail :unknown(:parameter, parameter)
+}
+
+fn Emitter.kind_of(self, parameter: Str) -> ParameterKind fails Problem {
+  @parameters[@index_of(parameter)].1
 }
 
 fn instruction(opcode: u8, operands: [Size]) -> List<u8> {

@@ -19,10 +19,13 @@ pub fn link(source: Source) -> List<u8> fails Mistake {
   tables[:message_names] = add_names(edit writer, symbols.message_names)
   tables[:term_names] = add_names(edit writer, symbols.term_names)
   tables[:case_names] = add_names(edit writer, symbols.case_names)
+  tables[:gender_names] = add_names(edit writer, symbols.gender_names)
   tables[:plural_rules] =
     symbols.languages.map(language => writer.add(plural_rules.compile(language.plurals)))
   tables[:case_slots] =
     symbols.languages.flat_map(language => slots(symbols.case_names, language.cases))
+  tables[:gender_slots] =
+    symbols.languages.flat_map(language => slots(symbols.gender_names, language.genders))
   tables[:signatures] = symbols.declarations.map(declared => writer.add_string(signature(declared)))
   tables[:message_code] = add_routines(edit writer, symbols.messages, messages)
   tables[:term_code] = add_routines(edit writer, symbols.terms, terms)

@@ -2,13 +2,14 @@
 
 import /block/opcodes { max_term_depth }
 
-pub type NameKind = language | message | term | case | parameter | form
+pub type NameKind = language | message | term | case | gender | parameter | form
 
 pub type Problem =
   | unknown(NameKind, Text)
   | repeated(NameKind, Text)
   | not_a_count(Text)
   | not_an_item(Text)
+  | has_no_gender(Text)
   | untranslated_term(Text)
   | case_outside_term
   | circular_fallback
@@ -25,6 +26,7 @@ pub Problem is Shown {
       :repeated(kind, name) => "the {kind.name} \"{name}\" is given twice"
       :not_a_count(name) => "the parameter \"{name}\" isn't a count"
       :not_an_item(name) => "the parameter \"{name}\" isn't an item"
+      :has_no_gender(name) => "the parameter \"{name}\" isn't an item or a person"
       :untranslated_term(name) => "neither this language nor a fallback has the term \"{name}\""
       :case_outside_term => "only a term can choose by case"
       :circular_fallback => "its fallbacks go round in a circle"

@@ -44,7 +44,7 @@ fn named_terms(parts: [Part]) -> List<Text> {
   parts.flat_map(part => match part {
     :name(:term(name), _) => [name].list()
     :by_count(_, choice) => named_in_choice(choice)
-    :by_case(choice) => named_in_choice(choice)
+    :by_case(choice) | :by_gender(_, choice) => named_in_choice(choice)
     :text(_) | :show(_) | :name(:parameter(_), _) => []
   })
 }

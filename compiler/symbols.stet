@@ -4,7 +4,7 @@ import /source { Declaration, Language, Source, Translation }
 import ./mistakes { Mistake, NameKind, Problem }
 
 // A name's id is its position in sorted order.
-pub type Names { kind: NameKind, pub readonly ids: Map<Text, Size> }
+pub type Names { pub readonly kind: NameKind, pub readonly ids: Map<Text, Size> }
 
 pub fn Names.new(kind: NameKind, names: [Text]) -> Names fails Problem {
   check_distinct(kind, names)
@@ -39,6 +39,7 @@ pub data Symbols {
   message_names: Names,
   term_names: Names,
   case_names: Names,
+  gender_names: Names,
   languages: List<Language>,
   declarations: List<Declaration>,
   messages: Grid,
@@ -51,6 +52,7 @@ pub fn Symbols.new(source: Source) -> Symbols fails Mistake | Problem {
   message_names = Names(:message, source.declarations.map(declaration => declaration.name))
   term_names = Names.merging(:term, source.terms.map(term => term.name))
   case_names = Names.merging(:case, source.languages.flat_map(language => language.cases))
+  gender_names = Names.merging(:gender, source.languages.flat_map(language => language.genders))
   languages = source.languages.sorted_by(language => language.name)
   chains = languages.map(language => {
     fallback_chain(language.name, languages, language_names) catch problem {
@@ -66,6 +68,7 @@ pub fn Symbols.new(source: Source) -> Symbols fails Mistake | Problem {
     message_names,
     term_names,
     case_names,
+    gender_names,
     languages,
   }
 }
@@ -83,7 +86,10 @@ fn check_lists(source: Source) fails Mistake {
   }
 
   for language in source.languages {
-    check_distinct(:case, language.cases) catch problem {
+    {
+      check_distinct(:case, language.cases)
+      check_distinct(:gender, language.genders)
+    } catch problem {
       fail Mistake { language: language.name, problem }
     }
   }

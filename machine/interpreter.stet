@@ -13,7 +13,7 @@ type Machine {
 }
 
 // `language` is the one that it's written in, which decides what its jump tables' slots mean.
-data Routine { language: Size, start: Size }
+data Routine { language: Size, start: Size, gender: Size = opcodes.no_feature }
 
 // What a term is told about the sentence that it's in.
 data Inflection { count: Int = 1, case: Size = opcodes.no_feature }
@@ -41,7 +41,10 @@ fn Machine.check_arguments(self, signature: [u8]) fails FormatError {
     kind: ParameterKind = match argument {
       :count(_) => :count
       :text(_) => :text
-      :item(item) => if @catalog.owns(item.id) { :item } else { fail :foreign_id }
+      :item(item) if not @catalog.owns(item.id) => fail :foreign_id
+      :item(_) => :item
+      :person(_, some(gender)) if not @catalog.owns(gender.id) => fail :foreign_id
+      :person(_, _) => :person
     }
 
     if signature.get(index) != u8(Int(kind)) { fail :wrong_argument(index) }
@@ -64,10 +67,7 @@ fn Machine.run(edit self, routine: Routine, inflection: Inflection, edit buffer:
     match opcode {
       opcodes.end => return
       opcodes.write_count => @output.write_number(edit buffer, @count(code.number(), inflection))
-      opcodes.write_string => {
-        some(:text(string)) = @arguments.get(code.number()) else fail Damaged {}
-        @output.write(edit buffer, string)
-      }
+      opcodes.write_string => @output.write(edit buffer, string_at(@arguments, code.number()))
       opcodes.jump => {
         distance = code.number()
         code.skip(distance)
@@ -86,6 +86,11 @@ fn Machine.run(edit self, routine: Routine, inflection: Inflection, edit buffer:
       opcodes.by_case => {
         is_missing = @choose_by_feature(edit code, routine.language, :case, inflection.case)
         if is_missing { @fallback.default_case = true }
+      }
+      opcodes.by_gender => {
+        gender = @gender(code.number(), routine.language)
+        is_missing = @choose_by_feature(edit code, routine.language, :gender, gender)
+        if is_missing { @fallback.default_gender = true }
       }
       else => fail Damaged {}
     }
@@ -108,6 +113,7 @@ inline fn Machine.choose_by_count(edit self, edit code: Reader, language: Size, 
 
 table FeatureKind | names: Section | slots: Section {
   case            | :case_names    | :case_slots
+  gender          | :gender_names  | :gender_slots
 }
 
 // Returns true if the default had to stand in for the feature.
@@ -134,6 +140,21 @@ fn Machine.count(self, operand: Size, inflection: Inflection) -> Int fails Damag
   count
 }
 
+fn string_at(arguments: [Argument], index: Size) -> Str fails Damaged {
+  match arguments.get(index) {
+    some(:text(string)) | some(:person(string, _)) => string
+    else => fail Damaged {}
+  }
+}
+
+fn Machine.gender(edit self, noun: Size, language: Size) -> Size {
+  if noun % 2 == 1 and @arguments.get(noun / 2) is some(:person(_, gender)) {
+    return if gender is some(known) { known.id.index + 1 } else { opcodes.no_feature }
+  }
+
+  @term(noun, language).gender
+}
+
 // Finds the term that a noun operand stands for, as text written in `language` should have it.
 fn Machine.term(edit self, noun: Size, language: Size) -> Routine {
   var term = TermId { id: @catalog.id_at(noun / 2) }
@@ -154,9 +175,10 @@ fn Machine.term(edit self, noun: Size, language: Size) -> Routine {
 
   var header = Reader { bytes: block.bytes, at: start }
   written_in = header.number()
+  gender = header.number()
   if written_in != language and @fallback.term_from is none {
     @fallback.term_from = (term, LanguageId { id: @catalog.id_at(written_in) })
   }
 
-  Routine { language: written_in, start: header.at }
+  Routine { language: written_in, start: header.at, gender }
 }
