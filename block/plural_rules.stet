@@ -1,7 +1,8 @@
 // A language's plural rules, and the code that they compile to.
 //
 // The code gives a count's *slot*: the position of its category among those that the language has.
-// So a jump table needs no room for the others. The code is a series of numbers:
+// So a jump table needs no room for the others. The code starts with a byte for each small count,
+// which is its slot, worked out in advance. The rules follow, as a series of numbers:
 //
 //   how many rules there are, and for each: its slot and how many conditions it has,
 //   and for each of those: the modulus or 0, low, high, and 1 if it's negated or else 0
@@ -9,6 +10,8 @@
 must only panic explicitly
 
 import ./packed { Damaged, Reader, put_number }
+
+const small_count_limit = 256
 
 pub type Category = zero | one | two | few | many | other
 
@@ -27,6 +30,16 @@ pub fn categories(rules: [Rule]) -> List<Category> {
 }
 
 pub fn compile(rules: [Rule]) -> List<u8> {
+  code = encode(rules)
+  small_slots = List.filled_by(small_count_limit, count => {
+    slot = evaluate(code, 0, count) catch _ { panic("the rules were just encoded") }
+    u8.of(slot) else panic("there are only six categories")
+  })
+
+  small_slots + code
+}
+
+fn encode(rules: [Rule]) -> List<u8> {
   slots = categories(rules)
   var code = List<u8>()
   put_number(edit code, rules.size)
@@ -45,7 +58,13 @@ pub fn compile(rules: [Rule]) -> List<u8> {
 }
 
 // Runs the rules whose code is at `start`. A negative count goes with its positive.
-pub fn slot_of(bytes: [u8], start: Size, count: Int) -> Size fails Damaged {
+pub inline fn slot_of(bytes: [u8], start: Size, count: Int) -> Size fails Damaged {
+  if start > bytes.size - small_count_limit { fail Damaged {} }
+  if 0 <= count < small_count_limit { return bytes[start + count] }
+  evaluate(bytes, start + small_count_limit, count)
+}
+
+fn evaluate(bytes: [u8], start: Size, count: Int) -> Size fails Damaged {
   magnitude = u64(i128(count).abs())
   var code = Reader { bytes, at: start }
   for _ in 0..code.number() {

@@ -36,7 +36,7 @@ test "the first rule that holds wins" {
 }
 
 test "compiled rules agree with the rules as written" (rules: List<Rule>, drawn: Int, small: u8) {
-  count = each(drawn, Int(small), -Int(small))
+  count = each(drawn, Int(small), -Int(small), small_count_limit + Int(small))
   first = rules.first_where(rule => rule.conditions.all(condition => {
     var tested = i128(count).abs()
     if condition.modulus is some(modulus) { tested %= modulus }
