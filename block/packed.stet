@@ -7,6 +7,7 @@
 
 must not panic
 
+import hint
 import leb128
 
 // An item is fetched with one 8-byte load, so this many bytes have to follow the last table.
@@ -38,6 +39,8 @@ pub inline fn Table.bits(self, bytes: [u8], index: Int) -> u64 fails Damaged {
 
 // Returns an item that's a position, a count or an index.
 pub inline fn Table.get(self, bytes: [u8], index: Int) -> Size fails Damaged {
+  // Nearly every jump table is a byte wide.
+  if @width == 1 and 0 <= index < @size { return bytes.get(@start + index) else fail Damaged {} }
   Size.of(@bits(bytes, index)) else fail Damaged {}
 }
 
@@ -63,10 +66,20 @@ pub inline fn Reader.byte(edit self) -> u8 fails Damaged {
 }
 
 pub inline fn Reader.number(edit self) -> Size fails Damaged {
-  var at: Int = @at
-  number = leb128.read(@bytes, edit at) else fail Damaged {}
-  @at = at
-  Size.of(number) else fail Damaged {}
+  first = @byte()
+  if first < 0x80 { return first }
+  hint.cold_path()
+  (number, end) = long_number(@bytes, @at - 1)
+  @at = end
+  number
+}
+
+// Nearly every number is one byte. This doesn't take the Reader, so that it can stay in registers.
+fn long_number(bytes: [u8], start: Size) -> (Size, Size) fails Damaged {
+  hint.no_inline()
+  var at: Int = start
+  number = leb128.read(bytes, edit at) else fail Damaged {}
+  (Size.of(number) else fail Damaged {}, at)
 }
 
 pub inline fn Reader.skip(edit self, distance: Int) fails Damaged {
