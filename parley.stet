@@ -20,6 +20,8 @@ pub type LoadError = layout.LoadError
 pub type Catalog { block: Block }
 
 pub fn Catalog.load(take block: List<u8>) -> Catalog fails LoadError {
+  claim never panics
+
   Catalog { block: Block.open(block) }
 }
 
@@ -38,27 +40,39 @@ pub TermId is Equal
 pub GenderId is Equal
 
 pub fn Catalog.language(self, name: Str) -> LanguageId fails LookupError {
+  claim never panics
+
   LanguageId { id: @find(:language_names, name) }
 }
 
 pub fn Catalog.message(self, name: Str) -> MessageId fails LookupError {
+  claim never panics
+
   MessageId { id: @find(:message_names, name) }
 }
 
 pub fn Catalog.term(self, name: Str) -> TermId fails LookupError {
+  claim never panics
+
   TermId { id: @find(:term_names, name) }
 }
 
 // A gender's id stands for that name in every language.
 pub fn Catalog.gender(self, name: Str) -> GenderId fails LookupError {
+  claim never panics
+
   GenderId { id: @find(:gender_names, name) }
 }
 
 pub fn Catalog.language_name(self, language: LanguageId) -> Str fails LookupError {
+  claim never panics
+
   @name_of(:language_names, language.id)
 }
 
 pub fn Catalog.term_name(self, term: TermId) -> Str fails LookupError {
+  claim never panics
+
   @name_of(:term_names, term.id)
 }
 
@@ -149,6 +163,14 @@ pub fn Catalog.format(
   arguments: [Argument],
   edit buffer: [u8],
 ) -> Report fails FormatError {
+  claim never allocates
+
+  // Terms recurse, to a depth of `max_term_depth` at most.
+  claim never panics except ["deep recursion"]
+  claim terminates
+  claim if succeeds { result.written <= min(result.full_size, buffer.size) }
+  claim if succeeds { result.is_cut() == (result.full_size > buffer.size) }
+
   if not (@owns(language.id) and @owns(message.id)) { fail :foreign_id }
   var machine = Machine { catalog: self, language: language.id.index, arguments }
   machine.format(message.id.index, edit buffer) catch failure {

@@ -36,6 +36,8 @@ pub const by_gender: u8 = 7
 // language, so borrowed text understands a case or a gender of the same name.
 pub const no_feature = 0
 
+pub fn feature_id(operand: Size) -> Size? { Size.of(operand - 1) }
+
 // Every opcode from here up writes the bytes that follow it, and says how many there are. Longer
 // text takes several instructions.
 pub const first_text: u8 = 8
@@ -60,8 +62,8 @@ pub const count_of_term = 1
 pub const first_count_argument = 2
 
 // A *noun* operand is a term or an argument, told apart by its lowest bit.
-pub fn term_noun(id: Size) -> Size { 2 * id }
-pub fn argument_noun(index: Size) -> Size { 2 * index + 1 }
+pub fn term_noun(id: Size) -> Int { 2 * id }
+pub fn argument_noun(index: Size) -> Int { 2 * index + 1 }
 
 // Each running term takes a frame of the caller's stack, which this limit keeps small.
 pub const max_term_depth = 64

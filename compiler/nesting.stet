@@ -8,7 +8,12 @@ import ./symbols { Symbols, mistake_in }
 pub fn check_terms(symbols: Symbols, terms: [Translation]) fails Mistake {
   var search = Search { symbols, terms }
   for index, term in terms {
-    _ = search.depth(index) catch problem { fail mistake_in(term, problem) }
+    _ = search.depth(index) catch failure {
+      fail mistake_in(term, match failure {
+        Problem(problem) => problem
+        TooDeep(_) => :terms_too_deep
+      })
+    }
   }
 }
 
@@ -21,11 +26,12 @@ type Search {
 }
 
 // Returns the most terms that can be running at once, from this one down.
-fn Search.depth(edit self, index: Size) -> Int fails Problem {
+fn Search.depth(edit self, index: Size) -> Int fails Problem | TooDeep {
+  max_depth max_term_depth
+
   if @depths.get(index) is some(known) { return known }
   term = @terms[index]
-  if @path.has(index) { fail :circular_term(term.name) }
-  if @path.size == max_term_depth { fail :terms_too_deep }
+  if @path.has(index) { fail Problem.circular_term(term.name) }
 
   @path.push(index)
   language = @symbols.language_names.id(term.language)
@@ -35,7 +41,7 @@ fn Search.depth(edit self, index: Size) -> Int fails Problem {
   }
 
   _ = @path.pop()
-  if deepest > max_term_depth { fail :terms_too_deep }
+  if deepest > max_term_depth { fail TooDeep {} }
   @depths[index] = deepest
   deepest
 }

@@ -1,4 +1,4 @@
-// Runs the routines of block/opcodes. Every read is checked, so a block needn't be trusted.
+// Runs the routines of block/opcodes. Every read is checked, so no block can make it panic.
 
 part of parley
 
@@ -13,10 +13,10 @@ type Machine {
 }
 
 // `language` is the one that it's written in, which decides what its jump tables' slots mean.
-data Routine { language: Size, start: Size, gender: Size = opcodes.no_feature }
+data Routine { language: Size, start: Size, gender: Size? = none }
 
 // What a term is told about the sentence that it's in.
-data Inflection { count: Int = 1, case: Size = opcodes.no_feature }
+data Inflection { count: Int = 1, case: Size? = none }
 
 fn Machine.format(edit self, message: Size, edit buffer: [u8]) -> Report {
   block = @catalog.block
@@ -79,8 +79,7 @@ fn Machine.run(edit self, routine: Routine, inflection: Inflection, edit buffer:
       opcodes.call_term => {
         term = @term(code.number(), routine.language)
         count = @count(code.number(), inflection)
-        asked = code.number()
-        case = if asked == opcodes.no_feature { inflection.case } else { asked }
+        case = opcodes.feature_id(code.number()) else inflection.case
         @run(term, Inflection { count, case }, edit buffer)
       }
       opcodes.by_case => {
@@ -122,11 +121,11 @@ inline fn Machine.choose_by_feature(
   edit code: Reader,
   language: Size,
   kind: FeatureKind,
-  feature: Size,
+  feature: Size?,
 ) -> Bool {
   jumps = code.table()
-  if feature == opcodes.no_feature { return false }
-  slot = @catalog.block.cell(kind.slots, language, kind.names, feature - 1) - 1
+  id = feature else return false
+  slot = @catalog.block.cell(kind.slots, language, kind.names, id) - 1
   if slot < 0 { return true }
   distance = jumps.get(code.bytes, slot)
   code.skip(distance)
@@ -147,9 +146,9 @@ fn string_at(arguments: [Argument], index: Size) -> Str fails Damaged {
   }
 }
 
-fn Machine.gender(edit self, noun: Size, language: Size) -> Size {
+fn Machine.gender(edit self, noun: Size, language: Size) -> Size? {
   if noun % 2 == 1 and @arguments.get(noun / 2) is some(:person(_, gender)) {
-    return if gender is some(known) { known.id.index + 1 } else { opcodes.no_feature }
+    return gender.map(known => known.id.index)
   }
 
   @term(noun, language).gender
@@ -175,7 +174,7 @@ fn Machine.term(edit self, noun: Size, language: Size) -> Routine {
 
   var header = Reader { bytes: block.bytes, at: start }
   written_in = header.number()
-  gender = header.number()
+  gender = opcodes.feature_id(header.number())
   if written_in != language and @fallback.term_from is none {
     @fallback.term_from = (term, LanguageId { id: @catalog.id_at(written_in) })
   }

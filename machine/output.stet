@@ -23,6 +23,8 @@ pub type Output {
 pub fn Output.new() -> Output { Output {} }
 
 pub inline fn Output.write(edit self, edit buffer: [u8], bytes: [u8]) fails TooLong {
+  claim if succeeds { @full_size == old @full_size + bytes.size }
+
   end = @full_size + bytes.size
   if end > buffer.size { return @overflow(edit buffer, bytes) }
   buffer[@full_size..end].copy_from(bytes)
@@ -49,6 +51,12 @@ pub fn Output.write_number(edit self, edit buffer: [u8], number: Int) fails TooL
 // Returns how many bytes of the buffer hold whole characters, and zeroes any part of one that
 // follows them. Returns none if the text had to be cut and isn't UTF-8.
 pub fn Output.finish(self, edit buffer: [u8]) -> Size? {
+  claim if @full_size <= buffer.size { result == @full_size and buffer == old buffer }
+  claim if result is some(kept) { kept <= buffer.size }
+  claim if result is some(kept) and @full_size > buffer.size {
+    every at in kept..buffer.size { buffer[at] == 0 }
+  }
+
   if @full_size <= buffer.size { return @full_size }
   kept = try whole_size(buffer, @spill.first_items(@full_size - buffer.size))
   buffer[kept..].fill(0)
