@@ -7,7 +7,6 @@
 
 must not panic
 
-import hint
 import leb128
 
 // An item is fetched with one 8-byte load, so this many bytes have to follow the last table.
@@ -68,7 +67,6 @@ pub inline fn Reader.byte(edit self) -> u8 fails Damaged {
 pub inline fn Reader.number(edit self) -> Size fails Damaged {
   first = @byte()
   if first < 0x80 { return first }
-  hint.cold_path()
   (number, end) = long_number(@bytes, @at - 1)
   @at = end
   number
@@ -76,7 +74,6 @@ pub inline fn Reader.number(edit self) -> Size fails Damaged {
 
 // Nearly every number is one byte. This doesn't take the Reader, so that it can stay in registers.
 fn long_number(bytes: [u8], start: Size) -> (Size, Size) fails Damaged {
-  hint.no_inline()
   var at: Int = start
   number = leb128.read(bytes, edit at) else fail Damaged {}
   (Size.of(number) else fail Damaged {}, at)
