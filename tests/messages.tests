@@ -47,6 +47,7 @@ test "an id from before an update is refused" {
   (common, quit) = (after.language("common"), after.message("quit"))
   expect after.format(common, before.message("quit"), [], edit buffer) fails :foreign_id
   expect after.format(before.language("common"), quit, [], edit buffer) fails :foreign_id
+  expect after.language_name(before.language("common")) fails :foreign_id
 }
 
 test "a source with nothing in it compiles" {
@@ -69,4 +70,11 @@ test "an unknown or repeated name is a mistake" {
     == `velmic: paly: there's no message "paly"`
   expect mistake_after((edit texts) => texts.add_message("orcish", "play", []))
     == `orcish: play: there's no language "orcish"`
+}
+
+test "a language lists each case and gender once" {
+  expect mistake_after((edit texts) => texts.add_language("sael", cases: ["of", "of"]))
+    == `sael: the case "of" is given twice`
+  expect mistake_after((edit texts) => texts.add_language("sael", genders: ["sun", "sun"]))
+    == `sael: the gender "sun" is given twice`
 }
