@@ -1,10 +1,10 @@
 // Compiles one translation to a routine.
 
 import leb128
-import /block/opcodes
-import /block/packed { put_number, put_table }
-import /block/plural_rules
-import /source { Choice, CountKey, Inflection, Language, Noun, ParameterKind, Part, Translation }
+import ../block/opcodes
+import ../block/packed { put_number, put_table }
+import ../block/plural_rules
+import ../source { Choice, CountKey, Inflection, Language, Noun, ParameterKind, Part, Translation }
 import ./mistakes { NameKind, Problem }
 import ./symbols { Names, Symbols, check_distinct }
 

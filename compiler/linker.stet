@@ -1,8 +1,8 @@
 // Compiles a whole Source, and gathers its routines and names into one block.
 
-import /block/layout { Section, Writer }
-import /block/plural_rules
-import /source { Declaration, Source, Translation }
+import ../block/layout { Section, Writer }
+import ../block/plural_rules
+import ../source { Declaration, Source, Translation }
 import ./emitter
 import ./mistakes { Mistake, Problem }
 import ./nesting

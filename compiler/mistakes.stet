@@ -1,6 +1,6 @@
 // What the compiler refuses, in words for a translator.
 
-import /block/opcodes { max_term_depth }
+import ../block/opcodes { max_term_depth }
 
 pub type NameKind = language | message | term | case | gender | parameter | form
 

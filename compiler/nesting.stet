@@ -1,7 +1,7 @@
 // Checks that no term names itself, and that terms nest no deeper than the machine can run them.
 
-import /block/opcodes { max_term_depth }
-import /source { Choice, Part, Translation }
+import ../block/opcodes { max_term_depth }
+import ../source { Choice, Part, Translation }
 import ./mistakes { Mistake, Problem }
 import ./symbols { Symbols, mistake_in }
 

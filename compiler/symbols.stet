@@ -1,6 +1,6 @@
 // Gives each name in a Source its id, and works out which translations each language uses.
 
-import /source { Declaration, Language, Source, Translation }
+import ../source { Declaration, Language, Source, Translation }
 import ./mistakes { Mistake, NameKind, Problem }
 
 // A name's id is its position in sorted order.
