@@ -99,8 +99,12 @@ fn check_lists(source: Source) fails Mistake {
 fn fallback_chain(name: Str, languages: [Language], names: Names) -> List<Size> fails Problem {
   var id = names.id(name), chain: List<Size> = [id]
   while languages[id].fallback is some(fallback) {
+    decreases languages.size - chain.size
+
     id = names.id(fallback)
-    if chain.has(id) { fail :circular_fallback }
+
+    // Only a circle can make a chain longer than the list of languages.
+    if chain.size >= languages.size { fail :circular_fallback }
     chain.push(id)
   }
 
