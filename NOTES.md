@@ -13,3 +13,13 @@
 5. No fallback is silent.
 6. Formatting never allocates.
 7. A damaged block or a wrong argument never crashes the game.
+
+## Other rules
+- A count is written in ASCII digits, with no separators. For another style, pass it as text as well.
+- A negative count has the plural category of its positive, but an exact form has to match its sign.
+- A form for a category that the language never gives is accepted, and never chosen.
+- Cases and genders are matched between languages by name. One that the text's language lacks gets the default form.
+- A borrowed message looks for an item in its own language and that one's fallbacks, and only then in the player's.
+- A message or an item may be missing from a language and all of its fallbacks, as regional content is. That fails when it's formatted, and not when it's compiled.
+- Terms nest at most 64 deep, which bounds the stack that formatting needs. The compiler refuses more, and refuses circles.
+- A character of over 252 bytes that would be the last one before a cut may be left out, even if it just fits.
