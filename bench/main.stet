@@ -1,137 +1,154 @@
-// Times a game of 5,000 messages and 1,000 items, each translated into 40 languages.
+// Times a large game, which is compiled and loaded, and then formats 50 million messages in screens
+// of 50 that are each redrawn 100 times.
+//
+// With the argument `parts`, it times each kind of call apart. With `digest`, it prints a checksum
+// of what each screen says and reports, for comparing two builds.
 
-import parley { Argument, Catalog, MessageId }
+import crc
+import parley { Argument, Catalog, GenderId, LanguageId, MessageId, TermId }
 import random { Rng }
-import parley/source {
-  Part, Source, by_case, by_count, by_gender, count_in, count_not_in, exactly, form, item, plural,
-  rule, show, text,
+import ./game { Shape, shape_of }
+
+const screen_count = 10_000
+const screen_size = 50
+const buffer_size = 256
+const label_size = 24
+
+const players: List<Text> = ["Mira", "Oto", "Zoë", "Александра", "xX_dragon_Xx", "さくら"]
+
+data Ids {
+  languages: List<LanguageId>,
+  messages: List<MessageId>,
+  items: List<TermId>,
+  genders: List<GenderId>,
 }
 
-const language_count = 40
-const message_count = 5000
-const item_count = 1000
-
-// How much grammar a message has.
-type Shape = plain | counted | inflected
-
-fn shape_of(message: Size) -> Shape { Shape.all[message % Shape.all.size] }
-
-fn words(edit rng: Rng, syllables: Int) -> Part {
-  choices = ["ka", "lë", "mir", " ", "to", "š", "en ", "剣"]
-  text(List.filled_by(1 + rng.below(syllables), _ => choices[rng.below(choices.size)]).join(""))
-}
-
-fn counted(edit rng: Rng) -> Part {
-  by_count(
-    "count",
-    [plural(:one, [words(edit rng, 3)]), plural(:few, [words(edit rng, 3)])],
-    [words(edit rng, 3)],
-  )
-}
-
-fn wording(edit rng: Rng, shape: Shape) -> List<Part> {
-  match shape {
-    :plain => [words(edit rng, 30)]
-    :counted => [words(edit rng, 12), show("count"), counted(edit rng), words(edit rng, 12)]
-    :inflected => {
-      verb = by_gender("what", [form("moon", [words(edit rng, 6)])], [words(edit rng, 6)])
-      loot = item("what", case: "accusative", count: "count")
-      amount =
-        by_count("count", [exactly(0, [words(edit rng, 6)])], [show("count"), text(" "), loot])
-      [show("who"), verb, amount, words(edit rng, 12)]
-    }
+fn look_up(catalog: Catalog) -> Ids {
+  Ids {
+    languages: List.filled_by(game.language_count, index => catalog.language("language {index}")),
+    messages: List.filled_by(game.message_count, index => catalog.message("message {index}")),
+    items: List.filled_by(game.item_count, index => catalog.term("item {index}")),
+    genders: game.genders.map(name => catalog.gender(name)),
   }
 }
 
-fn add_language(edit texts: Source, edit rng: Rng, name: Str) {
-  not_teen = count_not_in(11, 19, modulo: 100)
-  one = rule(:one, [count_in(1, 1, modulo: 10), not_teen])
-  few = rule(:few, [count_in(2, 4, modulo: 10), not_teen])
-  genders: List<Text> = ["sun", "moon"]
-  texts.add_language(name, [one, few], cases: ["accusative"], genders: genders)
-  for index in 0..item_count {
-    ending = by_case([form("accusative", [counted(edit rng)])], [counted(edit rng)])
-    texts.add_term(name, "item {index}", [words(edit rng, 5), ending], genders[rng.below(2)])
-  }
-
-  for index in 0..message_count {
-    texts.add_message(name, "message {index}", wording(edit rng, shape_of(index)))
-  }
+// What the screens are made of.
+data Mix {
+  only: Shape? = none,
+  large_count_percent: Int = 10,
+  label_percent: Int = 5,
+  redraws: Int = 100,
 }
 
-fn invent(edit rng: Rng) -> Source {
-  var texts = Source()
-  for index in 0..message_count {
-    texts.declare("message {index}", match shape_of(index) {
-      :plain => []
-      :counted => [("count", :count)]
-      :inflected => [("count", :count), ("what", :item), ("who", :person)]
-    })
+data Call { message: MessageId, arguments: List<Argument>, room: Size }
+
+fn draw_call(ids: Ids, mix: Mix, edit rng: Rng) -> Call {
+  var index = rng.below(ids.messages.size)
+  while mix.only is some(shape) and shape_of(index) != shape {
+    index = rng.below(ids.messages.size)
   }
 
-  for index in 0..language_count { add_language(edit texts, edit rng, "language {index}") }
-  texts
-}
-
-data Call { message: MessageId, arguments: List<Argument> }
-
-fn draw_call(catalog: Catalog, edit rng: Rng, shape: Shape, counts_below: Int) -> Call {
-  index = rng.below(message_count / Shape.all.size) * Shape.all.size + Int(shape)
-  count = rng.below(counts_below)
-  arguments: List<Argument> = match shape {
+  count = rng.below(if rng.below(100) < mix.large_count_percent { 1_000_001 } else { 100 })
+  arguments: List<Argument> = match shape_of(index) {
     :plain => []
     :counted => [:count(count)]
     :inflected => [
+      :person(players[rng.below(players.size)], ids.genders[rng.below(2)]),
       :count(count),
-      :item(catalog.term("item {rng.below(item_count)}")),
-      :person("Mira", none),
+      :item(ids.items[rng.below(ids.items.size)]),
     ]
   }
 
-  Call { message: catalog.message("message {index}"), arguments }
+  room = if rng.below(100) < mix.label_percent { label_size } else { buffer_size }
+  Call { message: ids.messages[index], arguments, room }
 }
 
-// Returns the nanoseconds that a call takes, in the best of five rounds.
-fn time_calls(catalog: Catalog, calls: [Call], room: Size) -> Int {
-  language = catalog.language("language 7")
-  repeats = 200_000 / calls.size
-  var buffer = List.filled(room, u8(0)), best = 1h, total = 0
-  for _ in 0..5 {
-    start = Clock.monotonic()
-    for _ in 0..repeats {
-      for call in calls {
-        total += catalog.format(language, call.message, call.arguments, edit buffer).written
-      }
-    }
+// The player stays in each language for an equal share of the screens.
+fn each_screen(ids: Ids, mix: Mix, screens: Size, draw: fn(LanguageId, [Call])) {
+  var rng = random.new(1)
+  for screen in 0..screens {
+    calls = List.filled_by(screen_size, _ => draw_call(ids, mix, edit rng))
+    draw(ids.languages[screen * ids.languages.size / screens], calls)
+  }
+}
 
-    best = min(best, Clock.monotonic() - start)
+data Totals { written: Int = 0, cut: Int = 0, borrowed: Int = 0 }
+
+fn redraw(catalog: Catalog, language: LanguageId, calls: [Call], times: Int, edit totals: Totals) {
+  var buffer = [u8(0); buffer_size]
+  for _ in 0..times {
+    for call in calls {
+      report = catalog.format(language, call.message, call.arguments, edit buffer[..call.room])
+      totals.written += report.written
+      totals.cut += Int(report.is_cut())
+      totals.borrowed += Int(report.fallback.message_from is not none)
+    }
+  }
+}
+
+fn play(catalog: Catalog, ids: Ids, title: Str, mix: Mix, screens: Size) {
+  var totals = Totals {}, spent = 0s
+  each_screen(ids, mix, screens, (language, calls) => {
+    start = Clock.monotonic()
+    redraw(catalog, language, calls, mix.redraws, edit totals) catch error { panic("{error}") }
+    spent += Clock.monotonic() - start
+  })
+
+  each_call = F64(spent.micros()) * 1000.0 / F64(screens * screen_size * mix.redraws)
+  Console.print("{title}: {spent.ms()} ms, {each_call.to_fixed(1)} ns a call, {totals}")
+}
+
+fn play_parts(catalog: Catalog, ids: Ids) {
+  for shape in Shape.all {
+    mix = Mix { only: shape, large_count_percent: 0, label_percent: 0 }
+    play(catalog, ids, shape.name, mix, 1000)
   }
 
-  if total == 0 { panic("nothing was written") }
-  best.micros() * 1000 / (repeats * calls.size)
+  play(catalog, ids, "large counts", Mix { only: :counted, large_count_percent: 100 }, 1000)
+  play(catalog, ids, "labels", Mix { label_percent: 100 }, 1000)
+  play(catalog, ids, "never redrawn", Mix { redraws: 1 }, 40_000)
+}
+
+fn digest(catalog: Catalog, ids: Ids) -> u32 {
+  var sum: u32 = 0, buffer = [u8(0); buffer_size]
+  each_screen(ids, Mix { label_percent: 30 }, screen_count, (language, calls) => {
+    for call in calls {
+      report = catalog.format(
+        language,
+        call.message,
+        call.arguments,
+        edit buffer[..call.room],
+      ) catch error {
+        panic("{error}")
+      }
+
+      fallback = report.fallback
+      defaults = (fallback.default_plural, fallback.default_case, fallback.default_gender)
+      lender = fallback.message_from.map(from => ids.languages.find(from) else -1) else -2
+      term = fallback.term_from.map(((item, _)) => ids.items.find(item) else -1) else -2
+      sum = crc.crc32(sum, buffer)
+      sum = crc.crc32(sum, "{report.written} {report.full_size} {defaults} {lender} {term}")
+    }
+  })
+
+  sum
 }
 
 fn main() {
-  var rng = random.new(1)
-  texts = invent(edit rng)
   start = Clock.monotonic()
+  texts = game.invent()
+  described = Clock.monotonic()
   block = texts.compile()
   compiled = Clock.monotonic()
-  Console.print("compiled {block.size.with_commas()} bytes in {(compiled - start).ms()} ms")
+  size = block.size
   catalog = Catalog.load(block)
-  Console.print("loaded in {(Clock.monotonic() - compiled).micros()} us")
-
-  Console.print("ns a call, for a screen of 50 messages and for 20,000 drawn at random:")
-  rows = [
-    (Shape.plain, 1, 256),
-    (:counted, 100, 256),
-    (:inflected, 100, 256),
-    (:inflected, 1_000_000, 256),
-    (:inflected, 100, 16),
-  ]
-  for (shape, counts_below, room) in rows {
-    calls = List.filled_by(20_000, _ => draw_call(catalog, edit rng, shape, counts_below))
-    times = "{time_calls(catalog, calls[..50], room)}, {time_calls(catalog, calls, room)}"
-    Console.print("  {shape.name}, counts below {counts_below}, in {room} bytes: {times}")
+  ids = look_up(catalog)
+  Console.print("described in {(described - start).ms()} ms")
+  Console.print("compiled to {size.with_commas()} bytes in {(compiled - described).ms()} ms")
+  Console.print("loaded and looked up in {(Clock.monotonic() - compiled).ms()} ms")
+  match Env.args() {
+    ["parts"] => play_parts(catalog, ids)
+    ["digest"] => Console.print("digest {digest(catalog, ids)}")
+    else => play(catalog, ids, "played", Mix {}, screen_count)
   }
 }
