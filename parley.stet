@@ -5,24 +5,25 @@ pub module
 
 must only panic explicitly
 
-part machine/interpreter
+part machine/arguments, machine/interpreter
 
-import leb128
 import ./block/layout { Block, Section }
 import ./block/opcodes { ParameterKind }
-import ./block/packed { Damaged, Reader }
-import ./block/plural_rules
+import ./block/packed { Damaged }
+import ./machine/code { Code }
+import ./machine/languages { Language, Slots }
 import ./machine/output { Output, TooLong }
 
 pub type LoadError = layout.LoadError
 
 // A loaded block. Formatting only reads it.
-pub type Catalog { block: Block }
+pub type Catalog { block: Block, languages: List<Language> }
 
 pub fn Catalog.load(take block: List<u8>) -> Catalog fails LoadError {
-  claim never panics
+  tested claim never panics
 
-  Catalog { block: Block.open(block) }
+  opened = Block.open(block)
+  Catalog { languages: languages.read_all(opened) catch _ { fail :damaged }, block: opened }
 }
 
 // Look an id up once, and keep it. It carries its block's checksum, so that after an update a stale
@@ -30,7 +31,7 @@ pub fn Catalog.load(take block: List<u8>) -> Catalog fails LoadError {
 data Id { index: Size, checksum: u32 }
 
 pub type LanguageId { id: Id }
-pub type MessageId { id: Id }
+pub type MessageId { id: Id, signature: Signature }
 pub type TermId { id: Id }
 pub type GenderId { id: Id }
 
@@ -40,38 +41,40 @@ pub TermId is Equal
 pub GenderId is Equal
 
 pub fn Catalog.language(self, name: Str) -> LanguageId fails LookupError {
-  claim never panics
+  tested claim never panics
 
   LanguageId { id: @find(:language_names, name) }
 }
 
 pub fn Catalog.message(self, name: Str) -> MessageId fails LookupError {
-  claim never panics
+  tested claim never panics
 
-  MessageId { id: @find(:message_names, name) }
+  id = @find(:message_names, name)
+  kinds = @block.string(:signatures, id.index) catch _ { fail :damaged }
+  MessageId { id, signature: signature_of(kinds) }
 }
 
 pub fn Catalog.term(self, name: Str) -> TermId fails LookupError {
-  claim never panics
+  tested claim never panics
 
   TermId { id: @find(:term_names, name) }
 }
 
 // A gender's id stands for that name in every language.
 pub fn Catalog.gender(self, name: Str) -> GenderId fails LookupError {
-  claim never panics
+  tested claim never panics
 
   GenderId { id: @find(:gender_names, name) }
 }
 
 pub fn Catalog.language_name(self, language: LanguageId) -> Str fails LookupError {
-  claim never panics
+  tested claim never panics
 
   @name_of(:language_names, language.id)
 }
 
 pub fn Catalog.term_name(self, term: TermId) -> Str fails LookupError {
-  claim never panics
+  tested claim never panics
 
   @name_of(:term_names, term.id)
 }
@@ -166,13 +169,15 @@ pub fn Catalog.format(
   claim never allocates
 
   // Terms recurse, to a depth of `max_term_depth` at most.
-  claim never panics except ["deep recursion"]
+  tested claim never panics except ["deep recursion"]
   claim terminates
-  claim if succeeds { result.written <= min(result.full_size, buffer.size) }
-  claim if succeeds { result.is_cut() == (result.full_size > buffer.size) }
+  tested claim if succeeds { result.written <= min(result.full_size, buffer.size) }
+  tested claim if succeeds { result.is_cut() == (result.full_size > buffer.size) }
 
   if not (@owns(language.id) and @owns(message.id)) { fail :foreign_id }
-  var machine = Machine { catalog: self, language: language.id.index, arguments }
+  player = @languages.get(language.id.index) else fail :damaged
+  if not @surely_suits(message.signature, arguments) { @check_arguments(message, arguments) }
+  var machine = Machine { catalog: self, player, arguments }
   machine.format(message.id.index, edit buffer) catch failure {
     fail match failure {
       FormatError(error) => error

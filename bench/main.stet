@@ -2,7 +2,8 @@
 // of 50 that are each redrawn 100 times.
 //
 // With the argument `parts`, it times each kind of call apart. With `digest`, it prints a checksum
-// of what each screen says and reports, for comparing two builds.
+// of what each screen says and reports, for comparing two builds. With a number, it plays only that
+// many screens, which suits a tool that counts instructions.
 
 import crc
 import parley { Argument, Catalog, GenderId, LanguageId, MessageId, TermId }
@@ -149,6 +150,8 @@ fn main() {
   match Env.args() {
     ["parts"] => play_parts(catalog, ids)
     ["digest"] => Console.print("digest {digest(catalog, ids)}")
+    [word] if word.to_int() is some(screens) and 1 <= screens <= screen_count =>
+      play(catalog, ids, "played", Mix {}, screens)
     else => play(catalog, ids, "played", Mix {}, screen_count)
   }
 }

@@ -20,6 +20,10 @@ const footer_size = 8 + checksum_size
 // The footer doubles as the last table's padding.
 claim footer_size >= packed.padding
 
+// An open block has at least this many bytes after its pool, so that the machine can read a whole
+// instruction after testing only where it starts.
+pub const reach = 512
+
 // A table of names has their positions, in sorted order, and a name's index is its id. A table of
 // code has a row for each language, in which fallbacks have already been followed.
 pub type Section =
@@ -103,7 +107,9 @@ pub fn Block.open(take bytes: List<u8>) -> Block fails LoadError {
     found = directory.table() catch _ { fail :damaged }
   }
 
-  Block { bytes, checksum, tables }
+  var padded = take bytes
+  padded.grow_to(directory_start + reach, 0)
+  Block { bytes: padded, checksum, tables }
 }
 
 pub inline fn Block.count(self, section: Section) -> Size { @tables[Int(section)].size }
@@ -112,16 +118,9 @@ pub inline fn Block.item(self, section: Section, index: Int) -> Size fails Damag
   @tables[Int(section)].get(@bytes, index)
 }
 
-// Reads a table that has a row for each language, and a column for each name in `columns`.
-pub inline fn Block.cell(
-  self,
-  section: Section,
-  language: Size,
-  columns: Section,
-  column: Size,
-) -> Size fails Damaged {
-  index = Size.of(i128(language) * @count(columns) + column) else fail Damaged {}
-  @item(section, index)
+// Returns a language's part of a table that has a column for each name in `columns`.
+pub fn Block.row(self, section: Section, language: Size, columns: Section) -> Table fails Damaged {
+  @tables[Int(section)].row(language, @count(columns))
 }
 
 pub inline fn Block.string(self, section: Section, index: Int) -> [u8] fails Damaged {

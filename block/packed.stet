@@ -24,22 +24,30 @@ pub fn put_table(edit bytes: List<u8>, items: [u64]) {
 }
 
 // Says where a table is. Its methods have to be given the bytes that it was read from.
-pub type Table { start: Size, pub readonly size: Size, width: Width }
+pub type Table { start: Size, pub readonly size: Size, width: Width, mask: u64 }
 
 type Width = Int where 1 <= it <= 8
 
-pub fn Table.empty() -> Table { Table { start: 0, size: 0, width: 1 } }
+inline fn Table.new(start: Size, size: Size, width: Width) -> Table {
+  Table { start, size, width, mask: u64.max_value() >> (64 - 8 * width) }
+}
+
+pub fn Table.empty() -> Table { Table(0, 0, 1) }
+
+pub fn Table.row(self, row: Size, columns: Size) -> Table fails Damaged {
+  first = Size.of(i128(row) * columns) else fail Damaged {}
+  if first + columns > @size { fail Damaged {} }
+  Table(Size.of(@start + first * @width) else fail Damaged {}, columns, @width)
+}
 
 pub inline fn Table.bits(self, bytes: [u8], index: Int) -> u64 fails Damaged {
   if not 0 <= index < @size { fail Damaged {} }
   word = bytes.le64(@start + index * @width) else fail Damaged {}
-  word & (u64.max_value() >> (64 - 8 * @width))
+  word & @mask
 }
 
 // Returns an item that's a position, a count or an index.
 pub inline fn Table.get(self, bytes: [u8], index: Int) -> Size fails Damaged {
-  // Nearly every jump table is a byte wide.
-  if @width == 1 and 0 <= index < @size { return bytes.get(@start + index) else fail Damaged {} }
   Size.of(@bits(bytes, index)) else fail Damaged {}
 }
 
@@ -73,7 +81,7 @@ pub inline fn Reader.number(edit self) -> Size fails Damaged {
 }
 
 // Nearly every number is one byte. This doesn't take the Reader, so that it can stay in registers.
-fn long_number(bytes: [u8], start: Size) -> (Size, Size) fails Damaged {
+pub fn long_number(bytes: [u8], start: Size) -> (Size, Size) fails Damaged {
   var at: Int = start
   number = leb128.read(bytes, edit at) else fail Damaged {}
   (Size.of(number) else fail Damaged {}, at)
@@ -92,7 +100,7 @@ pub inline fn Reader.slice(edit self, size: Size) -> [u8] fails Damaged {
 
 pub inline fn Reader.table(edit self) -> Table fails Damaged {
   header = @number()
-  found = Table { start: @at, size: header / 8, width: header % 8 + 1 }
+  found = Table(@at, header / 8, header % 8 + 1)
   @skip(found.size * found.width)
   found
 }

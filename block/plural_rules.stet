@@ -57,11 +57,24 @@ fn encode(rules: [Rule]) -> List<u8> {
   code
 }
 
-// Runs the rules whose code is at `start`. A negative count goes with its positive.
-pub inline fn slot_of(bytes: [u8], start: Size, count: Int) -> Size fails Damaged {
+// A language's rules, ready to run.
+pub type Plurals {
+  // Where the rules are in the bytes that this was read from, which its methods have to be given.
+  rules: Size,
+  small_slots: [u8; small_count_limit],
+}
+
+pub fn Plurals.new(bytes: [u8], start: Size) -> Plurals fails Damaged {
   if start > bytes.size - small_count_limit { fail Damaged {} }
-  if 0 <= count < small_count_limit { return bytes[start + count] }
-  evaluate(bytes, start + small_count_limit, count)
+  var small_slots = [u8(0); small_count_limit]
+  small_slots.copy_from(bytes[start..start + small_count_limit])
+  Plurals { rules: start + small_count_limit, small_slots }
+}
+
+// A negative count goes with its positive.
+pub inline fn Plurals.slot_of(self, bytes: [u8], count: Int) -> Size fails Damaged {
+  if 0 <= count < small_count_limit { return @small_slots[count] }
+  evaluate(bytes, @rules, count)
 }
 
 fn evaluate(bytes: [u8], start: Size, count: Int) -> Size fails Damaged {

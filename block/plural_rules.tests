@@ -1,5 +1,6 @@
 fn category_of(rules: [Rule], count: Int) -> Category {
-  categories(rules)[slot_of(compile(rules), 0, count)]
+  code = compile(rules)
+  categories(rules)[Plurals(code, 0).slot_of(code, count)]
 }
 
 fn ending(modulus: Modulus, low: Size, high: Size, is_negated: Bool = false) -> Condition {

@@ -1,183 +1,229 @@
 // Runs the routines of block/opcodes. Every read is checked, so no block can make it panic.
+//
+// A message and the terms that it names run in one function, so that their state stays in
+// registers. Only a term that's named by a term takes a call.
 
 part of parley
 
-// The state of one call of `Catalog.format`.
+// The parts of a call of `Catalog.format` that don't change, or seldom do.
 type Machine {
   catalog: read Catalog,
   // The language that the caller asked for.
-  language: Size,
+  player: read Language,
   arguments: [Argument],
-  output: Output = Output.new(),
   fallback: Fallback = Fallback {},
 }
 
 // `language` is the one that it's written in, which decides what its jump tables' slots mean.
-data Routine { language: Size, start: Size, gender: Size? = none }
+// `gender` is a feature operand.
+data Term { language: read Language, start: Size, gender: Size }
 
-// What a term is told about the sentence that it's in.
-data Inflection { count: Int = 1, case: Size? = none }
+// What a term is told about the sentence that it's in. `case` is a feature operand.
+data Inflection { count: Int, case: Size }
 
-fn Machine.format(edit self, message: Size, edit buffer: [u8]) -> Report {
-  block = @catalog.block
-  @check_arguments(block.string(:signatures, message))
-  start = block.cell(:message_code, @language, :message_names, message)
-  if start == 0 { fail FormatError.untranslated_message }
-  var header = Reader { bytes: block.bytes, at: start }
-  language = header.number()
-  if language != @language {
-    @fallback.message_from = LanguageId { id: @catalog.id_at(language) }
+inline fn Machine.format(edit self, message: Size, edit buffer: [u8]) -> Report {
+  bytes = @catalog.block.bytes[..]
+  var code = Code { bytes, at: @player.messages.get(bytes, message) }
+  if code.at == 0 { fail FormatError.untranslated_message }
+  code.check()
+  language = @read_language(edit code, @player)
+  if language.id != @player.id {
+    @fallback.message_from = LanguageId { id: @catalog.id_at(language.id) }
   }
 
-  @run(Routine { language, start: header.at }, Inflection {}, edit buffer)
-  written = @output.finish(edit buffer) else fail Damaged {}
-  Report { written, full_size: @output.full_size, fallback: @fallback }
+  var output = Output.new()
+  @run_message(edit code, language, edit output, edit buffer)
+  written = output.finish(edit buffer) else fail Damaged {}
+  Report { written, full_size: output.full_size, fallback: @fallback }
 }
 
-// All of them are checked, used or not, so that a mistake can't hide until some other language or
-// count needs the argument.
-fn Machine.check_arguments(self, signature: [u8]) fails FormatError {
-  for index, argument in @arguments {
-    kind: ParameterKind = match argument {
-      :count(_) => :count
-      :text(_) => :text
-      :item(item) if not @catalog.owns(item.id) => fail :foreign_id
-      :item(_) => :item
-      :person(_, some(gender)) if not @catalog.owns(gender.id) => fail :foreign_id
-      :person(_, _) => :person
-    }
-
-    if signature.get(index) != u8(Int(kind)) { fail :wrong_argument(index) }
-  }
-
-  if @arguments.size < signature.size { fail :wrong_argument(@arguments.size) }
+inline fn Machine.read_language(self, edit code: Code, likely: Language) -> read Language {
+  id = code.number()
+  if id == likely.id { return likely }
+  @catalog.languages.get(id) else fail Damaged {}
 }
 
-fn Machine.run(edit self, routine: Routine, inflection: Inflection, edit buffer: [u8]) {
-  max_depth opcodes.max_term_depth + 1
-
-  var code = Reader { bytes: @catalog.block.bytes, at: routine.start }
+inline fn Machine.run_message(
+  edit self,
+  edit code: Code,
+  language: Language,
+  edit output: Output,
+  edit buffer: [u8],
+) {
   loop {
-    opcode = code.byte()
-    if opcode >= opcodes.first_text {
-      @output.write(edit buffer, code.slice(opcodes.text_size(opcode)))
-      continue
-    }
-
+    code.check()
+    if code.peek() >= opcodes.first_text { output.write(edit buffer, code.text()) }
+    opcode = code.peek()
     match opcode {
       opcodes.end => return
-      opcodes.write_count => @output.write_number(edit buffer, @count(code.number(), inflection))
-      opcodes.write_string => @output.write(edit buffer, string_at(@arguments, code.number()))
+      opcodes.write_count => {
+        code.skip(1)
+        output.write_number(edit buffer, @count_argument(code.number()))
+      }
+      opcodes.write_string => {
+        code.skip(1)
+        output.write(edit buffer, string_at(@arguments, code.number()))
+      }
       opcodes.jump => {
+        code.skip(1)
         distance = code.number()
         code.skip(distance)
       }
       opcodes.by_count => {
-        count = @count(code.number(), inflection)
-        @choose_by_count(edit code, routine.language, count)
+        code.skip(1)
+        count = @count_argument(code.number())
+        if choose_by_count(edit code, language, count) { @fallback.default_plural = true }
       }
       opcodes.call_term => {
-        term = @term(code.number(), routine.language)
-        count = @count(code.number(), inflection)
-        case = opcodes.feature_id(code.number()) else inflection.case
-        @run(term, Inflection { count, case }, edit buffer)
-      }
-      opcodes.by_case => {
-        is_missing = @choose_by_feature(edit code, routine.language, :case, inflection.case)
-        if is_missing { @fallback.default_case = true }
+        code.skip(1)
+        term = @find_term(code.bytes, @term_id(code.number()), language)
+        operand = code.number()
+        count = if operand == opcodes.count_of_one { 1 } else { @count_argument(operand) }
+        @run_term(
+          code.bytes,
+          term,
+          Inflection { count, case: code.number() },
+          edit output,
+          edit buffer,
+        )
       }
       opcodes.by_gender => {
-        gender = @gender(code.number(), routine.language)
-        is_missing = @choose_by_feature(edit code, routine.language, :gender, gender)
-        if is_missing { @fallback.default_gender = true }
+        code.skip(1)
+        gender = @gender(code.bytes, code.number(), language)
+        if choose_by_feature(edit code, language.genders, gender) {
+          @fallback.default_gender = true
+        }
       }
-      else => fail Damaged {}
+      opcodes.by_case => fail Damaged {}
+      else => {}
     }
   }
 }
 
-inline fn Machine.choose_by_count(edit self, edit code: Reader, language: Size, count: Int) {
-  exact_counts = code.table()
-  jumps = code.table()
-  slot = if exact_counts.find(code.bytes, leb128.zigzag(count)) is some(index) {
-    jumps.size - exact_counts.size + index
-  } else {
-    plural_rules.slot_of(code.bytes, @catalog.block.item(:plural_rules, language), count)
+inline fn Machine.run_term(
+  edit self,
+  bytes: [u8],
+  term: Term,
+  inflection: Inflection,
+  edit output: Output,
+  edit buffer: [u8],
+) {
+  var code = Code { bytes, at: term.start }
+  language = term.language
+  loop {
+    code.check()
+    if code.peek() >= opcodes.first_text { output.write(edit buffer, code.text()) }
+    opcode = code.peek()
+    if opcode == opcodes.end { return }
+    if opcode == opcodes.by_count {
+      code.skip(2)
+      if choose_by_count(edit code, language, inflection.count) { @fallback.default_plural = true }
+    } else if opcode == opcodes.by_case {
+      code.skip(1)
+      if choose_by_feature(edit code, language.cases, inflection.case) {
+        @fallback.default_case = true
+      }
+    } else if opcode == opcodes.call_term {
+      code.skip(1)
+      inner = code.number() / 2
+      count = if code.number() == opcodes.count_of_one { 1 } else { inflection.count }
+      given = code.number()
+      case = if given == opcodes.no_feature { inflection.case } else { given }
+      output = @run_inner_term(inner, language, Inflection { count, case }, output, edit buffer)
+    } else if opcode == opcodes.jump {
+      code.skip(1)
+      distance = code.number()
+      code.skip(distance)
+    } else if opcode == opcodes.write_count {
+      code.skip(2)
+      output.write_number(edit buffer, inflection.count)
+    } else if opcode == opcodes.by_gender {
+      code.skip(1)
+      gender = @find_term(bytes, code.number() / 2, language).gender
+      if choose_by_feature(edit code, language.genders, gender) { @fallback.default_gender = true }
+    } else if opcode == opcodes.write_string {
+      fail Damaged {}
+    }
   }
-
-  distance = jumps.get(code.bytes, slot)
-  if distance == 0 and slot != 0 { @fallback.default_plural = true }
-  code.skip(distance)
 }
 
-table FeatureKind | names: Section | slots: Section {
-  case            | :case_names    | :case_slots
-  gender          | :gender_names  | :gender_slots
+fn Machine.run_inner_term(
+  edit self,
+  id: Size,
+  language: Language,
+  inflection: Inflection,
+  take output: Output,
+  edit buffer: [u8],
+) -> Output {
+  max_depth opcodes.max_term_depth - 1
+
+  bytes = @catalog.block.bytes[..]
+  var written = output
+  @run_term(bytes, @find_term(bytes, id, language), inflection, edit written, edit buffer)
+  written
+}
+
+// Returns true if the default had to stand in for a category.
+inline fn choose_by_count(edit code: Code, language: Language, count: Int) -> Bool {
+  if code.jump_if_exact(count) { return false }
+  slot = language.plurals.slot_of(code.bytes, count)
+  code.jump(slot) and slot != 0
 }
 
 // Returns true if the default had to stand in for the feature.
-inline fn Machine.choose_by_feature(
-  self,
-  edit code: Reader,
-  language: Size,
-  kind: FeatureKind,
-  feature: Size?,
-) -> Bool {
-  jumps = code.table()
-  id = feature else return false
-  slot = @catalog.block.cell(kind.slots, language, kind.names, id) - 1
-  if slot < 0 { return true }
-  distance = jumps.get(code.bytes, slot)
-  code.skip(distance)
-  distance == 0
+inline fn choose_by_feature(edit code: Code, slots: Slots, feature: Size) -> Bool {
+  if slots.find(code.bytes, feature) is some(slot) { return code.jump(slot) }
+  code.skip_table()
+  feature != opcodes.no_feature
 }
 
-fn Machine.count(self, operand: Size, inflection: Inflection) -> Int fails Damaged {
-  if operand == opcodes.count_of_one { return 1 }
-  if operand == opcodes.count_of_term { return inflection.count }
+inline fn Machine.count_argument(self, operand: Size) -> Int fails Damaged {
   some(:count(count)) = @arguments.get(operand - opcodes.first_count_argument) else fail Damaged {}
   count
 }
 
-fn string_at(arguments: [Argument], index: Size) -> Str fails Damaged {
+inline fn string_at(arguments: [Argument], index: Size) -> Str fails Damaged {
   match arguments.get(index) {
     some(:text(string)) | some(:person(string, _)) => string
     else => fail Damaged {}
   }
 }
 
-fn Machine.gender(edit self, noun: Size, language: Size) -> Size? {
+// Returns a noun's gender, as a feature operand.
+inline fn Machine.gender(edit self, bytes: [u8], noun: Size, language: Language) -> Size {
   if noun % 2 == 1 and @arguments.get(noun / 2) is some(:person(_, gender)) {
-    return gender.map(known => known.id.index)
+    known = gender else return opcodes.no_feature
+    return Size.of(known.id.index + 1) else fail Damaged {}
   }
 
-  @term(noun, language).gender
+  @find_term(bytes, @term_id(noun), language).gender
 }
 
-// Finds the term that a noun operand stands for, as text written in `language` should have it.
-fn Machine.term(edit self, noun: Size, language: Size) -> Routine {
-  var term = TermId { id: @catalog.id_at(noun / 2) }
-  if noun % 2 == 1 {
-    some(:item(item)) = @arguments.get(noun / 2) else fail Damaged {}
-    term = item
-  }
+inline fn Machine.term_id(self, noun: Size) -> Size fails Damaged {
+  if noun % 2 == 0 { return noun / 2 }
+  some(:item(item)) = @arguments.get(noun / 2) else fail Damaged {}
+  item.id.index
+}
 
-  block = @catalog.block
-  var start = block.cell(:term_code, language, :term_names, term.id.index)
+// Finds a term, as text written in `language` should have it.
+inline fn Machine.find_term(edit self, bytes: [u8], id: Size, language: Language) -> Term {
+  var code = Code { bytes, at: language.terms.get(bytes, id) }
 
   // A borrowed message can be given an item that only the player's own language names.
-  if start == 0 {
-    start = block.cell(:term_code, @language, :term_names, term.id.index)
+  if code.at == 0 {
+    code.at = @player.terms.get(bytes, id)
+    if code.at == 0 {
+      fail FormatError.untranslated_item(TermId { id: @catalog.id_at(id) })
+    }
   }
 
-  if start == 0 { fail FormatError.untranslated_item(term) }
-
-  var header = Reader { bytes: block.bytes, at: start }
-  written_in = header.number()
-  gender = opcodes.feature_id(header.number())
-  if written_in != language and @fallback.term_from is none {
-    @fallback.term_from = (term, LanguageId { id: @catalog.id_at(written_in) })
+  code.check()
+  written_in = @read_language(edit code, language)
+  if written_in.id != language.id and @fallback.term_from is none {
+    @fallback.term_from =
+      (TermId { id: @catalog.id_at(id) }, LanguageId { id: @catalog.id_at(written_in.id) })
   }
 
-  Routine { language: written_in, start: header.at, gender }
+  gender = code.number()
+  Term { language: written_in, start: code.at, gender }
 }

@@ -16,41 +16,57 @@ pub type TooLong {}
 pub type Output {
   // The size of all the text so far, whether or not it fitted.
   pub readonly full_size: Size = 0,
-  // The first bytes that didn't fit. They tell whether the buffer ends inside a character.
-  spill: [u8; max_code_point_size] = [0; max_code_point_size],
+  // The first bytes that didn't fit, lowest first. They tell whether the buffer ends inside a
+  // character.
+  spill: u32 = 0,
 }
 
 pub fn Output.new() -> Output { Output {} }
 
 pub inline fn Output.write(edit self, edit buffer: [u8], bytes: [u8]) fails TooLong {
-  claim if succeeds { @full_size == old @full_size + bytes.size }
+  tested claim if succeeds { @full_size == old @full_size + bytes.size }
 
   end = @full_size + bytes.size
-  if end > buffer.size { return @overflow(edit buffer, bytes) }
-  buffer[@full_size..end].copy_from(bytes)
+  if end <= buffer.size {
+    buffer[@full_size..end].copy_from(bytes)
+  } else {
+    if Size.of(end) is none { fail TooLong {} }
+    if @full_size < buffer.size + max_code_point_size {
+      @spill = overflow(edit buffer, @full_size, bytes, @spill)
+    }
+  }
+
   @full_size = end
 }
 
-fn Output.overflow(edit self, edit buffer: [u8], bytes: [u8]) fails TooLong {
-  start = @full_size
-  @full_size = Size.of(start + bytes.size) else fail TooLong {}
+// This doesn't take the Output, so that it can stay in registers.
+fn overflow(edit buffer: [u8], start: Size, bytes: [u8], spill: u32) -> u32 {
   if start < buffer.size {
     fitting = bytes.first_items(buffer.size - start)
     buffer[start..start + fitting.size].copy_from(fitting)
   }
 
-  for at in max(start, buffer.size)..min(@full_size, buffer.size + max_code_point_size) {
-    @spill[at - buffer.size] = bytes[at - start]
+  var spilled = spill
+  for at in max(start, buffer.size)..min(start + bytes.size, buffer.size + max_code_point_size) {
+    spilled |= u32(bytes[at - start]) << (8 * (at - buffer.size))
   }
+
+  spilled
 }
 
-pub fn Output.write_number(edit self, edit buffer: [u8], number: Int) fails TooLong {
-  number.write_digits(10, digit => @write(edit buffer, [u8(digit)]))
+pub inline fn Output.write_number(edit self, edit buffer: [u8], number: Int) fails TooLong {
+  self = with_number(self, edit buffer, number)
+}
+
+fn with_number(take output: Output, edit buffer: [u8], number: Int) -> Output fails TooLong {
+  var longer = output
+  number.write_digits(10, digit => longer.write(edit buffer, [u8(digit)]))
+  longer
 }
 
 // Returns how many bytes of the buffer hold whole characters, and zeroes any part of one that
 // follows them. Returns none if the text had to be cut and isn't UTF-8.
-pub fn Output.finish(self, edit buffer: [u8]) -> Size? {
+pub inline fn Output.finish(self, edit buffer: [u8]) -> Size? {
   claim if @full_size <= buffer.size { result == @full_size and buffer == old buffer }
   claim if result is some(kept) { kept <= buffer.size }
   claim if result is some(kept) and @full_size > buffer.size {
@@ -58,7 +74,7 @@ pub fn Output.finish(self, edit buffer: [u8]) -> Size? {
   }
 
   if @full_size <= buffer.size { return @full_size }
-  kept = try whole_size(buffer, @spill.first_items(@full_size - buffer.size))
+  kept = try whole_size(buffer, @spill.le_bytes().first_items(@full_size - buffer.size))
   buffer[kept..].fill(0)
   kept
 }

@@ -1,4 +1,4 @@
-import parley { FormatError }
+import parley { Argument, FormatError }
 import parley/source { Part, Source, show, text }
 import ./helpers { load, mistake_in, say }
 
@@ -38,4 +38,22 @@ test "an unknown or repeated parameter is a mistake" {
   var texts = with_score([])
   texts.declare("duel", [("who", :text), ("who", :text)])
   expect mistake_in(texts) == `duel: the parameter "who" is given twice`
+}
+
+test "each argument is checked, however many a message has" {
+  size = each(1, 30, 31, 32, 33, 70)
+  var texts = Source()
+  texts.add_language("common")
+  texts.declare("roll", List.filled_by(size, index => ("{index}", source.ParameterKind.count)))
+  texts.add_message("common", "roll", [])
+  catalog = load(texts)
+  sound = List.filled(size, Argument.count(0))
+  expect say(catalog, "common", "roll", sound).text == ""
+  expect say(catalog, "common", "roll", sound[1..]) fails FormatError.wrong_argument(_)
+  expect say(catalog, "common", "roll", sound.repeat(each(2, 33))) fails FormatError.wrong_argument(
+    _
+  )
+  var wrong = copy sound
+  wrong[each(0, size - 1)] = :text("")
+  expect say(catalog, "common", "roll", wrong) fails FormatError.wrong_argument(_)
 }
