@@ -2,7 +2,7 @@
 
 import crc
 import parley { Argument, Catalog }
-import random
+import random { Rng }
 import ./games { Game, message_names }
 
 fn reseal(edit block: [u8]) {
@@ -30,11 +30,8 @@ fn format_everything(game: Game, catalog: Catalog, room: Size) {
   }
 }
 
-test "a forged block may be refused or misread, but doesn't panic" (seed: u64) {
-  var rng = random.new(seed)
-  game = games.invent(edit rng)
+pub fn forge_many(game: Game, sound: List<u8>, edit rng: Rng) {
   if game.terms.is_empty() { return }
-  sound = game.source().compile()
   for _ in 0..50 {
     var block = copy sound
     for _ in 0..=rng.below(4) {
@@ -45,4 +42,10 @@ test "a forged block may be refused or misread, but doesn't panic" (seed: u64) {
     catalog = Catalog.load(block) catch _ { continue }
     format_everything(game, catalog, room: rng.below(80))
   }
+}
+
+test "a forged block may be refused or misread, but doesn't panic" (seed: u64) {
+  var rng = random.new(seed)
+  game = games.invent(edit rng)
+  forge_many(game, game.source().compile(), edit rng)
 }

@@ -1,7 +1,7 @@
 // A plain version of the whole package, which walks the translators' own trees and compares names.
 
 import parley { Argument, Catalog, Fallback, FormatError }
-import random
+import random { Rng }
 import unicode
 import parley/source { Category, Choice, CountKey, Inflection, Noun, Part }
 import ./games { Game, Language, Wording, maybe, message_names, pick }
@@ -138,11 +138,8 @@ fn compare(game: Game, catalog: Catalog, request: Request, room: Size) {
 
 const counts = [-1, 0, 1, 2, 3, 4, 11, 99, 100, 127, 128, 255, 256, 300, -1002, 12_345_678_901]
 
-test "the machine agrees with a plain reading of the translations" (seed: u64) {
-  var rng = random.new(seed)
-  game = games.invent(edit rng)
+pub fn compare_many(game: Game, catalog: Catalog, edit rng: Rng) {
   if game.terms.is_empty() { return }
-  catalog = load(game.source())
   for _ in 0..60 {
     request = Request {
       language: pick(edit rng, game.languages).name,
@@ -155,6 +152,12 @@ test "the machine agrees with a plain reading of the translations" (seed: u64) {
 
     compare(game, catalog, request, room: if rng.below(3) == 0 { rng.below(30) } else { 2000 })
   }
+}
+
+test "the machine agrees with a plain reading of the translations" (seed: u64) {
+  var rng = random.new(seed)
+  game = games.invent(edit rng)
+  compare_many(game, load(game.source()), edit rng)
 }
 
 test "the order of the calls makes no difference to the block" (seed: u64) {
