@@ -5,13 +5,14 @@ pub module
 
 must only panic explicitly
 
-part machine/arguments, machine/interpreter
+part machine/arguments, machine/interpreter, machine/version1
 
+import leb128
 import ./block/layout { Block, Section }
 import ./block/opcodes { ParameterKind }
-import ./block/packed { Damaged }
-import ./machine/code { Code }
-import ./machine/languages { Language, Slots }
+import ./block/packed { Damaged, Reader }
+import ./machine/code { Code, search_exact }
+import ./machine/languages { Language }
 import ./machine/output { Output, TooLong }
 
 pub type LoadError = layout.LoadError
@@ -51,7 +52,7 @@ pub fn Catalog.message(self, name: Str) -> MessageId fails LookupError {
 
   id = @find(:message_names, name)
   kinds = @block.string(:signatures, id.index) catch _ { fail :damaged }
-  MessageId { id, signature: signature_of(kinds) }
+  MessageId { id, signature: if @block.is_old { long_signature } else { signature_of(kinds) } }
 }
 
 pub fn Catalog.term(self, name: Str) -> TermId fails LookupError {
@@ -176,13 +177,29 @@ pub fn Catalog.format(
 
   if not (@owns(language.id) and @owns(message.id)) { fail :foreign_id }
   player = @languages.get(language.id.index) else fail :damaged
-  if not @surely_suits(message.signature, arguments) { @check_arguments(message, arguments) }
-  var machine = Machine { catalog: self, player, arguments }
-  machine.format(message.id.index, edit buffer) catch failure {
+  (given, count) = @survey(arguments)
+  {
+    if given != message.signature {
+      @check_arguments(message, arguments)
+      if @block.is_old {
+        var machine = OldMachine { catalog: self, player, arguments }
+        return machine.format(@message_start(player, message), edit buffer)
+      }
+    }
+
+    var machine = Machine { catalog: self, player, arguments }
+    machine.format(@message_start(player, message), count, edit buffer)
+  } catch failure {
     fail match failure {
       FormatError(error) => error
       TooLong(_) => FormatError.too_long
       Damaged(_) | TooDeep(_) => FormatError.damaged
     }
   }
+}
+
+inline fn Catalog.message_start(self, player: Language, message: MessageId) -> Size {
+  start = player.messages.get(@block.bytes, message.id.index)
+  if start == 0 { fail FormatError.untranslated_message }
+  start
 }

@@ -1,6 +1,6 @@
 // Writes and opens a block, which is laid out as:
 //
-//   magic      "PRLY" and the version, 1
+//   magic      "PRLY" and the version, 2
 //   pool       names and code, with each distinct piece stored once
 //   directory  a table for each Section, in order
 //   footer     where the directory starts (8 bytes), and the CRC-32 of all before it (4 bytes)
@@ -13,7 +13,10 @@ import crc
 import ./packed { Damaged, Reader, Table }
 
 const magic = "PRLY"
-const version: u8 = 1
+const version: u8 = 2
+
+// This differs only in its instructions.
+const old_version: u8 = 1
 const checksum_size = 4
 const footer_size = 8 + checksum_size
 
@@ -21,7 +24,7 @@ const footer_size = 8 + checksum_size
 claim footer_size >= packed.padding
 
 // An open block has at least this many bytes after its pool, so that the machine can read a whole
-// instruction after testing only where it starts.
+// step after testing only where it starts.
 pub const reach = 512
 
 // A table of names has their positions, in sorted order, and a name's index is its id. A table of
@@ -81,7 +84,8 @@ pub LoadError is Shown {
   fn text(self) -> Text {
     match self {
       :not_a_block => "this isn't a block of messages"
-      :unknown_version(found) => "the block is of version {found}, and not {version}"
+      :unknown_version(found) =>
+        "the block is of version {found}, and not {old_version} or {version}"
       :damaged => "the block is damaged"
     }
   }
@@ -90,13 +94,18 @@ pub LoadError is Shown {
 pub type Block {
   pub readonly bytes: List<u8>,
   pub readonly checksum: u32,
+  pub readonly is_old: Bool,
   tables: [Table; section_count],
 }
 
 pub fn Block.open(take bytes: List<u8>) -> Block fails LoadError {
   if not bytes.starts_with(magic) { fail :not_a_block }
   if bytes.size <= magic.size + footer_size { fail :damaged }
-  if bytes[magic.size] != version { fail :unknown_version(bytes[magic.size]) }
+  found_version = bytes[magic.size]
+  if found_version != version and found_version != old_version {
+    fail :unknown_version(found_version)
+  }
+
   checksum = bytes.load_le32(bytes.size - checksum_size)
   if crc.crc32(0, bytes[..bytes.size - checksum_size]) != checksum { fail :damaged }
 
@@ -109,7 +118,7 @@ pub fn Block.open(take bytes: List<u8>) -> Block fails LoadError {
 
   var padded = take bytes
   padded.grow_to(directory_start + reach, 0)
-  Block { bytes: padded, checksum, tables }
+  Block { bytes: padded, checksum, is_old: found_version == old_version, tables }
 }
 
 pub inline fn Block.count(self, section: Section) -> Size { @tables[Int(section)].size }

@@ -1,65 +1,83 @@
 // The instruction set.
 //
 // A translation compiles to a *routine*: the id of the language that it's written in, a term's
-// gender as a feature operand, and then its instructions. Each is a byte followed by its operands,
-// which are numbers and tables (see packed).
+// gender as a feature operand, and then its steps. A *step* is a text, which may be empty, and then
+// an opcode with its operands. A *text* is a byte that gives its size, and that much UTF-8.
+//
+// A routine has one *count* at a time. A term's is the one that it was given, and a message starts
+// with its last count argument. No step leads backward.
 
 // Leaves the routine.
 pub const end: u8 = 0
 
-// `write_count count` writes a count in decimal.
-pub const write_count: u8 = 1
+// Does nothing, so that longer text can take several steps.
+pub const next: u8 = 1
+
+// Writes the count in decimal.
+pub const write_count: u8 = 2
 
 // `write_string argument` writes a text argument, or a person's name.
-pub const write_string: u8 = 2
+pub const write_string: u8 = 3
 
-// `jump distance` skips that many bytes. No instruction goes backward.
-pub const jump: u8 = 3
+// `write_term noun inflection` runs a term's routine.
+pub const write_term: u8 = 4
 
-// A choice ends with a *jump table*, which gives for each slot how many bytes to skip after the
-// table. The default form comes first, so it's the one at distance 0.
-//
-// `by_count count exact_counts jumps` has a slot for each of the language's plural categories (see
-// plural_rules), and then one for each exact count. Those are zigzag codes, in rising order.
-pub const by_count: u8 = 4
+// `by_count size choice` has a slot for each count from 0 up to the byte `size`, and then one for
+// each of the language's plural categories (see plural_rules).
+pub const by_count: u8 = 5
 
-// `call_term noun count case` runs a term's routine. With no case, it passes on this routine's.
-pub const call_term: u8 = 5
-
-// `by_case jumps` has a slot for each of the language's cases.
+// `by_case choice` has the slots of a feature.
 pub const by_case: u8 = 6
 
-// `by_gender noun jumps` has a slot for each of the language's genders. The noun may be a person.
+// `by_gender noun choice` does too. The noun may be a person.
 pub const by_gender: u8 = 7
+
+// These have a distance of 2 and of 8 bytes, which is counted from its own start.
+pub const jump: u8 = 8
+pub const far_jump: u8 = 9
+
+// `use_count argument` makes that the count.
+pub const use_count: u8 = 10
+
+// `by_exact_count size` is followed by that many pairs of a count and a distance, each of 8 bytes,
+// in rising order. A distance is counted from its own start. Any other count goes on to the next
+// step.
+pub const by_exact_count: u8 = 11
+pub const exact_pair_size = 16
+
+pub const max_text_size = 255
+
+// An *operand* is one byte, or else this one and then 7 more, lowest first.
+pub const long_operand: u8 = 255
+
+// A *choice* is a byte that gives its style, and then a *jump table* with an entry for each slot.
+// These two styles lead to steps, and have entries of 2 and of 8 bytes.
+pub const near_choice: u8 = 0
+pub const far_choice: u8 = 1
+
+// Any other style is the size of the whole choice, which leads only to texts. The one that's chosen
+// is written, and the next step follows the choice.
+pub const max_text_choice_size = 255
+
+// An *entry* is a distance from the start of the choice, shifted left past the *marks*. A mark says
+// that the entry leads to a default which is standing in for a form.
+pub const mark_bits = 3
+pub const plural_mark: u64 = 1
+pub const case_mark: u64 = 2
+pub const gender_mark: u64 = 4
 
 // A *feature* operand is a case's or a gender's id plus 1, or else this. Ids are the same in every
 // language, so borrowed text understands a case or a gender of the same name.
 pub const no_feature = 0
 
-pub fn feature_id(operand: Size) -> Size? { Size.of(operand - 1) }
+// A feature's slots are one for `no_feature`, one for any that the language lacks, and then one for
+// each that it declared.
+pub const no_feature_slot = 0
+pub const first_declared_slot = 2
 
-// Every opcode from here up writes the bytes that follow it, and says how many there are. Longer
-// text takes several instructions.
-pub const first_text: u8 = 8
-pub const max_text_size = 256 - Int(first_text)
-
-pub fn text(size: Int) -> u8 {
-  require 1 <= size <= max_text_size
-  claim result >= first_text and text_size(result) == size
-
-  first_text + u8(size - 1)
-}
-
-pub fn text_size(opcode: u8) -> Size {
-  require opcode >= first_text
-
-  Int(opcode - first_text) + 1
-}
-
-// A *count* operand is the number 1, the count that this term was given, or an argument.
-pub const count_of_one = 0
-pub const count_of_term = 1
-pub const first_count_argument = 2
+// An *inflection* operand has the case, or `no_feature` to pass on this routine's. Its lowest bit
+// says whether the term is given the count, or else 1.
+pub fn inflection(case: Size, has_count: Bool) -> Int { 2 * case + Int(has_count) }
 
 // A *noun* operand is a term or an argument, told apart by its lowest bit.
 pub fn term_noun(id: Size) -> Int { 2 * id }

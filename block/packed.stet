@@ -81,7 +81,7 @@ pub inline fn Reader.number(edit self) -> Size fails Damaged {
 }
 
 // Nearly every number is one byte. This doesn't take the Reader, so that it can stay in registers.
-pub fn long_number(bytes: [u8], start: Size) -> (Size, Size) fails Damaged {
+fn long_number(bytes: [u8], start: Size) -> (Size, Size) fails Damaged {
   var at: Int = start
   number = leb128.read(bytes, edit at) else fail Damaged {}
   (Size.of(number) else fail Damaged {}, at)

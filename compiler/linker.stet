@@ -1,7 +1,6 @@
 // Compiles a whole Source, and gathers its routines and names into one block.
 
 import ../block/layout { Section, Writer }
-import ../block/plural_rules
 import ../source { Declaration, Source, Translation }
 import ./emitter
 import ./mistakes { Mistake, Problem }
@@ -20,8 +19,7 @@ pub fn link(source: Source) -> List<u8> fails Mistake {
   tables[:term_names] = add_names(edit writer, symbols.term_names)
   tables[:case_names] = add_names(edit writer, symbols.case_names)
   tables[:gender_names] = add_names(edit writer, symbols.gender_names)
-  tables[:plural_rules] =
-    symbols.languages.map(language => writer.add(plural_rules.compile(language.plurals)))
+  tables[:plural_rules] = symbols.plural_code.map(code => writer.add(code))
   tables[:case_slots] =
     symbols.languages.flat_map(language => slots(symbols.case_names, language.cases))
   tables[:gender_slots] =

@@ -1,5 +1,6 @@
 // Gives each name in a Source its id, and works out which translations each language uses.
 
+import ../block/plural_rules
 import ../source { Declaration, Language, Source, Translation }
 import ./mistakes { Mistake, NameKind, Problem }
 
@@ -41,6 +42,7 @@ pub data Symbols {
   case_names: Names,
   gender_names: Names,
   languages: List<Language>,
+  plural_code: List<List<u8>>,
   declarations: List<Declaration>,
   messages: Grid,
   terms: Grid,
@@ -64,6 +66,7 @@ pub fn Symbols.new(source: Source) -> Symbols fails Mistake | Problem {
     messages: grid(source.messages, message_names, language_names, chains),
     terms: grid(source.terms, term_names, language_names, chains),
     declarations: source.declarations.sorted_by(declaration => declaration.name),
+    plural_code: languages.map(language => plural_rules.compile(language.plurals)),
     language_names,
     message_names,
     term_names,

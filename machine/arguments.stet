@@ -6,12 +6,16 @@
 part of parley
 
 // The kinds of a message's parameters, which its id carries so that a call needn't look them up.
-// It's a 1 and then a digit in base 4 for each, or else `long_signature` if those wouldn't fit.
+// It's a 1 and then a digit in base 4 for each, or else `long_signature`, for which each call
+// takes the slow way, if those wouldn't fit or the block is old.
 type Signature = u64
 
 const max_short_signature_size = 31
 const long_signature: Signature = 0
 const empty_signature: Signature = 1
+
+// No message has this one.
+const wrong_signature: Signature = 2
 
 fn with_kind(signature: Signature, kind: ParameterKind) -> Signature {
   (signature <<% 2) | u64(Int(kind))
@@ -27,15 +31,16 @@ fn signature_of(kinds: [u8]) -> Signature {
   signature
 }
 
-// If this is false, `check_arguments` has to decide.
-inline fn Catalog.surely_suits(self, signature: Signature, arguments: [Argument]) -> Bool {
-  if arguments.size > max_short_signature_size { return false }
-  var given = empty_signature
+// Returns the arguments' signature, or `wrong_signature` if that doesn't describe them, and the
+// last count among them.
+inline fn Catalog.survey(self, arguments: [Argument]) -> (Signature, Int) {
+  var given = empty_signature, last_count = 1
   for argument in arguments {
-    given = with_kind(given, @kind_of(argument) else return false)
+    if argument is :count(count) { last_count = count }
+    given = with_kind(given, @kind_of(argument) else return (wrong_signature, last_count))
   }
 
-  given == signature
+  (if arguments.size > max_short_signature_size { wrong_signature } else { given }, last_count)
 }
 
 fn Catalog.check_arguments(self, message: MessageId, arguments: [Argument]) fails FormatError {

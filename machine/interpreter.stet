@@ -1,184 +1,131 @@
 // Runs the routines of block/opcodes. Every read is checked, so no block can make it panic.
-//
-// A message and the terms that it names run in one function, so that their state stays in
-// registers. Only a term that's named by a term takes a call.
 
 part of parley
 
-// The parts of a call of `Catalog.format` that don't change, or seldom do.
+// The state of one call of `Catalog.format`.
 type Machine {
   catalog: read Catalog,
   // The language that the caller asked for.
   player: read Language,
   arguments: [Argument],
-  fallback: Fallback = Fallback {},
+  output: Output = Output.new(),
+  // Each entry that was followed is or-ed into this, for the sake of its marks.
+  marks: u64 = 0,
+  // The ids of the first term that was borrowed, and of its language.
+  borrowed: (Size, Size)? = none,
 }
 
 // `language` is the one that it's written in, which decides what its jump tables' slots mean.
 // `gender` is a feature operand.
 data Term { language: read Language, start: Size, gender: Size }
 
-// What a term is told about the sentence that it's in. `case` is a feature operand.
-data Inflection { count: Int, case: Size }
-
-inline fn Machine.format(edit self, message: Size, edit buffer: [u8]) -> Report {
-  bytes = @catalog.block.bytes[..]
-  var code = Code { bytes, at: @player.messages.get(bytes, message) }
-  if code.at == 0 { fail FormatError.untranslated_message }
+// Formats the message whose routine is at `start`.
+inline fn Machine.format(edit self, start: Size, count: Int, edit buffer: [u8]) -> Report {
+  var code = Code { bytes: @catalog.block.bytes, at: start }
   code.check()
-  language = @read_language(edit code, @player)
-  if language.id != @player.id {
-    @fallback.message_from = LanguageId { id: @catalog.id_at(language.id) }
+  language = @language_at(code.operand(), @player)
+  @run(code.at, language, count, opcodes.no_feature, edit buffer)
+  written = @output.finish(edit buffer) else fail Damaged {}
+  fallback = Fallback {
+    message_from: @catalog.lender(language.id, @player.id),
+    term_from: @borrowed.map(((term, lender)) => @catalog.borrowed_term(term, lender)),
+    default_plural: (@marks & opcodes.plural_mark) != 0,
+    default_case: (@marks & opcodes.case_mark) != 0,
+    default_gender: (@marks & opcodes.gender_mark) != 0,
   }
 
-  var output = Output.new()
-  @run_message(edit code, language, edit output, edit buffer)
-  written = output.finish(edit buffer) else fail Damaged {}
-  Report { written, full_size: output.full_size, fallback: @fallback }
+  Report { written, full_size: @output.full_size, fallback }
 }
 
-inline fn Machine.read_language(self, edit code: Code, likely: Language) -> read Language {
-  id = code.number()
+inline fn Machine.language_at(self, id: Size, likely: Language) -> read Language {
   if id == likely.id { return likely }
   @catalog.languages.get(id) else fail Damaged {}
 }
 
-inline fn Machine.run_message(
+// `case` is a feature operand.
+fn Machine.run(
   edit self,
-  edit code: Code,
+  start: Size,
   language: Language,
-  edit output: Output,
+  first_count: Int,
+  case: Size,
   edit buffer: [u8],
 ) {
-  loop {
-    code.check()
-    if code.peek() >= opcodes.first_text { output.write(edit buffer, code.text()) }
-    opcode = code.peek()
-    match opcode {
-      opcodes.end => return
-      opcodes.write_count => {
-        code.skip(1)
-        output.write_number(edit buffer, @count_argument(code.number()))
-      }
-      opcodes.write_string => {
-        code.skip(1)
-        output.write(edit buffer, string_at(@arguments, code.number()))
-      }
-      opcodes.jump => {
-        code.skip(1)
-        distance = code.number()
-        code.skip(distance)
-      }
-      opcodes.by_count => {
-        code.skip(1)
-        count = @count_argument(code.number())
-        if choose_by_count(edit code, language, count) { @fallback.default_plural = true }
-      }
-      opcodes.call_term => {
-        code.skip(1)
-        term = @find_term(code.bytes, @term_id(code.number()), language)
-        operand = code.number()
-        count = if operand == opcodes.count_of_one { 1 } else { @count_argument(operand) }
-        @run_term(
-          code.bytes,
-          term,
-          Inflection { count, case: code.number() },
-          edit output,
-          edit buffer,
-        )
-      }
-      opcodes.by_gender => {
-        code.skip(1)
-        gender = @gender(code.bytes, code.number(), language)
-        if choose_by_feature(edit code, language.genders, gender) {
-          @fallback.default_gender = true
-        }
-      }
-      opcodes.by_case => fail Damaged {}
-      else => {}
-    }
-  }
-}
-
-inline fn Machine.run_term(
-  edit self,
-  bytes: [u8],
-  term: Term,
-  inflection: Inflection,
-  edit output: Output,
-  edit buffer: [u8],
-) {
-  var code = Code { bytes, at: term.start }
-  language = term.language
-  loop {
-    code.check()
-    if code.peek() >= opcodes.first_text { output.write(edit buffer, code.text()) }
-    opcode = code.peek()
-    if opcode == opcodes.end { return }
-    if opcode == opcodes.by_count {
-      code.skip(2)
-      if choose_by_count(edit code, language, inflection.count) { @fallback.default_plural = true }
-    } else if opcode == opcodes.by_case {
-      code.skip(1)
-      if choose_by_feature(edit code, language.cases, inflection.case) {
-        @fallback.default_case = true
-      }
-    } else if opcode == opcodes.call_term {
-      code.skip(1)
-      inner = code.number() / 2
-      count = if code.number() == opcodes.count_of_one { 1 } else { inflection.count }
-      given = code.number()
-      case = if given == opcodes.no_feature { inflection.case } else { given }
-      output = @run_inner_term(inner, language, Inflection { count, case }, output, edit buffer)
-    } else if opcode == opcodes.jump {
-      code.skip(1)
-      distance = code.number()
-      code.skip(distance)
-    } else if opcode == opcodes.write_count {
-      code.skip(2)
-      output.write_number(edit buffer, inflection.count)
-    } else if opcode == opcodes.by_gender {
-      code.skip(1)
-      gender = @find_term(bytes, code.number() / 2, language).gender
-      if choose_by_feature(edit code, language.genders, gender) { @fallback.default_gender = true }
-    } else if opcode == opcodes.write_string {
-      fail Damaged {}
-    }
-  }
-}
-
-fn Machine.run_inner_term(
-  edit self,
-  id: Size,
-  language: Language,
-  inflection: Inflection,
-  take output: Output,
-  edit buffer: [u8],
-) -> Output {
-  max_depth opcodes.max_term_depth - 1
+  max_depth opcodes.max_term_depth + 1
 
   bytes = @catalog.block.bytes[..]
-  var written = output
-  @run_term(bytes, @find_term(bytes, id, language), inflection, edit written, edit buffer)
-  written
+  var code = Code { bytes, at: start }, count = first_count
+  loop {
+    code.check()
+    @output.write(edit buffer, code.text())
+    slot = match code.byte() {
+      opcodes.end => return
+      opcodes.next => continue
+      opcodes.write_count => {
+        @output.write_number(edit buffer, count)
+        continue
+      }
+      opcodes.write_string => {
+        @output.write(edit buffer, string_at(@arguments, code.operand()))
+        continue
+      }
+      opcodes.write_term => {
+        term = @find_term(bytes, term_id(@arguments, code.operand()), language)
+        inflection = code.operand()
+        term_case = if inflection / 2 == opcodes.no_feature { case } else { inflection / 2 }
+        term_count = if inflection % 2 == 1 { count } else { 1 }
+        @run(term.start, term.language, term_count, term_case, edit buffer)
+        continue
+      }
+      opcodes.by_count => {
+        size = Int(code.byte())
+        if 0 <= count < size { count } else { size + language.plurals.slot_of(bytes, count) }
+      }
+      opcodes.by_case => language.case_slots.get(case) else fail Damaged {}
+      opcodes.by_gender => language.gender_slots.get(@gender(bytes, code.operand(), language))
+        else fail Damaged {}
+      opcodes.jump => {
+        code.jump()
+        continue
+      }
+      opcodes.far_jump => {
+        code.far_jump()
+        continue
+      }
+      opcodes.use_count => {
+        count = count_at(@arguments, code.operand())
+        continue
+      }
+      opcodes.by_exact_count => {
+        code.at = search_exact(bytes, code.at, count)
+        continue
+      }
+      else => fail Damaged {}
+    }
+
+    style = bytes[code.at]
+    if style == opcodes.far_choice {
+      entry = bytes.le64(code.at + 1 + 8 * slot) else fail Damaged {}
+      @marks |= entry
+      code.skip(entry >> opcodes.mark_bits)
+      continue
+    }
+
+    entry = u64(bytes.le16(code.at + 1 + 2 * slot) else fail Damaged {})
+    @marks |= entry
+    var form = Code { bytes, at: code.at + Int(entry >> opcodes.mark_bits) }
+    if style == opcodes.near_choice {
+      code.at = form.at
+    } else {
+      form.check()
+      @output.write(edit buffer, form.text())
+      code.at += style
+    }
+  }
 }
 
-// Returns true if the default had to stand in for a category.
-inline fn choose_by_count(edit code: Code, language: Language, count: Int) -> Bool {
-  if code.jump_if_exact(count) { return false }
-  slot = language.plurals.slot_of(code.bytes, count)
-  code.jump(slot) and slot != 0
-}
-
-// Returns true if the default had to stand in for the feature.
-inline fn choose_by_feature(edit code: Code, slots: Slots, feature: Size) -> Bool {
-  if slots.find(code.bytes, feature) is some(slot) { return code.jump(slot) }
-  code.skip_table()
-  feature != opcodes.no_feature
-}
-
-inline fn Machine.count_argument(self, operand: Size) -> Int fails Damaged {
-  some(:count(count)) = @arguments.get(operand - opcodes.first_count_argument) else fail Damaged {}
+inline fn count_at(arguments: [Argument], index: Int) -> Int fails Damaged {
+  some(:count(count)) = arguments.get(index) else fail Damaged {}
   count
 }
 
@@ -189,41 +136,56 @@ inline fn string_at(arguments: [Argument], index: Size) -> Str fails Damaged {
   }
 }
 
-// Returns a noun's gender, as a feature operand.
-inline fn Machine.gender(edit self, bytes: [u8], noun: Size, language: Language) -> Size {
-  if noun % 2 == 1 and @arguments.get(noun / 2) is some(:person(_, gender)) {
-    known = gender else return opcodes.no_feature
-    return Size.of(known.id.index + 1) else fail Damaged {}
-  }
-
-  @find_term(bytes, @term_id(noun), language).gender
+inline fn term_id(arguments: [Argument], noun: Size) -> Size fails Damaged {
+  if noun % 2 == 0 { return noun / 2 }
+  some(:item(item)) = arguments.get(noun / 2) else fail Damaged {}
+  item.id.index
 }
 
-inline fn Machine.term_id(self, noun: Size) -> Size fails Damaged {
-  if noun % 2 == 0 { return noun / 2 }
-  some(:item(item)) = @arguments.get(noun / 2) else fail Damaged {}
-  item.id.index
+// Returns a person's gender as a feature operand, or none if the noun isn't a person.
+inline fn person_gender(arguments: [Argument], noun: Size) -> Int? {
+  if noun % 2 == 0 { return none }
+  some(:person(_, gender)) = arguments.get(noun / 2) else return none
+  if gender is some(known) { known.id.index + 1 } else { opcodes.no_feature }
+}
+
+inline fn Machine.gender(edit self, bytes: [u8], noun: Size, language: Language) -> Int {
+  person_gender(@arguments, noun) else @find_term(bytes, term_id(@arguments, noun), language).gender
 }
 
 // Finds a term, as text written in `language` should have it.
 inline fn Machine.find_term(edit self, bytes: [u8], id: Size, language: Language) -> Term {
-  var code = Code { bytes, at: language.terms.get(bytes, id) }
+  var code = Code { bytes, at: @catalog.term_start(bytes, id, language, @player) }
+  code.check()
+  written_in = @language_at(code.operand(), language)
+  if written_in.id != language.id and @borrowed is none { @borrowed = (id, written_in.id) }
+  gender = code.operand()
+  Term { language: written_in, start: code.at, gender }
+}
+
+inline fn Catalog.term_start(
+  self,
+  bytes: [u8],
+  id: Size,
+  language: Language,
+  player: Language,
+) -> Size {
+  start = language.terms.get(bytes, id)
+  if start != 0 { return start }
 
   // A borrowed message can be given an item that only the player's own language names.
-  if code.at == 0 {
-    code.at = @player.terms.get(bytes, id)
-    if code.at == 0 {
-      fail FormatError.untranslated_item(TermId { id: @catalog.id_at(id) })
-    }
+  own_start = player.terms.get(bytes, id)
+  if own_start == 0 {
+    fail FormatError.untranslated_item(TermId { id: @id_at(id) })
   }
 
-  code.check()
-  written_in = @read_language(edit code, language)
-  if written_in.id != language.id and @fallback.term_from is none {
-    @fallback.term_from =
-      (TermId { id: @catalog.id_at(id) }, LanguageId { id: @catalog.id_at(written_in.id) })
-  }
+  own_start
+}
 
-  gender = code.number()
-  Term { language: written_in, start: code.at, gender }
+inline fn Catalog.lender(self, written_in: Size, player: Size) -> LanguageId? {
+  if written_in == player { none } else { LanguageId { id: @id_at(written_in) } }
+}
+
+inline fn Catalog.borrowed_term(self, term: Size, lender: Size) -> (TermId, LanguageId) {
+  (TermId { id: @id_at(term) }, LanguageId { id: @id_at(lender) })
 }

@@ -12,8 +12,9 @@ pub data Language {
   // These are its rows of the block's tables, and so are indexed by id.
   messages: Table,
   terms: Table,
-  cases: Slots,
-  genders: Slots,
+  // Where its jump tables have each case and gender, by feature operand.
+  case_slots: List<Size>,
+  gender_slots: List<Size>,
   plurals: Plurals,
 }
 
@@ -22,35 +23,17 @@ pub fn read_all(block: Block) -> List<Language> fails Damaged {
     id,
     messages: block.row(:message_code, id, :message_names),
     terms: block.row(:term_code, id, :term_names),
-    cases: Slots(block.bytes, block.row(:case_slots, id, :case_names)),
-    genders: Slots(block.bytes, block.row(:gender_slots, id, :gender_names)),
+    case_slots: slots(block.bytes, block.row(:case_slots, id, :case_names)),
+    gender_slots: slots(block.bytes, block.row(:gender_slots, id, :gender_names)),
     plurals: Plurals(block.bytes, block.item(:plural_rules, id)),
   })
 }
 
-const quick_feature_count = 64
-
-// Where a language's jump tables have each case, or each gender.
-pub type Slots {
-  row: Table,
-  // The first few again, by feature operand, or `unknown` where the row has to be asked.
-  quick: [u8; quick_feature_count],
-}
-
-const unknown: u8 = 255
-
-fn Slots.new(bytes: [u8], row: Table) -> Slots fails Damaged {
-  var quick = [unknown; quick_feature_count]
-  for id in 0..min(row.size, quick_feature_count - 1) {
-    quick[id + 1] = u8.of(row.get(bytes, id) - 1) else unknown
+fn slots(bytes: [u8], row: Table) -> List<Size> fails Damaged {
+  var found: List<Size> = [opcodes.no_feature_slot]
+  for id in 0..row.size {
+    found.push(Size.of(opcodes.first_declared_slot - 1 + row.get(bytes, id)) else fail Damaged {})
   }
 
-  Slots { row, quick }
-}
-
-// Returns none if the language lacks the feature, or the operand names none.
-pub inline fn Slots.find(self, bytes: [u8], feature: Size) -> Size? fails Damaged {
-  if feature < quick_feature_count and @quick[feature] != unknown { return @quick[feature] }
-  if feature == opcodes.no_feature { return none }
-  Size.of(@row.get(bytes, feature - 1) - 1)
+  found
 }

@@ -160,6 +160,21 @@ test "the machine agrees with a plain reading of the translations" (seed: u64) {
   compare_many(game, load(game.source()), edit rng)
 }
 
+// Writes nothing for any count that's tried, but its first form puts the others out of near reach.
+fn long_detour() -> Part {
+  unused = source.exactly(7777, [source.text("x".repeat(9000))])
+  source.by_count("count", [unused].list() + Category.all.map(one => source.plural(one, [])), [])
+}
+
+test "so do routines that are too long for near jumps" (seed: u64) {
+  var rng = random.new(seed)
+  var game = games.invent(edit rng)
+  for edit term in game.terms { term.parts.insert(0, long_detour()) }
+  for edit message in game.messages { message.parts.insert(0, long_detour()) }
+  catalog = load(game.source())
+  compare_many(game, catalog, edit rng)
+}
+
 test "the order of the calls makes no difference to the block" (seed: u64) {
   var rng = random.new(seed)
   var game = games.invent(edit rng)

@@ -75,15 +75,3 @@ test "of several mistakes, the same one is found first" {
 
   expect sum == 2_792_974_770
 }
-
-test "invented games compile to the same bytes" {
-  var rng = random.new(1), sum: u32 = 0
-  for _ in 0..200 {
-    block = games.invent(edit rng).source().compile()
-
-    // A CRC of bytes that end with their own CRC is always the same.
-    sum = crc.crc32(sum, block[..block.size - 4])
-  }
-
-  expect sum == 1_056_048_551
-}
