@@ -12,7 +12,7 @@ import ./block/layout { Block, Section }
 import ./block/opcodes { ParameterKind }
 import ./block/packed { Damaged, Reader }
 import ./machine/code { Code, search_exact }
-import ./machine/languages { Language }
+import ./machine/languages { Language, Slot }
 import ./machine/output { Output, TooLong }
 
 pub type LoadError = layout.LoadError

@@ -1,8 +1,9 @@
 // The instruction set.
 //
 // A translation compiles to a *routine*: the id of the language that it's written in, a term's
-// gender as a feature operand, and then its steps. A *step* is a text, which may be empty, and then
-// an opcode with its operands. A *text* is a byte that gives its size, and that much UTF-8.
+// gender as a feature operand and its *shape*, and then its steps. A *step* is a text, which may be
+// empty, and then an opcode with its operands. A *text* is a byte that gives its size, and that
+// much UTF-8.
 //
 // A routine has one *count* at a time. A term's is the one that it was given, and a message starts
 // with its last count argument. No step leads backward.
@@ -59,12 +60,21 @@ pub const far_choice: u8 = 1
 // is written, and the next step follows the choice.
 pub const max_text_choice_size = 255
 
-// An *entry* is a distance from the start of the choice, shifted left past the *marks*. A mark says
-// that the entry leads to a default which is standing in for a form.
+// An *entry* is a distance from the start of the choice or the declined table, shifted left past
+// the *marks*. A mark says that the entry leads to a default which is standing in for a form.
 pub const mark_bits = 3
 pub const plural_mark: u64 = 1
 pub const case_mark: u64 = 2
 pub const gender_mark: u64 = 4
+
+// A term's shape is a byte. With this one, its steps follow.
+pub const has_steps: u8 = 255
+
+// Most terms are only text that depends on the case and the count, and are *declined* instead: a
+// text for the stem, a jump table of 2-byte entries, and the texts of the endings that it leads to.
+// The table has a row for each case slot and a column for each plural slot. The shape is then the
+// size of a row in bytes, or this if one row serves every case.
+pub const has_one_row: u8 = 0
 
 // A *feature* operand is a case's or a gender's id plus 1, or else this. Ids are the same in every
 // language, so borrowed text understands a case or a gender of the same name.

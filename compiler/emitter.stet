@@ -4,6 +4,7 @@ import ../block/opcodes
 import ../block/plural_rules
 import ../source { Choice, CountKey, Inflection, Language, Noun, ParameterKind, Part, Translation }
 import ./assembler { Assembler }
+import ./declension
 import ./mistakes { NameKind, Problem }
 import ./symbols { Names, Symbols, check_distinct }
 
@@ -32,6 +33,15 @@ fn routine(
   var emitter = Emitter { symbols, language_id, parameters, is_term }
   emitter.routine(translation, is_far: false)
   if emitter.out.is_too_long { emitter.routine(translation, is_far: true) }
+  if is_term and not emitter.out.is_far {
+    var declined = List<u8>()
+    case_count = if emitter.asks_case { some(emitter.language().cases.size) } else { none }
+    columns = plural_rules.categories(emitter.language().plurals).size
+    if declension.write(edit declined, emitter.out.code, emitter.first_step, case_count, columns) {
+      return declined
+    }
+  }
+
   copy emitter.out.code
 }
 
@@ -41,6 +51,8 @@ type Emitter {
   parameters: [(Text, ParameterKind)],
   is_term: Bool,
   out: Assembler = Assembler(),
+  first_step: Size = 0,
+  asks_case: Bool = false,
   // The parameter that's the machine's count at this point, unless that depends on an earlier
   // choice.
   count: Size? = none,
@@ -53,10 +65,11 @@ fn Emitter.routine(edit self, translation: Translation, is_far: Bool) fails Prob
   @out.operand(@language_id)
   if @is_term {
     @out.operand(feature(translation.gender, @symbols.gender_names, @language().genders))
+    @out.byte(opcodes.has_steps)
   }
 
   @count = @parameters.find_last_where(((_, kind)) => kind is :count)
-  @out.start_step()
+  @first_step = @out.start_step()
   @sequence(translation.parts, is_last: true)
 }
 
@@ -212,6 +225,7 @@ fn Emitter.check_only(edit self, parts: [Part]) fails Problem {
 fn Emitter.by_case(edit self, choice: Choice<Text>, is_last: Bool) -> Bool fails Problem {
   if not @is_term { fail :case_outside_term }
   check_forms(:case, choice, @language().cases)
+  @asks_case = true
   @out.byte(opcodes.by_case)
   @by_feature(choice, @symbols.languages[@language_id].cases, opcodes.case_mark, is_last)
 }

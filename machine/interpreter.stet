@@ -74,7 +74,21 @@ fn Machine.run(
         inflection = code.operand()
         term_case = if inflection / 2 == opcodes.no_feature { case } else { inflection / 2 }
         term_count = if inflection % 2 == 1 { count } else { 1 }
-        @run(term.start, term.language, term_count, term_case, edit buffer)
+        var body = Code { bytes, at: term.start }
+        shape = body.byte()
+        if shape == opcodes.has_steps {
+          @run(body.at, term.language, term_count, term_case, edit buffer)
+          continue
+        }
+
+        @output.write(edit buffer, body.text())
+        row = term.language.case_slots.get(term_case) else fail Damaged {}
+        column = term.language.plurals.slot_of(bytes, term_count)
+        entry = u64(bytes.le16(body.at + row * shape + 2 * column) else fail Damaged {})
+        @marks |= entry
+        body.at += Int(entry >> opcodes.mark_bits)
+        body.check()
+        @output.write(edit buffer, body.text())
         continue
       }
       opcodes.by_count => {

@@ -7,14 +7,17 @@ import ../block/opcodes
 import ../block/packed { Damaged, Table }
 import ../block/plural_rules { Plurals }
 
+// A block can't have more features than it has bytes.
+pub type Slot = Int where 0 <= it <= 1 << 48
+
 pub data Language {
   id: Size,
   // These are its rows of the block's tables, and so are indexed by id.
   messages: Table,
   terms: Table,
   // Where its jump tables have each case and gender, by feature operand.
-  case_slots: List<Size>,
-  gender_slots: List<Size>,
+  case_slots: List<Slot>,
+  gender_slots: List<Slot>,
   plurals: Plurals,
 }
 
@@ -29,10 +32,10 @@ pub fn read_all(block: Block) -> List<Language> fails Damaged {
   })
 }
 
-fn slots(bytes: [u8], row: Table) -> List<Size> fails Damaged {
-  var found: List<Size> = [opcodes.no_feature_slot]
+fn slots(bytes: [u8], row: Table) -> List<Slot> fails Damaged {
+  var found: List<Slot> = [opcodes.no_feature_slot]
   for id in 0..row.size {
-    found.push(Size.of(opcodes.first_declared_slot - 1 + row.get(bytes, id)) else fail Damaged {})
+    found.push(Slot.of(opcodes.first_declared_slot - 1 + row.get(bytes, id)) else fail Damaged {})
   }
 
   found

@@ -101,7 +101,7 @@ inline fn skip_by_count(edit code: Reader, language: Language, count: Int) -> Bo
 
 // Returns true if the default had to stand in for the feature. Only those that the language
 // declared have slots.
-inline fn skip_by_feature(edit code: Reader, slots: [Size], feature: Int) -> Bool {
+inline fn skip_by_feature(edit code: Reader, slots: [Slot], feature: Int) -> Bool {
   jumps = code.table()
   slot = slots.get(feature) else fail Damaged {}
   if slot < opcodes.first_declared_slot { return slot != opcodes.no_feature_slot }

@@ -57,3 +57,16 @@ test "a case has to be one of the language's, and only a term chooses by it" {
   texts.add_term("common", "axe", [by_case([form("dative", [])], [])])
   expect mistake_in(texts) == `common: axe: there's no case "dative"`
 }
+
+test "a term is declined the same, whether or not its endings suit a table" {
+  stem = "s".repeat(each(0, 255, 256))
+  middle = "m".repeat(each(0, 20, 253, 254, 9000))
+  var texts = armory([item("what", "accusative", "n"), text(" "), item("what", "dative")])
+  adjective = by_case([form("accusative", [text("ú")])], [text("á")])
+  ending = by_count("count", [plural(:one, [text("u")]), plural(:few, [])], [text("i")])
+  texts.add_term("velmic", "saw", [text(stem), adjective, text(middle), ending])
+  catalog = load(texts)
+  answer = say(catalog, "velmic", "take", [:item(catalog.term("saw")), :count(7)], room: 20_000)
+  expect answer.text == "{stem}ú{middle}i {stem}á{middle}u"
+  expect answer.report.fallback.default_case and not answer.report.fallback.default_plural
+}
