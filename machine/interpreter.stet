@@ -24,8 +24,8 @@ inline fn Machine.format(edit self, start: Size, count: Int, edit buffer: [u8]) 
   var code = Code { bytes: @catalog.block.bytes, at: start }
   code.check()
   language = @language_at(code.operand(), @player)
-  @run(code.at, language, count, opcodes.no_feature, edit buffer)
-  written = @output.finish(edit buffer) else fail Damaged {}
+  full_size = @run(code.at, language, count, opcodes.no_feature, edit buffer, 0)
+  written = @output.finish(edit buffer, full_size) else fail Damaged {}
   fallback = Fallback {
     message_from: @catalog.lender(language.id, @player.id),
     term_from: @borrowed.map(((term, lender)) => @catalog.borrowed_term(term, lender)),
@@ -34,7 +34,7 @@ inline fn Machine.format(edit self, start: Size, count: Int, edit buffer: [u8]) 
     default_gender: (@marks & opcodes.gender_mark) != 0,
   }
 
-  Report { written, full_size: @output.full_size, fallback }
+  Report { written, full_size, fallback }
 }
 
 inline fn Machine.language_at(self, id: Size, likely: Language) -> read Language {
@@ -42,31 +42,45 @@ inline fn Machine.language_at(self, id: Size, likely: Language) -> read Language
   @catalog.languages.get(id) else fail Damaged {}
 }
 
-// `case` is a feature operand.
-fn Machine.run(
+// A message's steps are run inline, so only a term that has steps takes a call.
+fn Machine.run_term(
+  edit self,
+  start: Size,
+  language: Language,
+  count: Int,
+  case: Size,
+  edit buffer: [u8],
+  size: Size,
+) -> Size {
+  max_depth opcodes.max_term_depth
+
+  @run(start, language, count, case, edit buffer, size)
+}
+
+// Adds to a text of `first_size` bytes, and returns its new size. `case` is a feature operand.
+inline fn Machine.run(
   edit self,
   start: Size,
   language: Language,
   first_count: Int,
   case: Size,
   edit buffer: [u8],
-) {
-  max_depth opcodes.max_term_depth + 1
-
+  first_size: Size,
+) -> Size {
   bytes = @catalog.block.bytes[..]
-  var code = Code { bytes, at: start }, count = first_count
+  var code = Code { bytes, at: start }, count = first_count, size = first_size
   loop {
     code.check()
-    @output.write(edit buffer, code.text())
+    size = @output.write(edit buffer, size, code.text())
     slot = match code.byte() {
-      opcodes.end => return
+      opcodes.end => return size
       opcodes.next => continue
       opcodes.write_count => {
-        @output.write_number(edit buffer, count)
+        size = @output.write_number(edit buffer, size, count)
         continue
       }
       opcodes.write_string => {
-        @output.write(edit buffer, string_at(@arguments, code.operand()))
+        size = @output.write(edit buffer, size, string_at(@arguments, code.operand()))
         continue
       }
       opcodes.write_term => {
@@ -77,23 +91,23 @@ fn Machine.run(
         var body = Code { bytes, at: term.start }
         shape = body.byte()
         if shape == opcodes.has_steps {
-          @run(body.at, term.language, term_count, term_case, edit buffer)
+          size = @run_term(body.at, term.language, term_count, term_case, edit buffer, size)
           continue
         }
 
-        @output.write(edit buffer, body.text())
+        size = @output.write(edit buffer, size, body.text())
         row = term.language.case_slots.get(term_case) else fail Damaged {}
         column = term.language.plurals.slot_of(bytes, term_count)
         entry = u64(bytes.le16(body.at + row * shape + 2 * column) else fail Damaged {})
         @marks |= entry
         body.at += Int(entry >> opcodes.mark_bits)
         body.check()
-        @output.write(edit buffer, body.text())
+        size = @output.write(edit buffer, size, body.text())
         continue
       }
       opcodes.by_count => {
-        size = Int(code.byte())
-        if 0 <= count < size { count } else { size + language.plurals.slot_of(bytes, count) }
+        direct = Int(code.byte())
+        if 0 <= count < direct { count } else { direct + language.plurals.slot_of(bytes, count) }
       }
       opcodes.by_case => language.case_slots.get(case) else fail Damaged {}
       opcodes.by_gender => language.gender_slots.get(@gender(bytes, code.operand(), language))
@@ -132,7 +146,7 @@ fn Machine.run(
       code.at = form.at
     } else {
       form.check()
-      @output.write(edit buffer, form.text())
+      size = @output.write(edit buffer, size, form.text())
       code.at += style
     }
   }

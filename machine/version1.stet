@@ -23,6 +23,7 @@ type OldMachine {
   player: read Language,
   arguments: [Argument],
   output: Output = Output.new(),
+  size: Size = 0,
   fallback: Fallback = Fallback {},
 }
 
@@ -31,8 +32,8 @@ fn OldMachine.format(edit self, start: Size, edit buffer: [u8]) -> Report {
   language = @catalog.languages.get(header.number()) else fail Damaged {}
   @fallback.message_from = @catalog.lender(language.id, @player.id)
   @run(header.at, language, 1, opcodes.no_feature, edit buffer)
-  written = @output.finish(edit buffer) else fail Damaged {}
-  Report { written, full_size: @output.full_size, fallback: @fallback }
+  written = @output.finish(edit buffer, @size) else fail Damaged {}
+  Report { written, full_size: @size, fallback: @fallback }
 }
 
 fn OldMachine.run(
@@ -49,14 +50,15 @@ fn OldMachine.run(
   loop {
     byte = Int(code.byte())
     opcode = OldOpcode.all.get(byte) else {
-      @output.write(edit buffer, code.slice(byte - OldOpcode.all.size + 1))
+      @size = @output.write(edit buffer, @size, code.slice(byte - OldOpcode.all.size + 1))
       continue
     }
 
     match opcode {
       :end => return
-      :write_count => @output.write_number(edit buffer, @count(code.number(), count))
-      :write_string => @output.write(edit buffer, string_at(@arguments, code.number()))
+      :write_count => @size = @output.write_number(edit buffer, @size, @count(code.number(), count))
+      :write_string =>
+        @size = @output.write(edit buffer, @size, string_at(@arguments, code.number()))
       :jump => {
         distance = code.number()
         code.skip(distance)
