@@ -160,7 +160,10 @@ pub FormatError is Shown {
 // Writes a message at the start of `buffer`. If it fits, the rest of the buffer is left alone.
 // Otherwise it's cut between whole characters, and the rest is zeroed. After a failure the buffer
 // may hold part of the text.
-pub fn Catalog.format(
+//
+// This is inlined, so that plain text takes no call, and the parts of the report that you don't
+// read take no time.
+pub inline fn Catalog.format(
   self,
   language: LanguageId,
   message: MessageId,
@@ -177,29 +180,67 @@ pub fn Catalog.format(
 
   if not (@owns(language.id) and @owns(message.id)) { fail :foreign_id }
   player = @languages.get(language.id.index) else fail :damaged
-  (given, count) = @survey(arguments)
-  {
-    if given != message.signature {
-      @check_arguments(message, arguments)
-      if @block.is_old {
-        var machine = OldMachine { catalog: self, player, arguments }
-        return machine.format(@message_start(player, message), edit buffer)
-      }
+  var count = 1
+  if message.signature != empty_signature or not arguments.is_empty() {
+    if @signature_given(arguments, edit count) != message.signature {
+      return @format_slowly(player, message, arguments, edit buffer)
     }
+  }
 
-    var machine = Machine { catalog: self, player, arguments }
-    machine.format(@message_start(player, message), count, edit buffer)
-  } catch failure {
+  var code = @message_code(player, message)
+  language_id = code.operand() catch _ { fail :damaged }
+  message_from = @lender(language_id, player.id)
+  start = code.at
+  words = code.text()
+  if code.byte() == opcodes.end and words.size <= buffer.size {
+    buffer[..words.size].copy_from(words)
+    return Report {
+      written: words.size,
+      full_size: words.size,
+      fallback: Fallback { message_from },
+    }
+  }
+
+  var machine = Machine { catalog: self, player, arguments }
+  (written, full_size) = machine.format(start, language_id, count, edit buffer)
+  Report { written, full_size, fallback: machine.fallback(message_from) }
+}
+
+// For wrong arguments, very many, or an old block.
+fn Catalog.format_slowly(
+  self,
+  player: Language,
+  message: MessageId,
+  arguments: [Argument],
+  edit buffer: [u8],
+) -> Report fails FormatError {
+  count = @check_arguments(message, arguments)
+  var code = @message_code(player, message)
+  if @block.is_old {
+    var machine = OldMachine { catalog: self, player, arguments }
+    return with_format_errors(() => machine.format(code.at, edit buffer))
+  }
+
+  language_id = code.operand() catch _ { fail :damaged }
+  var machine = Machine { catalog: self, player, arguments }
+  (written, full_size) = machine.format(code.at, language_id, count, edit buffer)
+  Report { written, full_size, fallback: machine.fallback(@lender(language_id, player.id)) }
+}
+
+inline fn Catalog.message_code(self, player: Language, message: MessageId) -> Code
+    fails FormatError {
+  found = Code.find(@block.bytes, player.messages, message.id.index) catch _ { fail :damaged }
+  found else fail :untranslated_message
+}
+
+inline fn with_format_errors<T>(
+  work: fn() -> T fails FormatError | TooLong | Damaged | TooDeep,
+) -> T fails FormatError {
+  work() catch failure {
     fail match failure {
       FormatError(error) => error
       TooLong(_) => FormatError.too_long
       Damaged(_) | TooDeep(_) => FormatError.damaged
     }
   }
-}
-
-inline fn Catalog.message_start(self, player: Language, message: MessageId) -> Size {
-  start = player.messages.get(@block.bytes, message.id.index)
-  if start == 0 { fail FormatError.untranslated_message }
-  start
 }

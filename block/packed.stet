@@ -41,9 +41,10 @@ pub fn Table.row(self, row: Size, columns: Size) -> Table fails Damaged {
 }
 
 pub inline fn Table.bits(self, bytes: [u8], index: Int) -> u64 fails Damaged {
-  if not 0 <= index < @size { fail Damaged {} }
-  word = bytes.le64(@start + index * @width) else fail Damaged {}
-  word & @mask
+  if u64.wrap(index) >= u64(@size) { fail Damaged {} }
+  at = @start + index * @width
+  if at > bytes.size - 8 { fail Damaged {} }
+  bytes.load_le64(at) & @mask
 }
 
 // Returns an item that's a position, a count or an index.

@@ -18,7 +18,7 @@ const empty_signature: Signature = 1
 const wrong_signature: Signature = 2
 
 fn with_kind(signature: Signature, kind: ParameterKind) -> Signature {
-  (signature <<% 2) | u64(Int(kind))
+  signature *% 4 +% u64(Int(kind))
 }
 
 fn signature_of(kinds: [u8]) -> Signature {
@@ -31,35 +31,49 @@ fn signature_of(kinds: [u8]) -> Signature {
   signature
 }
 
-// Returns the arguments' signature, or `wrong_signature` if that doesn't describe them, and the
-// last count among them.
-inline fn Catalog.survey(self, arguments: [Argument]) -> (Signature, Int) {
-  var given = empty_signature, last_count = 1
+// Returns the arguments' signature, or `wrong_signature` if that doesn't describe them. Sets
+// `last_count` to the last count among them, if there is one.
+inline fn Catalog.signature_given(self, arguments: [Argument], edit last_count: Int) -> Signature {
+  if arguments.size > max_short_signature_size { return wrong_signature }
+  var given = empty_signature
   for argument in arguments {
-    if argument is :count(count) { last_count = count }
-    given = with_kind(given, @kind_of(argument) else return (wrong_signature, last_count))
+    match argument {
+      :count(count) => {
+        last_count = count
+        given = with_kind(given, :count)
+      }
+      :item(item) if @owns(item.id) => given = with_kind(given, :item)
+      :person(_, gender) if @owns_gender(gender) => given = with_kind(given, :person)
+      :text(_) => given = with_kind(given, :text)
+      :item(_) | :person(_, _) => return wrong_signature
+    }
   }
 
-  (if arguments.size > max_short_signature_size { wrong_signature } else { given }, last_count)
+  given
 }
 
-fn Catalog.check_arguments(self, message: MessageId, arguments: [Argument]) fails FormatError {
+// Fails at the first that's wrong, or returns the last count among them.
+fn Catalog.check_arguments(self, message: MessageId, arguments: [Argument]) -> Int
+    fails FormatError {
   kinds = @block.string(:signatures, message.id.index) catch _ { fail :damaged }
+  var last_count = 1
   for index, argument in arguments {
-    kind = @kind_of(argument) else fail :foreign_id
+    kind: ParameterKind = match argument {
+      :count(_) => :count
+      :text(_) => :text
+      :item(item) if @owns(item.id) => :item
+      :person(_, gender) if @owns_gender(gender) => :person
+      :item(_) | :person(_, _) => fail :foreign_id
+    }
+
     if kinds.get(index) != u8(Int(kind)) { fail :wrong_argument(index) }
+    if argument is :count(count) { last_count = count }
   }
 
   if arguments.size < kinds.size { fail :wrong_argument(arguments.size) }
+  last_count
 }
 
-// Returns none if the argument has an id from another catalog.
-inline fn Catalog.kind_of(self, argument: Argument) -> ParameterKind? {
-  match argument {
-    :count(_) => :count
-    :text(_) => :text
-    :item(item) => if @owns(item.id) { :item } else { none }
-    :person(_, some(gender)) if not @owns(gender.id) => none
-    :person(_, _) => :person
-  }
+inline fn Catalog.owns_gender(self, gender: GenderId?) -> Bool {
+  if gender is some(known) { @owns(known.id) } else { true }
 }

@@ -6,9 +6,17 @@ must only panic explicitly
 
 import ../block/layout { reach }
 import ../block/opcodes
-import ../block/packed { Damaged }
+import ../block/packed { Damaged, Table }
 
 pub data Code { bytes: [u8], at: Size }
+
+// Returns the routine that a language's row has for an id, already checked, or none if it has none.
+pub inline fn Code.find(bytes: [u8], row: Table, id: Size) -> Code? fails Damaged {
+  start = row.bits(bytes, id)
+  if start == 0 { return none }
+  if start > u64(bytes.size - reach) { fail Damaged {} }
+  Code { bytes, at: Int(start) }
+}
 
 pub inline fn Code.check(self) fails Damaged {
   if @at > @bytes.size - reach { fail Damaged {} }
@@ -27,11 +35,12 @@ pub inline fn Code.text(edit self) -> [u8] {
   @bytes[start..start + size]
 }
 
-pub inline fn Code.operand(edit self) -> Size {
+pub inline fn Code.operand(edit self) -> Size fails Damaged {
   first = @byte()
   if first != opcodes.long_operand { return first }
   word = @bytes.load_le64(@at - 1)
   @at += 7
+  @check()
   Int(word >> 8)
 }
 

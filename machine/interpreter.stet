@@ -19,22 +19,29 @@ type Machine {
 // `gender` is a feature operand.
 data Term { language: read Language, start: Size, gender: Size }
 
-// Formats the message whose routine is at `start`.
-inline fn Machine.format(edit self, start: Size, count: Int, edit buffer: [u8]) -> Report {
-  var code = Code { bytes: @catalog.block.bytes, at: start }
-  code.check()
-  language = @language_at(code.operand(), @player)
-  full_size = @run(code.at, language, count, opcodes.no_feature, edit buffer, 0)
-  written = @output.finish(edit buffer, full_size) else fail Damaged {}
-  fallback = Fallback {
-    message_from: @catalog.lender(language.id, @player.id),
+// Runs a message's steps. Returns how many bytes it wrote, and its full size.
+fn Machine.format(
+  edit self,
+  start: Size,
+  language_id: Size,
+  count: Int,
+  edit buffer: [u8],
+) -> (Size, Size) fails FormatError {
+  with_format_errors(() => {
+    language = @language_at(language_id, @player)
+    full_size = @run(start, language, count, opcodes.no_feature, edit buffer, 0)
+    (@output.finish(edit buffer, full_size) else fail Damaged {}, full_size)
+  })
+}
+
+inline fn Machine.fallback(self, message_from: LanguageId?) -> Fallback {
+  Fallback {
+    message_from,
     term_from: @borrowed.map(((term, lender)) => @catalog.borrowed_term(term, lender)),
     default_plural: (@marks & opcodes.plural_mark) != 0,
     default_case: (@marks & opcodes.case_mark) != 0,
     default_gender: (@marks & opcodes.gender_mark) != 0,
   }
-
-  Report { written, full_size, fallback }
 }
 
 inline fn Machine.language_at(self, id: Size, likely: Language) -> read Language {
@@ -183,31 +190,23 @@ inline fn Machine.gender(edit self, bytes: [u8], noun: Size, language: Language)
 
 // Finds a term, as text written in `language` should have it.
 inline fn Machine.find_term(edit self, bytes: [u8], id: Size, language: Language) -> Term {
-  var code = Code { bytes, at: @catalog.term_start(bytes, id, language, @player) }
-  code.check()
+  var code = @catalog.term_code(bytes, id, language, @player)
   written_in = @language_at(code.operand(), language)
   if written_in.id != language.id and @borrowed is none { @borrowed = (id, written_in.id) }
   gender = code.operand()
   Term { language: written_in, start: code.at, gender }
 }
 
-inline fn Catalog.term_start(
+inline fn Catalog.term_code(
   self,
   bytes: [u8],
   id: Size,
   language: Language,
   player: Language,
-) -> Size {
-  start = language.terms.get(bytes, id)
-  if start != 0 { return start }
-
+) -> Code {
   // A borrowed message can be given an item that only the player's own language names.
-  own_start = player.terms.get(bytes, id)
-  if own_start == 0 {
-    fail FormatError.untranslated_item(TermId { id: @id_at(id) })
-  }
-
-  own_start
+  found = Code.find(bytes, language.terms, id) else Code.find(bytes, player.terms, id)
+  found else fail FormatError.untranslated_item(TermId { id: @id_at(id) })
 }
 
 inline fn Catalog.lender(self, written_in: Size, player: Size) -> LanguageId? {

@@ -127,7 +127,7 @@ fn OldMachine.gender(edit self, noun: Size, language: Language) -> Int {
 fn OldMachine.term(edit self, noun: Size, language: Language) -> Term {
   bytes = @catalog.block.bytes[..]
   id = term_id(@arguments, noun)
-  var header = Reader { bytes, at: @catalog.term_start(bytes, id, language, @player) }
+  var header = Reader { bytes, at: @catalog.term_code(bytes, id, language, @player).at }
   written_in = @catalog.languages.get(header.number()) else fail Damaged {}
   gender = header.number()
   if written_in.id != language.id and @fallback.term_from is none {
