@@ -161,8 +161,7 @@ pub FormatError is Shown {
 // Otherwise it's cut between whole characters, and the rest is zeroed. After a failure the buffer
 // may hold part of the text.
 //
-// This is inlined, so that plain text takes no call, and the parts of the report that you don't
-// read take no time.
+// This is inlined, so that plain text takes no call.
 pub inline fn Catalog.format(
   self,
   language: LanguageId,
@@ -180,67 +179,33 @@ pub inline fn Catalog.format(
 
   if not (@owns(language.id) and @owns(message.id)) { fail :foreign_id }
   player = @languages.get(language.id.index) else fail :damaged
-  var count = 1
-  if message.signature != empty_signature or not arguments.is_empty() {
-    if @signature_given(arguments, edit count) != message.signature {
-      return @format_slowly(player, message, arguments, edit buffer)
+  if message.signature == empty_signature
+      and arguments.is_empty()
+      and @plain_text(player, message.id.index) is some((written_in, words)) {
+    kept = if words.size <= buffer.size {
+      buffer[..words.size].copy_from(words)
+      words.size
+    } else {
+      output.fill_and_cut(edit buffer, 0, words) catch _ { fail :damaged }
     }
+
+    fallback = Fallback { message_from: @lender(written_in, player.id) }
+    return Report { written: kept, full_size: words.size, fallback }
   }
 
-  var code = @message_code(player, message)
-  language_id = code.operand() catch _ { fail :damaged }
-  message_from = @lender(language_id, player.id)
-  start = code.at
-  words = code.text()
-  if code.byte() == opcodes.end and words.size <= buffer.size {
-    buffer[..words.size].copy_from(words)
-    return Report {
-      written: words.size,
-      full_size: words.size,
-      fallback: Fallback { message_from },
-    }
-  }
-
-  var machine = Machine { catalog: self, player, arguments }
-  (written, full_size) = machine.format(start, language_id, count, edit buffer)
-  Report { written, full_size, fallback: machine.fallback(message_from) }
-}
-
-// For wrong arguments, very many, or an old block.
-fn Catalog.format_slowly(
-  self,
-  player: Language,
-  message: MessageId,
-  arguments: [Argument],
-  edit buffer: [u8],
-) -> Report fails FormatError {
-  count = @check_arguments(message, arguments)
-  var code = @message_code(player, message)
-  if @block.is_old {
-    var machine = OldMachine { catalog: self, player, arguments }
-    return with_format_errors(() => machine.format(code.at, edit buffer))
-  }
-
-  language_id = code.operand() catch _ { fail :damaged }
-  var machine = Machine { catalog: self, player, arguments }
-  (written, full_size) = machine.format(code.at, language_id, count, edit buffer)
-  Report { written, full_size, fallback: machine.fallback(@lender(language_id, player.id)) }
-}
-
-inline fn Catalog.message_code(self, player: Language, message: MessageId) -> Code
-    fails FormatError {
-  found = Code.find(@block.bytes, player.messages, message.id.index) catch _ { fail :damaged }
-  found else fail :untranslated_message
-}
-
-inline fn with_format_errors<T>(
-  work: fn() -> T fails FormatError | TooLong | Damaged | TooDeep,
-) -> T fails FormatError {
-  work() catch failure {
+  @interpret(player, message.id.index, message.signature, arguments, edit buffer) catch failure {
     fail match failure {
       FormatError(error) => error
       TooLong(_) => FormatError.too_long
       Damaged(_) | TooDeep(_) => FormatError.damaged
     }
   }
+}
+
+// If a message is a single text, returns the id of the language that it's written in, and the text.
+inline fn Catalog.plain_text(self, player: Language, message: Size) -> (Size, [u8])? {
+  var code = try (Code.find(@block.bytes, player.messages, message) catch _ { return none })
+  language = code.operand() catch _ { return none }
+  words = code.text()
+  if code.byte() == opcodes.end { (language, words) } else { none }
 }

@@ -96,7 +96,7 @@ pub type Block {
   pub readonly checksum: u32,
   pub readonly is_old: Bool,
   tables: [Table; section_count],
-}
+} where bytes.size >= reach
 
 pub fn Block.open(take bytes: List<u8>) -> Block fails LoadError {
   if not bytes.starts_with(magic) { fail :not_a_block }

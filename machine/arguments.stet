@@ -53,9 +53,8 @@ inline fn Catalog.signature_given(self, arguments: [Argument], edit last_count: 
 }
 
 // Fails at the first that's wrong, or returns the last count among them.
-fn Catalog.check_arguments(self, message: MessageId, arguments: [Argument]) -> Int
-    fails FormatError {
-  kinds = @block.string(:signatures, message.id.index) catch _ { fail :damaged }
+fn Catalog.check_arguments(self, message: Size, arguments: [Argument]) -> Int fails FormatError {
+  kinds = @block.string(:signatures, message) catch _ { fail :damaged }
   var last_count = 1
   for index, argument in arguments {
     kind: ParameterKind = match argument {

@@ -2,13 +2,12 @@
 
 part of parley
 
-// The state of one call of `Catalog.format`.
+// The parts of a call of `Catalog.format` that don't change, or seldom do.
 type Machine {
   catalog: read Catalog,
   // The language that the caller asked for.
   player: read Language,
   arguments: [Argument],
-  output: Output = Output.new(),
   // Each entry that was followed is or-ed into this, for the sake of its marks.
   marks: u64 = 0,
   // The ids of the first term that was borrowed, and of its language.
@@ -19,34 +18,47 @@ type Machine {
 // `gender` is a feature operand.
 data Term { language: read Language, start: Size, gender: Size }
 
-// Runs a message's steps. Returns how many bytes it wrote, and its full size.
-fn Machine.format(
-  edit self,
-  start: Size,
-  language_id: Size,
-  count: Int,
+// Does what `Catalog.format` does, for any message.
+fn Catalog.interpret(
+  self,
+  player: Language,
+  message: Size,
+  signature: Signature,
+  arguments: [Argument],
   edit buffer: [u8],
-) -> (Size, Size) fails FormatError {
-  with_format_errors(() => {
-    language = @language_at(language_id, @player)
-    full_size = @run(start, language, count, opcodes.no_feature, edit buffer, 0)
-    (@output.finish(edit buffer, full_size) else fail Damaged {}, full_size)
-  })
+) -> Report {
+  var count = 1
+  if @signature_given(arguments, edit count) != signature {
+    count = @check_arguments(message, arguments)
+    if @block.is_old {
+      return @interpret_old(player, message, arguments, edit buffer)
+    }
+  }
+
+  var machine = Machine { catalog: self, player, arguments }, output = Output(buffer)
+  var code =
+    Code.find(@block.bytes, player.messages, message) else fail FormatError.untranslated_message
+  id = code.operand()
+  language = if id == player.id { player } else { @languages.get(id) else fail Damaged {} }
+  machine.run(code.at, language, count, opcodes.no_feature, edit output, edit buffer)
+  machine.report(output, language)
 }
 
-inline fn Machine.fallback(self, message_from: LanguageId?) -> Fallback {
-  Fallback {
-    message_from,
+inline fn Machine.report(self, output: Output, language: Language) -> Report {
+  written = output.written()
+  if (@marks % (1 << opcodes.mark_bits)) == 0 and @borrowed is none and language.id == @player.id {
+    return Report { written, full_size: output.full_size, fallback: Fallback {} }
+  }
+
+  fallback = Fallback {
+    message_from: @catalog.lender(language.id, @player.id),
     term_from: @borrowed.map(((term, lender)) => @catalog.borrowed_term(term, lender)),
     default_plural: (@marks & opcodes.plural_mark) != 0,
     default_case: (@marks & opcodes.case_mark) != 0,
     default_gender: (@marks & opcodes.gender_mark) != 0,
   }
-}
 
-inline fn Machine.language_at(self, id: Size, likely: Language) -> read Language {
-  if id == likely.id { return likely }
-  @catalog.languages.get(id) else fail Damaged {}
+  Report { written, full_size: output.full_size, fallback }
 }
 
 // A message's steps are run inline, so only a term that has steps takes a call.
@@ -56,38 +68,41 @@ fn Machine.run_term(
   language: Language,
   count: Int,
   case: Size,
+  take output: Output,
   edit buffer: [u8],
-  size: Size,
-) -> Size {
+) -> Output {
   max_depth opcodes.max_term_depth
 
-  @run(start, language, count, case, edit buffer, size)
+  var longer = output
+  @run(start, language, count, case, edit longer, edit buffer)
+  longer
 }
 
-// Adds to a text of `first_size` bytes, and returns its new size. `case` is a feature operand.
+// `case` is a feature operand.
 inline fn Machine.run(
   edit self,
   start: Size,
   language: Language,
   first_count: Int,
   case: Size,
+  edit output: Output,
   edit buffer: [u8],
-  first_size: Size,
-) -> Size {
+) {
   bytes = @catalog.block.bytes[..]
-  var code = Code { bytes, at: start }, count = first_count, size = first_size
+  var code = Code { bytes, at: start }, count = first_count
   loop {
     code.check()
-    size = @output.write(edit buffer, size, code.text())
+    words = code.text()
+    if not words.is_empty() { output.write(edit buffer, words) }
     slot = match code.byte() {
-      opcodes.end => return size
+      opcodes.end => return
       opcodes.next => continue
       opcodes.write_count => {
-        size = @output.write_number(edit buffer, size, count)
+        output.write_number(edit buffer, count)
         continue
       }
       opcodes.write_string => {
-        size = @output.write(edit buffer, size, string_at(@arguments, code.operand()))
+        output.write(edit buffer, string_at(@arguments, code.operand()))
         continue
       }
       opcodes.write_term => {
@@ -98,18 +113,18 @@ inline fn Machine.run(
         var body = Code { bytes, at: term.start }
         shape = body.byte()
         if shape == opcodes.has_steps {
-          size = @run_term(body.at, term.language, term_count, term_case, edit buffer, size)
+          output = @run_term(body.at, term.language, term_count, term_case, output, edit buffer)
           continue
         }
 
-        size = @output.write(edit buffer, size, body.text())
+        output.write(edit buffer, body.text())
         row = term.language.case_slots.get(term_case) else fail Damaged {}
         column = term.language.plurals.slot_of(bytes, term_count)
         entry = u64(bytes.le16(body.at + row * shape + 2 * column) else fail Damaged {})
         @marks |= entry
         body.at += Int(entry >> opcodes.mark_bits)
         body.check()
-        size = @output.write(edit buffer, size, body.text())
+        output.write(edit buffer, body.text())
         continue
       }
       opcodes.by_count => {
@@ -153,7 +168,7 @@ inline fn Machine.run(
       code.at = form.at
     } else {
       form.check()
-      size = @output.write(edit buffer, size, form.text())
+      output.write(edit buffer, form.text())
       code.at += style
     }
   }
@@ -190,23 +205,30 @@ inline fn Machine.gender(edit self, bytes: [u8], noun: Size, language: Language)
 
 // Finds a term, as text written in `language` should have it.
 inline fn Machine.find_term(edit self, bytes: [u8], id: Size, language: Language) -> Term {
-  var code = @catalog.term_code(bytes, id, language, @player)
-  written_in = @language_at(code.operand(), language)
-  if written_in.id != language.id and @borrowed is none { @borrowed = (id, written_in.id) }
+  var code = @term_code(bytes, id, language)
+  written_in = @term_language(id, code.operand(), language)
   gender = code.operand()
   Term { language: written_in, start: code.at, gender }
 }
 
-inline fn Catalog.term_code(
-  self,
-  bytes: [u8],
-  id: Size,
-  language: Language,
-  player: Language,
-) -> Code {
+inline fn Machine.term_code(self, bytes: [u8], id: Size, language: Language) -> Code {
+  from bytes
+
   // A borrowed message can be given an item that only the player's own language names.
-  found = Code.find(bytes, language.terms, id) else Code.find(bytes, player.terms, id)
-  found else fail FormatError.untranslated_item(TermId { id: @id_at(id) })
+  found = Code.find(bytes, language.terms, id) else Code.find(bytes, @player.terms, id)
+  found else fail FormatError.untranslated_item(TermId { id: @catalog.id_at(id) })
+}
+
+// Returns the language that a term is written in, and notes if that isn't the one `around` it.
+inline fn Machine.term_language(
+  edit self,
+  term: Size,
+  id: Size,
+  around: Language,
+) -> read Language {
+  if id == around.id { return around }
+  if @borrowed is none { @borrowed = (term, id) }
+  @catalog.languages.get(id) else fail Damaged {}
 }
 
 inline fn Catalog.lender(self, written_in: Size, player: Size) -> LanguageId? {

@@ -4,6 +4,7 @@ must not panic
 
 import arrays
 import unicode
+import ../block/packed { Damaged }
 
 const max_code_point_size = 4
 
@@ -13,96 +14,106 @@ const max_last_character_size = 252
 
 pub type TooLong {}
 
-// What didn't fit in the buffer.
-//
-// Neither the buffer nor the size of the text so far is held here, so that they can stay in
-// registers. Each call has to be given the same buffer, and the size that the last one returned.
+// The buffer isn't held here, so each call has to be given the same one. Nothing that isn't inlined
+// takes an Output, so that it can stay in registers.
 pub type Output {
-  // The first bytes that didn't fit, lowest first. They tell whether the buffer ends inside a
-  // character.
-  spill: u32 = 0,
+  // The size of all the text so far, whether or not it fitted.
+  pub readonly full_size: Size = 0,
+  // The size of the buffer, until the text is cut, and then of what was kept.
+  room: Size,
 }
 
-pub fn Output.new() -> Output { Output {} }
+pub inline fn Output.new(buffer: [u8]) -> Output { Output { room: buffer.size } }
 
-// Adds to a text of `size` bytes, and returns its new size, whether or not it fits.
-pub inline fn Output.write(edit self, edit buffer: [u8], size: Size, bytes: [u8]) -> Size
-    fails TooLong {
-  tested claim if succeeds { result == size + bytes.size }
+pub inline fn Output.written(self) -> Size { min(@full_size, @room) }
 
-  end = size + bytes.size
-  if end <= buffer.size {
-    buffer[size..end].copy_from(bytes)
-    return end
-  }
+// Adds whole code points. The first that don't fit cut the text, and zero the rest of the buffer.
+// That fails if it isn't UTF-8.
+pub inline fn Output.write(edit self, edit buffer: [u8], bytes: [u8]) fails TooLong | Damaged {
+  require @room <= buffer.size
+  tested claim if succeeds { @full_size == old @full_size + bytes.size }
 
-  if size < buffer.size + max_code_point_size { @overflow(edit buffer, size, bytes) }
-  Size.of(end) else fail TooLong {}
-}
-
-// `simd` keeps this from being inlined, which would slow the text that fits.
-simd fn Output.overflow(edit self, edit buffer: [u8], size: Size, bytes: [u8]) {
-  require buffer.size - bytes.size < size < buffer.size + max_code_point_size
-
-  room = buffer.size - size
-  if room >= 0 {
-    buffer[size..].copy_from(bytes[..room])
-    @spill = u32.wrap(bytes[room..].load_le64_padded())
+  start = @full_size
+  end = start + bytes.size
+  if end <= @room {
+    copy_short(edit buffer[start..end], bytes)
+    @full_size = end
   } else {
-    @spill |= u32.wrap(bytes.load_le64_padded()) <<% (8 * -room)
+    if start <= @room { @room = fill_and_cut(edit buffer[..@room], start, bytes) }
+    @full_size = Size.of(end) else fail TooLong {}
+  }
+}
+
+// `copy_from`, with fewer tests on the way to the size of a word or two.
+inline fn copy_short(edit to: [u8], from: [u8]) {
+  require to.size == from.size
+
+  if from.size >= 8 {
+    if from.size > 16 { return to.copy_from(from) }
+    to.store_le64(0, from.load_le64(0))
+    to.store_le64(from.size - 8, from.load_le64(from.size - 8))
+  } else if from.size >= 4 {
+    to.store_le32(0, from.load_le32(0))
+    to.store_le32(from.size - 4, from.load_le32(from.size - 4))
+  } else if from.size >= 2 {
+    to.store_le16(0, from.load_le16(0))
+    to.store_le16(from.size - 2, from.load_le16(from.size - 2))
+  } else if from.size == 1 {
+    to[0] = from[0]
   }
 }
 
 const digit_pairs: [u16; 100] =
   arrays.filled_by(pair => u16('0' + pair / 10) | (u16('0' + pair % 10) << 8))
 
-pub inline fn Output.write_number(edit self, edit buffer: [u8], size: Size, number: Int) -> Size
-    fails TooLong {
-  if 0 <= number < 100 and size + 2 <= buffer.size {
+pub inline fn Output.write_number(edit self, edit buffer: [u8], number: Int)
+    fails TooLong | Damaged {
+  require @room <= buffer.size
+
+  if 0 <= number < 100 and @full_size + 2 <= @room {
     if number < 10 {
-      buffer[size] = '0' + u8(number)
-      return size + 1
+      buffer[@full_size] = '0' + u8(number)
+      @full_size += 1
+    } else {
+      buffer.store_le16(@full_size, digit_pairs[number])
+      @full_size += 2
     }
-
-    buffer.store_le16(size, digit_pairs[number])
-    return size + 2
+  } else {
+    self = with_any_number(self, edit buffer, number)
   }
-
-  @write_any_number(edit buffer, size, number)
 }
 
-fn Output.write_any_number(edit self, edit buffer: [u8], size: Size, number: Int) -> Size
-    fails TooLong {
-  if not 0 < number < 100_000_000 {
-    var end = size
-    number.write_digits(10, digit => end = @write(edit buffer, end, [u8(digit)]))
-    return end
+fn with_any_number(take output: Output, edit buffer: [u8], number: Int) -> Output
+    fails TooLong | Damaged {
+  require output.room <= buffer.size
+
+  var longer = output
+  if 0 < number < 100_000_000 {
+    digits = four_digits(u32(number) / 10_000) | (four_digits(u32(number) % 10_000) << 32)
+    zeros = (digits & 0x0f0f_0f0f_0f0f_0f0f).trailing_zeros() / 8
+    longer.write(edit buffer, digits.le_bytes()[zeros..])
+  } else {
+    number.write_digits(10, digit => longer.write(edit buffer, [u8(digit)]))
   }
 
-  high = u32(number) / 10_000
-  digits = four_digits(high) | (four_digits(u32(number) % 10_000) << 32)
-  zeros = (digits & 0x0f0f_0f0f_0f0f_0f0f).trailing_zeros() / 8
-  @write(edit buffer, size, digits.le_bytes()[zeros..])
+  longer
 }
 
 inline fn four_digits(number: u32) -> u64 {
   u64(digit_pairs[number / 100]) | (u64(digit_pairs[number % 100]) << 16)
 }
 
-// Returns how many bytes of the buffer hold whole characters, and zeroes any part of one that
-// follows them. Returns none if the text had to be cut and isn't UTF-8.
-pub inline fn Output.finish(self, edit buffer: [u8], full_size: Size) -> Size? {
-  tested claim if full_size <= buffer.size { result == full_size and buffer == old buffer }
-  tested claim if result is some(kept) { kept <= buffer.size }
-  tested claim if result is some(kept) and full_size > buffer.size {
-    every at in kept..buffer.size { buffer[at] == 0 }
+// Fills the buffer from `start` with what fits of `bytes`. Returns how much of it then holds whole
+// characters, and zeroes the rest.
+pub fn fill_and_cut(edit buffer: [u8], start: Size, bytes: [u8]) -> Size fails Damaged {
+  require start <= buffer.size < start + bytes.size
+  tested claim if succeeds {
+    result <= buffer.size and every at in result..buffer.size { buffer[at] == 0 }
   }
 
-  if full_size <= buffer.size { full_size } else { @cut(edit buffer, full_size - buffer.size) }
-}
-
-fn Output.cut(self, edit buffer: [u8], excess: Size) -> Size? {
-  kept = try whole_size(buffer, @spill.le_bytes().first_items(excess))
+  fitting = buffer.size - start
+  buffer[start..].copy_from(bytes[..fitting])
+  kept = whole_size(buffer, bytes[fitting..].first_items(max_code_point_size)) else fail Damaged {}
   buffer[kept..].fill(0)
   kept
 }

@@ -1,8 +1,8 @@
 fn cut(pieces: [Str], room: Size) -> Text {
-  var buffer = List.filled(room, u8(0)), output = Output.new(), size: Size = 0
-  for piece in pieces { size = output.write(edit buffer, size, piece) }
-  kept = output.finish(edit buffer, size) else panic("the pieces are UTF-8")
-  expect size == pieces.sum(piece => piece.size)
+  var buffer = List.filled(room, u8(0)), output = Output(buffer)
+  for piece in pieces { output.write(edit buffer, piece) }
+  kept = output.written()
+  expect output.full_size == pieces.sum(piece => piece.size)
   expect buffer[kept..].all(byte => byte == 0)
   buffer[..kept].utf8() else panic("a code point was split")
 }
@@ -64,9 +64,10 @@ test "a number is written in decimal" (drawn: Int) {
   number = each(drawn, drawn % power, power - 1, power, -1, Int.min_value(), Int.max_value())
   digits = "{number}"
   for room in 0..=21 {
-    var buffer = List.filled(room, u8('.')), output = Output.new()
-    expect output.write_number(edit buffer, 0, number) == digits.size
-    expect output.finish(edit buffer, digits.size) == min(room, digits.size)
+    var buffer = List.filled(room, u8('.')), output = Output(buffer)
+    output.write_number(edit buffer, number)
+    expect output.full_size == digits.size
+    expect output.written() == min(room, digits.size)
     expect buffer == digits.pad_end(21, '.').first_bytes(room).bytes
   }
 }

@@ -18,30 +18,29 @@ type OldOpcode =
   | by_case
   | by_gender
 
-type OldMachine {
-  catalog: read Catalog,
-  player: read Language,
+fn Catalog.interpret_old(
+  self,
+  player: Language,
+  message: Size,
   arguments: [Argument],
-  output: Output = Output.new(),
-  size: Size = 0,
-  fallback: Fallback = Fallback {},
+  edit buffer: [u8],
+) -> Report {
+  start = player.messages.get(@block.bytes, message)
+  if start == 0 { fail FormatError.untranslated_message }
+  var header = Reader { bytes: @block.bytes, at: start }
+  language = @languages.get(header.number()) else fail Damaged {}
+  var machine = Machine { catalog: self, player, arguments }, output = Output(buffer)
+  machine.run_old(header.at, language, 1, opcodes.no_feature, edit output, edit buffer)
+  machine.report(output, language)
 }
 
-fn OldMachine.format(edit self, start: Size, edit buffer: [u8]) -> Report {
-  var header = Reader { bytes: @catalog.block.bytes, at: start }
-  language = @catalog.languages.get(header.number()) else fail Damaged {}
-  @fallback.message_from = @catalog.lender(language.id, @player.id)
-  @run(header.at, language, 1, opcodes.no_feature, edit buffer)
-  written = @output.finish(edit buffer, @size) else fail Damaged {}
-  Report { written, full_size: @size, fallback: @fallback }
-}
-
-fn OldMachine.run(
+fn Machine.run_old(
   edit self,
   start: Size,
   language: Language,
   count: Int,
   case: Size,
+  edit output: Output,
   edit buffer: [u8],
 ) {
   max_depth opcodes.max_term_depth + 1
@@ -50,40 +49,60 @@ fn OldMachine.run(
   loop {
     byte = Int(code.byte())
     opcode = OldOpcode.all.get(byte) else {
-      @size = @output.write(edit buffer, @size, code.slice(byte - OldOpcode.all.size + 1))
+      write_old_text(edit code, byte - OldOpcode.all.size + 1, edit output, edit buffer)
       continue
     }
 
     match opcode {
       :end => return
-      :write_count => @size = @output.write_number(edit buffer, @size, @count(code.number(), count))
-      :write_string =>
-        @size = @output.write(edit buffer, @size, string_at(@arguments, code.number()))
+      :write_count => output.write_number(edit buffer, @old_count(code.number(), count))
+      :write_string => output.write(edit buffer, string_at(@arguments, code.number()))
       :jump => {
         distance = code.number()
         code.skip(distance)
       }
       :by_count => {
-        chosen_by = @count(code.number(), count)
-        if skip_by_count(edit code, language, chosen_by) { @fallback.default_plural = true }
+        chosen_by = @old_count(code.number(), count)
+        if skip_by_count(edit code, language, chosen_by) { @marks |= opcodes.plural_mark }
       }
       :call_term => {
-        term = @term(code.number(), language)
-        term_count = @count(code.number(), count)
+        term = @old_term(code.number(), language)
+        term_count = @old_count(code.number(), count)
         given = code.number()
         term_case = if given == opcodes.no_feature { case } else { given }
-        @run(term.start, term.language, term_count, term_case, edit buffer)
+        @run_old(term.start, term.language, term_count, term_case, edit output, edit buffer)
       }
       :by_case => {
-        if skip_by_feature(edit code, language.case_slots, case) { @fallback.default_case = true }
+        if skip_by_feature(edit code, language.case_slots, case) { @marks |= opcodes.case_mark }
       }
       :by_gender => {
-        gender = @gender(code.number(), language)
+        gender = @old_gender(code.number(), language)
         is_missing = skip_by_feature(edit code, language.gender_slots, gender)
-        if is_missing { @fallback.default_gender = true }
+        if is_missing { @marks |= opcodes.gender_mark }
       }
     }
   }
+}
+
+// Long text took several instructions, each of this size but the last.
+const old_text_size = 248
+
+// Those can split a code point, and Output needs it whole. So the ends of the two are joined, and
+// the start of the next is passed over.
+inline fn write_old_text(edit code: Reader, size: Size, edit output: Output, edit buffer: [u8]) {
+  var words = code.slice(size)
+  while words.size > 0 and words[0] is 0x80..=0xbf { words = words[1..] }
+  whole = if size == old_text_size { words.trim_partial_char() } else { words }
+  output.write(edit buffer, whole)
+  if whole.size == words.size { return }
+
+  head = words[whole.size..].first_items(3)
+  tail = code.bytes.slice(code.at + 1, code.at + 5) else fail Damaged {}
+  var joined = [u8(0); 7]
+  joined[..head.size].copy_from(head)
+  joined[head.size..head.size + 4].copy_from(tail)
+  (_, point_size) = joined.decode_char(0) else fail Damaged {}
+  output.write(edit buffer, joined[..point_size])
 }
 
 // Returns true if the default had to stand in for a category.
@@ -112,7 +131,7 @@ inline fn skip_by_feature(edit code: Reader, slots: [Slot], feature: Int) -> Boo
   distance == 0
 }
 
-fn OldMachine.count(self, operand: Size, term_count: Int) -> Int fails Damaged {
+fn Machine.old_count(self, operand: Size, term_count: Int) -> Int fails Damaged {
   match operand {
     0 => 1
     1 => term_count
@@ -120,19 +139,15 @@ fn OldMachine.count(self, operand: Size, term_count: Int) -> Int fails Damaged {
   }
 }
 
-fn OldMachine.gender(edit self, noun: Size, language: Language) -> Int {
-  person_gender(@arguments, noun) else @term(noun, language).gender
+fn Machine.old_gender(edit self, noun: Size, language: Language) -> Int {
+  person_gender(@arguments, noun) else @old_term(noun, language).gender
 }
 
-fn OldMachine.term(edit self, noun: Size, language: Language) -> Term {
+fn Machine.old_term(edit self, noun: Size, language: Language) -> Term {
   bytes = @catalog.block.bytes[..]
   id = term_id(@arguments, noun)
-  var header = Reader { bytes, at: @catalog.term_code(bytes, id, language, @player).at }
-  written_in = @catalog.languages.get(header.number()) else fail Damaged {}
+  var header = Reader { bytes, at: @term_code(bytes, id, language).at }
+  written_in = @term_language(id, header.number(), language)
   gender = header.number()
-  if written_in.id != language.id and @fallback.term_from is none {
-    @fallback.term_from = @catalog.borrowed_term(id, written_in.id)
-  }
-
   Term { language: written_in, start: header.at, gender }
 }

@@ -39,6 +39,17 @@ test "text of any length comes out whole, and the rest of the buffer is left alo
   expect report.written == words.size and buffer == concat([words, ".".repeat(40)])
 }
 
+test "text that takes several steps is cut between characters too" {
+  var texts = menu()
+  start = "x".repeat(each(0..5))
+  texts.add_message("velmic", "quit", [text(start), text("剣\u{301}".repeat(110))])
+  catalog = load(texts)
+  for room in 0..=550 {
+    said = say(catalog, "velmic", "quit", room: start.size + room)
+    expect said.text == start + "剣\u{301}".repeat(room / 5)
+  }
+}
+
 test "an id from before an update is refused" {
   var texts = menu(), buffer = [u8(0); 8]
   before = load(texts)
