@@ -12,6 +12,7 @@ import ./block/layout { Block, Section }
 import ./block/opcodes { ParameterKind }
 import ./block/packed { Damaged, Reader }
 import ./machine/code { Code, search_exact }
+import ./machine/cutting
 import ./machine/languages { Language, Slot }
 import ./machine/output { Output, TooLong }
 
@@ -186,7 +187,7 @@ pub inline fn Catalog.format(
       buffer[..words.size].copy_from(words)
       words.size
     } else {
-      output.fill_and_cut(edit buffer, 0, words) catch _ { fail :damaged }
+      cutting.fill_and_cut(edit buffer, 0, words) catch _ { fail :damaged }
     }
 
     fallback = Fallback { message_from: @lender(written_in, player.id) }

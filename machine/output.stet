@@ -1,16 +1,10 @@
-// Fills the caller's buffer, measures what doesn't fit, and cuts between whole characters.
+// Fills the caller's buffer, and measures what doesn't fit.
 
 must not panic
 
 import arrays
-import unicode
 import ../block/packed { Damaged }
-
-const max_code_point_size = 4
-
-// The longest character that can be kept as the last one before a cut. Telling whether it's
-// complete takes a copy on the stack. The longest emoji has 35 bytes.
-const max_last_character_size = 252
+import ./cutting { fill_and_cut }
 
 pub type TooLong {}
 
@@ -101,38 +95,4 @@ fn with_any_number(take output: Output, edit buffer: [u8], number: Int) -> Outpu
 
 inline fn four_digits(number: u32) -> u64 {
   u64(digit_pairs[number / 100]) | (u64(digit_pairs[number % 100]) << 16)
-}
-
-// Fills the buffer from `start` with what fits of `bytes`. Returns how much of it then holds whole
-// characters, and zeroes the rest.
-pub fn fill_and_cut(edit buffer: [u8], start: Size, bytes: [u8]) -> Size fails Damaged {
-  require start <= buffer.size < start + bytes.size
-  tested claim if succeeds {
-    result <= buffer.size and every at in result..buffer.size { buffer[at] == 0 }
-  }
-
-  fitting = buffer.size - start
-  buffer[start..].copy_from(bytes[..fitting])
-  kept = whole_size(buffer, bytes[fitting..].first_items(max_code_point_size)) else fail Damaged {}
-  buffer[kept..].fill(0)
-  kept
-}
-
-// Returns the last boundary between characters in `fitted`, a text that goes on with `spill`.
-fn whole_size(fitted: [u8], spill: [u8]) -> Size? {
-  require spill.size <= max_code_point_size
-
-  text = try fitted.trim_partial_char().utf8()
-  if text.is_empty() { return 0 }
-  last_start = unicode.grapheme_start(text, text.size - 1)
-  last_size = text.size - last_start
-  if last_size > max_last_character_size { return last_start }
-
-  // The last character is whole unless the next code point belongs to it.
-  var window = [u8(0); max_last_character_size + 2 * max_code_point_size]
-  tail = fitted[last_start..]
-  window[..tail.size].copy_from(tail)
-  window[tail.size..tail.size + spill.size].copy_from(spill)
-  joined = try window[..tail.size + spill.size].trim_partial_char().utf8()
-  if unicode.grapheme_start(joined, last_size) == last_size { text.size } else { last_start }
 }

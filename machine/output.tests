@@ -1,3 +1,5 @@
+import unicode
+
 fn cut(pieces: [Str], room: Size) -> Text {
   var buffer = List.filled(room, u8(0)), output = Output(buffer)
   for piece in pieces { output.write(edit buffer, piece) }

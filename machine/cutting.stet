@@ -1,0 +1,189 @@
+// Cuts text between whole characters.
+//
+// Nearly all text is letters with marks on them, and there a small table finds the boundary.
+// Wherever it can't be sure, Unicode's own rules do.
+
+must not panic
+
+import unicode
+import ../block/packed { Damaged }
+
+const max_code_point_size = 4
+
+// The longest character that can be kept as the last one before a cut. Telling whether it's
+// complete takes a copy on the stack. The longest emoji has 35 bytes.
+const max_last_character_size = 252
+
+// Fills the buffer from `start` with what fits of `bytes`, which are whole code points. Returns how
+// much of it then holds whole characters, and zeroes the rest. Fails if the text isn't UTF-8.
+pub simd fn fill_and_cut(edit buffer: [u8], start: Size, bytes: [u8]) -> Size fails Damaged {
+  require start <= buffer.size < start + bytes.size
+  tested claim if succeeds { result <= buffer.size }
+  tested claim if succeeds {
+    every at in result..buffer.size { buffer[at] == 0 }
+  }
+
+  var fitting = buffer.size - start
+  for _ in 1..max_code_point_size {
+    if fitting == 0 or not is_continuation(bytes[fitting]) { break }
+    fitting -= 1
+  }
+
+  end = start + fitting
+  buffer[start..end].copy_from(bytes[..fitting])
+  (next, next_size) = bytes.decode_char(fitting) else fail Damaged {}
+  kept = quick_whole_size(buffer[..end], next)
+    else whole_size(buffer[..end], bytes[fitting..fitting + next_size])
+    else fail Damaged {}
+  buffer[kept..].fill(0)
+  kept
+}
+
+// Returns the last boundary between characters in `fitted`, a text that goes on with the code point
+// `next`.
+fn whole_size(fitted: [u8], next: [u8]) -> Size? {
+  require next.size <= max_code_point_size
+
+  text = try fitted.utf8()
+  if text.is_empty() { return 0 }
+  last_start = unicode.grapheme_start(text, text.size - 1)
+  last_size = text.size - last_start
+  if last_size > max_last_character_size { return last_start }
+
+  // The last character is whole unless the next code point belongs to it.
+  var window = [u8(0); max_last_character_size + max_code_point_size]
+  window[..last_size].copy_from(fitted[last_start..])
+  window[last_size..last_size + next.size].copy_from(next)
+  joined = try window[..last_size + next.size].utf8()
+  if unicode.grapheme_start(joined, last_size) == last_size { text.size } else { last_start }
+}
+
+// Returns what `whole_size` would, or else none.
+inline fn quick_whole_size(fitted: [u8], next: Char) -> Size? {
+  if not is_utf8(fitted) { return none }
+  role = role_of(Int(next))
+  if role == special { return none }
+  last_start = try last_base(fitted)
+  if role == base and fitted.size <= max_last_character_size { return fitted.size }
+
+  // It matters where the last character starts. That's at its base, if another base is before it.
+  _ = try last_base(fitted[..last_start])
+  is_whole = role == base and fitted.size - last_start <= max_last_character_size
+  if is_whole { fitted.size } else { last_start }
+}
+
+// Passes back over marks, and returns where the base before them starts, or 0 if nothing is before
+// them. Returns none if it meets a special code point.
+inline fn last_base(text: [u8]) -> Size? {
+  var at = text.size
+  while at > 0 {
+    at -= 1
+    var code = Int(text[at])
+    if code >= 0x80 {
+      // In valid UTF-8, the bytes before a continuation are always there.
+      if at < 1 { return none }
+      at -= 1
+      code = (code & 0x3f) | (Int(text[at] & 0x3f) << 6)
+      if is_continuation(text[at]) {
+        if at < 1 { return none }
+        at -= 1
+        code |= Int(text[at] & 0x3f) << 12
+        if is_continuation(text[at]) {
+          if at < 1 { return none }
+          at -= 1
+          code |= Int(text[at] & 0x07) << 18
+        } else {
+          code &= 0xffff
+        }
+      }
+    }
+
+    role = role_of(code)
+    if role == base { return at }
+    if role == special { return none }
+  }
+
+  0
+}
+
+inline fn is_continuation(byte: u8) -> Bool { (byte & 0xc0) == 0x80 }
+
+// A code point's *role* takes two bits. In text that has only bases and marks, each base starts a
+// character and no mark does. Any other code point is special.
+const base: u8 = 0
+const mark: u8 = 1
+const special: u8 = 2
+
+const table_end = 0x10000
+const roles = role_table()
+
+inline fn role_of(code: Int) -> u8 {
+  if 0 <= code < table_end { return (roles[code / 4] >> (2 * (code % 4))) & 3 }
+
+  // These are the emoji, apart from flags and skin tones.
+  if code is 0x1f300..=0x1f3fa | 0x1f400..=0x1faff { base } else { special }
+}
+
+// Only the code points that might not be bases are looked at, since asking about them all would add
+// seconds to a build. The tests do ask about them all.
+fn role_table() -> [u8; table_end / 4] {
+  var table = [base; table_end / 4]
+  thai_and_lao_am = [0xe33, 0xe33, 0xeb3, 0xeb3]
+  for code in codes_in(ranges_of(["Mark", "Grapheme_Extend"]) + thai_and_lao_am) {
+    point = Char.of(u32.wrap(code)) else continue
+    set_role(edit table, code, if unicode.grapheme_count("a{point}") == 1 { mark } else { special })
+  }
+
+  jamo_and_reph = [0x1100, 0x11ff, 0xa960, 0xa97f, 0xd7b0, 0xd7ff, 0xd4e, 0xd4e]
+  joiners_and_controls = ranges_of(["Grapheme_Link", "Cc", "Cf", "Zl", "Zp", "Cn"])
+  for code in codes_in(joiners_and_controls + jamo_and_reph) { set_role(edit table, code, special) }
+  table
+}
+
+fn ranges_of(properties: [Str]) -> List<Int> {
+  properties.flat_map(name => unicode.property_ranges(name) else [0, table_end - 1])
+}
+
+// `ranges` has the first and the last of each.
+fn codes_in(ranges: [Int]) -> List<Int> {
+  var codes = List<Int>()
+  for range in ranges.chunks(2) {
+    [first, last] = range else continue
+    for code in first..=min(last, table_end - 1) { codes.push(code) }
+  }
+
+  codes
+}
+
+fn set_role(edit table: [u8; table_end / 4], code: Int, role: u8) {
+  if not 0 <= code < table_end { return }
+  shift = 2 * (code % 4)
+  table[code / 4] = (table[code / 4] & ~(u8(3) << shift)) | ((role & 3) << shift)
+}
+
+const row_size = 32
+
+// `utf8`, with a label's worth of bytes tested side by side.
+inline fn is_utf8(text: [u8]) -> Bool {
+  if text.size >= row_size { return text.utf8() is not none }
+  var padded = [u8(0); 3 + row_size]
+  padded[3..3 + text.size].copy_from(text)
+  var faults: u8 = 0
+  for at in 0..row_size {
+    (byte, first, second, third) = (padded[at + 3], padded[at + 2], padded[at + 1], padded[at])
+    continues = lane(first >= 0xc0) | lane(second >= 0xe0) | lane(third >= 0xf0)
+    faults |= continues ^ lane(is_continuation(byte))
+
+    // The rest are for overlong forms, surrogates, and numbers past the last code point.
+    faults |= lane((byte & 0xfe) == 0xc0) | lane(byte >= 0xf5)
+    faults |= lane(first == if byte >= 0xa0 { 0xed } else { 0xe0 })
+    faults |= lane(first == if byte >= 0x90 { 0xf4 } else { 0xf0 })
+  }
+
+  faults == 0
+}
+
+// Bools would be vectorized at four times the width.
+inline fn lane(holds: Bool) -> u8 {
+  if holds { 0xff } else { 0 }
+}
