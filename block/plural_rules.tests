@@ -1,3 +1,5 @@
+import random
+
 fn category_of(rules: [Rule], count: Int) -> Category {
   code = compile(rules)
   categories(rules)[Plurals(code, 0).slot_of(code, count)]
@@ -36,8 +38,7 @@ test "the first rule that holds wins" {
   expect category_of([], 1) == :other
 }
 
-test "compiled rules agree with the rules as written" (rules: List<Rule>, drawn: Int, small: u8) {
-  count = each(drawn, Int(small), -Int(small), small_count_limit + Int(small))
+fn as_written(rules: [Rule], count: Int) -> Category {
   first = rules.first_where(rule => rule.conditions.all(condition => {
     var tested = i128(count).abs()
     if condition.modulus is some(modulus) { tested %= modulus }
@@ -45,5 +46,35 @@ test "compiled rules agree with the rules as written" (rules: List<Rule>, drawn:
     if condition.is_negated { is_outside } else { not is_outside }
   }))
 
-  expect category_of(rules, count) == (first?.category else :other)
+  first?.category else :other
+}
+
+test "compiled rules agree with the rules as written" (rules: List<Rule>, drawn: Int, small: u8) {
+  count = each(drawn, Int(small), -Int(small), small_count_limit + Int(small))
+  expect category_of(rules, count) == as_written(rules, count)
+}
+
+const moduli = [0, 0, 1, 3, 7, 10, 10, 12, 100, 100, 199, 250, 1000, 1_000_000]
+const bounds = [0, 0, 1, 2, 4, 11, 19, 99, 255, 256, 257, 1000, (1 << 32) - 2, (1 << 32) - 1]
+
+test "large counts agree too, under rules such as languages have" (seed: u64) {
+  var rng = random.new(seed)
+  rules = List.filled_by(rng.below(5), _ => {
+    conditions = List.filled_by(rng.below(3), _ => {
+      low = rng.below(bounds.size)
+      high = min(low + rng.below(if rng.below(2) == 0 { 2 } else { bounds.size }), bounds.size - 1)
+      modulus = Modulus.of(moduli[rng.below(moduli.size)])
+      Condition { modulus, low: bounds[low], high: bounds[high], is_negated: rng.below(3) == 0 }
+    })
+
+    Rule { category: Category.all[rng.below(Category.all.size)], conditions }
+  })
+
+  code = compile(rules)
+  plurals = Plurals(code, 0)
+  for start in [200, 950, 999_950, (1 << 32) - 150, rng.below(1 << 32)] {
+    for count in start..start + max_period {
+      expect categories(rules)[plurals.slot_of(code, count)] == as_written(rules, count)
+    }
+  }
 }
