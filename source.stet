@@ -6,6 +6,7 @@ pub module
 
 import ./block/opcodes
 import ./block/plural_rules
+import ./compiler/drafts { Drafts }
 import ./compiler/linker
 import ./compiler/mistakes
 
@@ -21,8 +22,7 @@ pub type NameKind = mistakes.NameKind
 pub type Source {
   internal languages: List<Language> = [],
   internal declarations: List<Declaration> = [],
-  internal messages: List<Translation> = [],
-  internal terms: List<Translation> = [],
+  internal drafts: Drafts = Drafts(),
 }
 
 internal data Language {
@@ -34,7 +34,6 @@ internal data Language {
 }
 
 internal data Declaration { name: Text, parameters: List<(Text, ParameterKind)> }
-internal data Translation { language: Text, name: Text, parts: List<Part>, gender: Text? = none }
 
 pub fn Source.new() -> Source { Source {} }
 
@@ -59,7 +58,7 @@ pub fn Source.declare(edit self, name: Str, take parameters: List<(Text, Paramet
 
 // Adds one language's wording of a declared message.
 pub fn Source.add_message(edit self, language: Str, name: Str, take parts: List<Part>) {
-  @messages.push(Translation { language, name, parts })
+  @drafts.add_message(language, name, parts)
 }
 
 // Adds one language's wording of a term: an item's name, or any phrase that messages share. A term
@@ -71,12 +70,14 @@ pub fn Source.add_term(
   take parts: List<Part>,
   take gender: Text? = none,
 ) {
-  @terms.push(Translation { language, name, parts, gender })
+  @drafts.add_term(language, name, parts, gender)
 }
 
 // Returns the block for `parley.Catalog.load`, or fails with the first mistake that it finds. The
 // order in which things were added makes no difference to the block.
-pub fn Source.compile(self) -> List<u8> fails Mistake { linker.link(self) }
+//
+// It frees the translations as it goes. If you use the Source again, it's given a copy.
+pub fn Source.compile(take self) -> List<u8> fails Mistake { linker.link(self) }
 
 // A rule holds when all of its conditions do. For "or", give a category several rules.
 pub fn rule(category: Category, take conditions: List<Condition>) -> Rule {

@@ -1,7 +1,7 @@
 // Writes and opens a block, which is laid out as:
 //
 //   magic      "PRLY" and the version, 2
-//   pool       names and code, with each distinct piece stored once
+//   pool       names and code, in which equal pieces are shared
 //   directory  a table for each Section, in order
 //   footer     where the directory starts (8 bytes), and the CRC-32 of all before it (4 bytes)
 //
@@ -47,16 +47,30 @@ pub type Section =
 
 const section_count = Section.all.size
 
-pub type Writer { bytes: List<u8>, pooled: Map<List<u8>, Size> }
+pub type Writer {
+  bytes: List<u8>,
+  // Where the recent pieces are, by their checksums.
+  pooled: Map<u32, Size> = Map(),
+}
 
-pub fn Writer.new() -> Writer { Writer { bytes: concat([magic, [version]]), pooled: Map() } }
+// `likely_size` only saves copying.
+pub fn Writer.new(likely_size: Size = 0) -> Writer {
+  var bytes = concat([magic, [version]])
+  bytes.reserve(likely_size)
+  Writer { bytes }
+}
 
-// Puts a piece in the pool, unless it's there already, and returns its position.
+// Puts a piece in the pool, unless it's found there already, and returns its position.
 pub fn Writer.add(edit self, piece: [u8]) -> u64 {
-  position: Size = @pooled.get_or_insert(piece, @bytes.size)
-  if position == @bytes.size { @bytes.extend(piece) }
+  earlier: Size = @pooled.get_or_insert(crc.crc32c(0, piece), @bytes.size)
+  if @bytes.slice(earlier, earlier + piece.size) == piece { return u64(earlier) }
+  position = @bytes.size
+  @bytes.extend(piece)
   u64(position)
 }
+
+// Stops looking among the pieces so far, which keeps the search quick.
+pub fn Writer.forget_pieces(edit self) { @pooled.clear() }
 
 // Adds bytes with their size in front, for `Block.string` to read.
 pub fn Writer.add_string(edit self, string: [u8]) -> u64 {

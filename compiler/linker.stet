@@ -1,57 +1,149 @@
 // Compiles a whole Source, and gathers its routines and names into one block.
+//
+// It works a language at a time, and frees each one's drafts as the block grows. That also keeps a
+// language's routines together, and a game reads only one language.
 
 import ../block/layout { Section, Writer }
-import ../source { Declaration, Source, Translation }
-import ./emitter
-import ./mistakes { Mistake, Problem }
+import ../source { Source }
+import ./declension
+import ./drafts { Cursor, Header, Shelf }
+import ./emitter { Emitter }
+import ./mistakes { Earliest, Mistake, Problem }
 import ./nesting
-import ./symbols { Grid, Names, Symbols, mistake_in }
+import ./symbols { Feature, Grammar, Names, Symbols }
 
-pub fn link(source: Source) -> List<u8> fails Mistake {
+pub fn link(take source: Source) -> List<u8> fails Mistake {
   symbols = Symbols(source) catch Problem(problem) { fail Mistake { problem } }
-  messages = compile_each(source.messages, message => emitter.message(symbols, message))
-  terms = compile_each(source.terms, term => emitter.term(symbols, term))
-  nesting.check_terms(symbols, source.terms)
+  var named_shelves = take source.drafts.shelves
+  shelves =
+    symbols.languages.map(language => named_shelves.swap_remove(language.name) else Shelf {})
 
-  var writer = Writer.new(), tables = Map<Section, List<u64>>()
-  tables[:language_names] = add_names(edit writer, symbols.language_names)
-  tables[:message_names] = add_names(edit writer, symbols.message_names)
-  tables[:term_names] = add_names(edit writer, symbols.term_names)
-  tables[:case_names] = add_names(edit writer, symbols.case_names)
-  tables[:gender_names] = add_names(edit writer, symbols.gender_names)
-  tables[:plural_rules] = symbols.plural_code.map(code => writer.add(code))
+  // A mistake in a translation comes before one in how terms nest.
+  var nesting_mistake = Earliest()
+  nesting.check_terms(symbols, shelves) catch mistake { nesting_mistake.note(0, mistake) }
+
+  draft_size = shelves.sum(shelf => shelf.messages.size + shelf.terms.size)
+  var linker = Linker { symbols, writer: Writer(likely_size: draft_size + draft_size / 4) }
+  var tables = linker.add_symbols()
+  for language, shelf in take shelves {
+    linker.writer.forget_pieces()
+    linker.add_messages(language, shelf.messages)
+    linker.add_terms(language, shelf.terms)
+  }
+
+  linker.message_mistake.check()
+  linker.term_mistake.check()
+  nesting_mistake.check()
+  tables[:message_code] = with_fallbacks(take linker.messages, symbols.languages)
+  tables[:term_code] = with_fallbacks(take linker.terms, symbols.languages)
+  linker.writer.finish(tables)
+}
+
+type Linker {
+  symbols: read Symbols,
+  writer: Writer,
+  // A row for each language so far, with the position of each of its own routines, or 0.
+  messages: List<u64> = [],
+  terms: List<u64> = [],
+  message_mistake: Earliest = Earliest(),
+  term_mistake: Earliest = Earliest(),
+}
+
+fn Linker.add_symbols(edit self) -> Map<Section, List<u64>> {
+  symbols = @symbols
+  var tables = Map<Section, List<u64>>()
+  tables[:language_names] = add_names(edit @writer, symbols.language_names)
+  tables[:message_names] = add_names(edit @writer, symbols.message_names)
+  tables[:term_names] = add_names(edit @writer, symbols.term_names)
+  tables[:case_names] = add_names(edit @writer, symbols.case_names)
+  tables[:gender_names] = add_names(edit @writer, symbols.gender_names)
+  tables[:plural_rules] = symbols.languages.map(language => @writer.add(language.plural_code))
   tables[:case_slots] =
     symbols.languages.flat_map(language => slots(symbols.case_names, language.cases))
   tables[:gender_slots] =
     symbols.languages.flat_map(language => slots(symbols.gender_names, language.genders))
-  tables[:signatures] = symbols.declarations.map(declared => writer.add_string(signature(declared)))
-  tables[:message_code] = add_routines(edit writer, symbols.messages, messages)
-  tables[:term_code] = add_routines(edit writer, symbols.terms, terms)
-  writer.finish(tables)
-}
-
-fn compile_each<T>(
-  translations: [Translation],
-  compile: fn(Translation) -> T fails Problem,
-) -> List<T> fails Mistake {
-  translations.map(translation => {
-    compile(translation) catch problem { fail mistake_in(translation, problem) }
+  tables[:signatures] = symbols.parameters.map(parameters => {
+    @writer.add_string(parameters.map(parameter => u8(Int(parameter.kind))))
   })
+
+  tables
 }
 
 fn add_names(edit writer: Writer, names: Names) -> List<u64> {
   names.ids.map((name, _) => writer.add_string(name))
 }
 
-fn slots(names: Names, declared: [Text]) -> List<u64> {
-  names.ids.map((name, _) => if declared.find(name) is some(slot) { u64(slot + 1) } else { 0 })
+fn slots(names: Names, declared: [Feature]) -> List<u64> {
+  var row = List.filled(names.ids.size, u64(0))
+  for slot, feature in declared { row[feature.id] = u64(slot + 1) }
+  row
 }
 
-fn signature(declaration: Declaration) -> List<u8> {
-  declaration.parameters.map(((_, kind)) => u8(Int(kind)))
+fn Linker.add_messages(edit self, language: Size, shelf: [u8]) {
+  var emitter = Emitter(@symbols, language, shelf)
+  for id, cell in @symbols.row(:message, shelf) {
+    header = header_for(shelf, cell) else {
+      @messages.push(0)
+      continue
+    }
+
+    emitter.message(id, header.body) catch problem {
+      @message_mistake.note(header.order, @symbols.mistake(language, header.name, problem))
+    }
+
+    @messages.push(@writer.add(emitter.out.code))
+  }
 }
 
-// Going row by row keeps a language's routines together, since a game reads only one language.
-fn add_routines(edit writer: Writer, grid: Grid, routines: [List<u8>]) -> List<u64> {
-  grid.flatten().map(cell => if cell is some(index) { writer.add(routines[index]) } else { 0 })
+fn Linker.add_terms(edit self, language: Size, shelf: [u8]) {
+  grammar = @symbols.languages[language]
+  var emitter = Emitter(@symbols, language, shelf), declined = List<u8>()
+  for cell in @symbols.terms[language] {
+    header = header_for(shelf, cell) else {
+      @terms.push(0)
+      continue
+    }
+
+    emitter.term(header.body) catch problem {
+      @term_mistake.note(header.order, @symbols.mistake(language, header.name, problem))
+      continue
+    }
+
+    declined.clear()
+    case_count = if emitter.asks_case { some(grammar.cases.size) } else { none }
+    routine = emitter.out.code[..]
+    is_declined = not emitter.out.is_far
+      and declension.write(
+        edit declined,
+        routine,
+        emitter.first_step,
+        case_count,
+        grammar.categories.size,
+      )
+    @terms.push(@writer.add(if is_declined { declined[..] } else { routine }))
+  }
+}
+
+// Reads the header of the draft that a Grid's cell leads to, if any.
+inline fn header_for(shelf: [u8], cell: u64) -> Header? {
+  if cell == 0 { return none }
+  var cursor = Cursor { bytes: shelf, at: Int(cell) - 1 }
+  cursor.header()
+}
+
+// Fills each language's gaps from its fallbacks. A row that's been filled already gives what the
+// rest of its chain would.
+fn with_fallbacks(take cells: List<u64>, languages: [Grammar]) -> List<u64> {
+  var filled = cells
+  columns = filled.size / max(1, languages.size)
+  for language, grammar in languages {
+    for lender in grammar.chain[1..] {
+      for id in 0..columns {
+        at = language * columns + id
+        if filled[at] == 0 { filled[at] = filled[lender * columns + id] }
+      }
+    }
+  }
+
+  filled
 }

@@ -19,6 +19,21 @@ pub type Problem =
 // `language` and `name` say where the problem is, as far as they apply.
 pub data Mistake { language: Text? = none, name: Text? = none, problem: Problem }
 
+// Translations are checked a language at a time, and this picks out the mistake that was added
+// first.
+pub type Earliest { found: (Size, Mistake)? = none }
+
+pub fn Earliest.new() -> Earliest { Earliest {} }
+
+pub fn Earliest.note(edit self, order: Size, take mistake: Mistake) {
+  if @found is some((earlier, _)) and earlier < order { return }
+  @found = (order, mistake)
+}
+
+pub fn Earliest.check(self) fails Mistake {
+  if @found is some((_, mistake)) { fail mistake }
+}
+
 pub Problem is Shown {
   fn text(self) -> Text {
     match self {

@@ -1,15 +1,24 @@
 // Checks that no term names itself, and that terms nest no deeper than the machine can run them.
 
 import ../block/opcodes { max_term_depth }
-import ../source { Choice, Part, Translation }
+import ./drafts { Cursor, Header, Shelf, each_draft }
 import ./mistakes { Mistake, Problem }
-import ./symbols { Symbols, mistake_in }
+import ./symbols { Symbols }
 
-pub fn check_terms(symbols: Symbols, terms: [Translation]) fails Mistake {
-  var search = Search { symbols, terms }
-  for index, term in terms {
-    _ = search.depth(index) catch failure {
-      fail mistake_in(term, match failure {
+// `shelves` is indexed by a language's id.
+pub fn check_terms(symbols: Symbols, shelves: [Shelf]) fails Mistake {
+  var search = Search { symbols, shelves }, outer = List<(Header, Term)>()
+  for language, shelf in shelves {
+    each_draft(shelf.terms, (start, header) => {
+      var names = Cursor { bytes: shelf.terms, at: header.body }
+      if names.optional() is not none { outer.push((header, Term { language, start })) }
+    })
+  }
+
+  outer.sort_by_int(((header, _)) => header.order)
+  for (header, term) in outer {
+    _ = search.depth(term) catch failure {
+      fail symbols.mistake(term.language, header.name, match failure {
         Problem(problem) => problem
         TooDeep(_) => :terms_too_deep
       })
@@ -17,44 +26,35 @@ pub fn check_terms(symbols: Symbols, terms: [Translation]) fails Mistake {
   }
 }
 
-// A term is known here by its translation's index in `terms`.
+// Where a term's draft is.
+data Term { language: Size, start: Size }
+
 type Search {
   symbols: read Symbols,
-  terms: [Translation],
-  path: List<Size> = [],
-  depths: Map<Size, Int> = Map(),
+  shelves: [Shelf],
+  path: List<Term> = [],
+  depths: Map<Term, Int> = Map(),
 }
 
 // Returns the most terms that can be running at once, from this one down.
-fn Search.depth(edit self, index: Size) -> Int fails Problem | TooDeep {
+fn Search.depth(edit self, term: Term) -> Int fails Problem | TooDeep {
   max_depth max_term_depth
 
-  if @depths.get(index) is some(known) { return known }
-  term = @terms[index]
-  if @path.has(index) { fail Problem.circular_term(term.name) }
+  if @depths.get(term) is some(known) { return known }
+  var names = Cursor { bytes: @shelves[term.language].terms, at: term.start }
+  own_name = names.header().name
+  if @path.has(term) { fail Problem.circular_term(@symbols.meanings[own_name].name) }
 
-  @path.push(index)
-  language = @symbols.language_names.id(term.language)
+  @path.push(term)
   var deepest = 1
-  for name in named_terms(term.parts) {
-    deepest = max(deepest, 1 + @depth(@symbols.term_translation(language, name)))
+  while names.optional() is some(name) {
+    (id, language) = @symbols.find_term(term.language, name)
+    inner = Term { language, start: Int(@symbols.terms[language][id]) - 1 }
+    deepest = max(deepest, 1 + @depth(inner))
   }
 
   _ = @path.pop()
   if deepest > max_term_depth { fail TooDeep {} }
-  @depths[index] = deepest
+  @depths[term] = deepest
   deepest
-}
-
-fn named_terms(parts: [Part]) -> List<Text> {
-  parts.flat_map(part => match part {
-    :name(:term(name), _) => [name].list()
-    :by_count(_, choice) => named_in_choice(choice)
-    :by_case(choice) | :by_gender(_, choice) => named_in_choice(choice)
-    :text(_) | :show(_) | :name(:parameter(_), _) => []
-  })
-}
-
-fn named_in_choice<K>(choice: Choice<K>) -> List<Text> {
-  named_terms(choice.otherwise) + choice.forms.flat_map(form => named_terms(form.parts))
 }

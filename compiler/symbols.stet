@@ -1,8 +1,9 @@
 // Gives each name in a Source its id, and works out which translations each language uses.
 
 import ../block/plural_rules
-import ../source { Declaration, Language, Source, Translation }
-import ./mistakes { Mistake, NameKind, Problem }
+import ../source { Category, Language, ParameterKind, Source }
+import ./drafts { Drafts, each_draft }
+import ./mistakes { Earliest, Mistake, NameKind, Problem }
 
 // A name's id is its position in sorted order.
 pub type Names { pub readonly kind: NameKind, pub readonly ids: Map<Text, Size> }
@@ -23,7 +24,7 @@ pub fn Names.id(self, name: Str) -> Size fails Problem {
   @ids.get(name) else fail :unknown(@kind, name)
 }
 
-pub fn check_distinct(kind: NameKind, names: [Text]) fails Problem {
+fn check_distinct(kind: NameKind, names: [Text]) fails Problem {
   var seen = Set<Text>()
   for name in names {
     if seen.has(name) { fail :repeated(kind, name) }
@@ -31,54 +32,154 @@ pub fn check_distinct(kind: NameKind, names: [Text]) fails Problem {
   }
 }
 
-// For each language and name, the index in the Source of the translation that's used, if any.
-pub type Grid = List<List<Size?>>
+// For each language and name, 1 more than where its draft starts on the language's shelf, or 0 if
+// it has none.
+pub type Grid = List<List<u64>>
 
-// Each list is indexed by id.
+// What the drafts' names stand for. A name that no draft uses has no number.
+pub data Meaning { name: Text, message: Size?, term: Size? }
+pub data Parameter { name: Size?, kind: ParameterKind }
+pub data Feature { name: Size?, id: Size }
+
+pub data Grammar {
+  name: Text,
+  // The ids of the languages to look in, starting with its own.
+  chain: List<Size>,
+  plural_code: List<u8>,
+  // Each of these is in the order of its slots.
+  categories: List<Category>,
+  cases: List<Feature>,
+  genders: List<Feature>,
+}
+
+// Each list is indexed by id, apart from `meanings`, which is by a name's number.
 pub data Symbols {
   language_names: Names,
   message_names: Names,
   term_names: Names,
   case_names: Names,
   gender_names: Names,
-  languages: List<Language>,
-  plural_code: List<List<u8>>,
-  declarations: List<Declaration>,
-  messages: Grid,
+  meanings: List<Meaning>,
+  languages: List<Grammar>,
+  parameters: List<List<Parameter>>,
+  term_parameters: List<Parameter>,
   terms: Grid,
 }
 
 pub fn Symbols.new(source: Source) -> Symbols fails Mistake | Problem {
   check_lists(source)
+  numbers = source.drafts.names()
   language_names = Names(:language, source.languages.map(language => language.name))
   message_names = Names(:message, source.declarations.map(declaration => declaration.name))
-  term_names = Names.merging(:term, source.terms.map(term => term.name))
+  term_names = Names(:term, drafted_terms(source.drafts))
   case_names = Names.merging(:case, source.languages.flat_map(language => language.cases))
   gender_names = Names.merging(:gender, source.languages.flat_map(language => language.genders))
-  languages = source.languages.sorted_by(language => language.name)
-  chains = languages.map(language => {
-    fallback_chain(language.name, languages, language_names) catch problem {
+  sorted = source.languages.sorted_by(language => language.name)
+  languages = sorted.map(language => Grammar {
+    name: language.name,
+    chain: fallback_chain(language.name, sorted, language_names) catch problem {
       fail Mistake { language: language.name, problem }
-    }
+    },
+    plural_code: plural_rules.compile(language.plurals),
+    categories: plural_rules.categories(language.plurals),
+    cases: language.cases.map(name => Feature { name: numbers.get(name), id: case_names.id(name) }),
+    genders: language.genders.map(name => Feature {
+      name: numbers.get(name),
+      id: gender_names.id(name),
+    }),
   })
 
-  Symbols {
-    messages: grid(source.messages, message_names, language_names, chains),
-    terms: grid(source.terms, term_names, language_names, chains),
-    declarations: source.declarations.sorted_by(declaration => declaration.name),
-    plural_code: languages.map(language => plural_rules.compile(language.plurals)),
+  var parameters = List.filled(message_names.ids.size, List<Parameter>())
+  for declaration in source.declarations {
+    parameters[message_names.id(declaration.name)] =
+      declaration.parameters.map(((name, kind)) => Parameter { name: numbers.get(name), kind })
+  }
+
+  meanings = numbers.map((name, _) => {
+    Meaning { name, message: message_names.ids.get(name), term: term_names.ids.get(name) }
+  })
+
+  var symbols = Symbols {
     language_names,
     message_names,
     term_names,
     case_names,
     gender_names,
+    meanings,
     languages,
+    parameters,
+    term_parameters: [Parameter { name: numbers.get("count"), kind: :count }],
+    terms: [],
   }
+
+  symbols.check_places(source.drafts, :message)
+  symbols.check_places(source.drafts, :term)
+  symbols.terms = symbols.languages.map(language => {
+    symbols.row(:term, source.drafts.shelves.get(language.name)?.terms[..] else [])
+  })
+
+  symbols
 }
 
-// Returns the index in the Source of the translation that a language uses for a term.
-pub fn Symbols.term_translation(self, language: Size, name: Str) -> Size fails Problem {
-  @terms[language][@term_names.id(name)] else fail :untranslated_term(name)
+fn drafted_terms(drafts: Drafts) -> List<Text> {
+  var is_term = List.filled(drafts.names().size, false)
+  for _, shelf in drafts.shelves {
+    each_draft(shelf.terms, (_, header) => is_term[header.name] = true)
+  }
+
+  drafts.names().filter_map((name, number) => if is_term[number] { some(name) } else { none })
+}
+
+inline fn Symbols.id_of(self, kind: NameKind, name: Size) -> Size? {
+  if kind is :term { @meanings[name].term } else { @meanings[name].message }
+}
+
+// Checks that each message, or each term, is for a known language and name, and is the only one.
+fn Symbols.check_places(self, drafts: Drafts, kind: NameKind) fails Mistake {
+  var earliest = Earliest(), is_taken = List.filled(@meanings.size, false)
+  for language, shelf in drafts.shelves {
+    is_known = @language_names.ids.has(language)
+    is_taken.fill(false)
+    each_draft(if kind is :term { shelf.terms[..] } else { shelf.messages[..] }, (_, header) => {
+      name = @meanings[header.name].name[..]
+      problem: Problem = if not is_known {
+        :unknown(:language, language)
+      } else if @id_of(kind, header.name) is none {
+        :unknown(kind, name)
+      } else if replace(edit is_taken[header.name], true) {
+        :repeated(kind, name)
+      } else {
+        return
+      }
+
+      earliest.note(header.order, Mistake { language, name, problem })
+    })
+  }
+
+  earliest.check()
+}
+
+// Returns a language's row of a Grid, given its drafts of messages or of terms.
+pub fn Symbols.row(self, kind: NameKind, shelf: [u8]) -> List<u64> {
+  names = if kind is :term { @term_names } else { @message_names }
+  var row = List.filled(names.ids.size, u64(0))
+  each_draft(shelf, (start, header) => {
+    row[@id_of(kind, header.name) else panic("its place was checked")] = u64(start + 1)
+  })
+
+  row
+}
+
+// Returns a term's id, and that of the language whose translation of it `language` uses.
+pub fn Symbols.find_term(self, language: Size, name: Size) -> (Size, Size) fails Problem {
+  meaning = @meanings[name]
+  id = meaning.term else fail :unknown(:term, meaning.name)
+  lender = @languages[language].chain.first_where(other => @terms[other][id] != 0)
+  (id, lender else fail :untranslated_term(meaning.name))
+}
+
+pub fn Symbols.mistake(self, language: Size, name: Size, take problem: Problem) -> Mistake {
+  Mistake { language: @languages[language].name, name: @meanings[name].name, problem }
 }
 
 fn check_lists(source: Source) fails Mistake {
@@ -112,26 +213,4 @@ fn fallback_chain(name: Str, languages: [Language], names: Names) -> List<Size> 
   }
 
   chain
-}
-
-fn grid(translations: [Translation], names: Names, languages: Names, chains: [List<Size>]) -> Grid
-    fails Mistake {
-  var own: Grid = List.filled(languages.ids.size, List<Size?>.filled(names.ids.size, none))
-  for index, translation in translations {
-    {
-      edit cell = own[languages.id(translation.language)][names.id(translation.name)]
-      if cell is not none { fail Problem.repeated(names.kind, translation.name) }
-      cell = index
-    } catch problem {
-      fail mistake_in(translation, problem)
-    }
-  }
-
-  chains.map(chain => List.filled_by(names.ids.size, id => {
-    own[try chain.first_where(language => own[language][id] is not none)][id]
-  }))
-}
-
-pub fn mistake_in(translation: Translation, take problem: Problem) -> Mistake {
-  Mistake { language: translation.language, name: translation.name, problem }
 }

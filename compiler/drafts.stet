@@ -1,0 +1,263 @@
+// Keeps translations as bytes until they're compiled, which takes a tenth of the memory of their
+// Parts. Nothing is checked here, since what a translation refers to may not have been added yet.
+//
+// All numbers are varints, a name is its number in `Drafts.names`, and one that's optional is 0 for
+// none and otherwise 1 more.
+//
+//   draft     how many were added before it, the size of the rest, and its name. A term's then has
+//             the optional names of the terms that it writes, up to a none, and its gender. Each
+//             ends with a sequence.
+//   sequence  parts, up to one of the kind `end`
+//   part      a Kind and a number in one varint, and then what that kind has
+//   choice    how many forms it has and whether it ends its sequence, their optional `text_size`,
+//             each one's key, each one's sequence, and the default's
+
+import leb128
+import ../source { Category, Choice, CountKey, Noun, Part }
+
+pub type Kind =
+  | end
+  // Its number is a size, and that many bytes follow.
+  | text
+  // Its number is a parameter.
+  | show
+  // Its number is a noun, and the optional names of a count and a case follow.
+  | name
+  // These are followed by a choice. Their numbers are a parameter, nothing and a noun.
+  | by_count
+  | by_case
+  | by_gender
+
+const kind_bits = 3
+
+// A key is a category's position, or else this and then a zigzag code.
+const exact_key = Category.all.size
+
+pub type Drafts {
+  // One for each language that a translation has named.
+  pub shelves: Map<Text, Shelf> = Map(),
+  count: Size = 0,
+  writer: Writer = Writer {},
+}
+
+// Each has drafts end to end, in the order that they were added.
+pub data Shelf { messages: List<u8> = [], terms: List<u8> = [] }
+
+pub fn Drafts.new() -> Drafts { Drafts {} }
+
+// Returns every name that a translation has used, of any kind, and its number.
+pub fn Drafts.names(self) -> read Map<Text, Size> { @writer.names }
+
+pub fn Drafts.add_message(edit self, language: Str, name: Str, parts: [Part]) {
+  @writer.start(name)
+  @writer.sequence(parts)
+  @writer.copy_to(edit @shelves.get_or_insert(language, Shelf {}).messages, @count)
+  @count += 1
+}
+
+pub fn Drafts.add_term(edit self, language: Str, name: Str, parts: [Part], gender: Text?) {
+  @writer.start(name)
+  @writer.written_terms(parts)
+  @writer.optional_name(none)
+  @writer.optional_name(gender)
+  @writer.sequence(parts)
+  @writer.copy_to(edit @shelves.get_or_insert(language, Shelf {}).terms, @count)
+  @count += 1
+}
+
+type Writer { names: Map<Text, Size> = Map(), bytes: List<u8> = [] }
+
+fn Writer.start(edit self, name: Str) {
+  @bytes.clear()
+  @number(@name(name))
+}
+
+fn Writer.copy_to(self, edit shelf: List<u8>, order: Size) {
+  leb128.put(edit shelf, u64(order))
+  leb128.put(edit shelf, u64(@bytes.size))
+  shelf.extend(@bytes)
+}
+
+inline fn Writer.number(edit self, number: Int) {
+  if number < 0x80 { @bytes.push(u8(number)) } else { leb128.put(edit @bytes, u64(number)) }
+}
+
+fn Writer.name(edit self, name: Str) -> Size { @names.get_or_insert(name, @names.size) }
+
+fn Writer.optional_name(edit self, name: Text?) {
+  @number(if name is some(given) { @name(given) + 1 } else { 0 })
+}
+
+// A noun's lowest bit says whether it's a parameter.
+fn Writer.noun(edit self, noun: Noun) -> Int {
+  match noun {
+    :term(name) => 2 * @name(name)
+    :parameter(name) => 2 * @name(name) + 1
+  }
+}
+
+inline fn Writer.start_part(edit self, kind: Kind, number: Int) {
+  @number((number << kind_bits) | Int(kind))
+}
+
+fn Writer.sequence(edit self, parts: [Part]) {
+  for index, part in parts {
+    is_last = index == parts.size - 1
+    match part {
+      :text(words) => {
+        @start_part(:text, words.size)
+        @bytes.extend(words)
+      }
+      :show(parameter) => @start_part(:show, @name(parameter))
+      :name(noun, inflection) => {
+        @start_part(:name, @noun(noun))
+        @optional_name(inflection.count)
+        @optional_name(inflection.case)
+      }
+      :by_count(count, choice) => {
+        @start_part(:by_count, @name(count))
+        @start_choice(choice, is_last)
+        for form in choice.forms { @count_key(form.key) }
+        @forms(choice)
+      }
+      :by_case(choice) => {
+        @start_part(:by_case, 0)
+        @feature_choice(choice, is_last)
+      }
+      :by_gender(noun, choice) => {
+        @start_part(:by_gender, @noun(noun))
+        @feature_choice(choice, is_last)
+      }
+    }
+  }
+
+  @start_part(:end, 0)
+}
+
+fn Writer.count_key(edit self, key: CountKey) {
+  match key {
+    :category(category) => @number(Int(category))
+    :exactly(count) => {
+      @number(exact_key)
+      leb128.put_zigzag(edit @bytes, count)
+    }
+  }
+}
+
+fn Writer.feature_choice(edit self, choice: Choice<Text>, is_last: Bool) {
+  @start_choice(choice, is_last)
+  for form in choice.forms { @number(@name(form.key)) }
+  @forms(choice)
+}
+
+fn Writer.start_choice<K>(edit self, choice: Choice<K>, is_last: Bool) {
+  @number(2 * choice.forms.size + Int(is_last))
+  @number(if text_size(choice) is some(size) { size + 1 } else { 0 })
+}
+
+fn Writer.forms<K>(edit self, choice: Choice<K>) {
+  for form in choice.forms { @sequence(form.parts) }
+  @sequence(choice.otherwise)
+}
+
+// If a choice's forms are all text, returns their size in all, with a byte more for each.
+fn text_size<K>(choice: Choice<K>) -> Int? {
+  var size = try text_size_of(choice.otherwise)
+  for form in choice.forms { size += try text_size_of(form.parts) }
+  size
+}
+
+fn text_size_of(parts: [Part]) -> Int? {
+  var size = 1
+  for part in parts {
+    :text(words) = part else return none
+    size += words.size
+  }
+
+  size
+}
+
+fn Writer.written_terms(edit self, parts: [Part]) {
+  for part in parts {
+    match part {
+      :name(:term(name), _) => @number(@name(name) + 1)
+      :by_count(_, choice) => @written_terms_in(choice)
+      :by_case(choice) | :by_gender(_, choice) => @written_terms_in(choice)
+      :text(_) | :show(_) | :name(:parameter(_), _) => {}
+    }
+  }
+}
+
+fn Writer.written_terms_in<K>(edit self, choice: Choice<K>) {
+  @written_terms(choice.otherwise)
+  for form in choice.forms { @written_terms(form.parts) }
+}
+
+// Reads what was written above.
+pub data Cursor { bytes: [u8], at: Size }
+
+// `body` is where the draft goes on after its name.
+pub data Header { order: Size, name: Size, body: Size, next_draft: Size }
+
+pub inline fn Cursor.header(edit self) -> Header {
+  order = @number()
+  size = @number()
+  next_draft = @at + size
+  name = @number()
+  Header { order, name, body: @at, next_draft }
+}
+
+pub inline fn Cursor.number(edit self) -> Size {
+  first = @bytes[@at]
+  if first >= 0x80 { return Int(@long_number()) }
+  @at += 1
+  first
+}
+
+fn Cursor.long_number(edit self) -> u64 {
+  var end: Int = @at
+  number = leb128.read(@bytes, edit end) else panic("a draft has only whole varints")
+  @at = end
+  number
+}
+
+pub inline fn Cursor.optional(edit self) -> Size? { Size.of(@number() - 1) }
+
+pub inline fn Cursor.part(edit self) -> (Kind, Size) {
+  number = @number()
+  (Kind.all[number % (1 << kind_bits)], number >> kind_bits)
+}
+
+// `keys` is where the forms' keys start, which is also where this leaves the cursor.
+pub data ChoiceHeader { form_count: Size, ends_sequence: Bool, text_size: Size?, keys: Size }
+
+pub inline fn Cursor.choice(edit self) -> ChoiceHeader {
+  first = @number()
+  size = @optional()
+  ChoiceHeader { form_count: first / 2, ends_sequence: first % 2 == 1, text_size: size, keys: @at }
+}
+
+pub inline fn Cursor.text(edit self, size: Size) -> [u8] {
+  @at += size
+  @bytes[@at - size..@at]
+}
+
+pub inline fn Cursor.count_key(edit self) -> CountKey {
+  key = @number()
+  if key == exact_key {
+    :exactly(leb128.from_zigzag(@long_number()))
+  } else {
+    :category(Category.all[key])
+  }
+}
+
+// Calls `visit` with where each draft starts, and its header.
+pub inline fn each_draft(shelf: [u8], visit: fn(Size, Header)) {
+  var cursor = Cursor { bytes: shelf, at: 0 }
+  while cursor.at < shelf.size {
+    start = cursor.at
+    header = cursor.header()
+    visit(start, header)
+    cursor.at = header.next_draft
+  }
+}
