@@ -48,7 +48,7 @@ pub type Section =
 const section_count = Section.all.size
 
 pub type Writer {
-  bytes: List<u8>,
+  pub readonly bytes: List<u8>,
   // Where the recent pieces are, by their checksums.
   pooled: Map<u32, Size> = Map(),
 }

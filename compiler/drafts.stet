@@ -199,6 +199,9 @@ pub data Cursor { bytes: [u8], at: Size }
 // `body` is where the draft goes on after its name.
 pub data Header { order: Size, name: Size, body: Size, next_draft: Size }
 
+// For a term's draft. A list of names that's empty is just a none.
+pub fn Header.writes_terms(self, shelf: [u8]) -> Bool { shelf[@body] != 0 }
+
 pub inline fn Cursor.header(edit self) -> Header {
   order = @number()
   size = @number()

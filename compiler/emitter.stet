@@ -22,6 +22,7 @@ pub type Emitter {
   parameters: [Parameter] = [],
   is_term: Bool = false,
   pub readonly first_step: Size = 0,
+  // It chooses by its case, or passes that down.
   pub readonly asks_case: Bool = false,
   // The parameter that's the machine's count at this point, unless that depends on an earlier
   // choice.
@@ -109,6 +110,7 @@ fn Emitter.show(edit self, name: Size) fails Problem {
 fn Emitter.write_term(edit self, noun: Size, count: Size?, case: Size?) fails Problem {
   if noun % 2 == 1 and @kind_of(noun / 2) is not :item { fail :not_an_item(@text_of(noun / 2)) }
   if count is some(name) { @use_count(name) }
+  if case is none { @asks_case = true }
   asked = opcodes.inflection(@feature(:case, case, @language.cases), has_count: count is not none)
   @out.instruction(opcodes.write_term, [@noun(noun), asked])
 }

@@ -5,7 +5,7 @@
 
 import ../block/layout { Section, Writer }
 import ../source { Source }
-import ./declension
+import ./declension { Declined, Decliner }
 import ./drafts { Cursor, Header, Shelf }
 import ./emitter { Emitter }
 import ./mistakes { Earliest, Mistake, Problem }
@@ -96,32 +96,35 @@ fn Linker.add_messages(edit self, language: Size, shelf: [u8]) {
 }
 
 fn Linker.add_terms(edit self, language: Size, shelf: [u8]) {
-  grammar = @symbols.languages[language]
-  var emitter = Emitter(@symbols, language, shelf), declined = List<u8>()
-  for cell in @symbols.terms[language] {
-    header = header_for(shelf, cell) else {
-      @terms.push(0)
-      continue
-    }
+  cells = @symbols.terms[language][..]
+  var emitter = Emitter(@symbols, language, shelf), table = List<u8>()
+  var row = List.filled(cells.size, u64(0)), declined = List<Declined?>.filled(cells.size, none)
 
-    emitter.term(header.body) catch problem {
-      @term_mistake.note(header.order, @symbols.mistake(language, header.name, problem))
-      continue
-    }
+  // Those that write other terms come second, so that they can take those in.
+  for is_outer in [false, true] {
+    for id, cell in cells {
+      header = header_for(shelf, cell) else continue
+      if header.writes_terms(shelf) != is_outer { continue }
+      emitter.term(header.body) catch problem {
+        @term_mistake.note(header.order, @symbols.mistake(language, header.name, problem))
+        continue
+      }
 
-    declined.clear()
-    case_count = if emitter.asks_case { some(grammar.cases.size) } else { none }
-    routine = emitter.out.code[..]
-    is_declined = not emitter.out.is_far
-      and declension.write(
-        edit declined,
-        routine,
-        emitter.first_step,
-        case_count,
-        grammar.categories.size,
-      )
-    @terms.push(@writer.add(if is_declined { declined[..] } else { routine }))
+      routine = emitter.out.code[..]
+      decliner = Decliner { grammar: @symbols.languages[language], pool: @writer.bytes, declined }
+      if emitter.out.is_far
+          or not decliner.write(edit table, routine, emitter.first_step, emitter.asks_case) {
+        row[id] = @writer.add(routine)
+        continue
+      }
+
+      row[id] = @writer.add(table)
+      shape = emitter.first_step - 1
+      declined[id] = Declined { start: Int(row[id]) + shape, size: table.size - shape }
+    }
   }
+
+  @terms.append(row)
 }
 
 // Reads the header of the draft that a Grid's cell leads to, if any.

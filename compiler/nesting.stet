@@ -10,8 +10,7 @@ pub fn check_terms(symbols: Symbols, shelves: [Shelf]) fails Mistake {
   var search = Search { symbols, shelves }, outer = List<(Header, Term)>()
   for language, shelf in shelves {
     each_draft(shelf.terms, (start, header) => {
-      var names = Cursor { bytes: shelf.terms, at: header.body }
-      if names.optional() is not none { outer.push((header, Term { language, start })) }
+      if header.writes_terms(shelf.terms) { outer.push((header, Term { language, start })) }
     })
   }
 

@@ -55,7 +55,8 @@ pub fn Game.source(self) -> Source {
   texts
 }
 
-pub fn invent(edit rng: Rng) -> Game {
+// With `has_plain_terms`, terms only choose text and write each other, so most can be declined.
+pub fn invent(edit rng: Rng, has_plain_terms: Bool = false) -> Game {
   var game = Game {}
   for name in ["root", "east", "west", "isle"] {
     game.languages.push(Language {
@@ -77,11 +78,35 @@ pub fn invent(edit rng: Rng) -> Game {
     earlier.push(name)
   }
 
+  if has_plain_terms {
+    for edit term in game.terms { term.parts = made_plain(term.parts) }
+  }
+
   for name in message_names {
     game.messages += translate(edit rng, game, name, earlier, is_term: false)
   }
 
   game
+}
+
+fn made_plain(parts: [Part]) -> List<Part> {
+  parts.map(part => match part {
+    :text(_) | :name(_, _) => part
+    :show(_) => source.text("#")
+    :by_gender(noun, _) => Part.name(noun, source.Inflection { count: "count" })
+    :by_case(choice) => Part.by_case(plain_choice(choice.forms, choice.otherwise))
+    :by_count(count, choice) => {
+      forms = choice.forms.filter(form => form.key is :category(_))
+      Part.by_count(count, plain_choice(forms, choice.otherwise))
+    }
+  })
+}
+
+fn plain_choice<K: Copy + Owned>(forms: [Form<K>], otherwise: [Part]) -> Choice<K> {
+  Choice {
+    forms: forms.map(form => Form { key: form.key, parts: made_plain(form.parts) }),
+    otherwise: made_plain(otherwise),
+  }
 }
 
 fn invent_rule(edit rng: Rng) -> Rule {

@@ -160,6 +160,12 @@ test "the machine agrees with a plain reading of the translations" (seed: u64) {
   compare_many(game, load(game.source()), edit rng)
 }
 
+test "so do terms that are declined" (seed: u64) {
+  var rng = random.new(seed)
+  game = games.invent(edit rng, has_plain_terms: true)
+  compare_many(game, load(game.source()), edit rng)
+}
+
 // Writes nothing for any count that's tried, but its first form puts the others out of near reach.
 fn long_detour() -> Part {
   unused = source.exactly(7777, [source.text("x".repeat(9000))])
