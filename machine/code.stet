@@ -44,6 +44,11 @@ pub inline fn Code.operand(edit self) -> Size fails Damaged {
   Int(word >> 8)
 }
 
+pub inline fn Code.near_entry(self, offset: Int) -> u64 fails Damaged {
+  if @at + offset > @bytes.size - reach { fail Damaged {} }
+  @bytes.load_le16(@at + offset)
+}
+
 pub inline fn Code.jump(edit self) { @at += @bytes.load_le16(@at) }
 
 pub inline fn Code.far_jump(edit self) fails Damaged { @skip(@bytes.load_le64(@at)) }

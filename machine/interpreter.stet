@@ -35,17 +35,17 @@ fn Catalog.interpret(
     }
   }
 
-  var machine = Machine { catalog: self, player, arguments }, output = Output(buffer)
+  var machine = Machine { catalog: self, player, arguments }, output = Output()
   var code =
     Code.find(@block.bytes, player.messages, message) else fail FormatError.untranslated_message
   id = code.operand()
   language = if id == player.id { player } else { @languages.get(id) else fail Damaged {} }
   machine.run(code.at, language, count, opcodes.no_feature, edit output, edit buffer)
-  machine.report(output, language)
+  machine.report(output, buffer, language)
 }
 
-inline fn Machine.report(self, output: Output, language: Language) -> Report {
-  written = output.written()
+inline fn Machine.report(self, output: Output, buffer: [u8], language: Language) -> Report {
+  written = output.written(buffer)
   if (@marks % (1 << opcodes.mark_bits)) == 0 and @borrowed is none and language.id == @player.id {
     return Report { written, full_size: output.full_size, fallback: Fallback {} }
   }
@@ -120,7 +120,7 @@ inline fn Machine.run(
         output.write(edit buffer, body.text())
         row = term.language.case_slots.get(term_case) else fail Damaged {}
         column = term.language.plurals.slot_of(bytes, term_count)
-        entry = u64(bytes.le16(body.at + row * shape + 2 * column) else fail Damaged {})
+        entry = body.near_entry(row * shape + 2 * column)
         @marks |= entry
         body.at += Int(entry >> opcodes.mark_bits)
         body.check()
@@ -161,7 +161,7 @@ inline fn Machine.run(
       continue
     }
 
-    entry = u64(bytes.le16(code.at + 1 + 2 * slot) else fail Damaged {})
+    entry = code.near_entry(1 + 2 * slot)
     @marks |= entry
     var form = Code { bytes, at: code.at + Int(entry >> opcodes.mark_bits) }
     if style == opcodes.near_choice {

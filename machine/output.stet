@@ -13,27 +13,28 @@ pub type TooLong {}
 pub type Output {
   // The size of all the text so far, whether or not it fitted.
   pub readonly full_size: Size = 0,
-  // The size of the buffer, until the text is cut, and then of what was kept.
-  room: Size,
+  // If that's more than the buffer's size, how much of it was kept.
+  pub readonly kept: Size = 0,
 }
 
-pub inline fn Output.new(buffer: [u8]) -> Output { Output { room: buffer.size } }
+pub inline fn Output.new() -> Output { Output {} }
 
-pub inline fn Output.written(self) -> Size { min(@full_size, @room) }
+pub inline fn Output.written(self, buffer: [u8]) -> Size {
+  if @full_size <= buffer.size { @full_size } else { @kept }
+}
 
 // Adds whole code points. The first that don't fit cut the text, and zero the rest of the buffer.
 // That fails if it isn't UTF-8.
 pub inline fn Output.write(edit self, edit buffer: [u8], bytes: [u8]) fails TooLong | Damaged {
-  require @room <= buffer.size
   tested claim if succeeds { @full_size == old @full_size + bytes.size }
 
   start = @full_size
   end = start + bytes.size
-  if end <= @room {
+  if end <= buffer.size {
     copy_short(edit buffer[start..end], bytes)
     @full_size = end
   } else {
-    if start <= @room { @room = fill_and_cut(edit buffer[..@room], start, bytes) }
+    if start <= buffer.size { @kept = fill_and_cut(edit buffer, start, bytes) }
     @full_size = Size.of(end) else fail TooLong {}
   }
 }
@@ -62,9 +63,7 @@ const digit_pairs: [u16; 100] =
 
 pub inline fn Output.write_number(edit self, edit buffer: [u8], number: Int)
     fails TooLong | Damaged {
-  require @room <= buffer.size
-
-  if 0 <= number < 100 and @full_size + 2 <= @room {
+  if 0 <= number < 100 and @full_size + 2 <= buffer.size {
     if number < 10 {
       buffer[@full_size] = '0' + u8(number)
       @full_size += 1
@@ -79,13 +78,13 @@ pub inline fn Output.write_number(edit self, edit buffer: [u8], number: Int)
 
 fn with_any_number(take output: Output, edit buffer: [u8], number: Int) -> Output
     fails TooLong | Damaged {
-  require output.room <= buffer.size
-
   var longer = output
   if 0 < number < 100_000_000 {
     digits = four_digits(u32(number) / 10_000) | (four_digits(u32(number) % 10_000) << 32)
     zeros = (digits & 0x0f0f_0f0f_0f0f_0f0f).trailing_zeros() / 8
-    longer.write(edit buffer, digits.le_bytes()[zeros..])
+    var bytes = [u8(0); 8]
+    bytes.store_le64(0, digits)
+    longer.write(edit buffer, bytes[zeros..])
   } else {
     number.write_digits(10, digit => longer.write(edit buffer, [u8(digit)]))
   }

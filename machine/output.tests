@@ -1,9 +1,9 @@
 import unicode
 
 fn cut(pieces: [Str], room: Size) -> Text {
-  var buffer = List.filled(room, u8(0)), output = Output(buffer)
+  var buffer = List.filled(room, u8(0)), output = Output()
   for piece in pieces { output.write(edit buffer, piece) }
-  kept = output.written()
+  kept = output.written(buffer)
   expect output.full_size == pieces.sum(piece => piece.size)
   expect buffer[kept..].all(byte => byte == 0)
   buffer[..kept].utf8() else panic("a code point was split")
@@ -66,10 +66,10 @@ test "a number is written in decimal" (drawn: Int) {
   number = each(drawn, drawn % power, power - 1, power, -1, Int.min_value(), Int.max_value())
   digits = "{number}"
   for room in 0..=21 {
-    var buffer = List.filled(room, u8('.')), output = Output(buffer)
+    var buffer = List.filled(room, u8('.')), output = Output()
     output.write_number(edit buffer, number)
     expect output.full_size == digits.size
-    expect output.written() == min(room, digits.size)
+    expect output.written(buffer) == min(room, digits.size)
     expect buffer == digits.pad_end(21, '.').first_bytes(room).bytes
   }
 }

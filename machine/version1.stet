@@ -29,9 +29,9 @@ fn Catalog.interpret_old(
   if start == 0 { fail FormatError.untranslated_message }
   var header = Reader { bytes: @block.bytes, at: start }
   language = @languages.get(header.number()) else fail Damaged {}
-  var machine = Machine { catalog: self, player, arguments }, output = Output(buffer)
+  var machine = Machine { catalog: self, player, arguments }, output = Output()
   machine.run_old(header.at, language, 1, opcodes.no_feature, edit output, edit buffer)
-  machine.report(output, language)
+  machine.report(output, buffer, language)
 }
 
 fn Machine.run_old(
