@@ -5,6 +5,7 @@
 
 must not panic
 
+import arrays
 import unicode
 import ../block/packed { Damaged }
 
@@ -16,6 +17,8 @@ const max_last_character_size = 252
 
 // Fills the buffer from `start` with what fits of `bytes`, which are whole code points. Returns how
 // much of it then holds whole characters, and zeroes the rest. Fails if the text isn't UTF-8.
+//
+// It's `simd` for the sake of newer processors' shifts, and so that it's never inlined.
 pub simd fn fill_and_cut(edit buffer: [u8], start: Size, bytes: [u8]) -> Size fails Damaged {
   require start <= buffer.size < start + bytes.size
   tested claim if succeeds { result <= buffer.size }
@@ -161,29 +164,53 @@ fn set_role(edit table: [u8; table_end / 4], code: Int, role: u8) {
   table[code / 4] = (table[code / 4] & ~(u8(3) << shift)) | ((role & 3) << shift)
 }
 
-const row_size = 32
+// What a reader of UTF-8 needs next. After some first bytes, only part of the usual range may
+// follow.
+type Expected =
+  | nothing_more
+  | first_byte
+  | one
+  | two
+  | three
+  | after_e0
+  | after_ed
+  | after_f0
+  | after_f4
 
-// `utf8`, with a label's worth of bytes tested side by side.
-inline fn is_utf8(text: [u8]) -> Bool {
-  if text.size >= row_size { return text.utf8() is not none }
-  var padded = [u8(0); 3 + row_size]
-  padded[3..3 + text.size].copy_from(text)
-  var faults: u8 = 0
-  for at in 0..row_size {
-    (byte, first, second, third) = (padded[at + 3], padded[at + 2], padded[at + 1], padded[at])
-    continues = lane(first >= 0xc0) | lane(second >= 0xe0) | lane(third >= 0xf0)
-    faults |= continues ^ lane(is_continuation(byte))
-
-    // The rest are for overlong forms, surrogates, and numbers past the last code point.
-    faults |= lane((byte & 0xfe) == 0xc0) | lane(byte >= 0xf5)
-    faults |= lane(first == if byte >= 0xa0 { 0xed } else { 0xe0 })
-    faults |= lane(first == if byte >= 0x90 { 0xf4 } else { 0xf0 })
-  }
-
-  faults == 0
+table after(expected: Expected, byte: u8) -> Expected {
+  :first_byte | 0x00..=0x7f => :first_byte
+  :first_byte | 0xc2..=0xdf => :one
+  :first_byte | 0xe0        => :after_e0
+  :first_byte | 0xed        => :after_ed
+  :first_byte | 0xe1..=0xef => :two
+  :first_byte | 0xf0        => :after_f0
+  :first_byte | 0xf1..=0xf3 => :three
+  :first_byte | 0xf4        => :after_f4
+  :one        | 0x80..=0xbf => :first_byte
+  :two        | 0x80..=0xbf => :one
+  :three      | 0x80..=0xbf => :two
+  :after_e0   | 0xa0..=0xbf => :one
+  :after_ed   | 0x80..=0x9f => :one
+  :after_f0   | 0x90..=0xbf => :two
+  :after_f4   | 0x80..=0x8f => :two
+  _           | _           => :nothing_more
 }
 
-// Bools would be vectorized at four times the width.
-inline fn lane(holds: Bool) -> u8 {
-  if holds { 0xff } else { 0 }
+// A state is the position of its own 6 bits in a byte's word, and those hold the next state.
+fn state_of(expected: Expected) -> Int { 6 * Int(expected) }
+
+const transitions: [u64; 256] = arrays.filled_by(byte => {
+  Expected.all.sum(expected => u64(state_of(after(expected, u8(byte)))) << state_of(expected))
+})
+
+const max_short_size = 64
+
+// `utf8`, but quicker on a label that's just been written. Wider loads would have to wait for the
+// stores.
+inline fn is_utf8(text: [u8]) -> Bool {
+  if text.size > max_short_size { return text.utf8() is not none }
+  start = u64(state_of(:first_byte))
+  var state = start
+  for byte in text { state = transitions[byte] >> Int(state & 63) }
+  (state & 63) == start
 }

@@ -51,7 +51,7 @@ test "UTF-8 is told from other bytes" {
     0xf0, 0xf1, 0xf4, 0xf5, 0xff,
   ]
 
-  start = "a".repeat(each(0, 27, 28))
+  start = "a".repeat(each(0, max_short_size - 4, max_short_size))
   rest = each("".bytes, [0x80], [0x80, 0xbf], [0x80, 0x80, 0x80], "a".bytes, [0x80, 'a'])
   for first in edges {
     for second in edges {
