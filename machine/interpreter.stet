@@ -15,7 +15,7 @@ type Machine {
 }
 
 // `language` is the one that it's written in, which decides what its jump tables' slots mean.
-// `gender` is a feature operand.
+// `start` is where its shape is, and `gender` is a feature operand.
 data Term { language: read Language, start: Size, gender: Size }
 
 // Does what `Catalog.format` does, for any message.
@@ -64,8 +64,7 @@ inline fn Machine.report(self, output: Output, buffer: [u8], language: Language)
 // A message's steps are run inline, so only a term that has steps takes a call.
 fn Machine.run_term(
   edit self,
-  start: Size,
-  language: Language,
+  term: Term,
   count: Int,
   case: Size,
   take output: Output,
@@ -74,7 +73,7 @@ fn Machine.run_term(
   max_depth opcodes.max_term_depth
 
   var longer = output
-  @run(start, language, count, case, edit longer, edit buffer)
+  @run(term.start + 1, term.language, count, case, edit longer, edit buffer)
   longer
 }
 
@@ -94,7 +93,18 @@ inline fn Machine.run(
     code.check()
     words = code.text()
     if not words.is_empty() { output.write(edit buffer, words) }
+
+    // A choice gives a slot, and every other step goes straight on to the next.
     slot = match code.byte() {
+      opcodes.by_count => {
+        direct = Int(code.byte())
+        if 0 <= count < direct { count } else { direct + language.plurals.slot_of(bytes, count) }
+      }
+      opcodes.by_case => language.case_slots.get(case) else fail Damaged {}
+      opcodes.by_gender => {
+        gender = @gender(bytes, code.operand(), language)
+        language.gender_slots.get(gender) else fail Damaged {}
+      }
       opcodes.end => return
       opcodes.next => continue
       opcodes.write_count => {
@@ -110,30 +120,14 @@ inline fn Machine.run(
         inflection = code.operand()
         term_case = if inflection / 2 == opcodes.no_feature { case } else { inflection / 2 }
         term_count = if inflection % 2 == 1 { count } else { 1 }
-        var body = Code { bytes, at: term.start }
-        shape = body.byte()
-        if shape == opcodes.has_steps {
-          output = @run_term(body.at, term.language, term_count, term_case, output, edit buffer)
-          continue
+        if bytes[term.start] == opcodes.has_steps {
+          output = @run_term(term, term_count, term_case, output, edit buffer)
+        } else {
+          @marks |= write_declined(bytes, term, term_count, term_case, edit output, edit buffer)
         }
 
-        output.write(edit buffer, body.text())
-        row = term.language.case_slots.get(term_case) else fail Damaged {}
-        column = term.language.plurals.slot_of(bytes, term_count)
-        entry = body.near_entry(row * shape + 2 * column)
-        @marks |= entry
-        body.at += Int(entry >> opcodes.mark_bits)
-        body.check()
-        output.write(edit buffer, body.text())
         continue
       }
-      opcodes.by_count => {
-        direct = Int(code.byte())
-        if 0 <= count < direct { count } else { direct + language.plurals.slot_of(bytes, count) }
-      }
-      opcodes.by_case => language.case_slots.get(case) else fail Damaged {}
-      opcodes.by_gender => language.gender_slots.get(@gender(bytes, code.operand(), language))
-        else fail Damaged {}
       opcodes.jump => {
         code.jump()
         continue
@@ -153,25 +147,50 @@ inline fn Machine.run(
       else => fail Damaged {}
     }
 
-    style = bytes[code.at]
-    if style == opcodes.far_choice {
-      entry = bytes.le64(code.at + 1 + 8 * slot) else fail Damaged {}
-      @marks |= entry
-      code.skip(entry >> opcodes.mark_bits)
-      continue
-    }
-
-    entry = code.near_entry(1 + 2 * slot)
-    @marks |= entry
-    var form = Code { bytes, at: code.at + Int(entry >> opcodes.mark_bits) }
-    if style == opcodes.near_choice {
-      code.at = form.at
-    } else {
-      form.check()
-      output.write(edit buffer, form.text())
-      code.at += style
-    }
+    @marks |= choose(edit code, slot, edit output, edit buffer)
   }
+}
+
+// Follows a slot of the choice that `code` is at, and returns its entry.
+inline fn choose(edit code: Code, slot: Int, edit output: Output, edit buffer: [u8]) -> u64 {
+  style = code.bytes[code.at]
+  if style == opcodes.far_choice {
+    entry = code.bytes.le64(code.at + 1 + 8 * slot) else fail Damaged {}
+    code.skip(entry >> opcodes.mark_bits)
+    return entry
+  }
+
+  entry = code.near_entry(1 + 2 * slot)
+  var form = Code { bytes: code.bytes, at: code.at + Int(entry >> opcodes.mark_bits) }
+  if style == opcodes.near_choice {
+    code.at = form.at
+  } else {
+    form.check()
+    output.write(edit buffer, form.text())
+    code.at += style
+  }
+
+  entry
+}
+
+// Returns the entry of the ending that it wrote.
+inline fn write_declined(
+  bytes: [u8],
+  term: Term,
+  count: Int,
+  case: Size,
+  edit output: Output,
+  edit buffer: [u8],
+) -> u64 {
+  var code = Code { bytes, at: term.start }
+  row_size = Int(code.byte())
+  output.write(edit buffer, code.text())
+  row = term.language.case_slots.get(case) else fail Damaged {}
+  entry = code.near_entry(row * row_size + 2 * term.language.plurals.slot_of(bytes, count))
+  code.at += Int(entry >> opcodes.mark_bits)
+  code.check()
+  output.write(edit buffer, code.text())
+  entry
 }
 
 inline fn count_at(arguments: [Argument], index: Int) -> Int fails Damaged {
