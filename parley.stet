@@ -184,7 +184,7 @@ pub inline fn Catalog.format(
       and arguments.is_empty()
       and @plain_text(player, message.id.index) is some((written_in, words)) {
     kept = if words.size <= buffer.size {
-      buffer[..words.size].copy_from(words)
+      output.copy_text(edit buffer[..words.size], words)
       words.size
     } else {
       cutting.fill_and_cut(edit buffer, 0, words) catch _ { fail :damaged }

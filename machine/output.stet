@@ -31,7 +31,7 @@ pub inline fn Output.write(edit self, edit buffer: [u8], bytes: [u8]) fails TooL
   start = @full_size
   end = start + bytes.size
   if end <= buffer.size {
-    copy_short(edit buffer[start..end], bytes)
+    copy_text(edit buffer[start..end], bytes)
     @full_size = end
   } else {
     if start <= buffer.size { @kept = fill_and_cut(edit buffer, start, bytes) }
@@ -39,12 +39,12 @@ pub inline fn Output.write(edit self, edit buffer: [u8], bytes: [u8]) fails TooL
   }
 }
 
-// `copy_from`, with fewer tests on the way to the size of a word or two.
-inline fn copy_short(edit to: [u8], from: [u8]) {
+// `copy_from`, with no call, and with fewer tests on the way to the size of a word or two.
+pub inline fn copy_text(edit to: [u8], from: [u8]) {
   require to.size == from.size
 
   if from.size >= 8 {
-    if from.size > 16 { return to.copy_from(from) }
+    if from.size > 16 { return copy_long(edit to, from) }
     to.store_le64(0, from.load_le64(0))
     to.store_le64(from.size - 8, from.load_le64(from.size - 8))
   } else if from.size >= 4 {
@@ -56,6 +56,15 @@ inline fn copy_short(edit to: [u8], from: [u8]) {
   } else if from.size == 1 {
     to[0] = from[0]
   }
+}
+
+inline fn copy_long(edit to: [u8], from: [u8]) {
+  require to.size == from.size, from.size > 16
+
+  if from.size <= 32 { return to.copy_from(from) }
+  last = from.size - 32
+  for at in 0..last by 32 { to[at..at + 32].copy_from(from[at..at + 32]) }
+  to[last..last + 32].copy_from(from[last..last + 32])
 }
 
 const digit_pairs: [u16; 100] =
