@@ -60,7 +60,8 @@ pub fn Assembler.text(edit self, words: [u8]) {
   @add_to_step(rest)
 }
 
-inline fn Assembler.add_to_step(edit self, words: [u8]) {
+// The step has to have room for the words.
+pub inline fn Assembler.add_to_step(edit self, words: [u8]) {
   @code[@step] += u8(words.size)
   @code.extend(words)
 }

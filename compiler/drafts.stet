@@ -104,10 +104,7 @@ fn Writer.sequence(edit self, parts: [Part]) {
   for index, part in parts {
     is_last = index == parts.size - 1
     match part {
-      :text(words) => {
-        @start_part(:text, words.size)
-        @bytes.extend(words)
-      }
+      :text(words) => @text(words)
       :show(parameter) => @start_part(:show, @name(parameter))
       :name(noun, inflection) => {
         @start_part(:name, @noun(noun))
@@ -156,8 +153,20 @@ fn Writer.start_choice<K>(edit self, choice: Choice<K>, is_last: Bool) {
 }
 
 fn Writer.forms<K>(edit self, choice: Choice<K>) {
-  for form in choice.forms { @sequence(form.parts) }
-  @sequence(choice.otherwise)
+  for form in choice.forms { @form(form.parts) }
+  @form(choice.otherwise)
+}
+
+// Most forms are one text, which needs no recursion.
+inline fn Writer.form(edit self, parts: [Part]) {
+  [:text(words)] = parts else return @sequence(parts)
+  @text(words)
+  @start_part(:end, 0)
+}
+
+inline fn Writer.text(edit self, words: Str) {
+  @start_part(:text, words.size)
+  @bytes.extend(words)
 }
 
 // If a choice's forms are all text, returns their size in all, with a byte more for each.
@@ -212,9 +221,15 @@ pub inline fn Cursor.header(edit self) -> Header {
 
 pub inline fn Cursor.number(edit self) -> Size {
   first = @bytes[@at]
-  if first >= 0x80 { return Int(@long_number()) }
-  @at += 1
-  first
+  if first < 0x80 {
+    @at += 1
+    return first
+  }
+
+  second = @bytes[@at + 1]
+  if second >= 0x80 { return Int(@long_number()) }
+  @at += 2
+  Int(first & 0x7f) | (Int(second) << 7)
 }
 
 fn Cursor.long_number(edit self) -> u64 {

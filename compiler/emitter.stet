@@ -138,10 +138,15 @@ inline fn Emitter.start_branches(
 // Compiles the next form, and returns where it starts.
 inline fn Emitter.form(edit self, edit branches: Branches, is_default: Bool) -> Size fails Problem {
   start = @out.start_step()
+  if branches.choice.is_text {
+    while @draft.part() is (:text, size) { @out.add_to_step(@draft.text(size)) }
+    return start
+  }
+
   @sequence(branches.leaves)
   if @count != branches.count_before { branches.keeps_count = false }
   @count = branches.count_before
-  if not (branches.leaves or branches.choice.is_text or is_default) { @out.jump_to_end() }
+  if not (branches.leaves or is_default) { @out.jump_to_end() }
   start
 }
 

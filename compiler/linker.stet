@@ -14,9 +14,7 @@ import ./symbols { Feature, Grammar, Names, Symbols }
 
 pub fn link(take source: Source) -> List<u8> fails Mistake {
   symbols = Symbols(source) catch Problem(problem) { fail Mistake { problem } }
-  var named_shelves = take source.drafts.shelves
-  shelves =
-    symbols.languages.map(language => named_shelves.swap_remove(language.name) else Shelf {})
+  shelves = into_shelves(source, symbols.languages)
 
   // A mistake in a translation comes before one in how terms nest.
   var nesting_mistake = Earliest()
@@ -24,6 +22,8 @@ pub fn link(take source: Source) -> List<u8> fails Mistake {
 
   draft_size = shelves.sum(shelf => shelf.messages.size + shelf.terms.size)
   var linker = Linker { symbols, writer: Writer(likely_size: draft_size + draft_size / 4) }
+  linker.messages.reserve(shelves.size * symbols.message_names.ids.size)
+  linker.terms.reserve(shelves.size * symbols.term_names.ids.size)
   var tables = linker.add_symbols()
   for language, shelf in take shelves {
     linker.writer.forget_pieces()
@@ -37,6 +37,12 @@ pub fn link(take source: Source) -> List<u8> fails Mistake {
   tables[:message_code] = with_fallbacks(take linker.messages, symbols.languages)
   tables[:term_code] = with_fallbacks(take linker.terms, symbols.languages)
   linker.writer.finish(tables)
+}
+
+// Returns the drafts by their language's id, and frees the rest.
+fn into_shelves(take source: Source, languages: [Grammar]) -> List<Shelf> {
+  var shelves = take source.drafts.shelves
+  languages.map(language => shelves.swap_remove(language.name) else Shelf {})
 }
 
 type Linker {

@@ -39,10 +39,13 @@ type Search {
 fn Search.depth(edit self, term: Term) -> Int fails Problem | TooDeep {
   max_depth max_term_depth
 
-  if @depths.get(term) is some(known) { return known }
   var names = Cursor { bytes: @shelves[term.language].terms, at: term.start }
-  own_name = names.header().name
-  if @path.has(term) { fail Problem.circular_term(@symbols.meanings[own_name].name) }
+  header = names.header()
+  if not header.writes_terms(names.bytes) { return 1 }
+  if @depths.get(term) is some(known) { return known }
+  if @path.has(term) {
+    fail Problem.circular_term(@symbols.meanings[header.name].name)
+  }
 
   @path.push(term)
   var deepest = 1
