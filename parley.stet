@@ -5,13 +5,12 @@ pub module
 
 must only panic explicitly
 
-part machine/arguments, machine/interpreter, machine/version1
+part machine/arguments, machine/code, machine/interpreter, machine/version1
 
 import leb128
-import ./block/layout { Block, Section }
+import ./block/layout { Block, Section, reach }
 import ./block/opcodes { ParameterKind }
-import ./block/packed { Damaged, Reader }
-import ./machine/code { Code, search_exact }
+import ./block/packed { Damaged, Reader, Table }
 import ./machine/cutting
 import ./machine/languages { Language, Slot }
 import ./machine/output { Output, TooLong }
@@ -22,7 +21,7 @@ pub type LoadError = layout.LoadError
 pub type Catalog { block: Block, languages: List<Language> }
 
 pub fn Catalog.load(take block: List<u8>) -> Catalog fails LoadError {
-  tested claim never panics
+  claim never panics
 
   opened = Block.open(block)
   Catalog { languages: languages.read_all(opened) catch _ { fail :damaged }, block: opened }
@@ -43,13 +42,13 @@ pub TermId is Equal
 pub GenderId is Equal
 
 pub fn Catalog.language(self, name: Str) -> LanguageId fails LookupError {
-  tested claim never panics
+  claim never panics
 
   LanguageId { id: @find(:language_names, name) }
 }
 
 pub fn Catalog.message(self, name: Str) -> MessageId fails LookupError {
-  tested claim never panics
+  claim never panics
 
   id = @find(:message_names, name)
   kinds = @block.string(:signatures, id.index) catch _ { fail :damaged }
@@ -57,26 +56,26 @@ pub fn Catalog.message(self, name: Str) -> MessageId fails LookupError {
 }
 
 pub fn Catalog.term(self, name: Str) -> TermId fails LookupError {
-  tested claim never panics
+  claim never panics
 
   TermId { id: @find(:term_names, name) }
 }
 
 // A gender's id stands for that name in every language.
 pub fn Catalog.gender(self, name: Str) -> GenderId fails LookupError {
-  tested claim never panics
+  claim never panics
 
   GenderId { id: @find(:gender_names, name) }
 }
 
 pub fn Catalog.language_name(self, language: LanguageId) -> Str fails LookupError {
-  tested claim never panics
+  claim never panics
 
   @name_of(:language_names, language.id)
 }
 
 pub fn Catalog.term_name(self, term: TermId) -> Str fails LookupError {
-  tested claim never panics
+  claim never panics
 
   @name_of(:term_names, term.id)
 }
@@ -173,10 +172,10 @@ pub inline fn Catalog.format(
   claim never allocates
 
   // Terms recurse, to a depth of `max_term_depth` at most.
-  tested claim never panics except ["deep recursion"]
+  claim never panics except ["deep recursion"]
   claim terminates
-  tested claim if succeeds { result.written <= min(result.full_size, buffer.size) }
-  tested claim if succeeds { result.is_cut() == (result.full_size > buffer.size) }
+  claim if succeeds { result.written <= min(result.full_size, buffer.size) }
+  claim if succeeds { result.is_cut() == (result.full_size > buffer.size) }
 
   if not (@owns(language.id) and @owns(message.id)) { fail :foreign_id }
   player = @languages.get(language.id.index) else fail :damaged

@@ -70,6 +70,7 @@ fn Emitter.routine(edit self, start: Size) fails Problem {
 }
 
 // Where `is_last` is true, nothing follows in the routine, and the code ends by leaving it.
+// allow(may-not-terminate): each call reads on through the draft, and nests as its Parts did.
 fn Emitter.sequence(edit self, is_last: Bool) fails Problem {
   var has_left = false
   loop {

@@ -2,40 +2,36 @@
 //
 // `check` shows that `reach` bytes are left, which is enough for a step up to its jump table.
 
-must only panic explicitly
+part of parley
 
-import ../block/layout { reach }
-import ../block/opcodes
-import ../block/packed { Damaged, Table }
-
-pub data Code { bytes: [u8], at: Size }
+data Code { bytes: [u8], at: Size }
 
 // Returns the routine that a language's row has for an id, already checked, or none if it has none.
-pub inline fn Code.find(bytes: [u8], row: Table, id: Size) -> Code? fails Damaged {
+inline fn Code.find(bytes: [u8], row: Table, id: Size) -> Code? fails Damaged {
   start = row.bits(bytes, id)
   if start == 0 { return none }
   if start > u64(bytes.size - reach) { fail Damaged {} }
   Code { bytes, at: Int(start) }
 }
 
-pub inline fn Code.check(self) fails Damaged {
+inline fn Code.check(self) fails Damaged {
   if @at > @bytes.size - reach { fail Damaged {} }
 }
 
-pub inline fn Code.byte(edit self) -> u8 {
+inline fn Code.byte(edit self) -> u8 {
   byte = @bytes[@at]
   @at += 1
   byte
 }
 
-pub inline fn Code.text(edit self) -> [u8] {
+inline fn Code.text(edit self) -> [u8] {
   size = Int(@byte())
   start = @at
   @at += size
   @bytes[start..start + size]
 }
 
-pub inline fn Code.operand(edit self) -> Size fails Damaged {
+inline fn Code.operand(edit self) -> Size fails Damaged {
   first = @byte()
   if first != opcodes.long_operand { return first }
   word = @bytes.load_le64(@at - 1)
@@ -44,22 +40,22 @@ pub inline fn Code.operand(edit self) -> Size fails Damaged {
   Int(word >> 8)
 }
 
-pub inline fn Code.near_entry(self, offset: Int) -> u64 fails Damaged {
+inline fn Code.near_entry(self, offset: Int) -> u64 fails Damaged {
   if @at + offset > @bytes.size - reach { fail Damaged {} }
   @bytes.load_le16(@at + offset)
 }
 
-pub inline fn Code.jump(edit self) { @at += @bytes.load_le16(@at) }
+inline fn Code.jump(edit self) { @at += @bytes.load_le16(@at) }
 
-pub inline fn Code.far_jump(edit self) fails Damaged { @skip(@bytes.load_le64(@at)) }
+inline fn Code.far_jump(edit self) fails Damaged { @skip(@bytes.load_le64(@at)) }
 
-pub inline fn Code.skip(edit self, distance: u64) fails Damaged {
+inline fn Code.skip(edit self, distance: u64) fails Damaged {
   if distance > u64(@bytes.size - @at) { fail Damaged {} }
   @at += Int(distance)
 }
 
 // Returns where `by_exact_count` leads, given where its operand is.
-pub fn search_exact(bytes: [u8], start: Size, count: Int) -> Size fails Damaged {
+fn search_exact(bytes: [u8], start: Size, count: Int) -> Size fails Damaged {
   var code = Code { bytes, at: start }
   code.check()
   size = code.operand()

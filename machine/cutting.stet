@@ -21,8 +21,8 @@ const max_last_character_size = 252
 // It's `simd` for the sake of newer processors' shifts, and so that it's never inlined.
 pub simd fn fill_and_cut(edit buffer: [u8], start: Size, bytes: [u8]) -> Size fails Damaged {
   require start <= buffer.size < start + bytes.size
-  tested claim if succeeds { result <= buffer.size }
-  tested claim if succeeds {
+  claim if succeeds { result <= buffer.size }
+  claim if succeeds {
     every at in result..buffer.size { buffer[at] == 0 }
   }
 

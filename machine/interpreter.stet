@@ -64,16 +64,18 @@ inline fn Machine.report(self, output: Output, buffer: [u8], language: Language)
 // A message's steps are run inline, so only a term that has steps takes a call.
 fn Machine.run_term(
   edit self,
-  term: Term,
+  start: Size,
+  language: Language,
   count: Int,
   case: Size,
   take output: Output,
   edit buffer: [u8],
 ) -> Output {
   max_depth opcodes.max_term_depth
+  claim if succeeds and output.kept <= buffer.size { result.kept <= buffer.size }
 
   var longer = output
-  @run(term.start + 1, term.language, count, case, edit longer, edit buffer)
+  @run(start, language, count, case, edit longer, edit buffer)
   longer
 }
 
@@ -90,6 +92,8 @@ inline fn Machine.run(
   bytes = @catalog.block.bytes[..]
   var code = Code { bytes, at: start }, count = first_count
   loop {
+    invariant if (old output).kept <= buffer.size { output.kept <= buffer.size }
+
     code.check()
     words = code.text()
     if not words.is_empty() { output.write(edit buffer, words) }
@@ -121,7 +125,8 @@ inline fn Machine.run(
         term_case = if inflection / 2 == opcodes.no_feature { case } else { inflection / 2 }
         term_count = if inflection % 2 == 1 { count } else { 1 }
         if bytes[term.start] == opcodes.has_steps {
-          output = @run_term(term, term_count, term_case, output, edit buffer)
+          output =
+            @run_term(term.start + 1, term.language, term_count, term_case, output, edit buffer)
         } else {
           @marks |= write_declined(bytes, term, term_count, term_case, edit output, edit buffer)
         }

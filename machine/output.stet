@@ -26,7 +26,7 @@ pub inline fn Output.written(self, buffer: [u8]) -> Size {
 // Adds whole code points. The first that don't fit cut the text, and zero the rest of the buffer.
 // That fails if it isn't UTF-8.
 pub inline fn Output.write(edit self, edit buffer: [u8], bytes: [u8]) fails TooLong | Damaged {
-  tested claim if succeeds { @full_size == old @full_size + bytes.size }
+  claim if succeeds { @full_size == old @full_size + bytes.size }
 
   start = @full_size
   end = start + bytes.size
@@ -87,6 +87,8 @@ pub inline fn Output.write_number(edit self, edit buffer: [u8], number: Int)
 
 fn with_any_number(take output: Output, edit buffer: [u8], number: Int) -> Output
     fails TooLong | Damaged {
+  claim if succeeds and output.kept <= buffer.size { result.kept <= buffer.size }
+
   var longer = output
   if 0 < number < 100_000_000 {
     digits = four_digits(u32(number) / 10_000) | (four_digits(u32(number) % 10_000) << 32)

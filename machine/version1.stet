@@ -44,9 +44,12 @@ fn Machine.run_old(
   edit buffer: [u8],
 ) {
   max_depth opcodes.max_term_depth + 1
+  claim if succeeds and (old output).kept <= buffer.size { output.kept <= buffer.size }
 
   var code = Reader { bytes: @catalog.block.bytes, at: start }
   loop {
+    invariant if (old output).kept <= buffer.size { output.kept <= buffer.size }
+
     byte = Int(code.byte())
     opcode = OldOpcode.all.get(byte) else {
       write_old_text(edit code, byte - OldOpcode.all.size + 1, edit output, edit buffer)
