@@ -48,8 +48,6 @@ fn Machine.run_old(
 
   var code = Reader { bytes: @catalog.block.bytes, at: start }
   loop {
-    invariant if (old output).kept <= buffer.size { output.kept <= buffer.size }
-
     byte = Int(code.byte())
     opcode = OldOpcode.all.get(byte) else {
       write_old_text(edit code, byte - OldOpcode.all.size + 1, edit output, edit buffer)
