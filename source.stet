@@ -76,7 +76,7 @@ pub fn Source.add_term(
 // Returns the block for `parley.Catalog.load`, or fails with the first mistake that it finds. The
 // order in which things were added makes no difference to the block.
 //
-// It frees the translations as it goes. If you use the Source again, it's given a copy.
+// It frees the translations as it goes. To keep the Source, write `(copy texts).compile()`.
 pub fn Source.compile(take self) -> List<u8> fails Mistake { linker.link(self) }
 
 // A rule holds when all of its conditions do. For "or", give a category several rules.

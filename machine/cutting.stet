@@ -5,7 +5,6 @@
 
 must not panic
 
-import arrays
 import unicode
 import ../block/packed { Damaged }
 
@@ -199,9 +198,18 @@ table after(expected: Expected, byte: u8) -> Expected {
 // A state is the position of its own 6 bits in a byte's word, and those hold the next state.
 fn state_of(expected: Expected) -> Int { 6 * Int(expected) }
 
-const transitions: [u64; 256] = arrays.filled_by(byte => {
-  Expected.all.sum(expected => u64(state_of(after(expected, u8(byte)))) << state_of(expected))
-})
+const transitions = transition_table()
+
+fn transition_table() -> [u64; 256] {
+  var table = [u64(0); 256]
+  for byte in 0..256 {
+    for expected in Expected.all {
+      table[byte] |= u64(state_of(after(expected, u8(byte)))) << state_of(expected)
+    }
+  }
+
+  table
+}
 
 const max_short_size = 64
 

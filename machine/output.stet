@@ -2,7 +2,6 @@
 
 must not panic
 
-import arrays
 import ../block/packed { Damaged }
 import ./cutting { fill_and_cut }
 
@@ -67,8 +66,17 @@ inline fn copy_long(edit to: [u8], from: [u8]) {
   to[last..last + 32].copy_from(from[last..last + 32])
 }
 
-const digit_pairs: [u16; 100] =
-  arrays.filled_by(pair => u16('0' + pair / 10) | (u16('0' + pair % 10) << 8))
+// The two digits of each number below 100, with the first in the low byte.
+const digit_pairs = digit_pair_table()
+
+fn digit_pair_table() -> [u16; 100] {
+  var table = [u16(0); 100]
+  for pair in 0..100 {
+    table[pair] = u16('0' + pair / 10) | (u16('0' + pair % 10) << 8)
+  }
+
+  table
+}
 
 pub inline fn Output.write_number(edit self, edit buffer: [u8], number: Int)
     fails TooLong | Damaged {
