@@ -65,14 +65,16 @@ fn search_exact(bytes: [u8], start: Size, count: Int) -> Size fails Damaged {
   while low < high {
     middle = (low + high) / 2
     pair = pairs + middle * opcodes.exact_pair_size
-    found = bytes.le_i64(pair) else fail Damaged {}
-    if found == count {
+    found = Int.wrap(bytes.load_le64(pair))
+    if found < count {
+      low = middle + 1
+    } else if found > count {
+      high = middle
+    } else {
       code.at = pair + 8
       code.far_jump()
-      break
+      return code.at
     }
-
-    if found < count { low = middle + 1 } else { high = middle }
   }
 
   code.at

@@ -132,7 +132,7 @@ inline fn skip_by_feature(edit code: Reader, slots: [Slot], feature: Int) -> Boo
   distance == 0
 }
 
-fn Machine.old_count(self, operand: Size, term_count: Int) -> Int fails Damaged {
+inline fn Machine.old_count(self, operand: Size, term_count: Int) -> Int fails Damaged {
   match operand {
     0 => 1
     1 => term_count
