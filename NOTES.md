@@ -22,4 +22,5 @@
 - A borrowed message looks for an item in its own language and that one's fallbacks, and only then in the player's.
 - A message or an item may be missing from a language and all of its fallbacks, as regional content is. That fails when it's formatted, and not when it's compiled.
 - Terms nest at most 64 deep, which bounds the stack that formatting needs. The compiler refuses more, and refuses circles.
+- A game built before blocks of version 2 refuses one, with `unknown_version`.
 - A character of over 252 bytes that would be the last one before a cut may be left out, even if it just fits.

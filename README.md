@@ -55,7 +55,9 @@ A message's parameters are each a `:count` (a whole number), `:text`, an `:item`
 | `by_gender(parameter, forms, otherwise)` | Chooses `form("moon", …)` by an item's or a person's gender. `by_term_gender` asks a named term. |
 | `by_case(forms, otherwise)` | In a term, chooses `form("dative", …)` by the case that it was asked for. |
 
-`compile` fails with the first mistake that it finds, such as `Velmic: found: there's no case "vocative"`.
+`compile` fails with the first mistake that it finds, such as `Velmic: found: there's no case "vocative"`. It uses the `Source` up, freeing it as it goes, so write `(copy texts).compile()` to keep it.
+
+It writes blocks of version 2. Those of version 1 still load, and run about as fast as they used to. Compile them again to get the speed below.
 
 ## What `format` reports
 | Field | Meaning |
@@ -68,13 +70,29 @@ A message's parameters are each a `:count` (a whole number), `:text`, an `:item`
 It fails if the arguments don't match the declaration, an id is from another block, or no language that it may use has the message or the item.
 
 ## Speed
-bench/main.stet has 5,000 messages and 1,000 items in each of 40 languages. On one x86-64 core they compile in half a second to 15 MB, which loads in 2 ms. A plain message takes 10 to 40 ns, and one with a name, a count, a gender and a declined item 80 to 300 ns. Build it with `stet build bench/main.stet`. The files in block/ describe the format.
+bench/main.stet plays a game of 5,000 messages and 1,000 items in 40 languages, and formats 50 million messages in screens that are each redrawn 100 times. On one x86-64 core that takes 1.1 s and 33 MB in all, and up to twice as long when the machine is busy.
+
+| Part | Time |
+|-|-|
+| Describing the game, and compiling it to 24 MB | 90 ms and 75 ms |
+| Loading it, and looking up each id | 2 ms |
+| A plain message | 6 ns |
+| One with a count and its plural forms | 16 ns |
+| One with a name, a count, a gender and a declined item | 37 ns |
+| A cut | About 15 ns more |
+| A message that hasn't been drawn lately | About 70 ns |
+
+Build it with `stet build bench/main.stet`, and pass it `parts` for the times of each kind. The files in block/ describe the format.
+
+`format` is inlined, so if thousands of lines call it, have them share a function of your own. package.counts is a profile that's worth about 3%. After changing the machine, take it again with `stet build bench/main.stet --profile --for-package -- tmp/main 2000`.
 
 ## What's proved
-- Formatting never allocates in a native build, and always ends. That sets no limit on its time: terms that each repeat the next can make an enormous text, so load only blocks that you trust.
+- Formatting never allocates in a native build, and always ends. That sets no limit on its time: terms that each repeat the next can make an enormous text. Loading also takes some 700 bytes for each language that a block lists. So load only blocks that you trust.
 - No block, argument or buffer makes loading, a lookup or formatting panic, given stack room for 64 nested terms.
 - The report says that text was cut exactly when the full size that it gives is more than the buffer's, and never counts more bytes written than the buffer has.
 
 ## What's only tested
 - That a sound call succeeds, which form is chosen, what's borrowed and reported, where a cut falls, and that the full size is right. They're compared with a plain model on generated games (tests/model.tests), as well as with examples.
-- That the compiler catches mistakes, and that `load` refuses a block that's truncated or has a flipped bit.
+- That blocks of version 1 read as they did (tests/version1.tests), and that the benchmark's game says what it did before it was tuned (test/large_game.sh).
+- That the shortcuts for cuts and for large counts agree with Unicode's rules and the plural rules as written.
+- That the compiler ends and catches mistakes, and that `load` refuses a block that's truncated or has a flipped bit.

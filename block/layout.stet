@@ -15,8 +15,9 @@ import ./packed { Damaged, Reader, Table }
 const magic = "PRLY"
 const version: u8 = 2
 
-// This differs only in its instructions.
+// This differs only in its instructions, which machine/version1 runs.
 const old_version: u8 = 1
+
 const checksum_size = 4
 const footer_size = 8 + checksum_size
 

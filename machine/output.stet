@@ -7,8 +7,8 @@ import ./cutting { fill_and_cut }
 
 pub type TooLong {}
 
-// The buffer isn't held here, so each call has to be given the same one. Nothing that isn't inlined
-// takes an Output, so that it can stay in registers.
+// The buffer isn't held here, so each call has to be given the same one. On the quick path, what
+// isn't inlined takes an Output by value, so that it can stay in registers.
 pub type Output {
   // The size of all the text so far, whether or not it fitted.
   pub readonly full_size: Size = 0,
