@@ -46,6 +46,6 @@ pub fn forge_many(game: Game, sound: List<u8>, edit rng: Rng) {
 
 test "a forged block may be refused or misread, but doesn't panic" (seed: u64) {
   var rng = random.new(seed)
-  game = games.invent(edit rng)
+  game = games.invent(edit rng, :narrow)
   forge_many(game, game.source().compile(), edit rng)
 }

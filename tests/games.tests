@@ -1,7 +1,9 @@
 // Invents small games, with few enough names that their languages overlap in every way.
 
 import random { Rng }
-import parley/source { Category, Choice, Condition, CountKey, Form, Part, Rule, Source }
+import parley/source {
+  Category, Choice, Condition, CountKey, Form, Modulus, ParameterKind, Part, Rule, Source,
+}
 
 pub data Language {
   name: Text,
@@ -13,8 +15,11 @@ pub data Language {
 
 pub data Wording { language: Text, name: Text, parts: List<Part>, gender: Text? = none }
 
+pub type Parameter = (Text, ParameterKind)
+
 pub data Game {
   languages: List<Language> = [],
+  declarations: Map<Text, List<Parameter>> = Map(),
   terms: List<Wording> = [],
   messages: List<Wording> = [],
 }
@@ -36,10 +41,7 @@ pub fn Game.find(self, wordings: [Wording], language: Str, name: Str) -> Wording
 
 pub fn Game.source(self) -> Source {
   var texts = Source()
-  for name in message_names {
-    texts.declare(name, [("count", :count), ("more", :count), ("what", :item), ("who", :person)])
-  }
-
+  for name, parameters in @declarations { texts.declare(name, parameters) }
   for one in @languages {
     texts.add_language(one.name, one.plurals, one.fallback, one.cases, one.genders)
   }
@@ -55,13 +57,21 @@ pub fn Game.source(self) -> Source {
   texts
 }
 
+// A `narrow` game has one signature, short words and small plural rules. Saved blocks and digests
+// were made from those, so what they draw can't change. Add anything new to `wide` ones.
+pub type Variety = narrow | wide
+
 // With `has_plain_terms`, terms only choose text and write each other, so most can be declined.
-pub fn invent(edit rng: Rng, has_plain_terms: Bool = false) -> Game {
+pub fn invent(edit rng: Rng, variety: Variety, has_plain_terms: Bool = false) -> Game {
   var game = Game {}
+  for name in message_names {
+    game.declarations[name] = invent_parameters(edit rng, variety)
+  }
+
   for name in ["root", "east", "west", "isle"] {
     game.languages.push(Language {
       name,
-      plurals: List.filled_by(rng.below(4), _ => invent_rule(edit rng)),
+      plurals: List.filled_by(rng.below(4), _ => invent_rule(edit rng, variety)),
       fallback: maybe(edit rng, game.languages.map(language => language.name)),
       cases: some_of(edit rng, ["of", "to", "by"]),
       genders: some_of(edit rng, ["sun", "moon", "stone"]),
@@ -71,9 +81,7 @@ pub fn invent(edit rng: Rng, has_plain_terms: Bool = false) -> Game {
   // A term names only those before it, so there are no circles.
   var earlier = List<Text>()
   for name in ["gem", "axe", "orb", "bow"] {
-    for wording in translate(edit rng, game, name, earlier, is_term: true) {
-      game.terms.push(wording)
-    }
+    for wording in translate(edit rng, game, variety, name, earlier) { game.terms.push(wording) }
 
     earlier.push(name)
   }
@@ -83,7 +91,7 @@ pub fn invent(edit rng: Rng, has_plain_terms: Bool = false) -> Game {
   }
 
   for name in message_names {
-    game.messages += translate(edit rng, game, name, earlier, is_term: false)
+    game.messages += translate(edit rng, game, variety, name, earlier)
   }
 
   game
@@ -109,8 +117,32 @@ fn plain_choice<K: Copy + Owned>(forms: [Form<K>], otherwise: [Part]) -> Choice<
   }
 }
 
-fn invent_rule(edit rng: Rng) -> Rule {
+fn invent_parameters(edit rng: Rng, variety: Variety) -> List<Parameter> {
+  if variety is :narrow {
+    return [("count", :count), ("more", :count), ("what", :item), ("who", :person)]
+  }
+
+  // An id can carry a signature of up to 31.
+  size = pick(edit rng, [0, 0, 1, 1, 2, 3, 4, 5, 8, 31, 32, 40])
+  List.filled_by(size, index => ("p{index}", pick(edit rng, ParameterKind.all)))
+}
+
+const moduli = [0, 0, 1, 2, 7, 10, 12, 100, 199, 201, 256, 1000, 1_000_000, 1 << 32]
+const bounds = [0, 0, 0, 1, 1, 2, 3, 11, 99, 255, 256, 300, 1000, (1 << 32) - 1]
+
+fn wide_condition(edit rng: Rng) -> Condition {
+  low = pick(edit rng, bounds)
+  Condition {
+    modulus: Modulus.of(pick(edit rng, moduli)),
+    low,
+    high: low + pick(edit rng, bounds),
+    is_negated: rng.below(3) == 0,
+  }
+}
+
+fn invent_rule(edit rng: Rng, variety: Variety) -> Rule {
   conditions = List.filled_by(1 + rng.below(2), _ => {
+    if variety is :wide { return wide_condition(edit rng) }
     low = rng.below(4)
     modulus = if rng.below(2) == 0 { some(2 + rng.below(9)) } else { none }
     Condition { modulus, low, high: low + rng.below(3), is_negated: rng.below(3) == 0 }
@@ -119,15 +151,30 @@ fn invent_rule(edit rng: Rng) -> Rule {
   Rule { category: pick(edit rng, Category.all), conditions }
 }
 
-fn translate(edit rng: Rng, game: Game, name: Str, terms: [Text], is_term: Bool) -> List<Wording> {
+fn translate(
+  edit rng: Rng,
+  game: Game,
+  variety: Variety,
+  name: Str,
+  terms: [Text],
+) -> List<Wording> {
+  is_term = not game.declarations.has(name)
+  parameters: List<Parameter> = game.declarations.get(name) else [("count", :count)]
   game.languages.filter(_ => rng.below(3) > 0).map(language => {
     usable = terms.filter(term => game.find(game.terms, language.name, term) is not none)
-    parts = Translator { language, terms: usable, is_term }.parts(edit rng, depth: 2)
+    parts =
+      Translator { variety, language, terms: usable, parameters, is_term }.parts(edit rng, depth: 2)
     Wording { language: language.name, name, parts, gender: maybe(edit rng, language.genders) }
   })
 }
 
-type Translator { language: read Language, terms: [Text], is_term: Bool }
+type Translator {
+  variety: Variety,
+  language: read Language,
+  terms: [Text],
+  parameters: [Parameter],
+  is_term: Bool,
+}
 
 const words: List<Text> = [
   "a",
@@ -141,21 +188,51 @@ const words: List<Text> = [
   "long ".repeat(9),
 ]
 
+// The longer sizes are those at which copying, a step's text or a table of endings changes its way.
+pub fn wide_words(edit rng: Rng) -> Text {
+  if rng.below(6) > 0 { return pick(edit rng, words) }
+  size = pick(edit rng, [0, 16, 32, 64, 120, 250, 508]) + rng.below(7)
+  sentence = pick(edit rng, ["How vexingly quick daft zebras jump! ", "Мечъ剣e\u{301}🇳🇿क्ष가\r\n"])
+  sentence.repeat(20).first_bytes(size)
+}
+
 fn Translator.parts(self, edit rng: Rng, depth: Int) -> List<Part> {
-  List.filled_by(rng.below(4), _ => @part(edit rng, depth) else source.text(pick(edit rng, words)))
+  List.filled_by(rng.below(4), _ => @part(edit rng, depth) else source.text(match @variety {
+    :narrow => pick(edit rng, words)
+    :wide => wide_words(edit rng)
+  }))
+}
+
+fn Translator.names_of(self, kinds: [ParameterKind]) -> List<Text> {
+  @parameters.filter(((_, kind)) => kinds.has(kind)).map(((name, _)) => name)
+}
+
+// Counts below 16 have slots in a jump table, and the rest are searched for.
+fn Translator.exact_counts(self, edit rng: Rng) -> List<Int> {
+  if @variety is :narrow { return [-1, 0, 1, 2, 300] }
+  match rng.below(4) {
+    0 => []
+    1 => [0, 1, 4, 15]
+    2 => [1, 16, 21, 256]
+    else => [Int.min_value(), -21, -1, 0, 1 << 32, Int.max_value()]
+  }
 }
 
 // Returns none if it draws something that this translation can't have.
 fn Translator.part(self, edit rng: Rng, depth: Int) -> Part? {
-  counts: List<Text> = if @is_term { ["count"] } else { ["count", "more"] }
-  nouns: List<Text> = if @is_term { [] } else { ["what", "who"] }
+  counts = @names_of([:count])
+  items = @names_of([:item])
+  nouns = @names_of([:item, :person])
   case = maybe(edit rng, @language.cases)
   match rng.below(if depth == 0 { 5 } else { 10 }) {
-    0 => source.show(pick(edit rng, counts + nouns))
+    0 if not @parameters.is_empty() => source.show(pick(edit rng, @names_of(ParameterKind.all)))
     1 => source.term(try maybe(edit rng, @terms), case, maybe(edit rng, counts))
-    2 if not @is_term => source.item("what", case, maybe(edit rng, counts))
-    5 | 6 => {
-      exact = [-1, 0, 1, 2, 300].map(count => CountKey.exactly(count))
+    2 if not items.is_empty() => {
+      item = if items.size == 1 { items[0] } else { pick(edit rng, items) }
+      source.item(item, case, maybe(edit rng, counts))
+    }
+    5 | 6 if not counts.is_empty() => {
+      exact = @exact_counts(edit rng).map(count => CountKey.exactly(count))
       keys = exact + Category.all.map(category => CountKey.category(category))
       Part.by_count(pick(edit rng, counts), @choice(edit rng, keys, depth))
     }
@@ -164,7 +241,7 @@ fn Translator.part(self, edit rng: Rng, depth: Int) -> Part? {
       @choice(edit rng, @language.genders, depth),
     )
     8 | 9 if @is_term => Part.by_case(@choice(edit rng, @language.cases, depth))
-    8 | 9 =>
+    8 | 9 if not nouns.is_empty() =>
       Part.by_gender(:parameter(pick(edit rng, nouns)), @choice(edit rng, @language.genders, depth))
     else => none
   }

@@ -1,20 +1,21 @@
 // A plain version of the whole package, which walks the translators' own trees and compares names.
 
-import parley { Argument, Catalog, Fallback, FormatError }
+import parley { Argument, Catalog, Fallback, FormatError, Report }
 import random { Rng }
 import unicode
-import parley/source { Category, Choice, CountKey, Inflection, Noun, Part }
-import ./games { Game, Language, Wording, maybe, message_names, pick }
-import ./helpers { load, say }
+import parley/source { Category, Choice, CountKey, Inflection, Noun, ParameterKind, Part }
+import ./games { Game, Language, Variety, Wording, maybe, message_names, pick, wide_words }
+import ./helpers { load }
 
-data Request { language: Text, message: Text, count: Int, more: Int, item: Text, gender: Text? }
+// An argument, with names in place of ids.
+pub type Value = count(Int) | text(Text) | item(Text) | person(Text, Text?)
 
-const player = "Zoë"
+pub data Request { language: Text, message: Text, values: Map<Text, Value> }
 
-// The wording that's being read, and what it was given.
-data Scope { language: Text, count: Int, case: Text? }
+// The wording that's being read, and what it was given if it's a term.
+data Scope { language: Text, count: Int? = none, case: Text? = none }
 
-type NoName {}
+type NoName { item: Text }
 
 type Model {
   game: read Game,
@@ -30,9 +31,11 @@ fn Model.read(edit self, parts: [Part], scope: Scope) -> Text {
 fn Model.read_part(edit self, part: Part, scope: Scope) -> Text {
   match part {
     :text(words) => words
-    :show("who") => player
-    :show("what") => @read_part(:name(:parameter("what"), Inflection {}), scope)
-    :show(count) => "{@count(count, scope)}"
+    :show(name) => match @value(name, scope) {
+      :count(count) => "{count}"
+      :text(words) | :person(words, _) => words
+      :item(_) => @read_part(:name(:parameter(name), Inflection {}), scope)
+    }
     :name(noun, inflection) => {
       term = @term(noun, scope)
       count = inflection.count.map(name => @count(name, scope)) else 1
@@ -56,23 +59,40 @@ fn Model.read_part(edit self, part: Part, scope: Scope) -> Text {
       @read(form_for(choice, case) else choice.otherwise, scope)
     }
     :by_gender(noun, choice) => {
-      known = if noun == :parameter("who") { @request.gender } else { @term(noun, scope).gender }
-      gender = known else return @read(choice.otherwise, scope)
+      gender = @gender(noun, scope) else return @read(choice.otherwise, scope)
       if form_for(choice, gender) is none { @defaults.default_gender = true }
       @read(form_for(choice, gender) else choice.otherwise, scope)
     }
   }
 }
 
+fn Model.value(self, name: Str, scope: Scope) -> Value {
+  if scope.count is some(count) { :count(count) } else { @request.values[name] }
+}
+
 fn Model.count(self, name: Str, scope: Scope) -> Int {
-  if name == "count" { scope.count } else { @request.more }
+  :count(count) = @value(name, scope) else panic("it was declared as a count")
+  count
+}
+
+fn Model.gender(edit self, noun: Noun, scope: Scope) -> Text? {
+  if noun is :parameter(name) and @value(name, scope) is :person(_, gender) { return gender }
+  @term(noun, scope).gender
+}
+
+fn Model.term_name(self, noun: Noun) -> Text {
+  match noun {
+    :term(name) => name
+    :parameter(name) if @request.values[name] is :item(item) => item
+    :parameter(_) => panic("it was declared as an item")
+  }
 }
 
 fn Model.term(edit self, noun: Noun, scope: Scope) -> Wording {
-  name = if noun is :term(named) { named } else { @request.item }
+  name = @term_name(noun)
   found = @game.find(@game.terms, scope.language, name)
     else @game.find(@game.terms, @request.language, name)
-  term = found else fail NoName {}
+  term = found else fail NoName { item: name }
   if term.language != scope.language { @borrowed_terms.push(term) }
   term
 }
@@ -83,7 +103,8 @@ fn form_for<K: Equal + Copy>(choice: Choice<K>, key: K) -> List<Part>? {
 
 fn category_of(language: Language, count: Int) -> Category {
   first = language.plurals.first_where(rule => rule.conditions.all(condition => {
-    tested = if condition.modulus is some(modulus) { count.abs() % modulus } else { count.abs() }
+    magnitude = i128(count).abs()
+    tested = if condition.modulus is some(modulus) { magnitude % modulus } else { magnitude }
     (condition.low <= tested <= condition.high) != condition.is_negated
   }))
 
@@ -100,90 +121,160 @@ fn cut_to(whole: Str, room: Size) -> Text {
   kept
 }
 
-fn compare(game: Game, catalog: Catalog, request: Request, room: Size) {
-  arguments: List<Argument> = [
-    :count(request.count),
-    :count(request.more),
-    :item(catalog.term(request.item)),
-    :person(player, request.gender.map(name => catalog.gender(name))),
-  ]
+// No text has this byte, so any that's written shows.
+const untouched: u8 = 0xff
 
+// What a buffer of `room` bytes should hold in the end.
+fn expected_buffer(whole: Str, room: Size) -> List<u8> {
+  kept = cut_to(whole, room)
+  concat([kept, List.filled(room - kept.size, if kept == whole { untouched } else { 0 })])
+}
+
+pub fn Request.arguments(self, catalog: Catalog) -> List<Argument> {
+  var arguments = List<Argument>()
+  for _, value in @values {
+    arguments.push(match value {
+      :count(count) => :count(count)
+      :text(words) => :text(words)
+      :item(name) => :item(catalog.term(name))
+      :person(name, gender) => :person(name, gender.map(known => catalog.gender(known)))
+    })
+  }
+
+  arguments
+}
+
+fn compare(game: Game, catalog: Catalog, request: Request, edit rng: Rng) {
+  arguments = request.arguments(catalog)
+  (language, id) = (catalog.language(request.language), catalog.message(request.message))
+  var buffer = List.filled(20, untouched)
   message = game.find(game.messages, request.language, request.message) else {
-    expect say(
-      catalog, request.language, request.message, arguments,
-    ) fails FormatError.untranslated_message
+    expect catalog.format(language, id, arguments, edit buffer) fails :untranslated_message
     return
   }
 
   var model = Model { game, request }
-  scope = Scope { language: message.language, count: request.count, case: none }
-  whole = model.read(message.parts, scope) catch _ {
-    expect say(
-      catalog, request.language, request.message, arguments,
-    ) fails FormatError.untranslated_item(_)
+  whole = model.read(message.parts, Scope { language: message.language }) catch missing {
+    error = FormatError.untranslated_item(catalog.term(missing.item))
+    expect catalog.format(language, id, arguments, edit buffer) fails error
     return
   }
 
-  said = say(catalog, request.language, request.message, arguments, room)
-  expect said.text == cut_to(whole, room)
-  expect said.report.full_size == whole.size
   is_borrowed = message.language != request.language
-  expect said.report.fallback == Fallback {
+  fallback = Fallback {
     ..model.defaults,
     message_from: if is_borrowed { catalog.language(message.language) } else { none },
     term_from: model.borrowed_terms.first()
       .map(term => (catalog.term(term.name), catalog.language(term.language))),
   }
+
+  just_short = max(0, whole.size - 1)
+  for room in [whole.size + 40, whole.size + rng.below(2), just_short, rng.below(whole.size + 1)] {
+    buffer = List.filled(room, untouched)
+    report = catalog.format(language, id, arguments, edit buffer)
+    expect buffer == expected_buffer(whole, room)
+    expect report == Report { written: cut_to(whole, room).size, full_size: whole.size, fallback }
+  }
 }
 
-const counts = [-1, 0, 1, 2, 3, 4, 11, 99, 100, 127, 128, 255, 256, 300, -1002, 12_345_678_901]
+const counts = [
+  Int.min_value(),
+  -1002,
+  -21,
+  -1,
+  0,
+  1,
+  2,
+  3,
+  4,
+  11,
+  15,
+  16,
+  21,
+  99,
+  100,
+  127,
+  128,
+  255,
+  256,
+  300,
+  1000,
+  3_000_000,
+  99_999_999,
+  100_000_000,
+  (1 << 32) - 1,
+  1 << 32,
+  12_345_678_901,
+  Int.max_value(),
+]
+
+fn invent_value(game: Game, kind: ParameterKind, edit rng: Rng) -> Value {
+  match kind {
+    :count if rng.below(3) == 0 => :count(rng.below(pick(edit rng, [20, 2000, 1 << 33])))
+    :count => :count(pick(edit rng, counts))
+    :text => :text(wide_words(edit rng))
+    :item => :item(pick(edit rng, game.terms).name)
+    :person => {
+      gender = maybe(edit rng, game.languages.flat_map(language => language.genders))
+      :person(if rng.below(3) == 0 { "Zoë" } else { wide_words(edit rng) }, gender)
+    }
+  }
+}
+
+// The game has to have a term.
+pub fn invent_request(game: Game, edit rng: Rng) -> Request {
+  message = pick(edit rng, message_names)
+  var values = Map<Text, Value>()
+  for (name, kind) in game.declarations[message] {
+    values[name] = invent_value(game, kind, edit rng)
+  }
+
+  Request { language: pick(edit rng, game.languages).name, message, values }
+}
 
 pub fn compare_many(game: Game, catalog: Catalog, edit rng: Rng) {
   if game.terms.is_empty() { return }
   for _ in 0..60 {
-    request = Request {
-      language: pick(edit rng, game.languages).name,
-      message: pick(edit rng, message_names),
-      count: pick(edit rng, counts),
-      more: pick(edit rng, counts),
-      item: pick(edit rng, game.terms).name,
-      gender: maybe(edit rng, game.languages.flat_map(language => language.genders)),
-    }
-
-    compare(game, catalog, request, room: if rng.below(3) == 0 { rng.below(30) } else { 2000 })
+    request = invent_request(game, edit rng)
+    compare(game, catalog, request, edit rng)
   }
 }
 
 test "the machine agrees with a plain reading of the translations" (seed: u64) {
   var rng = random.new(seed)
-  game = games.invent(edit rng)
+  game = games.invent(edit rng, each(Variety.all))
   compare_many(game, load(game.source()), edit rng)
 }
 
 test "so do terms that are declined" (seed: u64) {
   var rng = random.new(seed)
-  game = games.invent(edit rng, has_plain_terms: true)
+  game = games.invent(edit rng, each(Variety.all), has_plain_terms: true)
   compare_many(game, load(game.source()), edit rng)
 }
 
 // Writes nothing for any count that's tried, but its first form puts the others out of near reach.
-fn long_detour() -> Part {
-  unused = source.exactly(7777, [source.text("x".repeat(9000))])
-  source.by_count("count", [unused].list() + Category.all.map(one => source.plural(one, [])), [])
+fn long_detour(count: Str) -> Part {
+  unused = source.exactly(-7777, [source.text("x".repeat(9000))])
+  source.by_count(count, [unused].list() + Category.all.map(one => source.plural(one, [])), [])
 }
 
 test "so do routines that are too long for near jumps" (seed: u64) {
   var rng = random.new(seed)
-  var game = games.invent(edit rng)
-  for edit term in game.terms { term.parts.insert(0, long_detour()) }
-  for edit message in game.messages { message.parts.insert(0, long_detour()) }
+  var game = games.invent(edit rng, each(Variety.all))
+  for edit term in game.terms { term.parts.insert(0, long_detour("count")) }
+  for edit message in game.messages {
+    (count, _) =
+      game.declarations[message.name].first_where(((_, kind)) => kind is :count) else continue
+    message.parts.insert(0, long_detour(count))
+  }
+
   catalog = load(game.source())
   compare_many(game, catalog, edit rng)
 }
 
 test "the order of the calls makes no difference to the block" (seed: u64) {
   var rng = random.new(seed)
-  var game = games.invent(edit rng)
+  var game = games.invent(edit rng, each(Variety.all))
   block = game.source().compile()
   rng.shuffle(edit game.languages)
   rng.shuffle(edit game.terms)

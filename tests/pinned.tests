@@ -60,7 +60,7 @@ fn spoil(edit rng: Rng, edit wordings: List<Wording>) {
 }
 
 fn careless_game(edit rng: Rng) -> Game {
-  var game = games.invent(edit rng)
+  var game = games.invent(edit rng, :narrow)
   spoil(edit rng, edit game.terms)
   spoil(edit rng, edit game.messages)
   game

@@ -1,5 +1,5 @@
 // Games have shipped blocks of version 1. Those in version1/ were written by its compiler, and each
-// that has a number is the game that `games.invent` makes from that seed.
+// that has a number is the narrow game that `games.invent` makes from that seed.
 
 import parley { Catalog }
 import random
@@ -18,7 +18,7 @@ fn block_named(name: Str) -> List<u8> {
 
 fn game_from(seed: Size) -> Game {
   var rng = random.new(u64(seed))
-  games.invent(edit rng)
+  games.invent(edit rng, :narrow)
 }
 
 test "an old block agrees with a plain reading of the translations" (seed: u64) {
