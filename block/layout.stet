@@ -153,6 +153,17 @@ pub inline fn Block.string(self, section: Section, index: Int) -> [u8] fails Dam
   reader.slice(size)
 }
 
+// Checks that names are in rising order, and no larger in all than the block. So a block can't list
+// many more of them than it has room to spell.
+pub fn Block.check_names(self, names: Section) fails Damaged {
+  var room = @bytes.size
+  for index in 1..@count(names) {
+    name = @string(names, index)
+    if name.size >= room or not @string(names, index - 1).less(name) { fail Damaged {} }
+    room -= name.size + 1
+  }
+}
+
 pub fn Block.find(self, names: Section, name: Str) -> Size? fails Damaged {
   var low: Size = 0, high = @count(names)
   while low < high {

@@ -90,6 +90,13 @@ fn long_number(bytes: [u8], start: Size) -> (Size, Size) fails Damaged {
   (Size.of(number) else fail Damaged {}, at)
 }
 
+// Reads how many items follow. It's safe to make room for them, since the bytes could hold them.
+pub fn Reader.item_count(edit self, least_size: u8) -> Size fails Damaged {
+  count = @number()
+  if i128(count) * least_size > @bytes.size - @at { fail Damaged {} }
+  count
+}
+
 pub inline fn Reader.skip(edit self, distance: Int) fails Damaged {
   if not 0 <= distance <= @bytes.size - @at { fail Damaged {} }
   @at += distance

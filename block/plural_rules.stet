@@ -29,24 +29,28 @@ pub fn categories(rules: [Rule]) -> List<Category> {
   found
 }
 
-pub fn compile(rules: [Rule]) -> List<u8> {
-  code = encode(rules)
-  small_slots = List.filled_by(small_count_limit, count => {
-    slot = evaluate(code, 0, count) catch _ { panic("the rules were just encoded") }
-    u8.of(slot) else panic("there are only six categories")
-  })
+// A rule with its category's slot in place of the category.
+data Clause { slot: u8, conditions: List<Condition> }
 
-  small_slots + code
+fn clauses_of(rules: [Rule]) -> List<Clause> {
+  slots = categories(rules)
+  rules.map(rule => {
+    slot = slots.find(rule.category) else panic("each rule's category has a slot")
+    Clause {
+      slot: u8.of(slot) else panic("there are only six categories"),
+      conditions: rule.conditions,
+    }
+  })
 }
 
-fn encode(rules: [Rule]) -> List<u8> {
-  slots = categories(rules)
-  var code = List<u8>()
-  put_number(edit code, rules.size)
-  for rule in rules {
-    put_number(edit code, slots.find(rule.category) else panic("each rule's category has a slot"))
-    put_number(edit code, rule.conditions.size)
-    for condition in rule.conditions {
+pub fn compile(rules: [Rule]) -> List<u8> {
+  clauses = clauses_of(rules)
+  var code = List.filled_by(small_count_limit, count => evaluate(clauses, count))
+  put_number(edit code, clauses.size)
+  for clause in clauses {
+    put_number(edit code, clause.slot)
+    put_number(edit code, clause.conditions.size)
+    for condition in clause.conditions {
       put_number(edit code, condition.modulus else 0)
       put_number(edit code, condition.low)
       put_number(edit code, condition.high)
@@ -57,15 +61,29 @@ fn encode(rules: [Rule]) -> List<u8> {
   code
 }
 
+fn read_clauses(edit code: Reader) -> List<Clause> fails Damaged {
+  List.filled_by(code.item_count(least_size: 2), _ => {
+    slot = code.number()
+    if slot >= Category.all.size { fail Damaged {} }
+    conditions = List.filled_by(code.item_count(least_size: 4), _ => {
+      modulus = Modulus.of(code.number())
+      low = code.number()
+      high = code.number()
+      Condition { modulus, low, high, is_negated: code.number() == 1 }
+    })
+
+    Clause { slot: u8(slot), conditions }
+  })
+}
+
 // A language's rules, ready to run.
 pub type Plurals {
-  // Where the rules are in the bytes that this was read from, which its methods have to be given.
-  rules: Size,
+  clauses: List<Clause>,
   small_slots: [u8; small_count_limit],
   // A larger count that fits in a u32 has the slot for its remainder by `period`, unless that's
   // `undecided`.
-  period: Period,
-  large_slots: [u8; max_period],
+  period: Period = 1,
+  large_slots: [u8; max_period] = [undecided; max_period],
 }
 
 const max_period = 200
@@ -73,43 +91,57 @@ const undecided: u8 = 255
 
 type Period = Int where 1 <= it <= max_period
 
-pub fn Plurals.new(bytes: [u8], start: Size) -> Plurals fails Damaged {
-  if start > bytes.size - small_count_limit { fail Damaged {} }
-  var small_slots = [u8(0); small_count_limit], large_slots = [undecided; max_period]
-  small_slots.copy_from(bytes[start..start + small_count_limit])
-  rules = start + small_count_limit
-  period = period_of(bytes, rules)
+// Leaves `code` after the rules.
+pub fn Plurals.read(edit code: Reader) -> Plurals fails Damaged {
+  var small_slots = [u8(0); small_count_limit]
+  small_slots.copy_from(code.slice(small_count_limit))
+  Plurals { clauses: read_clauses(edit code), small_slots }
+}
+
+// Makes large counts quicker, by going through the rules up to `max_period` times now.
+pub fn Plurals.tabulate(edit self) {
+  period = period_of(@clauses)
+  var large_slots = [undecided; max_period]
   for remainder in 0..period {
-    slot = first_slot(bytes, rules, condition => is_inside_for_all(condition, remainder, period))
-    large_slots[remainder] = u8.of(slot else continue) else continue
+    large_slots[remainder] = slot_for_all(@clauses, remainder, period)
   }
 
-  Plurals { rules, small_slots, period, large_slots }
+  @period = period
+  @large_slots = large_slots
 }
 
 // A negative count goes with its positive.
-pub inline fn Plurals.slot_of(self, bytes: [u8], count: Int) -> Size fails Damaged {
+pub inline fn Plurals.slot_of(self, count: Int) -> Size {
   if 0 <= count < small_count_limit { return @small_slots[count] }
   if u32.of(count) is some(large) {
     slot = @large_slots[large % u32(@period)]
     if slot != undecided { return slot }
   }
 
-  evaluate(bytes, @rules, count)
+  evaluate(@clauses, count)
+}
+
+fn evaluate(clauses: [Clause], count: Int) -> u8 {
+  magnitude = u64(i128(count).abs())
+  first = clauses.find_where(clause => clause.conditions.all(condition => {
+    tested = if condition.modulus is some(modulus) { magnitude % u64(modulus) } else { magnitude }
+    (u64(condition.low) <= tested <= u64(condition.high)) != condition.is_negated
+  }))
+
+  if first is some(index) { clauses[index].slot } else { 0 }
 }
 
 // Returns a multiple of as many of the moduli as possible. Of a modulus such as a million, the last
 // two digits still rule out nearly every count.
-fn period_of(bytes: [u8], rules: Size) -> Period fails Damaged {
+fn period_of(clauses: [Clause]) -> Period {
   var period: Period = 1
-  _ = first_slot(bytes, rules, condition => {
-    if condition.modulus is some(modulus) {
+  for clause in clauses {
+    for condition in clause.conditions {
+      modulus = condition.modulus else continue
       period =
         common_multiple(period, modulus) else common_multiple(period, modulus.gcd(100)) else period
     }
-
-    condition.is_negated  // The condition fails, so the later rules are read too.
-  })
+  }
 
   period
 }
@@ -117,6 +149,33 @@ fn period_of(bytes: [u8], rules: Size) -> Period fails Damaged {
 fn common_multiple(period: Period, factor: Int) -> Period? {
   small = try Period.of(factor)
   Period.of(period * small / max(1, period.gcd(small)))
+}
+
+// Returns the slot of all the large counts with this remainder, or `undecided` if that isn't sure.
+fn slot_for_all(clauses: [Clause], remainder: Int, period: Period) -> u8 {
+  require 0 <= remainder < period
+
+  for clause in clauses {
+    holds = holds_for_all(clause.conditions, remainder, period) else return undecided
+    if holds { return clause.slot }
+  }
+
+  0
+}
+
+// Says whether the conditions hold for all of those counts, or for none of them.
+fn holds_for_all(conditions: [Condition], remainder: Int, period: Period) -> Bool? {
+  require 0 <= remainder < period
+
+  var is_sure = true
+  for condition in conditions {
+    match is_inside_for_all(condition, remainder, period) {
+      some(is_inside) => if is_inside == condition.is_negated { return false }
+      none => is_sure = false
+    }
+  }
+
+  if is_sure { true } else { none }
 }
 
 // Says whether the condition's range has all of the large counts with this remainder, or none of
@@ -138,41 +197,4 @@ fn is_inside_for_all(condition: Condition, remainder: Int, period: Period) -> Bo
   factor = max(1, period.gcd(modulus))
   nearest = condition.low + (remainder - condition.low).floor_mod(factor)
   if nearest > condition.high { false } else { none }
-}
-
-fn evaluate(bytes: [u8], rules: Size, count: Int) -> Size fails Damaged {
-  magnitude = u64(i128(count).abs())
-  slot = first_slot(bytes, rules, condition => {
-    tested = if condition.modulus is some(modulus) { magnitude % u64(modulus) } else { magnitude }
-    u64(condition.low) <= tested <= u64(condition.high)
-  })
-
-  slot else fail Damaged {}
-}
-
-// Returns the slot of the first rule that holds, or none if that depends on a condition for which
-// `is_inside` returned none.
-inline fn first_slot(bytes: [u8], rules: Size, is_inside: fn(Condition) -> Bool?) -> Size?
-    fails Damaged {
-  var code = Reader { bytes, at: rules }
-  for _ in 0..code.number() {
-    slot = code.number()
-    var may_hold = true, is_sure = true
-    for _ in 0..code.number() {
-      modulus = Modulus.of(code.number())
-      low = code.number()
-      high = code.number()
-      is_negated = code.number() == 1
-      match is_inside(Condition { modulus, low, high, is_negated }) {
-        some(inside) => if inside == is_negated { may_hold = false }
-        none => is_sure = false
-      }
-    }
-
-    if may_hold {
-      return if is_sure { slot } else { none }
-    }
-  }
-
-  0
 }

@@ -1,8 +1,16 @@
 import random
 
+fn loaded(rules: [Rule]) -> Plurals {
+  bytes = compile(rules)
+  var code = Reader { bytes, at: 0 }
+  var plurals = Plurals.read(edit code)
+  expect code.at == bytes.size
+  plurals.tabulate()
+  plurals
+}
+
 fn category_of(rules: [Rule], count: Int) -> Category {
-  code = compile(rules)
-  categories(rules)[Plurals(code, 0).slot_of(code, count)]
+  categories(rules)[loaded(rules).slot_of(count)]
 }
 
 fn ending(modulus: Modulus, low: Size, high: Size, is_negated: Bool = false) -> Condition {
@@ -70,11 +78,10 @@ test "large counts agree too, under rules such as languages have" (seed: u64) {
     Rule { category: Category.all[rng.below(Category.all.size)], conditions }
   })
 
-  code = compile(rules)
-  plurals = Plurals(code, 0)
+  plurals = loaded(rules)
   for start in [200, 950, 999_950, (1 << 32) - 150, rng.below(1 << 32)] {
     for count in start..start + max_period {
-      expect categories(rules)[plurals.slot_of(code, count)] == as_written(rules, count)
+      expect categories(rules)[plurals.slot_of(count)] == as_written(rules, count)
     }
   }
 }

@@ -102,7 +102,7 @@ inline fn Machine.run(
     slot = match code.byte() {
       opcodes.by_count => {
         direct = Int(code.byte())
-        if 0 <= count < direct { count } else { direct + language.plurals.slot_of(bytes, count) }
+        if 0 <= count < direct { count } else { direct + language.plurals.slot_of(count) }
       }
       opcodes.by_case => language.case_slots.get(case) else fail Damaged {}
       opcodes.by_gender => {
@@ -191,7 +191,7 @@ inline fn write_declined(
   row_size = Int(code.byte())
   output.write(edit buffer, code.text())
   row = term.language.case_slots.get(case) else fail Damaged {}
-  entry = code.near_entry(row * row_size + 2 * term.language.plurals.slot_of(bytes, count))
+  entry = code.near_entry(row * row_size + 2 * term.language.plurals.slot_of(count))
   code.at += Int(entry >> opcodes.mark_bits)
   code.check()
   output.write(edit buffer, code.text())

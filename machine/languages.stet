@@ -4,7 +4,7 @@ must only panic explicitly
 
 import ../block/layout { Block }
 import ../block/opcodes
-import ../block/packed { Damaged, Table }
+import ../block/packed { Damaged, Reader, Table }
 import ../block/plural_rules { Plurals }
 
 // A block can't have more features than it has bytes.
@@ -28,8 +28,15 @@ pub fn read_all(block: Block) -> List<Language> fails Damaged {
     terms: block.row(:term_code, id, :term_names),
     case_slots: slots(block.bytes, block.row(:case_slots, id, :case_names)),
     gender_slots: slots(block.bytes, block.row(:gender_slots, id, :gender_names)),
-    plurals: Plurals(block.bytes, block.item(:plural_rules, id)),
+    plurals: plurals_at(block, block.item(:plural_rules, id)),
   })
+}
+
+fn plurals_at(block: Block, start: Size) -> Plurals fails Damaged {
+  var code = Reader { bytes: block.bytes, at: start }
+  var plurals = Plurals.read(edit code)
+  plurals.tabulate()
+  plurals
 }
 
 fn slots(bytes: [u8], row: Table) -> List<Slot> fails Damaged {
