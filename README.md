@@ -87,7 +87,7 @@ Build it with `stet build bench/main.stet`, and pass it `parts` for the times of
 `format` is inlined, so if thousands of lines call it, have them share a function of your own. package.counts is a profile that's worth about 3%. After changing the machine, take it again with `stet build bench/main.stet --profile --for-package -- tmp/main 2000`.
 
 ## What's proved
-- Formatting never allocates in a native build, and always ends. That sets no limit on its time: terms that each repeat the next can make an enormous text. Loading also takes some 700 bytes for each language that a block lists. So load only blocks that you trust.
+- Formatting never allocates in a native build, and always ends. That sets no limit on its time: terms that each repeat the next can make an enormous text. So load only blocks that you trust.
 - No block, argument or buffer makes loading, a lookup or formatting panic, given stack room for 64 nested terms.
 - The report says that text was cut exactly when the full size that it gives is more than the buffer's, and never counts more bytes written than the buffer has.
 
@@ -95,4 +95,5 @@ Build it with `stet build bench/main.stet`, and pass it `parts` for the times of
 - That a sound call succeeds, which form is chosen, what's borrowed and reported, where a cut falls, and that the full size is right. They're compared with a plain model on generated games (tests/model.tests), as well as with examples.
 - That blocks of version 1 read as they did (tests/version1.tests), and that the benchmark's game says what it did before it was tuned (test/large_game.sh).
 - That the shortcuts for cuts and for large counts agree with Unicode's rules and the plural rules as written.
+- That loading takes time and memory in proportion to a block's size. The worst forged megabyte in test/hostile_blocks.stet takes under 10 ms and 30 MB.
 - That the compiler ends and catches mistakes, and that `load` refuses a block that's truncated or has a flipped bit.

@@ -18,25 +18,44 @@ pub data Language {
   // Where its jump tables have each case and gender, by feature operand.
   case_slots: List<Slot>,
   gender_slots: List<Slot>,
-  plurals: Plurals,
+  // Languages with the same rules share them.
+  plurals: Frozen<Plurals>,
 }
 
+// Rules beyond this many bytes get no table for large counts, which only makes those slower. Real
+// languages' rules take about 300 bytes, and there are only some dozens that differ.
+const max_tabulated_size = 65_536
+
+// Takes time and memory in proportion to the block's size, whatever it holds.
 pub fn read_all(block: Block) -> List<Language> fails Damaged {
+  block.check_names(:language_names)
+  var rule_sets = RuleSets {}
   List.filled_by(block.count(:language_names), id => Language {
     id,
     messages: block.row(:message_code, id, :message_names),
     terms: block.row(:term_code, id, :term_names),
     case_slots: slots(block.bytes, block.row(:case_slots, id, :case_names)),
     gender_slots: slots(block.bytes, block.row(:gender_slots, id, :gender_names)),
-    plurals: plurals_at(block, block.item(:plural_rules, id)),
+    plurals: rule_sets.find(block.bytes, block.item(:plural_rules, id)),
   })
 }
 
-fn plurals_at(block: Block, start: Size) -> Plurals fails Damaged {
-  var code = Reader { bytes: block.bytes, at: start }
+// The plural rules that have been read so far, by their positions, and their size in all.
+type RuleSets { known: Map<Size, Frozen<Plurals>> = Map(), size: Size = 0 }
+
+fn RuleSets.find(edit self, bytes: [u8], start: Size) -> Frozen<Plurals> fails Damaged {
+  if @known.get(start) is some(known) { return known }
+  var code = Reader { bytes, at: start }
   var plurals = Plurals.read(edit code)
-  plurals.tabulate()
-  plurals
+
+  // Only rules that overlap can add up to more than the block, and the compiler never writes those.
+  size = @size + (code.at - start)
+  if size > bytes.size { fail Damaged {} }
+  @size = size
+  if size <= max_tabulated_size { plurals.tabulate() }
+  shared = Frozen.of(plurals)
+  @known[start] = shared
+  shared
 }
 
 fn slots(bytes: [u8], row: Table) -> List<Slot> fails Damaged {

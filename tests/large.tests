@@ -2,7 +2,8 @@
 
 import parley { Argument }
 import parley/source {
-  ParameterKind, Source, by_case, by_count, by_term_gender, exactly, form, show, term, text,
+  ParameterKind, Source, by_case, by_count, by_term_gender, count_in, exactly, form, plural, rule,
+  show, term, text,
 }
 import ./helpers { load, say }
 
@@ -44,4 +45,21 @@ test "hundreds of languages, cases, genders, exact forms and parameters" {
   said = say(catalog, "99", "roll", List.filled_by(many, count => Argument.count(count)))
   expect said.text == "99 299 98 =298 299"
   expect said.report.fallback.message_from == catalog.language("common")
+}
+
+test "each language keeps its own plural rules, even when there are too many to tabulate" {
+  var texts = Source()
+  texts.declare("roll", [("n", :count)])
+  for index, name in names(many) {
+    texts.add_language(name, [rule(:one, [count_in(index, index, modulo: 400)])])
+    texts.add_message(name, "roll", [by_count("n", [plural(:one, [text("one")])], [])])
+  }
+
+  catalog = load(texts)
+  for index, name in names(many) {
+    for count in [index, index + 400, index + 4_000_000] {
+      expect say(catalog, name, "roll", [:count(count)]).text == "one"
+      expect say(catalog, name, "roll", [:count(count + 200)]).text == ""
+    }
+  }
 }
