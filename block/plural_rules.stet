@@ -22,8 +22,30 @@ pub data Condition { modulus: Modulus?, low: Size, high: Size, is_negated: Bool 
 
 pub data Rule { category: Category, conditions: List<Condition> }
 
+// What the rules mean.
+pub spec fn category_by(rules: [Rule], count: Int) -> Category {
+  if rules.find_where(rule => all_hold(rule.conditions, count)) is some(first) {
+    rules[first].category
+  } else {
+    :other
+  }
+}
+
+pub spec fn all_hold(conditions: [Condition], count: Int) -> Bool {
+  every condition in conditions { is_inside(condition, count) != condition.is_negated }
+}
+
+pub spec fn is_inside(condition: Condition, count: Int) -> Bool {
+  magnitude = max(count, -count)
+  tested = if condition.modulus is some(modulus) { magnitude % modulus } else { magnitude }
+  condition.low <= tested <= condition.high
+}
+
 // Returns the category of each slot. Slot 0 is `other`, where a count goes if no rule takes it.
 pub fn categories(rules: [Rule]) -> List<Category> {
+  claim result.size >= 1 and result[0] is :other
+  claim every rule in rules { result.has(rule.category) }
+
   var found: List<Category> = [:other]
   for rule in rules { found.push_unique(rule.category) }
   found
@@ -32,7 +54,19 @@ pub fn categories(rules: [Rule]) -> List<Category> {
 // A rule with its category's slot in place of the category.
 data Clause { slot: u8, conditions: List<Condition> }
 
+spec fn slot_by(clauses: [Clause], count: Int) -> Int {
+  if clauses.find_where(clause => all_hold(clause.conditions, count)) is some(first) {
+    clauses[first].slot
+  } else {
+    0
+  }
+}
+
 fn clauses_of(rules: [Rule]) -> List<Clause> {
+  claim every count: Int {
+    categories(rules).get(slot_by(result, count)) == category_by(rules, count)
+  }
+
   slots = categories(rules)
   rules.map(rule => {
     slot = slots.find(rule.category) else panic("each rule's category has a slot")
@@ -44,6 +78,11 @@ fn clauses_of(rules: [Rule]) -> List<Clause> {
 }
 
 pub fn compile(rules: [Rule]) -> List<u8> {
+  claim result.size > small_count_limit
+  claim every count in 0..small_count_limit {
+    categories(rules).get(result[count]) == category_by(rules, count)
+  }
+
   clauses = clauses_of(rules)
   var code = List.filled_by(small_count_limit, count => evaluate(clauses, count))
   put_number(edit code, clauses.size)
@@ -85,6 +124,17 @@ pub type Plurals {
   period: Period = 1,
   large_slots: [u8; max_period] = [undecided; max_period],
 }
+  claim every count in small_count_limit..1 << 32 {
+    slot = @large_slots[count % @period]
+    slot == undecided or slot == slot_by(@clauses, count)
+  }
+
+// A count's slot, found without the table for large ones.
+pub spec fn Plurals.plain_slot(self, count: Int) -> Int {
+  claim 0 <= result < 256
+
+  if 0 <= count < small_count_limit { @small_slots[count] } else { slot_by(@clauses, count) }
+}
 
 const max_period = 200
 const undecided: u8 = 255
@@ -100,6 +150,8 @@ pub fn Plurals.read(edit code: Reader) -> Plurals fails Damaged {
 
 // Makes large counts quicker, by going through the rules up to `max_period` times now.
 pub fn Plurals.tabulate(edit self) {
+  claim every count: Int { @plain_slot(count) == (old self).plain_slot(count) }
+
   period = period_of(@clauses)
   var large_slots = [undecided; max_period]
   for remainder in 0..period {
@@ -112,6 +164,8 @@ pub fn Plurals.tabulate(edit self) {
 
 // A negative count goes with its positive.
 pub inline fn Plurals.slot_of(self, count: Int) -> Size {
+  claim result == @plain_slot(count)
+
   if 0 <= count < small_count_limit { return @small_slots[count] }
   if u32.of(count) is some(large) {
     slot = @large_slots[large % u32(@period)]
@@ -122,6 +176,8 @@ pub inline fn Plurals.slot_of(self, count: Int) -> Size {
 }
 
 fn evaluate(clauses: [Clause], count: Int) -> u8 {
+  claim result == slot_by(clauses, count)
+
   magnitude = u64(i128(count).abs())
   first = clauses.find_where(clause => clause.conditions.all(condition => {
     tested = if condition.modulus is some(modulus) { magnitude % u64(modulus) } else { magnitude }
@@ -154,6 +210,9 @@ fn common_multiple(period: Period, factor: Int) -> Period? {
 // Returns the slot of all the large counts with this remainder, or `undecided` if that isn't sure.
 fn slot_for_all(clauses: [Clause], remainder: Int, period: Period) -> u8 {
   require 0 <= remainder < period
+  claim every count in small_count_limit..1 << 32 {
+    if count % period == remainder { result == undecided or result == slot_by(clauses, count) }
+  }
 
   for clause in clauses {
     holds = holds_for_all(clause.conditions, remainder, period) else return undecided
@@ -166,11 +225,16 @@ fn slot_for_all(clauses: [Clause], remainder: Int, period: Period) -> u8 {
 // Says whether the conditions hold for all of those counts, or for none of them.
 fn holds_for_all(conditions: [Condition], remainder: Int, period: Period) -> Bool? {
   require 0 <= remainder < period
+  claim every count in small_count_limit..1 << 32 {
+    if count % period == remainder and result is some(holds) {
+      holds == all_hold(conditions, count)
+    }
+  }
 
   var is_sure = true
   for condition in conditions {
     match is_inside_for_all(condition, remainder, period) {
-      some(is_inside) => if is_inside == condition.is_negated { return false }
+      some(inside) => if inside == condition.is_negated { return false }
       none => is_sure = false
     }
   }
@@ -182,6 +246,11 @@ fn holds_for_all(conditions: [Condition], remainder: Int, period: Period) -> Boo
 // them. Returns none if that isn't sure.
 fn is_inside_for_all(condition: Condition, remainder: Int, period: Period) -> Bool? {
   require 0 <= remainder < period
+  claim every count in small_count_limit..1 << 32 {
+    if count % period == remainder and result is some(inside) {
+      inside == is_inside(condition, count)
+    }
+  }
 
   modulus = condition.modulus else {
     if condition.high < small_count_limit { return false }
@@ -190,11 +259,44 @@ fn is_inside_for_all(condition: Condition, remainder: Int, period: Period) -> Bo
   }
 
   if period % modulus == 0 {
+    prove every count in small_count_limit..1 << 32 {
+      count % period % modulus == count % modulus
+    } by {
+      same_by_factor(count, period, modulus)
+    }
+
     return condition.low <= remainder % modulus <= condition.high
   }
 
   // The count has the same remainder by any factor of both the period and the modulus.
   factor = max(1, period.gcd(modulus))
   nearest = condition.low + (remainder - condition.low).floor_mod(factor)
+  prove every count in small_count_limit..1 << 32 {
+    if count % period == remainder and count % modulus >= condition.low {
+      count % modulus >= nearest
+    }
+  } by {
+    same_by_factor(count, period, factor)
+    same_by_factor(count, modulus, factor)
+    none_is_nearer(count % modulus, remainder, condition.low, factor)
+  }
+
   if nearest > condition.high { false } else { none }
+}
+
+proof fn same_by_factor(count: Int, multiple: Int, factor: Int) {
+  require count >= 0, multiple > 0, factor > 0, multiple % factor == 0
+  claim count % multiple % factor == count % factor
+
+  rest = count % multiple
+  times = count / multiple * (multiple / factor)
+  prove count / multiple * multiple == times * factor
+  division_is_unique(count, factor, times + rest / factor, rest % factor)
+}
+
+proof fn none_is_nearer(tested: Int, remainder: Int, low: Int, factor: Int) {
+  require tested >= 0, remainder >= 0, factor > 0
+  claim if tested % factor == remainder % factor and tested >= low {
+    tested >= low + (remainder - low).floor_mod(factor)
+  }
 }
