@@ -5,6 +5,8 @@
 
 must not panic
 
+part proofs/utf8
+
 import unicode
 import ../block/packed { Damaged }
 
@@ -14,25 +16,48 @@ const max_code_point_size = 4
 // complete takes a copy on the stack. The longest emoji has 35 bytes.
 const max_last_character_size = 252
 
+// The buffer has the first `kept` bytes of a text that's too long for it, and then zeros. No code
+// point is split.
+pub spec fn holds_cut(buffer: [u8], kept: Int, text: [u8]) -> Bool {
+  0 <= kept <= buffer.size < text.size
+    and buffer[..kept] == text[..kept]
+    and is_utf8(text[..kept])
+    and every at in kept..buffer.size { buffer[at] == 0 }
+}
+
 // Fills the buffer from `start` with what fits of `bytes`, which are whole code points. Returns how
 // much of it then holds whole characters, and zeroes the rest. Fails if the text isn't UTF-8.
 //
 // It's `simd` for the sake of newer processors' shifts, and so that it's never inlined.
 pub simd fn fill_and_cut(edit buffer: [u8], start: Size, bytes: [u8]) -> Size fails Damaged {
   require start <= buffer.size < start + bytes.size
-  claim if succeeds { result <= buffer.size }
-  claim if succeeds {
-    every at in result..buffer.size { buffer[at] == 0 }
+  spec before = (old buffer)[..start]
+  claim if succeeds { holds_cut(buffer, result, before + bytes) }
+  claim if is_utf8(before) and is_utf8(bytes) { succeeds }
+
+  // `unicode` claims too little of its rules for a proof that this is between characters.
+  tested claim if succeeds and (before + bytes).utf8() is some(text) {
+    unicode.grapheme_start(text, result) == result
   }
 
   var fitting = buffer.size - start
-  for _ in 1..max_code_point_size {
+  for passes in 1..max_code_point_size {
+    invariant fitting == buffer.size - start - (passes - 1)
+    invariant every at in fitting + 1..=buffer.size - start { is_continuation_byte(bytes, at) }
+
     if fitting == 0 or not is_continuation(bytes[fitting]) { break }
     fitting -= 1
   }
 
+  proof if is_utf8(bytes) {
+    start_is_near(bytes, buffer.size - start)
+    code_point_at(bytes, fitting)
+    if is_utf8(before) { utf8_join(before, bytes[..fitting]) }
+  }
+
   end = start + fitting
   buffer[start..end].copy_from(bytes[..fitting])
+  prove buffer[..end] == before + bytes[..fitting]
   (next, next_size) = bytes.decode_char(fitting) else fail Damaged {}
   kept = quick_whole_size(buffer[..end], next)
     else whole_size(buffer[..end], bytes[fitting..fitting + next_size])
@@ -45,6 +70,8 @@ pub simd fn fill_and_cut(edit buffer: [u8], start: Size, bytes: [u8]) -> Size fa
 // `next`.
 fn whole_size(fitted: [u8], next: [u8]) -> Size? {
   require next.size <= max_code_point_size
+  claim if result is some(size) { size <= fitted.size and is_utf8(fitted[..size]) }
+  claim if is_utf8(fitted) and is_utf8(next) { result is not none }
 
   text = try fitted.utf8()
   if text.is_empty() { return 0 }
@@ -62,7 +89,10 @@ fn whole_size(fitted: [u8], next: [u8]) -> Size? {
 
 // Returns what `whole_size` would, or else none.
 inline fn quick_whole_size(fitted: [u8], next: Char) -> Size? {
-  if not is_utf8(fitted) { return none }
+  claim if result is some(size) { size <= fitted.size and is_utf8(fitted[..size]) }
+  tested claim if result is some(size) { whole_size(fitted, "{next}") == size }
+
+  if not passes_as_utf8(fitted) { return none }
   role = role_of(Int(next))
   if role == special { return none }
   last_start = try last_base(fitted)
@@ -77,9 +107,14 @@ inline fn quick_whole_size(fitted: [u8], next: Char) -> Size? {
 // Passes back over marks, and returns where the base before them starts, or 0 if nothing is before
 // them. Returns none if it meets a special code point.
 inline fn last_base(text: [u8]) -> Size? {
+  claim if result is some(start) and is_utf8(text) {
+    start <= text.size and not is_continuation_byte(text, start)
+  }
+
   var at = text.size
   while at > 0 {
     at -= 1
+    proof if is_utf8(text) { start_is_near(text, at) }
     var code = Int(text[at])
     if code >= 0x80 {
       // In valid UTF-8, the bytes before a continuation are always there.
@@ -215,10 +250,19 @@ const max_short_size = 64
 
 // `utf8`, but quicker on a label that's just been written. Wider loads would have to wait for the
 // stores.
-inline fn is_utf8(text: [u8]) -> Bool {
+inline fn passes_as_utf8(text: [u8]) -> Bool {
+  claim if result { is_utf8(text) }
+
   if text.size > max_short_size { return text.utf8() is not none }
   start = u64(state_of(:first_byte))
   var state = start
-  for byte in text { state = transitions[byte] >> Int(state & 63) }
+  for done, byte in text {
+    invariant state & 63 == state_of(expected_after(text[..done]))
+
+    proof transitions_follow_table(state, byte, expected_after(text[..done]))
+    state = transitions[byte] >> Int(state & 63)
+  }
+
+  proof table_reads_utf8(text)
   (state & 63) == start
 }

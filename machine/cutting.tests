@@ -56,7 +56,7 @@ test "UTF-8 is told from other bytes" {
   for first in edges {
     for second in edges {
       bytes = concat([start, [first, second], rest])
-      expect is_utf8(bytes) == (bytes.utf8() is not none)
+      expect passes_as_utf8(bytes) == (bytes.utf8() is not none)
     }
   }
 }
