@@ -133,6 +133,17 @@ pub data Fallback {
 
 pub fn Report.is_cut(self) -> Bool { @written < @full_size }
 
+// Text that fits leaves the rest of the buffer as it was. A cut splits no code point, and zeroes
+// the rest.
+pub spec fn Report.describes(self, buffer: [u8], original: [u8]) -> Bool {
+  if buffer.size != original.size or @written > buffer.size { return false }
+  if @full_size <= buffer.size {
+    return @written == @full_size and buffer[@written..] == original[@written..]
+  }
+
+  is_utf8(buffer[..@written]) and every at in @written..buffer.size { buffer[at] == 0 }
+}
+
 pub fn Report.used_fallback(self) -> Bool { @fallback != Fallback {} }
 
 pub type FormatError =
@@ -176,6 +187,7 @@ pub inline fn Catalog.format(
   claim terminates
   claim if succeeds { result.written <= min(result.full_size, buffer.size) }
   claim if succeeds { result.is_cut() == (result.full_size > buffer.size) }
+  claim if succeeds { result.describes(buffer, old buffer) }
 
   if not (@owns(language.id) and @owns(message.id)) { fail :foreign_id }
   player = @languages.get(language.id.index) else fail :damaged

@@ -27,6 +27,8 @@ fn Catalog.interpret(
   arguments: [Argument],
   edit buffer: [u8],
 ) -> Report {
+  claim if succeeds { result.describes(buffer, old buffer) }
+
   var count = 1
   if @signature_given(arguments, edit count) != signature {
     count = @check_arguments(message, arguments)
@@ -35,7 +37,7 @@ fn Catalog.interpret(
     }
   }
 
-  var machine = Machine { catalog: self, player, arguments }, output = Output()
+  var machine = Machine { catalog: self, player, arguments }, output = Output(buffer)
   var code =
     Code.find(@block.bytes, player.messages, message) else fail FormatError.untranslated_message
   id = code.operand()
@@ -45,6 +47,8 @@ fn Catalog.interpret(
 }
 
 inline fn Machine.report(self, output: Output, buffer: [u8], language: Language) -> Report {
+  claim if output.is_in(buffer) { result.describes(buffer, output.original) }
+
   written = output.written(buffer)
   if (@marks % (1 << opcodes.mark_bits)) == 0 and @borrowed is none and language.id == @player.id {
     return Report { written, full_size: output.full_size, fallback: Fallback {} }
@@ -72,7 +76,7 @@ fn Machine.run_term(
   edit buffer: [u8],
 ) -> Output {
   max_depth opcodes.max_term_depth
-  claim if succeeds and output.kept <= buffer.size { result.kept <= buffer.size }
+  claim if succeeds and output.is_in(old buffer) { result.continues(output, buffer) }
 
   var longer = output
   @run(start, language, count, case, edit longer, edit buffer)
@@ -92,7 +96,7 @@ inline fn Machine.run(
   bytes = @catalog.block.bytes[..]
   var code = Code { bytes, at: start }, count = first_count
   loop {
-    invariant if (old output).kept <= buffer.size { output.kept <= buffer.size }
+    invariant if (old output).is_in(old buffer) { output.continues(old output, buffer) }
 
     code.check()
     words = code.text()

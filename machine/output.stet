@@ -2,10 +2,29 @@
 
 must not panic
 
+part proofs/digits
+
 import ../block/packed { Damaged }
-import ./cutting { fill_and_cut }
+import ./cutting { fill_and_cut, holds_cut }
 
 pub type TooLong {}
+
+// The buffer, which was `original`, holds a text whole and is otherwise unchanged, or else holds a
+// cut of it.
+pub spec fn holds_text(buffer: [u8], original: [u8], written: Int, text: [u8]) -> Bool {
+  if buffer.size != original.size { return false }
+  if text.size > buffer.size { return holds_cut(buffer, written, text) }
+  written == text.size and buffer == text + original[text.size..]
+}
+
+// A whole text, as if there were always room. It `is_writable` if each piece of it was UTF-8, and
+// it isn't too long to measure.
+pub spec data Transcript { text: List<u8> = [], is_writable: Bool = true }
+
+pub spec fn Transcript.add(self, piece: [u8]) -> Transcript {
+  text = @text + piece
+  Transcript { text, is_writable: @is_writable and is_utf8(piece) and text.size <= 1 << 56 }
+}
 
 // The buffer isn't held here, so each call has to be given the same one. On the quick path, what
 // isn't inlined takes an Output by value, so that it can stay in registers.
@@ -14,11 +33,45 @@ pub type Output {
   pub readonly full_size: Size = 0,
   // If that's more than the buffer's size, how much of it was kept.
   pub readonly kept: Size = 0,
+  pub readonly original: ProofOnly<List<u8>>,
+  pub readonly given: ProofOnly<Transcript> = proof_only(Transcript {}),
 }
 
-pub inline fn Output.new() -> Output { Output {} }
+pub inline fn Output.new(buffer: [u8]) -> Output {
+  claim result.is_in(buffer) and result.original == buffer and result.given == Transcript {}
+
+  Output { original: proof_only(buffer) }
+}
+
+// The buffer holds all that was given, as far as it can.
+pub spec fn Output.is_in(self, buffer: [u8]) -> Bool {
+  opaque
+
+  @full_size == @given.text.size
+    and holds_text(
+      buffer,
+      @original,
+      if @full_size <= buffer.size { @full_size } else { @kept },
+      @given.text,
+    )
+    and (is_utf8(@given.text) or not @given.is_writable)
+}
+
+// This is `earlier`, perhaps with more text, and the buffer holds it.
+pub spec fn Output.continues(self, earlier: Output, buffer: [u8]) -> Bool {
+  @original == earlier.original and @is_in(buffer)
+}
+
+// This is `earlier` with one more piece.
+pub spec fn Output.adds(self, earlier: Output, piece: [u8]) -> Bool {
+  @original == earlier.original and @given == earlier.given.add(piece)
+}
 
 pub inline fn Output.written(self, buffer: [u8]) -> Size {
+  claim if @is_in(buffer) {
+    @full_size == @given.text.size and holds_text(buffer, @original, result, @given.text)
+  }
+
   if @full_size <= buffer.size { @full_size } else { @kept }
 }
 
@@ -26,7 +79,13 @@ pub inline fn Output.written(self, buffer: [u8]) -> Size {
 // That fails if it isn't UTF-8.
 pub inline fn Output.write(edit self, edit buffer: [u8], bytes: [u8]) fails TooLong | Damaged {
   claim if succeeds { @full_size == old @full_size + bytes.size }
+  claim if succeeds { @adds(old self, bytes) }
+  claim if (old self).is_in(old buffer) {
+    if succeeds { @is_in(buffer) } else { not (old @given).add(bytes).is_writable }
+  }
 
+  proof if is_utf8(@given.text) and is_utf8(bytes) { utf8_join(@given.text, bytes) }
+  @given = proof_only(@given.add(bytes))
   start = @full_size
   end = start + bytes.size
   if end <= buffer.size {
@@ -41,6 +100,7 @@ pub inline fn Output.write(edit self, edit buffer: [u8], bytes: [u8]) fails TooL
 // `copy_from`, with no call, and with fewer tests on the way to the size of a word or two.
 pub inline fn copy_text(edit to: [u8], from: [u8]) {
   require to.size == from.size
+  claim to == from
 
   if from.size >= 8 {
     if from.size > 16 { return copy_long(edit to, from) }
@@ -59,6 +119,7 @@ pub inline fn copy_text(edit to: [u8], from: [u8]) {
 
 inline fn copy_long(edit to: [u8], from: [u8]) {
   require to.size == from.size, from.size > 16
+  claim to == from
 
   if from.size <= 32 { return to.copy_from(from) }
   last = from.size - 32
@@ -80,7 +141,15 @@ fn digit_pair_table() -> [u16; 100] {
 
 pub inline fn Output.write_number(edit self, edit buffer: [u8], number: Int)
     fails TooLong | Damaged {
+  claim if succeeds { @adds(old self, signed_decimal(number)) }
+  claim if (old self).is_in(old buffer) {
+    if succeeds { @is_in(buffer) } else { not (old @given).add(signed_decimal(number)).is_writable }
+  }
+
   if 0 <= number < 100 and @full_size + 2 <= buffer.size {
+    proof small_decimal(number)
+    proof if is_utf8(@given.text) { utf8_join(@given.text, signed_decimal(number)) }
+    @given = proof_only(@given.add(signed_decimal(number)))
     if number < 10 {
       buffer[@full_size] = '0' + u8(number)
       @full_size += 1
@@ -95,22 +164,70 @@ pub inline fn Output.write_number(edit self, edit buffer: [u8], number: Int)
 
 fn with_any_number(take output: Output, edit buffer: [u8], number: Int) -> Output
     fails TooLong | Damaged {
-  claim if succeeds and output.kept <= buffer.size { result.kept <= buffer.size }
+  claim if succeeds { result.adds(output, signed_decimal(number)) }
+  claim if output.is_in(old buffer) {
+    if succeeds {
+      result.is_in(buffer)
+    } else {
+      not output.given.add(signed_decimal(number)).is_writable
+    }
+  }
 
   var longer = output
   if 0 < number < 100_000_000 {
-    digits = four_digits(u32(number) / 10_000) | (four_digits(u32(number) % 10_000) << 32)
-    zeros = (digits & 0x0f0f_0f0f_0f0f_0f0f).trailing_zeros() / 8
-    var bytes = [u8(0); 8]
-    bytes.store_le64(0, digits)
-    longer.write(edit buffer, bytes[zeros..])
+    var digits = [u8(0); 8]
+    start = put_short_number(edit digits, u32(number))
+    longer.write(edit buffer, digits[start..])
   } else {
-    number.write_digits(10, digit => longer.write(edit buffer, [u8(digit)]))
+    var digits = [u8(0); 20]
+    start = put_any_number(edit digits, number)
+    longer.write(edit buffer, digits[start..])
   }
 
   longer
 }
 
+// Each of these puts a number at the end of `digits`, and returns where it starts.
+inline fn put_short_number(edit digits: [u8; 8], number: u32) -> Size {
+  require 0 < number < 100_000_000
+  claim result <= 8 and digits[result..] == signed_decimal(number)
+
+  word = four_digits(number / 10_000) | (four_digits(number % 10_000) << 32)
+  digits.store_le64(0, word)
+  start = (word & 0x0f0f_0f0f_0f0f_0f0f).trailing_zeros() / 8
+  proof padded_decimal(number, digits, start)
+  start
+}
+
+fn put_any_number(edit digits: [u8; 20], number: Int) -> Size {
+  claim result <= 20 and digits[result..] == signed_decimal(number)
+
+  spec magnitude = max(number, -number)
+  var rest = u64(i128(number).abs()), start: Size = 20
+  while rest >= 10 and start > 2 {
+    invariant decimal(magnitude) == decimal(rest) + digits[start..]
+
+    start -= 1
+    digits[start] = '0' + u8(rest % 10)
+    rest /= 10
+  }
+
+  start -= 1
+  digits[start] = '0' + u8(rest % 10)
+  if number >= 0 { return start }
+  digits[start - 1] = '-'
+  start - 1
+}
+
 inline fn four_digits(number: u32) -> u64 {
+  require number < 10_000
+  claim result
+    == digit(number / 1000)
+      + (digit(number / 100) << 8)
+      + (digit(number / 10) << 16)
+      + (digit(number) << 24)
+
+  proof pair_has_digits(number / 100)
+  proof pair_has_digits(number % 100)
   u64(digit_pairs[number / 100]) | (u64(digit_pairs[number % 100]) << 16)
 }

@@ -1,7 +1,7 @@
 import unicode
 
 fn cut(pieces: [Str], room: Size) -> Text {
-  var buffer = List.filled(room, u8(0)), output = Output()
+  var buffer = List.filled(room, u8(0)), output = Output(buffer)
   for piece in pieces { output.write(edit buffer, piece) }
   kept = output.written(buffer)
   expect output.full_size == pieces.sum(piece => piece.size)
@@ -66,7 +66,7 @@ test "a number is written in decimal" (drawn: Int) {
   number = each(drawn, drawn % power, power - 1, power, -1, Int.min_value(), Int.max_value())
   digits = "{number}"
   for room in 0..=21 {
-    var buffer = List.filled(room, u8('.')), output = Output()
+    var buffer = List.filled(room, u8('.')), output = Output(buffer)
     output.write_number(edit buffer, number)
     expect output.full_size == digits.size
     expect output.written(buffer) == min(room, digits.size)

@@ -25,11 +25,13 @@ fn Catalog.interpret_old(
   arguments: [Argument],
   edit buffer: [u8],
 ) -> Report {
+  claim if succeeds { result.describes(buffer, old buffer) }
+
   start = player.messages.get(@block.bytes, message)
   if start == 0 { fail FormatError.untranslated_message }
   var header = Reader { bytes: @block.bytes, at: start }
   language = @languages.get(header.number()) else fail Damaged {}
-  var machine = Machine { catalog: self, player, arguments }, output = Output()
+  var machine = Machine { catalog: self, player, arguments }, output = Output(buffer)
   machine.run_old(header.at, language, 1, opcodes.no_feature, edit output, edit buffer)
   machine.report(output, buffer, language)
 }
@@ -44,10 +46,12 @@ fn Machine.run_old(
   edit buffer: [u8],
 ) {
   max_depth opcodes.max_term_depth + 1
-  claim if succeeds and (old output).kept <= buffer.size { output.kept <= buffer.size }
+  claim if succeeds and (old output).is_in(old buffer) { output.continues(old output, buffer) }
 
   var code = Reader { bytes: @catalog.block.bytes, at: start }
   loop {
+    invariant if (old output).is_in(old buffer) { output.continues(old output, buffer) }
+
     byte = Int(code.byte())
     opcode = OldOpcode.all.get(byte) else {
       write_old_text(edit code, byte - OldOpcode.all.size + 1, edit output, edit buffer)
