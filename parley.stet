@@ -6,6 +6,7 @@ pub module
 must only panic explicitly
 
 part machine/arguments, machine/code, machine/interpreter, machine/version1
+part machine/proofs/signatures
 
 import leb128
 import ./block/layout { Block, Section, reach }
@@ -49,10 +50,16 @@ pub fn Catalog.language(self, name: Str) -> LanguageId fails LookupError {
 
 pub fn Catalog.message(self, name: Str) -> MessageId fails LookupError {
   claim never panics
+  claim if succeeds { @gave(result) }
 
   id = @find(:message_names, name)
   kinds = @block.string(:signatures, id.index) catch _ { fail :damaged }
   MessageId { id, signature: if @block.is_old { long_signature } else { signature_of(kinds) } }
+}
+
+// The id is as this catalog would give it, and not just one with the same checksum.
+pub spec fn Catalog.gave(self, message: MessageId) -> Bool {
+  message.id.checksum == @block.checksum and @signs(message.id.index, message.signature)
 }
 
 pub fn Catalog.term(self, name: Str) -> TermId fails LookupError {
@@ -188,6 +195,7 @@ pub inline fn Catalog.format(
   claim if succeeds { result.written <= min(result.full_size, buffer.size) }
   claim if succeeds { result.is_cut() == (result.full_size > buffer.size) }
   claim if succeeds { result.describes(buffer, old buffer) }
+  claim if succeeds and @gave(message) { @accepts(message.id.index, arguments) }
 
   if not (@owns(language.id) and @owns(message.id)) { fail :foreign_id }
   player = @languages.get(language.id.index) else fail :damaged

@@ -5,6 +5,34 @@
 
 part of parley
 
+// The arguments are of the kinds that the message declares, and their ids are this catalog's.
+spec fn Catalog.accepts(self, message: Size, arguments: [Argument]) -> Bool {
+  kinds = @block.string(:signatures, message) catch _ { return false }
+  kinds == arguments.map(kind_of) and every argument in arguments { @has_ids_of(argument) }
+}
+
+spec fn kind_of(argument: Argument) -> u8 {
+  u8(Int(match argument {
+    :count(_) => ParameterKind.count
+    :text(_) => ParameterKind.text
+    :item(_) => ParameterKind.item
+    :person(_, _) => ParameterKind.person
+  }))
+}
+
+spec fn Catalog.has_ids_of(self, argument: Argument) -> Bool {
+  match argument {
+    :item(item) => item.id.checksum == @block.checksum
+    :person(_, some(gender)) => gender.id.checksum == @block.checksum
+    :person(_, none) | :count(_) | :text(_) => true
+  }
+}
+
+spec fn last_count(arguments: [Argument]) -> Int {
+  last = arguments.last() else return 1
+  if last is :count(count) { count } else { last_count(arguments[..arguments.size - 1]) }
+}
+
 // The kinds of a message's parameters, which its id carries so that a call needn't look them up.
 // It's a 1 and then a digit in base 4 for each, or else `long_signature`, for which each call
 // takes the slow way, if those wouldn't fit or the block is old.
@@ -17,14 +45,33 @@ const empty_signature: Signature = 1
 // No message has this one.
 const wrong_signature: Signature = 2
 
+spec fn signature_for(kinds: [u8]) -> Int {
+  claim if kinds.is_empty() { result == 1 } else { result >= 4 }
+
+  last = kinds.last() else return 1
+  4 * signature_for(kinds[..kinds.size - 1]) + last
+}
+
+// An id that carries this signature is right for the message.
+spec fn Catalog.signs(self, message: Size, signature: Signature) -> Bool {
+  if signature == long_signature { return true }
+  kinds = @block.string(:signatures, message) catch _ { return false }
+  not @block.is_old and signature == signature_for(kinds) and every kind in kinds { kind < 4 }
+}
+
 fn with_kind(signature: Signature, kind: ParameterKind) -> Signature {
   signature *% 4 +% u64(Int(kind))
 }
 
 fn signature_of(kinds: [u8]) -> Signature {
+  claim result == long_signature
+    or (result == signature_for(kinds) and every kind in kinds { kind < 4 })
+
   if kinds.size > max_short_signature_size { return long_signature }
   var signature = empty_signature
-  for kind in kinds {
+  for done, kind in kinds {
+    invariant signature == signature_for(kinds[..done]), signature < 2 << (2 * done)
+
     signature = with_kind(signature, ParameterKind.all.get(kind) else return long_signature)
   }
 
@@ -32,14 +79,22 @@ fn signature_of(kinds: [u8]) -> Signature {
 }
 
 // Returns the arguments' signature, or `wrong_signature` if that doesn't describe them. Sets
-// `last_count` to the last count among them, if there is one.
-inline fn Catalog.signature_given(self, arguments: [Argument], edit last_count: Int) -> Signature {
+// `count` to the last count among them, if there is one.
+inline fn Catalog.signature_given(self, arguments: [Argument], edit count: Int) -> Signature {
+  claim result != long_signature
+  claim result == wrong_signature or result == signature_for(arguments.map(kind_of))
+  claim result == wrong_signature or every argument in arguments { @has_ids_of(argument) }
+  claim result == wrong_signature or old count != 1 or count == last_count(arguments)
+
   if arguments.size > max_short_signature_size { return wrong_signature }
   var given = empty_signature
-  for argument in arguments {
+  for done, argument in arguments {
+    invariant given == signature_for(arguments[..done].map(kind_of)), given < 2 << (2 * done)
+    invariant old count != 1 or count == last_count(arguments[..done])
+
     match argument {
-      :count(count) => {
-        last_count = count
+      :count(number) => {
+        count = number
         given = with_kind(given, :count)
       }
       :item(item) if @owns(item.id) => given = with_kind(given, :item)
@@ -54,9 +109,15 @@ inline fn Catalog.signature_given(self, arguments: [Argument], edit last_count: 
 
 // Fails at the first that's wrong, or returns the last count among them.
 fn Catalog.check_arguments(self, message: Size, arguments: [Argument]) -> Int fails FormatError {
+  claim succeeds == @accepts(message, arguments)
+  claim if succeeds { result == last_count(arguments) }
+
   kinds = @block.string(:signatures, message) catch _ { fail :damaged }
-  var last_count = 1
+  var count = 1
   for index, argument in arguments {
+    invariant count == last_count(arguments[..index])
+    invariant index <= kinds.size and every at in 0..index { kinds[at] == kind_of(arguments[at]) }
+
     kind: ParameterKind = match argument {
       :count(_) => :count
       :text(_) => :text
@@ -66,11 +127,11 @@ fn Catalog.check_arguments(self, message: Size, arguments: [Argument]) -> Int fa
     }
 
     if kinds.get(index) != u8(Int(kind)) { fail :wrong_argument(index) }
-    if argument is :count(count) { last_count = count }
+    if argument is :count(number) { count = number }
   }
 
   if arguments.size < kinds.size { fail :wrong_argument(arguments.size) }
-  last_count
+  count
 }
 
 inline fn Catalog.owns_gender(self, gender: GenderId?) -> Bool {

@@ -28,7 +28,9 @@ fn Catalog.interpret(
   edit buffer: [u8],
 ) -> Report {
   claim if succeeds { result.describes(buffer, old buffer) }
+  claim if succeeds and @signs(message, signature) { @accepts(message, arguments) }
 
+  proof signature_decides(self, message, signature, arguments)
   var count = 1
   if @signature_given(arguments, edit count) != signature {
     count = @check_arguments(message, arguments)
