@@ -5,8 +5,8 @@ pub module
 
 must only panic explicitly
 
-part machine/arguments, machine/code, machine/interpreter, machine/version1
-part machine/proofs/signatures
+part machine/arguments, machine/code, machine/interpreter, machine/reading, machine/version1
+part machine/proofs/running, machine/proofs/signatures
 
 import leb128
 import ./block/layout { Block, Section, reach }
@@ -14,12 +14,13 @@ import ./block/opcodes { ParameterKind }
 import ./block/packed { Damaged, Reader, Table }
 import ./machine/cutting
 import ./machine/languages { Language, Slot }
-import ./machine/output { Output, TooLong }
+import ./machine/output { Output, TooLong, Transcript, holds_text }
 
 pub type LoadError = layout.LoadError
 
 // A loaded block. Formatting only reads it.
 pub type Catalog { block: Block, languages: List<Language> }
+  claim every id, language in @languages { language.id == id }
 
 pub fn Catalog.load(take block: List<u8>) -> Catalog fails LoadError {
   claim never panics
@@ -197,6 +198,12 @@ pub inline fn Catalog.format(
   claim if succeeds { result.describes(buffer, old buffer) }
   claim if succeeds and @gave(message) { @accepts(message.id.index, arguments) }
 
+  // It gives what a plain reading of the block does, and fails only if that finds no sound text.
+  spec answer = @answer(language.id.index, message.id.index, arguments)
+  claim if @gave(message) and @owns(language.id) and not @block.is_old {
+    if succeeds { @delivers(answer, result, buffer, old buffer) } else { not is_sound(answer) }
+  }
+
   if not (@owns(language.id) and @owns(message.id)) { fail :foreign_id }
   player = @languages.get(language.id.index) else fail :damaged
   if message.signature == empty_signature
@@ -224,8 +231,16 @@ pub inline fn Catalog.format(
 
 // If a message is a single text, returns the id of the language that it's written in, and the text.
 inline fn Catalog.plain_text(self, player: Language, message: Size) -> (Size, [u8])? {
+  proved require @has(player)
+  claim if result is some((written_in, words)) and @accepts(message, []) {
+    @answer(player.id, message, [])
+      == Answer { player: player.id, written_in, whole: Reading {}.write(words) }
+  }
+
   var code = try (Code.find(@block.bytes, player.messages, message) catch _ { return none })
   language = code.operand() catch _ { return none }
+  if language != player.id and language >= @languages.size { return none }
+  code.check() catch _ { return none }
   words = code.text()
   if code.byte() == opcodes.end { (language, words) } else { none }
 }

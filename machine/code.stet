@@ -14,6 +14,9 @@ inline fn Code.find(bytes: [u8], row: Table, id: Size) -> Code? fails Damaged {
   Code { bytes, at: Int(start) }
 }
 
+// There's still room for the operands of a step whose start was checked.
+spec fn Code.is_inside_step(self) -> Bool { @at <= @bytes.size - 32 }
+
 inline fn Code.check(self) fails Damaged {
   if @at > @bytes.size - reach { fail Damaged {} }
 }
@@ -56,6 +59,10 @@ inline fn Code.skip(edit self, distance: u64) fails Damaged {
 
 // Returns where `by_exact_count` leads, given where its operand is.
 fn search_exact(bytes: [u8], start: Size, count: Int) -> Size fails Damaged {
+  claim never panics
+  claim terminates
+  claim if succeeds { result > start and start <= bytes.size - reach }
+
   var code = Code { bytes, at: start }
   code.check()
   size = code.operand()

@@ -27,8 +27,13 @@ fn Catalog.interpret(
   arguments: [Argument],
   edit buffer: [u8],
 ) -> Report {
+  proved require @has(player)
   claim if succeeds { result.describes(buffer, old buffer) }
   claim if succeeds and @signs(message, signature) { @accepts(message, arguments) }
+  spec answer = @answer(player.id, message, arguments)
+  claim if @signs(message, signature) and not @block.is_old {
+    if succeeds { @delivers(answer, result, buffer, old buffer) } else { not is_sound(answer) }
+  }
 
   proof signature_decides(self, message, signature, arguments)
   var count = 1
@@ -44,12 +49,24 @@ fn Catalog.interpret(
     Code.find(@block.bytes, player.messages, message) else fail FormatError.untranslated_message
   id = code.operand()
   language = if id == player.id { player } else { @languages.get(id) else fail Damaged {} }
-  machine.run(code.at, language, count, opcodes.no_feature, edit output, edit buffer)
+  machine.run(
+    code.at,
+    language,
+    count,
+    opcodes.no_feature,
+    opcodes.max_term_depth,
+    edit output,
+    edit buffer,
+  )
   machine.report(output, buffer, language)
 }
 
 inline fn Machine.report(self, output: Output, buffer: [u8], language: Language) -> Report {
   claim if output.is_in(buffer) { result.describes(buffer, output.original) }
+  claim if output.is_in(buffer) {
+    answer = Answer { player: @player.id, written_in: language.id, whole: @reading(output) }
+    @catalog.delivers(answer, result, buffer, output.original)
+  }
 
   written = output.written(buffer)
   if (@marks % (1 << opcodes.mark_bits)) == 0 and @borrowed is none and language.id == @player.id {
@@ -74,35 +91,65 @@ fn Machine.run_term(
   language: Language,
   count: Int,
   case: Size,
+  depth: Size,
   take output: Output,
   edit buffer: [u8],
 ) -> Output {
-  max_depth opcodes.max_term_depth
-  claim if succeeds and output.is_in(old buffer) { result.continues(output, buffer) }
+  decreases (depth, 2)
+  spec frame = Frame { at: start, language: language.id, count, case, depth }
+  spec whole = (old self).call().steps(frame, (old self).reading(old output))
+  proved require @catalog.has(@player), @catalog.has(language), output.is_in(buffer)
+  claim if succeeds {
+    result.continues(old output, buffer) and whole == @reading(result)
+  } else {
+    not is_writable(whole)
+  }
 
   var longer = output
-  @run(start, language, count, case, edit longer, edit buffer)
+  @run(start, language, count, case, depth, edit longer, edit buffer)
   longer
 }
 
-// `case` is a feature operand.
+// `case` is a feature operand, and `depth` is how many terms may run inside this routine.
 inline fn Machine.run(
   edit self,
   start: Size,
   language: Language,
   first_count: Int,
   case: Size,
+  depth: Size,
   edit output: Output,
   edit buffer: [u8],
 ) {
+  decreases (depth, 1)
+  spec frame = Frame { at: start, language: language.id, count: first_count, case, depth }
+  spec whole = (old self).call().steps(frame, (old self).reading(old output))
+  proved require @catalog.has(@player), @catalog.has(language), output.is_in(buffer)
+  claim if succeeds {
+    output.continues(old output, buffer) and whole == @reading(output)
+  } else {
+    not is_writable(whole)
+  }
+
+  spec call = @call()
   bytes = @catalog.block.bytes[..]
   var code = Code { bytes, at: start }, count = first_count
   loop {
-    invariant if (old output).is_in(old buffer) { output.continues(old output, buffer) }
+    invariant output.continues(old output, buffer)
+    invariant whole == call.steps(Frame { ..frame, at: code.at, count }, @reading(output))
 
+    spec here = Frame { ..frame, at: code.at, count }
+    spec earlier = @reading(output)
+    proof unfold call.steps(here, earlier)
     code.check()
     words = code.text()
     if not words.is_empty() { output.write(edit buffer, words) }
+    spec (operands, reading) = (Frame { ..here, at: code.at + 1 }, @reading(output))
+    spec next = call.instruction(bytes[code.at], operands, reading)
+    prove words == text_at(bytes, here.at)
+    prove reading == earlier.write(words)
+    prove whole
+      == if bytes[code.at] == opcodes.end { some(reading) } else { call.go_on(here, next) }
 
     // A choice gives a slot, and every other step goes straight on to the next.
     slot = match code.byte() {
@@ -119,51 +166,123 @@ inline fn Machine.run(
       opcodes.next => continue
       opcodes.write_count => {
         output.write_number(edit buffer, count)
+        prove next == some((Frame { ..frame, at: code.at, count }, @reading(output)))
         continue
       }
       opcodes.write_string => {
         output.write(edit buffer, string_at(@arguments, code.operand()))
+        prove next == some((Frame { ..frame, at: code.at, count }, @reading(output)))
         continue
       }
       opcodes.write_term => {
-        term = @find_term(bytes, term_id(@arguments, code.operand()), language)
-        inflection = code.operand()
-        term_case = if inflection / 2 == opcodes.no_feature { case } else { inflection / 2 }
-        term_count = if inflection % 2 == 1 { count } else { 1 }
-        if bytes[term.start] == opcodes.has_steps {
-          output =
-            @run_term(term.start + 1, term.language, term_count, term_case, output, edit buffer)
-        } else {
-          @marks |= write_declined(bytes, term, term_count, term_case, edit output, edit buffer)
-        }
-
+        @write_term(edit code, language, count, case, depth, edit output, edit buffer)
+        prove next == some((Frame { ..frame, at: code.at, count }, @reading(output)))
         continue
       }
       opcodes.jump => {
         code.jump()
+        prove next == some((Frame { ..frame, at: code.at, count }, @reading(output)))
         continue
       }
       opcodes.far_jump => {
         code.far_jump()
+        prove next == some((Frame { ..frame, at: code.at, count }, @reading(output)))
         continue
       }
       opcodes.use_count => {
         count = count_at(@arguments, code.operand())
+        prove next == some((Frame { ..frame, at: code.at, count }, @reading(output)))
         continue
       }
       opcodes.by_exact_count => {
         code.at = search_exact(bytes, code.at, count)
+        prove next == some((Frame { ..frame, at: code.at, count }, @reading(output)))
         continue
       }
       else => fail Damaged {}
     }
 
-    @marks |= choose(edit code, slot, edit output, edit buffer)
+    prove next
+      == choice_at(bytes, code.at, slot).map(chosen => follow(operands, chosen, @reading(output)))
+    @mark(choose(edit code, slot, edit output, edit buffer))
+    prove next == some((Frame { ..frame, at: code.at, count }, @reading(output)))
   }
+}
+
+// `code` is at the instruction's operands.
+inline fn Machine.write_term(
+  edit self,
+  edit code: Code,
+  language: Language,
+  count: Int,
+  case: Size,
+  depth: Size,
+  edit output: Output,
+  edit buffer: [u8],
+) {
+  decreases (depth, 0)
+  spec frame = Frame { at: (old code).at, language: language.id, count, case, depth }
+  spec next = (old self).call().write_term(frame, (old self).reading(old output))
+  proved require @catalog.has(@player),
+    @catalog.has(language),
+    output.is_in(buffer),
+    code.bytes == @catalog.block.bytes
+  proved require code.is_inside_step()
+  claim code.bytes == (old code).bytes
+  claim if succeeds {
+    output.continues(old output, buffer)
+      and next == some((Frame { ..frame, at: code.at }, @reading(output)))
+  } else {
+    not is_writable(next.map(((_, further)) => further))
+  }
+
+  proof unfold @call().write_term(frame, @reading(output))
+  bytes = code.bytes
+  term = @find_term(bytes, term_id(@arguments, code.operand()), language)
+  inflection = code.operand()
+  term_case = if inflection / 2 == opcodes.no_feature { case } else { inflection / 2 }
+  term_count = if inflection % 2 == 1 { count } else { 1 }
+  if bytes[term.start] == opcodes.has_steps {
+    if depth == 0 { fail Damaged {} }
+
+    // allow(deep-input): `depth` counts down from `max_term_depth`.
+    output = @run_term(
+      term.start + 1,
+      term.language,
+      term_count,
+      term_case,
+      depth - 1,
+      output,
+      edit buffer,
+    )
+  } else {
+    @mark(write_declined(bytes, term, term_count, term_case, edit output, edit buffer))
+  }
+}
+
+inline fn Machine.mark(edit self, entry: u64) {
+  claim every output: Output { @reading(output) == (old self).reading(output).mark(entry) }
+
+  @marks |= entry
 }
 
 // Follows a slot of the choice that `code` is at, and returns its entry.
 inline fn choose(edit code: Code, slot: Int, edit output: Output, edit buffer: [u8]) -> u64 {
+  spec chosen = choice_at((old code).bytes, (old code).at, slot)
+  proved require output.is_in(buffer), code.is_inside_step(), 0 <= slot < 1 << 50
+  claim code.bytes == (old code).bytes
+  claim if succeeds {
+    chosen is some(form)
+      and code.at == form.next
+      and result == form.entry
+      and output.adds(old output, form.text)
+      and output.is_in(buffer)
+  } else {
+    not (chosen is some(form)
+      and (old output).given.add(form.text).is_writable
+      and is_in_reach(code.bytes, form.next))
+  }
+
   style = code.bytes[code.at]
   if style == opcodes.far_choice {
     entry = code.bytes.le64(code.at + 1 + 8 * slot) else fail Damaged {}
@@ -193,6 +312,23 @@ inline fn write_declined(
   edit output: Output,
   edit buffer: [u8],
 ) -> u64 {
+  spec column = term.language.plurals.plain_slot(count)
+  spec declined = if term.language.case_slots.get(case) is some(row) {
+    declined_at(bytes, term.start, row, column)
+  } else {
+    none
+  }
+
+  proved require output.is_in(buffer)
+  claim if succeeds {
+    declined is some(form)
+      and result == form.entry
+      and output.given == (old output).given.add(form.stem).add(form.ending)
+      and output.continues(old output, buffer)
+  } else {
+    not (declined is some(form) and (old output).given.add(form.stem).add(form.ending).is_writable)
+  }
+
   var code = Code { bytes, at: term.start }
   row_size = Int(code.byte())
   output.write(edit buffer, code.text())
@@ -235,6 +371,20 @@ inline fn Machine.gender(edit self, bytes: [u8], noun: Size, language: Language)
 
 // Finds a term, as text written in `language` should have it.
 inline fn Machine.find_term(edit self, bytes: [u8], id: Size, language: Language) -> Term {
+  spec found = (old self).call().term(id, language.id)
+  proved require bytes == @catalog.block.bytes, @catalog.has(@player), @catalog.has(language)
+  claim succeeds == (found is not none)
+  claim if succeeds and found is some(header) {
+    header == TermHeader {
+      id,
+      language: result.language.id,
+      gender: result.gender,
+      shape: result.start,
+    }
+      and @catalog.has(result.language)
+      and @borrowed == Reading { borrowed: old @borrowed }.note(header, language.id).borrowed
+  }
+
   var code = @term_code(bytes, id, language)
   written_in = @term_language(id, code.operand(), language)
   gender = code.operand()

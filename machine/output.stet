@@ -22,6 +22,7 @@ pub spec fn holds_text(buffer: [u8], original: [u8], written: Int, text: [u8]) -
 pub spec data Transcript { text: List<u8> = [], is_writable: Bool = true }
 
 pub spec fn Transcript.add(self, piece: [u8]) -> Transcript {
+  if piece.is_empty() { return self }
   text = @text + piece
   Transcript { text, is_writable: @is_writable and is_utf8(piece) and text.size <= 1 << 56 }
 }

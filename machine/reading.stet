@@ -1,0 +1,336 @@
+// What a block says, by a plain reading of block/opcodes. `Catalog.format` is proved to give this.
+//
+// There's no buffer here, and none of the machine's shortcuts. A function returns none where the
+// block is damaged, or lacks a translation.
+
+part of parley
+
+// The whole text so far, and what has stood in for missing wording.
+spec data Reading {
+  said: Transcript = Transcript {},
+  // The ids of the first term that was borrowed, and of its language.
+  borrowed: (Size, Size)? = none,
+  default_plural: Bool = false,
+  default_case: Bool = false,
+  default_gender: Bool = false,
+}
+
+spec fn Reading.write(self, piece: [u8]) -> Reading { Reading { ..self, said: @said.add(piece) } }
+
+spec fn Reading.mark(self, entry: u64) -> Reading {
+  Reading {
+    ..self,
+    default_plural: @default_plural or (entry & opcodes.plural_mark) != 0,
+    default_case: @default_case or (entry & opcodes.case_mark) != 0,
+    default_gender: @default_gender or (entry & opcodes.gender_mark) != 0,
+  }
+}
+
+// Notes a term that was used in text of the language `around`.
+spec fn Reading.note(self, term: TermHeader, around: Size) -> Reading {
+  is_first_borrowed = term.language != around and @borrowed is none
+  Reading { ..self, borrowed: if is_first_borrowed { (term.id, term.language) } else { @borrowed } }
+}
+
+// A routine that's being read. `language` is the one that it's written in, whose plural rules,
+// cases and genders it uses. `depth` is how many terms may run inside it.
+spec data Frame { at: Int, language: Size, count: Int, case: Int, depth: Int }
+
+// `player` is the language that was asked for.
+spec data Call { catalog: Catalog, player: Size?, arguments: [Argument] }
+
+// What a message says to a player, and the language that it's written in.
+spec data Answer { player: Size, written_in: Size, whole: Reading }
+
+spec fn Catalog.answer(self, player: Size, message: Size, arguments: [Argument]) -> Answer? {
+  if not @accepts(message, arguments) or player >= @languages.size { return none }
+  start = try routine_at(@block.bytes, @languages[player].messages, message)
+  (written_in, whole) = try Call { catalog: self, player, arguments }.message(start)
+  Answer { player, written_in, whole }
+}
+
+spec fn is_sound(answer: Answer?) -> Bool { answer is some(found) and found.whole.said.is_writable }
+
+// The buffer, which was `original`, holds the answer's text or a cut of it. The report has its full
+// size, and just the fallbacks that it used.
+spec fn Catalog.delivers(
+  self,
+  answer: Answer?,
+  report: Report,
+  buffer: [u8],
+  original: [u8],
+) -> Bool {
+  Answer { player, written_in, whole } = answer else return false
+  checksum = @block.checksum
+  fallback = Fallback {
+    message_from: if written_in == player {
+      none
+    } else {
+      LanguageId { id: Id { index: written_in, checksum } }
+    },
+    term_from: whole.borrowed.map(
+      ((term, lender)) => (
+        TermId { id: Id { index: term, checksum } },
+        LanguageId { id: Id { index: lender, checksum } },
+      )
+    ),
+    default_plural: whole.default_plural,
+    default_case: whole.default_case,
+    default_gender: whole.default_gender,
+  }
+
+  holds_text(buffer, original, report.written, whole.said.text)
+    and report.full_size == whole.said.text.size
+    and report.fallback == fallback
+}
+
+spec fn Call.message(self, start: Int) -> (Size, Reading)? {
+  (language, at) = try operand_at(@catalog.block.bytes, start)
+  if language >= @catalog.languages.size { return none }
+  frame = Frame {
+    at,
+    language,
+    count: last_count(@arguments),
+    case: opcodes.no_feature,
+    depth: opcodes.max_term_depth,
+  }
+
+  (language, try @steps(frame, Reading {}))
+}
+
+// Reads on to the end of a routine.
+spec fn Call.steps(self, frame: Frame, so_far: Reading) -> Reading? {
+  opaque
+
+  decreases (max(frame.depth, 0), max(@catalog.block.bytes.size - frame.at, 0), 2)
+  claim if result is not none { is_in_reach(@catalog.block.bytes, frame.at) }
+  claim if is_writable(result) { so_far.said.is_writable }
+
+  bytes = @catalog.block.bytes
+  if not is_in_reach(bytes, frame.at) { return none }
+  words = text_at(bytes, frame.at)
+  reading = so_far.write(words)
+  opcode = byte_at(bytes, frame.at + 1 + words.size)
+  operands = Frame { ..frame, at: frame.at + 2 + words.size }
+  if opcode == opcodes.end { return reading }
+  (next, further) = try @instruction(opcode, operands, reading)
+  @steps(Frame { ..frame, at: next.at, count: next.count }, further)
+}
+
+// The frame is at the instruction's operands.
+spec fn Call.instruction(self, opcode: u8, frame: Frame, reading: Reading) -> (Frame, Reading)? {
+  decreases (max(frame.depth, 0), 0, 1)
+  claim if result is some((next, further)) {
+    next.at >= frame.at and (reading.said.is_writable or not further.said.is_writable)
+  }
+
+  bytes = @catalog.block.bytes
+  language = try @catalog.languages.get(frame.language)
+  match opcode {
+    opcodes.next => (frame, reading)
+    opcodes.write_count => (frame, reading.write(signed_decimal(frame.count)))
+    opcodes.write_string => {
+      (index, at) = try operand_at(bytes, frame.at)
+      match @arguments.get(index) {
+        some(:text(words)) | some(:person(words, _)) =>
+          (Frame { ..frame, at }, reading.write(words))
+        else => none
+      }
+    }
+    opcodes.write_term => @write_term(frame, reading)
+    opcodes.use_count => {
+      (index, at) = try operand_at(bytes, frame.at)
+      some(:count(count)) = @arguments.get(index) else return none
+      (Frame { ..frame, at, count }, reading)
+    }
+    opcodes.jump => (Frame { ..frame, at: frame.at + near_word_at(bytes, frame.at) }, reading)
+    opcodes.far_jump =>
+      (Frame { ..frame, at: frame.at + (try far_word_at(bytes, frame.at)) }, reading)
+    opcodes.by_exact_count =>
+      (Frame { ..frame, at: try exact_form_at(bytes, frame.at, frame.count) }, reading)
+    opcodes.by_count => {
+      direct_size = byte_at(bytes, frame.at)
+      slot = if 0 <= frame.count < direct_size {
+        frame.count
+      } else {
+        direct_size + language.plurals.plain_slot(frame.count)
+      }
+
+      follow(frame, try choice_at(bytes, frame.at + 1, slot), reading)
+    }
+    opcodes.by_case => follow(
+      frame,
+      try choice_at(bytes, frame.at, try language.case_slots.get(frame.case)),
+      reading,
+    )
+    opcodes.by_gender => {
+      (noun, at) = try operand_at(bytes, frame.at)
+      (gender, noted) = try @gender(noun, frame.language, reading)
+      follow(frame, try choice_at(bytes, at, try language.gender_slots.get(gender)), noted)
+    }
+    else => none
+  }
+}
+
+spec fn Call.write_term(self, frame: Frame, reading: Reading) -> (Frame, Reading)? {
+  opaque
+
+  decreases (max(frame.depth, 0), 0, 0)
+  claim if result is some((next, further)) {
+    next.at >= frame.at and (reading.said.is_writable or not further.said.is_writable)
+  }
+
+  bytes = @catalog.block.bytes
+  (noun, after_noun) = try operand_at(bytes, frame.at)
+  (inflection, at) = try operand_at(bytes, after_noun)
+  term = try @term(try @term_id(noun), frame.language)
+  noted = reading.note(term, frame.language)
+  count = if inflection % 2 == 1 { frame.count } else { 1 }
+  case = if inflection / 2 == opcodes.no_feature { frame.case } else { inflection / 2 }
+  if byte_at(bytes, term.shape) != opcodes.has_steps {
+    language = try @catalog.languages.get(term.language)
+    declined = try declined_at(
+      bytes,
+      term.shape,
+      try language.case_slots.get(case),
+      language.plurals.plain_slot(count),
+    )
+    return (
+      Frame { ..frame, at },
+      noted.write(declined.stem).write(declined.ending).mark(declined.entry),
+    )
+  }
+
+  if frame.depth <= 0 { return none }
+  inner = Frame { at: term.shape + 1, language: term.language, count, case, depth: frame.depth - 1 }
+  (Frame { ..frame, at }, try @steps(inner, noted))
+}
+
+spec fn follow(frame: Frame, chosen: Chosen, reading: Reading) -> (Frame, Reading) {
+  (Frame { ..frame, at: chosen.next }, reading.write(chosen.text).mark(chosen.entry))
+}
+
+spec data TermHeader { id: Size, language: Size, gender: Size, shape: Int }
+
+// Finds a term, for text that's written in the language `around`.
+spec fn Call.term(self, id: Size, around: Size) -> TermHeader? {
+  opaque
+
+  bytes = @catalog.block.bytes
+  (language, after_language) = try operand_at(bytes, try @term_start(id, around))
+  (gender, shape) = try operand_at(bytes, after_language)
+  if language >= @catalog.languages.size { return none }
+  TermHeader { id, language, gender, shape }
+}
+
+// This is the only use of the player's language: to name what the text's own language can't.
+spec fn Call.term_start(self, id: Size, around: Size) -> Int? {
+  bytes = @catalog.block.bytes
+  own = (try @catalog.languages.get(around)).terms
+  if cell_at(bytes, own, id) != 0 { return routine_at(bytes, own, id) }
+  routine_at(bytes, (try @catalog.languages.get(try @player)).terms, id)
+}
+
+spec fn Call.term_id(self, noun: Size) -> Size? {
+  if noun % 2 == 0 { return noun / 2 }
+  some(:item(item)) = @arguments.get(noun / 2) else return none
+  item.id.index
+}
+
+spec fn Call.gender(self, noun: Size, around: Size, reading: Reading) -> (Int, Reading)? {
+  if noun % 2 == 1 and @arguments.get(noun / 2) is some(:person(_, gender)) {
+    return (if gender is some(known) { known.id.index + 1 } else { opcodes.no_feature }, reading)
+  }
+
+  term = try @term(try @term_id(noun), around)
+  (term.gender, reading.note(term, around))
+}
+
+// Where a choice leads, and the text that it writes on the way.
+spec data Chosen { next: Int, text: [u8], entry: u64 }
+
+spec fn choice_at(bytes: [u8], at: Int, slot: Int) -> Chosen? {
+  opaque
+
+  claim if result is some(chosen) { chosen.next >= at }
+
+  style = byte_at(bytes, at)
+  entry = try if style == opcodes.far_choice {
+    far_word_at(bytes, at + 1 + 8 * slot)
+  } else {
+    near_entry_at(bytes, at + 1 + 2 * slot)
+  }
+
+  form = at + (entry >> opcodes.mark_bits)
+  if style is opcodes.near_choice | opcodes.far_choice {
+    return Chosen { next: form, text: [], entry }
+  }
+
+  if is_in_reach(bytes, form) {
+    Chosen { next: at + style, text: text_at(bytes, form), entry }
+  } else {
+    none
+  }
+}
+
+spec data Declension { stem: [u8], ending: [u8], entry: u64 }
+
+// `row` and `column` are the slots of a case and a plural category.
+spec fn declined_at(bytes: [u8], shape: Int, row: Int, column: Int) -> Declension? {
+  opaque
+
+  stem = text_at(bytes, shape + 1)
+  table = shape + 2 + stem.size
+  entry = try near_entry_at(bytes, table + row * byte_at(bytes, shape) + 2 * column)
+  ending = table + (entry >> opcodes.mark_bits)
+  if is_in_reach(bytes, ending) {
+    Declension { stem, ending: text_at(bytes, ending), entry }
+  } else {
+    none
+  }
+}
+
+// `search_exact` has a claim of its own.
+spec fn exact_form_at(bytes: [u8], at: Int, count: Int) -> Int? {
+  if not (is_in_reach(bytes, at) and Int.min_value() <= count <= Int.max_value()) { return none }
+  search_exact(bytes, at, count) catch _ { return none }
+}
+
+// Returns where a row's routine for an id starts.
+spec fn routine_at(bytes: [u8], row: Table, id: Size) -> Int? {
+  start = try cell_at(bytes, row, id)
+  if start != 0 and is_in_reach(bytes, start) { Int(start) } else { none }
+}
+
+spec fn cell_at(bytes: [u8], row: Table, id: Size) -> u64? {
+  row.bits(bytes, id) catch _ { return none }
+}
+
+// Returns an operand, and where it ends.
+spec fn operand_at(bytes: [u8], at: Int) -> (Size, Int)? {
+  if byte_at(bytes, at) != opcodes.long_operand { return (byte_at(bytes, at), at + 1) }
+  if not is_in_reach(bytes, at + 8) { return none }
+  (Int((try far_word_at(bytes, at)) >> 8), at + 8)
+}
+
+spec fn near_entry_at(bytes: [u8], at: Int) -> u64? {
+  if is_in_reach(bytes, at) { u64(near_word_at(bytes, at)) } else { none }
+}
+
+// A sound block has no code any nearer to its end, so what follows is always there to be read.
+spec fn is_in_reach(bytes: [u8], at: Int) -> Bool { 0 <= at <= bytes.size - reach }
+
+spec fn byte_at(bytes: [u8], at: Int) -> u8 { bytes.get(at) else 0 }
+
+spec fn near_word_at(bytes: [u8], at: Int) -> u16 {
+  if 0 <= at <= bytes.size - 2 { bytes.load_le16(at) } else { 0 }
+}
+
+spec fn far_word_at(bytes: [u8], at: Int) -> u64? {
+  if 0 <= at <= bytes.size - 8 { bytes.load_le64(at) } else { none }
+}
+
+spec fn text_at(bytes: [u8], at: Int) -> [u8] {
+  end = at + 1 + byte_at(bytes, at)
+  if 0 <= at and end <= bytes.size { bytes[at + 1..end] } else { [] }
+}
