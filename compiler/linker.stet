@@ -8,6 +8,7 @@ import ../source { Source }
 import ./declension { Declined, Decliner }
 import ./drafts { Cursor, Header, Shelf }
 import ./emitter { Emitter }
+import ./fallbacks { with_fallbacks }
 import ./mistakes { Earliest, Mistake, Problem }
 import ./nesting
 import ./symbols { Feature, Grammar, Names, Symbols }
@@ -34,8 +35,10 @@ pub fn link(take source: Source) -> List<u8> fails Mistake {
   linker.message_mistake.check()
   linker.term_mistake.check()
   nesting_mistake.check()
-  tables[:message_code] = with_fallbacks(take linker.messages, symbols.languages)
-  tables[:term_code] = with_fallbacks(take linker.terms, symbols.languages)
+  chains = symbols.languages.map(language => language.chain)
+  tables[:message_code] =
+    with_fallbacks(take linker.messages, symbols.message_names.ids.size, chains)
+  tables[:term_code] = with_fallbacks(take linker.terms, symbols.term_names.ids.size, chains)
   linker.writer.finish(tables)
 }
 
@@ -138,21 +141,4 @@ inline fn header_for(shelf: [u8], cell: u64) -> Header? {
   if cell == 0 { return none }
   var cursor = Cursor { bytes: shelf, at: Int(cell) - 1 }
   cursor.header()
-}
-
-// Fills each language's gaps from its fallbacks. A row that's been filled already gives what the
-// rest of its chain would.
-fn with_fallbacks(take cells: List<u64>, languages: [Grammar]) -> List<u64> {
-  var filled = cells
-  columns = filled.size / max(1, languages.size)
-  for language, grammar in languages {
-    for lender in grammar.chain[1..] {
-      for id in 0..columns {
-        at = language * columns + id
-        if filled[at] == 0 { filled[at] = filled[lender * columns + id] }
-      }
-    }
-  }
-
-  filled
 }

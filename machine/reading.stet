@@ -185,15 +185,14 @@ spec fn Call.write_term(self, frame: Frame, reading: Reading) -> (Frame, Reading
   (inflection, at) = try operand_at(bytes, after_noun)
   term = try @term(try @term_id(noun), frame.language)
   noted = reading.note(term, frame.language)
-  count = if inflection % 2 == 1 { frame.count } else { 1 }
-  case = if inflection / 2 == opcodes.no_feature { frame.case } else { inflection / 2 }
+  inner = frame.inside(term, inflection)
   if byte_at(bytes, term.shape) != opcodes.has_steps {
     language = try @catalog.languages.get(term.language)
     declined = try declined_at(
       bytes,
       term.shape,
-      try language.case_slots.get(case),
-      language.plurals.plain_slot(count),
+      try language.case_slots.get(inner.case),
+      language.plurals.plain_slot(inner.count),
     )
     return (
       Frame { ..frame, at },
@@ -202,8 +201,18 @@ spec fn Call.write_term(self, frame: Frame, reading: Reading) -> (Frame, Reading
   }
 
   if frame.depth <= 0 { return none }
-  inner = Frame { at: term.shape + 1, language: term.language, count, case, depth: frame.depth - 1 }
   (Frame { ..frame, at }, try @steps(inner, noted))
+}
+
+// A term has its own language, and the count and the case that it's given.
+spec fn Frame.inside(self, term: TermHeader, inflection: Size) -> Frame {
+  Frame {
+    at: term.shape + 1,
+    language: term.language,
+    count: if inflection % 2 == 1 { @count } else { 1 },
+    case: if inflection / 2 == opcodes.no_feature { @case } else { inflection / 2 },
+    depth: @depth - 1,
+  }
 }
 
 spec fn follow(frame: Frame, chosen: Chosen, reading: Reading) -> (Frame, Reading) {
