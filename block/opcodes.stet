@@ -27,6 +27,10 @@ pub const write_term: u8 = 4
 // each of the language's plural categories (see plural_rules).
 pub const by_count: u8 = 5
 
+pub spec fn count_slot(size: Int, count: Int, plural_slot: Int) -> Int {
+  if 0 <= count < size { count } else { size + plural_slot }
+}
+
 // `by_case choice` has the slots of a feature.
 pub const by_case: u8 = 6
 

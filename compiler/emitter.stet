@@ -3,13 +3,10 @@
 import ../block/opcodes
 import ../source { Category, ParameterKind }
 import ./assembler { Assembler }
+import ./count_forms { CountForms, DirectSize, direct_count_limit }
 import ./drafts { ChoiceHeader, Cursor }
 import ./mistakes { NameKind, Problem }
 import ./symbols { Feature, Grammar, Parameter, Symbols }
-
-// Exact counts from 0 up to this have slots in the jump table, and the rest have to be searched
-// for.
-const direct_count_limit = 16
 
 // Compiles the drafts of one language.
 pub type Emitter {
@@ -151,23 +148,17 @@ inline fn Emitter.form(edit self, edit branches: Branches, is_default: Bool) -> 
   start
 }
 
-// Compiles the default form. Every slot from `first` on that has no form of its own leads to it,
-// with `mark` unless it's that first one.
-fn Emitter.default_form(edit self, edit branches: Branches, first: Size, mark: u64) fails Problem {
-  choice = branches.choice
-  entry = choice.entry_for(@form(edit branches, is_default: true))
-  for slot in first..choice.slot_count {
-    if @out.entry(choice, slot) == 0 {
-      @out.set_entry(choice, slot, if slot == first { entry } else { entry | mark })
-    }
-  }
-
-  if not branches.leaves { @out.end_choice(choice) }
+// Compiles the default form, which ends the choice, and returns its entry.
+fn Emitter.default_form(edit self, edit branches: Branches) -> u64 fails Problem {
+  start = @form(edit branches, is_default: true)
+  entry = branches.choice.entry_for(start)
+  if not branches.leaves { @out.end_choice(branches.choice) }
   if not branches.keeps_count { @count = none }
+  entry
 }
 
 // A choice's exact counts. Those below `direct_size` have slots, and the rest are in rising order.
-data ExactCounts { direct_size: Size = 0, searched: List<Int> = [] }
+data ExactCounts { direct_size: DirectSize = 0, searched: List<Int> = [] }
 
 // Reads a choice's keys, and checks that they differ.
 fn Emitter.exact_counts(edit self, form_count: Size) -> ExactCounts fails Problem {
@@ -209,31 +200,25 @@ fn Emitter.by_count(edit self, name: Size, is_last: Bool) -> Bool fails Problem 
   )
 
   table = branches.choice
-  var keys = Cursor { bytes: @draft.bytes, at: header.keys }
+  var keys = Cursor { bytes: @draft.bytes, at: header.keys }, forms = CountForms { direct_size }
   for _ in 0..header.form_count {
-    slot = match keys.count_key() {
-      :category(category) => direct_size + (categories.find(category) else {
-        @check_only()
-        continue
-      })
-      :exactly(count) if 0 <= count < direct_size => count
-      :exactly(count) => {
-        start = @form(edit branches, is_default: false)
-        @out.set_exact_form(pairs, searched.partition_point(other => other < count), start)
-        continue
-      }
+    key = keys.count_key()
+    if key is :category(category) and not categories.has(category) {
+      @check_only()
+      continue
     }
 
     start = @form(edit branches, is_default: false)
-    @out.set_entry(table, slot, table.entry_for(start))
+    match key {
+      :category(category) => forms.plural[Int(category)] = table.entry_for(start)
+      :exactly(count) if 0 <= count < direct_size => forms.exact[count] = table.entry_for(start)
+      :exactly(count) =>
+        @out.set_exact_form(pairs, searched.partition_point(other => other < count), start)
+    }
   }
 
-  @default_form(edit branches, direct_size, opcodes.plural_mark)
-  for count in 0..direct_size {
-    if @out.entry(table, count) != 0 { continue }
-    @out.set_entry(table, count, @out.entry(table, direct_size + @language.plural_code[count]))
-  }
-
+  forms.otherwise = @default_form(edit branches)
+  forms.write(edit @out, table, categories, @language.plural_code)
   branches.leaves
 }
 
@@ -296,8 +281,16 @@ fn Emitter.by_feature(
     @out.set_entry(branches.choice, slot, branches.choice.entry_for(start))
   }
 
+  // The default stands in for each feature that has no form of its own.
+  otherwise = @default_form(edit branches)
   mark = if kind is :case { opcodes.case_mark } else { opcodes.gender_mark }
-  @default_form(edit branches, opcodes.no_feature_slot, mark)
+  @out.set_entry(branches.choice, opcodes.no_feature_slot, otherwise)
+  for slot in opcodes.no_feature_slot + 1..slot_count {
+    if @out.entry(branches.choice, slot) == 0 {
+      @out.set_entry(branches.choice, slot, otherwise | mark)
+    }
+  }
+
   branches.leaves
 }
 

@@ -57,11 +57,47 @@ inline fn Code.skip(edit self, distance: u64) fails Damaged {
   @at += Int(distance)
 }
 
+// The pairs of a `by_exact_count`: each one's count, and where its form is.
+spec fn exact_count_at(bytes: [u8], pairs: Int, index: Int) -> Int {
+  opaque
+
+  Int.wrap(far_word_at(bytes, pairs + index * opcodes.exact_pair_size) else 0)
+}
+
+spec fn exact_form_of(bytes: [u8], pairs: Int, index: Int) -> Int {
+  distance = pairs + index * opcodes.exact_pair_size + 8
+  distance + (far_word_at(bytes, distance) else 0)
+}
+
+// They're inside the block, as are their forms, and are in rising order.
+spec fn are_sound_pairs(bytes: [u8], pairs: Int, size: Int) -> Bool {
+  pairs + size * opcodes.exact_pair_size <= bytes.size and every later in 0..size {
+    exact_form_of(bytes, pairs, later) <= bytes.size and every index in 0..later {
+      exact_count_at(bytes, pairs, index) < exact_count_at(bytes, pairs, later)
+    }
+  }
+}
+
 // Returns where `by_exact_count` leads, given where its operand is.
 fn search_exact(bytes: [u8], start: Size, count: Int) -> Size fails Damaged {
   claim never panics
   claim terminates
   claim if succeeds { result > start and start <= bytes.size - reach }
+
+  // It leads to the form for that very count if there's one, and otherwise to the next step.
+  claim if is_in_reach(bytes, start)
+      and operand_at(bytes, start) is some((size, pairs))
+      and are_sound_pairs(bytes, pairs, size) {
+    succeeds
+      and if any index in 0..size { exact_count_at(bytes, pairs, index) == count } {
+        any index in 0..size {
+          exact_count_at(bytes, pairs, index) == count
+            and result == exact_form_of(bytes, pairs, index)
+        }
+      } else {
+        result == pairs + size * opcodes.exact_pair_size
+      }
+  }
 
   var code = Code { bytes, at: start }
   code.check()
@@ -70,9 +106,24 @@ fn search_exact(bytes: [u8], start: Size, count: Int) -> Size fails Damaged {
   code.skip(u64(size * opcodes.exact_pair_size))
   var low: Size = 0, high = size
   while low < high {
+    invariant code.at == pairs + size * opcodes.exact_pair_size
+    invariant if are_sound_pairs(bytes, pairs, size) {
+      every index in 0..size {
+        low <= index < high or exact_count_at(bytes, pairs, index) != count
+      }
+    }
+
     middle = (low + high) / 2
     pair = pairs + middle * opcodes.exact_pair_size
     found = Int.wrap(bytes.load_le64(pair))
+    prove found == exact_count_at(bytes, pairs, middle)
+    prove if are_sound_pairs(bytes, pairs, size) {
+      every index in 0..size {
+        other = exact_count_at(bytes, pairs, index)
+        (index >= middle or other < found) and (index <= middle or other > found)
+      }
+    }
+
     if found < count {
       low = middle + 1
     } else if found > count {

@@ -149,13 +149,8 @@ spec fn Call.instruction(self, opcode: u8, frame: Frame, reading: Reading) -> (F
     opcodes.by_exact_count =>
       (Frame { ..frame, at: try exact_form_at(bytes, frame.at, frame.count) }, reading)
     opcodes.by_count => {
-      direct_size = byte_at(bytes, frame.at)
-      slot = if 0 <= frame.count < direct_size {
-        frame.count
-      } else {
-        direct_size + language.plurals.plain_slot(frame.count)
-      }
-
+      plural_slot = language.plurals.plain_slot(frame.count)
+      slot = opcodes.count_slot(byte_at(bytes, frame.at), frame.count, plural_slot)
       follow(frame, try choice_at(bytes, frame.at + 1, slot), reading)
     }
     opcodes.by_case => follow(
