@@ -1,6 +1,8 @@
 // Turns a term's steps into a stem and a table of endings, by running them for each case and plural
 // slot. A term that it writes becomes part of it, if that's in the same language and is declined.
 
+part term_reading, proofs/endings
+
 import ../block/opcodes { mark_bits, max_text_size }
 import ./symbols { Grammar }
 
@@ -31,6 +33,21 @@ pub fn Decliner.write(
   first_step: Size,
   asks_case: Bool,
 ) -> Bool {
+  // The table says just what the steps do, for each case and plural slot.
+  claim if result {
+    out[..first_step - 1] == routine[..first_step - 1]
+      and every row in 0..if asks_case {
+        opcodes.first_declared_slot + @grammar.cases.size
+      } else {
+        1
+      } {
+        every column in 0..@grammar.categories.size {
+          @routine_says(routine, first_step, Cell { row, column })
+            == table_says(out[first_step - 1..], Cell { row, column })
+        }
+      }
+  }
+
   steps = first_step + 1 + routine[first_step]
   columns = @grammar.categories.size
   rows = if asks_case { opcodes.first_declared_slot + @grammar.cases.size } else { 1 }
@@ -51,37 +68,121 @@ pub fn Decliner.write(
     }
   }
 
+  spec joined = out[steps..]
+  spec header = out
+  prove every row in 0..rows {
+    every column in 0..columns {
+      if @steps_say(routine[steps..], 0, Cell { row, column }) is some(said) {
+        joined.is_prefix_of(said.text)
+      }
+    }
+  } by {
+    unfold @steps_say(routine[steps..], 0, Cell { row, column })
+  }
+
   table = out.size
   out.grow_by(2 * rows * columns, 0)
+  spec var endings: List<Said> = []
   for row in 0..rows {
+    invariant header.is_prefix_of(out), has_endings(out, table, rows * columns, endings)
+    invariant endings.size == row * columns, @end_as(routine[steps..], joined, columns, endings)
+
     for column in 0..columns {
+      invariant header.is_prefix_of(out), has_endings(out, table, rows * columns, endings)
+      invariant endings.size == row * columns + column,
+        @end_as(routine[steps..], joined, columns, endings)
+
+      spec before = out
       start = out.size
       out.push(0)
       marks =
         @run(routine[steps..], Cell { row, column }, edit out, edit replaced_size) else return false
       if joined_size > 0 { out.remove_range(start + 1, start + 1 + joined_size) }
-      out[start] = u8.of(out.size - start - 1) else return false
-      ending = share_ending(edit out, table, start, [column, row * columns])
-      entry = u16.of((u64(ending - table) << mark_bits) | marks) else return false
-      out.store_le16(table + 2 * (row * columns + column), entry)
+      spec ending = Said { text: out[start + 1..], marks }
+      prove out[..start] == before
+      prove @steps_say(routine[steps..], 0, Cell { row, column })
+        == Said { text: joined + ending.text, marks }
+      proof index_splits(row, column, columns)
+      cell = row * columns + column
+      if not add_ending(
+        edit out,
+        table,
+        cell,
+        start,
+        marks,
+        [column, row * columns],
+        proof_only(rows * columns),
+        proof_only(endings),
+      ) {
+        return false
+      }
+
+      spec endings += [ending]
     }
+  }
+
+  prove every row in 0..rows {
+    every column in 0..columns {
+      @routine_says(routine, first_step, Cell { row, column })
+        == table_says(out[first_step - 1..], Cell { row, column })
+    }
+  } by {
+    index_splits(row, column, columns)
+    prove row * columns + column < rows * columns
+    table_is_read(
+      out,
+      first_step - 1,
+      rows * columns,
+      endings,
+      Cell { row, column },
+      row * columns + column,
+    )
   }
 
   out.size <= max(small_size, max_growth * replaced_size)
 }
 
-// Slots that lead to a default often have the same ending as the first in their row or column.
-// Removes the ending at `start` if one of those `cells` has it, and returns where it is.
-inline fn share_ending(edit out: List<u8>, table: Size, start: Size, cells: [Size; 2]) -> Size {
-  for cell in cells {
-    earlier = table + Int(out.load_le16(table + 2 * cell) >> mark_bits)
+// Has a cell lead to the ending that follows `start`, or returns false if that doesn't fit. Slots
+// that lead to a default often have the same ending as the first in their row or column, so it's
+// shared with one of those `others` if it can be.
+inline fn add_ending(
+  edit out: List<u8>,
+  table: Size,
+  cell: Size,
+  start: Size,
+  marks: u64,
+  others: [Size; 2],
+  size: ProofOnly<Int>,
+  endings: ProofOnly<List<Said>>,
+) -> Bool {
+  proved require start < out.size, has_endings(out[..start], table, size, endings)
+  proved require cell == endings.size, cell < size, others[0] < size, others[1] < size, marks < 8
+  claim if result {
+    has_endings(out, table, size, endings + [Said { text: (old out)[start + 1..], marks }])
+      and out[..table] == (old out)[..table]
+  }
+
+  proof unfold has_endings(out[..start], table, size, endings)
+  out[start] = u8.of(out.size - start - 1) else return false
+  var ending = start
+  for other in others {
+    earlier = table + Int(out.load_le16(table + 2 * other) >> mark_bits)
     if earlier != table and text_at(out, earlier) == out[start + 1..] {
       out.truncate(start)
-      return earlier
+      ending = earlier
+      break
     }
   }
 
-  start
+  prove table + 2 * size <= ending < out.size - out[ending]
+  prove text_in(out, ending) == (old out)[start + 1..]
+  prove out[..start] == (old out)[..start]
+  proof endings_stay((old out)[..start], out, table, size, endings)
+  entry = u16.of((u64(ending - table) << mark_bits) | marks) else return false
+  spec before = out
+  out.store_le16(table + 2 * cell, entry)
+  proof entry_is_added(before, out, table, size, endings, ending, marks)
+  true
 }
 
 // Runs code that starts with an opcode. Returns its marks, or none if it does more than choose
@@ -93,12 +194,24 @@ inline fn Decliner.run(
   edit out: List<u8>,
   edit replaced_size: Size,
 ) -> u64? {
+  claim if result is some(marks) {
+    marks < 8
+      and (old out).is_prefix_of(out)
+      and @steps_say(code, 0, cell) == Said { text: out[(old out).size..], marks }
+  }
+
   var at: Size = 0, marks: u64 = 0
   loop {
+    invariant marks < 8, (old out).is_prefix_of(out)
+    invariant @steps_say(code, 0, cell) == @steps_say(code, at, cell)
+      .map(rest => Said { text: out[(old out).size..], marks }.then(rest))
+
+    spec (here, before, earlier_marks) = (at, out, marks)
+    proof unfold @steps_say(code, at, cell)
     opcode = code[at]
     at += 1
     match opcode {
-      opcodes.end => return marks % (1 << mark_bits)
+      opcodes.end => return marks
       opcodes.next => {}
       opcodes.jump => at += code.load_le16(at)
       opcodes.by_count | opcodes.by_case => {
@@ -110,7 +223,7 @@ inline fn Decliner.run(
         }
 
         entry = u64(code.load_le16(at + 1 + 2 * slot))
-        marks |= entry
+        marks |= entry % (1 << mark_bits)
         form = at + Int(entry >> mark_bits)
         if code[at] == opcodes.near_choice {
           at = form
@@ -127,8 +240,23 @@ inline fn Decliner.run(
       else => return none
     }
 
+    prove @instruction_says(code, opcode, here + 1, cell) is some((chosen, next))
+      and next == at
+      and out == before + chosen.text
+      and marks == earlier_marks | chosen.marks
+    spec said = (@instruction_says(code, opcode, here + 1, cell) else (Said {}, 0)).0
+    spec words = text_in(code, at)
     if code[at] != 0 { out.extend(text_at(code, at)) }
     at += 1 + Int(code[at])
+    spec so_far = Said { text: before[(old out).size..], marks: earlier_marks }
+    prove out == before + said.text + words
+    prove Said { text: out[(old out).size..], marks }
+      == so_far.then(said.then(Said { text: words }))
+    prove @steps_say(code, here, cell)
+      == @steps_say(code, at, cell).map(rest => said.then(Said { text: words }).then(rest))
+    proof if @steps_say(code, at, cell) is some(rest) {
+      then_regroups(so_far, said.then(Said { text: words }), rest)
+    }
   }
 }
 
@@ -148,14 +276,16 @@ fn Decliner.inner_cell(self, outer: Cell, inflection: Size) -> Cell {
   }
 }
 
-// Returns the entry that it followed.
+// Returns the marks of the entry that it followed.
 fn write_declined(edit out: List<u8>, term: [u8], cell: Cell) -> u64 {
+  claim out == old out + table_says(term, cell).text and result == table_says(term, cell).marks
+
   stem = text_at(term, 1)
   table = 2 + stem.size
   entry = u64(term.load_le16(table + cell.row * term[0] + 2 * cell.column))
   out.extend(stem)
   out.extend(text_at(term, table + Int(entry >> mark_bits)))
-  entry
+  entry % (1 << mark_bits)
 }
 
 fn read_operand(code: [u8], edit at: Size) -> Size {
