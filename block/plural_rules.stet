@@ -259,11 +259,7 @@ fn is_inside_for_all(condition: Condition, remainder: Int, period: Period) -> Bo
   }
 
   if period % modulus == 0 {
-    prove every count in small_count_limit..1 << 32 {
-      count % period % modulus == count % modulus
-    } by {
-      same_by_factor(count, period, modulus)
-    }
+    prove every count in small_count_limit..1 << 32 { count % period % modulus == count % modulus }
 
     return condition.low <= remainder % modulus <= condition.high
   }
@@ -277,8 +273,6 @@ fn is_inside_for_all(condition: Condition, remainder: Int, period: Period) -> Bo
     }
   } by {
     same_by_factor(count, period, factor)
-    same_by_factor(count, modulus, factor)
-    none_is_nearer(count % modulus, remainder, condition.low, factor)
   }
 
   if nearest > condition.high { false } else { none }
@@ -287,16 +281,4 @@ fn is_inside_for_all(condition: Condition, remainder: Int, period: Period) -> Bo
 proof fn same_by_factor(count: Int, multiple: Int, factor: Int) {
   require count >= 0, multiple > 0, factor > 0, multiple % factor == 0
   claim count % multiple % factor == count % factor
-
-  rest = count % multiple
-  times = count / multiple * (multiple / factor)
-  prove count / multiple * multiple == times * factor
-  division_is_unique(count, factor, times + rest / factor, rest % factor)
-}
-
-proof fn none_is_nearer(tested: Int, remainder: Int, low: Int, factor: Int) {
-  require tested >= 0, remainder >= 0, factor > 0
-  claim if tested % factor == remainder % factor and tested >= low {
-    tested >= low + (remainder - low).floor_mod(factor)
-  }
 }

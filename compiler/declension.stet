@@ -36,16 +36,7 @@ pub fn Decliner.write(
   // The table says just what the steps do, for each case and plural slot.
   claim if result {
     out[..first_step - 1] == routine[..first_step - 1]
-      and every row in 0..if asks_case {
-        opcodes.first_declared_slot + @grammar.cases.size
-      } else {
-        1
-      } {
-        every column in 0..@grammar.categories.size {
-          @routine_says(routine, first_step, Cell { row, column })
-            == table_says(out[first_step - 1..], Cell { row, column })
-        }
-      }
+      and @agrees(out, routine, first_step, @row_count(asks_case))
   }
 
   steps = first_step + 1 + routine[first_step]
@@ -70,16 +61,7 @@ pub fn Decliner.write(
 
   spec joined = out[steps..]
   spec header = out
-  prove every row in 0..rows {
-    every column in 0..columns {
-      if @steps_say(routine[steps..], 0, Cell { row, column }) is some(said) {
-        joined.is_prefix_of(said.text)
-      }
-    }
-  } by {
-    unfold @steps_say(routine[steps..], 0, Cell { row, column })
-  }
-
+  proof joined_stem_comes_first(self, routine[steps..], joined)
   table = out.size
   out.grow_by(2 * rows * columns, 0)
   spec var endings: List<Said> = []
@@ -104,41 +86,14 @@ pub fn Decliner.write(
         == Said { text: joined + ending.text, marks }
       proof index_splits(row, column, columns)
       cell = row * columns + column
-      if not add_ending(
-        edit out,
-        table,
-        cell,
-        start,
-        marks,
-        [column, row * columns],
-        proof_only(rows * columns),
-        proof_only(endings),
-      ) {
-        return false
-      }
-
+      others: [Size; 2] = [column, row * columns]
+      known: ProofOnly<TableSoFar> = proof_only(TableSoFar { size: rows * columns, endings })
+      if not add_ending(edit out, table, cell, start, marks, others, known) { return false }
       spec endings += [ending]
     }
   }
 
-  prove every row in 0..rows {
-    every column in 0..columns {
-      @routine_says(routine, first_step, Cell { row, column })
-        == table_says(out[first_step - 1..], Cell { row, column })
-    }
-  } by {
-    index_splits(row, column, columns)
-    prove row * columns + column < rows * columns
-    table_is_read(
-      out,
-      first_step - 1,
-      rows * columns,
-      endings,
-      Cell { row, column },
-      row * columns + column,
-    )
-  }
-
+  proof table_agrees(self, out, routine, first_step, rows, joined, endings)
   out.size <= max(small_size, max_growth * replaced_size)
 }
 
@@ -152,9 +107,10 @@ inline fn add_ending(
   start: Size,
   marks: u64,
   others: [Size; 2],
-  size: ProofOnly<Int>,
-  endings: ProofOnly<List<Said>>,
+  known: ProofOnly<TableSoFar>,
 ) -> Bool {
+  spec size = known.size
+  spec endings = known.endings
   proved require start < out.size, has_endings(out[..start], table, size, endings)
   proved require cell == endings.size, cell < size, others[0] < size, others[1] < size, marks < 8
   claim if result {
@@ -162,7 +118,6 @@ inline fn add_ending(
       and out[..table] == (old out)[..table]
   }
 
-  proof unfold has_endings(out[..start], table, size, endings)
   out[start] = u8.of(out.size - start - 1) else return false
   var ending = start
   for other in others {
@@ -176,7 +131,6 @@ inline fn add_ending(
 
   prove table + 2 * size <= ending < out.size - out[ending]
   prove text_in(out, ending) == (old out)[start + 1..]
-  prove out[..start] == (old out)[..start]
   proof endings_stay((old out)[..start], out, table, size, endings)
   entry = u16.of((u64(ending - table) << mark_bits) | marks) else return false
   spec before = out
@@ -206,8 +160,8 @@ inline fn Decliner.run(
     invariant @steps_say(code, 0, cell) == @steps_say(code, at, cell)
       .map(rest => Said { text: out[(old out).size..], marks }.then(rest))
 
-    spec (here, before, earlier_marks) = (at, out, marks)
-    proof unfold @steps_say(code, at, cell)
+    spec (here, before) = (at, Said { text: out[(old out).size..], marks })
+    proof step_is_taken(self, code, here, cell, before)
     opcode = code[at]
     at += 1
     match opcode {
@@ -240,23 +194,14 @@ inline fn Decliner.run(
       else => return none
     }
 
-    prove @instruction_says(code, opcode, here + 1, cell) is some((chosen, next))
+    prove @instruction_says(code, opcode, here + 1, cell) is some((said, next))
       and next == at
-      and out == before + chosen.text
-      and marks == earlier_marks | chosen.marks
-    spec said = (@instruction_says(code, opcode, here + 1, cell) else (Said {}, 0)).0
-    spec words = text_in(code, at)
+      and Said { text: out[(old out).size..], marks } == before.then(said)
+    spec middle = Said { text: out[(old out).size..], marks }
     if code[at] != 0 { out.extend(text_at(code, at)) }
-    at += 1 + Int(code[at])
-    spec so_far = Said { text: before[(old out).size..], marks: earlier_marks }
-    prove out == before + said.text + words
     prove Said { text: out[(old out).size..], marks }
-      == so_far.then(said.then(Said { text: words }))
-    prove @steps_say(code, here, cell)
-      == @steps_say(code, at, cell).map(rest => said.then(Said { text: words }).then(rest))
-    proof if @steps_say(code, at, cell) is some(rest) {
-      then_regroups(so_far, said.then(Said { text: words }), rest)
-    }
+      == middle.then(Said { text: text_in(code, at) })
+    at += 1 + Int(code[at])
   }
 }
 

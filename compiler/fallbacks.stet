@@ -31,10 +31,6 @@ pub fn with_fallbacks(take cells: List<u64>, columns: Size, chains: [List<Size>]
 
   var filled = cells
   for language, chain in chains {
-    invariant if are_chains(chains) {
-      is_filled_before(filled, old cells, columns, chains, language, 0)
-    }
-
     for id in 0..columns {
       invariant if are_chains(chains) {
         is_filled_before(filled, old cells, columns, chains, language, id)
@@ -46,12 +42,6 @@ pub fn with_fallbacks(take cells: List<u64>, columns: Size, chains: [List<Size>]
       proof if are_chains(chains) {
         filled_rows_agree(before, old cells, columns, chains, language, id, language)
       }
-
-      prove every other in 0..chains.size {
-        every column in 0..columns {
-          other == language and column == id or other * columns + column != language * columns + id
-        }
-      }
     }
   }
 
@@ -61,9 +51,7 @@ pub fn with_fallbacks(take cells: List<u64>, columns: Size, chains: [List<Size>]
 inline fn first_routine(cells: [u64], columns: Size, chain: [Size], id: Size) -> u64 {
   claim result == nearest(cells, columns, chain, id)
 
-  for done, lender in chain {
-    invariant nearest(cells, columns, chain, id) == nearest(cells, columns, chain[done..], id)
-
+  for lender in chain {
     routine = cells[lender * columns + id]
     if routine != 0 { return routine }
   }

@@ -18,6 +18,20 @@ spec fn table_says(term: [u8], cell: Cell) -> Said {
   Said { text: stem + text_in(term, table + (entry >> mark_bits)), marks: marks_of(entry) }
 }
 
+// The declined form of a routine says what its steps do, in each cell of so many rows.
+spec fn Decliner.agrees(self, declined: [u8], routine: [u8], first_step: Size, rows: Size) -> Bool {
+  0 < first_step <= declined.size and every row in 0..rows {
+    every column in 0..@grammar.categories.size {
+      cell = Cell { row, column }
+      @routine_says(routine, first_step, cell) == table_says(declined[first_step - 1..], cell)
+    }
+  }
+}
+
+spec fn Decliner.row_count(self, asks_case: Bool) -> Int {
+  if asks_case { opcodes.first_declared_slot + @grammar.cases.size } else { 1 }
+}
+
 // What a term's steps say for a cell.
 spec fn Decliner.routine_says(self, routine: [u8], first_step: Size, cell: Cell) -> Said? {
   stem = text_in(routine, first_step)

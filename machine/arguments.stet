@@ -90,7 +90,6 @@ inline fn Catalog.signature_given(self, arguments: [Argument], edit count: Int) 
   var given = empty_signature
   for done, argument in arguments {
     invariant given == signature_for(arguments[..done].map(kind_of)), given < 2 << (2 * done)
-    invariant old count != 1 or count == last_count(arguments[..done])
 
     match argument {
       :count(number) => {
@@ -115,7 +114,6 @@ fn Catalog.check_arguments(self, message: Size, arguments: [Argument]) -> Int fa
   kinds = @block.string(:signatures, message) catch _ { fail :damaged }
   var count = 1
   for index, argument in arguments {
-    invariant count == last_count(arguments[..index])
     invariant index <= kinds.size and every at in 0..index { kinds[at] == kind_of(arguments[at]) }
 
     kind: ParameterKind = match argument {

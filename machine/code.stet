@@ -106,7 +106,6 @@ fn search_exact(bytes: [u8], start: Size, count: Int) -> Size fails Damaged {
   code.skip(u64(size * opcodes.exact_pair_size))
   var low: Size = 0, high = size
   while low < high {
-    invariant code.at == pairs + size * opcodes.exact_pair_size
     invariant if are_sound_pairs(bytes, pairs, size) {
       every index in 0..size {
         low <= index < high or exact_count_at(bytes, pairs, index) != count

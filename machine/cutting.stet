@@ -52,12 +52,10 @@ pub simd fn fill_and_cut(edit buffer: [u8], start: Size, bytes: [u8]) -> Size fa
   proof if is_utf8(bytes) {
     start_is_near(bytes, buffer.size - start)
     code_point_at(bytes, fitting)
-    if is_utf8(before) { utf8_join(before, bytes[..fitting]) }
   }
 
   end = start + fitting
   buffer[start..end].copy_from(bytes[..fitting])
-  prove buffer[..end] == before + bytes[..fitting]
   (next, next_size) = bytes.decode_char(fitting) else fail Damaged {}
   kept = quick_whole_size(buffer[..end], next)
     else whole_size(buffer[..end], bytes[fitting..fitting + next_size])
@@ -257,6 +255,7 @@ inline fn passes_as_utf8(text: [u8]) -> Bool {
   start = u64(state_of(:first_byte))
   var state = start
   for done, byte in text {
+    // The low bits hold what the table of `after` expects next.
     invariant state & 63 == state_of(expected_after(text[..done]))
 
     proof transitions_follow_table(state, byte, expected_after(text[..done]))

@@ -135,12 +135,12 @@ inline fn Machine.run(
   bytes = @catalog.block.bytes[..]
   var code = Code { bytes, at: start }, count = first_count
   loop {
+    // Reading on from here, after what the buffer has so far, gives the whole.
     invariant output.continues(old output, buffer)
     invariant whole == call.steps(Frame { ..frame, at: code.at, count }, @reading(output))
 
     spec here = Frame { ..frame, at: code.at, count }
     spec earlier = @reading(output)
-    proof unfold call.steps(here, earlier)
     code.check()
     words = code.text()
     if not words.is_empty() { output.write(edit buffer, words) }
@@ -176,12 +176,10 @@ inline fn Machine.run(
       }
       opcodes.write_term => {
         @write_term(edit code, language, count, case, depth, edit output, edit buffer)
-        prove next == some((Frame { ..frame, at: code.at, count }, @reading(output)))
         continue
       }
       opcodes.jump => {
         code.jump()
-        prove next == some((Frame { ..frame, at: code.at, count }, @reading(output)))
         continue
       }
       opcodes.far_jump => {
@@ -196,7 +194,6 @@ inline fn Machine.run(
       }
       opcodes.by_exact_count => {
         code.at = search_exact(bytes, code.at, count)
-        prove next == some((Frame { ..frame, at: code.at, count }, @reading(output)))
         continue
       }
       else => fail Damaged {}

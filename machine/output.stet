@@ -228,7 +228,5 @@ inline fn four_digits(number: u32) -> u64 {
       + (digit(number / 10) << 16)
       + (digit(number) << 24)
 
-  proof pair_has_digits(number / 100)
-  proof pair_has_digits(number % 100)
   u64(digit_pairs[number / 100]) | (u64(digit_pairs[number % 100]) << 16)
 }

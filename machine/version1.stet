@@ -50,8 +50,6 @@ fn Machine.run_old(
 
   var code = Reader { bytes: @catalog.block.bytes, at: start }
   loop {
-    invariant if (old output).is_in(old buffer) { output.continues(old output, buffer) }
-
     byte = Int(code.byte())
     opcode = OldOpcode.all.get(byte) else {
       write_old_text(edit code, byte - OldOpcode.all.size + 1, edit output, edit buffer)

@@ -8,6 +8,8 @@ spec fn ending_start(out: [u8], table: Int, index: Int) -> Int {
   table + (entry_at(out, table, index) >> mark_bits)
 }
 
+spec data TableSoFar { size: Int, endings: List<Said> }
+
 // The first of a table's `size` entries lead to these endings, and the rest lead nowhere yet.
 spec fn has_endings(out: [u8], table: Int, size: Int, endings: [Said]) -> Bool {
   opaque
@@ -47,13 +49,6 @@ proof fn entry_is_added(
     marks_of(entry_at(out, table, endings.size)) == marks
 
   claim has_endings(out, table, size, endings + [Said { text: text_in(before, start), marks }])
-
-  unfold has_endings(before, table, size, endings)
-  prove every index in 0..size {
-    index == endings.size or entry_at(out, table, index) == entry_at(before, table, index)
-  }
-
-  prove every other in table + 2 * size..out.size { text_in(out, other) == text_in(before, other) }
 }
 
 // Each ending, after the part of the stem that was `joined` on, is what the steps say for its cell.
@@ -77,10 +72,82 @@ proof fn table_is_read(out: [u8], shape: Int, size: Int, endings: [Said], cell: 
 
   claim table_says(out[shape..], cell)
     == Said { text: stem + endings[index].text, marks: endings[index].marks }
-
-  unfold has_endings(out, shape + 2 + stem.size, size, endings)
 }
 
 proof fn then_regroups(first: Said, second: Said, third: Said) {
   claim first.then(second).then(third) == first.then(second.then(third))
+}
+
+proof fn step_is_taken(decliner: Decliner, code: [u8], at: Int, cell: Cell, before: Said) {
+  claim if code.get(at) == opcodes.end { decliner.steps_say(code, at, cell) == Said {} }
+  claim if code.get(at) is some(opcode)
+      and decliner.instruction_says(code, opcode, at + 1, cell) is some((said, next)) {
+    words = Said { text: text_in(code, next) }
+    decliner.steps_say(code, at, cell).map(rest => before.then(rest))
+      == decliner.steps_say(code, next + 1 + words.text.size, cell)
+        .map(rest => before.then(said).then(words).then(rest))
+  }
+
+  unfold decliner.steps_say(code, at, cell)
+  if code.get(at) is some(opcode)
+      and decliner.instruction_says(code, opcode, at + 1, cell) is some((said, next)) {
+    words = Said { text: text_in(code, next) }
+    then_regroups(before, said, words)
+    if decliner.steps_say(code, next + 1 + words.text.size, cell) is some(rest) {
+      then_regroups(before, said.then(words), rest)
+    }
+  }
+}
+
+proof fn joined_stem_comes_first(decliner: Decliner, code: [u8], joined: [u8]) {
+  require joined.is_empty()
+    or (byte_in(code, 0) == opcodes.write_term
+      and decliner.declined.get(operand_in(code, 1).0 / 2) is some(some(inner))
+      and decliner.pool.slice(inner.start, inner.start + inner.size) is some(term)
+      and joined == text_in(term, 1))
+  claim every cell: Cell {
+    if decliner.steps_say(code, 0, cell) is some(said) { joined.is_prefix_of(said.text) }
+  } by {
+    unfold decliner.steps_say(code, 0, cell)
+  }
+}
+
+proof fn table_agrees(
+  decliner: Decliner,
+  out: [u8],
+  routine: [u8],
+  first_step: Size,
+  rows: Size,
+  joined: [u8],
+  endings: [Said],
+) {
+  spec columns = decliner.grammar.categories.size
+  spec steps = first_step + 1 + byte_in(routine, first_step)
+  spec table = first_step + 1 + byte_in(out, first_step)
+
+  require 0 < first_step, steps <= routine.size, table <= out.size
+  require text_in(out, first_step) == text_in(routine, first_step) + joined
+  require rows == 1 or out[first_step - 1] == 2 * columns
+  require endings.size == rows * columns, has_endings(out, table, endings.size, endings)
+  require decliner.end_as(routine[steps..], joined, columns, endings)
+
+  claim decliner.agrees(out, routine, first_step, rows)
+
+  prove every row in 0..rows {
+    every column in 0..columns {
+      decliner.routine_says(routine, first_step, Cell { row, column })
+        == table_says(out[first_step - 1..], Cell { row, column })
+    }
+  } by {
+    index_splits(row, column, columns)
+    prove row * columns + column < rows * columns
+    table_is_read(
+      out,
+      first_step - 1,
+      endings.size,
+      endings,
+      Cell { row, column },
+      row * columns + column,
+    )
+  }
 }

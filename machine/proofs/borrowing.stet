@@ -52,8 +52,6 @@ proof fn steps_ignore_player(call: Call, player: Size, frame: Frame, so_far: Rea
     Call { ..call, player }.steps(frame, so_far) == found
   }
 
-  unfold call.steps(frame, so_far)
-  unfold Call { ..call, player }.steps(frame, so_far)
   bytes = call.catalog.block.bytes
   words = text_at(bytes, frame.at)
   operands = Frame { ..frame, at: frame.at + 2 + words.size }
@@ -82,13 +80,8 @@ proof fn instruction_ignores_player(
     if call.term(id, frame.language) is some(term) {
       Call { ..call, player }.term(id, frame.language) == term
     }
-  } by {
-    unfold call.term(id, frame.language)
-    unfold Call { ..call, player }.term(id, frame.language)
   }
 
-  unfold call.write_term(frame, reading)
-  unfold Call { ..call, player }.write_term(frame, reading)
   bytes = call.catalog.block.bytes
   if frame.depth > 0
       and operand_at(bytes, frame.at) is some((noun, after_noun))

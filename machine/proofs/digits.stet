@@ -5,11 +5,6 @@ part of output
 // The last digit of a number, in ASCII.
 spec fn digit(number: Int) -> Int { 48 + number % 10 }
 
-proof fn pair_has_digits(number: Int) {
-  require 0 <= number < 100
-  claim digit_pairs[number] == digit(number / 10) + 256 * digit(number)
-}
-
 proof fn small_decimal(number: Int) {
   require 0 <= number < 100
   claim is_utf8(signed_decimal(number))
@@ -30,8 +25,5 @@ proof fn padded_decimal(number: Int, digits: [u8], start: Int) {
   require digits[4] == digit(number / 1000), digits[5] == digit(number / 100)
   require digits[6] == digit(number / 10), digits[7] == digit(number)
   require digits[start] != '0', every at in 0..start { digits[at] == '0' }
-  claim digits[start..] == decimal(number) by {
-    cases start
-    unfold decimal(number) 8
-  }
+  claim digits[start..] == decimal(number) by { unfold decimal(number) 8 }
 }

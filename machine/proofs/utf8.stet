@@ -41,16 +41,9 @@ proof fn table_reads_utf8(text: [u8]) {
     table_reads_utf8(shorter)
     if expected_after(text) is :first_byte {
       start = shorter.size - unfinished_size(shorter)
-      code_point_is_utf8(shorter[start..], last)
       utf8_join(shorter[..start], shorter[start..] + [last])
-      prove shorter[..start] + (shorter[start..] + [last]) == text
     }
   }
-}
-
-proof fn code_point_is_utf8(start: [u8], last: u8) {
-  require after(expected_within(start), last) is :first_byte
-  claim is_utf8(start + [last])
 }
 
 // Every byte is part of a code point that starts at most 3 bytes before it.
@@ -58,7 +51,6 @@ proof fn start_is_near(text: [u8], at: Int) {
   require is_utf8(text), 0 <= at < text.size
   claim any start in max(0, at - 3)..=at { not is_continuation_byte(text, start) }
 
-  utf8_rest(text)
   width = utf8_width(text[0])
   if at >= width { start_is_near(text[width..], at - width) }
 }
@@ -68,8 +60,4 @@ proof fn code_point_at(text: [u8], at: Int) {
   claim utf8_whole(text, at)
     and is_utf8(text[..at])
     and is_utf8(text[at..at + utf8_width(text[at])])
-
-  utf8_part(text, 0, at)
-  utf8_part(text, at, text.size)
-  utf8_rest(text[at..])
 }
