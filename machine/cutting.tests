@@ -24,6 +24,19 @@ test "every base and every mark behaves as one" {
   expect misfits == []
 }
 
+test "the quick way reads every code point back, whatever its size" {
+  set_time_limit(120s)
+  var misread = List<Int>()
+  for code in 0..0x110000 {
+    point = Char.of(u32(code)) else continue
+    role = role_of(code)
+    expected: Size? = if role == base { 3 } else if role == mark { 1 } else { none }
+    if last_base("aж{point}") != expected { misread.push(code) }
+  }
+
+  expect misread == []
+}
+
 test "the letters of living scripts take the quick way" {
   for word in ["axe", "šťit", "меч", "سَيف", "हूँ", "น้ำ", "剣の", "검을", "🗡️"] {
     expect quick_whole_size(word, ' ') == word.size

@@ -61,6 +61,12 @@ test "a character too long to examine is left out rather than split" {
   expect cut(["a", longest, "\u{301}", "yz"], longest.size + 4) == "a{longest}\u{301}y"
 }
 
+test "so is one that only Unicode's own rules can measure" {
+  joined = "👩" + "\u{200d}👩".repeat(36)
+  expect cut(["a", joined, "\u{200d}👩"], joined.size + 1) == "a"
+  expect cut(["a", joined, "yz"], joined.size + 2) == "a{joined}y"
+}
+
 test "a number is written in decimal" (drawn: Int) {
   power = 10.pow(each(0..10))
   number = each(drawn, drawn % power, power - 1, power, -1, Int.min_value(), Int.max_value())
