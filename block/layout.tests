@@ -32,3 +32,10 @@ test "a block that's cut short or has a flipped bit is refused" {
     }
   }
 }
+
+test "pieces that only have the same checksum are kept apart" {
+  (first, second) = ("zepefiva", "feripuro")
+  expect crc.crc32c(0, first) == crc.crc32c(0, second)
+  var writer = Writer.new()
+  expect [writer.add(first), writer.add(second), writer.add(first)] == [5, 13, 5]
+}
