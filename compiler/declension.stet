@@ -66,22 +66,19 @@ pub fn Decliner.write(
   out.grow_by(2 * rows * columns, 0)
   spec var endings: List<Said> = []
   for row in 0..rows {
-    invariant header.is_prefix_of(out), has_endings(out, table, rows * columns, endings)
-    invariant endings.size == row * columns, @end_as(routine[steps..], joined, columns, endings)
-
     for column in 0..columns {
       invariant header.is_prefix_of(out), has_endings(out, table, rows * columns, endings)
       invariant endings.size == row * columns + column,
         @end_as(routine[steps..], joined, columns, endings)
 
-      spec before = out
       start = out.size
       out.push(0)
       marks =
         @run(routine[steps..], Cell { row, column }, edit out, edit replaced_size) else return false
       if joined_size > 0 { out.remove_range(start + 1, start + 1 + joined_size) }
       spec ending = Said { text: out[start + 1..], marks }
-      prove out[..start] == before
+
+      // The ending is what the steps say, without what was joined to the stem.
       prove @steps_say(routine[steps..], 0, Cell { row, column })
         == Said { text: joined + ending.text, marks }
       proof index_splits(row, column, columns)

@@ -32,6 +32,7 @@ pub fn with_fallbacks(take cells: List<u64>, columns: Size, chains: [List<Size>]
   var filled = cells
   for language, chain in chains {
     for id in 0..columns {
+      // The cells before this one are final, and the rest are as they were.
       invariant if are_chains(chains) {
         is_filled_before(filled, old cells, columns, chains, language, id)
       }

@@ -49,10 +49,7 @@ pub simd fn fill_and_cut(edit buffer: [u8], start: Size, bytes: [u8]) -> Size fa
     fitting -= 1
   }
 
-  proof if is_utf8(bytes) {
-    start_is_near(bytes, buffer.size - start)
-    code_point_at(bytes, fitting)
-  }
+  proof if is_utf8(bytes) { start_is_near(bytes, buffer.size - start) }
 
   end = start + fitting
   buffer[start..end].copy_from(bytes[..fitting])

@@ -88,11 +88,9 @@ proof fn step_is_taken(decliner: Decliner, code: [u8], at: Int, cell: Cell, befo
         .map(rest => before.then(said).then(words).then(rest))
   }
 
-  unfold decliner.steps_say(code, at, cell)
   if code.get(at) is some(opcode)
       and decliner.instruction_says(code, opcode, at + 1, cell) is some((said, next)) {
     words = Said { text: text_in(code, next) }
-    then_regroups(before, said, words)
     if decliner.steps_say(code, next + 1 + words.text.size, cell) is some(rest) {
       then_regroups(before, said.then(words), rest)
     }
@@ -107,8 +105,6 @@ proof fn joined_stem_comes_first(decliner: Decliner, code: [u8], joined: [u8]) {
       and joined == text_in(term, 1))
   claim every cell: Cell {
     if decliner.steps_say(code, 0, cell) is some(said) { joined.is_prefix_of(said.text) }
-  } by {
-    unfold decliner.steps_say(code, 0, cell)
   }
 }
 
@@ -139,8 +135,6 @@ proof fn table_agrees(
         == table_says(out[first_step - 1..], Cell { row, column })
     }
   } by {
-    index_splits(row, column, columns)
-    prove row * columns + column < rows * columns
     table_is_read(
       out,
       first_step - 1,

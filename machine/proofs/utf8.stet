@@ -39,10 +39,6 @@ proof fn table_reads_utf8(text: [u8]) {
   if text.last() is some(last) {
     shorter = text[..text.size - 1]
     table_reads_utf8(shorter)
-    if expected_after(text) is :first_byte {
-      start = shorter.size - unfinished_size(shorter)
-      utf8_join(shorter[..start], shorter[start..] + [last])
-    }
   }
 }
 
@@ -53,11 +49,4 @@ proof fn start_is_near(text: [u8], at: Int) {
 
   width = utf8_width(text[0])
   if at >= width { start_is_near(text[width..], at - width) }
-}
-
-proof fn code_point_at(text: [u8], at: Int) {
-  require is_utf8(text), 0 <= at < text.size, not is_continuation_byte(text, at)
-  claim utf8_whole(text, at)
-    and is_utf8(text[..at])
-    and is_utf8(text[at..at + utf8_width(text[at])])
 }
