@@ -12,7 +12,8 @@
 4. Text that won't fit is cut only between whole characters, and its full length is reported.
 5. No fallback is silent.
 6. Formatting never allocates.
-7. A damaged block or a wrong argument never crashes the game.
+7. A damaged block or a wrong argument never crashes the game. Loading takes time and memory in proportion to the block's size.
+8. Text that fits leaves the rest of the buffer alone. After a cut, the rest is zeroed.
 
 ## Other rules
 - A count is written in ASCII digits, with no separators. For another style, pass it as text as well.
@@ -22,5 +23,7 @@
 - A borrowed message looks for an item in its own language and that one's fallbacks, and only then in the player's.
 - A message or an item may be missing from a language and all of its fallbacks, as regional content is. That fails when it's formatted, and not when it's compiled.
 - Terms nest at most 64 deep, which bounds the stack that formatting needs. The compiler refuses more, and refuses circles.
+- `load` refuses as damaged a block whose language names are out of order, or whose language names or plural rules add up to more than the block. The compiler never writes one.
+- Once a block's different plural rules pass 64 KB, which takes over 200 sets, later languages are slower with counts above 255.
 - A game built before blocks of version 2 refuses one, with `unknown_version`.
 - A character of over 252 bytes that would be the last one before a cut may be left out, even if it just fits.

@@ -87,13 +87,29 @@ Build it with `stet build bench/main.stet`, and pass it `parts` for the times of
 `format` is inlined, so if thousands of lines call it, have them share a function of your own. package.counts is a profile that's worth about 3%. After changing the machine, take it again with `stet build bench/main.stet --profile --for-package -- tmp/main 2000`.
 
 ## What's proved
+**For any block, even a damaged one:**
+- Loading, a lookup and formatting never panic, given stack room for 64 nested terms.
 - Formatting never allocates in a native build, and always ends. That sets no limit on its time: terms that each repeat the next can make an enormous text. So load only blocks that you trust.
-- No block, argument or buffer makes loading, a lookup or formatting panic, given stack room for 64 nested terms.
-- The report says that text was cut exactly when the full size that it gives is more than the buffer's, and never counts more bytes written than the buffer has.
+- When `format` succeeds, text that fits leaves the rest of the buffer unchanged. Text that doesn't is reported as cut, what's kept of it is valid UTF-8, and the rest is zeroed.
+- With a message id that this catalog gave, `format` never accepts arguments that differ from the declaration.
+
+**For a block of version 2, `format` gives what a plain reading of its bytecode does.** That reading is machine/reading.stet, which has no buffer, no path for plain text, no signature in an id and no table for large counts. With ids that this catalog gave:
+- The buffer holds the reading's text, or a start of it if that doesn't fit. `full_size` is the whole text's size, and the fallbacks that are reported are just those that the reading met.
+- It succeeds whenever the reading finds a text whose pieces are UTF-8, and that isn't too long to measure.
+- A borrowed message has the same text and defaults as in the language that it came from, whatever the player's plural rules are. The exception is an item that the message's language can't name.
+
+The reading starts from each language's tables as they were loaded. Loading them, fetching an item or a declaration from a table (block/packed.stet), and which error a failure gives are only tested. A shortcut is proved right wherever it's taken, but only the benchmark shows how often that is.
+
+**Four parts of the compiler are proved,** each from what the rest of it hands them:
+- In a choice's jump table, every count leads to its exact form, or else to its category's, or else to the default, which is marked if it stands in for a category. Exact counts outside 0 to 15 are searched for instead, and the machine finds them if they were written in order.
+- The table for counts from 0 to 255 gives the category of the plural rules as written.
+- A language is given the routine of the nearest fallback that has one, if the chains of fallbacks were worked out right.
+- Each cell of a term's table of endings has the text and the defaults that its steps give.
 
 ## What's only tested
-- That a sound call succeeds, which form is chosen, what's borrowed and reported, where a cut falls, and that the full size is right. They're compared with a plain model on generated games (tests/model.tests), as well as with examples.
+- **That the compiler as a whole writes what the translators meant.** That includes turning parts into steps, cases and genders, writing plural rules and reading them back, and whether a term's table needs a row for each case. Generated games are compared with a plain model that walks the translators' own parts (tests/model.tests), as well as with examples.
+- **That a cut falls between whole characters, and keeps as many as fit.** The proof stops at code points. Two `tested claim`s in machine/cutting.stet check the cuts that tests make against Unicode's rules, and the quick way is tried on every code point.
+- That loading takes time and memory in proportion to a block's size. The worst forged megabyte in test/hostile_blocks.stet takes under 10 ms and about 30 MB.
 - That blocks of version 1 read as they did (tests/version1.tests), and that the benchmark's game says what it did before it was tuned (test/large_game.sh).
-- That the shortcuts for cuts and for large counts agree with Unicode's rules and the plural rules as written.
-- That loading takes time and memory in proportion to a block's size. The worst forged megabyte in test/hostile_blocks.stet takes under 10 ms and 30 MB.
-- That the compiler ends and catches mistakes, and that `load` refuses a block that's truncated or has a flipped bit.
+- That the compiler ends and catches mistakes, and that `load` refuses a block that's truncated or has a flipped bit. The compiler's indexes and sums are checked at run time.
+- That the example above builds and runs in a project that adds this package (test/readme_example.sh).
