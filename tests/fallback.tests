@@ -47,3 +47,14 @@ test "a fallback has to exist, and can't lead back" {
   circle.add_language("b", fallback: each("a", "b"))
   expect mistake_in(circle) == "a: its fallbacks go round in a circle"
 }
+
+test "a bad fallback isn't blamed on a language that only borrows from the one that has it" {
+  (fallback, mistake) = each(
+    ("comon", `velmic: there's no language "comon"`),
+    ("velmic", "velmic: its fallbacks go round in a circle"),
+  )
+  var texts = Source()
+  texts.add_language("hill velmic", fallback: "velmic")
+  texts.add_language("velmic", fallback: fallback)
+  expect mistake_in(texts) == mistake
+}

@@ -97,3 +97,12 @@ test mistake_with {
   [term("cake")]  => `common: egg: neither this language nor a fallback has the term "cake"`
   [item("count")] => `common: egg: the parameter "count" isn't an item`
 }
+
+test "a circle isn't blamed on a term that only leads to it" {
+  var texts = armory()
+  texts.add_term("velmic", "nest", [term("egg")])
+  texts.add_term("velmic", "hen", [text("kura")])
+  texts.add_term("common", "egg", [term("hen")])
+  texts.add_term("common", "hen", [term("hen")])
+  expect mistake_in(texts) == `common: hen: the term "hen" contains itself`
+}
