@@ -16,11 +16,8 @@ pub fn check_terms(symbols: Symbols, shelves: [Shelf]) fails Mistake {
 
   outer.sort_by_int(((header, _)) => header.order)
   for (header, term) in outer {
-    _ = search.depth(term) catch failure {
-      fail symbols.mistake(term.language, header.name, match failure {
-        Problem(problem) => problem
-        TooDeep(_) => :terms_too_deep
-      })
+    _ = search.depth(term) catch TooDeep(_) {
+      fail symbols.mistake(term.language, header.name, :terms_too_deep)
     }
   }
 }
@@ -36,7 +33,7 @@ type Search {
 }
 
 // Returns the most terms that can be running at once, from this one down.
-fn Search.depth(edit self, term: Term) -> Int fails Problem | TooDeep {
+fn Search.depth(edit self, term: Term) -> Int fails Mistake | TooDeep {
   max_depth max_term_depth
 
   var names = Cursor { bytes: @shelves[term.language].terms, at: term.start }
@@ -44,13 +41,17 @@ fn Search.depth(edit self, term: Term) -> Int fails Problem | TooDeep {
   if not header.writes_terms(names.bytes) { return 1 }
   if @depths.get(term) is some(known) { return known }
   if @path.has(term) {
-    fail Problem.circular_term(@symbols.meanings[header.name].name)
+    problem = Problem.circular_term(@symbols.meanings[header.name].name)
+    fail @symbols.mistake(term.language, header.name, problem)
   }
 
   @path.push(term)
   var deepest = 1
   while names.optional() is some(name) {
-    (id, language) = @symbols.find_term(term.language, name)
+    (id, language) = @symbols.find_term(term.language, name) catch problem {
+      fail @symbols.mistake(term.language, header.name, problem)
+    }
+
     inner = Term { language, start: Int(@symbols.terms[language][id]) - 1 }
     deepest = max(deepest, 1 + @depth(inner))
   }

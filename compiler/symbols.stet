@@ -77,9 +77,7 @@ pub fn Symbols.new(source: Source) -> Symbols fails Mistake | Problem {
   sorted = source.languages.sorted_by(language => language.name)
   languages = sorted.map(language => Grammar {
     name: language.name,
-    chain: fallback_chain(language.name, sorted, language_names) catch problem {
-      fail Mistake { language: language.name, problem }
-    },
+    chain: fallback_chain(language_names.id(language.name), sorted, language_names),
     plural_code: plural_rules.compile(language.plurals),
     categories: plural_rules.categories(language.plurals),
     cases: language.cases.map(name => Feature { name: numbers.get(name), id: case_names.id(name) }),
@@ -199,16 +197,20 @@ fn check_lists(source: Source) fails Mistake {
   }
 }
 
-// Returns the ids of the languages to look in, starting with the named one.
-fn fallback_chain(name: Str, languages: [Language], names: Names) -> List<Size> fails Problem {
-  var id = names.id(name), chain: List<Size> = [id]
+// Returns the ids of the languages to look in, starting with `first`.
+fn fallback_chain(first: Size, languages: [Language], names: Names) -> List<Size> fails Mistake {
+  var id = first, chain: List<Size> = [id]
   while languages[id].fallback is some(fallback) {
     decreases languages.size - chain.size
 
-    id = names.id(fallback)
+    // A mistake is this language's, and not that of those which borrow from it.
+    id = names.id(fallback) catch problem { fail Mistake { language: languages[id].name, problem } }
 
-    // Only a circle can make a chain longer than the list of languages.
-    if chain.size >= languages.size { fail :circular_fallback }
+    // Only a circle can make a chain longer than the list of languages, and `id` is then in it.
+    if chain.size >= languages.size {
+      fail Mistake { language: languages[id].name, problem: :circular_fallback }
+    }
+
     chain.push(id)
   }
 

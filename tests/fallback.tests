@@ -44,8 +44,9 @@ test "a fallback has to exist, and can't lead back" {
   unknown.add_language("a", fallback: "b")
   expect mistake_in(unknown) == `a: there's no language "b"`
   circle.add_language("a", fallback: "b")
-  circle.add_language("b", fallback: each("a", "b"))
-  expect mistake_in(circle) == "a: its fallbacks go round in a circle"
+  start = each("a", "b")
+  circle.add_language("b", fallback: start)
+  expect mistake_in(circle) == "{start}: its fallbacks go round in a circle"
 }
 
 test "a bad fallback isn't blamed on a language that only borrows from the one that has it" {

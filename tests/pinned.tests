@@ -1,4 +1,4 @@
-// Pins the answers that the first, plain compiler gave, where the model has none to compare with.
+// Pins which of several mistakes is reported, where the model has no answer to compare with.
 
 import crc
 import random { Rng }
@@ -73,5 +73,5 @@ test "of several mistakes, the same one is found first" {
     sum = crc.crc32(sum, mistake_in(careless_game(edit rng).source()))
   }
 
-  expect sum == 2_792_974_770
+  expect sum == 290_592_325
 }
