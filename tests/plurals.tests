@@ -73,3 +73,9 @@ test "a choice needs a count, and forms that differ" {
   expect mistake_in(in_velmic([by_count("a", [plural(:few, []), plural(:few, [])], [])]))
     == `velmic: tally: the form "few" is given twice`
 }
+
+test "choices that are nested too deep for the stack are a mistake, and not a crash" {
+  var part = text("x")
+  for _ in 0..200_000 { part = by_count("a", [], [part]) }
+  expect mistake_in(in_velmic([part])) == "velmic: tally: choices are nested more than 1000 deep"
+}
