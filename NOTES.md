@@ -23,6 +23,7 @@
 - A borrowed message looks for an item in its own language and that one's fallbacks, and only then in the player's.
 - A message or an item may be missing from a language and all of its fallbacks, as regional content is. That fails when it's formatted, and not when it's compiled.
 - Terms nest at most 64 deep, which bounds the stack that formatting needs. The compiler refuses more, and refuses circles.
+- Choices nest at most 256 deep in one translation, which bounds the stack that compiling needs. The compiler refuses more.
 - `load` refuses as damaged a block whose language names are out of order, or whose language names or plural rules add up to more than the block. The compiler never writes one.
 - Once a block's different plural rules pass 64 KB, which takes over 200 sets, later languages are slower with counts above 255.
 - A game built before blocks of version 2 refuses one, with `unknown_version`.

@@ -1,5 +1,5 @@
 // Keeps translations as bytes until they're compiled, which takes a tenth of the memory of their
-// Parts. Nothing is checked here, since what a translation refers to may not have been added yet.
+// Parts. No name is checked here, since what a translation refers to may not have been added yet.
 //
 // All numbers are varints, a name is its number in `Drafts.names`, and one that's optional is 0 for
 // none and otherwise 1 more.
@@ -14,6 +14,7 @@
 
 import leb128
 import ../source { Category, Choice, CountKey, Noun, Part }
+import ./mistakes { Earliest, Mistake, max_choice_depth }
 
 pub type Kind =
   | end
@@ -36,6 +37,8 @@ const exact_key = Category.all.size
 pub type Drafts {
   // One for each language that a translation has named.
   pub shelves: Map<Text, Shelf> = Map(),
+  // The first translation that was too deep to draft.
+  pub readonly refused: Earliest = Earliest(),
   count: Size = 0,
   writer: Writer = Writer {},
 }
@@ -49,6 +52,7 @@ pub fn Drafts.new() -> Drafts { Drafts {} }
 pub fn Drafts.names(self) -> read Map<Text, Size> { @writer.names }
 
 pub fn Drafts.add_message(edit self, language: Str, name: Str, parts: [Part]) {
+  if not nests_within(parts, max_choice_depth) { return @refuse(language, name) }
   @writer.start(name)
   @writer.sequence(parts)
   @writer.copy_to(edit @shelves.get_or_insert(language, Shelf {}).messages, @count)
@@ -56,6 +60,7 @@ pub fn Drafts.add_message(edit self, language: Str, name: Str, parts: [Part]) {
 }
 
 pub fn Drafts.add_term(edit self, language: Str, name: Str, parts: [Part], gender: Text?) {
+  if not nests_within(parts, max_choice_depth) { return @refuse(language, name) }
   @writer.start(name)
   @writer.written_terms(parts)
   @writer.optional_name(none)
@@ -63,6 +68,25 @@ pub fn Drafts.add_term(edit self, language: Str, name: Str, parts: [Part], gende
   @writer.sequence(parts)
   @writer.copy_to(edit @shelves.get_or_insert(language, Shelf {}).terms, @count)
   @count += 1
+}
+
+fn Drafts.refuse(edit self, language: Str, name: Str) {
+  @refused.note(@count, Mistake { language, name, problem: :choices_too_deep })
+  @count += 1
+}
+
+fn nests_within(parts: [Part], depth: Size) -> Bool {
+  parts.all(part => match part {
+    :by_count(_, choice) => choice_nests_within(choice, depth)
+    :by_case(choice) | :by_gender(_, choice) => choice_nests_within(choice, depth)
+    :text(_) | :show(_) | :name(_, _) => true
+  })
+}
+
+fn choice_nests_within<K>(choice: Choice<K>, depth: Size) -> Bool {
+  depth > 0
+    and nests_within(choice.otherwise, depth - 1)
+    and choice.forms.all(form => nests_within(form.parts, depth - 1))
 }
 
 type Writer { names: Map<Text, Size> = Map(), bytes: List<u8> = [] }

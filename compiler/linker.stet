@@ -14,6 +14,7 @@ import ./nesting
 import ./symbols { Feature, Grammar, Names, Symbols }
 
 pub fn link(take source: Source) -> List<u8> fails Mistake {
+  source.drafts.refused.check()
   symbols = Symbols(source) catch Problem(problem) { fail Mistake { problem } }
   shelves = into_shelves(source, symbols.languages)
 

@@ -2,6 +2,9 @@
 
 import ../block/opcodes { max_term_depth }
 
+// The compiler takes some stack for each, and JavaScript and Wasm can run out before 1,000.
+pub const max_choice_depth = 256
+
 pub type NameKind = language | message | term | case | gender | parameter | form
 
 pub type Problem =
@@ -15,6 +18,7 @@ pub type Problem =
   | circular_fallback
   | circular_term(Text)
   | terms_too_deep
+  | choices_too_deep
 
 // `language` and `name` say where the problem is, as far as they apply.
 pub data Mistake { language: Text? = none, name: Text? = none, problem: Problem }
@@ -47,6 +51,7 @@ pub Problem is Shown {
       :circular_fallback => "its fallbacks go round in a circle"
       :circular_term(name) => "the term \"{name}\" contains itself"
       :terms_too_deep => "terms are nested more than {max_term_depth} deep"
+      :choices_too_deep => "choices are nested more than {max_choice_depth} deep"
     }
   }
 }

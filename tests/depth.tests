@@ -47,12 +47,12 @@ fn with_choices(depth: Size, place: Place, is_term: Bool) -> Source {
   texts
 }
 
-test "choices of any kind nest 1000 deep, and no deeper" {
+test "choices of any kind nest 256 deep, and no deeper" {
   place = each(Place.all)
   is_term = place is :case_form | :case_default or each(false, true)
-  expect say(load(with_choices(1000, place, is_term)), "common", "deep", [:count(1)]).text == "1"
-  for depth in [200_000, 1001] {
+  expect say(load(with_choices(256, place, is_term)), "common", "deep", [:count(1)]).text == "1"
+  for depth in [200_000, 257] {
     expect mistake_in(with_choices(depth, place, is_term))
-      == "common: deep: choices are nested more than 1000 deep"
+      == "common: deep: choices are nested more than 256 deep"
   }
 }

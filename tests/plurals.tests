@@ -77,5 +77,5 @@ test "a choice needs a count, and forms that differ" {
 test "choices that are nested too deep for the stack are a mistake, and not a crash" {
   var part = text("x")
   for _ in 0..200_000 { part = by_count("a", [], [part]) }
-  expect mistake_in(in_velmic([part])) == "velmic: tally: choices are nested more than 1000 deep"
+  expect mistake_in(in_velmic([part])) == "velmic: tally: choices are nested more than 256 deep"
 }
