@@ -45,12 +45,14 @@ pub GenderId is Equal
 
 pub fn Catalog.language(self, name: Str) -> LanguageId fails LookupError {
   claim never panics
+  claim if succeeds { @is_named(:language_names, result.id, name) }
 
   LanguageId { id: @find(:language_names, name) }
 }
 
 pub fn Catalog.message(self, name: Str) -> MessageId fails LookupError {
   claim never panics
+  claim if succeeds { @is_named(:message_names, result.id, name) }
   claim if succeeds { @gave(result) }
 
   id = @find(:message_names, name)
@@ -65,6 +67,7 @@ pub spec fn Catalog.gave(self, message: MessageId) -> Bool {
 
 pub fn Catalog.term(self, name: Str) -> TermId fails LookupError {
   claim never panics
+  claim if succeeds { @is_named(:term_names, result.id, name) }
 
   TermId { id: @find(:term_names, name) }
 }
@@ -72,20 +75,29 @@ pub fn Catalog.term(self, name: Str) -> TermId fails LookupError {
 // A gender's id stands for that name in every language.
 pub fn Catalog.gender(self, name: Str) -> GenderId fails LookupError {
   claim never panics
+  claim if succeeds { @is_named(:gender_names, result.id, name) }
 
   GenderId { id: @find(:gender_names, name) }
 }
 
 pub fn Catalog.language_name(self, language: LanguageId) -> Str fails LookupError {
   claim never panics
+  claim if succeeds { @is_named(:language_names, language.id, result) }
 
   @name_of(:language_names, language.id)
 }
 
 pub fn Catalog.term_name(self, term: TermId) -> Str fails LookupError {
   claim never panics
+  claim if succeeds { @is_named(:term_names, term.id, result) }
 
   @name_of(:term_names, term.id)
+}
+
+// The id has this block's checksum, and the block lists that name for it.
+spec fn Catalog.is_named(self, names: Section, id: Id, name: Str) -> Bool {
+  listed = @block.string(names, id.index) catch _ { return false }
+  id.checksum == @block.checksum and listed == name.bytes
 }
 
 pub type LookupError = unknown_name(Text) | foreign_id | damaged
@@ -198,9 +210,14 @@ pub inline fn Catalog.format(
   claim if succeeds { result.describes(buffer, old buffer) }
   claim if succeeds and @gave(message) { @accepts(message.id.index, arguments) }
 
+  // After an update, a stale id never shows some other language or message.
+  claim if language.id.checksum != @block.checksum or message.id.checksum != @block.checksum {
+    fails :foreign_id
+  }
+
   // It gives what a plain reading of the block does, and fails only if that finds no sound text.
   spec answer = @answer(language.id.index, message.id.index, arguments)
-  claim if @gave(message) and @owns(language.id) and not @block.is_old {
+  claim if @gave(message) and language.id.checksum == @block.checksum and not @block.is_old {
     if succeeds { @delivers(answer, result, buffer, old buffer) } else { not is_sound(answer) }
   }
 

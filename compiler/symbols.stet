@@ -199,9 +199,23 @@ fn check_lists(source: Source) fails Mistake {
 
 // Returns the ids of the languages to look in, starting with `first`.
 fn fallback_chain(first: Size, languages: [Language], names: Names) -> List<Size> fails Mistake {
+  // Each is followed by its fallback, up to one that has none.
+  claim if succeeds {
+    result.first() == first and every at, lender in result {
+      match languages.get(lender)?.fallback {
+        some(fallback) => at + 1 < result.size and names.ids.get(fallback) == result[at + 1]
+        none => at + 1 == result.size
+      }
+    }
+  }
+
   var id = first, chain: List<Size> = [id]
   while languages[id].fallback is some(fallback) {
     decreases languages.size - chain.size
+    invariant chain.first() == first, chain.last() == id
+    invariant every at in 1..chain.size {
+      languages.get(chain[at - 1])?.fallback is some(name) and names.ids.get(name) == chain[at]
+    }
 
     // A mistake is this language's, and not that of those which borrow from it.
     id = names.id(fallback) catch problem { fail Mistake { language: languages[id].name, problem } }
