@@ -56,3 +56,17 @@ test "choices of any kind nest 256 deep, and no deeper" {
       == "common: deep: choices are nested more than 256 deep"
   }
 }
+
+// A term that shows its count keeps its steps, so each of these takes a frame.
+test "terms nest 64 deep, even if none of them can be declined" {
+  var texts = Source()
+  texts.add_language("common")
+  texts.add_term("common", "1", [show("count")])
+  for level in 2..=64 {
+    texts.add_term("common", "{level}", [show("count"), term("{level - 1}")])
+  }
+
+  texts.declare("deep")
+  texts.add_message("common", "deep", [term("64")])
+  expect say(load(texts), "common", "deep").text == "1".repeat(64)
+}

@@ -168,12 +168,15 @@ fn compare(game: Game, catalog: Catalog, request: Request, edit rng: Rng) {
       .map(term => (catalog.term(term.name), catalog.language(term.language))),
   }
 
+  used_default = fallback.default_plural or fallback.default_case or fallback.default_gender
+  used_fallback = is_borrowed or not model.borrowed_terms.is_empty() or used_default
   just_short = max(0, whole.size - 1)
   for room in [whole.size + 40, whole.size + rng.below(2), just_short, rng.below(whole.size + 1)] {
     buffer = List.filled(room, untouched)
     report = catalog.format(language, id, arguments, edit buffer)
     expect buffer == expected_buffer(whole, room)
     expect report == Report { written: cut_to(whole, room).size, full_size: whole.size, fallback }
+    expect report.used_fallback() == used_fallback
   }
 }
 

@@ -68,8 +68,9 @@ test "a jump clears a form of any length" {
 test "a choice needs a count, and forms that differ" {
   expect mistake_in(in_velmic([by_count("who", [], [])]))
     == `velmic: tally: the parameter "who" isn't a count`
-  expect mistake_in(in_velmic([by_count("a", [exactly(2, []), exactly(2, [])], [])]))
-    == `velmic: tally: the form "2" is given twice`
+  count = each(2, 0, 15, 16, -1, Int.min_value())
+  expect mistake_in(in_velmic([by_count("a", [exactly(count, []), exactly(count, [])], [])]))
+    == "velmic: tally: the form \"{count}\" is given twice"
   expect mistake_in(in_velmic([by_count("a", [plural(:few, []), plural(:few, [])], [])]))
     == `velmic: tally: the form "few" is given twice`
 }

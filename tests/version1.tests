@@ -40,3 +40,8 @@ test "an old block's long text, which is split inside characters, is cut between
     expect said.text == "剣\u{301}".repeat(room / 5) and said.report.full_size == 550
   }
 }
+
+// Its message writes a chain of 64 terms, each of which shows its count.
+test "an old block's terms nest as deep as its compiler allowed" {
+  expect say(Catalog.load(block_named("deep")), "common", "deep").text == "1".repeat(64)
+}
