@@ -2,4 +2,9 @@
 # The benchmark's game has to say and report just what it did on the first, plain machine.
 set -e
 stet build bench/main.stet -o tmp/large_game
-tmp/large_game digest | grep -x 'digest 939987171'
+tmp/large_game digest > tmp/large_game.printed
+grep -x 'digest 939987171' tmp/large_game.printed
+
+# The claims would let the compiler decline no terms at all, which the block's size would show.
+size=$(sed -n 's/^compiled to \(.*\) bytes.*/\1/p' tmp/large_game.printed | tr -d ,)
+test "$size" -le 23584643

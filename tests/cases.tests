@@ -70,3 +70,12 @@ test "a term is declined the same, whether or not its endings suit a table" {
   expect answer.text == "{stem}ú{middle}i {stem}á{middle}u"
   expect answer.report.fallback.default_case and not answer.report.fallback.default_plural
 }
+
+test "a table of endings isn't used where it would repeat a long text for each case" {
+  var texts = armory([])
+  before = (copy texts).compile().size
+  forms = ["accusative", "genitive", "dative"].map(case => form(case, [text(case[..1])]))
+  ending = by_count("count", [plural(:one, [text("u")]), plural(:few, [])], [text("i")])
+  texts.add_term("velmic", "saw", [by_case(forms, []), text("m".repeat(200)), ending])
+  expect texts.compile().size - before < 2 * 200
+}

@@ -1,0 +1,20 @@
+import ../source { Source, count_in, rule }
+
+test "rules get a table for large counts only until they add up to 64 KB" {
+  var texts = Source()
+  for index in 0..300 {
+    texts.add_language(index.zero_pad(3), [rule(:one, [count_in(0, 1000 + index, modulo: 10)])])
+  }
+
+  block = Block.open(texts.compile())
+  var size = 0
+  for language in read_all(block) {
+    start = block.item(:plural_rules, language.id)
+    var code = Reader { bytes: block.bytes, at: start }
+    has_table = language.plurals != Frozen.of(Plurals.read(edit code))
+    size += code.at - start
+    expect has_table == (size <= 65_536)
+  }
+
+  expect size > 65_536
+}
