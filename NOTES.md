@@ -4,6 +4,9 @@
 - **What is a "whole character"?** Taken as what a player sees as one (a Unicode grapheme), so a letter keeps its accents and a flag keeps both halves.
 - **Does "throughout" reach a term that the fallback language lacks too?** Such a term is borrowed in its turn, and uses the plural rules of the language that it was written in, since its forms fit no others.
 - **Is a default form a "fallback"?** Both kinds are reported, apart: text that came from another language, and a default that stood in for a missing category, gender or case.
+- **Is it a "fallback" when there's nothing to choose by?** Taken as no. Nothing is reported for an item or a person with no gender, or for a term that's given a case or a count and never chooses by it. Reporting those would show a forgotten gender or declension, but would also flag every word that really has none.
+- **Should one message's work be limited?** It isn't, since the full length has to be reported and the spec gives no limit. So 64 terms that each write the next twice compile, and formatting them would take decades. That matters if players can supply translations. The alternative is for `format` to fail with `too_long` after a set number of terms.
+- **Must a cut keep every character that fits?** One of over 252 bytes that would be the last before a cut may be left out, even if it just fits. It's never split, and the longest emoji has 35 bytes. Keeping it always would take our own copy of Unicode's rules.
 
 ## Rules that must always hold
 1. A form for the exact number beats one for its plural category, which beats the default.
@@ -27,4 +30,3 @@
 - `load` refuses as damaged a block whose language names are out of order, or whose language names or plural rules add up to more than the block. The compiler never writes one.
 - Once a block's different plural rules pass 64 KB, which takes over 200 sets, later languages are slower with counts above 255.
 - A game built before blocks of version 2 refuses one, with `unknown_version`.
-- A character of over 252 bytes that would be the last one before a cut may be left out, even if it just fits.

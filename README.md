@@ -67,7 +67,7 @@ It writes blocks of version 2. Those of version 1 still load, and run about as f
 | `fallback.term_from` | The first term that was borrowed, and its language. |
 | `fallback.default_plural`, `default_gender`, `default_case` | `otherwise` stood in for a category (apart from `:other`), a gender or a case. |
 
-It fails if the arguments don't match the declaration, an id is from another block, or no language that it may use has the message or the item.
+It fails if the arguments don't match the declaration, an id is from another block, or no language that it may use has the message or the item. Blocks are told apart by a 32-bit checksum.
 
 ## Speed
 bench/main.stet plays a game of 5,000 messages and 1,000 items in 40 languages, and formats 50 million messages in screens that are each redrawn 100 times. On one x86-64 core that takes 1.1 s and 33 MB in all, and up to twice as long when the machine is busy.
@@ -89,27 +89,30 @@ Build it with `stet build bench/main.stet`, and pass it `parts` for the times of
 ## What's proved
 **For any block, even a damaged one:**
 - Loading, a lookup and formatting never panic, given stack room for 64 nested terms.
-- Formatting never allocates in a native build, and always ends. That sets no limit on its time: terms that each repeat the next can make an enormous text. So load only blocks that you trust.
+- Formatting never allocates in a native build, and always ends. That sets no limit on its time: terms that each repeat the next can make an enormous text, and `compile` accepts them. So use only blocks and translations that you trust.
 - When `format` succeeds, text that fits leaves the rest of the buffer unchanged. Text that doesn't is reported as cut, what's kept of it is valid UTF-8, and the rest is zeroed.
+- A lookup that succeeds gives an id and a name that the block lists together. That it finds every name that's there is only tested.
+- `format` refuses a language's or a message's id whose checksum isn't this block's, and `language_name` and `term_name` give no name for such an id.
 - With a message id that this catalog gave, `format` never accepts arguments that differ from the declaration.
 
 **For a block of version 2, `format` gives what a plain reading of its bytecode does.** That reading is machine/reading.stet, which has no buffer, no path for plain text, no signature in an id and no table for large counts. With ids that this catalog gave:
 - The buffer holds the reading's text, or a start of it if that doesn't fit. `full_size` is the whole text's size, and the fallbacks that are reported are just those that the reading met.
 - It succeeds whenever the reading finds a text whose pieces are UTF-8, and that isn't too long to measure.
-- A borrowed message has the same text and defaults as in the language that it came from, whatever the player's plural rules are. The exception is an item that the message's language can't name.
+- Where two languages lead to one routine for a message, it has the same text and defaults in both, whatever the player's plural rules are. The exception is an item that the message's language can't name. That a borrower does lead to its lender's routine is up to the compiler.
 
-The reading starts from each language's tables as they were loaded. Loading them, fetching an item or a declaration from a table (block/packed.stet), and which error a failure gives are only tested. A shortcut is proved right wherever it's taken, but only the benchmark shows how often that is.
+The reading starts from each language's tables as they were loaded. Loading them, fetching an item or a declaration from a table (block/packed.stet), which error a failure gives, and `used_fallback` are only tested. A shortcut is proved right wherever it's taken, but only the benchmark shows how often that is.
 
-**Four parts of the compiler are proved,** each from what the rest of it hands them:
+**Five parts of the compiler are proved,** each from what the rest of it hands them:
 - In a choice's jump table, every count leads to its exact form, or else to its category's, or else to the default, which is marked if it stands in for a category. Exact counts outside 0 to 15 are searched for instead, and the machine finds them if they were written in order.
 - The table for counts from 0 to 255 gives the category of the plural rules as written.
-- A language is given the routine of the nearest fallback that has one, if the chains of fallbacks were worked out right.
+- A language's chain has itself, then its fallback, and so on to one that has none.
+- A language is given the routine of the nearest in its chain that has one, if it's handed the right chains.
 - Each cell of a term's table of endings has the text and the defaults that its steps give.
 
 ## What's only tested
 - **That the compiler as a whole writes what the translators meant.** That includes turning parts into steps, cases and genders, writing plural rules and reading them back, and whether a term's table needs a row for each case. Generated games are compared with a plain model that walks the translators' own parts (tests/model.tests), as well as with examples.
-- **That a cut falls between whole characters, and keeps as many as fit.** The proof stops at code points. Two `tested claim`s in machine/cutting.stet check the cuts that tests make against Unicode's rules, and the quick way is tried on every code point.
+- **That a cut falls between whole characters, and keeps as many as fit,** apart from a last one of over 252 bytes. The proof stops at code points, and would allow keeping nothing. Two `tested claim`s in machine/cutting.stet check the cuts that tests make against Unicode's rules, and the quick way is tried on every code point.
 - That loading takes time and memory in proportion to a block's size. The worst forged megabyte in test/hostile_blocks.stet takes under 10 ms and about 30 MB.
 - That blocks of version 1 read as they did (tests/version1.tests), and that the benchmark's game says what it did before it was tuned (test/large_game.sh).
-- That the compiler ends and catches mistakes, and that `load` refuses a block that's truncated or has a flipped bit. The compiler's indexes and sums are checked at run time.
+- That the compiler ends, has stack enough, catches mistakes and says where they are, and that `load` refuses a block that's truncated or has a flipped bit. The compiler's indexes and sums are checked at run time.
 - That the example above builds and runs in a project that adds this package (test/readme_example.sh).
