@@ -81,7 +81,6 @@ pub fn Decliner.write(
       // The ending is what the steps say, without what was joined to the stem.
       prove @steps_say(routine[steps..], 0, Cell { row, column })
         == Said { text: joined + ending.text, marks }
-      proof index_splits(row, column, columns)
       cell = row * columns + column
       others: [Size; 2] = [column, row * columns]
       known: ProofOnly<TableSoFar> = proof_only(TableSoFar { size: rows * columns, endings })

@@ -212,6 +212,8 @@ fn fallback_chain(first: Size, languages: [Language], names: Names) -> List<Size
   var id = first, chain: List<Size> = [id]
   while languages[id].fallback is some(fallback) {
     decreases languages.size - chain.size
+
+    // The chain is right as far as `id`.
     invariant chain.first() == first, chain.last() == id
     invariant every at in 1..chain.size {
       languages.get(chain[at - 1])?.fallback is some(name) and names.ids.get(name) == chain[at]
