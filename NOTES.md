@@ -5,7 +5,7 @@
 - **Does "throughout" reach a term that the fallback language lacks too?** Such a term is borrowed in its turn, and uses the plural rules of the language that it was written in, since its forms fit no others.
 - **Is a default form a "fallback"?** Both kinds are reported, apart: text that came from another language, and a default that stood in for a missing category, gender or case.
 - **Is it a "fallback" when there's nothing to choose by?** Taken as no. Nothing is reported for an item or a person with no gender, or for a term that's given a case or a count and never chooses by it. Reporting those would show a forgotten gender or declension, but would also flag every word that really has none.
-- **Should one message's work be limited?** It isn't, since the full length has to be reported and the spec gives no limit. So 64 terms that each write the next twice compile, and formatting them would take decades. That matters if players can supply translations. The alternative is for `format` to fail with `too_long` after a set number of terms.
+- **Should one message's work be limited?** It isn't, since the full length has to be reported and the spec gives no limit. So 64 terms that each write the next twice compile, and formatting them would run for months before it failed. That matters if players can supply translations. The alternative is for `format` to fail with `too_long` after a set number of terms.
 - **Must a cut keep every character that fits?** One of over 252 bytes that would be the last before a cut may be left out, even if it just fits. It's never split, and the longest emoji has 35 bytes. Keeping it always would take our own copy of Unicode's rules.
 
 ## Rules that must always hold
