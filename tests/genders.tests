@@ -1,6 +1,6 @@
-import parley { FormatError }
+import parley { Fallback, FormatError, Report }
 import parley/source { Part, Source, by_gender, by_term_gender, form, item, show, term, text }
-import ./helpers { load, mistake_in, say }
+import ./helpers { Said, load, mistake_in, say }
 
 fn forge() -> Source {
   var texts = Source()
@@ -93,4 +93,49 @@ test "a gender has to be one of the language's, and belong to an item or a perso
   var texts = forge()
   texts.add_term("velmic", "harp", [], gender: "sun")
   expect mistake_in(texts) == `velmic: harp: there's no gender "sun"`
+}
+
+// Velmic's translator forgot the gender of "gem", and English has no genders.
+fn forgetful() -> Source {
+  var texts = Source()
+  texts.add_language("English")
+  texts.add_language("Velmic", fallback: "English", cases: ["dative"], genders: ["sun", "moon"])
+  texts.add_term("Velmic", "axe", [text("sekra")], gender: "moon")
+  texts.add_term("Velmic", "gem", [text("kamen")])
+  texts.add_term("English", "orb", [text("orb")])
+  verbs = [form("sun", [text(" brokan")]), form("moon", [text(" broka")])].list()
+  neutral = [text(" broko")].list()
+  texts.declare("broke", [("what", :item)])
+  texts.add_message("Velmic", "broke", [item("what"), by_gender("what", verbs, neutral)])
+  texts.declare("gem broke")
+  texts.add_message("Velmic", "gem broke", [term("gem"), by_term_gender("gem", verbs, neutral)])
+  texts.declare("fell", [("who", :person)])
+  texts.add_message("Velmic", "fell", [show("who"), by_gender("who", verbs, neutral)])
+  texts.declare("given", [("n", :count), ("what", :item)])
+  texts.add_message("Velmic", "given", [item("what", case: "dative", count: "n")])
+  texts
+}
+
+fn whole(text: Str, fallback: Fallback = Fallback {}) -> Said {
+  Said { text, report: Report { written: text.size, full_size: text.size, fallback } }
+}
+
+test "asking the gender of a word that has none is reported" {
+  catalog = load(forgetful())
+  (gem, orb) = (catalog.term("gem"), catalog.term("orb"))
+  fallback = Fallback { default_gender: true }
+  said = say(catalog, "Velmic", "broke", [:item(gem)])
+  expect said == whole("kamen broko", fallback) and said.report.used_fallback()
+  expect say(catalog, "Velmic", "broke", [:item(gem)], room: 3)
+    == Said { text: "kam", report: Report { written: 3, full_size: 11, fallback } }
+  expect say(catalog, "Velmic", "broke", [:item(orb)])
+    == whole("orb broko", Fallback { ..fallback, term_from: (orb, catalog.language("English")) })
+  expect say(catalog, "Velmic", "gem broke") == whole("kamen broko", fallback)
+}
+
+test "a word with a gender, a person without one and a word that isn't asked report nothing" {
+  catalog = load(forgetful())
+  expect say(catalog, "Velmic", "broke", [:item(catalog.term("axe"))]) == whole("sekra broka")
+  expect say(catalog, "Velmic", "fell", [:person("Ash", none)]) == whole("Ash broko")
+  expect say(catalog, "Velmic", "given", [:count(5), :item(catalog.term("gem"))]) == whole("kamen")
 }
