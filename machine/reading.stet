@@ -241,13 +241,15 @@ spec fn Call.term_id(self, noun: Size) -> Size? {
   item.id.index
 }
 
+// A word with no gender is reported, and a person with none isn't.
 spec fn Call.gender(self, noun: Size, around: Size, reading: Reading) -> (Int, Reading)? {
   if noun % 2 == 1 and @arguments.get(noun / 2) is some(:person(_, gender)) {
     return (if gender is some(known) { known.id.index + 1 } else { opcodes.no_feature }, reading)
   }
 
   term = try @term(try @term_id(noun), around)
-  (term.gender, reading.note(term, around))
+  default_gender = reading.default_gender or term.gender == opcodes.no_feature
+  (term.gender, Reading { ..reading.note(term, around), default_gender })
 }
 
 // Where a choice leads, and the text that it writes on the way.

@@ -32,7 +32,7 @@ test agreed {
   "sael", "shines", "sword"   => ("el iril", false)
   "sael", "shines", "harp"    => ("ia lyssa", false)
   "sael", "shines", "anvil"   => ("dorn", true)
-  "sael", "shines", "mist"    => ("hith", false)
+  "sael", "shines", "mist"    => ("hith", true)
   "velmic", "broke", "sword"  => ("meč puklo", false)
   // A borrowed message sees the gender of its own language's word.
   "velmic", "shines", "sword" => ("el iril", false)

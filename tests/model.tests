@@ -59,9 +59,14 @@ fn Model.read_part(edit self, part: Part, scope: Scope) -> Text {
       @read(form_for(choice, case) else choice.otherwise, scope)
     }
     :by_gender(noun, choice) => {
-      gender = @gender(noun, scope) else return @read(choice.otherwise, scope)
-      if form_for(choice, gender) is none { @defaults.default_gender = true }
-      @read(form_for(choice, gender) else choice.otherwise, scope)
+      // The game chose to give this person no gender, so nothing is missing.
+      if noun is :parameter(name) and @value(name, scope) is :person(_, none) {
+        return @read(choice.otherwise, scope)
+      }
+
+      chosen = if @gender(noun, scope) is some(gender) { form_for(choice, gender) } else { none }
+      if chosen is none { @defaults.default_gender = true }
+      @read(chosen else choice.otherwise, scope)
     }
   }
 }
