@@ -1,24 +1,24 @@
 # Notes
 
 ## Open questions about the spec
-- **What is a "whole character"?** Taken as what a player sees as one (a Unicode grapheme), so a letter keeps its accents and a flag keeps both halves.
-- **Does "throughout" reach a term that the fallback language lacks too?** Such a term is borrowed in its turn, and uses the plural rules of the language that it was written in, since its forms fit no others.
-- **Is a default form a "fallback"?** Both kinds are reported, apart: text that came from another language, and a default that stood in for a missing category, gender or case.
-- **Is it a "fallback" when there's nothing to choose by?** Taken as no. Nothing is reported for an item or a person with no gender, or for a term that's given a case or a count and never chooses by it. Reporting those would show a forgotten gender or declension, but would also flag every word that really has none.
 - **Should one message's work be limited?** It isn't, since the full length has to be reported and the spec gives no limit. So 64 terms that each write the next twice compile, and formatting them would run for months before it failed. That matters if players can supply translations. The alternative is for `format` to fail with `too_long` after a set number of terms.
-- **Must a cut keep every character that fits?** One of over 252 bytes that would be the last before a cut may be left out, even if it just fits. It's never split, and the longest emoji has 35 bytes. Keeping it always would take our own copy of Unicode's rules.
 
 ## Rules that must always hold
 1. A form for the exact number beats one for its plural category, which beats the default.
 2. A borrowed message reads just as it does in the language that it came from, with that language's plural rules.
 3. An item is named in the case that was asked for, and the words around it agree with its gender.
 4. Text that won't fit is cut only between whole characters, and its full length is reported.
-5. No fallback is silent.
+5. No fallback is silent. Whenever a default form stands in for an item's or a term's gender, the report says so, even if the word has none.
 6. Formatting never allocates.
 7. A damaged block or a wrong argument never crashes the game. Loading takes time and memory in proportion to the block's size.
 8. Text that fits leaves the rest of the buffer alone. After a cut, the rest is zeroed.
 
 ## Other rules
+- A whole character is what a player sees as one (a Unicode grapheme), so a letter keeps its accents and a flag keeps both halves.
+- A last character of over 252 bytes may be left out of a cut, even if it just fits. It's never split.
+- A term that a borrowed message's language lacks too is borrowed in its turn. A borrowed term keeps the plural rules of the language that it was written in.
+- Both kinds of fallback are reported, apart: text that came from another language, and a default that stood in for a category, a gender or a case.
+- A word with no gender is reported only when a choice asks for it. A person passed with no gender isn't reported, and nor is a term that never chooses by the case or the count that it's given.
 - A count is written in ASCII digits, with no separators. For another style, pass it as text as well.
 - A negative count has the plural category of its positive, but an exact form has to match its sign.
 - A form for a category that the language never gives is accepted, and never chosen.

@@ -67,6 +67,8 @@ It writes blocks of version 2. Those of version 1 still load, and run about as f
 | `fallback.term_from` | The first term that was borrowed, and its language. |
 | `fallback.default_plural`, `default_gender`, `default_case` | `otherwise` stood in for a category (apart from `:other`), a gender or a case. |
 
+`default_gender` is also reported when a choice asks an item or a named term that has no gender, even a borrowed one. A person passed with no gender isn't reported.
+
 It fails if the arguments don't match the declaration, an id is from another block, or no language that it may use has the message or the item. Blocks are told apart by a 32-bit checksum.
 
 ## Speed
@@ -113,6 +115,6 @@ The reading starts from each language's tables as they were loaded. Loading them
 - **That the compiler as a whole writes what the translators meant.** That includes turning parts into steps, cases and genders, writing plural rules and reading them back, and whether a term's table needs a row for each case. Generated games are compared with a plain model that walks the translators' own parts (tests/model.tests), as well as with examples.
 - **That a cut falls between whole characters, and keeps as many as fit,** apart from a last one of over 252 bytes. The proof stops at code points, and would allow keeping nothing. Two `tested claim`s in machine/cutting.stet check the cuts that tests make against Unicode's rules, and the quick way is tried on every code point.
 - That loading takes time and memory in proportion to a block's size. The worst forged megabyte in test/hostile_blocks.stet takes under 10 ms and about 30 MB.
-- That blocks of version 1 read as they did (tests/version1.tests), and that the benchmark's game says what it did before it was tuned (test/large_game.sh).
+- That blocks of version 1 read as they did (tests/version1.tests), and that the benchmark's game says and reports what it's pinned to (test/large_game.sh).
 - That the compiler ends, has stack enough, catches mistakes and says where they are, and that `load` refuses a block that's truncated or has a flipped bit. The compiler's indexes and sums are checked at run time.
 - That the example above builds and runs in a project that adds this package (test/readme_example.sh).

@@ -147,7 +147,7 @@ pub data Fallback {
   default_plural: Bool = false,
   // A default form stood in for a case that was asked for.
   default_case: Bool = false,
-  // A default form stood in for an item's or a person's gender.
+  // A default form stood in for a gender, or was chosen by an item or a term that has none.
   default_gender: Bool = false,
 }
 

@@ -363,7 +363,16 @@ inline fn person_gender(arguments: [Argument], noun: Size) -> Int? {
 }
 
 inline fn Machine.gender(edit self, bytes: [u8], noun: Size, language: Language) -> Int {
-  person_gender(@arguments, noun) else @find_term(bytes, term_id(@arguments, noun), language).gender
+  if person_gender(@arguments, noun) is some(gender) { return gender }
+  term = @find_term(bytes, term_id(@arguments, noun), language)
+  @word_gender(term.gender)
+}
+
+// A word with no gender has the same slot in a choice as a person with none. Only the word is
+// reported, so that slot's entry can't have the mark.
+inline fn Machine.word_gender(edit self, gender: Size) -> Size {
+  if gender == opcodes.no_feature { @mark(opcodes.gender_mark) }
+  gender
 }
 
 // Finds a term, as text written in `language` should have it.

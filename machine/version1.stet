@@ -143,7 +143,9 @@ inline fn Machine.old_count(self, operand: Size, term_count: Int) -> Int fails D
 }
 
 fn Machine.old_gender(edit self, noun: Size, language: Language) -> Int {
-  person_gender(@arguments, noun) else @old_term(noun, language).gender
+  if person_gender(@arguments, noun) is some(gender) { return gender }
+  term = @old_term(noun, language)
+  @word_gender(term.gender)
 }
 
 fn Machine.old_term(edit self, noun: Size, language: Language) -> Term {
