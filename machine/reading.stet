@@ -8,6 +8,8 @@ part of parley
 // The whole text so far, and what has stood in for missing wording.
 spec data Reading {
   said: Transcript = Transcript {},
+  // How many times a term has been written. The reading itself has no limit.
+  terms: Int = 0,
   // The ids of the first term that was borrowed, and of its language.
   borrowed: (Size, Size)? = none,
   default_plural: Bool = false,
@@ -16,6 +18,10 @@ spec data Reading {
 }
 
 spec fn Reading.write(self, piece: [u8]) -> Reading { Reading { ..self, said: @said.add(piece) } }
+
+spec fn Reading.count(self, terms: Int) -> Reading { Reading { ..self, terms: @terms + terms } }
+
+spec fn Reading.is_writable(self) -> Bool { @said.is_writable and @terms <= 10_000 }
 
 spec fn Reading.mark(self, entry: u64) -> Reading {
   Reading {
@@ -49,10 +55,10 @@ spec fn Catalog.answer(self, player: Size, message: Size, arguments: [Argument])
   Answer { player, written_in, whole }
 }
 
-spec fn is_sound(answer: Answer?) -> Bool { answer is some(found) and found.whole.said.is_writable }
+spec fn is_sound(answer: Answer?) -> Bool { answer is some(found) and found.whole.is_writable() }
 
 // The buffer, which was `original`, holds the answer's text or a cut of it. The report has its full
-// size, and just the fallbacks that it used.
+// size, and just the fallbacks that it used. It took no more terms than a call may write.
 spec fn Catalog.delivers(
   self,
   answer: Answer?,
@@ -82,6 +88,7 @@ spec fn Catalog.delivers(
   holds_text(buffer, original, report.written, whole.said.text)
     and report.full_size == whole.said.text.size
     and report.fallback == fallback
+    and whole.terms <= 10_000
 }
 
 spec fn Call.message(self, start: Int) -> (Size, Reading)? {
@@ -104,7 +111,7 @@ spec fn Call.steps(self, frame: Frame, so_far: Reading) -> Reading? {
 
   decreases (max(frame.depth, 0), max(@catalog.block.bytes.size - frame.at, 0), 2)
   claim if result is not none { is_in_reach(@catalog.block.bytes, frame.at) }
-  claim if is_writable(result) { so_far.said.is_writable }
+  claim if is_writable(result) { so_far.is_writable() }
 
   bytes = @catalog.block.bytes
   if not is_in_reach(bytes, frame.at) { return none }
@@ -121,7 +128,7 @@ spec fn Call.steps(self, frame: Frame, so_far: Reading) -> Reading? {
 spec fn Call.instruction(self, opcode: u8, frame: Frame, reading: Reading) -> (Frame, Reading)? {
   decreases (max(frame.depth, 0), 0, 1)
   claim if result is some((next, further)) {
-    next.at >= frame.at and (reading.said.is_writable or not further.said.is_writable)
+    next.at >= frame.at and (reading.is_writable() or not further.is_writable())
   }
 
   bytes = @catalog.block.bytes
@@ -172,14 +179,14 @@ spec fn Call.write_term(self, frame: Frame, reading: Reading) -> (Frame, Reading
 
   decreases (max(frame.depth, 0), 0, 0)
   claim if result is some((next, further)) {
-    next.at >= frame.at and (reading.said.is_writable or not further.said.is_writable)
+    next.at >= frame.at and (reading.is_writable() or not further.is_writable())
   }
 
   bytes = @catalog.block.bytes
   (noun, after_noun) = try operand_at(bytes, frame.at)
   (inflection, at) = try operand_at(bytes, after_noun)
   term = try @term(try @term_id(noun), frame.language)
-  noted = reading.note(term, frame.language)
+  noted = reading.note(term, frame.language).count(1)
   inner = frame.inside(term, inflection)
   if byte_at(bytes, term.shape) != opcodes.has_steps {
     language = try @catalog.languages.get(term.language)

@@ -1,8 +1,9 @@
 // One call may write 10,000 terms, and no more.
 
-import parley { FormatError }
+import parley { Catalog, FormatError }
 import parley/source { Source, item, term, text }
 import ./helpers { load, say }
+import ./powers
 
 fn doubling(last: Size) -> Source {
   var texts = Source()
@@ -45,5 +46,32 @@ test "each call may write just 10,000 terms" {
   for _ in 0..2 {
     expect say(catalog, "English", "full").report.full_size == 9900
     expect say(catalog, "English", "over", [:item(catalog.term("dot"))]) fails FormatError.too_long
+  }
+}
+
+fn full_size(catalog: Catalog, message: Str, term_count: u64, room: Size = 0) -> Size {
+  say(catalog, "common", message, powers.arguments_for(term_count), room).report.full_size
+}
+
+const version1: [u8] = embed "version1/powers.block"
+
+// From before the compiler recorded how many terms a table of endings takes in.
+const early_version2: [u8] = embed "version2/powers.block"
+
+test "the limit holds for blocks that were already compiled" (drawn: u16, room: u16) {
+  fresh = load(powers.game())
+  message = each("plain", "counted")
+  for block in [powers.game().compile(), copy version1, copy early_version2] {
+    // There, a term that has taken others in counts as one.
+    is_undercounted = block == early_version2 and message == "plain"
+    least_refused: u64 = if is_undercounted { 1 << 40 } else { 10_001 }
+    catalog = Catalog.load(block)
+    for within in [10_000, u64(drawn % 10_000)] {
+      expect full_size(catalog, message, within, room) == full_size(fresh, message, within)
+    }
+
+    for beyond in [least_refused, least_refused + drawn, u64.max_value()] {
+      expect full_size(catalog, message, beyond, room) fails FormatError.too_long
+    }
   }
 }

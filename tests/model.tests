@@ -5,7 +5,7 @@ import random { Rng }
 import unicode
 import parley/source { Category, Choice, CountKey, Inflection, Noun, ParameterKind, Part }
 import ./games { Game, Language, Variety, Wording, maybe, message_names, pick, wide_words }
-import ./helpers { load }
+import ./helpers { load, say }
 
 // An argument, with names in place of ids.
 pub type Value = count(Int) | text(Text) | item(Text) | person(Text, Text?)
@@ -22,6 +22,7 @@ type Model {
   request: read Request,
   borrowed_terms: List<Wording> = [],
   defaults: Fallback = Fallback {},
+  terms_written: Size = 0,
 }
 
 fn Model.read(edit self, parts: [Part], scope: Scope) -> Text {
@@ -37,6 +38,7 @@ fn Model.read_part(edit self, part: Part, scope: Scope) -> Text {
       :item(_) => @read_part(:name(:parameter(name), Inflection {}), scope)
     }
     :name(noun, inflection) => {
+      @terms_written += 1
       term = @term(noun, scope)
       count = inflection.count.map(name => @count(name, scope)) else 1
       @read(term.parts, Scope {
@@ -278,6 +280,37 @@ test "so do routines that are too long for near jumps" (seed: u64) {
 
   catalog = load(game.source())
   compare_many(game, catalog, edit rng)
+}
+
+// Has a message write so many empty terms before its own parts.
+fn padded(game: Game, message: Wording, padding: Size) -> Catalog {
+  empty = source.term("empty")
+  var longer = Game { ..game, messages: [] }.source()
+  longer.add_term(message.language, "empty", [])
+  longer.add_term(message.language, "hundred", List.filled(99, empty))
+  filler = List.filled(padding / 100, source.term("hundred")) + List.filled(padding % 100, empty)
+  longer.add_message(message.language, message.name, filler + message.parts)
+  load(longer)
+}
+
+fn Request.text_in(self, catalog: Catalog, room: Size) -> Text {
+  say(catalog, @language, @message, @arguments(catalog), room).text
+}
+
+test "any message may write 10,000 terms in all, and not one more" (seed: u64) {
+  var rng = random.new(seed)
+  game = games.invent(edit rng, each(Variety.all), has_plain_terms: each(false, true))
+  if game.terms.is_empty() { return }
+  for _ in 0..10 {
+    request = invent_request(game, edit rng)
+    message = game.find(game.messages, request.language, request.message) else continue
+    var model = Model { game, request }
+    whole = model.read(message.parts, Scope { language: message.language }) catch _ { continue }
+    spare = 10_000 - model.terms_written
+    room = rng.below(2 * whole.size + 1)
+    expect request.text_in(padded(game, message, spare), room) == cut_to(whole, room)
+    expect request.text_in(padded(game, message, spare + 1), room) fails FormatError.too_long
+  }
 }
 
 test "the order of the calls makes no difference to the block" (seed: u64) {

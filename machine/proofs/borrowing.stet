@@ -92,7 +92,7 @@ proof fn instruction_ignores_player(
       call,
       player,
       frame.inside(term, inflection),
-      reading.note(term, frame.language),
+      reading.note(term, frame.language).count(1),
     )
   }
 }

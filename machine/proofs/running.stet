@@ -21,4 +21,4 @@ spec fn Call.go_on(self, frame: Frame, next: (Frame, Reading)?) -> Reading? {
 }
 
 // The machine may fail only where this is false.
-spec fn is_writable(reading: Reading?) -> Bool { reading is some(found) and found.said.is_writable }
+spec fn is_writable(reading: Reading?) -> Bool { reading is some(found) and found.is_writable() }
