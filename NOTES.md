@@ -1,7 +1,8 @@
 # Notes
 
 ## Open questions about the spec
-- **Should one message's work be limited?** It isn't, since the full length has to be reported and the spec gives no limit. So 64 terms that each write the next twice compile, and formatting them would run for months before it failed. That matters if players can supply translations. The alternative is for `format` to fail with `too_long` after a set number of terms.
+- **May a block of version 2 that was compiled before the limit count too few terms?** That compiler copied some terms' text into the term that writes them, and left no trace, so there they count as one. Such a call still stops promptly, and never fails within the limit, but it may succeed beyond it until the block is compiled again. The alternative is to refuse those blocks.
+- **Should a call's work be limited by more than its terms?** A term of 100,000 parts that's written 9,999 times is within the limit, and takes about 5 seconds. It's allowed, since the ticket limits only terms. A limit on steps would stop it.
 
 ## Rules that must always hold
 1. A form for the exact number beats one for its plural category, which beats the default.
@@ -12,6 +13,7 @@
 6. Formatting never allocates.
 7. A damaged block or a wrong argument never crashes the game. Loading takes time and memory in proportion to the block's size.
 8. Text that fits leaves the rest of the buffer alone. After a cut, the rest is zeroed.
+9. No call of `format` writes more than 10,000 terms, whatever the block, and none fails for this limit while it's within it.
 
 ## Other rules
 - A whole character is what a player sees as one (a Unicode grapheme), so a letter keeps its accents and a flag keeps both halves.
@@ -25,6 +27,7 @@
 - Cases and genders are matched between languages by name. One that the text's language lacks gets the default form.
 - A borrowed message looks for an item in its own language and that one's fallbacks, and only then in the player's.
 - A message or an item may be missing from a language and all of its fallbacks, as regional content is. That fails when it's formatted, and not when it's compiled.
+- The limit on terms is tested before a term is looked up, so a 10,001st that has no translation gives `too_long`.
 - Terms nest at most 64 deep, which bounds the stack that formatting needs. The compiler refuses more, and refuses circles.
 - Choices nest at most 256 deep in one translation, which bounds the stack that compiling needs. The compiler refuses more.
 - `load` refuses as damaged a block whose language names are out of order, or whose language names or plural rules add up to more than the block. The compiler never writes one.

@@ -71,6 +71,10 @@ It writes blocks of version 2. Those of version 1 still load, and run about as f
 
 It fails if the arguments don't match the declaration, an id is from another block, or no language that it may use has the message or the item. Blocks are told apart by a 32-bit checksum.
 
+**One call may write at most 10,000 terms,** and fails with `too_long` on coming to write one more. Each time that a term or an item is written counts as one, at any depth, even if it's borrowed, empty or written by `show`. Asking a gender doesn't count, and nor does a form that isn't chosen. The buffer's size makes no difference, and `compile` accepts a translation that goes over.
+
+The limit holds for every block. But in one of version 2 from before the limit, a term whose text the compiler copied into another can't be seen, and isn't counted. Compile it again for an exact count.
+
 ## Speed
 bench/main.stet plays a game of 5,000 messages and 1,000 items in 40 languages, and formats 50 million messages in screens that are each redrawn 100 times. On one x86-64 core that takes 1.1 s and 33 MB in all, and up to twice as long when the machine is busy.
 
@@ -91,7 +95,7 @@ Build it with `stet build bench/main.stet`, and pass it `parts` for the times of
 ## What's proved
 **For any block, even a damaged one:**
 - Loading, a lookup and formatting never panic, given stack room for 64 nested terms.
-- Formatting never allocates in a native build, and always ends. That sets no limit on its time: terms that each repeat the next can make an enormous text, and `compile` accepts them. So use only blocks and translations that you trust.
+- Formatting never allocates in a native build, and always ends. No limit on its time is proved: each of a call's 10,000 terms may have any number of parts.
 - When `format` succeeds, text that fits leaves the rest of the buffer unchanged. Text that doesn't is reported as cut, what's kept of it is valid UTF-8, and the rest is zeroed.
 - A lookup that succeeds gives an id and a name that the block lists together. That it finds every name that's there is only tested.
 - `format` refuses a language's or a message's id whose checksum isn't this block's, and `language_name` and `term_name` give no name for such an id.
@@ -99,7 +103,8 @@ Build it with `stet build bench/main.stet`, and pass it `parts` for the times of
 
 **For a block of version 2, `format` gives what a plain reading of its bytecode does.** That reading is machine/reading.stet, which has no buffer, no path for plain text, no signature in an id and no table for large counts. With ids that this catalog gave:
 - The buffer holds the reading's text, or a start of it if that doesn't fit. `full_size` is the whole text's size, and the fallbacks that are reported are just those that the reading met.
-- It succeeds whenever the reading finds a text whose pieces are UTF-8, and that isn't too long to measure.
+- It succeeds only if the reading writes at most 10,000 terms. That includes those that the block says were taken into a table of endings.
+- It succeeds whenever the reading finds a text within that limit, whose pieces are UTF-8, and that isn't too long to measure.
 - Where two languages lead to one routine for a message, it has the same text and defaults in both, whatever the player's plural rules are. The exception is an item that the message's language can't name. That a borrower does lead to its lender's routine is up to the compiler.
 
 The reading starts from each language's tables as they were loaded. Loading them, fetching an item or a declaration from a table (block/packed.stet), which error a failure gives, and `used_fallback` are only tested. A shortcut is proved right wherever it's taken, but only the benchmark shows how often that is.
@@ -109,11 +114,12 @@ The reading starts from each language's tables as they were loaded. Loading them
 - The table for counts from 0 to 255 gives the category of the plural rules as written.
 - A language's chain has itself, then its fallback, and so on to one that has none.
 - A language is given the routine of the nearest in its chain that has one, if it's handed the right chains.
-- Each cell of a term's table of endings has the text and the defaults that its steps give.
+- Each cell of a term's table of endings has the text and the defaults that its steps give, and a tally of just the terms that they write.
 
 ## What's only tested
 - **That the compiler as a whole writes what the translators meant.** That includes turning parts into steps, cases and genders, writing plural rules and reading them back, and whether a term's table needs a row for each case. Generated games are compared with a plain model that walks the translators' own parts (tests/model.tests), as well as with examples.
 - **That a cut falls between whole characters, and keeps as many as fit,** apart from a last one of over 252 bytes. The proof stops at code points, and would allow keeping nothing. Two `tested claim`s in machine/cutting.stet check the cuts that tests make against Unicode's rules, and the quick way is tried on every code point.
+- That the limit of 10,000 terms is exact from the translators' parts on, that a call stops as soon as it's over, and that the limit and `default_gender` hold in version 1 (tests/limit.tests and tests/model.tests).
 - That loading takes time and memory in proportion to a block's size. The worst forged megabyte in test/hostile_blocks.stet takes under 10 ms and about 30 MB.
 - That blocks of version 1 read as they did (tests/version1.tests), and that the benchmark's game says and reports what it's pinned to (test/large_game.sh).
 - That the compiler ends, has stack enough, catches mistakes and says where they are, and that `load` refuses a block that's truncated or has a flipped bit. The compiler's indexes and sums are checked at run time.

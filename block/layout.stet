@@ -45,6 +45,9 @@ pub type Section =
   | signatures
   | message_code
   | term_code
+  // For each language and term of its own, the distance from its shape to its tallies, or 0 if it
+  // has none. Earlier blocks end without this, and the games that were built then don't read it.
+  | tallies
 
 const section_count = Section.all.size
 
@@ -127,7 +130,8 @@ pub fn Block.open(take bytes: List<u8>) -> Block fails LoadError {
   directory_start = Size.of(bytes.load_le64(bytes.size - footer_size)) else fail :damaged
   var directory = Reader { bytes, at: directory_start }
   var tables = [Table.empty(); section_count]
-  for edit found in tables {
+  for index, edit found in tables {
+    if index == Int(Section.tallies) and directory.at == bytes.size - footer_size { break }
     found = directory.table() catch _ { fail :damaged }
   }
 

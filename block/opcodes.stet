@@ -78,6 +78,9 @@ pub const has_steps: u8 = 255
 // text for the stem, a jump table of 2-byte entries, and the texts of the endings that it leads to.
 // The table has a row for each case slot and a column for each plural slot. The shape is then the
 // size of a row in bytes, or this if one row serves every case.
+//
+// A declined term may have taken in the text of others. Its endings are then followed by *tallies*:
+// a byte for each cell of its table, which says how many other terms that cell writes.
 pub const has_one_row: u8 = 0
 
 // A *feature* operand is a case's or a gender's id plus 1, or else this. Ids are the same in every

@@ -1,5 +1,6 @@
 // Turns a term's steps into a stem and a table of endings, by running them for each case and plural
 // slot. A term that it writes becomes part of it, if that's in the same language and is declined.
+// Those still count toward the machine's limit, so each cell has a tally of them.
 
 part term_reading, proofs/endings
 
@@ -11,8 +12,8 @@ import ./symbols { Grammar }
 const max_growth = 2
 const small_size = 128
 
-// Where a declined term is in the pool, from its shape on.
-pub data Declined { start: Size, size: Size }
+// Where a declined term is in the pool, from its shape on. Any tallies come after that.
+pub data Declined { start: Size, size: Size, has_tallies: Bool }
 
 pub data Decliner {
   grammar: read Grammar,
@@ -24,11 +25,12 @@ pub data Decliner {
 // The slots of a case and a plural category.
 data Cell { row: Size, column: Size }
 
-// Sets `out` to the declined form of a term's routine, which has near jumps. Returns false if it
-// has to keep its steps.
+// Sets `out` to the declined form of a term's routine, which has near jumps, and `tallies` to its
+// cells' tallies. Returns false if it has to keep its steps.
 pub fn Decliner.write(
   self,
   edit out: List<u8>,
+  edit tallies: List<u8>,
   routine: [u8],
   first_step: Size,
   asks_case: Bool,
@@ -36,7 +38,7 @@ pub fn Decliner.write(
   // The table says just what the steps do, for each case and plural slot.
   claim if result {
     out[..first_step - 1] == routine[..first_step - 1]
-      and @agrees(out, routine, first_step, @row_count(asks_case))
+      and @agrees(out, routine, first_step, @row_count(asks_case), tallies)
   }
 
   steps = first_step + 1 + routine[first_step]
@@ -51,7 +53,7 @@ pub fn Decliner.write(
   if routine[steps] == opcodes.write_term {
     var at: Size = steps + 1
     inner = @inner_term(routine, edit at) else return false
-    stem = text_at(inner, 1)
+    stem = text_at(@code_of(inner), 1)
     if stem.size <= max_text_size - out[first_step] {
       out[first_step] += u8(stem.size)
       out.extend(stem)
@@ -64,32 +66,35 @@ pub fn Decliner.write(
   proof joined_stem_comes_first(self, routine[steps..], joined)
   table = out.size
   out.grow_by(2 * rows * columns, 0)
+  tallies.clear()
   spec var endings: List<Said> = []
   for row in 0..rows {
     for column in 0..columns {
       invariant header.is_prefix_of(out), has_endings(out, table, rows * columns, endings)
-      invariant endings.size == row * columns + column,
-        @end_as(routine[steps..], joined, columns, endings)
+      invariant tallies.size == endings.size,
+        endings.size == row * columns + column,
+        @end_as(routine[steps..], joined, columns, endings, tallies)
 
       start = out.size
       out.push(0)
-      marks =
+      (marks, terms) =
         @run(routine[steps..], Cell { row, column }, edit out, edit replaced_size) else return false
       if joined_size > 0 { out.remove_range(start + 1, start + 1 + joined_size) }
       spec ending = Said { text: out[start + 1..], marks }
 
       // The ending is what the steps say, without what was joined to the stem.
       prove @steps_say(routine[steps..], 0, Cell { row, column })
-        == Said { text: joined + ending.text, marks }
+        == Said { text: joined + ending.text, marks, terms }
       cell = row * columns + column
       others: [Size; 2] = [column, row * columns]
       known: ProofOnly<TableSoFar> = proof_only(TableSoFar { size: rows * columns, endings })
       if not add_ending(edit out, table, cell, start, marks, others, known) { return false }
+      tallies.push(terms)
       spec endings += [ending]
     }
   }
 
-  proof table_agrees(self, out, routine, first_step, rows, joined, endings)
+  proof table_agrees(self, out, routine, first_step, rows, joined, endings, tallies)
   out.size <= max(small_size, max_growth * replaced_size)
 }
 
@@ -135,33 +140,34 @@ inline fn add_ending(
   true
 }
 
-// Runs code that starts with an opcode. Returns its marks, or none if it does more than choose
-// text. Raises `replaced_size` to cover the largest term that it writes.
+// Runs code that starts with an opcode. Returns its marks and how many terms it writes, or none if
+// it does more than choose text, or writes too many to tally. Raises `replaced_size` to cover the
+// largest term that it writes.
 inline fn Decliner.run(
   self,
   code: [u8],
   cell: Cell,
   edit out: List<u8>,
   edit replaced_size: Size,
-) -> u64? {
-  claim if result is some(marks) {
+) -> (u64, u8)? {
+  claim if result is some((marks, terms)) {
     marks < 8
       and (old out).is_prefix_of(out)
-      and @steps_say(code, 0, cell) == Said { text: out[(old out).size..], marks }
+      and @steps_say(code, 0, cell) == Said { text: out[(old out).size..], marks, terms }
   }
 
-  var at: Size = 0, marks: u64 = 0
+  var at: Size = 0, marks: u64 = 0, terms: u8 = 0
   loop {
     invariant marks < 8, (old out).is_prefix_of(out)
     invariant @steps_say(code, 0, cell) == @steps_say(code, at, cell)
-      .map(rest => Said { text: out[(old out).size..], marks }.then(rest))
+      .map(rest => Said { text: out[(old out).size..], marks, terms }.then(rest))
 
-    spec (here, before) = (at, Said { text: out[(old out).size..], marks })
+    spec (here, before) = (at, Said { text: out[(old out).size..], marks, terms })
     proof step_is_taken(self, code, here, cell, before)
     opcode = code[at]
     at += 1
     match opcode {
-      opcodes.end => return marks
+      opcodes.end => return (marks, terms)
       opcodes.next => {}
       opcodes.jump => at += code.load_le16(at)
       opcodes.by_count | opcodes.by_case => {
@@ -184,7 +190,9 @@ inline fn Decliner.run(
       }
       opcodes.write_term => {
         inner = try @inner_term(code, edit at)
-        marks |= write_declined(edit out, inner, @inner_cell(cell, read_operand(code, edit at)))
+        inner_cell = @inner_cell(cell, read_operand(code, edit at))
+        marks |= write_declined(edit out, @code_of(inner), inner_cell)
+        terms = try u8.of(Int(terms) + 1 + @tally(inner, inner_cell))
         replaced_size = max(replaced_size, code.size + inner.size)
       }
       else => return none
@@ -192,21 +200,25 @@ inline fn Decliner.run(
 
     prove @instruction_says(code, opcode, here + 1, cell) is some((said, next))
       and next == at
-      and Said { text: out[(old out).size..], marks } == before.then(said)
-    spec middle = Said { text: out[(old out).size..], marks }
+      and Said { text: out[(old out).size..], marks, terms } == before.then(said)
+    spec middle = Said { text: out[(old out).size..], marks, terms }
     if code[at] != 0 { out.extend(text_at(code, at)) }
-    prove Said { text: out[(old out).size..], marks }
+    prove Said { text: out[(old out).size..], marks, terms }
       == middle.then(Said { text: text_in(code, at) })
     at += 1 + Int(code[at])
   }
 }
 
 // Reads a noun operand, which in a term is always a term's id.
-fn Decliner.inner_term(self, code: [u8], edit at: Size) -> [u8]? {
-  from self
+fn Decliner.inner_term(self, code: [u8], edit at: Size) -> Declined? {
+  @declined[read_operand(code, edit at) / 2]
+}
 
-  found = try @declined[read_operand(code, edit at) / 2]
-  @pool[found.start..found.start + found.size]
+fn Decliner.code_of(self, term: Declined) -> [u8] { @pool[term.start..term.start + term.size] }
+
+fn Decliner.tally(self, term: Declined, cell: Cell) -> u8 {
+  if not term.has_tallies { return 0 }
+  @pool[term.start + term.size + cell.row * (@pool[term.start] / 2) + cell.column]
 }
 
 fn Decliner.inner_cell(self, outer: Cell, inflection: Size) -> Cell {

@@ -40,6 +40,7 @@ pub fn link(take source: Source) -> List<u8> fails Mistake {
   tables[:message_code] =
     with_fallbacks(take linker.messages, symbols.message_names.ids.size, chains)
   tables[:term_code] = with_fallbacks(take linker.terms, symbols.term_names.ids.size, chains)
+  tables[:tallies] = take linker.tally_distances
   linker.writer.finish(tables)
 }
 
@@ -55,6 +56,8 @@ type Linker {
   // A row for each language so far, with the position of each of its own routines, or 0.
   messages: List<u64> = [],
   terms: List<u64> = [],
+  // One for each of `terms`.
+  tally_distances: List<u64> = [],
   message_mistake: Earliest = Earliest(),
   term_mistake: Earliest = Earliest(),
 }
@@ -107,7 +110,7 @@ fn Linker.add_messages(edit self, language: Size, shelf: [u8]) {
 
 fn Linker.add_terms(edit self, language: Size, shelf: [u8]) {
   cells = @symbols.terms[language][..]
-  var emitter = Emitter(@symbols, language, shelf), table = List<u8>()
+  var emitter = Emitter(@symbols, language, shelf), table = List<u8>(), tallies = List<u8>()
   var row = List.filled(cells.size, u64(0)), declined = List<Declined?>.filled(cells.size, none)
 
   // Those that write other terms come second, so that they can take those in.
@@ -123,18 +126,29 @@ fn Linker.add_terms(edit self, language: Size, shelf: [u8]) {
       routine = emitter.out.code[..]
       decliner = Decliner { grammar: @symbols.languages[language], pool: @writer.bytes, declined }
       if emitter.out.is_far
-          or not decliner.write(edit table, routine, emitter.first_step, emitter.asks_case) {
+          or not decliner.write(
+            edit table,
+            edit tallies,
+            routine,
+            emitter.first_step,
+            emitter.asks_case,
+          ) {
         row[id] = @writer.add(routine)
         continue
       }
 
-      row[id] = @writer.add(table)
       shape = emitter.first_step - 1
-      declined[id] = Declined { start: Int(row[id]) + shape, size: table.size - shape }
+      size = table.size - shape
+      if is_outer { table.extend(tallies) }
+      row[id] = @writer.add(table)
+      declined[id] = Declined { start: Int(row[id]) + shape, size, has_tallies: is_outer }
     }
   }
 
   @terms.append(row)
+  for found in declined {
+    @tally_distances.push(if found is some(term) and term.has_tallies { u64(term.size) } else { 0 })
+  }
 }
 
 // Reads the header of the draft that a Grid's cell leads to, if any.

@@ -3,11 +3,11 @@
 
 part of declension
 
-// Some text, and the marks of the defaults that it used.
-spec data Said { text: List<u8> = [], marks: u64 = 0 }
+// Some text, the marks of the defaults that it used, and how many terms it wrote.
+spec data Said { text: List<u8> = [], marks: u64 = 0, terms: Int = 0 }
 
 spec fn Said.then(self, later: Said) -> Said {
-  Said { text: @text + later.text, marks: @marks | later.marks }
+  Said { text: @text + later.text, marks: @marks | later.marks, terms: @terms + later.terms }
 }
 
 // What a declined term says for a cell. `term` starts at its shape.
@@ -18,12 +18,22 @@ spec fn table_says(term: [u8], cell: Cell) -> Said {
   Said { text: stem + text_in(term, table + (entry >> mark_bits)), marks: marks_of(entry) }
 }
 
-// The declined form of a routine says what its steps do, in each cell of so many rows.
-spec fn Decliner.agrees(self, declined: [u8], routine: [u8], first_step: Size, rows: Size) -> Bool {
+// The declined form of a routine says what its steps do, in each cell of so many rows. Each tally
+// is how many terms they write.
+spec fn Decliner.agrees(
+  self,
+  declined: [u8],
+  routine: [u8],
+  first_step: Size,
+  rows: Size,
+  tallies: [u8],
+) -> Bool {
   0 < first_step <= declined.size and every row in 0..rows {
     every column in 0..@grammar.categories.size {
       cell = Cell { row, column }
-      @routine_says(routine, first_step, cell) == table_says(declined[first_step - 1..], cell)
+      terms = byte_in(tallies, row * @grammar.categories.size + column)
+      @routine_says(routine, first_step, cell)
+        == Said { ..table_says(declined[first_step - 1..], cell), terms }
     }
   }
 }
@@ -71,13 +81,11 @@ spec fn Decliner.instruction_says(
       (noun, after_noun) = operand_in(code, at)
       (inflection, next) = operand_in(code, after_noun)
       inner = try (try @declined.get(noun / 2))
-      (
-        table_says(
-          try @pool.slice(inner.start, inner.start + inner.size),
-          try @cell_for(cell, inflection),
-        ),
-        next,
-      )
+      term = try @pool.slice(inner.start, inner.start + inner.size)
+      asked = try @cell_for(cell, inflection)
+      index = asked.row * (byte_in(term, 0) / 2) + asked.column
+      tally = if inner.has_tallies { byte_in(@pool, inner.start + inner.size + index) } else { 0 }
+      (Said { ..table_says(term, asked), terms: 1 + tally }, next)
     }
     else => none
   }

@@ -2,7 +2,12 @@
 
 part of parley
 
-// The parts of a call of `Catalog.format` that don't change, or seldom do.
+// Terms that each repeat the next could otherwise keep one call busy for months.
+const max_terms = 10_000
+
+type TermCount = Int where 0 <= it <= max_terms
+
+// What all the routines in a call of `Catalog.format` share, apart from the output.
 type Machine {
   catalog: read Catalog,
   // The language that the caller asked for.
@@ -12,6 +17,7 @@ type Machine {
   marks: u64 = 0,
   // The ids of the first term that was borrowed, and of its language.
   borrowed: (Size, Size)? = none,
+  terms_left: TermCount = max_terms,
 }
 
 // `language` is the one that it's written in, which decides what its jump tables' slots mean.
@@ -235,7 +241,9 @@ inline fn Machine.write_term(
 
   proof unfold @call().write_term(frame, @reading(output))
   bytes = code.bytes
-  term = @find_term(bytes, term_id(@arguments, code.operand()), language)
+  @count_terms(1)
+  id = term_id(@arguments, code.operand())
+  term = @find_term(bytes, id, language)
   inflection = code.operand()
   term_case = if inflection / 2 == opcodes.no_feature { case } else { inflection / 2 }
   term_count = if inflection % 2 == 1 { count } else { 1 }
@@ -253,8 +261,18 @@ inline fn Machine.write_term(
       edit buffer,
     )
   } else {
+    if term.language.tally_distances.get(id) is some(distance) and distance != 0 {
+      @count_terms(tally(bytes, term, distance, term_count, term_case))
+    }
+
     @mark(write_declined(bytes, term, term_count, term_case, edit output, edit buffer))
   }
+}
+
+// Comes before so many terms are written.
+inline fn Machine.count_terms(edit self, count: u8) fails FormatError {
+  if count > @terms_left { fail :too_long }
+  @terms_left -= count
 }
 
 inline fn Machine.mark(edit self, entry: u64) {
@@ -298,6 +316,14 @@ inline fn choose(edit code: Code, slot: Int, edit output: Output, edit buffer: [
   }
 
   entry
+}
+
+// Returns how many other terms a declined one writes for this count and case.
+inline fn tally(bytes: [u8], term: Term, distance: u16, count: Int, case: Size) -> u8
+    fails Damaged {
+  row = term.language.case_slots.get(case) else fail Damaged {}
+  cell = row * (bytes[term.start] / 2) + term.language.plurals.slot_of(count)
+  bytes.get(term.start + distance + cell) else fail Damaged {}
 }
 
 // Returns the entry of the ending that it wrote.

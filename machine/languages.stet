@@ -15,6 +15,8 @@ pub data Language {
   // These are its rows of the block's tables, and so are indexed by id.
   messages: Table,
   terms: Table,
+  // Empty if the block has no table of them.
+  tally_distances: List<u16>,
   // Where its jump tables have each case and gender, by feature operand.
   case_slots: List<Slot>,
   gender_slots: List<Slot>,
@@ -34,6 +36,7 @@ pub fn read_all(block: Block) -> List<Language> fails Damaged {
     id,
     messages: block.row(:message_code, id, :message_names),
     terms: block.row(:term_code, id, :term_names),
+    tally_distances: tally_distances(block, id),
     case_slots: slots(block.bytes, block.row(:case_slots, id, :case_names)),
     gender_slots: slots(block.bytes, block.row(:gender_slots, id, :gender_names)),
     plurals: rule_sets.find(block.bytes, block.item(:plural_rules, id)),
@@ -56,6 +59,12 @@ fn RuleSets.find(edit self, bytes: [u8], start: Size) -> Frozen<Plurals> fails D
   shared = Frozen.of(plurals)
   @known[start] = shared
   shared
+}
+
+fn tally_distances(block: Block, language: Size) -> List<u16> fails Damaged {
+  if block.count(:tallies) == 0 { return [] }
+  row = block.row(:tallies, language, :term_names)
+  List.filled_by(row.size, id => u16.of(row.get(block.bytes, id)) else fail Damaged {})
 }
 
 fn slots(bytes: [u8], row: Table) -> List<Slot> fails Damaged {

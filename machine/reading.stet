@@ -190,15 +190,14 @@ spec fn Call.write_term(self, frame: Frame, reading: Reading) -> (Frame, Reading
   inner = frame.inside(term, inflection)
   if byte_at(bytes, term.shape) != opcodes.has_steps {
     language = try @catalog.languages.get(term.language)
-    declined = try declined_at(
-      bytes,
-      term.shape,
-      try language.case_slots.get(inner.case),
-      language.plurals.plain_slot(inner.count),
-    )
+    row = try language.case_slots.get(inner.case)
+    column = language.plurals.plain_slot(inner.count)
+    declined = try declined_at(bytes, term.shape, row, column)
+    distance = language.tally_distances.get(term.id) else 0
+    counted = noted.count(try tally_at(bytes, term.shape, distance, row, column))
     return (
       Frame { ..frame, at },
-      noted.write(declined.stem).write(declined.ending).mark(declined.entry),
+      counted.write(declined.stem).write(declined.ending).mark(declined.entry),
     )
   }
 
@@ -301,6 +300,11 @@ spec fn declined_at(bytes: [u8], shape: Int, row: Int, column: Int) -> Declensio
   } else {
     none
   }
+}
+
+spec fn tally_at(bytes: [u8], shape: Int, distance: Int, row: Int, column: Int) -> u8? {
+  if distance == 0 { return 0 }
+  bytes.get(shape + distance + row * (byte_at(bytes, shape) / 2) + column)
 }
 
 // `search_exact` has a claim of its own.

@@ -69,6 +69,7 @@ fn Machine.run_old(
         if skip_by_count(edit code, language, chosen_by) { @marks |= opcodes.plural_mark }
       }
       :call_term => {
+        @count_terms(1)
         term = @old_term(code.number(), language)
         term_count = @old_count(code.number(), count)
         given = code.number()

@@ -7,4 +7,4 @@ grep -x 'digest 1506492834' tmp/large_game.printed
 
 # The claims would let the compiler decline no terms at all, which the block's size would show.
 size=$(sed -n 's/^compiled to \(.*\) bytes.*/\1/p' tmp/large_game.printed | tr -d ,)
-test "$size" -le 23584643
+test "$size" -le 23756660

@@ -1,8 +1,8 @@
 // One call may write 10,000 terms, and no more.
 
 import parley { Catalog, FormatError }
-import parley/source { Source, item, term, text }
-import ./helpers { load, say }
+import parley/source { Source, by_case, by_count, form, item, plural, term, text }
+import ./helpers { common_plurals, load, say }
 import ./powers
 
 fn doubling(last: Size) -> Source {
@@ -48,6 +48,32 @@ test "each call may write just 10,000 terms" {
     expect say(catalog, "English", "over", [:item(catalog.term("dot"))]) fails FormatError.too_long
   }
 }
+
+// The compiler takes "a" into the table of "b", and that into the table of "c".
+test "only the chosen forms count, in a term that's inside another" {
+  (case, for_case) = each(("of", 4), ("to", 0))
+  (count, for_count) = each((1, 1), (2, 2))
+  var texts = Source()
+  texts.add_language("English", common_plurals(), cases: ["of", "to"])
+  a = term("a")
+  texts.add_term("English", "a", [])
+  texts.add_term("English", "b", [
+    by_case([form("of", List.filled(4, a))], []),
+    by_count("count", [plural(:one, [a])], [a, a]),
+  ])
+  texts.add_term("English", "c", [text("c"), term("b", count: "count")])
+  spare = 10_000 - 2 - for_case - for_count
+  for (name, padding) in [("full", spare), ("over", spare + 1)] {
+    texts.declare(name, [("n", :count)])
+    texts.add_message("English", name, List.filled(padding, a) + [term("c", case, "n")])
+  }
+
+  catalog = load(texts)
+  expect say(catalog, "English", "full", [:count(count)]).text == "c"
+  expect say(catalog, "English", "over", [:count(count)]) fails FormatError.too_long
+}
+
+expect "{FormatError.too_long}" == "the text is too long to measure, or has over 10,000 terms"
 
 fn full_size(catalog: Catalog, message: Str, term_count: u64, room: Size = 0) -> Size {
   say(catalog, "common", message, powers.arguments_for(term_count), room).report.full_size

@@ -52,12 +52,20 @@ proof fn entry_is_added(
 }
 
 // Each ending, after the part of the stem that was `joined` on, is what the steps say for its cell.
-spec fn Decliner.end_as(self, code: [u8], joined: [u8], columns: Int, endings: [Said]) -> Bool {
+spec fn Decliner.end_as(
+  self,
+  code: [u8],
+  joined: [u8],
+  columns: Int,
+  endings: [Said],
+  tallies: [u8],
+) -> Bool {
   every row: Size {
     every column: Size {
       if column < columns and endings.get(row * columns + column) is some(ending) {
+        terms = byte_in(tallies, row * columns + column)
         @steps_say(code, 0, Cell { row, column })
-          == Said { text: joined + ending.text, marks: ending.marks }
+          == Said { text: joined + ending.text, marks: ending.marks, terms }
       }
     }
   }
@@ -116,6 +124,7 @@ proof fn table_agrees(
   rows: Size,
   joined: [u8],
   endings: [Said],
+  tallies: [u8],
 ) {
   spec columns = decliner.grammar.categories.size
   spec steps = first_step + 1 + byte_in(routine, first_step)
@@ -125,14 +134,15 @@ proof fn table_agrees(
   require text_in(out, first_step) == text_in(routine, first_step) + joined
   require rows == 1 or out[first_step - 1] == 2 * columns
   require endings.size == rows * columns, has_endings(out, table, endings.size, endings)
-  require decliner.end_as(routine[steps..], joined, columns, endings)
+  require decliner.end_as(routine[steps..], joined, columns, endings, tallies)
 
-  claim decliner.agrees(out, routine, first_step, rows)
+  claim decliner.agrees(out, routine, first_step, rows, tallies)
 
   prove every row in 0..rows {
     every column in 0..columns {
+      terms = byte_in(tallies, row * columns + column)
       decliner.routine_says(routine, first_step, Cell { row, column })
-        == table_says(out[first_step - 1..], Cell { row, column })
+        == Said { ..table_says(out[first_step - 1..], Cell { row, column }), terms }
     }
   } by {
     table_is_read(
