@@ -95,7 +95,7 @@ Build it with `stet build bench/main.stet`, and pass it `parts` for the times of
 ## What's proved
 **For any block, even a damaged one:**
 - Loading, a lookup and formatting never panic, given stack room for 64 nested terms.
-- Formatting never allocates in a native build, and always ends. No limit on its time is proved: each of a call's 10,000 terms may have any number of parts.
+- Formatting never allocates in a native build, and always ends. No limit on its time is proved: each of a call's 10,000 terms may have any number of parts, so a large and hostile translation can still take seconds.
 - When `format` succeeds, text that fits leaves the rest of the buffer unchanged. Text that doesn't is reported as cut, what's kept of it is valid UTF-8, and the rest is zeroed.
 - A lookup that succeeds gives an id and a name that the block lists together. That it finds every name that's there is only tested.
 - `format` refuses a language's or a message's id whose checksum isn't this block's, and `language_name` and `term_name` give no name for such an id.
