@@ -10,6 +10,8 @@ part machine/proofs/borrowing, machine/proofs/running, machine/proofs/signatures
 
 import leb128
 import ./block/layout { Block, Section, reach }
+import ./block/number_styles { Style, plain_style }
+import ./block/numbers { Number }
 import ./block/opcodes { ParameterKind }
 import ./block/packed { Damaged, Reader, Table }
 import ./machine/cutting

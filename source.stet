@@ -4,6 +4,7 @@
 
 pub module
 
+import ./block/number_styles
 import ./block/opcodes
 import ./block/plural_rules
 import ./compiler/drafts { Drafts }
@@ -14,10 +15,13 @@ pub type Category = plural_rules.Category
 pub type Rule = plural_rules.Rule
 pub type Condition = plural_rules.Condition
 pub type Modulus = plural_rules.Modulus
+pub type NumberStyle = number_styles.NumberStyle
+pub type Grouping = number_styles.Grouping
 pub type ParameterKind = opcodes.ParameterKind
 pub type Mistake = mistakes.Mistake
 pub type Problem = mistakes.Problem
 pub type NameKind = mistakes.NameKind
+pub type StylePart = mistakes.StylePart
 
 pub type Source {
   internal languages: List<Language> = [],
@@ -31,6 +35,7 @@ internal data Language {
   fallback: Text?,
   cases: List<Text>,
   genders: List<Text>,
+  style: NumberStyle?,
 }
 
 internal data Declaration { name: Text, parameters: List<(Text, ParameterKind)> }
@@ -38,7 +43,8 @@ internal data Declaration { name: Text, parameters: List<(Text, ParameterKind)> 
 pub fn Source.new() -> Source { Source {} }
 
 // A count has the category of the first of `plurals` that holds, or else `:other`. What a language
-// lacks is borrowed from `fallback`, then from that language's fallback, and so on.
+// lacks is borrowed from `fallback`, then from that language's fallback, and so on. A `style` isn't
+// borrowed: without one, numbers have ASCII digits, "-", "." and no grouping.
 pub fn Source.add_language(
   edit self,
   name: Str,
@@ -46,8 +52,9 @@ pub fn Source.add_language(
   take fallback: Text? = none,
   take cases: List<Text> = [],
   take genders: List<Text> = [],
+  take style: NumberStyle? = none,
 ) {
-  @languages.push(Language { name, plurals, fallback, cases, genders })
+  @languages.push(Language { name, plurals, fallback, cases, genders, style })
 }
 
 // Declares a message that the game can ask for. Translations refer to its parameters by name, and

@@ -1,6 +1,6 @@
 // Writes and opens a block, which is laid out as:
 //
-//   magic      "PRLY" and the version, 2
+//   magic      "PRLY" and the version, 2 or 3
 //   pool       names and code, in which equal pieces are shared
 //   directory  a table for each Section, in order
 //   footer     where the directory starts (8 bytes), and the CRC-32 of all before it (4 bytes)
@@ -13,7 +13,10 @@ import crc
 import ./packed { Damaged, Reader, Table }
 
 const magic = "PRLY"
-const version: u8 = 2
+pub const base_version: u8 = 2
+
+// Adds styles, decimals and ordinals, which a game that only knows version 2 would misread.
+pub const numbers_version: u8 = 3
 
 // This differs only in its instructions, which machine/version1 runs.
 const old_version: u8 = 1
@@ -48,20 +51,27 @@ pub type Section =
   // For each language and term of its own, the distance from its shape to its tallies, or 0 if it
   // has none. Earlier blocks end without this, and the games that were built then don't read it.
   | tallies
+  // The rest are only in version 3. A language with no style has 0.
+  | styles
 
 const section_count = Section.all.size
 
+fn Section.is_in(self, version: u8) -> Bool {
+  version == numbers_version or Int(self) <= Int(Section.tallies)
+}
+
 pub type Writer {
+  version: u8,
   pub readonly bytes: List<u8>,
   // Where the recent pieces are, by their checksums.
   pooled: Map<u32, Size> = Map(),
 }
 
 // `likely_size` only saves copying.
-pub fn Writer.new(likely_size: Size = 0) -> Writer {
+pub fn Writer.new(version: u8 = base_version, likely_size: Size = 0) -> Writer {
   var bytes = concat([magic, [version]])
   bytes.reserve(likely_size)
-  Writer { bytes }
+  Writer { version, bytes }
 }
 
 // Puts a piece in the pool, unless it's found there already, and returns its position.
@@ -88,6 +98,7 @@ pub fn Writer.finish(take self, tables: Map<Section, List<u64>>) -> List<u8> {
   var bytes = take @bytes
   directory_start = bytes.size
   for section in Section.all {
+    if not section.is_in(@version) { break }
     packed.put_table(edit bytes, tables.get(section) else panic("each section has a table"))
   }
 
@@ -103,7 +114,7 @@ pub LoadError is Shown {
     match self {
       :not_a_block => "this isn't a block of messages"
       :unknown_version(found) =>
-        "the block is of version {found}, and not {old_version} or {version}"
+        "the block is of version {found}, and not {old_version} to {numbers_version}"
       :damaged => "the block is damaged"
     }
   }
@@ -120,9 +131,7 @@ pub fn Block.open(take bytes: List<u8>) -> Block fails LoadError {
   if not bytes.starts_with(magic) { fail :not_a_block }
   if bytes.size <= magic.size + footer_size { fail :damaged }
   found_version = bytes[magic.size]
-  if found_version != version and found_version != old_version {
-    fail :unknown_version(found_version)
-  }
+  if not old_version <= found_version <= numbers_version { fail :unknown_version(found_version) }
 
   checksum = bytes.load_le32(bytes.size - checksum_size)
   if crc.crc32(0, bytes[..bytes.size - checksum_size]) != checksum { fail :damaged }
@@ -131,6 +140,7 @@ pub fn Block.open(take bytes: List<u8>) -> Block fails LoadError {
   var directory = Reader { bytes, at: directory_start }
   var tables = [Table.empty(); section_count]
   for index, edit found in tables {
+    if not Section.all[index].is_in(found_version) { break }
     if index == Int(Section.tallies) and directory.at == bytes.size - footer_size { break }
     found = directory.table() catch _ { fail :damaged }
   }

@@ -26,7 +26,8 @@ test "a block that's cut short or has a flipped bit is refused" {
       flipped[at] ^= u8(1) << bit
       match at {
         0..=3 => expect Block.open(flipped) fails :not_a_block
-        4 => expect Block.open(flipped) fails :unknown_version(_)
+        // Version 3 is a bit away from 2, and there it's the checksum that's wrong.
+        4 if bit != 0 => expect Block.open(flipped) fails :unknown_version(_)
         else => expect Block.open(flipped) fails :damaged
       }
     }

@@ -16,6 +16,7 @@ import ./symbols { Feature, Grammar, Names, Symbols }
 pub fn link(take source: Source) -> List<u8> fails Mistake {
   source.drafts.refused.check()
   symbols = Symbols(source) catch Problem(problem) { fail Mistake { problem } }
+  version = version_for(source)
   shelves = into_shelves(source, symbols.languages)
 
   // A mistake in a translation comes before one in how terms nest.
@@ -23,7 +24,7 @@ pub fn link(take source: Source) -> List<u8> fails Mistake {
   nesting.check_terms(symbols, shelves) catch mistake { nesting_mistake.note(0, mistake) }
 
   draft_size = shelves.sum(shelf => shelf.messages.size + shelf.terms.size)
-  var linker = Linker { symbols, writer: Writer(likely_size: draft_size + draft_size / 4) }
+  var linker = Linker { symbols, writer: Writer(version, likely_size: draft_size + draft_size / 4) }
   linker.messages.reserve(shelves.size * symbols.message_names.ids.size)
   linker.terms.reserve(shelves.size * symbols.term_names.ids.size)
   var tables = linker.add_symbols()
@@ -42,6 +43,12 @@ pub fn link(take source: Source) -> List<u8> fails Mistake {
   tables[:term_code] = with_fallbacks(take linker.terms, symbols.term_names.ids.size, chains)
   tables[:tallies] = take linker.tally_distances
   linker.writer.finish(tables)
+}
+
+// The oldest that can hold the source, so that as many games as possible can load it.
+fn version_for(source: Source) -> u8 {
+  uses_numbers = source.languages.any(language => language.style is not none)
+  if uses_numbers { layout.numbers_version } else { layout.base_version }
 }
 
 // Returns the drafts by their language's id, and frees the rest.
@@ -71,6 +78,10 @@ fn Linker.add_symbols(edit self) -> Map<Section, List<u64>> {
   tables[:case_names] = add_names(edit @writer, symbols.case_names)
   tables[:gender_names] = add_names(edit @writer, symbols.gender_names)
   tables[:plural_rules] = symbols.languages.map(language => @writer.add(language.plural_code))
+  tables[:styles] = symbols.languages.map(language => {
+    if language.style is some(style) { @writer.add(style.compile()) } else { 0 }
+  })
+
   tables[:case_slots] =
     symbols.languages.flat_map(language => slots(symbols.case_names, language.cases))
   tables[:gender_slots] =

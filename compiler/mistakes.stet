@@ -1,11 +1,21 @@
 // What the compiler refuses, in words for a translator.
 
+import ../block/number_styles { max_glyph_size }
 import ../block/opcodes { max_term_depth }
 
 // The compiler takes some stack for each, and JavaScript and Wasm can run out before 1,000.
 pub const max_choice_depth = 256
 
 pub type NameKind = language | message | term | case | gender | parameter | form
+
+pub table StylePart | words: Str {
+  minus             | "the minus sign"
+  mark              | "the decimal mark"
+  separator         | "the separator"
+  rightmost         | "the size of the rightmost group"
+  others            | "the size of the other groups"
+  starts_at         | "the number of digits at which grouping starts"
+}
 
 pub type Problem =
   | unknown(NameKind, Text)
@@ -19,6 +29,11 @@ pub type Problem =
   | circular_term(Text)
   | terms_too_deep
   | choices_too_deep
+  | bad_digits
+  | bad_symbol_size(StylePart)
+  | symbol_holds_digit(StylePart)
+  | mark_is_separator
+  | bad_grouping(StylePart)
 
 // `language` and `name` say where the problem is, as far as they apply.
 pub data Mistake { language: Text? = none, name: Text? = none, problem: Problem }
@@ -52,6 +67,11 @@ pub Problem is Shown {
       :circular_term(name) => "the term \"{name}\" contains itself"
       :terms_too_deep => "terms are nested more than {max_term_depth} deep"
       :choices_too_deep => "choices are nested more than {max_choice_depth} deep"
+      :bad_digits => "the digits aren't ten different code points"
+      :bad_symbol_size(part) => "{part.words} isn't 1 to {max_glyph_size} bytes"
+      :symbol_holds_digit(part) => "{part.words} holds a digit"
+      :mark_is_separator => "the decimal mark and the separator are the same"
+      :bad_grouping(part) => "{part.words} isn't 1 to 9"
     }
   }
 }

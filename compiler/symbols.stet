@@ -1,9 +1,11 @@
 // Gives each name in a Source its id, and works out which translations each language uses.
 
+import ../block/number_styles { Style }
 import ../block/plural_rules
 import ../source { Category, Language, ParameterKind, Source }
 import ./drafts { Drafts, each_draft }
 import ./mistakes { Earliest, Mistake, NameKind, Problem }
+import ./styles
 
 // A name's id is its position in sorted order.
 pub type Names { pub readonly kind: NameKind, pub readonly ids: Map<Text, Size> }
@@ -50,6 +52,7 @@ pub data Grammar {
   categories: List<Category>,
   cases: List<Feature>,
   genders: List<Feature>,
+  style: Style?,
 }
 
 // Each list is indexed by id, apart from `meanings`, which is by a name's number.
@@ -85,6 +88,7 @@ pub fn Symbols.new(source: Source) -> Symbols fails Mistake | Problem {
       name: numbers.get(name),
       id: gender_names.id(name),
     }),
+    style: style_of(language),
   })
 
   var parameters = List.filled(message_names.ids.size, List<Parameter>())
@@ -195,6 +199,11 @@ fn check_lists(source: Source) fails Mistake {
       fail Mistake { language: language.name, problem }
     }
   }
+}
+
+fn style_of(language: Language) -> Style? fails Mistake {
+  given = try language.style
+  styles.check(given) catch problem { fail Mistake { language: language.name, problem } }
 }
 
 // Returns the ids of the languages to look in, starting with `first`.

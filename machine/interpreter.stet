@@ -171,7 +171,7 @@ inline fn Machine.run(
       opcodes.end => return
       opcodes.next => continue
       opcodes.write_count => {
-        output.write_number(edit buffer, count)
+        write_count(language, count, edit output, edit buffer)
         prove next == some((Frame { ..frame, at: code.at, count }, @reading(output)))
         continue
       }
@@ -209,6 +209,22 @@ inline fn Machine.run(
       == choice_at(bytes, code.at, slot).map(chosen => follow(operands, chosen, @reading(output)))
     @mark(choose(edit code, slot, edit output, edit buffer))
     prove next == some((Frame { ..frame, at: code.at, count }, @reading(output)))
+  }
+}
+
+inline fn write_count(language: Language, count: Int, edit output: Output, edit buffer: [u8]) {
+  spec shown = style_of(language).shown(Number { units: count })
+  proved require output.is_in(buffer)
+  claim if succeeds {
+    output.adds(old output, shown) and output.is_in(buffer)
+  } else {
+    not (old output).given.add(shown).is_writable
+  }
+
+  if language.style is some(style) {
+    output = output.with_styled_number(edit buffer, style, Number { units: count })
+  } else {
+    output.write_number(edit buffer, count)
   }
 }
 

@@ -3,6 +3,7 @@
 must only panic explicitly
 
 import ../block/layout { Block }
+import ../block/number_styles { Style }
 import ../block/opcodes
 import ../block/packed { Damaged, Reader, Table }
 import ../block/plural_rules { Plurals }
@@ -22,6 +23,7 @@ pub data Language {
   gender_slots: List<Slot>,
   // Languages with the same rules share them.
   plurals: Frozen<Plurals>,
+  style: Frozen<Style>?,
 }
 
 // Rules beyond this many bytes get no table for large counts, which only makes those slower. Real
@@ -40,7 +42,14 @@ pub fn read_all(block: Block) -> List<Language> fails Damaged {
     case_slots: slots(block.bytes, block.row(:case_slots, id, :case_names)),
     gender_slots: slots(block.bytes, block.row(:gender_slots, id, :gender_names)),
     plurals: rule_sets.find(block.bytes, block.item(:plural_rules, id)),
+    style: style(block, id),
   })
+}
+
+fn style(block: Block, language: Size) -> Frozen<Style>? fails Damaged {
+  if block.count(:styles) == 0 { return none }
+  at = block.item(:styles, language)
+  if at == 0 { none } else { Frozen.of(Style.read(Reader { bytes: block.bytes, at })) }
 }
 
 // The plural rules that have been read so far, by their positions, and their size in all.

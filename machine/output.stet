@@ -4,6 +4,8 @@ must not panic
 
 part proofs/digits
 
+import ../block/number_styles { Style }
+import ../block/numbers { Number }
 import ../block/packed { Damaged }
 import ./cutting { fill_and_cut, holds_cut }
 
@@ -128,6 +130,25 @@ inline fn copy_long(edit to: [u8], from: [u8]) {
   to[last..last + 32].copy_from(from[last..last + 32])
 }
 
+// Like `with_any_number`, this takes the Output by value.
+pub fn Output.with_styled_number(
+  take self,
+  edit buffer: [u8],
+  style: Style,
+  number: Number,
+) -> Output fails TooLong | Damaged {
+  spec shown = style.shown(number)
+  claim if succeeds { result.adds(self, shown) }
+  claim if @is_in(old buffer) {
+    if succeeds { result.is_in(buffer) } else { not @given.add(shown).is_writable }
+  }
+
+  var longer = self, text = [u8(0); number_styles.max_text_size]
+  size = style.put(edit text, number)
+  longer.write(edit buffer, text[..size])
+  longer
+}
+
 // The two digits of each number below 100, with the first in the low byte.
 const digit_pairs = digit_pair_table()
 
@@ -140,6 +161,7 @@ fn digit_pair_table() -> [u16; 100] {
   table
 }
 
+// Writes a count for a language that has no style.
 pub inline fn Output.write_number(edit self, edit buffer: [u8], number: Int)
     fails TooLong | Damaged {
   claim if succeeds { @adds(old self, signed_decimal(number)) }

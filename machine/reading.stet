@@ -135,7 +135,8 @@ spec fn Call.instruction(self, opcode: u8, frame: Frame, reading: Reading) -> (F
   language = try @catalog.languages.get(frame.language)
   match opcode {
     opcodes.next => (frame, reading)
-    opcodes.write_count => (frame, reading.write(signed_decimal(frame.count)))
+    opcodes.write_count =>
+      (frame, reading.write(style_of(language).shown(Number { units: frame.count })))
     opcodes.write_string => {
       (index, at) = try operand_at(bytes, frame.at)
       match @arguments.get(index) {
@@ -172,6 +173,10 @@ spec fn Call.instruction(self, opcode: u8, frame: Frame, reading: Reading) -> (F
     }
     else => none
   }
+}
+
+spec fn style_of(language: Language) -> Style {
+  if language.style is some(style) { style } else { plain_style }
 }
 
 spec fn Call.write_term(self, frame: Frame, reading: Reading) -> (Frame, Reading)? {

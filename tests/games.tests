@@ -2,7 +2,8 @@
 
 import random { Rng }
 import parley/source {
-  Category, Choice, Condition, CountKey, Form, Modulus, ParameterKind, Part, Rule, Source,
+  Category, Choice, Condition, CountKey, Form, Grouping, Modulus, NumberStyle, ParameterKind, Part,
+  Rule, Source,
 }
 
 pub data Language {
@@ -11,6 +12,7 @@ pub data Language {
   fallback: Text?,
   cases: List<Text>,
   genders: List<Text>,
+  style: NumberStyle? = none,
 }
 
 pub data Wording { language: Text, name: Text, parts: List<Part>, gender: Text? = none }
@@ -43,7 +45,7 @@ pub fn Game.source(self) -> Source {
   var texts = Source()
   for name, parameters in @declarations { texts.declare(name, parameters) }
   for one in @languages {
-    texts.add_language(one.name, one.plurals, one.fallback, one.cases, one.genders)
+    texts.add_language(one.name, one.plurals, one.fallback, one.cases, one.genders, one.style)
   }
 
   for term in @terms {
@@ -58,8 +60,9 @@ pub fn Game.source(self) -> Source {
 }
 
 // A `narrow` game has one signature, short words and small plural rules. Saved blocks and digests
-// were made from those, so what they draw can't change. Add anything new to `wide` ones.
-pub type Variety = narrow | wide
+// were made from those, so what they draw can't change. A `wide` one has all else that version 2
+// can hold, and a `numeric` one adds what needs version 3.
+pub type Variety = narrow | wide | numeric
 
 // With `has_plain_terms`, terms only choose text and write each other, so most can be declined.
 pub fn invent(edit rng: Rng, variety: Variety, has_plain_terms: Bool = false) -> Game {
@@ -75,6 +78,7 @@ pub fn invent(edit rng: Rng, variety: Variety, has_plain_terms: Bool = false) ->
       fallback: maybe(edit rng, game.languages.map(language => language.name)),
       cases: some_of(edit rng, ["of", "to", "by"]),
       genders: some_of(edit rng, ["sun", "moon", "stone"]),
+      style: if variety is :numeric and rng.below(4) > 0 { invent_style(edit rng) } else { none },
     })
   }
 
@@ -95,6 +99,26 @@ pub fn invent(edit rng: Rng, variety: Variety, has_plain_terms: Bool = false) ->
   }
 
   game
+}
+
+const digit_sets: List<Text> = ["0123456789", "9876543210", "०१२३४५६७८९", "𝟘1二é\u{301}🇳-,.x"]
+
+// Some of these start others, or are digits in other styles.
+const signs: List<Text> = ["-", ".", ",", "..", ".,", "\u{2212}", "\u{202f}", "\u{300}", "7", "🇿🇿"]
+
+pub fn invent_style(edit rng: Rng) -> NumberStyle {
+  digits = pick(edit rng, digit_sets)
+  usable = signs.filter(sign => not sign.chars.any(point => digits.contains("{point}")))
+  mark = pick(edit rng, usable)
+  grouping = Grouping {
+    separator: pick(edit rng, usable.filter(sign => sign != mark)),
+    rightmost: 1 + rng.below(pick(edit rng, [3, 9])),
+    others: 1 + rng.below(pick(edit rng, [3, 9])),
+    starts_at: 1 + rng.below(9),
+  }
+
+  minus = pick(edit rng, usable)
+  NumberStyle { digits, minus, mark, grouping: if rng.below(4) > 0 { grouping } else { none } }
 }
 
 fn made_plain(parts: [Part]) -> List<Part> {
@@ -142,7 +166,7 @@ fn wide_condition(edit rng: Rng) -> Condition {
 
 fn invent_rule(edit rng: Rng, variety: Variety) -> Rule {
   conditions = List.filled_by(1 + rng.below(2), _ => {
-    if variety is :wide { return wide_condition(edit rng) }
+    if variety is not :narrow { return wide_condition(edit rng) }
     low = rng.below(4)
     modulus = if rng.below(2) == 0 { some(2 + rng.below(9)) } else { none }
     Condition { modulus, low, high: low + rng.below(3), is_negated: rng.below(3) == 0 }
@@ -199,7 +223,7 @@ pub fn wide_words(edit rng: Rng) -> Text {
 fn Translator.parts(self, edit rng: Rng, depth: Int) -> List<Part> {
   List.filled_by(rng.below(4), _ => @part(edit rng, depth) else source.text(match @variety {
     :narrow => pick(edit rng, words)
-    :wide => wide_words(edit rng)
+    :wide | :numeric => wide_words(edit rng)
   }))
 }
 

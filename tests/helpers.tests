@@ -1,5 +1,5 @@
 import parley { Argument, Catalog, Report }
-import parley/source { Rule, Source, count_in, count_not_in, rule }
+import parley/source { Grouping, NumberStyle, Rule, Source, count_in, count_not_in, rule }
 
 pub fn common_plurals() -> List<Rule> { [rule(:one, [count_in(1, 1)])] }
 
@@ -10,6 +10,12 @@ pub fn velmic_plurals() -> List<Rule> {
     rule(:one, [count_in(1, 1, modulo: 10), not_teen]),
     rule(:few, [count_in(2, 4, modulo: 10), not_teen]),
   ]
+}
+
+pub fn english_style() -> NumberStyle { NumberStyle { grouping: Grouping { separator: "," } } }
+
+pub fn velmic_style() -> NumberStyle {
+  NumberStyle { minus: "\u{2212}", mark: ",", grouping: Grouping { separator: ".", starts_at: 5 } }
 }
 
 pub fn load(texts: Source) -> Catalog { Catalog.load(texts.compile()) }

@@ -3,7 +3,9 @@
 import parley { Argument, Catalog, Fallback, FormatError, Report }
 import random { Rng }
 import unicode
-import parley/source { Category, Choice, CountKey, Inflection, Noun, ParameterKind, Part }
+import parley/source {
+  Category, Choice, CountKey, Inflection, Noun, NumberStyle, ParameterKind, Part,
+}
 import ./games { Game, Language, Variety, Wording, maybe, message_names, pick, wide_words }
 import ./helpers { load, say }
 
@@ -33,7 +35,7 @@ fn Model.read_part(edit self, part: Part, scope: Scope) -> Text {
   match part {
     :text(words) => words
     :show(name) => match @value(name, scope) {
-      :count(count) => "{count}"
+      :count(count) => shown(count, @style(scope))
       :text(words) | :person(words, _) => words
       :item(_) => @read_part(:name(:parameter(name), Inflection {}), scope)
     }
@@ -71,6 +73,24 @@ fn Model.read_part(edit self, part: Part, scope: Scope) -> Text {
       @read(chosen else choice.otherwise, scope)
     }
   }
+}
+
+fn Model.style(self, scope: Scope) -> NumberStyle {
+  @game.language(scope.language).style else NumberStyle {}
+}
+
+fn shown(count: Int, style: NumberStyle) -> Text {
+  digits = "{i128(count).abs()}"
+  var words: Text = if count < 0 { style.minus } else { "" }
+  for index, digit in digits.bytes {
+    words.push_char(style.digits.char_list()[digit - '0'])
+    later = digits.size - 1 - index
+    grouping = style.grouping else continue
+    ends_group = later >= grouping.rightmost and (later - grouping.rightmost) % grouping.others == 0
+    if ends_group and digits.size >= grouping.starts_at { words.add(grouping.separator) }
+  }
+
+  words
 }
 
 fn Model.value(self, name: Str, scope: Scope) -> Value {

@@ -1,0 +1,110 @@
+import parley { Catalog, Fallback }
+import parley/source { Grouping, NumberStyle, Part, Source, show, term, text }
+import ./helpers { english_style, load, mistake_in, say, velmic_style }
+
+const languages: List<Text> = ["English", "Velmic", "Saelic", "Orrish"]
+
+// Each language has its own "score".
+fn with_score(part: Part) -> Source {
+  saelic = NumberStyle { digits: "०१२३४५६७८९", grouping: Grouping { separator: ",", others: 2 } }
+  var texts = Source()
+  texts.add_language("English", style: english_style())
+  texts.add_language("Velmic", fallback: "English", style: velmic_style())
+  texts.add_language("Saelic", fallback: "English", style: saelic)
+  texts.add_language("Orrish", fallback: "English")
+  texts.declare("score", [("n", :count)])
+  for language in languages { texts.add_message(language, "score", [part]) }
+  texts
+}
+
+fn scores(part: Part, count: Int) -> List<Text> {
+  catalog = load(with_score(part))
+  languages.map(language => {
+    said = say(catalog, language, "score", [:count(count)])
+    expect not said.report.used_fallback()
+    said.text
+  })
+}
+
+test "each language shows a count in its own style" {
+  expect scores(show("n"), 1234) == ["1,234", "1234", "१,२३४", "1234"]
+  expect scores(show("n"), -1_234_567) == ["-1,234,567", "−1.234.567", "-१२,३४,५६७", "-1234567"]
+  expect scores(show("n"), Int.min_value())[0] == "-9,223,372,036,854,775,808"
+}
+
+test "a borrowed term shows its count in the style that it was written for" {
+  var texts = with_score(show("n"))
+  texts.add_term("English", "amount", [show("count")])
+  texts.declare("both", [("n", :count)])
+  texts.add_message("Velmic", "both", [show("n"), text(" / "), term("amount", count: "n")])
+  catalog = load(texts)
+  said = say(catalog, "Velmic", "both", [:count(12_345)])
+  expect said.text == "12.345 / 12,345"
+  expect said.report.fallback
+    == Fallback { term_from: (catalog.term("amount"), catalog.language("English")) }
+}
+
+fn saelic_buffer(room: Size) -> (Text, Size) {
+  catalog = load(with_score(show("n")))
+  var buffer = List.filled(room, u8('#'))
+  report = catalog.format(
+    catalog.language("Saelic"),
+    catalog.message("score"),
+    [:count(1234)],
+    edit buffer,
+  )
+  expect report.full_size == 13
+  (buffer.utf8_lossy(), report.written)
+}
+
+test saelic_buffer {
+  0  => ("", 0)
+  6  => ("१,\0\0", 4)
+  13 => ("१,२३४", 13)
+  14 => ("१,२३४#", 13)
+}
+
+fn mistake_with(style: NumberStyle) -> Text {
+  var texts = Source()
+  texts.add_language("Borrower", fallback: "English")
+  texts.add_language("English", style: style)
+  mistake_in(texts)
+}
+
+test "digits have to be ten different code points" {
+  digits = each("0123456780", "", "012345678", "0123456789a", "01234567899", "0123456789\u{301}")
+  expect mistake_with(NumberStyle { ..english_style(), digits })
+    == "English: the digits aren't ten different code points"
+}
+
+test "a sign, a mark or a separator is 1 to 8 bytes, with no digit" {
+  (bad, problem) = each(
+    ("", "isn't 1 to 8 bytes"),
+    ("剣剣剣", "isn't 1 to 8 bytes"),
+    ("0", "holds a digit"),
+    ("a9b", "holds a digit"),
+  )
+  expect mistake_with(NumberStyle { ..english_style(), minus: bad })
+    == "English: the minus sign {problem}"
+  expect mistake_with(NumberStyle { mark: bad }) == "English: the decimal mark {problem}"
+  expect mistake_with(NumberStyle { grouping: Grouping { separator: bad } })
+    == "English: the separator {problem}"
+}
+
+expect mistake_with(NumberStyle { digits: "०१२३४५६७८९", mark: ".९" })
+  == "English: the decimal mark holds a digit"
+
+expect mistake_with(NumberStyle { ..english_style(), mark: "," })
+  == "English: the decimal mark and the separator are the same"
+
+expect mistake_with(NumberStyle { mark: "," }) == "no mistake"
+
+test "grouping's numbers are 1 to 9" {
+  bad = each(0, 10, -1, 259, Int.min_value())
+  (grouping, part) = each(
+    (Grouping { separator: ",", rightmost: bad }, "the size of the rightmost group"),
+    (Grouping { separator: ",", others: bad }, "the size of the other groups"),
+    (Grouping { separator: ",", starts_at: bad }, "the number of digits at which grouping starts"),
+  )
+  expect mistake_with(NumberStyle { grouping }) == "English: {part} isn't 1 to 9"
+}

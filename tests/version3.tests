@@ -1,0 +1,24 @@
+// A game built before styles, decimals and ordinals loads only versions 1 and 2.
+
+import random
+import parley/source { NumberStyle, Source, show }
+import ./games
+
+fn version_of(texts: Source) -> u8 { texts.compile()[4] }
+
+test "a block that uses none of them is still of version 2" (seed: u64) {
+  var rng = random.new(seed)
+  expect version_of(games.invent(edit rng, each(:narrow, :wide)).source()) == 2
+}
+
+type Novelty = | style
+
+test "any one of them makes it version 3, even if nothing reaches it" {
+  var texts = Source()
+  texts.add_language("common")
+  match each(Novelty.all) {
+    :style => texts.add_language("new", style: NumberStyle {})
+  }
+
+  expect version_of(texts) == 3
+}
