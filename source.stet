@@ -109,6 +109,7 @@ pub fn count_not_in(low: Size, high: Size, modulo: Modulus? = none) -> Condition
 pub type Part =
   | text(Text)
   | show(Text)
+  | show_ungrouped(Text)
   | name(Noun, Inflection)
   | by_count(Text, Choice<CountKey>)
   | by_case(Choice<Text>)
@@ -122,8 +123,11 @@ pub type CountKey = exactly(Int) | category(Category)
 
 pub fn text(words: Str) -> Part { :text(words) }
 
-// Writes an argument.
+// Writes an argument. A number has the style of the language that this translation is written in.
 pub fn show(parameter: Str) -> Part { :show(parameter) }
+
+// Writes a number with no separators, as for a year. The rest of the style still applies.
+pub fn show_ungrouped(parameter: Str) -> Part { :show_ungrouped(parameter) }
 
 // Writes a term in `case`. Inside a term, leaving that out passes down the case that it was asked
 // for. The term's count is the value of the parameter that `count` names, or else 1.

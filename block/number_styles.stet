@@ -54,7 +54,9 @@ pub const plain_style = Style {
   groups: none,
 }
 
-pub spec fn Style.shown(self, number: Number) -> List<u8> { @text_of(number.spelling(@groups)) }
+pub spec fn Style.shown(self, number: Number, is_grouped: Bool) -> List<u8> {
+  @text_of(number.spelling(if is_grouped { @groups } else { none }))
+}
 
 pub spec fn Style.text_of(self, symbols: [Symbol]) -> List<u8> {
   symbols.flat_map(symbol => @glyphs[symbol].text())
@@ -100,11 +102,16 @@ fn group_size(byte: u8) -> GroupSize fails Damaged { GroupSize.of(byte) else fai
 pub const max_text_size = numbers.max_spelling_size * max_glyph_size
 
 // Puts a number at the start of `text`, and returns its size.
-pub inline fn Style.put(self, edit text: [u8; max_text_size], number: Number) -> Size {
-  claim result <= max_text_size and text[..result] == @shown(number)
+pub inline fn Style.put(
+  self,
+  edit text: [u8; max_text_size],
+  number: Number,
+  is_grouped: Bool,
+) -> Size {
+  claim result <= max_text_size and text[..result] == @shown(number, is_grouped)
 
   var symbols = [numbers.minus; numbers.max_spelling_size], size: Size = 0
-  start = number.spell(@groups, edit symbols)
+  start = number.spell(if is_grouped { @groups } else { none }, edit symbols)
   spelling = symbols[start..]
   for done, symbol in spelling {
     invariant size <= done * max_glyph_size, text[..size] == @text_of(spelling[..done])

@@ -14,7 +14,7 @@ pub const end: u8 = 0
 // Does nothing, so that longer text can take several steps.
 pub const next: u8 = 1
 
-// Writes the count in decimal.
+// Writes the count, in the style of the routine's language.
 pub const write_count: u8 = 2
 
 // `write_string argument` writes a text argument, or a person's name.
@@ -49,6 +49,9 @@ pub const use_count: u8 = 10
 // step.
 pub const by_exact_count: u8 = 11
 pub const exact_pair_size = 16
+
+// Like `write_count`, with no separators. Only version 3 has it.
+pub const write_ungrouped: u8 = 12
 
 pub const max_text_size = 255
 

@@ -20,7 +20,7 @@ pub type Kind =
   | end
   // Its number is a size, and that many bytes follow.
   | text
-  // Its number is a parameter.
+  // Its number is twice a parameter, plus 1 if that's ungrouped.
   | show
   // Its number is a noun, and the optional names of a count and a case follow.
   | name
@@ -51,6 +51,8 @@ pub fn Drafts.new() -> Drafts { Drafts {} }
 // Returns every name that a translation has used, of any kind, and its number.
 pub fn Drafts.names(self) -> read Map<Text, Size> { @writer.names }
 
+pub fn Drafts.needs_version3(self) -> Bool { @writer.needs_version3 }
+
 pub fn Drafts.add_message(edit self, language: Str, name: Str, parts: [Part]) {
   if not nests_within(parts, max_choice_depth) { return @refuse(language, name) }
   @writer.start(name)
@@ -79,7 +81,7 @@ fn nests_within(parts: [Part], depth: Size) -> Bool {
   parts.all(part => match part {
     :by_count(_, choice) => choice_nests_within(choice, depth)
     :by_case(choice) | :by_gender(_, choice) => choice_nests_within(choice, depth)
-    :text(_) | :show(_) | :name(_, _) => true
+    :text(_) | :show(_) | :show_ungrouped(_) | :name(_, _) => true
   })
 }
 
@@ -89,7 +91,7 @@ fn choice_nests_within<K>(choice: Choice<K>, depth: Size) -> Bool {
     and choice.forms.all(form => nests_within(form.parts, depth - 1))
 }
 
-type Writer { names: Map<Text, Size> = Map(), bytes: List<u8> = [] }
+type Writer { names: Map<Text, Size> = Map(), bytes: List<u8> = [], needs_version3: Bool = false }
 
 fn Writer.start(edit self, name: Str) {
   @bytes.clear()
@@ -129,7 +131,11 @@ fn Writer.sequence(edit self, parts: [Part]) {
     is_last = index == parts.size - 1
     match part {
       :text(words) => @text(words)
-      :show(parameter) => @start_part(:show, @name(parameter))
+      :show(parameter) => @start_part(:show, 2 * @name(parameter))
+      :show_ungrouped(parameter) => {
+        @needs_version3 = true
+        @start_part(:show, 2 * @name(parameter) + 1)
+      }
       :name(noun, inflection) => {
         @start_part(:name, @noun(noun))
         @optional_name(inflection.count)
@@ -216,7 +222,7 @@ fn Writer.written_terms(edit self, parts: [Part]) {
       :name(:term(name), _) => @number(@name(name) + 1)
       :by_count(_, choice) => @written_terms_in(choice)
       :by_case(choice) | :by_gender(_, choice) => @written_terms_in(choice)
-      :text(_) | :show(_) | :name(:parameter(_), _) => {}
+      :text(_) | :show(_) | :show_ungrouped(_) | :name(:parameter(_), _) => {}
     }
   }
 }

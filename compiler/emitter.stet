@@ -75,7 +75,7 @@ fn Emitter.sequence(edit self, is_last: Bool) fails Problem {
     match kind {
       :end => break
       :text => @out.text(@draft.text(number))
-      :show => @show(number)
+      :show => if number % 2 == 0 { @show(number / 2) } else { @show_ungrouped(number / 2) }
       :name => {
         count = @draft.optional()
         case = @draft.optional()
@@ -103,6 +103,11 @@ fn Emitter.show(edit self, name: Size) fails Problem {
       @out.instruction(opcodes.write_term, [opcodes.argument_noun(index), asked])
     }
   }
+}
+
+fn Emitter.show_ungrouped(edit self, name: Size) fails Problem {
+  @use_count(name)
+  @out.instruction(opcodes.write_ungrouped)
 }
 
 fn Emitter.write_term(edit self, noun: Size, count: Size?, case: Size?) fails Problem {

@@ -47,7 +47,8 @@ pub fn link(take source: Source) -> List<u8> fails Mistake {
 
 // The oldest that can hold the source, so that as many games as possible can load it.
 fn version_for(source: Source) -> u8 {
-  uses_numbers = source.languages.any(language => language.style is not none)
+  uses_numbers =
+    source.drafts.needs_version3() or source.languages.any(language => language.style is not none)
   if uses_numbers { layout.numbers_version } else { layout.base_version }
 }
 

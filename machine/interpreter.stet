@@ -171,7 +171,12 @@ inline fn Machine.run(
       opcodes.end => return
       opcodes.next => continue
       opcodes.write_count => {
-        write_count(language, count, edit output, edit buffer)
+        write_count(language, count, is_grouped: true, edit output, edit buffer)
+        prove next == some((Frame { ..frame, at: code.at, count }, @reading(output)))
+        continue
+      }
+      opcodes.write_ungrouped => {
+        write_count(language, count, is_grouped: false, edit output, edit buffer)
         prove next == some((Frame { ..frame, at: code.at, count }, @reading(output)))
         continue
       }
@@ -212,8 +217,14 @@ inline fn Machine.run(
   }
 }
 
-inline fn write_count(language: Language, count: Int, edit output: Output, edit buffer: [u8]) {
-  spec shown = style_of(language).shown(Number { units: count })
+inline fn write_count(
+  language: Language,
+  count: Int,
+  is_grouped: Bool,
+  edit output: Output,
+  edit buffer: [u8],
+) {
+  spec shown = style_of(language).shown(Number { units: count }, is_grouped)
   proved require output.is_in(buffer)
   claim if succeeds {
     output.adds(old output, shown) and output.is_in(buffer)
@@ -222,7 +233,7 @@ inline fn write_count(language: Language, count: Int, edit output: Output, edit 
   }
 
   if language.style is some(style) {
-    output = output.with_styled_number(edit buffer, style, Number { units: count })
+    output = output.with_styled_number(edit buffer, style, Number { units: count }, is_grouped)
   } else {
     output.write_number(edit buffer, count)
   }

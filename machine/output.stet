@@ -136,15 +136,16 @@ pub fn Output.with_styled_number(
   edit buffer: [u8],
   style: Style,
   number: Number,
+  is_grouped: Bool,
 ) -> Output fails TooLong | Damaged {
-  spec shown = style.shown(number)
+  spec shown = style.shown(number, is_grouped)
   claim if succeeds { result.adds(self, shown) }
   claim if @is_in(old buffer) {
     if succeeds { result.is_in(buffer) } else { not @given.add(shown).is_writable }
   }
 
   var longer = self, text = [u8(0); number_styles.max_text_size]
-  size = style.put(edit text, number)
+  size = style.put(edit text, number, is_grouped)
   longer.write(edit buffer, text[..size])
   longer
 }

@@ -135,8 +135,10 @@ spec fn Call.instruction(self, opcode: u8, frame: Frame, reading: Reading) -> (F
   language = try @catalog.languages.get(frame.language)
   match opcode {
     opcodes.next => (frame, reading)
-    opcodes.write_count =>
-      (frame, reading.write(style_of(language).shown(Number { units: frame.count })))
+    opcodes.write_count | opcodes.write_ungrouped => {
+      is_grouped = opcode == opcodes.write_count
+      (frame, reading.write(style_of(language).shown(Number { units: frame.count }, is_grouped)))
+    }
     opcodes.write_string => {
       (index, at) = try operand_at(bytes, frame.at)
       match @arguments.get(index) {

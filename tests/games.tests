@@ -124,7 +124,7 @@ pub fn invent_style(edit rng: Rng) -> NumberStyle {
 fn made_plain(parts: [Part]) -> List<Part> {
   parts.map(part => match part {
     :text(_) | :name(_, _) => part
-    :show(_) => source.text("#")
+    :show(_) | :show_ungrouped(_) => source.text("#")
     :by_gender(noun, _) => Part.name(noun, source.Inflection { count: "count" })
     :by_case(choice) => Part.by_case(plain_choice(choice.forms, choice.otherwise))
     :by_count(count, choice) => {
@@ -255,6 +255,7 @@ fn Translator.part(self, edit rng: Rng, depth: Int) -> Part? {
       item = if items.size == 1 { items[0] } else { pick(edit rng, items) }
       source.item(item, case, maybe(edit rng, counts))
     }
+    3 if @variety is :numeric => source.show_ungrouped(try maybe(edit rng, counts))
     5 | 6 if not counts.is_empty() => {
       exact = @exact_counts(edit rng).map(count => CountKey.exactly(count))
       keys = exact + Category.all.map(category => CountKey.category(category))

@@ -39,6 +39,8 @@ fn Model.read_part(edit self, part: Part, scope: Scope) -> Text {
       :text(words) | :person(words, _) => words
       :item(_) => @read_part(:name(:parameter(name), Inflection {}), scope)
     }
+    :show_ungrouped(name) =>
+      shown(@count(name, scope), NumberStyle { ..@style(scope), grouping: none })
     :name(noun, inflection) => {
       @terms_written += 1
       term = @term(noun, scope)

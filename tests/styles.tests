@@ -1,5 +1,5 @@
 import parley { Catalog, Fallback }
-import parley/source { Grouping, NumberStyle, Part, Source, show, term, text }
+import parley/source { Grouping, NumberStyle, Part, Source, show, show_ungrouped, term, text }
 import ./helpers { english_style, load, mistake_in, say, velmic_style }
 
 const languages: List<Text> = ["English", "Velmic", "Saelic", "Orrish"]
@@ -30,6 +30,18 @@ test "each language shows a count in its own style" {
   expect scores(show("n"), 1234) == ["1,234", "1234", "१,२३४", "1234"]
   expect scores(show("n"), -1_234_567) == ["-1,234,567", "−1.234.567", "-१२,३४,५६७", "-1234567"]
   expect scores(show("n"), Int.min_value())[0] == "-9,223,372,036,854,775,808"
+}
+
+test "an ungrouped number keeps the rest of its style" {
+  expect scores(show_ungrouped("n"), 2027) == ["2027", "2027", "२०२७", "2027"]
+  expect scores(show_ungrouped("n"), -12_345) == ["-12345", "−12345", "-१२३४५", "-12345"]
+}
+
+test "only a number can be shown ungrouped" {
+  var texts = with_score(show("n"))
+  texts.declare("year", [("when", each(:text, :item, :person))])
+  texts.add_message("Velmic", "year", [show_ungrouped("when")])
+  expect mistake_in(texts) == `Velmic: year: the parameter "when" isn't a count`
 }
 
 test "a borrowed term shows its count in the style that it was written for" {

@@ -11,13 +11,14 @@ test "a block that uses none of them is still of version 2" (seed: u64) {
   expect version_of(games.invent(edit rng, each(:narrow, :wide)).source()) == 2
 }
 
-type Novelty = | style
+type Novelty = style | ungrouped
 
 test "any one of them makes it version 3, even if nothing reaches it" {
   var texts = Source()
   texts.add_language("common")
   match each(Novelty.all) {
     :style => texts.add_language("new", style: NumberStyle {})
+    :ungrouped => texts.add_term("common", "year", [source.show_ungrouped("count")])
   }
 
   expect version_of(texts) == 3
