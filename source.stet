@@ -14,6 +14,7 @@ import ./compiler/mistakes
 pub type Category = plural_rules.Category
 pub type Rule = plural_rules.Rule
 pub type Condition = plural_rules.Condition
+pub type Subject = plural_rules.Subject
 pub type Modulus = plural_rules.Modulus
 pub type NumberStyle = number_styles.NumberStyle
 pub type Grouping = number_styles.Grouping
@@ -86,13 +87,14 @@ pub fn Source.add_term(
 // It frees the translations as it goes. To keep the Source, write `(copy texts).compile()`.
 pub fn Source.compile(take self) -> List<u8> fails Mistake { linker.link(self) }
 
-// A rule holds when all of its conditions do. For "or", give a category several rules.
+// A rule holds when all of its conditions do. For "or", give a category several rules. One that
+// tests neither the places nor the fraction never takes a number that has places.
 pub fn rule(category: Category, take conditions: List<Condition>) -> Rule {
   Rule { category, conditions }
 }
 
-// Holds if the count, without its sign, is from `low` to `high` inclusive. With `modulo`, it tests
-// the remainder instead.
+// Holds if the count or a decimal's whole part, without its sign, is from `low` to `high`
+// inclusive. With `modulo`, it tests the remainder instead.
 pub fn count_in(low: Size, high: Size, modulo: Modulus? = none) -> Condition {
   require low <= high
 
@@ -103,6 +105,32 @@ pub fn count_not_in(low: Size, high: Size, modulo: Modulus? = none) -> Condition
   require low <= high
 
   Condition { modulus: modulo, low, high, is_negated: true }
+}
+
+// These test the number of places, which is 2 for 1.50 and 0 for a count.
+pub fn places_in(low: Size, high: Size, modulo: Modulus? = none) -> Condition {
+  require low <= high
+
+  Condition { ..count_in(low, high, modulo), subject: :places }
+}
+
+pub fn places_not_in(low: Size, high: Size, modulo: Modulus? = none) -> Condition {
+  require low <= high
+
+  Condition { ..count_not_in(low, high, modulo), subject: :places }
+}
+
+// These test the fraction's digits as a whole number, which is 50 for 1.50 and 0 for a count.
+pub fn fraction_in(low: Size, high: Size, modulo: Modulus? = none) -> Condition {
+  require low <= high
+
+  Condition { ..count_in(low, high, modulo), subject: :fraction }
+}
+
+pub fn fraction_not_in(low: Size, high: Size, modulo: Modulus? = none) -> Condition {
+  require low <= high
+
+  Condition { ..count_not_in(low, high, modulo), subject: :fraction }
 }
 
 // A piece of a translation. Make one with the functions below.

@@ -9,7 +9,20 @@ pub type Places = Int where 0 <= it <= 9
 // 150 units with 2 places is 1.50. A count has no places.
 pub data Number { units: Int, places: Places = 0 }
 
+pub inline fn Number.new(units: Int, places: Places = 0) -> Number { Number { units, places } }
+
 inline fn Number.magnitude(self) -> u64 { u64(i128(@units).abs()) }
+
+// Returns the whole part and the fraction's digits, with no sign.
+pub inline fn Number.split(self) -> (u64, u64) {
+  spec magnitude = max(@units, -@units)
+  claim result.0 == magnitude / 10.power(@places) and result.1 == magnitude % 10.power(@places)
+
+  // A count needs no division.
+  if @places == 0 { return (@magnitude(), 0) }
+  scale = powers_of_ten[@places]
+  (@magnitude() / scale, @magnitude() % scale)
+}
 
 // A digit's value, or one of the three below.
 pub type Symbol = u8 where it < symbol_count

@@ -5,10 +5,11 @@
 // which is its slot, worked out in advance. The rules follow, as a series of numbers:
 //
 //   how many rules there are, and for each: its slot and how many conditions it has,
-//   and for each of those: the modulus or 0, low, high, and 1 if it's negated or else 0
+//   and for each of those: the modulus or 0, low, high, and twice its Subject, plus 1 if it's negated
 
 must only panic explicitly
 
+import ./numbers { Number }
 import ./packed { Damaged, Reader, put_number }
 
 const small_count_limit = 256
@@ -17,27 +18,54 @@ pub type Category = zero | one | two | few | many | other
 
 pub type Modulus = Size where it >= 1
 
-// Tests whether a count, or its remainder, is from `low` to `high` inclusive.
-pub data Condition { modulus: Modulus?, low: Size, high: Size, is_negated: Bool }
+// A number's whole part, its number of places, or its fraction's digits as a whole number. None has
+// a sign.
+pub type Subject = whole | places | fraction
+
+// Tests whether the subject, or its remainder, is from `low` to `high` inclusive.
+pub data Condition {
+  subject: Subject = :whole,
+  modulus: Modulus?,
+  low: Size,
+  high: Size,
+  is_negated: Bool,
+}
 
 pub data Rule { category: Category, conditions: List<Condition> }
 
+// Only a rule with such conditions can take a number that has places.
+pub fn are_for_decimals(conditions: [Condition]) -> Bool {
+  conditions.any(condition => condition.subject is not :whole)
+}
+
 // What the rules mean.
-pub spec fn category_by(rules: [Rule], count: Int) -> Category {
-  if rules.find_where(rule => all_hold(rule.conditions, count)) is some(first) {
+pub spec fn category_by(rules: [Rule], number: Number) -> Category {
+  if rules.find_where(rule => takes(rule.conditions, number)) is some(first) {
     rules[first].category
   } else {
     :other
   }
 }
 
-pub spec fn all_hold(conditions: [Condition], count: Int) -> Bool {
-  every condition in conditions { is_inside(condition, count) != condition.is_negated }
+pub spec fn takes(conditions: [Condition], number: Number) -> Bool {
+  all_hold(conditions, number)
+    and (number.places == 0
+      or any condition in conditions { condition.subject is :places | :fraction })
 }
 
-pub spec fn is_inside(condition: Condition, count: Int) -> Bool {
-  magnitude = max(count, -count)
-  tested = if condition.modulus is some(modulus) { magnitude % modulus } else { magnitude }
+pub spec fn all_hold(conditions: [Condition], number: Number) -> Bool {
+  every condition in conditions { is_inside(condition, number) != condition.is_negated }
+}
+
+pub spec fn is_inside(condition: Condition, number: Number) -> Bool {
+  magnitude = max(number.units, -number.units)
+  subject: Int = match condition.subject {
+    :whole => magnitude / 10.power(number.places)
+    :places => number.places
+    :fraction => magnitude % 10.power(number.places)
+  }
+
+  tested = if condition.modulus is some(modulus) { subject % modulus } else { subject }
   condition.low <= tested <= condition.high
 }
 
@@ -54,8 +82,8 @@ pub fn categories(rules: [Rule]) -> List<Category> {
 // A rule with its category's slot in place of the category.
 data Clause { slot: u8, conditions: List<Condition> }
 
-spec fn slot_by(clauses: [Clause], count: Int) -> Int {
-  if clauses.find_where(clause => all_hold(clause.conditions, count)) is some(first) {
+spec fn slot_by(clauses: [Clause], number: Number) -> Int {
+  if clauses.find_where(clause => takes(clause.conditions, number)) is some(first) {
     clauses[first].slot
   } else {
     0
@@ -63,8 +91,8 @@ spec fn slot_by(clauses: [Clause], count: Int) -> Int {
 }
 
 fn clauses_of(rules: [Rule]) -> List<Clause> {
-  claim every count: Int {
-    categories(rules).get(slot_by(result, count)) == category_by(rules, count)
+  claim every number: Number {
+    categories(rules).get(slot_by(result, number)) == category_by(rules, number)
   }
 
   slots = categories(rules)
@@ -80,11 +108,11 @@ fn clauses_of(rules: [Rule]) -> List<Clause> {
 pub fn compile(rules: [Rule]) -> List<u8> {
   claim result.size > small_count_limit
   claim every count in 0..small_count_limit {
-    categories(rules).get(result[count]) == category_by(rules, count)
+    categories(rules).get(result[count]) == category_by(rules, Number(count))
   }
 
   clauses = clauses_of(rules)
-  var code = List.filled_by(small_count_limit, count => evaluate(clauses, count))
+  var code = List.filled_by(small_count_limit, count => evaluate(clauses, Number(count)))
   put_number(edit code, clauses.size)
   for clause in clauses {
     put_number(edit code, clause.slot)
@@ -93,7 +121,7 @@ pub fn compile(rules: [Rule]) -> List<u8> {
       put_number(edit code, condition.modulus else 0)
       put_number(edit code, condition.low)
       put_number(edit code, condition.high)
-      put_number(edit code, Int(condition.is_negated))
+      put_number(edit code, 2 * Int(condition.subject) + Int(condition.is_negated))
     }
   }
 
@@ -108,7 +136,9 @@ fn read_clauses(edit code: Reader) -> List<Clause> fails Damaged {
       modulus = Modulus.of(code.number())
       low = code.number()
       high = code.number()
-      Condition { modulus, low, high, is_negated: code.number() == 1 }
+      kind = code.number()
+      subject = Subject.all.get(kind / 2) else fail Damaged {}
+      Condition { subject, modulus, low, high, is_negated: kind % 2 == 1 }
     })
 
     Clause { slot: u8(slot), conditions }
@@ -126,14 +156,15 @@ pub type Plurals {
 }
   claim every count in small_count_limit..1 << 32 {
     slot = @large_slots[count % @period]
-    slot == undecided or slot == slot_by(@clauses, count)
+    slot == undecided or slot == slot_by(@clauses, Number(count))
   }
 
-// A count's slot, found without the table for large ones.
-pub spec fn Plurals.plain_slot(self, count: Int) -> Int {
+// A number's slot, found without the table for large ones.
+pub spec fn Plurals.plain_slot(self, number: Number) -> Int {
   claim 0 <= result < 256
 
-  if 0 <= count < small_count_limit { @small_slots[count] } else { slot_by(@clauses, count) }
+  is_small = number.places == 0 and 0 <= number.units < small_count_limit
+  if is_small { @small_slots[number.units] } else { slot_by(@clauses, number) }
 }
 
 const max_period = 200
@@ -150,7 +181,7 @@ pub fn Plurals.read(edit code: Reader) -> Plurals fails Damaged {
 
 // Makes large counts quicker, by going through the rules up to `max_period` times now.
 pub fn Plurals.tabulate(edit self) {
-  claim every count: Int { @plain_slot(count) == (old self).plain_slot(count) }
+  claim every number: Number { @plain_slot(number) == (old self).plain_slot(number) }
 
   period = period_of(@clauses)
   var large_slots = [undecided; max_period]
@@ -162,27 +193,34 @@ pub fn Plurals.tabulate(edit self) {
   @large_slots = large_slots
 }
 
-// A negative count goes with its positive.
-pub inline fn Plurals.slot_of(self, count: Int) -> Size {
-  claim result == @plain_slot(count)
+// A negative number goes with its positive.
+pub inline fn Plurals.slot_of(self, number: Number) -> Size {
+  claim result == @plain_slot(number)
 
-  if 0 <= count < small_count_limit { return @small_slots[count] }
-  if u32.of(count) is some(large) {
-    slot = @large_slots[large % u32(@period)]
-    if slot != undecided { return slot }
+  if number.places == 0 {
+    if 0 <= number.units < small_count_limit { return @small_slots[number.units] }
+    if u32.of(number.units) is some(large) {
+      slot = @large_slots[large % u32(@period)]
+      if slot != undecided { return slot }
+    }
   }
 
-  evaluate(@clauses, count)
+  evaluate(@clauses, number)
 }
 
-fn evaluate(clauses: [Clause], count: Int) -> u8 {
-  claim result == slot_by(clauses, count)
+fn evaluate(clauses: [Clause], number: Number) -> u8 {
+  claim result == slot_by(clauses, number)
 
-  magnitude = u64(i128(count).abs())
-  first = clauses.find_where(clause => clause.conditions.all(condition => {
-    tested = if condition.modulus is some(modulus) { magnitude % u64(modulus) } else { magnitude }
-    (u64(condition.low) <= tested <= u64(condition.high)) != condition.is_negated
-  }))
+  (whole, fraction) = number.split()
+  subjects = [whole, u64(number.places), fraction]
+  first = clauses.find_where(clause => {
+    if number.places > 0 and not are_for_decimals(clause.conditions) { return false }
+    clause.conditions.all(condition => {
+      subject = subjects[Int(condition.subject)]
+      tested = if condition.modulus is some(modulus) { subject % u64(modulus) } else { subject }
+      (u64(condition.low) <= tested <= u64(condition.high)) != condition.is_negated
+    })
+  })
 
   if first is some(index) { clauses[index].slot } else { 0 }
 }
@@ -193,6 +231,7 @@ fn period_of(clauses: [Clause]) -> Period {
   var period: Period = 1
   for clause in clauses {
     for condition in clause.conditions {
+      if condition.subject is not :whole { continue }
       modulus = condition.modulus else continue
       period =
         common_multiple(period, modulus) else common_multiple(period, modulus.gcd(100)) else period
@@ -211,7 +250,9 @@ fn common_multiple(period: Period, factor: Int) -> Period? {
 fn slot_for_all(clauses: [Clause], remainder: Int, period: Period) -> u8 {
   require 0 <= remainder < period
   claim every count in small_count_limit..1 << 32 {
-    if count % period == remainder { result == undecided or result == slot_by(clauses, count) }
+    if count % period == remainder {
+      result == undecided or result == slot_by(clauses, Number(count))
+    }
   }
 
   for clause in clauses {
@@ -227,7 +268,7 @@ fn holds_for_all(conditions: [Condition], remainder: Int, period: Period) -> Boo
   require 0 <= remainder < period
   claim every count in small_count_limit..1 << 32 {
     if count % period == remainder and result is some(holds) {
-      holds == all_hold(conditions, count)
+      holds == all_hold(conditions, Number(count))
     }
   }
 
@@ -248,10 +289,11 @@ fn is_inside_for_all(condition: Condition, remainder: Int, period: Period) -> Bo
   require 0 <= remainder < period
   claim every count in small_count_limit..1 << 32 {
     if count % period == remainder and result is some(inside) {
-      inside == is_inside(condition, count)
+      inside == is_inside(condition, Number(count))
     }
   }
 
+  if condition.subject is not :whole { return condition.low == 0 }
   modulus = condition.modulus else {
     if condition.high < small_count_limit { return false }
     is_open = condition.low <= small_count_limit and condition.high >= u32.max_value()

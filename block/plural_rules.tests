@@ -1,4 +1,5 @@
 import random
+import ./numbers { Places }
 
 fn loaded(rules: [Rule]) -> Plurals {
   bytes = compile(rules)
@@ -9,8 +10,8 @@ fn loaded(rules: [Rule]) -> Plurals {
   plurals
 }
 
-fn category_of(rules: [Rule], count: Int) -> Category {
-  categories(rules)[loaded(rules).slot_of(count)]
+fn category_of(rules: [Rule], units: Int, places: Places = 0) -> Category {
+  categories(rules)[loaded(rules).slot_of(Number(units, places))]
 }
 
 fn ending(modulus: Modulus, low: Size, high: Size, is_negated: Bool = false) -> Condition {
@@ -46,9 +47,16 @@ test "the first rule that holds wins" {
   expect category_of([], 1) == :other
 }
 
-fn as_written(rules: [Rule], count: Int) -> Category {
-  first = rules.first_where(rule => rule.conditions.all(condition => {
-    var tested = i128(count).abs()
+fn as_written(rules: [Rule], units: Int, places: Places = 0) -> Category {
+  usable =
+    rules.filter(rule => places == 0 or not rule.conditions.all(one => one.subject is :whole))
+  first = usable.first_where(rule => rule.conditions.all(condition => {
+    var tested: i128 = match condition.subject {
+      :whole => i128(units).abs() / 10.pow(places)
+      :places => places
+      :fraction => i128(units).abs() % 10.pow(places)
+    }
+
     if condition.modulus is some(modulus) { tested %= modulus }
     is_outside = tested < condition.low or tested > condition.high
     if condition.is_negated { is_outside } else { not is_outside }
@@ -59,7 +67,9 @@ fn as_written(rules: [Rule], count: Int) -> Category {
 
 test "compiled rules agree with the rules as written" (rules: List<Rule>, drawn: Int, small: u8) {
   count = each(drawn, Int(small), -Int(small), small_count_limit + Int(small))
-  expect category_of(rules, count) == as_written(rules, count)
+  for places in [0, 1, 2, 9] {
+    expect category_of(rules, count, places) == as_written(rules, count, places)
+  }
 }
 
 const moduli = [0, 0, 1, 3, 7, 10, 10, 12, 100, 100, 199, 250, 1000, 1_000_000]
@@ -72,7 +82,14 @@ test "large counts agree too, under rules such as languages have" (seed: u64) {
       low = rng.below(bounds.size)
       high = min(low + rng.below(if rng.below(2) == 0 { 2 } else { bounds.size }), bounds.size - 1)
       modulus = Modulus.of(moduli[rng.below(moduli.size)])
-      Condition { modulus, low: bounds[low], high: bounds[high], is_negated: rng.below(3) == 0 }
+      subject = Subject.all.get(rng.below(8)) else :whole
+      Condition {
+        subject,
+        modulus,
+        low: bounds[low],
+        high: bounds[high],
+        is_negated: rng.below(3) == 0,
+      }
     })
 
     Rule { category: Category.all[rng.below(Category.all.size)], conditions }
@@ -81,7 +98,7 @@ test "large counts agree too, under rules such as languages have" (seed: u64) {
   plurals = loaded(rules)
   for start in [200, 950, 999_950, (1 << 32) - 150, rng.below(1 << 32)] {
     for count in start..start + max_period {
-      expect categories(rules)[plurals.slot_of(count)] == as_written(rules, count)
+      expect categories(rules)[plurals.slot_of(Number(count))] == as_written(rules, count)
     }
   }
 }

@@ -1,5 +1,6 @@
 // Decides which form each slot of a choice by count leads to.
 
+import ../block/numbers { Number }
 import ../block/opcodes { count_slot, plural_mark }
 import ../block/plural_rules { Category, Rule, category_by }
 import ./assembler { Assembler, Choice }
@@ -23,7 +24,7 @@ pub data CountForms {
 // `other`.
 spec fn CountForms.winner(self, rules: [Rule], count: Int) -> u64 {
   if 0 <= count < @direct_size and @exact[count] is some(entry) { return entry }
-  category = category_by(rules, count)
+  category = category_by(rules, Number(count))
   if @plural[Int(category)] is some(entry) { return entry }
   if category is :other { @otherwise } else { @otherwise | plural_mark }
 }
@@ -42,7 +43,7 @@ pub fn CountForms.write(
   claim every rules: List<Rule> {
     every count: Int {
       every plural_slot, category in categories {
-        is_right = category == category_by(rules, count)
+        is_right = category == category_by(rules, Number(count))
           and (not 0 <= count < @direct_size or plural_code.get(count) == plural_slot)
         if is_right and not out.is_too_long {
           out.entry(choice, count_slot(@direct_size, count, plural_slot)) == @winner(rules, count)

@@ -4,6 +4,7 @@
 // language's routines together, and a game reads only one language.
 
 import ../block/layout { Section, Writer }
+import ../block/plural_rules { are_for_decimals }
 import ../source { Source }
 import ./declension { Declined, Decliner }
 import ./drafts { Cursor, Header, Shelf }
@@ -47,8 +48,10 @@ pub fn link(take source: Source) -> List<u8> fails Mistake {
 
 // The oldest that can hold the source, so that as many games as possible can load it.
 fn version_for(source: Source) -> u8 {
-  uses_numbers =
-    source.drafts.needs_version3() or source.languages.any(language => language.style is not none)
+  uses_numbers = source.drafts.needs_version3() or source.languages.any(language => {
+    language.style is not none or language.plurals.any(rule => are_for_decimals(rule.conditions))
+  })
+
   if uses_numbers { layout.numbers_version } else { layout.base_version }
 }
 

@@ -161,7 +161,7 @@ inline fn Machine.run(
     slot = match code.byte() {
       opcodes.by_count => {
         direct = Int(code.byte())
-        if 0 <= count < direct { count } else { direct + language.plurals.slot_of(count) }
+        if 0 <= count < direct { count } else { direct + language.plurals.slot_of(Number(count)) }
       }
       opcodes.by_case => language.case_slots.get(case) else fail Damaged {}
       opcodes.by_gender => {
@@ -349,7 +349,7 @@ inline fn choose(edit code: Code, slot: Int, edit output: Output, edit buffer: [
 inline fn tally(bytes: [u8], term: Term, distance: u16, count: Int, case: Size) -> u8
     fails Damaged {
   row = term.language.case_slots.get(case) else fail Damaged {}
-  cell = row * (bytes[term.start] / 2) + term.language.plurals.slot_of(count)
+  cell = row * (bytes[term.start] / 2) + term.language.plurals.slot_of(Number(count))
   bytes.get(term.start + distance + cell) else fail Damaged {}
 }
 
@@ -362,7 +362,7 @@ inline fn write_declined(
   edit output: Output,
   edit buffer: [u8],
 ) -> u64 {
-  spec column = term.language.plurals.plain_slot(count)
+  spec column = term.language.plurals.plain_slot(Number(count))
   spec declined = if term.language.case_slots.get(case) is some(row) {
     declined_at(bytes, term.start, row, column)
   } else {
@@ -383,7 +383,7 @@ inline fn write_declined(
   row_size = Int(code.byte())
   output.write(edit buffer, code.text())
   row = term.language.case_slots.get(case) else fail Damaged {}
-  entry = code.near_entry(row * row_size + 2 * term.language.plurals.slot_of(count))
+  entry = code.near_entry(row * row_size + 2 * term.language.plurals.slot_of(Number(count)))
   code.at += Int(entry >> opcodes.mark_bits)
   code.check()
   output.write(edit buffer, code.text())

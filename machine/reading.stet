@@ -159,7 +159,7 @@ spec fn Call.instruction(self, opcode: u8, frame: Frame, reading: Reading) -> (F
     opcodes.by_exact_count =>
       (Frame { ..frame, at: try exact_form_at(bytes, frame.at, frame.count) }, reading)
     opcodes.by_count => {
-      plural_slot = language.plurals.plain_slot(frame.count)
+      plural_slot = language.plurals.plain_slot(Number(frame.count))
       slot = opcodes.count_slot(byte_at(bytes, frame.at), frame.count, plural_slot)
       follow(frame, try choice_at(bytes, frame.at + 1, slot), reading)
     }
@@ -198,7 +198,7 @@ spec fn Call.write_term(self, frame: Frame, reading: Reading) -> (Frame, Reading
   if byte_at(bytes, term.shape) != opcodes.has_steps {
     language = try @catalog.languages.get(term.language)
     row = try language.case_slots.get(inner.case)
-    column = language.plurals.plain_slot(inner.count)
+    column = language.plurals.plain_slot(Number(inner.count))
     declined = try declined_at(bytes, term.shape, row, column)
     distance = language.tally_distances.get(term.id) else 0
     counted = noted.count(try tally_at(bytes, term.shape, distance, row, column))

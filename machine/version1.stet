@@ -116,7 +116,7 @@ inline fn skip_by_count(edit code: Reader, language: Language, count: Int) -> Bo
   slot = if exact_counts.find(code.bytes, leb128.zigzag(count)) is some(index) {
     jumps.size - exact_counts.size + index
   } else {
-    language.plurals.slot_of(count)
+    language.plurals.slot_of(Number(count))
   }
 
   distance = jumps.get(code.bytes, slot)

@@ -73,7 +73,7 @@ fn with_own_rules(language_count: Size, rule_count: Size) -> List<u8> {
   finish(writer, names, rules)
 }
 
-// Wherever in the pattern a language's rules start, they read as one rule with many conditions.
+// Wherever in the pattern a language's rules start, they read alike.
 fn with_overlapping_rules(language_count: Size, pattern: [u8]) -> List<u8> {
   var writer = Writer()
   start = writer.add(pattern.repeat(600_000 / pattern.size))
@@ -112,6 +112,9 @@ fn main() {
   check("each has its own rules", loads, with_own_rules(1000, 50))
   check("short rules that overlap", refused, with_overlapping_rules(60_000, [0]))
   check("long rules that overlap", refused, with_overlapping_rules(50_000, [1, 0, 0xff, 0x7f]))
+  check("many rules that overlap", refused, with_overlapping_rules(50_000, [
+    0, 0, 1, 0, 0xff, 0x7f, 0,
+  ]))
 
   small_slots = List.filled(256, u8(0))
   empty_rules = small_slots + [0xa0, 0xc2, 0x1e] + List.filled(1_000_000, u8(0))

@@ -1,7 +1,7 @@
 // A game built before styles, decimals and ordinals loads only versions 1 and 2.
 
 import random
-import parley/source { NumberStyle, Source, show }
+import parley/source { NumberStyle, Source, fraction_not_in, places_in, rule }
 import ./games
 
 fn version_of(texts: Source) -> u8 { texts.compile()[4] }
@@ -11,13 +11,15 @@ test "a block that uses none of them is still of version 2" (seed: u64) {
   expect version_of(games.invent(edit rng, each(:narrow, :wide)).source()) == 2
 }
 
-type Novelty = style | ungrouped
+type Novelty = style | ungrouped | condition
 
 test "any one of them makes it version 3, even if nothing reaches it" {
   var texts = Source()
   texts.add_language("common")
   match each(Novelty.all) {
     :style => texts.add_language("new", style: NumberStyle {})
+    :condition =>
+      texts.add_language("new", [rule(:one, [each(places_in(0, 0), fraction_not_in(1, 1))])])
     :ungrouped => texts.add_term("common", "year", [source.show_ungrouped("count")])
   }
 
