@@ -1,7 +1,7 @@
 # Notes
 
 ## Open questions about the spec
-None.
+- **Should a choice that has only exact forms report a default plural?** Take "unrated" for exactly 0, and otherwise the number and a term. The ticket on numbers lists no fallback for the decimal (1, 0), "1 star". But the default stands in for "one" there, which has always been reported for a count of 1, and a decimal with no places reads as its count does. So it's reported, by rule 5. Silencing such choices would change what today's translations report.
 
 ## Rules that must always hold
 1. A form for the exact number beats one for its plural or ordinal category, which beats the default. An exact form goes by value, so 1.00 takes the one for 1.

@@ -11,9 +11,10 @@ part machine/proofs/borrowing, machine/proofs/running, machine/proofs/signatures
 import leb128
 import ./block/layout { Block, Section, reach }
 import ./block/number_styles { Style, plain_style }
-import ./block/numbers { Number }
+import ./block/numbers { Number, Places }
 import ./block/opcodes { ParameterKind }
 import ./block/packed { Damaged, Reader, Table }
+import ./block/plural_rules { Plurals }
 import ./machine/cutting
 import ./machine/languages { Language, Slot }
 import ./machine/output { Output, TooLong, Transcript, holds_text }
@@ -129,7 +130,13 @@ fn Catalog.id_at(self, index: Size) -> Id { Id { index, checksum: @block.checksu
 
 fn Catalog.owns(self, id: Id) -> Bool { id.checksum == @block.checksum }
 
-pub type Argument = count(Int) | text(Str) | item(TermId) | person(Str, GenderId?)
+pub type Argument =
+  | count(Int)
+  | text(Str)
+  | item(TermId)
+  | person(Str, GenderId?)
+  // A whole number, and 0 to 9 places. So 150 with 2 places is 1.50.
+  | decimal(Int, Int)
 
 pub data Report {
   // The text is `buffer[..written]`, in UTF-8.
@@ -170,7 +177,8 @@ pub fn Report.used_fallback(self) -> Bool { @fallback != Fallback {} }
 
 pub type FormatError =
   | foreign_id
-  // The position of the first argument that's missing, extra or of the wrong kind.
+  // The position of the first argument that's missing, extra or of the wrong kind, or is a decimal
+  // whose places aren't 0 to 9.
   | wrong_argument(Size)
   | untranslated_message
   | untranslated_item(TermId)

@@ -168,8 +168,8 @@ pub fn item(parameter: Str, take case: Text? = none, take count: Text? = none) -
   :name(:parameter(parameter), Inflection { case, count })
 }
 
-// Chooses by a count. A form for the exact number beats one for its category, which beats
-// `otherwise`, whatever order they're in.
+// Chooses by a count or a decimal. A form for its exact value beats one for its category, which
+// beats `otherwise`, whatever order they're in.
 pub fn by_count(count: Str, take forms: List<Form<CountKey>>, take otherwise: List<Part>) -> Part {
   :by_count(count, Choice { forms, otherwise })
 }

@@ -24,6 +24,15 @@ pub inline fn Number.split(self) -> (u64, u64) {
   (@magnitude() / scale, @magnitude() % scale)
 }
 
+// Returns the count that has the same value, as 1 does for 1.00.
+pub inline fn Number.as_count(self) -> Int? {
+  claim every count: Int { (result == count) == (count * 10.power(@places) == @units) }
+
+  if @places == 0 { return @units }
+  scale = Int(powers_of_ten[@places])
+  if @units % scale == 0 { @units / scale } else { none }
+}
+
 // A digit's value, or one of the three below.
 pub type Symbol = u8 where it < symbol_count
 

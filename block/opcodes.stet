@@ -5,8 +5,9 @@
 // empty, and then an opcode with its operands. A *text* is a byte that gives its size, and that
 // much UTF-8.
 //
-// A routine has one *count* at a time. A term's is the one that it was given, and a message starts
-// with its last count argument. No step leads backward.
+// A routine has one *count* at a time, which in version 3 may be a decimal. A term's is the one
+// that it was given, and a message starts with its last argument of the kind `count`. No step leads
+// backward.
 
 // Leaves the routine.
 pub const end: u8 = 0
@@ -25,6 +26,10 @@ pub const write_term: u8 = 4
 
 // `by_count size choice` has a slot for each count from 0 up to the byte `size`, and then one for
 // each of the language's plural categories (see plural_rules).
+//
+// A count with no exact form has just the entry that its category has, and one with an exact form
+// never does. A decimal such as 1.0 relies on that, since it shares 1's exact form, but may have
+// another category.
 pub const by_count: u8 = 5
 
 pub spec fn count_slot(size: Int, count: Int, plural_slot: Int) -> Int {
@@ -107,4 +112,4 @@ pub fn argument_noun(index: Size) -> Int { 2 * index + 1 }
 pub const max_term_depth = 64
 
 // A message's *signature* has a byte for each parameter, which is its kind's position here.
-pub type ParameterKind = count | text | item | person
+pub type ParameterKind = count | text | item | person | decimal

@@ -22,9 +22,14 @@ pub data CountForms {
 
 // An exact form beats a category's, which beats the default. That's marked, unless it's for
 // `other`.
-spec fn CountForms.winner(self, rules: [Rule], count: Int) -> u64 {
-  if 0 <= count < @direct_size and @exact[count] is some(entry) { return entry }
-  category = category_by(rules, Number(count))
+spec fn CountForms.winner(self, rules: [Rule], number: Number) -> u64 {
+  if number.as_count() is some(count)
+      and 0 <= count < @direct_size
+      and @exact[count] is some(entry) {
+    return entry
+  }
+
+  category = category_by(rules, number)
   if @plural[Int(category)] is some(entry) { return entry }
   if category is :other { @otherwise } else { @otherwise | plural_mark }
 }
@@ -37,7 +42,7 @@ pub fn CountForms.write(
   categories: [Category],
   plural_code: [u8],
 ) {
-  require choice.slot_count == @direct_size + categories.size
+  require choice.slot_count == @direct_size + categories.size, @has_distinct_exact_forms()
 
   // Whatever the count, the slot that the machine takes has the form that should win.
   claim every rules: List<Rule> {
@@ -46,7 +51,30 @@ pub fn CountForms.write(
         is_right = category == category_by(rules, Number(count))
           and (not 0 <= count < @direct_size or plural_code.get(count) == plural_slot)
         if is_right and not out.is_too_long {
-          out.entry(choice, count_slot(@direct_size, count, plural_slot)) == @winner(rules, count)
+          out.entry(choice, count_slot(@direct_size, count, plural_slot))
+            == @winner(rules, Number(count))
+        }
+      }
+    }
+  }
+
+  // So has the slot that a decimal takes, which is its value's only if that differs from the slot
+  // of the value's category.
+  claim every rules: List<Rule> {
+    every number: Number {
+      every plural_slot, category in categories {
+        if category == category_by(rules, number) and not out.is_too_long {
+          slot = if number.as_count() is some(count)
+              and 0 <= count < @direct_size
+              and plural_code.get(count) is some(of_count)
+              and of_count < categories.size
+              and out.entry(choice, count) == out.entry(choice, @direct_size + of_count) {
+            @direct_size + plural_slot
+          } else {
+            count_slot(@direct_size, number.as_count() else -1, plural_slot)
+          }
+
+          out.entry(choice, slot) == @winner(rules, number)
         }
       }
     }
@@ -59,6 +87,12 @@ pub fn CountForms.write(
 
     out.set_entry(choice, slot, @entry(slot, categories, plural_code))
   }
+}
+
+fn CountForms.has_distinct_exact_forms(self) -> Bool {
+  @exact[..@direct_size].all(
+    exact => Category.all.all(category => exact != @category_entry(category))
+  )
 }
 
 inline fn CountForms.entry(self, slot: Size, categories: [Category], plural_code: [u8]) -> u64 {

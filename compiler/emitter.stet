@@ -93,7 +93,7 @@ fn Emitter.sequence(edit self, is_last: Bool) fails Problem {
 fn Emitter.show(edit self, name: Size) fails Problem {
   index = @index_of(name)
   match @parameters[index].kind {
-    :count => {
+    :count | :decimal => {
       @use_count(name)
       @out.instruction(opcodes.write_count)
     }
@@ -245,7 +245,7 @@ fn Emitter.by_case(edit self, is_last: Bool) -> Bool fails Problem {
 }
 
 fn Emitter.by_gender(edit self, noun: Size, is_last: Bool) -> Bool fails Problem {
-  if noun % 2 == 1 and @kind_of(noun / 2) is :count | :text {
+  if noun % 2 == 1 and @kind_of(noun / 2) is :count | :decimal | :text {
     fail :has_no_gender(@text_of(noun / 2))
   }
 
@@ -312,7 +312,7 @@ inline fn Emitter.position_of(self, kind: NameKind, name: Size, declared: [Featu
 
 fn Emitter.use_count(edit self, name: Size) fails Problem {
   index = @index_of(name)
-  if @parameters[index].kind is not :count { fail :not_a_count(@text_of(name)) }
+  if @parameters[index].kind is not :count | :decimal { fail :not_a_count(@text_of(name)) }
   if @count != index { @out.instruction(opcodes.use_count, [index]) }
   @count = index
 }

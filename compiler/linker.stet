@@ -5,7 +5,7 @@
 
 import ../block/layout { Section, Writer }
 import ../block/plural_rules { are_for_decimals }
-import ../source { Source }
+import ../source { Language, Source }
 import ./declension { Declined, Decliner }
 import ./drafts { Cursor, Header, Shelf }
 import ./emitter { Emitter }
@@ -48,11 +48,16 @@ pub fn link(take source: Source) -> List<u8> fails Mistake {
 
 // The oldest that can hold the source, so that as many games as possible can load it.
 fn version_for(source: Source) -> u8 {
-  uses_numbers = source.drafts.needs_version3() or source.languages.any(language => {
-    language.style is not none or language.plurals.any(rule => are_for_decimals(rule.conditions))
-  })
-
+  uses_numbers = source.drafts.needs_version3()
+    or source.languages.any(needs_version3)
+    or source.declarations.any(
+      declaration => declaration.parameters.any(((_, kind)) => kind is :decimal)
+    )
   if uses_numbers { layout.numbers_version } else { layout.base_version }
+}
+
+fn needs_version3(language: Language) -> Bool {
+  language.style is not none or language.plurals.any(rule => are_for_decimals(rule.conditions))
 }
 
 // Returns the drafts by their language's id, and frees the rest.

@@ -5,10 +5,11 @@
 
 part of parley
 
-// The arguments are of the kinds that the message declares, and their ids are this catalog's.
+// The arguments are of the kinds that the message declares, their ids are this catalog's, and each
+// decimal has 0 to 9 places.
 spec fn Catalog.accepts(self, message: Size, arguments: [Argument]) -> Bool {
   kinds = @block.string(:signatures, message) catch _ { return false }
-  kinds == arguments.map(kind_of) and every argument in arguments { @has_ids_of(argument) }
+  kinds == arguments.map(kind_of) and every argument in arguments { @allows(argument) }
 }
 
 spec fn kind_of(argument: Argument) -> u8 {
@@ -17,25 +18,29 @@ spec fn kind_of(argument: Argument) -> u8 {
     :text(_) => ParameterKind.text
     :item(_) => ParameterKind.item
     :person(_, _) => ParameterKind.person
+    :decimal(_, _) => ParameterKind.decimal
   }))
 }
 
-spec fn Catalog.has_ids_of(self, argument: Argument) -> Bool {
+spec fn Catalog.allows(self, argument: Argument) -> Bool {
   match argument {
     :item(item) => item.id.checksum == @block.checksum
     :person(_, some(gender)) => gender.id.checksum == @block.checksum
+    :decimal(_, places) => 0 <= places <= 9
     :person(_, none) | :count(_) | :text(_) => true
   }
 }
 
 spec fn last_count(arguments: [Argument]) -> Int {
+  claim Int.min_value() <= result <= Int.max_value()
+
   last = arguments.last() else return 1
   if last is :count(count) { count } else { last_count(arguments[..arguments.size - 1]) }
 }
 
 // The kinds of a message's parameters, which its id carries so that a call needn't look them up.
 // It's a 1 and then a digit in base 4 for each, or else `long_signature`, for which each call
-// takes the slow way, if those wouldn't fit or the block is old.
+// takes the slow way, if those wouldn't fit, one is a decimal or the block is old.
 type Signature = u64
 
 const max_short_signature_size = 31
@@ -83,7 +88,7 @@ fn signature_of(kinds: [u8]) -> Signature {
 inline fn Catalog.signature_given(self, arguments: [Argument], edit count: Int) -> Signature {
   claim result != long_signature
   claim result == wrong_signature or result == signature_for(arguments.map(kind_of))
-  claim result == wrong_signature or every argument in arguments { @has_ids_of(argument) }
+  claim result == wrong_signature or every argument in arguments { @allows(argument) }
   claim result == wrong_signature or old count != 1 or count == last_count(arguments)
 
   if arguments.size > max_short_signature_size { return wrong_signature }
@@ -99,7 +104,7 @@ inline fn Catalog.signature_given(self, arguments: [Argument], edit count: Int) 
       :item(item) if @owns(item.id) => given = with_kind(given, :item)
       :person(_, gender) if @owns_gender(gender) => given = with_kind(given, :person)
       :text(_) => given = with_kind(given, :text)
-      :item(_) | :person(_, _) => return wrong_signature
+      :item(_) | :person(_, _) | :decimal(_, _) => return wrong_signature
     }
   }
 
@@ -122,6 +127,8 @@ fn Catalog.check_arguments(self, message: Size, arguments: [Argument]) -> Int fa
       :item(item) if @owns(item.id) => :item
       :person(_, gender) if @owns_gender(gender) => :person
       :item(_) | :person(_, _) => fail :foreign_id
+      :decimal(_, places) if Places.of(places) is not none => :decimal
+      :decimal(_, _) => fail :wrong_argument(index)
     }
 
     if kinds.get(index) != u8(Int(kind)) { fail :wrong_argument(index) }

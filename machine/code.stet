@@ -48,6 +48,12 @@ inline fn Code.near_entry(self, offset: Int) -> u64 fails Damaged {
   @bytes.load_le16(@at + offset)
 }
 
+// Returns an entry of the choice that this is at.
+inline fn Code.entry(self, slot: Int) -> u64 fails Damaged {
+  if @bytes[@at] != opcodes.far_choice { return @near_entry(1 + 2 * slot) }
+  @bytes.le64(@at + 1 + 8 * slot) else fail Damaged {}
+}
+
 inline fn Code.jump(edit self) { @at += @bytes.load_le16(@at) }
 
 inline fn Code.far_jump(edit self) fails Damaged { @skip(@bytes.load_le64(@at)) }
@@ -78,8 +84,9 @@ spec fn are_sound_pairs(bytes: [u8], pairs: Int, size: Int) -> Bool {
   }
 }
 
-// Returns where `by_exact_count` leads, given where its operand is.
-fn search_exact(bytes: [u8], start: Size, count: Int) -> Size fails Damaged {
+// Returns where `by_exact_count` leads, given where its operand is. `count` is none for a number
+// that isn't whole.
+fn search_exact(bytes: [u8], start: Size, count: Int?) -> Size fails Damaged {
   claim never panics
   claim terminates
   claim if succeeds { result > start and start <= bytes.size - reach }
@@ -104,6 +111,7 @@ fn search_exact(bytes: [u8], start: Size, count: Int) -> Size fails Damaged {
   size = code.operand()
   pairs = code.at
   code.skip(u64(size * opcodes.exact_pair_size))
+  sought = count else return code.at
   var low: Size = 0, high = size
   while low < high {
     invariant if are_sound_pairs(bytes, pairs, size) {
@@ -123,9 +131,9 @@ fn search_exact(bytes: [u8], start: Size, count: Int) -> Size fails Damaged {
       }
     }
 
-    if found < count {
+    if found < sought {
       low = middle + 1
-    } else if found > count {
+    } else if found > sought {
       high = middle
     } else {
       code.at = pair + 8

@@ -58,7 +58,7 @@ fn Catalog.interpret(
   machine.run(
     code.at,
     language,
-    count,
+    Number(count),
     opcodes.no_feature,
     opcodes.max_term_depth,
     edit output,
@@ -95,7 +95,7 @@ fn Machine.run_term(
   edit self,
   start: Size,
   language: Language,
-  count: Int,
+  count: Number,
   case: Size,
   depth: Size,
   take output: Output,
@@ -121,7 +121,7 @@ inline fn Machine.run(
   edit self,
   start: Size,
   language: Language,
-  first_count: Int,
+  first_count: Number,
   case: Size,
   depth: Size,
   edit output: Output,
@@ -159,10 +159,7 @@ inline fn Machine.run(
 
     // A choice gives a slot, and every other step goes straight on to the next.
     slot = match code.byte() {
-      opcodes.by_count => {
-        direct = Int(code.byte())
-        if 0 <= count < direct { count } else { direct + language.plurals.slot_of(Number(count)) }
-      }
+      opcodes.by_count => count_slot(edit code, language.plurals, count)
       opcodes.by_case => language.case_slots.get(case) else fail Damaged {}
       opcodes.by_gender => {
         gender = @gender(bytes, code.operand(), language)
@@ -204,7 +201,7 @@ inline fn Machine.run(
         continue
       }
       opcodes.by_exact_count => {
-        code.at = search_exact(bytes, code.at, count)
+        code.at = search_exact(bytes, code.at, count.as_count())
         continue
       }
       else => fail Damaged {}
@@ -219,12 +216,12 @@ inline fn Machine.run(
 
 inline fn write_count(
   language: Language,
-  count: Int,
+  count: Number,
   is_grouped: Bool,
   edit output: Output,
   edit buffer: [u8],
 ) {
-  spec shown = style_of(language).shown(Number { units: count }, is_grouped)
+  spec shown = style_of(language).shown(count, is_grouped)
   proved require output.is_in(buffer)
   claim if succeeds {
     output.adds(old output, shown) and output.is_in(buffer)
@@ -233,9 +230,11 @@ inline fn write_count(
   }
 
   if language.style is some(style) {
-    output = output.with_styled_number(edit buffer, style, Number { units: count }, is_grouped)
+    output = output.with_styled_number(edit buffer, style, count, is_grouped)
+  } else if count.places != 0 {
+    output = output.with_styled_number(edit buffer, plain_style, count, is_grouped)
   } else {
-    output.write_number(edit buffer, count)
+    output.write_number(edit buffer, count.units)
   }
 }
 
@@ -244,7 +243,7 @@ inline fn Machine.write_term(
   edit self,
   edit code: Code,
   language: Language,
-  count: Int,
+  count: Number,
   case: Size,
   depth: Size,
   edit output: Output,
@@ -273,7 +272,7 @@ inline fn Machine.write_term(
   term = @find_term(bytes, id, language)
   inflection = code.operand()
   term_case = if inflection / 2 == opcodes.no_feature { case } else { inflection / 2 }
-  term_count = if inflection % 2 == 1 { count } else { 1 }
+  term_count = if inflection % 2 == 1 { count } else { Number(1) }
   if bytes[term.start] == opcodes.has_steps {
     if depth == 0 { fail Damaged {} }
 
@@ -306,6 +305,28 @@ inline fn Machine.mark(edit self, entry: u64) {
   claim every output: Output { @reading(output) == (old self).reading(output).mark(entry) }
 
   @marks |= entry
+}
+
+// Reads a choice by count up to its style, and returns the slot to follow.
+inline fn count_slot(edit code: Code, rules: Plurals, count: Number) -> Int fails Damaged {
+  spec slot = count_slot_at((old code).bytes, (old code).at, rules, count)
+  proved require code.is_inside_step()
+  claim code.bytes == (old code).bytes and code.at == (old code).at + 1
+  claim if succeeds { slot == result and 0 <= result < 512 } else { slot is none }
+
+  direct = code.byte()
+  if count.places != 0 { return decimal_slot(code, direct, rules, count) }
+  if 0 <= count.units < direct { count.units } else { direct + rules.slot_of(count) }
+}
+
+fn decimal_slot(take choice: Code, direct: u8, rules: Plurals, number: Number) -> Int
+    fails Damaged {
+  if number.as_count() is some(count) and 0 <= count < direct {
+    has_exact_form = choice.entry(count) != choice.entry(direct + rules.slot_of(Number(count)))
+    if has_exact_form { return count }
+  }
+
+  direct + rules.slot_of(number)
 }
 
 // Follows a slot of the choice that `code` is at, and returns its entry.
@@ -346,10 +367,10 @@ inline fn choose(edit code: Code, slot: Int, edit output: Output, edit buffer: [
 }
 
 // Returns how many other terms a declined one writes for this count and case.
-inline fn tally(bytes: [u8], term: Term, distance: u16, count: Int, case: Size) -> u8
+inline fn tally(bytes: [u8], term: Term, distance: u16, count: Number, case: Size) -> u8
     fails Damaged {
   row = term.language.case_slots.get(case) else fail Damaged {}
-  cell = row * (bytes[term.start] / 2) + term.language.plurals.slot_of(Number(count))
+  cell = row * (bytes[term.start] / 2) + term.language.plurals.slot_of(count)
   bytes.get(term.start + distance + cell) else fail Damaged {}
 }
 
@@ -357,12 +378,12 @@ inline fn tally(bytes: [u8], term: Term, distance: u16, count: Int, case: Size) 
 inline fn write_declined(
   bytes: [u8],
   term: Term,
-  count: Int,
+  count: Number,
   case: Size,
   edit output: Output,
   edit buffer: [u8],
 ) -> u64 {
-  spec column = term.language.plurals.plain_slot(Number(count))
+  spec column = term.language.plurals.plain_slot(count)
   spec declined = if term.language.case_slots.get(case) is some(row) {
     declined_at(bytes, term.start, row, column)
   } else {
@@ -383,16 +404,19 @@ inline fn write_declined(
   row_size = Int(code.byte())
   output.write(edit buffer, code.text())
   row = term.language.case_slots.get(case) else fail Damaged {}
-  entry = code.near_entry(row * row_size + 2 * term.language.plurals.slot_of(Number(count)))
+  entry = code.near_entry(row * row_size + 2 * term.language.plurals.slot_of(count))
   code.at += Int(entry >> opcodes.mark_bits)
   code.check()
   output.write(edit buffer, code.text())
   entry
 }
 
-inline fn count_at(arguments: [Argument], index: Int) -> Int fails Damaged {
-  some(:count(count)) = arguments.get(index) else fail Damaged {}
-  count
+inline fn count_at(arguments: [Argument], index: Int) -> Number fails Damaged {
+  match arguments.get(index) {
+    some(:count(count)) => Number(count)
+    some(:decimal(units, places)) => Number(units, Places.of(places) else fail Damaged {})
+    else => fail Damaged {}
+  }
 }
 
 inline fn string_at(arguments: [Argument], index: Size) -> Str fails Damaged {

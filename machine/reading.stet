@@ -40,7 +40,7 @@ spec fn Reading.note(self, term: TermHeader, around: Size) -> Reading {
 
 // A routine that's being read. `language` is the one that it's written in, whose plural rules,
 // cases and genders it uses. `depth` is how many terms may run inside it.
-spec data Frame { at: Int, language: Size, count: Int, case: Int, depth: Int }
+spec data Frame { at: Int, language: Size, count: Number, case: Int, depth: Int }
 
 // `player` is the language that was asked for.
 spec data Call { catalog: Catalog, player: Size?, arguments: [Argument] }
@@ -97,7 +97,7 @@ spec fn Call.message(self, start: Int) -> (Size, Reading)? {
   frame = Frame {
     at,
     language,
-    count: last_count(@arguments),
+    count: Number(last_count(@arguments)),
     case: opcodes.no_feature,
     depth: opcodes.max_term_depth,
   }
@@ -137,7 +137,7 @@ spec fn Call.instruction(self, opcode: u8, frame: Frame, reading: Reading) -> (F
     opcodes.next => (frame, reading)
     opcodes.write_count | opcodes.write_ungrouped => {
       is_grouped = opcode == opcodes.write_count
-      (frame, reading.write(style_of(language).shown(Number { units: frame.count }, is_grouped)))
+      (frame, reading.write(style_of(language).shown(frame.count, is_grouped)))
     }
     opcodes.write_string => {
       (index, at) = try operand_at(bytes, frame.at)
@@ -150,7 +150,12 @@ spec fn Call.instruction(self, opcode: u8, frame: Frame, reading: Reading) -> (F
     opcodes.write_term => @write_term(frame, reading)
     opcodes.use_count => {
       (index, at) = try operand_at(bytes, frame.at)
-      some(:count(count)) = @arguments.get(index) else return none
+      count = match @arguments.get(index) {
+        some(:count(units)) => Number(units)
+        some(:decimal(units, places)) if 0 <= places <= 9 => Number(units, places)
+        else => return none
+      }
+
       (Frame { ..frame, at, count }, reading)
     }
     opcodes.jump => (Frame { ..frame, at: frame.at + near_word_at(bytes, frame.at) }, reading)
@@ -159,8 +164,7 @@ spec fn Call.instruction(self, opcode: u8, frame: Frame, reading: Reading) -> (F
     opcodes.by_exact_count =>
       (Frame { ..frame, at: try exact_form_at(bytes, frame.at, frame.count) }, reading)
     opcodes.by_count => {
-      plural_slot = language.plurals.plain_slot(Number(frame.count))
-      slot = opcodes.count_slot(byte_at(bytes, frame.at), frame.count, plural_slot)
+      slot = try count_slot_at(bytes, frame.at, language.plurals, frame.count)
       follow(frame, try choice_at(bytes, frame.at + 1, slot), reading)
     }
     opcodes.by_case => follow(
@@ -198,7 +202,7 @@ spec fn Call.write_term(self, frame: Frame, reading: Reading) -> (Frame, Reading
   if byte_at(bytes, term.shape) != opcodes.has_steps {
     language = try @catalog.languages.get(term.language)
     row = try language.case_slots.get(inner.case)
-    column = language.plurals.plain_slot(Number(inner.count))
+    column = language.plurals.plain_slot(inner.count)
     declined = try declined_at(bytes, term.shape, row, column)
     distance = language.tally_distances.get(term.id) else 0
     counted = noted.count(try tally_at(bytes, term.shape, distance, row, column))
@@ -217,7 +221,7 @@ spec fn Frame.inside(self, term: TermHeader, inflection: Size) -> Frame {
   Frame {
     at: term.shape + 1,
     language: term.language,
-    count: if inflection % 2 == 1 { @count } else { 1 },
+    count: if inflection % 2 == 1 { @count } else { Number(1) },
     case: if inflection / 2 == opcodes.no_feature { @case } else { inflection / 2 },
     depth: @depth - 1,
   }
@@ -274,12 +278,7 @@ spec fn choice_at(bytes: [u8], at: Int, slot: Int) -> Chosen? {
   claim if result is some(chosen) { chosen.next >= at }
 
   style = byte_at(bytes, at)
-  entry = try if style == opcodes.far_choice {
-    far_word_at(bytes, at + 1 + 8 * slot)
-  } else {
-    near_entry_at(bytes, at + 1 + 2 * slot)
-  }
-
+  entry = try entry_at(bytes, at, slot)
   form = at + (entry >> opcodes.mark_bits)
   if style is opcodes.near_choice | opcodes.far_choice {
     return Chosen { next: form, text: [], entry }
@@ -290,6 +289,31 @@ spec fn choice_at(bytes: [u8], at: Int, slot: Int) -> Chosen? {
   } else {
     none
   }
+}
+
+spec fn entry_at(bytes: [u8], choice: Int, slot: Int) -> u64? {
+  if byte_at(bytes, choice) == opcodes.far_choice {
+    far_word_at(bytes, choice + 1 + 8 * slot)
+  } else {
+    near_entry_at(bytes, choice + 1 + 2 * slot)
+  }
+}
+
+// `at` is where the instruction's operands are.
+spec fn count_slot_at(bytes: [u8], at: Int, rules: Plurals, number: Number) -> Int? {
+  opaque
+
+  size = Int(byte_at(bytes, at))
+  if number.places == 0 {
+    return opcodes.count_slot(size, number.units, rules.plain_slot(number))
+  }
+
+  if number.as_count() is some(count) and 0 <= count < size {
+    of_category = try entry_at(bytes, at + 1, size + rules.plain_slot(Number(count)))
+    if (try entry_at(bytes, at + 1, count)) != of_category { return count }
+  }
+
+  size + rules.plain_slot(number)
 }
 
 spec data Declension { stem: [u8], ending: [u8], entry: u64 }
@@ -315,9 +339,9 @@ spec fn tally_at(bytes: [u8], shape: Int, distance: Int, row: Int, column: Int) 
 }
 
 // `search_exact` has a claim of its own.
-spec fn exact_form_at(bytes: [u8], at: Int, count: Int) -> Int? {
-  if not (is_in_reach(bytes, at) and Int.min_value() <= count <= Int.max_value()) { return none }
-  search_exact(bytes, at, count) catch _ { return none }
+spec fn exact_form_at(bytes: [u8], at: Int, count: Number) -> Int? {
+  if not is_in_reach(bytes, at) { return none }
+  search_exact(bytes, at, count.as_count()) catch _ { return none }
 }
 
 // Returns where a row's routine for an id starts.

@@ -148,7 +148,8 @@ fn invent_parameters(edit rng: Rng, variety: Variety) -> List<Parameter> {
 
   // An id can carry a signature of up to 31.
   size = pick(edit rng, [0, 0, 1, 1, 2, 3, 4, 5, 8, 31, 32, 40])
-  List.filled_by(size, index => ("p{index}", pick(edit rng, ParameterKind.all)))
+  kinds = ParameterKind.all.filter(kind => kind is not :decimal or variety is :numeric)
+  List.filled_by(size, index => ("p{index}", pick(edit rng, kinds)))
 }
 
 const moduli = [0, 0, 1, 2, 7, 10, 12, 100, 199, 201, 256, 1000, 1_000_000, 1 << 32]
@@ -166,7 +167,11 @@ fn wide_condition(edit rng: Rng) -> Condition {
 
 fn invent_rule(edit rng: Rng, variety: Variety) -> Rule {
   conditions = List.filled_by(1 + rng.below(2), _ => {
-    if variety is not :narrow { return wide_condition(edit rng) }
+    if variety is :numeric {
+      return Condition { ..wide_condition(edit rng), subject: pick(edit rng, source.Subject.all) }
+    }
+
+    if variety is :wide { return wide_condition(edit rng) }
     low = rng.below(4)
     modulus = if rng.below(2) == 0 { some(2 + rng.below(9)) } else { none }
     Condition { modulus, low, high: low + rng.below(3), is_negated: rng.below(3) == 0 }
@@ -244,7 +249,7 @@ fn Translator.exact_counts(self, edit rng: Rng) -> List<Int> {
 
 // Returns none if it draws something that this translation can't have.
 fn Translator.part(self, edit rng: Rng, depth: Int) -> Part? {
-  counts = @names_of([:count])
+  counts = @names_of([:count, :decimal])
   items = @names_of([:item])
   nouns = @names_of([:item, :person])
   case = maybe(edit rng, @language.cases)

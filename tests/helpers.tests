@@ -1,4 +1,4 @@
-import parley { Argument, Catalog, Report }
+import parley { Argument, Catalog, Fallback, Report }
 import parley/source { Grouping, NumberStyle, Rule, Source, count_in, count_not_in, rule }
 
 pub fn common_plurals() -> List<Rule> { [rule(:one, [count_in(1, 1)])] }
@@ -21,6 +21,13 @@ pub fn velmic_style() -> NumberStyle {
 pub fn load(texts: Source) -> Catalog { Catalog.load(texts.compile()) }
 
 pub data Said { text: Text, report: Report }
+
+// For a message that may use no other fallback than a default plural.
+pub fn Said.with_remark(self) -> Text {
+  if not @report.used_fallback() { return @text }
+  expect @report.fallback == Fallback { default_plural: true }
+  "{@text} [default plural]"
+}
 
 pub fn say(
   catalog: Catalog,

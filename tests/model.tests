@@ -4,18 +4,20 @@ import parley { Argument, Catalog, Fallback, FormatError, Report }
 import random { Rng }
 import unicode
 import parley/source {
-  Category, Choice, CountKey, Inflection, Noun, NumberStyle, ParameterKind, Part,
+  Category, Choice, CountKey, Inflection, Noun, NumberStyle, ParameterKind, Part, Rule,
 }
 import ./games { Game, Language, Variety, Wording, maybe, message_names, pick, wide_words }
 import ./helpers { load, say }
 
+pub data Number { units: Int, places: Size = 0 }
+
 // An argument, with names in place of ids.
-pub type Value = count(Int) | text(Text) | item(Text) | person(Text, Text?)
+pub type Value = count(Int) | decimal(Number) | text(Text) | item(Text) | person(Text, Text?)
 
 pub data Request { language: Text, message: Text, values: Map<Text, Value> }
 
 // The wording that's being read, and what it was given if it's a term.
-data Scope { language: Text, count: Int? = none, case: Text? = none }
+data Scope { language: Text, count: Number? = none, case: Text? = none }
 
 type NoName { item: Text }
 
@@ -35,7 +37,7 @@ fn Model.read_part(edit self, part: Part, scope: Scope) -> Text {
   match part {
     :text(words) => words
     :show(name) => match @value(name, scope) {
-      :count(count) => shown(count, @style(scope))
+      :count(_) | :decimal(_) => shown(@count(name, scope), @style(scope))
       :text(words) | :person(words, _) => words
       :item(_) => @read_part(:name(:parameter(name), Inflection {}), scope)
     }
@@ -44,7 +46,7 @@ fn Model.read_part(edit self, part: Part, scope: Scope) -> Text {
     :name(noun, inflection) => {
       @terms_written += 1
       term = @term(noun, scope)
-      count = inflection.count.map(name => @count(name, scope)) else 1
+      count = inflection.count.map(name => @count(name, scope)) else Number { units: 1 }
       @read(term.parts, Scope {
         language: term.language,
         count,
@@ -53,9 +55,12 @@ fn Model.read_part(edit self, part: Part, scope: Scope) -> Text {
     }
     :by_count(name, choice) => {
       count = @count(name, scope)
-      category = category_of(@game.language(scope.language), count)
-      chosen =
-        form_for(choice, CountKey.exactly(count)) else form_for(choice, CountKey.category(category))
+      category = category_of(@game.language(scope.language).plurals, count)
+      exact = choice.forms.first_where(form => {
+        form.key is :exactly(value) and i128(value) * 10.pow(count.places) == count.units
+      })
+
+      chosen = exact?.parts else form_for(choice, CountKey.category(category))
       if chosen is none and category is not :other { @defaults.default_plural = true }
       @read(chosen else choice.otherwise, scope)
     }
@@ -81,9 +86,15 @@ fn Model.style(self, scope: Scope) -> NumberStyle {
   @game.language(scope.language).style else NumberStyle {}
 }
 
-fn shown(count: Int, style: NumberStyle) -> Text {
-  digits = "{i128(count).abs()}"
-  var words: Text = if count < 0 { style.minus } else { "" }
+// The ASCII digits before the mark, and after it.
+fn Number.digits(self) -> (Text, Text) {
+  all = "{i128(@units).abs()}".pad_start(@places + 1, '0')
+  (all[..all.size - @places], all[all.size - @places..])
+}
+
+fn shown(number: Number, style: NumberStyle) -> Text {
+  (digits, fraction) = number.digits()
+  var words: Text = if number.units < 0 { style.minus } else { "" }
   for index, digit in digits.bytes {
     words.push_char(style.digits.char_list()[digit - '0'])
     later = digits.size - 1 - index
@@ -92,16 +103,21 @@ fn shown(count: Int, style: NumberStyle) -> Text {
     if ends_group and digits.size >= grouping.starts_at { words.add(grouping.separator) }
   }
 
+  if not fraction.is_empty() { words.add(style.mark) }
+  for digit in fraction.bytes { words.push_char(style.digits.char_list()[digit - '0']) }
   words
 }
 
 fn Model.value(self, name: Str, scope: Scope) -> Value {
-  if scope.count is some(count) { :count(count) } else { @request.values[name] }
+  if scope.count is some(count) { :decimal(count) } else { @request.values[name] }
 }
 
-fn Model.count(self, name: Str, scope: Scope) -> Int {
-  :count(count) = @value(name, scope) else panic("it was declared as a count")
-  count
+fn Model.count(self, name: Str, scope: Scope) -> Number {
+  match @value(name, scope) {
+    :count(units) => Number { units }
+    :decimal(number) => number
+    else => panic("it was declared as a number")
+  }
 }
 
 fn Model.gender(edit self, noun: Noun, scope: Scope) -> Text? {
@@ -130,9 +146,19 @@ fn form_for<K: Equal + Copy>(choice: Choice<K>, key: K) -> List<Part>? {
   choice.forms.first_where(form => form.key == key)?.parts
 }
 
-fn category_of(language: Language, count: Int) -> Category {
-  first = language.plurals.first_where(rule => rule.conditions.all(condition => {
-    magnitude = i128(count).abs()
+fn category_of(rules: [Rule], number: Number) -> Category {
+  (whole, fraction) = number.digits()
+  usable = rules.filter(
+    rule => fraction.is_empty() or not rule.conditions.all(one => one.subject is :whole)
+  )
+  first = usable.first_where(rule => rule.conditions.all(condition => {
+    digits = match condition.subject {
+      :whole => whole
+      :places => "{fraction.size}"
+      :fraction => "0{fraction}"
+    }
+
+    magnitude = i128(digits.to_u64() else panic("they're digits"))
     tested = if condition.modulus is some(modulus) { magnitude % modulus } else { magnitude }
     (condition.low <= tested <= condition.high) != condition.is_negated
   }))
@@ -164,6 +190,7 @@ pub fn Request.arguments(self, catalog: Catalog) -> List<Argument> {
   for _, value in @values {
     arguments.push(match value {
       :count(count) => :count(count)
+      :decimal(number) => :decimal(number.units, number.places)
       :text(words) => :text(words)
       :item(name) => :item(catalog.term(name))
       :person(name, gender) => :person(name, gender.map(known => catalog.gender(known)))
@@ -240,10 +267,19 @@ const counts = [
   Int.max_value(),
 ]
 
+// Most have a whole value, which an exact form may be for.
+fn invent_decimal(edit rng: Rng) -> Number {
+  places = pick(edit rng, [0, 1, 1, 2, 3, 9])
+  value = if rng.below(2) == 0 { rng.below(6) } else { pick(edit rng, counts) }
+  scale = if rng.below(3) == 0 { 1 } else { 10.pow(places) }
+  Number { units: value.checked_mul(scale) else value, places }
+}
+
 fn invent_value(game: Game, kind: ParameterKind, edit rng: Rng) -> Value {
   match kind {
     :count if rng.below(3) == 0 => :count(rng.below(pick(edit rng, [20, 2000, 1 << 33])))
     :count => :count(pick(edit rng, counts))
+    :decimal => :decimal(invent_decimal(edit rng))
     :text => :text(wide_words(edit rng))
     :item => :item(pick(edit rng, game.terms).name)
     :person => {
@@ -295,8 +331,9 @@ test "so do routines that are too long for near jumps" (seed: u64) {
   var game = games.invent(edit rng, each(Variety.all))
   for edit term in game.terms { term.parts.insert(0, long_detour("count")) }
   for edit message in game.messages {
-    (count, _) =
-      game.declarations[message.name].first_where(((_, kind)) => kind is :count) else continue
+    (count, _) = game.declarations[message.name].first_where(
+      ((_, kind)) => kind is :count | :decimal
+    ) else continue
     message.parts.insert(0, long_detour(count))
   }
 

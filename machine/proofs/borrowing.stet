@@ -36,7 +36,7 @@ proof fn message_ignores_player(call: Call, player: Size, start: Int) {
     frame = Frame {
       at,
       language,
-      count: last_count(call.arguments),
+      count: Number(last_count(call.arguments)),
       case: opcodes.no_feature,
       depth: opcodes.max_term_depth,
     }

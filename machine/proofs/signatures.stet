@@ -19,7 +19,7 @@ proof fn signature_decides(
 ) {
   claim if catalog.signs(message, signature)
       and signature == signature_for(arguments.map(kind_of))
-      and every argument in arguments { catalog.has_ids_of(argument) } {
+      and every argument in arguments { catalog.allows(argument) } {
     catalog.accepts(message, arguments) and not catalog.block.is_old
   }
 
