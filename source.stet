@@ -37,15 +37,17 @@ internal data Language {
   cases: List<Text>,
   genders: List<Text>,
   style: NumberStyle?,
+  ordinals: List<Rule>,
 }
 
 internal data Declaration { name: Text, parameters: List<(Text, ParameterKind)> }
 
 pub fn Source.new() -> Source { Source {} }
 
-// A count has the category of the first of `plurals` that holds, or else `:other`. What a language
-// lacks is borrowed from `fallback`, then from that language's fallback, and so on. A `style` isn't
-// borrowed: without one, numbers have ASCII digits, "-", "." and no grouping.
+// A number has the category of the first of `plurals` that holds, or else `:other`, and `ordinals`
+// work the same way. A translation that a language lacks is borrowed from `fallback`, then from
+// that language's fallback, and so on. Rules and styles aren't borrowed: without a `style`, numbers
+// have ASCII digits, "-", "." and no grouping.
 pub fn Source.add_language(
   edit self,
   name: Str,
@@ -54,8 +56,9 @@ pub fn Source.add_language(
   take cases: List<Text> = [],
   take genders: List<Text> = [],
   take style: NumberStyle? = none,
+  take ordinals: List<Rule> = [],
 ) {
-  @languages.push(Language { name, plurals, fallback, cases, genders, style })
+  @languages.push(Language { name, plurals, fallback, cases, genders, style, ordinals })
 }
 
 // Declares a message that the game can ask for. Translations refer to its parameters by name, and
@@ -140,6 +143,7 @@ pub type Part =
   | show_ungrouped(Text)
   | name(Noun, Inflection)
   | by_count(Text, Choice<CountKey>)
+  | by_ordinal(Text, Choice<CountKey>)
   | by_case(Choice<Text>)
   | by_gender(Noun, Choice<Text>)
 
@@ -172,6 +176,15 @@ pub fn item(parameter: Str, take case: Text? = none, take count: Text? = none) -
 // beats `otherwise`, whatever order they're in.
 pub fn by_count(count: Str, take forms: List<Form<CountKey>>, take otherwise: List<Part>) -> Part {
   :by_count(count, Choice { forms, otherwise })
+}
+
+// Like `by_count`, with the categories of the language's ordinal rules.
+pub fn by_ordinal(
+  count: Str,
+  take forms: List<Form<CountKey>>,
+  take otherwise: List<Part>,
+) -> Part {
+  :by_ordinal(count, Choice { forms, otherwise })
 }
 
 pub fn exactly(count: Int, take parts: List<Part>) -> Form<CountKey> {

@@ -51,8 +51,10 @@ pub type Section =
   // For each language and term of its own, the distance from its shape to its tallies, or 0 if it
   // has none. Earlier blocks end without this, and the games that were built then don't read it.
   | tallies
-  // The rest are only in version 3. A language with no style has 0.
+  // The rest are only in version 3. A language has 0 if it has no style, or no ordinal category but
+  // `other`.
   | styles
+  | ordinal_rules
 
 const section_count = Section.all.size
 

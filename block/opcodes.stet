@@ -55,8 +55,10 @@ pub const use_count: u8 = 10
 pub const by_exact_count: u8 = 11
 pub const exact_pair_size = 16
 
-// Like `write_count`, with no separators. Only version 3 has it.
+// Only version 3 has these two. They're `write_count` with no separators, and `by_count` with the
+// language's ordinal rules.
 pub const write_ungrouped: u8 = 12
+pub const by_ordinal: u8 = 13
 
 pub const max_text_size = 255
 

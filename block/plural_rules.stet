@@ -1,4 +1,4 @@
-// A language's plural rules, and the code that they compile to.
+// A language's plural rules or its ordinal rules, and the code that they compile to.
 //
 // The code gives a count's *slot*: the position of its category among those that the language has.
 // So a jump table needs no room for the others. The code starts with a byte for each small count,
@@ -171,6 +171,9 @@ const max_period = 200
 const undecided: u8 = 255
 
 type Period = Int where 1 <= it <= max_period
+
+// With no rules, every number is `other`.
+pub fn Plurals.empty() -> Plurals { Plurals { clauses: [], small_slots: [0; small_count_limit] } }
 
 // Leaves `code` after the rules.
 pub fn Plurals.read(edit code: Reader) -> Plurals fails Damaged {

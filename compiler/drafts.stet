@@ -24,8 +24,10 @@ pub type Kind =
   | show
   // Its number is a noun, and the optional names of a count and a case follow.
   | name
-  // These are followed by a choice. Their numbers are a parameter, nothing and a noun.
+  // These are followed by a choice. Their numbers are a parameter for the first two, nothing and a
+  // noun.
   | by_count
+  | by_ordinal
   | by_case
   | by_gender
 
@@ -79,7 +81,7 @@ fn Drafts.refuse(edit self, language: Str, name: Str) {
 
 fn nests_within(parts: [Part], depth: Size) -> Bool {
   parts.all(part => match part {
-    :by_count(_, choice) => choice_nests_within(choice, depth)
+    :by_count(_, choice) | :by_ordinal(_, choice) => choice_nests_within(choice, depth)
     :by_case(choice) | :by_gender(_, choice) => choice_nests_within(choice, depth)
     :text(_) | :show(_) | :show_ungrouped(_) | :name(_, _) => true
   })
@@ -143,9 +145,12 @@ fn Writer.sequence(edit self, parts: [Part]) {
       }
       :by_count(count, choice) => {
         @start_part(:by_count, @name(count))
-        @start_choice(choice, is_last)
-        for form in choice.forms { @count_key(form.key) }
-        @forms(choice)
+        @count_choice(choice, is_last)
+      }
+      :by_ordinal(count, choice) => {
+        @needs_version3 = true
+        @start_part(:by_ordinal, @name(count))
+        @count_choice(choice, is_last)
       }
       :by_case(choice) => {
         @start_part(:by_case, 0)
@@ -159,6 +164,12 @@ fn Writer.sequence(edit self, parts: [Part]) {
   }
 
   @start_part(:end, 0)
+}
+
+fn Writer.count_choice(edit self, choice: Choice<CountKey>, is_last: Bool) {
+  @start_choice(choice, is_last)
+  for form in choice.forms { @count_key(form.key) }
+  @forms(choice)
 }
 
 fn Writer.count_key(edit self, key: CountKey) {
@@ -220,7 +231,7 @@ fn Writer.written_terms(edit self, parts: [Part]) {
   for part in parts {
     match part {
       :name(:term(name), _) => @number(@name(name) + 1)
-      :by_count(_, choice) => @written_terms_in(choice)
+      :by_count(_, choice) | :by_ordinal(_, choice) => @written_terms_in(choice)
       :by_case(choice) | :by_gender(_, choice) => @written_terms_in(choice)
       :text(_) | :show(_) | :show_ungrouped(_) | :name(:parameter(_), _) => {}
     }

@@ -81,7 +81,7 @@ fn Emitter.sequence(edit self, is_last: Bool) fails Problem {
         case = @draft.optional()
         @write_term(number, count, case)
       }
-      :by_count => has_left = @by_count(number, is_last)
+      :by_count | :by_ordinal => has_left = @by_count(number, kind is :by_ordinal, is_last)
       :by_case => has_left = @by_case(is_last)
       :by_gender => has_left = @by_gender(number, is_last)
     }
@@ -190,14 +190,19 @@ fn Emitter.exact_counts(edit self, form_count: Size) -> ExactCounts fails Proble
 }
 
 // Like the other choices, this returns true if it has left the routine.
-fn Emitter.by_count(edit self, name: Size, is_last: Bool) -> Bool fails Problem {
+fn Emitter.by_count(edit self, name: Size, is_ordinal: Bool, is_last: Bool) -> Bool fails Problem {
+  (opcode, categories, rule_code) = if is_ordinal {
+    (opcodes.by_ordinal, @language.ordinal_categories[..], @language.ordinal_code[..])
+  } else {
+    (opcodes.by_count, @language.categories[..], @language.plural_code[..])
+  }
+
   header = @draft.choice()
   ExactCounts { direct_size, searched } = @exact_counts(header.form_count)
   @use_count(name)
   pairs = if searched.is_empty() { 0 } else { @out.exact_counts(searched) }
-  @out.byte(opcodes.by_count)
+  @out.byte(opcode)
   @out.byte(u8(direct_size))
-  categories = @language.categories[..]
   var branches = @start_branches(
     direct_size + categories.size,
     if searched.is_empty() { header.text_size } else { none },
@@ -223,7 +228,7 @@ fn Emitter.by_count(edit self, name: Size, is_last: Bool) -> Bool fails Problem 
   }
 
   forms.otherwise = @default_form(edit branches)
-  forms.write(edit @out, table, categories, @language.plural_code)
+  forms.write(edit @out, table, categories, rule_code)
   branches.leaves
 }
 

@@ -57,7 +57,9 @@ fn version_for(source: Source) -> u8 {
 }
 
 fn needs_version3(language: Language) -> Bool {
-  language.style is not none or language.plurals.any(rule => are_for_decimals(rule.conditions))
+  language.style is not none
+    or not language.ordinals.is_empty()
+    or language.plurals.any(rule => are_for_decimals(rule.conditions))
 }
 
 // Returns the drafts by their language's id, and frees the rest.
@@ -89,6 +91,10 @@ fn Linker.add_symbols(edit self) -> Map<Section, List<u64>> {
   tables[:plural_rules] = symbols.languages.map(language => @writer.add(language.plural_code))
   tables[:styles] = symbols.languages.map(language => {
     if language.style is some(style) { @writer.add(style.compile()) } else { 0 }
+  })
+
+  tables[:ordinal_rules] = symbols.languages.map(language => {
+    if language.ordinal_categories == [:other] { 0 } else { @writer.add(language.ordinal_code) }
   })
 
   tables[:case_slots] =

@@ -48,8 +48,10 @@ pub data Grammar {
   // The ids of the languages to look in, starting with its own.
   chain: List<Size>,
   plural_code: List<u8>,
+  ordinal_code: List<u8>,
   // Each of these is in the order of its slots.
   categories: List<Category>,
+  ordinal_categories: List<Category>,
   cases: List<Feature>,
   genders: List<Feature>,
   style: Style?,
@@ -82,7 +84,9 @@ pub fn Symbols.new(source: Source) -> Symbols fails Mistake | Problem {
     name: language.name,
     chain: fallback_chain(language_names.id(language.name), sorted, language_names),
     plural_code: plural_rules.compile(language.plurals),
+    ordinal_code: plural_rules.compile(language.ordinals),
     categories: plural_rules.categories(language.plurals),
+    ordinal_categories: plural_rules.categories(language.ordinals),
     cases: language.cases.map(name => Feature { name: numbers.get(name), id: case_names.id(name) }),
     genders: language.genders.map(name => Feature {
       name: numbers.get(name),

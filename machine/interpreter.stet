@@ -160,6 +160,7 @@ inline fn Machine.run(
     // A choice gives a slot, and every other step goes straight on to the next.
     slot = match code.byte() {
       opcodes.by_count => count_slot(edit code, language.plurals, count)
+      opcodes.by_ordinal => count_slot(edit code, language.ordinals, count)
       opcodes.by_case => language.case_slots.get(case) else fail Damaged {}
       opcodes.by_gender => {
         gender = @gender(bytes, code.operand(), language)

@@ -2,7 +2,7 @@
 
 must only panic explicitly
 
-import ../block/layout { Block }
+import ../block/layout { Block, Section }
 import ../block/number_styles { Style }
 import ../block/opcodes
 import ../block/packed { Damaged, Reader, Table }
@@ -23,6 +23,7 @@ pub data Language {
   gender_slots: List<Slot>,
   // Languages with the same rules share them.
   plurals: Frozen<Plurals>,
+  ordinals: Frozen<Plurals>,
   style: Frozen<Style>?,
 }
 
@@ -33,7 +34,10 @@ const max_tabulated_size = 65_536
 // Takes time and memory in proportion to the block's size, whatever it holds.
 pub fn read_all(block: Block) -> List<Language> fails Damaged {
   block.check_names(:language_names)
-  var rule_sets = RuleSets {}
+
+  // These are apart, so that ordinal rules never cost plural rules their tables.
+  var plural_sets = RuleSets {}, ordinal_sets = RuleSets {}
+  ordinal_sets.known[0] = Frozen.of(Plurals.empty())
   List.filled_by(block.count(:language_names), id => Language {
     id,
     messages: block.row(:message_code, id, :message_names),
@@ -41,14 +45,19 @@ pub fn read_all(block: Block) -> List<Language> fails Damaged {
     tally_distances: tally_distances(block, id),
     case_slots: slots(block.bytes, block.row(:case_slots, id, :case_names)),
     gender_slots: slots(block.bytes, block.row(:gender_slots, id, :gender_names)),
-    plurals: rule_sets.find(block.bytes, block.item(:plural_rules, id)),
+    plurals: plural_sets.find(block.bytes, block.item(:plural_rules, id)),
+    ordinals: ordinal_sets.find(block.bytes, position(block, :ordinal_rules, id)),
     style: style(block, id),
   })
 }
 
+// Returns 0, which means none, if the block is too early to have the table.
+fn position(block: Block, section: Section, language: Size) -> Size fails Damaged {
+  if block.count(section) == 0 { 0 } else { block.item(section, language) }
+}
+
 fn style(block: Block, language: Size) -> Frozen<Style>? fails Damaged {
-  if block.count(:styles) == 0 { return none }
-  at = block.item(:styles, language)
+  at = position(block, :styles, language)
   if at == 0 { none } else { Frozen.of(Style.read(Reader { bytes: block.bytes, at })) }
 }
 

@@ -38,7 +38,7 @@ spec fn Reading.note(self, term: TermHeader, around: Size) -> Reading {
   Reading { ..self, borrowed: if is_first_borrowed { (term.id, term.language) } else { @borrowed } }
 }
 
-// A routine that's being read. `language` is the one that it's written in, whose plural rules,
+// A routine that's being read. `language` is the one that it's written in, whose rules, style,
 // cases and genders it uses. `depth` is how many terms may run inside it.
 spec data Frame { at: Int, language: Size, count: Number, case: Int, depth: Int }
 
@@ -163,8 +163,9 @@ spec fn Call.instruction(self, opcode: u8, frame: Frame, reading: Reading) -> (F
       (Frame { ..frame, at: frame.at + (try far_word_at(bytes, frame.at)) }, reading)
     opcodes.by_exact_count =>
       (Frame { ..frame, at: try exact_form_at(bytes, frame.at, frame.count) }, reading)
-    opcodes.by_count => {
-      slot = try count_slot_at(bytes, frame.at, language.plurals, frame.count)
+    opcodes.by_count | opcodes.by_ordinal => {
+      rules = if opcode == opcodes.by_count { language.plurals } else { language.ordinals }
+      slot = try count_slot_at(bytes, frame.at, rules, frame.count)
       follow(frame, try choice_at(bytes, frame.at + 1, slot), reading)
     }
     opcodes.by_case => follow(

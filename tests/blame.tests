@@ -1,7 +1,7 @@
 // Tangles fallbacks and terms at random, and checks that a Mistake says where the problem is.
 
 import random { Rng }
-import parley/source { Mistake, Part, by_case, by_count, plural }
+import parley/source { Mistake, Part, by_case, by_count, by_ordinal, plural }
 import ./games { Game, Language, Wording, maybe, pick }
 
 const language_names: List<Text> = ["east", "isle", "root", "west"]
@@ -52,6 +52,7 @@ fn mention(edit rng: Rng, name: Str) -> Part {
   match rng.below(6) {
     0 => by_case([], [mention(edit rng, name)])
     1 => by_count("count", [plural(:other, [mention(edit rng, name)])], [])
+    2 => by_ordinal("count", [plural(:other, [mention(edit rng, name)])], [])
     else => source.term(name)
   }
 }

@@ -1,7 +1,7 @@
 // However deep a translation nests, it either compiles and runs or is refused as a mistake.
 
 import parley/source {
-  Part, Source, by_case, by_count, by_term_gender, exactly, form, plural, show, term,
+  Part, Source, by_case, by_count, by_ordinal, by_term_gender, exactly, form, plural, show, term,
 }
 import ./helpers { common_plurals, load, mistake_in, say }
 
@@ -11,6 +11,8 @@ type Place =
   | plural_form
   | unused_form
   | count_default
+  | ordinal_form
+  | ordinal_default
   | gender_form
   | gender_default
   | case_form
@@ -22,6 +24,8 @@ fn wrapped(take parts: List<Part>, place: Place) -> Part {
     :plural_form => by_count("count", [exactly(99, []), plural(:one, parts)], [])
     :unused_form => by_count("count", [plural(:few, parts)], [show("count")])
     :count_default => by_count("count", [], parts)
+    :ordinal_form => by_ordinal("count", [plural(:other, parts)], [])
+    :ordinal_default => by_ordinal("count", [], parts)
     :gender_form => by_term_gender("orb", [form("sun", parts)], [])
     :gender_default => by_term_gender("orb", [], parts)
     :case_form => by_case([form("of", parts)], [])

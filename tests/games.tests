@@ -13,6 +13,7 @@ pub data Language {
   cases: List<Text>,
   genders: List<Text>,
   style: NumberStyle? = none,
+  ordinals: List<Rule> = [],
 }
 
 pub data Wording { language: Text, name: Text, parts: List<Part>, gender: Text? = none }
@@ -45,7 +46,9 @@ pub fn Game.source(self) -> Source {
   var texts = Source()
   for name, parameters in @declarations { texts.declare(name, parameters) }
   for one in @languages {
-    texts.add_language(one.name, one.plurals, one.fallback, one.cases, one.genders, one.style)
+    texts.add_language(
+      one.name, one.plurals, one.fallback, one.cases, one.genders, one.style, one.ordinals,
+    )
   }
 
   for term in @terms {
@@ -79,6 +82,9 @@ pub fn invent(edit rng: Rng, variety: Variety, has_plain_terms: Bool = false) ->
       cases: some_of(edit rng, ["of", "to", "by"]),
       genders: some_of(edit rng, ["sun", "moon", "stone"]),
       style: if variety is :numeric and rng.below(4) > 0 { invent_style(edit rng) } else { none },
+      ordinals: List.filled_by(if variety is :numeric { rng.below(4) } else { 0 }, _ => {
+        invent_rule(edit rng, variety)
+      }),
     })
   }
 
@@ -123,7 +129,7 @@ pub fn invent_style(edit rng: Rng) -> NumberStyle {
 
 fn made_plain(parts: [Part]) -> List<Part> {
   parts.map(part => match part {
-    :text(_) | :name(_, _) => part
+    :text(_) | :name(_, _) | :by_ordinal(_, _) => part
     :show(_) | :show_ungrouped(_) => source.text("#")
     :by_gender(noun, _) => Part.name(noun, source.Inflection { count: "count" })
     :by_case(choice) => Part.by_case(plain_choice(choice.forms, choice.otherwise))
@@ -264,7 +270,10 @@ fn Translator.part(self, edit rng: Rng, depth: Int) -> Part? {
     5 | 6 if not counts.is_empty() => {
       exact = @exact_counts(edit rng).map(count => CountKey.exactly(count))
       keys = exact + Category.all.map(category => CountKey.category(category))
-      Part.by_count(pick(edit rng, counts), @choice(edit rng, keys, depth))
+      count = pick(edit rng, counts)
+      choice = @choice(edit rng, keys, depth)
+      is_ordinal = @variety is :numeric and rng.below(3) == 0
+      if is_ordinal { Part.by_ordinal(count, choice) } else { Part.by_count(count, choice) }
     }
     7 => Part.by_gender(
       :term(try maybe(edit rng, @terms)),

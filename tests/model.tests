@@ -53,9 +53,11 @@ fn Model.read_part(edit self, part: Part, scope: Scope) -> Text {
         case: inflection.case else scope.case,
       })
     }
-    :by_count(name, choice) => {
+    :by_count(name, choice) | :by_ordinal(name, choice) => {
       count = @count(name, scope)
-      category = category_of(@game.language(scope.language).plurals, count)
+      language = @game.language(scope.language)
+      rules = if part is :by_count(_, _) { language.plurals } else { language.ordinals }
+      category = category_of(rules, count)
       exact = choice.forms.first_where(form => {
         form.key is :exactly(value) and i128(value) * 10.pow(count.places) == count.units
       })

@@ -11,7 +11,7 @@ test "a block that uses none of them is still of version 2" (seed: u64) {
   expect version_of(games.invent(edit rng, each(:narrow, :wide)).source()) == 2
 }
 
-type Novelty = style | ungrouped | condition | decimal
+type Novelty = style | ungrouped | condition | decimal | ordinal_rule | ordinal_choice
 
 test "any one of them makes it version 3, even if nothing reaches it" {
   var texts = Source()
@@ -21,6 +21,8 @@ test "any one of them makes it version 3, even if nothing reaches it" {
     :condition =>
       texts.add_language("new", [rule(:one, [each(places_in(0, 0), fraction_not_in(1, 1))])])
     :decimal => texts.declare("rating", [("stars", :decimal)])
+    :ordinal_rule => texts.add_language("new", ordinals: [rule(:one, [])])
+    :ordinal_choice => texts.add_term("common", "rank", [source.by_ordinal("count", [], [])])
     :ungrouped => texts.add_term("common", "year", [source.show_ungrouped("count")])
   }
 
