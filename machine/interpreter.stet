@@ -42,12 +42,14 @@ fn Catalog.interpret(
   }
 
   proof signature_decides(self, message, signature, arguments)
-  var count = 1
+  var count = 1, has_decimals = false
   if @signature_given(arguments, edit count) != signature {
     count = @check_arguments(message, arguments)
     if @block.is_old {
       return @interpret_old(player, message, arguments, edit buffer)
     }
+
+    has_decimals = arguments.any(argument => argument is :decimal(_, _))
   }
 
   var machine = Machine { catalog: self, player, arguments }, output = Output(buffer)
@@ -55,15 +57,22 @@ fn Catalog.interpret(
     Code.find(@block.bytes, player.messages, message) else fail FormatError.untranslated_message
   id = code.operand()
   language = if id == player.id { player } else { @languages.get(id) else fail Damaged {} }
-  machine.run(
-    code.at,
-    language,
-    Number(count),
-    opcodes.no_feature,
-    opcodes.max_term_depth,
-    edit output,
-    edit buffer,
-  )
+  (first, case, depth) = (Number(count), opcodes.no_feature, opcodes.max_term_depth)
+  if has_decimals {
+    output = machine.run_apart(code.at, language, first, case, depth, output, edit buffer)
+  } else {
+    machine.run(
+      code.at,
+      language,
+      first,
+      case,
+      depth,
+      may_have_places: false,
+      edit output,
+      edit buffer,
+    )
+  }
+
   machine.report(output, buffer, language)
 }
 
@@ -90,8 +99,9 @@ inline fn Machine.report(self, output: Output, buffer: [u8], language: Language)
   Report { written, full_size: output.full_size, fallback }
 }
 
-// A message's steps are run inline, so only a term that has steps takes a call.
-fn Machine.run_term(
+// Only a term that has steps, or a message that has decimals, takes a call. The rest are run
+// inline.
+fn Machine.run_apart(
   edit self,
   start: Size,
   language: Language,
@@ -112,11 +122,12 @@ fn Machine.run_term(
   }
 
   var longer = output
-  @run(start, language, count, case, depth, edit longer, edit buffer)
+  @run(start, language, count, case, depth, may_have_places: true, edit longer, edit buffer)
   longer
 }
 
 // `case` is a feature operand, and `depth` is how many terms may run inside this routine.
+// `may_have_places` is always a constant, so that the copy without decimals never tests for them.
 inline fn Machine.run(
   edit self,
   start: Size,
@@ -124,10 +135,12 @@ inline fn Machine.run(
   first_count: Number,
   case: Size,
   depth: Size,
+  may_have_places: Bool,
   edit output: Output,
   edit buffer: [u8],
 ) {
   decreases (depth, 1)
+  proved require may_have_places or every argument in @arguments { argument is not :decimal(_, _) }
   spec frame = Frame { at: start, language: language.id, count: first_count, case, depth }
   spec whole = (old self).call().steps(frame, (old self).reading(old output))
   proved require @catalog.has(@player), @catalog.has(language), output.is_in(buffer)
@@ -197,7 +210,13 @@ inline fn Machine.run(
         continue
       }
       opcodes.use_count => {
-        count = count_at(@arguments, code.operand())
+        index = code.operand()
+        count = if may_have_places {
+          number_at(@arguments, index)
+        } else {
+          Number(count_at(@arguments, index))
+        }
+
         prove next == some((Frame { ..frame, at: code.at, count }, @reading(output)))
         continue
       }
@@ -278,7 +297,7 @@ inline fn Machine.write_term(
     if depth == 0 { fail Damaged {} }
 
     // allow(deep-input): `depth` counts down from `max_term_depth`.
-    output = @run_term(
+    output = @run_apart(
       term.start + 1,
       term.language,
       term_count,
@@ -412,12 +431,15 @@ inline fn write_declined(
   entry
 }
 
-inline fn count_at(arguments: [Argument], index: Int) -> Number fails Damaged {
-  match arguments.get(index) {
-    some(:count(count)) => Number(count)
-    some(:decimal(units, places)) => Number(units, Places.of(places) else fail Damaged {})
-    else => fail Damaged {}
-  }
+inline fn count_at(arguments: [Argument], index: Int) -> Int fails Damaged {
+  some(:count(count)) = arguments.get(index) else fail Damaged {}
+  count
+}
+
+inline fn number_at(arguments: [Argument], index: Int) -> Number fails Damaged {
+  some(:decimal(units, places)) =
+    arguments.get(index) else return Number(count_at(arguments, index))
+  Number(units, Places.of(places) else fail Damaged {})
 }
 
 inline fn string_at(arguments: [Argument], index: Size) -> Str fails Damaged {

@@ -139,7 +139,7 @@ inline fn Machine.old_count(self, operand: Size, term_count: Int) -> Int fails D
   match operand {
     0 => 1
     1 => term_count
-    else => count_at(@arguments, operand - 2).units
+    else => count_at(@arguments, operand - 2)
   }
 }
 
