@@ -77,7 +77,8 @@ fn signature_of(kinds: [u8]) -> Signature {
   for done, kind in kinds {
     invariant signature == signature_for(kinds[..done]), signature < 2 << (2 * done)
 
-    signature = with_kind(signature, ParameterKind.all.get(kind) else return long_signature)
+    if kind >= 4 { return long_signature }
+    signature = with_kind(signature, ParameterKind.all[kind])
   }
 
   signature

@@ -57,3 +57,32 @@ test "each argument is checked, however many a message has" {
   wrong[each(0, size - 1)] = :text("")
   expect say(catalog, "common", "roll", wrong) fails FormatError.wrong_argument(_)
 }
+
+test "no two kinds of argument pass for two others" {
+  kinds = source.ParameterKind.all
+  declared = [each(kinds), each(kinds)]
+  var texts = Source()
+  texts.add_language("common")
+  texts.add_term("common", "orb", [])
+  texts.declare("pair", [("a", declared[0]), ("b", declared[1])])
+  texts.add_message("common", "pair", [text("ok")])
+  catalog = load(texts)
+  samples: List<Argument> = [
+    :count(1),
+    :text(""),
+    :item(catalog.term("orb")),
+    :person("", none),
+    :decimal(1, 0),
+  ]
+  for first, first_kind in kinds {
+    for second, second_kind in kinds {
+      arguments = [samples[first], samples[second]]
+      if [first_kind, second_kind] == declared {
+        expect say(catalog, "common", "pair", arguments).text == "ok"
+      } else {
+        wrong = if first_kind == declared[0] { 1 } else { 0 }
+        expect say(catalog, "common", "pair", arguments) fails FormatError.wrong_argument(wrong)
+      }
+    }
+  }
+}
