@@ -62,6 +62,20 @@ pub spec fn Style.text_of(self, symbols: [Symbol]) -> List<u8> {
   symbols.flat_map(symbol => @glyphs[symbol].text())
 }
 
+pub proof fn plain_count_is_decimal(count: Number, is_grouped: Bool) {
+  require count.places == 0
+  claim plain_style.shown(count, is_grouped) == signed_decimal(count.units)
+
+  plain_digits_are_decimal(max(count.units, -count.units), 0)
+}
+
+proof fn plain_digits_are_decimal(whole: Int, room: Int) {
+  require whole >= 0, room <= 0
+  claim plain_style.text_of(numbers.grouped(whole, room, 0)) == decimal(whole)
+
+  if whole >= 10 { plain_digits_are_decimal(whole / 10, room - 1) }
+}
+
 pub fn Style.compile(self) -> List<u8> {
   var code = List<u8>()
   for glyph in @glyphs {

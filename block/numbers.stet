@@ -72,7 +72,7 @@ spec fn unsigned_spelling(units: Int, places: Int, groups: Groups?) -> List<Symb
 const ungrouped = 0
 
 // `room` is how many digits the rightmost group takes.
-spec fn grouped(whole: Int, room: Int, others: Int) -> List<Symbol> {
+internal spec fn grouped(whole: Int, room: Int, others: Int) -> List<Symbol> {
   if whole < 10 { return [last_digit(whole)] }
   if room == 1 {
     return grouped(whole / 10, others, others) + [separator] + [last_digit(whole)]

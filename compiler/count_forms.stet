@@ -22,14 +22,12 @@ pub data CountForms {
 
 // An exact form beats a category's, which beats the default. That's marked, unless it's for
 // `other`.
-spec fn CountForms.winner(self, rules: [Rule], number: Number) -> u64 {
-  if number.as_count() is some(count)
-      and 0 <= count < @direct_size
-      and @exact[count] is some(entry) {
-    return entry
-  }
+spec fn CountForms.winner(self, rules: [Rule], count: Int) -> u64 {
+  if 0 <= count < @direct_size and @exact[count] is some(entry) { return entry }
+  @category_winner(category_by(rules, Number(count)))
+}
 
-  category = category_by(rules, number)
+spec fn CountForms.category_winner(self, category: Category) -> u64 {
   if @plural[Int(category)] is some(entry) { return entry }
   if category is :other { @otherwise } else { @otherwise | plural_mark }
 }
@@ -51,33 +49,25 @@ pub fn CountForms.write(
         is_right = category == category_by(rules, Number(count))
           and (not 0 <= count < @direct_size or plural_code.get(count) == plural_slot)
         if is_right and not out.is_too_long {
-          out.entry(choice, count_slot(@direct_size, count, plural_slot))
-            == @winner(rules, Number(count))
+          out.entry(choice, count_slot(@direct_size, count, plural_slot)) == @winner(rules, count)
         }
       }
     }
   }
 
-  // So has the slot that a decimal takes, which is its value's only if that differs from the slot
-  // of the value's category.
-  claim every rules: List<Rule> {
-    every number: Number {
-      every plural_slot, category in categories {
-        if category == category_by(rules, number) and not out.is_too_long {
-          slot = if number.as_count() is some(count)
-              and 0 <= count < @direct_size
-              and plural_code.get(count) is some(of_count)
-              and of_count < categories.size
-              and out.entry(choice, count) == out.entry(choice, @direct_size + of_count) {
-            @direct_size + plural_slot
-          } else {
-            count_slot(@direct_size, number.as_count() else -1, plural_slot)
-          }
-
-          out.entry(choice, slot) == @winner(rules, number)
-        }
-      }
+  // A decimal takes its value's slot if that's unlike the slot of the value's own category, which
+  // is just when the value has an exact form.
+  claim out.is_too_long or every count in 0..@direct_size {
+    if plural_code.get(count) is some(plural_slot) and plural_slot < categories.size {
+      own = out.entry(choice, count)
+      @exact[count]
+        == if own != out.entry(choice, @direct_size + plural_slot) { some(own) } else { none }
     }
+  }
+
+  // Otherwise it takes its category's slot.
+  claim out.is_too_long or every plural_slot, category in categories {
+    out.entry(choice, @direct_size + plural_slot) == @category_winner(category)
   }
 
   for slot in 0..choice.slot_count {

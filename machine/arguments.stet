@@ -31,6 +31,10 @@ spec fn Catalog.allows(self, argument: Argument) -> Bool {
   }
 }
 
+spec fn has_no_decimal(arguments: [Argument]) -> Bool {
+  every argument in arguments { argument is not :decimal(_, _) }
+}
+
 spec fn last_count(arguments: [Argument]) -> Int {
   claim Int.min_value() <= result <= Int.max_value()
 
@@ -90,6 +94,7 @@ inline fn Catalog.signature_given(self, arguments: [Argument], edit count: Int) 
   claim result != long_signature
   claim result == wrong_signature or result == signature_for(arguments.map(kind_of))
   claim result == wrong_signature or every argument in arguments { @allows(argument) }
+  claim result == wrong_signature or has_no_decimal(arguments)
   claim result == wrong_signature or old count != 1 or count == last_count(arguments)
 
   if arguments.size > max_short_signature_size { return wrong_signature }

@@ -140,14 +140,13 @@ inline fn Machine.run(
   edit buffer: [u8],
 ) {
   decreases (depth, 1)
-  proved require may_have_places or every argument in @arguments { argument is not :decimal(_, _) }
   spec frame = Frame { at: start, language: language.id, count: first_count, case, depth }
   spec whole = (old self).call().steps(frame, (old self).reading(old output))
   proved require @catalog.has(@player), @catalog.has(language), output.is_in(buffer)
   claim if succeeds {
     output.continues(old output, buffer) and whole == @reading(output)
   } else {
-    not is_writable(whole)
+    not (is_writable(whole) and (may_have_places or has_no_decimal(@arguments)))
   }
 
   spec call = @call()
@@ -254,6 +253,7 @@ inline fn write_count(
   } else if count.places != 0 {
     output = output.with_styled_number(edit buffer, plain_style, count, is_grouped)
   } else {
+    proof number_styles.plain_count_is_decimal(count, is_grouped)
     output.write_number(edit buffer, count.units)
   }
 }

@@ -19,11 +19,14 @@ proof fn signature_decides(
 ) {
   claim if catalog.signs(message, signature)
       and signature == signature_for(arguments.map(kind_of))
+      and has_no_decimal(arguments)
       and every argument in arguments { catalog.allows(argument) } {
     catalog.accepts(message, arguments) and not catalog.block.is_old
   }
 
-  if catalog.signs(message, signature) and signature != long_signature {
+  if catalog.signs(message, signature)
+      and signature != long_signature
+      and has_no_decimal(arguments) {
     signatures_differ(catalog.block.string(:signatures, message), arguments.map(kind_of))
   }
 }
