@@ -4,6 +4,7 @@
 import parley { Catalog }
 import unix { Process }
 import ../block/layout { Section, Writer }
+import ../block/number_styles { plain_style }
 import ../block/plural_rules { Condition, Rule }
 
 // Each takes under a tenth of this, and one whose cost grew with the square of its size would take
@@ -11,16 +12,20 @@ import ../block/plural_rules { Condition, Rule }
 const max_cpu_time = 2s
 const max_peak_memory = 150_000_000
 
-// Has a language for each of `names`, whose rules are at the same index of `rules`.
+// Has a language for each of `names`, whose rules are at the same index of `rules`. In version 3,
+// those are its ordinal rules too.
 fn finish(
   take writer: Writer,
   take names: List<u64>,
   take rules: List<u64>,
   case_count: Size = 0,
+  style: u64 = 0,
 ) -> List<u8> {
   var tables = Map.of(Section.all, section => (section, List<u64>()))
   tables[:case_names] = List.filled(case_count, u64(0))
   tables[:case_slots] = List.filled(case_count * names.size, u64(0))
+  tables[:styles] = List.filled(names.size, style)
+  tables[:ordinal_rules] = rules
   tables[:language_names] = names
   tables[:plural_rules] = rules
   writer.finish(tables)
@@ -47,6 +52,14 @@ fn sharing_rules(language_count: Size, code: [u8], case_count: Size = 0) -> List
   rules = List.filled(language_count, writer.add(code))
   names = short_names(edit writer, language_count)
   finish(writer, names, rules, case_count)
+}
+
+fn with_styles_and_ordinals(language_count: Size, code: [u8]) -> List<u8> {
+  var writer = Writer(layout.numbers_version)
+  style = writer.add(plain_style.compile())
+  rules = List.filled(language_count, writer.add(code))
+  names = short_names(edit writer, language_count)
+  finish(writer, names, rules, style: style)
 }
 
 fn with_one_name(language_count: Size) -> List<u8> {
@@ -119,6 +132,8 @@ fn main() {
   small_slots = List.filled(256, u8(0))
   empty_rules = small_slots + [0xa0, 0xc2, 0x1e] + List.filled(1_000_000, u8(0))
   check("500,000 empty rules", loads, sharing_rules(1, empty_rules))
+  check("the same as ordinal rules too", loads, with_styles_and_ordinals(1, empty_rules))
+  check("a style for each 10 bytes", loads, with_styles_and_ordinals(100_000, slow_rules(4000)))
   check(
     "more rules than bytes",
     refused,

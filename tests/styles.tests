@@ -76,6 +76,16 @@ test saelic_buffer {
   14 => ("१,२३४#", 13)
 }
 
+test "the longest number that a style can give is written whole" {
+  wide = "🇿🇿"
+  grouping = Grouping { separator: wide, rightmost: 1, others: 1, starts_at: 1 }
+  var texts = with_score(show("n"))
+  texts.add_language("Wide", style: NumberStyle { digits: "𝟘𝟙𝟚𝟛𝟜𝟝𝟞𝟟𝟠𝟡", minus: wide, grouping })
+  texts.add_message("Wide", "score", [show("n")])
+  said = say(load(texts), "Wide", "score", [:count(-8_888_888_888_888_888_888)], room: 228)
+  expect said.text == "{wide}𝟠".repeat(19)
+}
+
 fn mistake_with(style: NumberStyle) -> Text {
   var texts = Source()
   texts.add_language("Borrower", fallback: "English")
