@@ -2,12 +2,19 @@
 
 import parley { Argument, Catalog, Report }
 import parley/source {
-  Part, Source, by_case, by_count, by_gender, count_in, count_not_in, exactly, form, item, plural,
-  rule, show, term, text,
+  Grouping, NumberStyle, Part, Source, by_case, by_count, by_gender, by_ordinal, count_in,
+  count_not_in, exactly, form, item, places_in, plural, rule, show, show_ungrouped, term, text,
 }
 
 fn add_english(edit texts: Source) {
-  texts.add_language("English", [rule(:one, [count_in(1, 1)])])
+  not_teen = count_not_in(11, 13, modulo: 100)
+  style = NumberStyle { grouping: Grouping { separator: "," } }
+  texts.add_language("English", [rule(:one, [count_in(1, 1)])], style: style, ordinals: [
+    rule(:one, [count_in(1, 1, modulo: 10), not_teen]),
+    rule(:two, [count_in(2, 2, modulo: 10), not_teen]),
+    rule(:few, [count_in(3, 3, modulo: 10), not_teen]),
+  ])
+
   s = by_count("count", [plural(:one, [])], [text("s")])
   texts.add_term("English", "axe", [text("axe"), s])
   texts.add_term("English", "shield", [text("shield"), s])
@@ -25,16 +32,39 @@ fn add_english(edit texts: Source) {
   texts.add_message("English", "broke", [text("The "), item("what"), text(" broke!")])
   days = by_count("n", [plural(:one, [text(" day")])], [text(" days")])
   texts.add_message("English", "days left", [show("n"), days, text(" left")])
+
+  texts.add_term("English", "star", [text("star"), s])
+  texts.add_message("English", "rating", [show("n"), text(" "), term("star", count: "n")])
+  endings = [plural(:one, [text("st")]), plural(:two, [text("nd")]), plural(:few, [text("rd")])]
+  texts.add_message(
+    "English",
+    "record",
+    record(by_ordinal("rank", endings.list(), [text("th")]), "in"),
+  )
 }
 
-// In Velmic a count's last digit decides its form, and what's found is in the accusative.
+fn record(take ending: Part, preposition: Str) -> List<Part> {
+  [show("rank"), ending, text(" {preposition} "), show_ungrouped("year"), text(": "), show("score")]
+}
+
+// In Velmic a count's last digit decides its form, any decimal takes the form for a few, and what's
+// found is in the accusative.
 fn add_velmic(edit texts: Source) {
   not_teen = count_not_in(11, 19, modulo: 100)
   one = rule(:one, [count_in(1, 1, modulo: 10), not_teen])
   few = rule(:few, [count_in(2, 4, modulo: 10), not_teen])
-  texts.add_language("Velmic", [one, few], fallback: "English", cases: ["accusative"], genders: [
-    "masculine", "feminine",
-  ])
+  texts.add_language(
+    "Velmic",
+    [one, few, rule(:few, [places_in(1, 9)])],
+    fallback: "English",
+    cases: ["accusative"],
+    genders: ["masculine", "feminine"],
+    style: NumberStyle {
+      minus: "−",
+      mark: ",",
+      grouping: Grouping { separator: ".", starts_at: 5 },
+    },
+  )
 
   axe = by_case([form("accusative", [velmic_ending("u", "y", "")])], [velmic_ending("a", "y", "")])
   texts.add_term("Velmic", "axe", [text("sekir"), axe], gender: "feminine")
@@ -70,6 +100,10 @@ fn add_velmic(edit texts: Source) {
     item("what"),
     text("!"),
   ])
+
+  texts.add_term("Velmic", "star", [text("zvezd"), velmic_ending("a", "y", "")], gender: "feminine")
+  texts.add_message("Velmic", "rating", [show("n"), text(" "), term("star", count: "n")])
+  texts.add_message("Velmic", "record", record(text("."), "v"))
 }
 
 fn velmic_ending(one: Str, few: Str, other: Str) -> Part {
@@ -84,10 +118,11 @@ fn velmic_past(subject: Str) -> Part {
   )
 }
 
-// Sael has a form for pairs, and genders of its own. Its translator hasn't finished.
+// Sael has a form for pairs, and its own genders and digits. Its translator hasn't finished.
 fn add_sael(edit texts: Source) {
   plurals = [rule(:one, [count_in(0, 1)]), rule(:two, [count_in(2, 2)])].list()
-  texts.add_language("Sael", plurals, fallback: "English", genders: ["sun", "moon"])
+  style = NumberStyle { digits: "०१२३४५६७८९", grouping: Grouping { separator: ",", others: 2 } }
+  texts.add_language("Sael", plurals, fallback: "English", genders: ["sun", "moon"], style: style)
   ending = by_count("count", [plural(:one, []), plural(:two, [text("ú")])], [text("ië")])
   texts.add_term("Sael", "axe", [text("hathal"), ending], gender: "sun")
   texts.add_message("Sael", "found", [
@@ -100,6 +135,7 @@ fn add_sael(edit texts: Source) {
   ])
   article = by_gender("what", [form("sun", [text("El ")]), form("moon", [text("Ia ")])], [])
   texts.add_message("Sael", "broke", [article, item("what"), text(" rancë!")])
+  texts.add_message("Sael", "record", record(text("ëa"), "mi"))
 }
 
 // A real game would run this when it's built, and ship only the block.
@@ -108,6 +144,8 @@ fn compile() -> List<u8> {
   texts.declare("found", [("who", :person), ("n", :count), ("what", :item)])
   texts.declare("broke", [("what", :item)])
   texts.declare("days left", [("n", :count)])
+  texts.declare("rating", [("n", :decimal)])
+  texts.declare("record", [("rank", :count), ("year", :count), ("score", :count)])
   add_english(edit texts)
   add_velmic(edit texts)
   add_sael(edit texts)
@@ -150,6 +188,8 @@ fn main() {
     print(catalog, language, "found", [mira, :count(21), royal_axe], edit buffer)
     print(catalog, language, "broke", [axe], edit buffer)
     print(catalog, language, "days left", [:count(21)], edit buffer)
+    print(catalog, language, "rating", [:decimal(45, 1)], edit buffer)
+    print(catalog, language, "record", [:count(22), :count(2027), :count(1_234_567)], edit buffer)
   }
 
   Console.print("Velmic, in 9 bytes")

@@ -11,18 +11,24 @@ test "the demo speaks three languages" {
       Mira found 21 royal axes.
       The axe broke!
       21 days left
+      4.5 stars
+      22nd in 2027: 1,234,567
     Velmic
       Mira našla nič.
       Oto našel 2 sekiry.
       Mira našla 21 sekiru krala.
       Pukla sekira!
       21 days left  [message from English]
+      4,5 zvezdy
+      22. v 2027: 1.234.567
     Sael
-      0 hathal túvë Mira.
-      2 hathalú túvë Oto.
-      21 royal axes túvë Mira.  [royal axe from English]
+      ० hathal túvë Mira.
+      २ hathalú túvë Oto.
+      २१ royal axes túvë Mira.  [royal axe from English]
       El hathal rancë!
       21 days left  [message from English]
+      4.5 stars  [message from English]
+      २२ëa mi २०२७: १२,३४,५६७
     Velmic, in 9 bytes
       Pukel š  [cut: needs 13 bytes]
     """
