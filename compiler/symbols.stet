@@ -228,6 +228,8 @@ fn fallback_chain(first: Size, languages: [Language], names: Names) -> List<Size
 
     // The chain is right as far as `id`.
     invariant chain.first() == first, chain.last() == id
+
+    // Each so far is the fallback of the one before it.
     invariant every at in 1..chain.size {
       languages.get(chain[at - 1])?.fallback is some(name) and names.ids.get(name) == chain[at]
     }
