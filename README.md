@@ -1,15 +1,24 @@
 # parley
-A small machine that formats a game's translated messages. You describe languages, messages and shared terms by calls, and compile them into one block of bytecode. Formatting chooses plural, gender and case forms through jump tables, and writes straight into your buffer.
+A small machine that formats a game's translated messages. You describe languages, messages and shared terms by calls, and compile them into one block of bytecode. Formatting chooses plural, ordinal, gender and case forms through jump tables, shows numbers as each language does, and writes straight into your buffer.
 
 Add it with `stet add DIR games/parley`, where DIR is this folder.
 
 ```stet
 import games/parley { Catalog }
-import games/parley/source { Source, by_count, count_in, exactly, item, plural, rule, show, text }
+import games/parley/source {
+  Grouping, NumberStyle, Source, by_count, by_ordinal, count_in, count_not_in, exactly, item,
+  plural, rule, show, text,
+}
 
 fn compile() -> List<u8> {
   var texts = Source()
-  texts.add_language("English", [rule(:one, [count_in(1, 1)])])
+  style = NumberStyle { grouping: Grouping { separator: "," } }
+  not_teen = count_not_in(11, 13, modulo: 100)
+  texts.add_language("English", [rule(:one, [count_in(1, 1)])], style: style, ordinals: [
+    rule(:one, [count_in(1, 1, modulo: 10), not_teen]),
+    rule(:two, [count_in(2, 2, modulo: 10), not_teen]),
+    rule(:few, [count_in(3, 3, modulo: 10), not_teen]),
+  ])
   texts.add_language("Velmic", [rule(:one, [count_in(1, 1, modulo: 10)])], fallback: "English")
 
   axe = by_count("count", [plural(:one, [text("axe")])], otherwise: [text("axes")])
@@ -19,6 +28,11 @@ fn compile() -> List<u8> {
   amount = by_count("n", [exactly(0, [text("no")])], otherwise: [show("n")])
   loot = item("what", count: "n")
   texts.add_message("English", "found", [text("You found "), amount, text(" "), loot])
+
+  texts.declare("result", [("rank", :count), ("score", :decimal)])
+  endings = [plural(:one, [text("st")]), plural(:two, [text("nd")]), plural(:few, [text("rd")])]
+  nth = by_ordinal("rank", endings.list(), otherwise: [text("th")])
+  texts.add_message("English", "result", [show("rank"), nth, text(" with "), show("score")])
   texts.compile()
 }
 
@@ -37,35 +51,65 @@ fn main() {
   if report.fallback.message_from is some(language) {
     Console.print("Borrowed from {catalog.language_name(language)}")  // Borrowed from English
   }
+
+  result = catalog.message("result")
+  ranked = catalog.format(velmic, result, [:count(22), :decimal(123_450, 2)], edit buffer)
+  Console.print(buffer[..ranked.written].utf8_lossy())  // 22nd with 1,234.50
 }
 ```
 
-demo/main.stet adds genders and cases, in two invented languages.
+demo/main.stet adds genders, cases and other number styles, in two invented languages.
 
 ## Writing translations
-A message's parameters are each a `:count` (a whole number), `:text`, an `:item` (any term) or a `:person` (a name, and perhaps a gender). A term has one parameter, `"count"`, and may have a `gender`. Each language lists its own `cases` and `genders`. A translation is a list of these parts:
+A message's parameters are each a `:count` (a whole number), a `:decimal`, `:text`, an `:item` (any term) or a `:person` (a name, and perhaps a gender). A term has one parameter, `"count"`, and may have a `gender`. Each language lists its own `cases` and `genders`. A translation is a list of these parts:
 
 | Part | What it does |
 |-|-|
 | `text(words)` | Writes the words. |
 | `show(parameter)` | Writes an argument. |
+| `show_ungrouped(parameter)` | Writes a number with no separators, as for a year. The rest of its style applies. |
 | `term(name, case:, count:)` | Writes a term. Without `case`, it passes down the case that this term was asked for. Without `count`, the count is 1. |
 | `item(parameter, case:, count:)` | The same, for the item that the game passed. |
 | `by_count(parameter, forms, otherwise)` | Chooses `exactly(7, …)`, or else `plural(:few, …)`, or else `otherwise`. |
+| `by_ordinal(parameter, forms, otherwise)` | The same, by the language's ordinal rules. |
 | `by_gender(parameter, forms, otherwise)` | Chooses `form("moon", …)` by an item's or a person's gender. `by_term_gender` asks a named term. |
 | `by_case(forms, otherwise)` | In a term, chooses `form("dative", …)` by the case that it was asked for. |
 
 `compile` fails with the first mistake that it finds, such as `Velmic: found: there's no case "vocative"`. It uses the `Source` up, freeing it as it goes, so write `(copy texts).compile()` to keep it.
 
-It writes blocks of version 2. Those of version 1 still load, and run about as fast as they used to. Compile them again to get the speed below.
+It writes a block of version 3 if the source uses any of the next section, or `show_ungrouped`, and a game built before that version refuses it. Otherwise it writes version 2. Blocks of version 1 still load, and run about as fast as they used to. Compile them again to get the speed below.
+
+## Numbers
+**Styles.** A number is shown in the `style` of the language whose message or term shows it, borrowed or not. A language with none has ASCII digits, "-", "." and no grouping, whatever its fallback has.
+
+| Field | Default | What `compile` accepts |
+|-|-|-|
+| `digits` | `"0123456789"` | Ten different code points. |
+| `minus`, `mark` | `"-"`, `"."` | 1 to 8 bytes, with none of the digits. |
+| `grouping` | none | A `Grouping`, which applies to the whole part and has the fields below. |
+| `separator` | | 1 to 8 bytes, with none of the digits, and not the same as the mark. |
+| `rightmost`, `others` | 3, 3 | The sizes of the groups, from 1 to 9. `others: 2` gives 12,34,567. |
+| `starts_at` | 4 | The fewest digits that are grouped, from 1 to 9. |
+
+**Decimals.** The game passes `:decimal(150, 2)` for 1.50, and just those places are shown. Anything but 0 to 9 places is a wrong argument. A translation can use a decimal wherever it can a count. An exact form goes by value, so 1.00 takes `exactly(1, …)` and 1.5 takes none. A rule's conditions each take a range and perhaps a `modulo`:
+
+| Conditions | What they test | For -1.50 | For a count of 7 |
+|-|-|-|-|
+| `count_in`, `count_not_in` | The whole part, without its sign | 1 | 7 |
+| `places_in`, `places_not_in` | The number of places | 2 | 0 |
+| `fraction_in`, `fraction_not_in` | The fraction's digits | 50 | 0 |
+
+A rule that tests neither the places nor the fraction never takes a number that has places. So English's rule above gives "1 axe", but "1.0 axes".
+
+**Ordinals.** A language's `ordinals` are written and work as its plural rules do. With none, every number is `:other`.
 
 ## What `format` reports
 | Field | Meaning |
 |-|-|
 | `written`, `full_size` | The bytes of text in the buffer, and in the whole message. A cut never splits what a player sees as one character. An empty buffer just measures. |
-| `fallback.message_from` | The language that the message was borrowed from. It then uses that language's plural rules and terms. |
+| `fallback.message_from` | The language that the message was borrowed from. It then uses that language's rules, number style and terms. |
 | `fallback.term_from` | The first term that was borrowed, and its language. |
-| `fallback.default_plural`, `default_gender`, `default_case` | `otherwise` stood in for a category (apart from `:other`), a gender or a case. |
+| `fallback.default_plural`, `default_gender`, `default_case` | `otherwise` stood in for a plural or ordinal category (apart from `:other`), a gender or a case. |
 
 `default_gender` is also reported when a choice asks an item or a named term that has no gender, even a borrowed one. A person passed with no gender isn't reported.
 
@@ -85,42 +129,46 @@ bench/main.stet plays a game of 5,000 messages and 1,000 items in 40 languages, 
 | A plain message | 6 ns |
 | One with a count and its plural forms | 16 ns |
 | One with a name, a count, a gender and a declined item | 37 ns |
+| A number in a style | About 10 ns more |
+| A decimal | About 25 ns more |
 | A cut | About 15 ns more |
 | A message that hasn't been drawn lately | About 70 ns |
 
-Build it with `stet build bench/main.stet`, and pass it `parts` for the times of each kind. The files in block/ describe the format.
+Build it with `stet build bench/main.stet`, and pass it `parts` for the times of each kind. Styles and decimals aren't in it, and were timed by hand. The files in block/ describe the format.
 
 `format` is inlined, so if thousands of lines call it, have them share a function of your own. package.counts is a profile that's worth about 3%. After changing the machine, take it again with `stet build bench/main.stet --profile --for-package -- tmp/main 2000`.
 
 ## What's proved
 **For any block, even a damaged one:**
 - Loading, a lookup and formatting never panic, given stack room for 64 nested terms.
-- Formatting never allocates in a native build, and always ends. No limit on its time is proved: each of a call's 10,000 terms may have any number of parts, so a large and hostile translation can still take seconds.
+- Formatting never allocates in a native build, and always ends. No limit on its time is proved: each of a call's 10,000 terms may have any number of parts, so a large and hostile translation can still take a minute or more.
 - When `format` succeeds, text that fits leaves the rest of the buffer unchanged. Text that doesn't is reported as cut, what's kept of it is valid UTF-8, and the rest is zeroed.
 - A lookup that succeeds gives an id and a name that the block lists together. That it finds every name that's there is only tested.
 - `format` refuses a language's or a message's id whose checksum isn't this block's, and `language_name` and `term_name` give no name for such an id.
-- With a message id that this catalog gave, `format` never accepts arguments that differ from the declaration.
+- With a message id that this catalog gave, `format` never accepts arguments that differ from the declaration, or a decimal whose places aren't 0 to 9.
 
-**For a block of version 2, `format` gives what a plain reading of its bytecode does.** That reading is machine/reading.stet, which has no buffer, no path for plain text, no signature in an id and no table for large counts. With ids that this catalog gave:
+**For a block of version 2 or 3, `format` gives what a plain reading of its bytecode does.** That reading is machine/reading.stet, which has no buffer, no path for plain text or plain counts, no signature in an id and no table for large counts. With ids that this catalog gave:
 - The buffer holds the reading's text, or a start of it if that doesn't fit. `full_size` is the whole text's size, and the fallbacks that are reported are just those that the reading met.
 - It succeeds only if the reading writes at most 10,000 terms. That includes those that the block says were taken into a table of endings.
 - It succeeds whenever the reading finds a text within that limit, whose pieces are UTF-8, and that isn't too long to measure.
-- Where two languages lead to one routine for a message, it has the same text and defaults in both, whatever the player's plural rules are. The exception is an item that the message's language can't name. That a borrower does lead to its lender's routine is up to the compiler.
+- A number is written as a series of digits, sign, mark and separators, each as the routine's language has it. With any grouping, that series reads back as the number's sign, every digit and its places.
+- Where two languages lead to one routine for a message, it has the same text and defaults in both, whatever the player's rules and style are. The exception is an item that the message's language can't name. That a borrower does lead to its lender's routine is up to the compiler.
 
 The reading starts from each language's tables as they were loaded. Loading them, fetching an item or a declaration from a table (block/packed.stet), which error a failure gives, and `used_fallback` are only tested. A shortcut is proved right wherever it's taken, but only the benchmark shows how often that is.
 
 **Five parts of the compiler are proved,** each from what the rest of it hands them:
-- In a choice's jump table, every count leads to its exact form, or else to its category's, or else to the default, which is marked if it stands in for a category. Exact counts outside 0 to 15 are searched for instead, and the machine finds them if they were written in order.
-- The table for counts from 0 to 255 gives the category of the plural rules as written.
+- In a choice's jump table, every count leads to its exact form, or else to its category's, or else to the default, which is marked if it stands in for a category. So does a decimal, given that each exact form has an entry of its own, which is checked on every compile. Choices by ordinal use the same code. Exact counts outside 0 to 15 are searched for instead, and the machine finds them if they were written in order.
+- The table for counts from 0 to 255 gives the category of the plural or ordinal rules as written.
 - A language's chain has itself, then its fallback, and so on to one that has none.
 - A language is given the routine of the nearest in its chain that has one, if it's handed the right chains.
 - Each cell of a term's table of endings has the text and the defaults that its steps give, and a tally of just the terms that they write.
 
 ## What's only tested
-- **That the compiler as a whole writes what the translators meant.** That includes turning parts into steps, cases and genders, writing plural rules and reading them back, and whether a term's table needs a row for each case. Generated games are compared with a plain model that walks the translators' own parts (tests/model.tests), as well as with examples.
+- **That the compiler as a whole writes what the translators meant.** That includes turning parts into steps, cases and genders, writing rules and styles and reading them back, choosing the block's version, and whether a term's table needs a row for each case. Generated games are compared with a plain model that walks the translators' own parts (tests/model.tests), as well as with examples.
+- **That a number's bytes can be read only one way** in a style that `compile` accepts. The proof stops at the series of digits and signs. tests/reading_back.tests reads the text itself, in generated styles.
 - **That a cut falls between whole characters, and keeps as many as fit,** apart from a last one of over 252 bytes. The proof stops at code points, and would allow keeping nothing. Two `tested claim`s in machine/cutting.stet check the cuts that tests make against Unicode's rules, and the quick way is tried on every code point.
 - That the limit of 10,000 terms is exact from the translators' parts on, that a call stops as soon as it's over, and that the limit and `default_gender` hold in version 1 (tests/limit.tests, tests/genders.tests and tests/model.tests).
-- That loading takes time and memory in proportion to a block's size. The worst forged megabyte in test/hostile_blocks.stet takes under 10 ms and about 30 MB.
+- That loading takes time and memory in proportion to a block's size. The worst forged megabyte in test/hostile_blocks.stet takes under 50 ms and about 50 MB.
 - That blocks of version 1 read as they did (tests/version1.tests), and that the benchmark's game says and reports what it's pinned to (test/large_game.sh).
 - That the compiler ends, has stack enough, catches mistakes and says where they are, and that `load` refuses a block that's truncated or has a flipped bit. The compiler's indexes and sums are checked at run time.
 - That the example above builds and runs in a project that adds this package (test/readme_example.sh).
