@@ -341,6 +341,8 @@ inline fn count_slot(edit code: Code, rules: Plurals, count: Number) -> Int fail
 
 fn decimal_slot(take choice: Code, direct: u8, rules: Plurals, number: Number) -> Int
     fails Damaged {
+  require choice.at < choice.bytes.size
+
   if number.as_count() is some(count) and 0 <= count < direct {
     has_exact_form = choice.entry(count) != choice.entry(direct + rules.slot_of(Number(count)))
     if has_exact_form { return count }
