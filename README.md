@@ -77,7 +77,7 @@ A message's parameters are each a `:count` (a whole number), a `:decimal`, `:tex
 
 `compile` fails with the first mistake that it finds, such as `Velmic: found: there's no case "vocative"`. It uses the `Source` up, freeing it as it goes, so write `(copy texts).compile()` to keep it.
 
-It writes a block of version 3 if the source uses any of the next section, or `show_ungrouped`, and a game built before that version refuses it. Otherwise it writes version 2. Blocks of version 1 still load, and run about as fast as they used to. Compile them again to get the speed below.
+It writes a block of version 3 if the source uses styles, decimals or ordinals in any way, and a game built before that version refuses it. Otherwise it writes version 2. Blocks of version 1 still load, and run about as fast as they used to. Compile them again to get the speed below.
 
 ## Numbers
 **Styles.** A number is shown in the `style` of the language whose message or term shows it, borrowed or not. A language with none has ASCII digits, "-", "." and no grouping, whatever its fallback has.
