@@ -5,7 +5,6 @@
 
 must only panic explicitly
 
-import arrays
 import ./numbers { GroupSize, Groups, Number, Symbol, symbol_count }
 import ./packed { Damaged, Reader }
 
@@ -47,11 +46,15 @@ pub inline fn Glyph.text(self) -> [u8] { @bytes[..@size] }
 pub data Style { glyphs: [Glyph; symbol_count], groups: Groups? }
 
 // For a language that was given none. It never writes its separator.
-pub const plain_style = Style {
-  glyphs: arrays.map(["0", "1", "2", "3", "4", "5", "6", "7", "8", "9", "-", ".", ","], text => {
-    Glyph.of(text) else panic("it's one byte")
-  }),
-  groups: none,
+pub const plain_style = Style { glyphs: ascii_glyphs(), groups: none }
+
+fn ascii_glyphs() -> [Glyph; symbol_count] {
+  var glyphs = [Glyph { bytes: [0; max_glyph_size], size: 0 }; symbol_count]
+  for symbol, text in ["0", "1", "2", "3", "4", "5", "6", "7", "8", "9", "-", ".", ","] {
+    glyphs[symbol] = Glyph.of(text) else panic("it's one byte")
+  }
+
+  glyphs
 }
 
 pub spec fn Style.shown(self, number: Number, is_grouped: Bool) -> List<u8> {

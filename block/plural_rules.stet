@@ -5,7 +5,7 @@
 // which is its slot, worked out in advance. The rules follow, as a series of numbers:
 //
 //   how many rules there are, and for each: its slot and how many conditions it has,
-//   and for each of those: the modulus or 0, low, high, and twice its Subject, plus 1 if it's negated
+//   and for each of those: the modulus or 0, low, high, and twice its Subject, plus 1 if negated
 
 must only panic explicitly
 
