@@ -1,7 +1,7 @@
 # Notes
 
 ## Open questions about the spec
-- **Should a choice that has only exact forms report a default plural?** Take "unrated" for exactly 0, and otherwise the number and a term. The ticket on numbers lists no fallback for the decimal (1, 0), "1 star". But the default stands in for "one" there, which has always been reported for a count of 1, and a decimal with no places reads as its count does. So it's reported, by rule 5. Silencing such choices would change what today's translations report.
+None.
 
 ## Rules that must always hold
 1. A form for the exact number beats one for its plural or ordinal category, which beats the default. An exact form goes by value, so 1.00 takes the one for 1.
@@ -15,6 +15,8 @@
 9. No call of `format` writes more than 10,000 terms, and none fails for this limit while it's within it. A block of version 2 from before the limit may count too few terms, until it's compiled again.
 10. A number that's shown whole reads back, by its style, as exactly what the game passed: its sign, every digit and its places.
 11. A game built before styles, decimals and ordinals refuses a block that uses any of them.
+12. Asking for a capital changes one letter at most, the first of that term's or item's text. The same forms are chosen, and the same fallbacks are reported.
+13. A game built before capitals refuses a block that asks for one, or has a language with a dotted capital I.
 
 ## Other rules
 - A whole character is what a player sees as one (a Unicode grapheme), so a letter keeps its accents and a flag keeps both halves.
@@ -22,6 +24,8 @@
 - A term that a borrowed message's language lacks too is borrowed in its turn. A borrowed term keeps the plural rules, ordinal rules and number style of the language that it was written in.
 - Both kinds of fallback are reported, apart: text that came from another language, and a default that stood in for a category, a gender or a case.
 - A word with no gender is reported only when a choice asks for it. A person passed with no gender isn't reported, and nor is a term that never chooses by the case or the count that it's given.
+- A capital never changes a number that a term shows, even if its style has letters for digits or for the minus sign. Those count as a digit and a sign, and rule 10 holds.
+- For a capital, a letter is a code point of Unicode's category L. So "ⅷ" and "ⓐ" stay as they are, though Unicode gives them titlecase forms.
 - A style's minus sign may be the same as its mark or its separator, since only the sign comes before the first digit.
 - A negative number has the plural and ordinal category of its positive, but an exact form has to match its sign.
 - A form for a category that the language never gives is accepted, and never chosen.
@@ -36,3 +40,4 @@
 - Once a block's different plural rules pass 64 KB, which takes over 200 sets, later languages are slower with counts above 255. Ordinal rules have 64 KB of their own.
 - A game refuses a block of a later version than it knows, with `unknown_version`.
 - A style, a decimal parameter, a condition on places or the fraction, an ordinal rule, `by_ordinal` or `show_ungrouped` makes a block version 3, even if no message ever reaches it.
+- A capital or a dotted capital I makes it version 4 in the same way.

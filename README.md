@@ -111,6 +111,8 @@ A rule that tests neither the places nor the fraction never takes a number that 
 | `fallback.term_from` | The first term that was borrowed, and its language. |
 | `fallback.default_plural`, `default_gender`, `default_case` | `otherwise` stood in for a plural or ordinal category (apart from `:other`), a gender or a case. |
 
+A choice that has only exact forms does report `default_plural`. With just `exactly(0, …)`, English's count of 1 is reported, since `otherwise` stands in for `:one`.
+
 `default_gender` is also reported when a choice asks an item or a named term that has no gender, even a borrowed one. A person passed with no gender isn't reported.
 
 It fails if the arguments don't match the declaration, an id is from another block, or no language that it may use has the message or the item. Blocks are told apart by a 32-bit checksum.
