@@ -7,6 +7,7 @@ part proofs/digits
 import ../block/number_styles { Style }
 import ../block/numbers { Number }
 import ../block/packed { Damaged }
+import ./capitals { capital_of, capitalized, put_code_point }
 import ./cutting { fill_and_cut, holds_cut }
 
 pub type TooLong {}
@@ -147,6 +148,32 @@ pub fn Output.with_styled_number(
   var longer = self, text = [u8(0); number_styles.max_text_size]
   size = style.put(edit text, number, is_grouped)
   longer.write(edit buffer, text[..size])
+  longer
+}
+
+// Writes words with a capital. That's chosen first, since it may not be the size of the small
+// letter.
+pub fn Output.with_capitalized(
+  take self,
+  edit buffer: [u8],
+  words: [u8],
+  has_dotted_i: Bool,
+) -> Output fails TooLong | Damaged {
+  spec shown = capitalized(words, has_dotted_i)
+  claim if succeeds { result.adds(self, shown) }
+  claim if @is_in(old buffer) {
+    if succeeds { result.is_in(buffer) } else { not @given.add(shown).is_writable }
+  }
+
+  var longer = self, capital = [u8(0); 4]
+  (first, first_size) = words.decode_char(0) else {
+    longer.write(edit buffer, words)
+    return longer
+  }
+
+  size = put_code_point(edit capital, capital_of(first, has_dotted_i))
+  longer.write(edit buffer, capital[..size])
+  longer.write(edit buffer, words[first_size..])
   longer
 }
 

@@ -79,3 +79,16 @@ test "a number is written in decimal" (drawn: Int) {
     expect buffer == digits.pad_end(21, '.').first_bytes(room).bytes
   }
 }
+
+test "a capital is measured and cut by its own size" {
+  (small, capital) = each(("ı", "I"), ("i", "İ"), ("ɐ", "Ɐ"), ("ⱥ", "Ⱥ"), ("𐐨", "𐐀"))
+  rest = each("", "x", "\u{301}x")
+  for room in 0..=8 {
+    var buffer = List.filled(room, u8('.')), expected = List.filled(room, u8('.'))
+    var plain = Output(expected)
+    plain.write(edit expected, capital + rest)
+    output = Output(buffer).with_capitalized(edit buffer, small + rest, has_dotted_i: true)
+    expect buffer == expected
+    expect (output.written(buffer), output.full_size) == (plain.written(expected), plain.full_size)
+  }
+}
