@@ -15,6 +15,7 @@ import ./block/numbers { Number, Places }
 import ./block/opcodes { ParameterKind }
 import ./block/packed { Damaged, Reader, Table }
 import ./block/plural_rules { Plurals }
+import ./machine/capitals { capitalized }
 import ./machine/cutting
 import ./machine/languages { Language, Slot }
 import ./machine/output { Output, TooLong, Transcript, holds_text }

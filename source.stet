@@ -148,7 +148,7 @@ pub type Part =
   | by_gender(Noun, Choice<Text>)
 
 pub type Noun = term(Text) | parameter(Text)
-pub data Inflection { case: Text? = none, count: Text? = none }
+pub data Inflection { case: Text? = none, count: Text? = none, capital: Bool = false }
 pub data Choice<K> { forms: List<Form<K>>, otherwise: List<Part> }
 pub data Form<K> { key: K, parts: List<Part> }
 pub type CountKey = exactly(Int) | category(Category)
@@ -162,14 +162,25 @@ pub fn show(parameter: Str) -> Part { :show(parameter) }
 pub fn show_ungrouped(parameter: Str) -> Part { :show_ungrouped(parameter) }
 
 // Writes a term in `case`. Inside a term, leaving that out passes down the case that it was asked
-// for. The term's count is the value of the parameter that `count` names, or else 1.
-pub fn term(name: Str, take case: Text? = none, take count: Text? = none) -> Part {
-  :name(:term(name), Inflection { case, count })
+// for. The term's count is the value of the parameter that `count` names, or else 1. With
+// `capital`, a letter at the very start of the term's text takes its titlecase form.
+pub fn term(
+  name: Str,
+  take case: Text? = none,
+  take count: Text? = none,
+  capital: Bool = false,
+) -> Part {
+  :name(:term(name), Inflection { case, count, capital })
 }
 
 // Like `term`, for the term that the game passed as an item.
-pub fn item(parameter: Str, take case: Text? = none, take count: Text? = none) -> Part {
-  :name(:parameter(parameter), Inflection { case, count })
+pub fn item(
+  parameter: Str,
+  take case: Text? = none,
+  take count: Text? = none,
+  capital: Bool = false,
+) -> Part {
+  :name(:parameter(parameter), Inflection { case, count, capital })
 }
 
 // Chooses by a count or a decimal. A form for its exact value beats one for its category, which

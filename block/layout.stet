@@ -1,6 +1,6 @@
 // Writes and opens a block, which is laid out as:
 //
-//   magic      "PRLY" and the version, 2 or 3
+//   magic      "PRLY" and the version, 2 to 4
 //   pool       names and code, in which equal pieces are shared
 //   directory  a table for each Section, in order
 //   footer     where the directory starts (8 bytes), and the CRC-32 of all before it (4 bytes)
@@ -17,6 +17,9 @@ pub const base_version: u8 = 2
 
 // Adds styles, decimals and ordinals, which a game that only knows version 2 would misread.
 pub const numbers_version: u8 = 3
+
+// Adds capitals.
+pub const capitals_version: u8 = 4
 
 // This differs only in its instructions, which machine/version1 runs.
 const old_version: u8 = 1
@@ -51,7 +54,7 @@ pub type Section =
   // For each language and term of its own, the distance from its shape to its tallies, or 0 if it
   // has none. Earlier blocks end without this, and the games that were built then don't read it.
   | tallies
-  // The rest are only in version 3. A language has 0 if it has no style, or no ordinal category but
+  // Version 3 added these two. A language has 0 if it has no style, or no ordinal category but
   // `other`.
   | styles
   | ordinal_rules
@@ -59,7 +62,7 @@ pub type Section =
 const section_count = Section.all.size
 
 fn Section.is_in(self, version: u8) -> Bool {
-  version == numbers_version or Int(self) <= Int(Section.tallies)
+  version >= numbers_version or Int(self) <= Int(Section.tallies)
 }
 
 pub type Writer {
@@ -116,7 +119,7 @@ pub LoadError is Shown {
     match self {
       :not_a_block => "this isn't a block of messages"
       :unknown_version(found) =>
-        "the block is of version {found}, and not {old_version} to {numbers_version}"
+        "the block is of version {found}, and not {old_version} to {capitals_version}"
       :damaged => "the block is damaged"
     }
   }
@@ -133,7 +136,7 @@ pub fn Block.open(take bytes: List<u8>) -> Block fails LoadError {
   if not bytes.starts_with(magic) { fail :not_a_block }
   if bytes.size <= magic.size + footer_size { fail :damaged }
   found_version = bytes[magic.size]
-  if not old_version <= found_version <= numbers_version { fail :unknown_version(found_version) }
+  if not old_version <= found_version <= capitals_version { fail :unknown_version(found_version) }
 
   checksum = bytes.load_le32(bytes.size - checksum_size)
   if crc.crc32(0, bytes[..bytes.size - checksum_size]) != checksum { fail :damaged }

@@ -5,7 +5,7 @@
 // empty, and then an opcode with its operands. A *text* is a byte that gives its size, and that
 // much UTF-8.
 //
-// A routine has one *count* at a time, which in version 3 may be a decimal. A term's is the one
+// A routine has one *count* at a time, which from version 3 may be a decimal. A term's is the one
 // that it was given, and a message starts with its last argument of the kind `count`. No step leads
 // backward.
 
@@ -55,10 +55,13 @@ pub const use_count: u8 = 10
 pub const by_exact_count: u8 = 11
 pub const exact_pair_size = 16
 
-// Only version 3 has these two. They're `write_count` with no separators, and `by_count` with the
+// Version 3 added these two. They're `write_count` with no separators, and `by_count` with the
 // language's ordinal rules.
 pub const write_ungrouped: u8 = 12
 pub const by_ordinal: u8 = 13
+
+// Version 4 added this, which is `write_term` with a capital at the start of the term's text.
+pub const write_capitalized: u8 = 14
 
 pub const max_text_size = 255
 

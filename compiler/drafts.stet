@@ -22,7 +22,8 @@ pub type Kind =
   | text
   // Its number is twice a parameter, plus 1 if that's ungrouped.
   | show
-  // Its number is a noun, and the optional names of a count and a case follow.
+  // Its number is twice a noun, plus 1 if that has a capital. The optional names of a count and a
+  // case follow.
   | name
   // These are followed by a choice. Their numbers are a parameter for the first two, nothing and a
   // noun.
@@ -54,6 +55,8 @@ pub fn Drafts.new() -> Drafts { Drafts {} }
 pub fn Drafts.names(self) -> read Map<Text, Size> { @writer.names }
 
 pub fn Drafts.needs_version3(self) -> Bool { @writer.needs_version3 }
+
+pub fn Drafts.has_capitals(self) -> Bool { @writer.has_capitals }
 
 pub fn Drafts.add_message(edit self, language: Str, name: Str, parts: [Part]) {
   if not nests_within(parts, max_choice_depth) { return @refuse(language, name) }
@@ -93,7 +96,12 @@ fn choice_nests_within<K>(choice: Choice<K>, depth: Size) -> Bool {
     and choice.forms.all(form => nests_within(form.parts, depth - 1))
 }
 
-type Writer { names: Map<Text, Size> = Map(), bytes: List<u8> = [], needs_version3: Bool = false }
+type Writer {
+  names: Map<Text, Size> = Map(),
+  bytes: List<u8> = [],
+  needs_version3: Bool = false,
+  has_capitals: Bool = false,
+}
 
 fn Writer.start(edit self, name: Str) {
   @bytes.clear()
@@ -139,7 +147,8 @@ fn Writer.sequence(edit self, parts: [Part]) {
         @start_part(:show, 2 * @name(parameter) + 1)
       }
       :name(noun, inflection) => {
-        @start_part(:name, @noun(noun))
+        if inflection.capital { @has_capitals = true }
+        @start_part(:name, 2 * @noun(noun) + Int(inflection.capital))
         @optional_name(inflection.count)
         @optional_name(inflection.case)
       }

@@ -79,7 +79,7 @@ fn Emitter.sequence(edit self, is_last: Bool) fails Problem {
       :name => {
         count = @draft.optional()
         case = @draft.optional()
-        @write_term(number, count, case)
+        @write_term(number / 2, count, case, has_capital: number % 2 == 1)
       }
       :by_count | :by_ordinal => has_left = @by_count(number, kind is :by_ordinal, is_last)
       :by_case => has_left = @by_case(is_last)
@@ -110,12 +110,14 @@ fn Emitter.show_ungrouped(edit self, name: Size) fails Problem {
   @out.instruction(opcodes.write_ungrouped)
 }
 
-fn Emitter.write_term(edit self, noun: Size, count: Size?, case: Size?) fails Problem {
+fn Emitter.write_term(edit self, noun: Size, count: Size?, case: Size?, has_capital: Bool)
+    fails Problem {
   if noun % 2 == 1 and @kind_of(noun / 2) is not :item { fail :not_an_item(@text_of(noun / 2)) }
   if count is some(name) { @use_count(name) }
   if case is none { @asks_case = true }
   asked = opcodes.inflection(@feature(:case, case, @language.cases), has_count: count is not none)
-  @out.instruction(opcodes.write_term, [@noun(noun), asked])
+  opcode = if has_capital { opcodes.write_capitalized } else { opcodes.write_term }
+  @out.instruction(opcode, [@noun(noun), asked])
 }
 
 // A choice whose forms are being written.

@@ -48,6 +48,7 @@ pub fn link(take source: Source) -> List<u8> fails Mistake {
 
 // The oldest that can hold the source, so that as many games as possible can load it.
 fn version_for(source: Source) -> u8 {
+  if source.drafts.has_capitals() { return layout.capitals_version }
   uses_numbers = source.drafts.needs_version3()
     or source.languages.any(needs_version3)
     or source.declarations.any(

@@ -18,6 +18,8 @@ type Machine {
   // The ids of the first term that was borrowed, and of its language.
   borrowed: (Size, Size)? = none,
   terms_left: TermCount = max_terms,
+  // A term that was asked for with a capital is running, and has written nothing yet.
+  wants_capital: Bool = false,
 }
 
 // `language` is the one that it's written in, which decides what its jump tables' slots mean.
@@ -68,6 +70,7 @@ fn Catalog.interpret(
       case,
       depth,
       may_have_places: false,
+      may_want_capital: false,
       edit output,
       edit buffer,
     )
@@ -111,7 +114,7 @@ fn Machine.run_apart(
   take output: Output,
   edit buffer: [u8],
 ) -> Output {
-  decreases (depth, 2)
+  decreases (depth, 3)
   spec frame = Frame { at: start, language: language.id, count, case, depth }
   spec whole = (old self).call().steps(frame, (old self).reading(old output))
   proved require @catalog.has(@player), @catalog.has(language), output.is_in(buffer)
@@ -122,12 +125,23 @@ fn Machine.run_apart(
   }
 
   var longer = output
-  @run(start, language, count, case, depth, may_have_places: true, edit longer, edit buffer)
+  @run(
+    start,
+    language,
+    count,
+    case,
+    depth,
+    may_have_places: true,
+    may_want_capital: true,
+    edit longer,
+    edit buffer,
+  )
   longer
 }
 
 // `case` is a feature operand, and `depth` is how many terms may run inside this routine.
-// `may_have_places` is always a constant, so that the copy without decimals never tests for them.
+// `may_have_places` and `may_want_capital` are always constants, so that the copy for most messages
+// never tests for either.
 inline fn Machine.run(
   edit self,
   start: Size,
@@ -136,10 +150,11 @@ inline fn Machine.run(
   case: Size,
   depth: Size,
   may_have_places: Bool,
+  may_want_capital: Bool,
   edit output: Output,
   edit buffer: [u8],
 ) {
-  decreases (depth, 1)
+  decreases (depth, 2)
   spec frame = Frame { at: start, language: language.id, count: first_count, case, depth }
   spec whole = (old self).call().steps(frame, (old self).reading(old output))
   proved require @catalog.has(@player), @catalog.has(language), output.is_in(buffer)
@@ -161,7 +176,7 @@ inline fn Machine.run(
     spec earlier = @reading(output)
     code.check()
     words = code.text()
-    if not words.is_empty() { output.write(edit buffer, words) }
+    if not words.is_empty() { @write(words, may_want_capital, edit output, edit buffer) }
     spec (operands, reading) = (Frame { ..here, at: code.at + 1 }, @reading(output))
     spec next = call.instruction(bytes[code.at], operands, reading)
     prove words == text_at(bytes, here.at)
@@ -181,22 +196,40 @@ inline fn Machine.run(
       opcodes.end => return
       opcodes.next => continue
       opcodes.write_count => {
+        if may_want_capital { @wants_capital = false }
         write_count(language, count, is_grouped: true, edit output, edit buffer)
         prove next == some((Frame { ..frame, at: code.at, count }, @reading(output)))
         continue
       }
       opcodes.write_ungrouped => {
+        if may_want_capital { @wants_capital = false }
         write_count(language, count, is_grouped: false, edit output, edit buffer)
         prove next == some((Frame { ..frame, at: code.at, count }, @reading(output)))
         continue
       }
       opcodes.write_string => {
-        output.write(edit buffer, string_at(@arguments, code.operand()))
+        @write(string_at(@arguments, code.operand()), may_want_capital, edit output, edit buffer)
         prove next == some((Frame { ..frame, at: code.at, count }, @reading(output)))
         continue
       }
       opcodes.write_term => {
-        @write_term(edit code, language, count, case, depth, edit output, edit buffer)
+        @write_term(
+          edit code,
+          language,
+          count,
+          case,
+          depth,
+          may_want_capital,
+          edit output,
+          edit buffer,
+        )
+        continue
+      }
+      opcodes.write_capitalized => {
+        (after, longer) =
+          @write_capitalized(code, language, count, case, depth, output, edit buffer)
+        code.at = after
+        output = longer
         continue
       }
       opcodes.jump => {
@@ -228,8 +261,24 @@ inline fn Machine.run(
 
     prove next
       == choice_at(bytes, code.at, slot).map(chosen => follow(operands, chosen, @reading(output)))
-    @mark(choose(edit code, slot, edit output, edit buffer))
+    entry = @choose(edit code, slot, may_want_capital, edit output, edit buffer)
+    @mark(entry)
     prove next == some((Frame { ..frame, at: code.at, count }, @reading(output)))
+  }
+}
+
+inline fn Machine.write(
+  edit self,
+  words: [u8],
+  may_want_capital: Bool,
+  edit output: Output,
+  edit buffer: [u8],
+) {
+  if may_want_capital and @wants_capital and not words.is_empty() {
+    @wants_capital = false
+    output = output.with_capitalized(edit buffer, words, false)
+  } else {
+    output.write(edit buffer, words)
   }
 }
 
@@ -258,6 +307,38 @@ inline fn write_count(
   }
 }
 
+// Does what `write_term` does, with a capital. Also returns where the next step is.
+fn Machine.write_capitalized(
+  edit self,
+  take code: Code,
+  language: Language,
+  count: Number,
+  case: Size,
+  depth: Size,
+  take output: Output,
+  edit buffer: [u8],
+) -> (Size, Output) {
+  decreases (depth, 1)
+  proved require code.is_inside_step()
+
+  var rest = copy code, longer = output
+  was_wanted = replace(edit @wants_capital, true)
+  @write_term(
+    edit rest,
+    language,
+    count,
+    case,
+    depth,
+    may_want_capital: true,
+    edit longer,
+    edit buffer,
+  )
+
+  // An empty term doesn't pass its own capital on, but a term around it may still want one.
+  if not was_wanted { @wants_capital = false }
+  (rest.at, longer)
+}
+
 // `code` is at the instruction's operands.
 inline fn Machine.write_term(
   edit self,
@@ -266,6 +347,7 @@ inline fn Machine.write_term(
   count: Number,
   case: Size,
   depth: Size,
+  may_want_capital: Bool,
   edit output: Output,
   edit buffer: [u8],
 ) {
@@ -311,7 +393,16 @@ inline fn Machine.write_term(
       @count_terms(tally(bytes, term, distance, term_count, term_case))
     }
 
-    @mark(write_declined(bytes, term, term_count, term_case, edit output, edit buffer))
+    entry = @write_declined(
+      bytes,
+      term,
+      term_count,
+      term_case,
+      may_want_capital,
+      edit output,
+      edit buffer,
+    )
+    @mark(entry)
   }
 }
 
@@ -352,7 +443,14 @@ fn decimal_slot(take choice: Code, direct: u8, rules: Plurals, number: Number) -
 }
 
 // Follows a slot of the choice that `code` is at, and returns its entry.
-inline fn choose(edit code: Code, slot: Int, edit output: Output, edit buffer: [u8]) -> u64 {
+inline fn Machine.choose(
+  edit self,
+  edit code: Code,
+  slot: Int,
+  may_want_capital: Bool,
+  edit output: Output,
+  edit buffer: [u8],
+) -> u64 {
   spec chosen = choice_at((old code).bytes, (old code).at, slot)
   proved require output.is_in(buffer), code.is_inside_step(), 0 <= slot < 1 << 50
   claim code.bytes == (old code).bytes
@@ -381,7 +479,7 @@ inline fn choose(edit code: Code, slot: Int, edit output: Output, edit buffer: [
     code.at = form.at
   } else {
     form.check()
-    output.write(edit buffer, form.text())
+    @write(form.text(), may_want_capital, edit output, edit buffer)
     code.at += style
   }
 
@@ -397,11 +495,13 @@ inline fn tally(bytes: [u8], term: Term, distance: u16, count: Number, case: Siz
 }
 
 // Returns the entry of the ending that it wrote.
-inline fn write_declined(
+inline fn Machine.write_declined(
+  edit self,
   bytes: [u8],
   term: Term,
   count: Number,
   case: Size,
+  may_want_capital: Bool,
   edit output: Output,
   edit buffer: [u8],
 ) -> u64 {
@@ -424,12 +524,12 @@ inline fn write_declined(
 
   var code = Code { bytes, at: term.start }
   row_size = Int(code.byte())
-  output.write(edit buffer, code.text())
+  @write(code.text(), may_want_capital, edit output, edit buffer)
   row = term.language.case_slots.get(case) else fail Damaged {}
   entry = code.near_entry(row * row_size + 2 * term.language.plurals.slot_of(count))
   code.at += Int(entry >> opcodes.mark_bits)
   code.check()
-  output.write(edit buffer, code.text())
+  @write(code.text(), may_want_capital, edit output, edit buffer)
   entry
 }
 

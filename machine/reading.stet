@@ -15,9 +15,18 @@ spec data Reading {
   default_plural: Bool = false,
   default_case: Bool = false,
   default_gender: Bool = false,
+  // A term that was asked for with a capital is being read, and has no text yet.
+  wants_capital: Bool = false,
 }
 
-spec fn Reading.write(self, piece: [u8]) -> Reading { Reading { ..self, said: @said.add(piece) } }
+spec fn Reading.write(self, words: [u8]) -> Reading {
+  if words.is_empty() { return self }
+  @write_as_is(if @wants_capital { capitalized(words, false) } else { words })
+}
+
+spec fn Reading.write_as_is(self, piece: [u8]) -> Reading {
+  Reading { ..self, said: @said.add(piece), wants_capital: false }
+}
 
 spec fn Reading.count(self, terms: Int) -> Reading { Reading { ..self, terms: @terms + terms } }
 
@@ -109,7 +118,7 @@ spec fn Call.message(self, start: Int) -> (Size, Reading)? {
 spec fn Call.steps(self, frame: Frame, so_far: Reading) -> Reading? {
   opaque
 
-  decreases (max(frame.depth, 0), max(@catalog.block.bytes.size - frame.at, 0), 2)
+  decreases (max(frame.depth, 0), max(@catalog.block.bytes.size - frame.at, 0), 3)
   claim if result is not none { is_in_reach(@catalog.block.bytes, frame.at) }
   claim if is_writable(result) { so_far.is_writable() }
 
@@ -126,7 +135,7 @@ spec fn Call.steps(self, frame: Frame, so_far: Reading) -> Reading? {
 
 // The frame is at the instruction's operands.
 spec fn Call.instruction(self, opcode: u8, frame: Frame, reading: Reading) -> (Frame, Reading)? {
-  decreases (max(frame.depth, 0), 0, 1)
+  decreases (max(frame.depth, 0), 0, 2)
   claim if result is some((next, further)) {
     next.at >= frame.at and (reading.is_writable() or not further.is_writable())
   }
@@ -137,7 +146,7 @@ spec fn Call.instruction(self, opcode: u8, frame: Frame, reading: Reading) -> (F
     opcodes.next => (frame, reading)
     opcodes.write_count | opcodes.write_ungrouped => {
       is_grouped = opcode == opcodes.write_count
-      (frame, reading.write(style_of(language).shown(frame.count, is_grouped)))
+      (frame, reading.write_as_is(style_of(language).shown(frame.count, is_grouped)))
     }
     opcodes.write_string => {
       (index, at) = try operand_at(bytes, frame.at)
@@ -148,6 +157,7 @@ spec fn Call.instruction(self, opcode: u8, frame: Frame, reading: Reading) -> (F
       }
     }
     opcodes.write_term => @write_term(frame, reading)
+    opcodes.write_capitalized => @write_capitalized(frame, reading)
     opcodes.use_count => {
       (index, at) = try operand_at(bytes, frame.at)
       count = match @arguments.get(index) {
@@ -184,6 +194,17 @@ spec fn Call.instruction(self, opcode: u8, frame: Frame, reading: Reading) -> (F
 
 spec fn style_of(language: Language) -> Style {
   if language.style is some(style) { style } else { plain_style }
+}
+
+// If the term is empty, a capital is still wanted only if a term around it wanted one.
+spec fn Call.write_capitalized(self, frame: Frame, reading: Reading) -> (Frame, Reading)? {
+  decreases (max(frame.depth, 0), 0, 1)
+  claim if result is some((next, further)) {
+    next.at >= frame.at and (reading.is_writable() or not further.is_writable())
+  }
+
+  (next, further) = try @write_term(frame, Reading { ..reading, wants_capital: true })
+  (next, Reading { ..further, wants_capital: further.wants_capital and reading.wants_capital })
 }
 
 spec fn Call.write_term(self, frame: Frame, reading: Reading) -> (Frame, Reading)? {

@@ -1,0 +1,138 @@
+import parley { Catalog, Fallback }
+import parley/source {
+  NumberStyle, Part, Source, by_case, by_count, by_gender, exactly, form, item, plural, show,
+  show_ungrouped, term, text,
+}
+import ./helpers { Said, common_plurals, load, say }
+
+fn game() -> Source {
+  var texts = Source()
+  texts.add_language("English", common_plurals())
+  texts.add_term("English", "axe", [
+    by_count("count", [plural(:one, [text("axe")])], [text("axes")]),
+  ])
+  texts.add_term("English", "empty", [])
+  texts.add_term("English", "royal", [text("royal")])
+
+  texts.add_language("Velmic", fallback: "English", cases: ["accusative", "dative"], genders: [
+    "moon",
+  ])
+  axe = by_case([form("accusative", [text("секиру")])], [text("секира")])
+  texts.add_term("Velmic", "axe", [axe], gender: "moon")
+
+  texts.declare("line", [("what", :item), ("n", :count)])
+  texts
+}
+
+fn with_line(take texts: Source, language: Str, take parts: List<Part>) -> Catalog {
+  texts.add_message(language, "line", parts)
+  load(texts)
+}
+
+fn line(catalog: Catalog, language: Str, what: Str, count: Int = 1) -> Said {
+  say(catalog, language, "line", [:item(catalog.term(what)), :count(count)])
+}
+
+// What an English item that has these parts gives, with a capital.
+fn with_capital(take parts: List<Part>, count: Int = 1) -> Text {
+  var texts = game()
+  texts.add_term("English", "thing", parts)
+  catalog = with_line(texts, "English", [item("what", count: "n", capital: true)])
+  line(catalog, "English", "thing", count).with_remark()
+}
+
+test "an item has a capital only where it's asked for" {
+  parts = [item("what", count: "n", capital: true), text(" broke. Buy a new "), item("what")]
+  catalog = with_line(game(), "English", parts.list())
+  expect line(catalog, "English", "axe").with_remark() == "Axe broke. Buy a new axe"
+  expect line(catalog, "English", "axe", 2).with_remark() == "Axes broke. Buy a new axe"
+}
+
+fn velmic_axe(take parts: List<Part>) -> Said {
+  line(with_line(game(), "Velmic", parts), "Velmic", "axe")
+}
+
+test "it keeps its gender and its case" {
+  broke = by_gender("what", [form("moon", [text(" сломалась")])], [text(" сломался")])
+  expect velmic_axe([item("what", capital: true), broke]).with_remark() == "Секира сломалась"
+  expect velmic_axe([item("what", case: "accusative", capital: true)]).with_remark() == "Секиру"
+  dative = velmic_axe([item("what", case: "dative", capital: true)])
+  expect (dative.text, dative.report.fallback) == ("Секира", Fallback { default_case: true })
+}
+
+fn named(name: Str) -> Text { with_capital([text(name)]) }
+
+test named {
+  "élan"        => "Élan"
+  "e\u{301}lan" => "E\u{301}lan"
+  "old MK2 key" => "Old MK2 key"
+  "\u{1c6}ep"   => "\u{1c5}ep"
+  "ijzer"       => "Ijzer"
+}
+
+test "text that doesn't start with a small letter stays as it is" {
+  name = each("Orb", "剣", "ხმალი", "«axe»", "3 keys", " axe", "ßa", "ⅷ keys", "")
+  expect named(name) == name
+  expect with_capital([text("«"), term("axe")]) == "«axe"
+}
+
+test "the capital goes to whichever part writes first" {
+  start = [term("empty"), term("royal"), text(" ")].list()
+  expect with_capital(start + [term("axe")]) == "Royal axe"
+  expect with_capital(start + [term("axe", capital: true)]) == "Royal Axe"
+
+  no = by_count("count", [exactly(0, [text("no ")])], [])
+  expect with_capital([no, term("axe", count: "count")], 0) == "No axes"
+  expect with_capital([no, term("axe", count: "count")], 2) == "Axes"
+}
+
+test "an empty term's capital goes to nothing after it, and doesn't use up an outer term's" {
+  parts = [term("empty", capital: true), text("axe")].list()
+  expect line(with_line(game(), "English", parts), "English", "axe").with_remark() == "axe"
+  expect with_capital(parts) == "Axe"
+}
+
+test "a number stays as it is, even in a style of letters, and so does what follows it" {
+  parts = [each(show("count"), show_ungrouped("count")), text("keys")].list()
+  expect with_capital(parts, 3) == "3keys"
+
+  var texts = game()
+  texts.add_language("Sael", style: NumberStyle { digits: "abcdefghij", minus: "sous " })
+  texts.add_term("Sael", "keys", parts)
+  catalog = with_line(texts, "Sael", [item("what", count: "n", capital: true)])
+  expect line(catalog, "Sael", "keys", 12).text == "bckeys"
+  expect line(catalog, "Sael", "keys", -12).text == "sous bckeys"
+}
+
+test "a capital reaches through 64 terms, whether or not each asks for one" {
+  capital = each(false, true)
+  var texts = game()
+  texts.add_term("English", "1", [text("orb"), show("count")])
+  for depth in 2..=64 {
+    texts.add_term("English", "{depth}", [term("{depth - 1}", capital: capital)])
+  }
+
+  catalog = with_line(texts, "English", [item("what", capital: true)])
+  expect line(catalog, "English", "64").text == "Orb1"
+}
+
+// A game built before capitals loads only versions 1 to 3.
+test "a capital makes a block version 4, even if nothing reaches it" {
+  var texts = game()
+  expect (copy texts).compile()[4] == 2
+  if each(false, true) {
+    texts.add_term("English", "unused", [term("empty", capital: true)])
+  } else {
+    texts.add_message("English", "line", [
+      by_count("n", [plural(:few, [item("what", capital: true)])], []),
+    ])
+  }
+
+  expect texts.compile()[4] == 4
+}
+
+test "a block of a later version is refused" {
+  var block = game().compile()
+  block[4] = 5
+  expect Catalog.load(block) fails :unknown_version(5)
+}
