@@ -263,7 +263,7 @@ inline fn Catalog.plain_text(self, player: Language, message: Size) -> (Size, [u
   proved require @has(player)
   claim if result is some((written_in, words)) and @accepts(message, []) {
     @answer(player.id, message, [])
-      == Answer { player: player.id, written_in, whole: Reading {}.write(words) }
+      == Answer { player: player.id, written_in, whole: Reading {}.write_as_is(words) }
   }
 
   var code = try (Code.find(@block.bytes, player.messages, message) catch _ { return none })

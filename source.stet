@@ -38,6 +38,7 @@ internal data Language {
   genders: List<Text>,
   style: NumberStyle?,
   ordinals: List<Rule>,
+  has_dotted_i: Bool,
 }
 
 internal data Declaration { name: Text, parameters: List<(Text, ParameterKind)> }
@@ -47,7 +48,8 @@ pub fn Source.new() -> Source { Source {} }
 // A number has the category of the first of `plurals` that holds, or else `:other`, and `ordinals`
 // work the same way. A translation that a language lacks is borrowed from `fallback`, then from
 // that language's fallback, and so on. Rules and styles aren't borrowed: without a `style`, numbers
-// have ASCII digits, "-", "." and no grouping.
+// have ASCII digits, "-", "." and no grouping. With `has_dotted_i`, the capital of an "i" in this
+// language's own translations is "İ".
 pub fn Source.add_language(
   edit self,
   name: Str,
@@ -57,8 +59,18 @@ pub fn Source.add_language(
   take genders: List<Text> = [],
   take style: NumberStyle? = none,
   take ordinals: List<Rule> = [],
+  has_dotted_i: Bool = false,
 ) {
-  @languages.push(Language { name, plurals, fallback, cases, genders, style, ordinals })
+  @languages.push(Language {
+    name,
+    plurals,
+    fallback,
+    cases,
+    genders,
+    style,
+    ordinals,
+    has_dotted_i,
+  })
 }
 
 // Declares a message that the game can ask for. Translations refer to its parameters by name, and

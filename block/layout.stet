@@ -18,7 +18,7 @@ pub const base_version: u8 = 2
 // Adds styles, decimals and ordinals, which a game that only knows version 2 would misread.
 pub const numbers_version: u8 = 3
 
-// Adds capitals.
+// Adds capitals, and the dotted capital I.
 pub const capitals_version: u8 = 4
 
 // This differs only in its instructions, which machine/version1 runs.
@@ -58,11 +58,17 @@ pub type Section =
   // `other`.
   | styles
   | ordinal_rules
+  // Version 4 added this. A language has 1 if its capital I has a dot, and otherwise 0.
+  | dotted_i
 
 const section_count = Section.all.size
 
 fn Section.is_in(self, version: u8) -> Bool {
-  version >= numbers_version or Int(self) <= Int(Section.tallies)
+  match self {
+    :dotted_i => version >= capitals_version
+    :styles | :ordinal_rules => version >= numbers_version
+    else => true
+  }
 }
 
 pub type Writer {

@@ -48,7 +48,10 @@ pub fn link(take source: Source) -> List<u8> fails Mistake {
 
 // The oldest that can hold the source, so that as many games as possible can load it.
 fn version_for(source: Source) -> u8 {
-  if source.drafts.has_capitals() { return layout.capitals_version }
+  if source.drafts.has_capitals() or source.languages.any(language => language.has_dotted_i) {
+    return layout.capitals_version
+  }
+
   uses_numbers = source.drafts.needs_version3()
     or source.languages.any(needs_version3)
     or source.declarations.any(
@@ -98,6 +101,7 @@ fn Linker.add_symbols(edit self) -> Map<Section, List<u64>> {
     if language.ordinal_categories == [:other] { 0 } else { @writer.add(language.ordinal_code) }
   })
 
+  tables[:dotted_i] = symbols.languages.map(language => u64(Int(language.has_dotted_i)))
   tables[:case_slots] =
     symbols.languages.flat_map(language => slots(symbols.case_names, language.cases))
   tables[:gender_slots] =

@@ -55,6 +55,7 @@ pub data Grammar {
   cases: List<Feature>,
   genders: List<Feature>,
   style: Style?,
+  has_dotted_i: Bool,
 }
 
 // Each list is indexed by id, apart from `meanings`, which is by a name's number.
@@ -93,6 +94,7 @@ pub fn Symbols.new(source: Source) -> Symbols fails Mistake | Problem {
       id: gender_names.id(name),
     }),
     style: style_of(language),
+    has_dotted_i: language.has_dotted_i,
   })
 
   var parameters = List.filled(message_names.ids.size, List<Parameter>())

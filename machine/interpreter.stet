@@ -176,11 +176,14 @@ inline fn Machine.run(
     spec earlier = @reading(output)
     code.check()
     words = code.text()
-    if not words.is_empty() { @write(words, may_want_capital, edit output, edit buffer) }
+    if not words.is_empty() {
+      @write(words, language, may_want_capital, edit output, edit buffer)
+    }
+
     spec (operands, reading) = (Frame { ..here, at: code.at + 1 }, @reading(output))
     spec next = call.instruction(bytes[code.at], operands, reading)
     prove words == text_at(bytes, here.at)
-    prove reading == earlier.write(words)
+    prove reading == earlier.write(words, language)
     prove whole
       == if bytes[code.at] == opcodes.end { some(reading) } else { call.go_on(here, next) }
 
@@ -208,7 +211,13 @@ inline fn Machine.run(
         continue
       }
       opcodes.write_string => {
-        @write(string_at(@arguments, code.operand()), may_want_capital, edit output, edit buffer)
+        @write(
+          string_at(@arguments, code.operand()),
+          language,
+          may_want_capital,
+          edit output,
+          edit buffer,
+        )
         prove next == some((Frame { ..frame, at: code.at, count }, @reading(output)))
         continue
       }
@@ -259,24 +268,26 @@ inline fn Machine.run(
       else => fail Damaged {}
     }
 
-    prove next
-      == choice_at(bytes, code.at, slot).map(chosen => follow(operands, chosen, @reading(output)))
-    entry = @choose(edit code, slot, may_want_capital, edit output, edit buffer)
+    prove next == choice_at(bytes, code.at, slot)
+      .map(chosen => follow(operands, chosen, language, @reading(output)))
+    entry = @choose(edit code, slot, language, may_want_capital, edit output, edit buffer)
     @mark(entry)
     prove next == some((Frame { ..frame, at: code.at, count }, @reading(output)))
   }
 }
 
+// `language` is that of the translation that holds the words.
 inline fn Machine.write(
   edit self,
   words: [u8],
+  language: Language,
   may_want_capital: Bool,
   edit output: Output,
   edit buffer: [u8],
 ) {
   if may_want_capital and @wants_capital and not words.is_empty() {
     @wants_capital = false
-    output = output.with_capitalized(edit buffer, words, false)
+    output = output.with_capitalized(edit buffer, words, language.has_dotted_i)
   } else {
     output.write(edit buffer, words)
   }
@@ -447,6 +458,7 @@ inline fn Machine.choose(
   edit self,
   edit code: Code,
   slot: Int,
+  language: Language,
   may_want_capital: Bool,
   edit output: Output,
   edit buffer: [u8],
@@ -479,7 +491,7 @@ inline fn Machine.choose(
     code.at = form.at
   } else {
     form.check()
-    @write(form.text(), may_want_capital, edit output, edit buffer)
+    @write(form.text(), language, may_want_capital, edit output, edit buffer)
     code.at += style
   }
 
@@ -524,12 +536,12 @@ inline fn Machine.write_declined(
 
   var code = Code { bytes, at: term.start }
   row_size = Int(code.byte())
-  @write(code.text(), may_want_capital, edit output, edit buffer)
+  @write(code.text(), term.language, may_want_capital, edit output, edit buffer)
   row = term.language.case_slots.get(case) else fail Damaged {}
   entry = code.near_entry(row * row_size + 2 * term.language.plurals.slot_of(count))
   code.at += Int(entry >> opcodes.mark_bits)
   code.check()
-  @write(code.text(), may_want_capital, edit output, edit buffer)
+  @write(code.text(), term.language, may_want_capital, edit output, edit buffer)
   entry
 }
 

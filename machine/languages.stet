@@ -25,6 +25,7 @@ pub data Language {
   plurals: Frozen<Plurals>,
   ordinals: Frozen<Plurals>,
   style: Frozen<Style>?,
+  has_dotted_i: Bool,
 }
 
 // Rules beyond this many bytes get no table for large counts, which only makes those slower. Real
@@ -46,18 +47,19 @@ pub fn read_all(block: Block) -> List<Language> fails Damaged {
     case_slots: slots(block.bytes, block.row(:case_slots, id, :case_names)),
     gender_slots: slots(block.bytes, block.row(:gender_slots, id, :gender_names)),
     plurals: plural_sets.find(block.bytes, block.item(:plural_rules, id)),
-    ordinals: ordinal_sets.find(block.bytes, position(block, :ordinal_rules, id)),
+    ordinals: ordinal_sets.find(block.bytes, optional_item(block, :ordinal_rules, id)),
     style: style(block, id),
+    has_dotted_i: optional_item(block, :dotted_i, id) != 0,
   })
 }
 
 // Returns 0, which means none, if the block is too early to have the table.
-fn position(block: Block, section: Section, language: Size) -> Size fails Damaged {
+fn optional_item(block: Block, section: Section, language: Size) -> Size fails Damaged {
   if block.count(section) == 0 { 0 } else { block.item(section, language) }
 }
 
 fn style(block: Block, language: Size) -> Frozen<Style>? fails Damaged {
-  at = position(block, :styles, language)
+  at = optional_item(block, :styles, language)
   if at == 0 { none } else { Frozen.of(Style.read(Reader { bytes: block.bytes, at })) }
 }
 

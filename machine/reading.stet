@@ -19,9 +19,10 @@ spec data Reading {
   wants_capital: Bool = false,
 }
 
-spec fn Reading.write(self, words: [u8]) -> Reading {
+// `language` is that of the translation that holds the words.
+spec fn Reading.write(self, words: [u8], language: Language) -> Reading {
   if words.is_empty() { return self }
-  @write_as_is(if @wants_capital { capitalized(words, false) } else { words })
+  @write_as_is(if @wants_capital { capitalized(words, language.has_dotted_i) } else { words })
 }
 
 spec fn Reading.write_as_is(self, piece: [u8]) -> Reading {
@@ -125,7 +126,7 @@ spec fn Call.steps(self, frame: Frame, so_far: Reading) -> Reading? {
   bytes = @catalog.block.bytes
   if not is_in_reach(bytes, frame.at) { return none }
   words = text_at(bytes, frame.at)
-  reading = so_far.write(words)
+  reading = so_far.write(words, try @catalog.languages.get(frame.language))
   opcode = byte_at(bytes, frame.at + 1 + words.size)
   operands = Frame { ..frame, at: frame.at + 2 + words.size }
   if opcode == opcodes.end { return reading }
@@ -152,7 +153,7 @@ spec fn Call.instruction(self, opcode: u8, frame: Frame, reading: Reading) -> (F
       (index, at) = try operand_at(bytes, frame.at)
       match @arguments.get(index) {
         some(:text(words)) | some(:person(words, _)) =>
-          (Frame { ..frame, at }, reading.write(words))
+          (Frame { ..frame, at }, reading.write(words, language))
         else => none
       }
     }
@@ -176,17 +177,23 @@ spec fn Call.instruction(self, opcode: u8, frame: Frame, reading: Reading) -> (F
     opcodes.by_count | opcodes.by_ordinal => {
       rules = if opcode == opcodes.by_count { language.plurals } else { language.ordinals }
       slot = try count_slot_at(bytes, frame.at, rules, frame.count)
-      follow(frame, try choice_at(bytes, frame.at + 1, slot), reading)
+      follow(frame, try choice_at(bytes, frame.at + 1, slot), language, reading)
     }
     opcodes.by_case => follow(
       frame,
       try choice_at(bytes, frame.at, try language.case_slots.get(frame.case)),
+      language,
       reading,
     )
     opcodes.by_gender => {
       (noun, at) = try operand_at(bytes, frame.at)
       (gender, noted) = try @gender(noun, frame.language, reading)
-      follow(frame, try choice_at(bytes, at, try language.gender_slots.get(gender)), noted)
+      follow(
+        frame,
+        try choice_at(bytes, at, try language.gender_slots.get(gender)),
+        language,
+        noted,
+      )
     }
     else => none
   }
@@ -230,7 +237,7 @@ spec fn Call.write_term(self, frame: Frame, reading: Reading) -> (Frame, Reading
     counted = noted.count(try tally_at(bytes, term.shape, distance, row, column))
     return (
       Frame { ..frame, at },
-      counted.write(declined.stem).write(declined.ending).mark(declined.entry),
+      counted.write(declined.stem, language).write(declined.ending, language).mark(declined.entry),
     )
   }
 
@@ -249,8 +256,13 @@ spec fn Frame.inside(self, term: TermHeader, inflection: Size) -> Frame {
   }
 }
 
-spec fn follow(frame: Frame, chosen: Chosen, reading: Reading) -> (Frame, Reading) {
-  (Frame { ..frame, at: chosen.next }, reading.write(chosen.text).mark(chosen.entry))
+spec fn follow(
+  frame: Frame,
+  chosen: Chosen,
+  language: Language,
+  reading: Reading,
+) -> (Frame, Reading) {
+  (Frame { ..frame, at: chosen.next }, reading.write(chosen.text, language).mark(chosen.entry))
 }
 
 spec data TermHeader { id: Size, language: Size, gender: Size, shape: Int }

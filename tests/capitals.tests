@@ -116,6 +116,46 @@ test "a capital reaches through 64 terms, whether or not each asks for one" {
   expect line(catalog, "English", "64").text == "Orb1"
 }
 
+// Turvic and Orrish each have a message of their own, unless `is_borrowed`.
+fn dotted_game(is_borrowed: Bool = false) -> Catalog {
+  var texts = game()
+  texts.add_language("Turvic", fallback: "English", has_dotted_i: true)
+  texts.add_language("Orrish", fallback: "Turvic")
+  texts.add_term("English", "iron", [text("iron")])
+  texts.add_term("Turvic", "potion", [text("iksir")])
+  texts.add_term("Turvic", "key", [term("iron"), text(" anahtar")])
+  texts.add_term("Orrish", "fish", [text("isk")])
+  texts.add_term("Orrish", "flask", [term("potion"), text(" isk")])
+  if not is_borrowed {
+    for language in ["Turvic", "Orrish"] {
+      texts.add_message(language, "line", [item("what", capital: true)])
+    }
+  }
+
+  with_line(texts, "English", [item("what", capital: true)])
+}
+
+fn dotted(language: Str, what: Str) -> Text {
+  catalog = dotted_game()
+  said = line(catalog, language, what)
+  (borrowed, lender) = said.report.fallback.term_from else return said.with_remark()
+  expect said.report.fallback == Fallback { term_from: (borrowed, lender) }
+  "{said.text} [{catalog.term_name(borrowed)} from {catalog.language_name(lender)}]"
+}
+
+test dotted {
+  "Turvic", "potion" => "İksir"
+  "Turvic", "iron"   => "Iron [iron from English]"
+  "Turvic", "key"    => "Iron anahtar [iron from English]"
+  "Orrish", "fish"   => "Isk"
+  "Orrish", "potion" => "İksir [potion from Turvic]"
+  "Orrish", "flask"  => "İksir isk [potion from Turvic]"
+}
+
+test "a borrowed message gives the player's own item its dotted I" {
+  expect line(dotted_game(is_borrowed: true), "Turvic", "potion").text == "İksir"
+}
+
 // A game built before capitals loads only versions 1 to 3.
 test "a capital makes a block version 4, even if nothing reaches it" {
   var texts = game()
@@ -128,6 +168,12 @@ test "a capital makes a block version 4, even if nothing reaches it" {
     ])
   }
 
+  expect texts.compile()[4] == 4
+}
+
+test "so does a dotted I, even with no capital" {
+  var texts = Source()
+  texts.add_language("Turvic", has_dotted_i: true)
   expect texts.compile()[4] == 4
 }
 
