@@ -14,6 +14,7 @@ pub data Language {
   genders: List<Text>,
   style: NumberStyle? = none,
   ordinals: List<Rule> = [],
+  has_dotted_i: Bool = false,
 }
 
 pub data Wording { language: Text, name: Text, parts: List<Part>, gender: Text? = none }
@@ -48,6 +49,7 @@ pub fn Game.source(self) -> Source {
   for one in @languages {
     texts.add_language(
       one.name, one.plurals, one.fallback, one.cases, one.genders, one.style, one.ordinals,
+      one.has_dotted_i,
     )
   }
 
@@ -64,8 +66,11 @@ pub fn Game.source(self) -> Source {
 
 // A `narrow` game has one signature, short words and small plural rules. Saved blocks and digests
 // were made from those, so what they draw can't change. A `wide` one has all else that version 2
-// can hold, and a `numeric` one adds what needs version 3.
-pub type Variety = narrow | wide | numeric
+// can hold, and a `numeric` one adds what needs version 3. A `capitalized` one adds version 4 to
+// that.
+pub type Variety = narrow | wide | numeric | capitalized
+
+fn Variety.has_numbers(self) -> Bool { self is :numeric | :capitalized }
 
 // With `has_plain_terms`, terms only choose text and write each other, so most can be declined.
 pub fn invent(edit rng: Rng, variety: Variety, has_plain_terms: Bool = false) -> Game {
@@ -81,10 +86,11 @@ pub fn invent(edit rng: Rng, variety: Variety, has_plain_terms: Bool = false) ->
       fallback: maybe(edit rng, game.languages.map(language => language.name)),
       cases: some_of(edit rng, ["of", "to", "by"]),
       genders: some_of(edit rng, ["sun", "moon", "stone"]),
-      style: if variety is :numeric and rng.below(4) > 0 { invent_style(edit rng) } else { none },
-      ordinals: List.filled_by(if variety is :numeric { rng.below(4) } else { 0 }, _ => {
+      style: if variety.has_numbers() and rng.below(4) > 0 { invent_style(edit rng) } else { none },
+      ordinals: List.filled_by(if variety.has_numbers() { rng.below(4) } else { 0 }, _ => {
         invent_rule(edit rng, variety)
       }),
+      has_dotted_i: variety is :capitalized and rng.below(2) == 0,
     })
   }
 
@@ -154,7 +160,7 @@ fn invent_parameters(edit rng: Rng, variety: Variety) -> List<Parameter> {
 
   // An id can carry a signature of up to 31.
   size = pick(edit rng, [0, 0, 1, 1, 2, 3, 4, 5, 8, 31, 32, 40])
-  kinds = ParameterKind.all.filter(kind => kind is not :decimal or variety is :numeric)
+  kinds = ParameterKind.all.filter(kind => kind is not :decimal or variety.has_numbers())
   List.filled_by(size, index => ("p{index}", pick(edit rng, kinds)))
 }
 
@@ -173,7 +179,7 @@ fn wide_condition(edit rng: Rng) -> Condition {
 
 fn invent_rule(edit rng: Rng, variety: Variety) -> Rule {
   conditions = List.filled_by(1 + rng.below(2), _ => {
-    if variety is :numeric {
+    if variety.has_numbers() {
       return Condition { ..wide_condition(edit rng), subject: pick(edit rng, source.Subject.all) }
     }
 
@@ -223,6 +229,9 @@ const words: List<Text> = [
   "long ".repeat(9),
 ]
 
+// Some of these have a capital of another size, and some have none.
+const initials: List<Text> = ["", "", "i", "i", "i", "ı", "с", "ǆ", "ɐ", "ⱥ", "𐐨", "ß", "ⓐ"]
+
 // The longer sizes are those at which copying, a step's text or a table of endings changes its way.
 pub fn wide_words(edit rng: Rng) -> Text {
   if rng.below(6) > 0 { return pick(edit rng, words) }
@@ -235,6 +244,8 @@ fn Translator.parts(self, edit rng: Rng, depth: Int) -> List<Part> {
   List.filled_by(rng.below(4), _ => @part(edit rng, depth) else source.text(match @variety {
     :narrow => pick(edit rng, words)
     :wide | :numeric => wide_words(edit rng)
+    :capitalized => pick(edit rng, initials)
+      + if rng.below(2) == 0 { wide_words(edit rng) } else { "" }
   }))
 }
 
@@ -259,20 +270,21 @@ fn Translator.part(self, edit rng: Rng, depth: Int) -> Part? {
   items = @names_of([:item])
   nouns = @names_of([:item, :person])
   case = maybe(edit rng, @language.cases)
+  capital = @variety is :capitalized and rng.below(2) == 0
   match rng.below(if depth == 0 { 5 } else { 10 }) {
     0 if not @parameters.is_empty() => source.show(pick(edit rng, @names_of(ParameterKind.all)))
-    1 => source.term(try maybe(edit rng, @terms), case, maybe(edit rng, counts))
+    1 => source.term(try maybe(edit rng, @terms), case, maybe(edit rng, counts), capital)
     2 if not items.is_empty() => {
       item = if items.size == 1 { items[0] } else { pick(edit rng, items) }
-      source.item(item, case, maybe(edit rng, counts))
+      source.item(item, case, maybe(edit rng, counts), capital)
     }
-    3 if @variety is :numeric => source.show_ungrouped(try maybe(edit rng, counts))
+    3 if @variety.has_numbers() => source.show_ungrouped(try maybe(edit rng, counts))
     5 | 6 if not counts.is_empty() => {
       exact = @exact_counts(edit rng).map(count => CountKey.exactly(count))
       keys = exact + Category.all.map(category => CountKey.category(category))
       count = pick(edit rng, counts)
       choice = @choice(edit rng, keys, depth)
-      is_ordinal = @variety is :numeric and rng.below(3) == 0
+      is_ordinal = @variety.has_numbers() and rng.below(3) == 0
       if is_ordinal { Part.by_ordinal(count, choice) } else { Part.by_count(count, choice) }
     }
     7 => Part.by_gender(

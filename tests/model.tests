@@ -29,29 +29,40 @@ type Model {
   terms_written: Size = 0,
 }
 
-fn Model.read(edit self, parts: [Part], scope: Scope) -> Text {
-  parts.map(part => @read_part(part, scope)).join("")
+// `language` is that of the translation that holds the words, or none for a number or an argument.
+data Piece { words: Text, language: Text? = none }
+
+fn Model.read_message(edit self, message: Wording) -> Text {
+  @read(message.parts, Scope { language: message.language }).map(piece => piece.words).join("")
 }
 
-fn Model.read_part(edit self, part: Part, scope: Scope) -> Text {
+fn Model.read(edit self, parts: [Part], scope: Scope) -> List<Piece> {
+  parts.flat_map(part => @read_part(part, scope))
+}
+
+fn Model.read_part(edit self, part: Part, scope: Scope) -> List<Piece> {
   match part {
-    :text(words) => words
+    :text(words) => [Piece { words, language: scope.language }]
     :show(name) => match @value(name, scope) {
-      :count(_) | :decimal(_) => shown(@count(name, scope), @style(scope))
-      :text(words) | :person(words, _) => words
+      :count(_) | :decimal(_) => [Piece { words: shown(@count(name, scope), @style(scope)) }]
+      :text(words) | :person(words, _) => [Piece { words }]
       :item(_) => @read_part(:name(:parameter(name), Inflection {}), scope)
     }
-    :show_ungrouped(name) =>
-      shown(@count(name, scope), NumberStyle { ..@style(scope), grouping: none })
+    :show_ungrouped(name) => [
+      Piece { words: shown(@count(name, scope), NumberStyle { ..@style(scope), grouping: none }) },
+    ]
     :name(noun, inflection) => {
       @terms_written += 1
       term = @term(noun, scope)
       count = inflection.count.map(name => @count(name, scope)) else Number { units: 1 }
-      @read(term.parts, Scope {
+      var pieces = @read(term.parts, Scope {
         language: term.language,
         count,
         case: inflection.case else scope.case,
       })
+
+      if inflection.capital { @capitalize(edit pieces) }
+      pieces
     }
     :by_count(name, choice) | :by_ordinal(name, choice) => {
       count = @count(name, scope)
@@ -82,6 +93,20 @@ fn Model.read_part(edit self, part: Part, scope: Scope) -> Text {
       @read(chosen else choice.otherwise, scope)
     }
   }
+}
+
+fn Model.capitalize(self, edit pieces: [Piece]) {
+  edit start = pieces.first_where(piece => not piece.words.is_empty()) else return
+  language = @game.language(start.language else return)
+  first = start.words.char_list()[0]
+  if not unicode.is_letter(first) { return }
+  capital = if first == 'i' and language.has_dotted_i {
+    '\u{130}'
+  } else {
+    unicode.title_char(first)
+  }
+
+  start.words = "{capital}{start.words[first.utf8_size()..]}"
 }
 
 fn Model.style(self, scope: Scope) -> NumberStyle {
@@ -212,7 +237,7 @@ fn compare(game: Game, catalog: Catalog, request: Request, edit rng: Rng) {
   }
 
   var model = Model { game, request }
-  whole = model.read(message.parts, Scope { language: message.language }) catch missing {
+  whole = model.read_message(message) catch missing {
     error = FormatError.untranslated_item(catalog.term(missing.item))
     expect catalog.format(language, id, arguments, edit buffer) fails error
     return
@@ -366,7 +391,7 @@ test "any message may write 10,000 terms in all, and not one more" (seed: u64) {
     request = invent_request(game, edit rng)
     message = game.find(game.messages, request.language, request.message) else continue
     var model = Model { game, request }
-    whole = model.read(message.parts, Scope { language: message.language }) catch _ { continue }
+    whole = model.read_message(message) catch _ { continue }
     spare = 10_000 - model.terms_written
     room = rng.below(2 * whole.size + 1)
     expect request.text_in(padded(game, message, spare), room) == cut_to(whole, room)
