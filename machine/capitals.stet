@@ -6,6 +6,8 @@ import unicode
 
 // The text, with the capital of its first code point. Bytes that don't start with one are kept.
 pub spec fn capitalized(text: [u8], has_dotted_i: Bool) -> [u8] {
+  opaque
+
   (first, size) = text.decode_char(0) else return text
   utf8_of(Int(capital_of(first, has_dotted_i))) + text[size..]
 }

@@ -15,7 +15,9 @@ inline fn Code.find(bytes: [u8], row: Table, id: Size) -> Code? fails Damaged {
 }
 
 // There's still room for the operands of a step whose start was checked.
-spec fn Code.is_inside_step(self) -> Bool { @at <= @bytes.size - 32 }
+spec fn Code.is_inside_step(self) -> Bool { @at <= @bytes.size - operand_room }
+
+const operand_room = 32
 
 inline fn Code.check(self) fails Damaged {
   if @at > @bytes.size - reach { fail Damaged {} }

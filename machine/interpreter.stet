@@ -102,8 +102,8 @@ inline fn Machine.report(self, output: Output, buffer: [u8], language: Language)
   Report { written, full_size: output.full_size, fallback }
 }
 
-// Only a term that has steps, or a message that has decimals, takes a call. The rest are run
-// inline.
+// Only a term that has steps or a capital, or a message that has decimals, takes a call. The rest
+// are run inline.
 fn Machine.run_apart(
   edit self,
   start: Size,
@@ -158,6 +158,7 @@ inline fn Machine.run(
   spec frame = Frame { at: start, language: language.id, count: first_count, case, depth }
   spec whole = (old self).call().steps(frame, (old self).reading(old output))
   proved require @catalog.has(@player), @catalog.has(language), output.is_in(buffer)
+  proved require may_want_capital or not @wants_capital
   claim if succeeds {
     output.continues(old output, buffer) and whole == @reading(output)
   } else {
@@ -169,7 +170,7 @@ inline fn Machine.run(
   var code = Code { bytes, at: start }, count = first_count
   loop {
     // Reading on from here, after what the buffer has so far, gives the whole.
-    invariant output.continues(old output, buffer)
+    invariant output.continues(old output, buffer), may_want_capital or not @wants_capital
     invariant whole == call.steps(Frame { ..frame, at: code.at, count }, @reading(output))
 
     spec here = Frame { ..frame, at: code.at, count }
@@ -236,7 +237,7 @@ inline fn Machine.run(
       }
       opcodes.write_capitalized => {
         (after, longer) =
-          @write_capitalized(code, language, count, case, depth, output, edit buffer)
+          @write_capitalized(code.at, language, count, case, depth, output, edit buffer)
         code.at = after
         output = longer
         continue
@@ -285,6 +286,14 @@ inline fn Machine.write(
   edit output: Output,
   edit buffer: [u8],
 ) {
+  spec further = (old self).reading(old output).write(words, language)
+  proved require output.is_in(buffer), may_want_capital or not @wants_capital
+  claim if succeeds {
+    output.continues(old output, buffer) and further == @reading(output)
+  } else {
+    not further.is_writable()
+  }
+
   if may_want_capital and @wants_capital and not words.is_empty() {
     @wants_capital = false
     output = output.with_capitalized(edit buffer, words, language.has_dotted_i)
@@ -321,7 +330,7 @@ inline fn write_count(
 // Does what `write_term` does, with a capital. Also returns where the next step is.
 fn Machine.write_capitalized(
   edit self,
-  take code: Code,
+  operands: Size,
   language: Language,
   count: Number,
   case: Size,
@@ -330,12 +339,21 @@ fn Machine.write_capitalized(
   edit buffer: [u8],
 ) -> (Size, Output) {
   decreases (depth, 1)
-  proved require code.is_inside_step()
+  spec frame = Frame { at: operands, language: language.id, count, case, depth }
+  spec next = (old self).call().write_capitalized(frame, (old self).reading(old output))
+  proved require @catalog.has(@player), @catalog.has(language), output.is_in(buffer)
+  require operands <= @catalog.block.bytes.size - operand_room, reach <= @catalog.block.bytes.size
+  claim if succeeds {
+    result.1.continues(old output, buffer)
+      and next == some((Frame { ..frame, at: result.0 }, @reading(result.1)))
+  } else {
+    not is_writable(next.map(((_, further)) => further))
+  }
 
-  var rest = copy code, longer = output
+  var code = Code { bytes: @catalog.block.bytes, at: operands }, longer = output
   was_wanted = replace(edit @wants_capital, true)
   @write_term(
-    edit rest,
+    edit code,
     language,
     count,
     case,
@@ -347,7 +365,7 @@ fn Machine.write_capitalized(
 
   // An empty term doesn't pass its own capital on, but a term around it may still want one.
   if not was_wanted { @wants_capital = false }
-  (rest.at, longer)
+  (code.at, longer)
 }
 
 // `code` is at the instruction's operands.
@@ -369,7 +387,7 @@ inline fn Machine.write_term(
     @catalog.has(language),
     output.is_in(buffer),
     code.bytes == @catalog.block.bytes
-  proved require code.is_inside_step()
+  proved require code.is_inside_step(), may_want_capital or not @wants_capital
   claim code.bytes == (old code).bytes
   claim if succeeds {
     output.continues(old output, buffer)
@@ -464,17 +482,19 @@ inline fn Machine.choose(
   edit buffer: [u8],
 ) -> u64 {
   spec chosen = choice_at((old code).bytes, (old code).at, slot)
+  spec earlier = (old self).reading(old output)
   proved require output.is_in(buffer), code.is_inside_step(), 0 <= slot < 1 << 50
+  proved require may_want_capital or not @wants_capital
   claim code.bytes == (old code).bytes
   claim if succeeds {
     chosen is some(form)
       and code.at == form.next
       and result == form.entry
-      and output.adds(old output, form.text)
-      and output.is_in(buffer)
+      and @reading(output) == earlier.write(form.text, language)
+      and output.continues(old output, buffer)
   } else {
     not (chosen is some(form)
-      and (old output).given.add(form.text).is_writable
+      and earlier.write(form.text, language).is_writable()
       and is_in_reach(code.bytes, form.next))
   }
 
@@ -524,14 +544,15 @@ inline fn Machine.write_declined(
     none
   }
 
-  proved require output.is_in(buffer)
+  spec earlier = (old self).reading(old output)
+  proved require output.is_in(buffer), may_want_capital or not @wants_capital
   claim if succeeds {
     declined is some(form)
       and result == form.entry
-      and output.given == (old output).given.add(form.stem).add(form.ending)
+      and @reading(output) == earlier.write_declined(form, term.language)
       and output.continues(old output, buffer)
   } else {
-    not (declined is some(form) and (old output).given.add(form.stem).add(form.ending).is_writable)
+    not (declined is some(form) and earlier.write_declined(form, term.language).is_writable())
   }
 
   var code = Code { bytes, at: term.start }

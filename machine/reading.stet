@@ -29,9 +29,18 @@ spec fn Reading.write_as_is(self, piece: [u8]) -> Reading {
   Reading { ..self, said: @said.add(piece), wants_capital: false }
 }
 
+spec fn Reading.write_declined(self, form: Declension, language: Language) -> Reading {
+  @write(form.stem, language).write(form.ending, language)
+}
+
 spec fn Reading.count(self, terms: Int) -> Reading { Reading { ..self, terms: @terms + terms } }
 
 spec fn Reading.is_writable(self) -> Bool { @said.is_writable and @terms <= 10_000 }
+
+// Reading on never makes a text writable again, and leaves a capital wanted only if it already was.
+spec fn Reading.follows(self, earlier: Reading) -> Bool {
+  (earlier.is_writable() or not @is_writable()) and (earlier.wants_capital or not @wants_capital)
+}
 
 spec fn Reading.mark(self, entry: u64) -> Reading {
   Reading {
@@ -121,7 +130,7 @@ spec fn Call.steps(self, frame: Frame, so_far: Reading) -> Reading? {
 
   decreases (max(frame.depth, 0), max(@catalog.block.bytes.size - frame.at, 0), 3)
   claim if result is not none { is_in_reach(@catalog.block.bytes, frame.at) }
-  claim if is_writable(result) { so_far.is_writable() }
+  claim if result is some(whole) { whole.follows(so_far) }
 
   bytes = @catalog.block.bytes
   if not is_in_reach(bytes, frame.at) { return none }
@@ -137,9 +146,7 @@ spec fn Call.steps(self, frame: Frame, so_far: Reading) -> Reading? {
 // The frame is at the instruction's operands.
 spec fn Call.instruction(self, opcode: u8, frame: Frame, reading: Reading) -> (Frame, Reading)? {
   decreases (max(frame.depth, 0), 0, 2)
-  claim if result is some((next, further)) {
-    next.at >= frame.at and (reading.is_writable() or not further.is_writable())
-  }
+  claim if result is some((next, further)) { next.at >= frame.at and further.follows(reading) }
 
   bytes = @catalog.block.bytes
   language = try @catalog.languages.get(frame.language)
@@ -206,9 +213,7 @@ spec fn style_of(language: Language) -> Style {
 // If the term is empty, a capital is still wanted only if a term around it wanted one.
 spec fn Call.write_capitalized(self, frame: Frame, reading: Reading) -> (Frame, Reading)? {
   decreases (max(frame.depth, 0), 0, 1)
-  claim if result is some((next, further)) {
-    next.at >= frame.at and (reading.is_writable() or not further.is_writable())
-  }
+  claim if result is some((next, further)) { next.at >= frame.at and further.follows(reading) }
 
   (next, further) = try @write_term(frame, Reading { ..reading, wants_capital: true })
   (next, Reading { ..further, wants_capital: further.wants_capital and reading.wants_capital })
@@ -218,9 +223,7 @@ spec fn Call.write_term(self, frame: Frame, reading: Reading) -> (Frame, Reading
   opaque
 
   decreases (max(frame.depth, 0), 0, 0)
-  claim if result is some((next, further)) {
-    next.at >= frame.at and (reading.is_writable() or not further.is_writable())
-  }
+  claim if result is some((next, further)) { next.at >= frame.at and further.follows(reading) }
 
   bytes = @catalog.block.bytes
   (noun, after_noun) = try operand_at(bytes, frame.at)
@@ -235,10 +238,7 @@ spec fn Call.write_term(self, frame: Frame, reading: Reading) -> (Frame, Reading
     declined = try declined_at(bytes, term.shape, row, column)
     distance = language.tally_distances.get(term.id) else 0
     counted = noted.count(try tally_at(bytes, term.shape, distance, row, column))
-    return (
-      Frame { ..frame, at },
-      counted.write(declined.stem, language).write(declined.ending, language).mark(declined.entry),
-    )
+    return (Frame { ..frame, at }, counted.write_declined(declined, language).mark(declined.entry))
   }
 
   if frame.depth <= 0 { return none }

@@ -7,7 +7,12 @@ spec fn Machine.call(self) -> Call {
 }
 
 spec fn Machine.reading(self, output: Output) -> Reading {
-  Reading { said: output.given, terms: max_terms - @terms_left, borrowed: @borrowed }.mark(@marks)
+  Reading {
+    said: output.given,
+    terms: max_terms - @terms_left,
+    borrowed: @borrowed,
+    wants_capital: @wants_capital,
+  }.mark(@marks)
 }
 
 spec fn Catalog.has(self, language: Language) -> Bool {
