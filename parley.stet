@@ -6,7 +6,8 @@ pub module
 must only panic explicitly
 
 part machine/arguments, machine/code, machine/interpreter, machine/reading, machine/version1
-part machine/proofs/borrowing, machine/proofs/running, machine/proofs/signatures
+part machine/proofs/borrowing, machine/proofs/capitalizing, machine/proofs/running
+part machine/proofs/signatures
 
 import leb128
 import ./block/layout { Block, Section, reach }

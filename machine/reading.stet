@@ -37,9 +37,11 @@ spec fn Reading.count(self, terms: Int) -> Reading { Reading { ..self, terms: @t
 
 spec fn Reading.is_writable(self) -> Bool { @said.is_writable and @terms <= 10_000 }
 
-// Reading on never makes a text writable again, and leaves a capital wanted only if it already was.
+// Reading on never makes a text writable again, and leaves a capital wanted only if it already was
+// and nothing has been written.
 spec fn Reading.follows(self, earlier: Reading) -> Bool {
-  (earlier.is_writable() or not @is_writable()) and (earlier.wants_capital or not @wants_capital)
+  (earlier.is_writable() or not @is_writable())
+    and if @wants_capital { earlier.wants_capital and @said == earlier.said }
 }
 
 spec fn Reading.mark(self, entry: u64) -> Reading {
