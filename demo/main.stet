@@ -18,6 +18,7 @@ fn add_english(edit texts: Source) {
   s = by_count("count", [plural(:one, [])], [text("s")])
   texts.add_term("English", "axe", [text("axe"), s])
   texts.add_term("English", "shield", [text("shield"), s])
+  texts.add_term("English", "ingot", [text("ingot"), s])
   texts.add_term("English", "royal axe", [text("royal "), term("axe", count: "count")])
 
   amount = by_count("n", [exactly(0, [text("no")])], [show("n")])
@@ -30,6 +31,7 @@ fn add_english(edit texts: Source) {
     text("."),
   ])
   texts.add_message("English", "broke", [text("The "), item("what"), text(" broke!")])
+  texts.add_message("English", "sold", [item("what", capital: true), text(" sold.")])
   days = by_count("n", [plural(:one, [text(" day")])], [text(" days")])
   texts.add_message("English", "days left", [show("n"), days, text(" left")])
 
@@ -101,6 +103,9 @@ fn add_velmic(edit texts: Source) {
     text("!"),
   ])
 
+  sold = item("what", case: "accusative", capital: true)
+  texts.add_message("Velmic", "sold", [sold, text(" prodali.")])
+
   texts.add_term("Velmic", "star", [text("zvezd"), velmic_ending("a", "y", "")], gender: "feminine")
   texts.add_message("Velmic", "rating", [show("n"), text(" "), term("star", count: "n")])
   texts.add_message("Velmic", "record", record(text("."), "v"))
@@ -118,13 +123,22 @@ fn velmic_past(subject: Str) -> Part {
   )
 }
 
-// Sael has a form for pairs, and its own genders and digits. Its translator hasn't finished.
+// Sael has a form for pairs, a dotted capital I, and its own genders and digits. Its translator
+// hasn't finished.
 fn add_sael(edit texts: Source) {
   plurals = [rule(:one, [count_in(0, 1)]), rule(:two, [count_in(2, 2)])].list()
   style = NumberStyle { digits: "०१२३४५६७८९", grouping: Grouping { separator: ",", others: 2 } }
-  texts.add_language("Sael", plurals, fallback: "English", genders: ["sun", "moon"], style: style)
+  texts.add_language(
+    "Sael",
+    plurals,
+    fallback: "English",
+    genders: ["sun", "moon"],
+    style: style,
+    has_dotted_i: true,
+  )
   ending = by_count("count", [plural(:one, []), plural(:two, [text("ú")])], [text("ië")])
   texts.add_term("Sael", "axe", [text("hathal"), ending], gender: "sun")
+  texts.add_term("Sael", "ingot", [text("irith"), ending], gender: "moon")
   texts.add_message("Sael", "found", [
     show("n"),
     text(" "),
@@ -135,6 +149,7 @@ fn add_sael(edit texts: Source) {
   ])
   article = by_gender("what", [form("sun", [text("El ")]), form("moon", [text("Ia ")])], [])
   texts.add_message("Sael", "broke", [article, item("what"), text(" rancë!")])
+  texts.add_message("Sael", "sold", [item("what", capital: true), text(" vancë.")])
   texts.add_message("Sael", "record", record(text("ëa"), "mi"))
 }
 
@@ -143,6 +158,7 @@ fn compile() -> List<u8> {
   var texts = Source()
   texts.declare("found", [("who", :person), ("n", :count), ("what", :item)])
   texts.declare("broke", [("what", :item)])
+  texts.declare("sold", [("what", :item)])
   texts.declare("days left", [("n", :count)])
   texts.declare("rating", [("n", :decimal)])
   texts.declare("record", [("rank", :count), ("year", :count), ("score", :count)])
@@ -178,6 +194,7 @@ fn main() {
   oto = Argument.person("Oto", catalog.gender("masculine"))
   axe = Argument.item(catalog.term("axe"))
   royal_axe = Argument.item(catalog.term("royal axe"))
+  ingot = Argument.item(catalog.term("ingot"))
   shield = Argument.item(catalog.term("shield"))
 
   var buffer = [u8(0); 64]
@@ -187,6 +204,8 @@ fn main() {
     print(catalog, language, "found", [oto, :count(2), axe], edit buffer)
     print(catalog, language, "found", [mira, :count(21), royal_axe], edit buffer)
     print(catalog, language, "broke", [axe], edit buffer)
+    print(catalog, language, "sold", [royal_axe], edit buffer)
+    print(catalog, language, "sold", [ingot], edit buffer)
     print(catalog, language, "days left", [:count(21)], edit buffer)
     print(catalog, language, "rating", [:decimal(45, 1)], edit buffer)
     print(catalog, language, "record", [:count(22), :count(2027), :count(1_234_567)], edit buffer)

@@ -10,6 +10,8 @@ test "the demo speaks three languages" {
       Oto found 2 axes.
       Mira found 21 royal axes.
       The axe broke!
+      Royal axe sold.
+      Ingot sold.
       21 days left
       4.5 stars
       22nd in 2027: 1,234,567
@@ -18,6 +20,8 @@ test "the demo speaks three languages" {
       Oto našel 2 sekiry.
       Mira našla 21 sekiru krala.
       Pukla sekira!
+      Sekiru krala prodali.
+      Ingot prodali.  [ingot from English]
       21 days left  [message from English]
       4,5 zvezdy
       22. v 2027: 1.234.567
@@ -26,6 +30,8 @@ test "the demo speaks three languages" {
       २ hathalú túvë Oto.
       २१ royal axes túvë Mira.  [royal axe from English]
       El hathal rancë!
+      Royal axe vancë.  [royal axe from English]
+      İrith vancë.
       21 days left  [message from English]
       4.5 stars  [message from English]
       २२ëa mi २०२७: १२,३४,५६७
