@@ -66,7 +66,6 @@ proof fn words_read_alike(
   require are_alike(asked, plain, start)
   claim are_alike(asked.write(words, language), plain.write(words, language), start)
 
-  piece_reads_alike(words, asked, plain, start)
   piece_reads_alike(capitalized(words, language.has_dotted_i), asked, plain, start)
 }
 
@@ -85,7 +84,6 @@ proof fn steps_read_alike(call: Call, frame: Frame, asked: Reading, plain: Readi
   opcode = byte_at(bytes, operands.at - 1)
   if is_in_reach(bytes, frame.at) and call.catalog.languages.get(frame.language) is some(language) {
     (longer, plain_longer) = (asked.write(words, language), plain.write(words, language))
-    words_read_alike(words, language, asked, plain, start)
     instruction_reads_alike(call, opcode, operands, longer, plain_longer, start)
     if call.instruction(opcode, operands, longer) is some((next, further))
         and call.instruction(opcode, operands, plain_longer) is some((_, plain_further)) {
@@ -114,16 +112,7 @@ proof fn instruction_reads_alike(
   bytes = call.catalog.block.bytes
   language = call.catalog.languages.get(frame.language) else return
   match opcode {
-    opcodes.write_count | opcodes.write_ungrouped => {
-      shown = style_of(language).shown(frame.count, opcode == opcodes.write_count)
-      piece_reads_alike(shown, asked, plain, start)
-    }
-    opcodes.write_string => {
-      (index, _) = operand_at(bytes, frame.at) else return
-      if call.arguments.get(index) is some(:text(words)) | some(:person(words, _)) {
-        words_read_alike(words, language, asked, plain, start)
-      }
-    }
+    // These two are the induction on the depth.
     opcodes.write_term => term_reads_alike(call, frame, asked, plain, start)
     opcodes.write_capitalized => term_reads_alike(
       call,
@@ -132,17 +121,6 @@ proof fn instruction_reads_alike(
       Reading { ..plain, wants_capital: true },
       start,
     )
-    opcodes.by_count | opcodes.by_ordinal => {
-      rules = if opcode == opcodes.by_count { language.plurals } else { language.ordinals }
-      slot = count_slot_at(bytes, frame.at, rules, frame.count) else return
-      chosen = choice_at(bytes, frame.at + 1, slot) else return
-      words_read_alike(chosen.text, language, asked, plain, start)
-    }
-    opcodes.by_case => {
-      slot = language.case_slots.get(frame.case) else return
-      chosen = choice_at(bytes, frame.at, slot) else return
-      words_read_alike(chosen.text, language, asked, plain, start)
-    }
     opcodes.by_gender => {
       (noun, at) = operand_at(bytes, frame.at) else return
       (gender, _) = call.gender(noun, frame.language, plain) else return
