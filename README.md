@@ -29,6 +29,9 @@ fn compile() -> List<u8> {
   loot = item("what", count: "n")
   texts.add_message("English", "found", [text("You found "), amount, text(" "), loot])
 
+  texts.declare("broke", [("what", :item)])
+  texts.add_message("English", "broke", [item("what", capital: true), text(" broke")])
+
   texts.declare("result", [("rank", :count), ("score", :decimal)])
   endings = [plural(:one, [text("st")]), plural(:two, [text("nd")]), plural(:few, [text("rd")])]
   nth = by_ordinal("rank", endings.list(), otherwise: [text("th")])
@@ -52,13 +55,16 @@ fn main() {
     Console.print("Borrowed from {catalog.language_name(language)}")  // Borrowed from English
   }
 
+  broke = catalog.format(velmic, catalog.message("broke"), [:item(axe)], edit buffer)
+  Console.print(buffer[..broke.written].utf8_lossy())  // Axe broke
+
   result = catalog.message("result")
   ranked = catalog.format(velmic, result, [:count(22), :decimal(123_450, 2)], edit buffer)
   Console.print(buffer[..ranked.written].utf8_lossy())  // 22nd with 1,234.50
 }
 ```
 
-demo/main.stet adds genders, cases and other number styles, in two invented languages.
+demo/main.stet adds genders, cases, a dotted capital I and other number styles, in two invented languages.
 
 ## Writing translations
 A message's parameters are each a `:count` (a whole number), a `:decimal`, `:text`, an `:item` (any term) or a `:person` (a name, and perhaps a gender). A term has one parameter, `"count"`, and may have a `gender`. Each language lists its own `cases` and `genders`. A translation is a list of these parts:
@@ -68,8 +74,8 @@ A message's parameters are each a `:count` (a whole number), a `:decimal`, `:tex
 | `text(words)` | Writes the words. |
 | `show(parameter)` | Writes an argument. |
 | `show_ungrouped(parameter)` | Writes a number with no separators, as for a year. The rest of its style applies. |
-| `term(name, case:, count:)` | Writes a term. Without `case`, it passes down the case that this term was asked for. Without `count`, the count is 1. |
-| `item(parameter, case:, count:)` | The same, for the item that the game passed. |
+| `term(name, case:, count:, capital:)` | Writes a term. Without `case`, it passes down the case that this term was asked for. Without `count`, the count is 1. With `capital: true`, it starts with a capital. |
+| `item(parameter, case:, count:, capital:)` | The same, for the item that the game passed. |
 | `by_count(parameter, forms, otherwise)` | Chooses `exactly(7, …)`, or else `plural(:few, …)`, or else `otherwise`. |
 | `by_ordinal(parameter, forms, otherwise)` | The same, by the language's ordinal rules. |
 | `by_gender(parameter, forms, otherwise)` | Chooses `form("moon", …)` by an item's or a person's gender. `by_term_gender` asks a named term. |
@@ -77,7 +83,16 @@ A message's parameters are each a `:count` (a whole number), a `:decimal`, `:tex
 
 `compile` fails with the first mistake that it finds, such as `Velmic: found: there's no case "vocative"`. It uses the `Source` up, freeing it as it goes, so write `(copy texts).compile()` to keep it.
 
-It writes a block of version 3 if the source uses styles, decimals or ordinals in any way, and a game built before that version refuses it. Otherwise it writes version 2. Blocks of version 1 still load, and run about as fast as they used to. Compile them again to get the speed below.
+It writes a block of version 4 if the source has a capital or a dotted I anywhere, or else of version 3 if it uses styles, decimals or ordinals in any way, or else of version 2. A game built before a version refuses it. Blocks of version 1 still load, and run about as fast as they used to. Compile them again to get the speed below.
+
+## Capitals
+A message or a term can ask for `capital: true` on any term or item that it writes, along with any case and count. So "секира" and "секиру" are written once, and also give "Секира" and "Секиру".
+
+- Only the start of that term's text changes, whichever part writes it, at any depth. A letter there becomes its simple titlecase form in Unicode, one code point for one. That may take more or fewer bytes, and a cut and `full_size` go by the capital.
+- Text that starts with a digit, a sign, or a letter that has no such form stays as it is, and no later letter gets the capital instead. If the text is empty, nothing changes.
+- `add_language(…, has_dotted_i: true)` makes the capital of that language's "i" an "İ", as in Turkish. That goes by the language of the translation that holds the letter, and isn't taken from a fallback. So an "iron" that's borrowed from English is still "Iron".
+
+**There are no other special rules.** Dutch "ij" becomes "Ij", and a name in quotation marks gets no capital.
 
 ## Numbers
 **Styles.** A number is shown in the `style` of the language whose message or term shows it, borrowed or not. A language with none has ASCII digits, "-", "." and no grouping, whatever its fallback has.
@@ -133,10 +148,11 @@ bench/main.stet plays a game of 5,000 messages and 1,000 items in 40 languages, 
 | One with a name, a count, a gender and a declined item | 37 ns |
 | A number in a style | About 10 ns more |
 | A decimal | About 25 ns more |
+| A capital | About 10 to 15 ns more |
 | A cut | About 15 ns more |
 | A message that hasn't been drawn lately | About 70 ns |
 
-Build it with `stet build bench/main.stet`, and pass it `parts` for the times of each kind. Styles and decimals aren't in it, and were timed by hand. The files in block/ describe the format.
+Build it with `stet build bench/main.stet`, and pass it `parts` for the times of each kind. Styles, decimals and capitals aren't in it, and were timed by hand. The files in block/ describe the format.
 
 `format` is inlined, so if thousands of lines call it, have them share a function of your own. package.counts is a profile that's worth about 3%. After changing the machine, take it again with `stet build bench/main.stet --profile --for-package -- tmp/main 2000`.
 
@@ -149,11 +165,12 @@ Build it with `stet build bench/main.stet`, and pass it `parts` for the times of
 - `format` refuses a language's or a message's id whose checksum isn't this block's, and `language_name` and `term_name` give no name for such an id.
 - With a message id that this catalog gave, `format` never accepts arguments that differ from the declaration, or a decimal whose places aren't 0 to 9.
 
-**For a block of version 2 or 3, `format` gives what a plain reading of its bytecode does.** That reading is machine/reading.stet, which has no buffer, no path for plain text or plain counts, no signature in an id and no table for large counts. With ids that this catalog gave:
+**For a block of version 2, 3 or 4, `format` gives what a plain reading of its bytecode does.** That reading is machine/reading.stet, which has no buffer, no path for plain text or plain counts, no signature in an id and no table for large counts. With ids that this catalog gave:
 - The buffer holds the reading's text, or a start of it if that doesn't fit. `full_size` is the whole text's size, and the fallbacks that are reported are just those that the reading met.
 - It succeeds only if the reading writes at most 10,000 terms. That includes those that the block says were taken into a table of endings.
 - It succeeds whenever the reading finds a text within that limit, whose pieces are UTF-8, and that isn't too long to measure.
 - A number is written as a series of digits, sign, mark and separators, each as the routine's language has it. With any grouping, that series reads back as the number's sign, every digit and its places.
+- Asking for a capital changes at most the first code point of that term's text. The term reports the same fallbacks and writes as many terms as it does without one, and an empty one doesn't pass its capital on to later text.
 - Where two languages lead to one routine for a message, it has the same text and defaults in both, whatever the player's rules and style are. The exception is an item that the message's language can't name. That a borrower does lead to its lender's routine is up to the compiler.
 
 The reading starts from each language's tables as they were loaded. Loading them, fetching an item or a declaration from a table (block/packed.stet), which error a failure gives, and `used_fallback` are only tested. A shortcut is proved right wherever it's taken, but only the benchmark shows how often that is.
@@ -166,9 +183,10 @@ The reading starts from each language's tables as they were loaded. Loading them
 - Each cell of a term's table of endings has the text and the defaults that its steps give, and a tally of just the terms that they write.
 
 ## What's only tested
-- **That the compiler as a whole writes what the translators meant.** That includes turning parts into steps, cases and genders, writing rules and styles and reading them back, choosing the block's version, and whether a term's table needs a row for each case. Generated games are compared with a plain model that walks the translators' own parts (tests/model.tests), as well as with examples.
+- **That the compiler as a whole writes what the translators meant.** That includes turning parts into steps, cases and genders, writing rules, styles and the dotted I and reading them back, choosing the block's version, and whether a term's table needs a row for each case. Generated games are compared with a plain model that walks the translators' own parts (tests/model.tests), as well as with examples.
 - **That a number's bytes can be read only one way** in a style that `compile` accepts. The proof stops at the series of digits and signs. tests/reading_back.tests reads the text itself, in generated styles.
 - **That a cut falls between whole characters, and keeps as many as fit,** apart from a last one of over 252 bytes. The proof stops at code points, and would allow keeping nothing. Two `tested claim`s in machine/cutting.stet check the cuts that tests make against Unicode's rules, and the quick way is tried on every code point.
+- That each letter gets the right capital. The machine and the reading share `capital_of`, which uses Stet's Unicode tables (machine/capitals.tests and tests/capitals.tests).
 - That the limit of 10,000 terms is exact from the translators' parts on, that a call stops as soon as it's over, and that the limit and `default_gender` hold in version 1 (tests/limit.tests, tests/genders.tests and tests/model.tests).
 - That loading takes time and memory in proportion to a block's size. The worst forged megabyte in test/hostile_blocks.stet takes under 50 ms and about 50 MB.
 - That blocks of version 1 read as they did (tests/version1.tests), and that the benchmark's game says and reports what it's pinned to (test/large_game.sh).
