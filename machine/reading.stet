@@ -25,6 +25,7 @@ spec fn Reading.write(self, words: [u8], language: Language) -> Reading {
   @write_as_is(if @wants_capital { capitalized(words, language.has_dotted_i) } else { words })
 }
 
+// A number takes no capital even if its style has letters, since it has to read back.
 spec fn Reading.write_as_is(self, piece: [u8]) -> Reading {
   Reading { ..self, said: @said.add(piece), wants_capital: false }
 }
