@@ -157,36 +157,38 @@ Build it with `stet build bench/main.stet`, and pass it `parts` for the times of
 `format` is inlined, so if thousands of lines call it, have them share a function of your own. package.counts is a profile that's worth about 3%. After changing the machine, take it again with `stet build bench/main.stet --profile --for-package -- tmp/main 2000`.
 
 ## What's proved
+The proofs cover formatting from a loaded block, and five parts of the compiler. That a block says what its translators wrote is only tested. So is loading it correctly, including its version and its checksum.
+
 **For any block, even a damaged one:**
 - Loading, a lookup and formatting never panic, given stack room for 64 nested terms.
 - Formatting never allocates in a native build, and always ends. No limit on its time is proved: each of a call's 10,000 terms may have any number of parts, so a large and hostile translation can still take a minute or more.
 - When `format` succeeds, text that fits leaves the rest of the buffer unchanged. Text that doesn't is reported as cut, what's kept of it is valid UTF-8, and the rest is zeroed.
 - A lookup that succeeds gives an id and a name that the block lists together. That it finds every name that's there is only tested.
 - `format` refuses a language's or a message's id whose checksum isn't this block's, and `language_name` and `term_name` give no name for such an id.
-- With a message id that this catalog gave, `format` never accepts arguments that differ from the declaration, or a decimal whose places aren't 0 to 9.
+- With a message id that this catalog gave, `format` never accepts arguments that differ from the block's declaration, or a decimal whose places aren't 0 to 9.
 
-**For a block of version 2, 3 or 4, `format` gives what a plain reading of its bytecode does.** That reading is machine/reading.stet, which has no buffer, no path for plain text or plain counts, no signature in an id and no table for large counts. With ids that this catalog gave:
-- The buffer holds the reading's text, or a start of it if that doesn't fit. `full_size` is the whole text's size, and the fallbacks that are reported are just those that the reading met.
-- It succeeds only if the reading writes at most 10,000 terms. That includes those that the block says were taken into a table of endings.
-- It succeeds whenever the reading finds a text within that limit, whose pieces are UTF-8, and that isn't too long to measure.
-- A number is written as a series of digits, sign, mark and separators, each as the routine's language has it. With any grouping, that series reads back as the number's sign, every digit and its places.
+**For a block of version 2, 3 or 4, `format` gives what the block says.** That's defined by machine/reading.stet, a plain interpreter with no buffer and none of the machine's shortcuts. With ids that this catalog gave:
+- The buffer holds the message's text, or a start of it if that doesn't fit. `full_size` is the whole text's size, and the report has just the fallbacks that the block calls for.
+- It succeeds only if the message writes at most 10,000 terms. Terms that the compiler copied into another count as the block records them.
+- Within that limit it succeeds, unless an argument is wrong, a translation is missing, the block is damaged or the text is too long to measure.
+- A number is written in the style of the translation that shows it. With any grouping, it keeps its sign, every digit and its places.
 - Asking for a capital changes at most the first code point of that term's text. The term reports the same fallbacks and writes as many terms as it does without one, and an empty one doesn't pass its capital on to later text.
-- Where two languages lead to one routine for a message, it has the same text and defaults in both, whatever the player's rules and style are. The exception is an item that the message's language can't name. That a borrower does lead to its lender's routine is up to the compiler.
+- A message that two languages share has the same text and default forms in both, whatever the player's rules and style are. The exception is a message with an item that its own language can't name.
 
-The reading starts from each language's tables as they were loaded. Loading them, fetching an item or a declaration from a table (block/packed.stet), which error a failure gives, and `used_fallback` are only tested. A shortcut is proved right wherever it's taken, but only the benchmark shows how often that is.
-
-**Five parts of the compiler are proved,** each from what the rest of it hands them:
-- In a choice's jump table, every count leads to its exact form, or else to its category's, or else to the default, which is marked if it stands in for a category. So does a decimal, given that each exact form has an entry of its own, which is checked on every compile. Choices by ordinal use the same code. Exact counts outside 0 to 15 are searched for instead, and the machine finds them if they were written in order.
-- The table for counts from 0 to 255 gives the category of the plural or ordinal rules as written.
-- A language's chain has itself, then its fallback, and so on to one that has none.
-- A language is given the routine of the nearest in its chain that has one, if it's handed the right chains.
-- Each cell of a term's table of endings has the text and the defaults that its steps give, and a tally of just the terms that they write.
+**Five parts of the compiler are proved,** each assuming that the rest of the compiler gives it the right input:
+- In a choice by count or by ordinal, an exact form beats the category's, which beats the default. A default that stands in for a category is marked, so that it's reported. This relies on two things. Each exact form needs its own entry in the jump table, which is checked on every compile. Exact counts outside 0 to 15 have to be stored in order, which is only tested.
+- Each count from 0 to 255 gets the category that the plural or ordinal rules give it. For other numbers, storing the rules and loading them again is only tested.
+- A language's list of places to look has itself, then its fallback, and so on to one that has none.
+- A language gets each translation from the first in that list that has one.
+- When a term is compiled to a table of endings, each cell has the text, the defaults and the count of terms that the term's bytecode gives. This proof has its own definition of the bytecode (compiler/term_reading.stet), and that it matches the machine's is only tested.
 
 ## What's only tested
-- **That the compiler as a whole writes what the translators meant.** That includes turning parts into steps, cases and genders, writing rules, styles and the dotted I and reading them back, choosing the block's version, and whether a term's table needs a row for each case. Generated games are compared with a plain model that walks the translators' own parts (tests/model.tests), as well as with examples.
+- **That the compiler as a whole writes what the translators meant.** That includes turning parts into bytecode, cases, genders and capitals, writing rules, styles and the dotted I and reading them back, choosing the block's version, and whether a term's table needs a row for each case. Generated games are compared with a plain model that walks the translators' own parts (tests/model.tests), as well as with examples.
 - **That a number's bytes can be read only one way** in a style that `compile` accepts. The proof stops at the series of digits and signs. tests/reading_back.tests reads the text itself, in generated styles.
-- **That a cut falls between whole characters, and keeps as many as fit,** apart from a last one of over 252 bytes. The proof stops at code points, and would allow keeping nothing. Two `tested claim`s in machine/cutting.stet check the cuts that tests make against Unicode's rules, and the quick way is tried on every code point.
-- That each letter gets the right capital. The machine and the reading share `capital_of`, which uses Stet's Unicode tables (machine/capitals.tests and tests/capitals.tests).
+- **That a cut falls between whole characters, and keeps as many as fit,** apart from a last one of over 252 bytes. The proof stops at code points, and would allow keeping nothing. Two `tested claim`s in machine/cutting.stet check the cuts that tests make against Unicode's rules, and the shortcut for cuts, which isn't proved either, is tried on every code point.
+- That each letter gets the right capital, and that any other first character stays as it is. The machine and the plain interpreter share `capital_of`, which uses Stet's Unicode tables (machine/capitals.tests and tests/capitals.tests).
+- Fetching an entry from one of the block's tables (block/packed.stet), which the machine and the plain interpreter also share.
+- Which error a failure gives, and `used_fallback`.
 - That the limit of 10,000 terms is exact from the translators' parts on, that a call stops as soon as it's over, and that the limit and `default_gender` hold in version 1 (tests/limit.tests, tests/genders.tests and tests/model.tests).
 - That loading takes time and memory in proportion to a block's size. The worst forged megabyte in test/hostile_blocks.stet takes under 50 ms and about 50 MB.
 - That blocks of version 1 read as they did (tests/version1.tests), and that the benchmark's game says and reports what it's pinned to (test/large_game.sh).
