@@ -1,0 +1,63 @@
+// A rule's numbers may come from a file, so a bad one has to be a Mistake.
+
+import parley/source {
+  Condition, Source, by_count, count_in, count_not_in, fraction_in, fraction_not_in, places_in,
+  places_not_in, plural, rule, text,
+}
+import ./helpers { load, mistake_in, say }
+
+fn each_condition(low: Int, high: Int, modulo: Int? = none) -> Condition {
+  match each(0..6) {
+    0 => count_in(low, high, modulo)
+    1 => count_not_in(low, high, modulo)
+    2 => places_in(low, high, modulo)
+    3 => places_not_in(low, high, modulo)
+    4 => fraction_in(low, high, modulo)
+    else => fraction_not_in(low, high, modulo)
+  }
+}
+
+fn with_condition(kind: Str, condition: Condition) -> Source {
+  rules = [rule(:one, [count_in(1, 1)]), rule(:many, [count_in(0, 9), condition])].list()
+  var texts = Source()
+  texts.add_language("British", fallback: "English")
+  if kind == "plural" {
+    texts.add_language("English", rules)
+  } else {
+    texts.add_language("English", ordinals: rules)
+  }
+
+  texts
+}
+
+test "a bad range or divisor is a mistake that names its language" {
+  kind = each("plural", "ordinal")
+  (low, high, modulo, problem) = each<(Int, Int, Int?, Text)>(
+    (4, 2, none, "the range 4 to 2, whose low end is above its high one"),
+    (-1, 3, none, "a range that ends at -1, which isn't 0 to 2^56"),
+    (5, Int.max_value(), none, "a range that ends at {Int.max_value()}, which isn't 0 to 2^56"),
+    (1, 1, 0, "the divisor 0, which isn't 1 to 2^56"),
+  )
+  expect mistake_in(with_condition(kind, each_condition(low, high, modulo)))
+    == "English: one of its {kind} rules has {problem}"
+}
+
+test "a range may end at 2^56" {
+  texts = with_condition(each("plural", "ordinal"), each_condition(5, 1 << 56))
+  expect mistake_in(texts) == "no mistake"
+}
+
+fn five_or_more(count: Int) -> Text {
+  var texts = Source()
+  texts.add_language("English", [rule(:many, [count_not_in(0, 4)])])
+  texts.declare("pile", [("n", :count)])
+  texts.add_message("English", "pile", [by_count("n", [plural(:many, [text("many")])], [])])
+  say(load(texts), "English", "pile", [:count(count)]).text
+}
+
+test five_or_more {
+  4               => ""
+  5               => "many"
+  Int.max_value() => "many"
+  Int.min_value() => "many"
+}
