@@ -1,5 +1,7 @@
 // A rule's numbers may come from a file, so a bad one has to be a Mistake.
 
+import parley { Catalog }
+import random { Rng }
 import parley/source {
   Condition, Source, by_count, count_in, count_not_in, fraction_in, fraction_not_in, places_in,
   places_not_in, plural, rule, text,
@@ -60,4 +62,26 @@ test five_or_more {
   5               => "many"
   Int.max_value() => "many"
   Int.min_value() => "many"
+}
+
+const edges = [Int.min_value(), -1, 0, 1, 2, 255, 256, 1 << 56, (1 << 56) + 1, Int.max_value()]
+
+fn any_number(edit rng: Rng, drawn: Int) -> Int { edges.get(rng.below(edges.size + 2)) else drawn }
+
+test "a condition takes any numbers, and compiles just when they're within the limits" (
+  seed: u64,
+  drawn: [Int; 3],
+) {
+  var rng = random.new(seed)
+  (low, high) = (any_number(edit rng, drawn[0]), any_number(edit rng, drawn[1]))
+  modulo = if rng.below(2) == 0 { some(any_number(edit rng, drawn[2])) } else { none }
+  is_good = 0 <= low <= high <= 1 << 56 and 1 <= (modulo else 1) <= 1 << 56
+  texts = with_condition(each("plural", "ordinal"), each_condition(low, high, modulo))
+  block = texts.compile() catch mistake {
+    expect not is_good and mistake.language == "English"
+    return
+  }
+
+  expect is_good
+  _ = Catalog.load(block)
 }
