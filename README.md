@@ -114,6 +114,8 @@ A message or a term can ask for `capital: true` on any term or item that it writ
 | `places_in`, `places_not_in` | The number of places | 2 | 0 |
 | `fraction_in`, `fraction_not_in` | The fraction's digits | 50 | 0 |
 
+A range's ends are 0 to 2^56, with the low one first, and a `modulo` is 1 to 2^56. A condition takes any numbers, and `compile` fails if they're outside these limits. Write "5 or more" as "not 0 to 4", which is `count_not_in(0, 4)`, so that it takes even the largest count.
+
 A rule that tests neither the places nor the fraction never takes a number that has places. So English's rule above gives "1 axe", but "1.0 axes".
 
 **Ordinals.** A language's `ordinals` are written and work as its plural rules do. With none, every number is `:other`.

@@ -12,8 +12,6 @@ import ./compiler/linker
 import ./compiler/mistakes
 
 pub type Category = plural_rules.Category
-pub type Rule = plural_rules.Rule
-pub type Condition = plural_rules.Condition
 pub type Subject = plural_rules.Subject
 pub type Modulus = plural_rules.Modulus
 pub type NumberStyle = number_styles.NumberStyle
@@ -22,6 +20,7 @@ pub type ParameterKind = opcodes.ParameterKind
 pub type Mistake = mistakes.Mistake
 pub type Problem = mistakes.Problem
 pub type NameKind = mistakes.NameKind
+pub type RuleKind = mistakes.RuleKind
 pub type StylePart = mistakes.StylePart
 
 pub type Source {
@@ -102,6 +101,18 @@ pub fn Source.add_term(
 // It frees the translations as it goes. To keep the Source, write `(copy texts).compile()`.
 pub fn Source.compile(take self) -> List<u8> fails Mistake { linker.link(self) }
 
+pub data Rule { category: Category, conditions: List<Condition> }
+
+// It may hold any numbers. `compile` refuses it unless `low` and `high` are in order and 0 to 2^56,
+// and any modulus is 1 to 2^56.
+pub data Condition {
+  subject: Subject = :whole,
+  modulus: Int?,
+  low: Int,
+  high: Int,
+  is_negated: Bool,
+}
+
 // A rule holds when all of its conditions do. For "or", give a category several rules. One that
 // tests neither the places nor the fraction never takes a number that has places.
 pub fn rule(category: Category, take conditions: List<Condition>) -> Rule {
@@ -110,41 +121,29 @@ pub fn rule(category: Category, take conditions: List<Condition>) -> Rule {
 
 // Holds if the count or a decimal's whole part, without its sign, is from `low` to `high`
 // inclusive. With `modulo`, it tests the remainder instead.
-pub fn count_in(low: Size, high: Size, modulo: Modulus? = none) -> Condition {
-  require low <= high
-
+pub fn count_in(low: Int, high: Int, modulo: Int? = none) -> Condition {
   Condition { modulus: modulo, low, high, is_negated: false }
 }
 
-pub fn count_not_in(low: Size, high: Size, modulo: Modulus? = none) -> Condition {
-  require low <= high
-
+pub fn count_not_in(low: Int, high: Int, modulo: Int? = none) -> Condition {
   Condition { modulus: modulo, low, high, is_negated: true }
 }
 
 // These test the number of places, which is 2 for 1.50 and 0 for a count.
-pub fn places_in(low: Size, high: Size, modulo: Modulus? = none) -> Condition {
-  require low <= high
-
+pub fn places_in(low: Int, high: Int, modulo: Int? = none) -> Condition {
   Condition { ..count_in(low, high, modulo), subject: :places }
 }
 
-pub fn places_not_in(low: Size, high: Size, modulo: Modulus? = none) -> Condition {
-  require low <= high
-
+pub fn places_not_in(low: Int, high: Int, modulo: Int? = none) -> Condition {
   Condition { ..count_not_in(low, high, modulo), subject: :places }
 }
 
 // These test the fraction's digits as a whole number, which is 50 for 1.50 and 0 for a count.
-pub fn fraction_in(low: Size, high: Size, modulo: Modulus? = none) -> Condition {
-  require low <= high
-
+pub fn fraction_in(low: Int, high: Int, modulo: Int? = none) -> Condition {
   Condition { ..count_in(low, high, modulo), subject: :fraction }
 }
 
-pub fn fraction_not_in(low: Size, high: Size, modulo: Modulus? = none) -> Condition {
-  require low <= high
-
+pub fn fraction_not_in(low: Int, high: Int, modulo: Int? = none) -> Condition {
   Condition { ..count_not_in(low, high, modulo), subject: :fraction }
 }
 

@@ -34,7 +34,7 @@ pub data Condition {
 pub data Rule { category: Category, conditions: List<Condition> }
 
 // Only a rule with such conditions can take a number that has places.
-pub fn are_for_decimals(conditions: [Condition]) -> Bool {
+fn are_for_decimals(conditions: [Condition]) -> Bool {
   conditions.any(condition => condition.subject is not :whole)
 }
 

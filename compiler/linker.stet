@@ -4,7 +4,6 @@
 // language's routines together, and a game reads only one language.
 
 import ../block/layout { Section, Writer }
-import ../block/plural_rules { are_for_decimals }
 import ../source { Language, Source }
 import ./declension { Declined, Decliner }
 import ./drafts { Cursor, Header, Shelf }
@@ -63,7 +62,7 @@ fn version_for(source: Source) -> u8 {
 fn needs_version3(language: Language) -> Bool {
   language.style is not none
     or not language.ordinals.is_empty()
-    or language.plurals.any(rule => are_for_decimals(rule.conditions))
+    or language.plurals.any(rule => rule.conditions.any(one => one.subject is not :whole))
 }
 
 // Returns the drafts by their language's id, and frees the rest.

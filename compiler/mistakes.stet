@@ -8,6 +8,8 @@ pub const max_choice_depth = 256
 
 pub type NameKind = language | message | term | case | gender | parameter | form
 
+pub type RuleKind = plural | ordinal
+
 pub table StylePart | words: Str {
   minus             | "the minus sign"
   mark              | "the decimal mark"
@@ -34,6 +36,9 @@ pub type Problem =
   | symbol_holds_digit(StylePart)
   | mark_is_separator
   | bad_grouping(StylePart)
+  | backward_range(RuleKind, Int, Int)
+  | bad_range_end(RuleKind, Int)
+  | bad_divisor(RuleKind, Int)
 
 // `language` and `name` say where the problem is, as far as they apply.
 pub data Mistake { language: Text? = none, name: Text? = none, problem: Problem }
@@ -72,6 +77,13 @@ pub Problem is Shown {
       :symbol_holds_digit(part) => "{part.words} holds a digit"
       :mark_is_separator => "the decimal mark and the separator are the same"
       :bad_grouping(part) => "{part.words} isn't 1 to 9"
+      :backward_range(kind, low, high) =>
+        "one of its {kind.name} rules has the range {low} to {high}, "
+          + "whose low end is above its high one"
+      :bad_range_end(kind, end) =>
+        "one of its {kind.name} rules has a range that ends at {end}, which isn't 0 to 2^56"
+      :bad_divisor(kind, divisor) =>
+        "one of its {kind.name} rules has the divisor {divisor}, which isn't 1 to 2^56"
     }
   }
 }

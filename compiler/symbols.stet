@@ -1,10 +1,11 @@
 // Gives each name in a Source its id, and works out which translations each language uses.
 
 import ../block/number_styles { Style }
-import ../block/plural_rules
+import ../block/plural_rules { Rule }
 import ../source { Category, Language, ParameterKind, Source }
 import ./drafts { Drafts, each_draft }
 import ./mistakes { Earliest, Mistake, NameKind, Problem }
+import ./rules
 import ./styles
 
 // A name's id is its position in sorted order.
@@ -81,20 +82,26 @@ pub fn Symbols.new(source: Source) -> Symbols fails Mistake | Problem {
   case_names = Names.merging(:case, source.languages.flat_map(language => language.cases))
   gender_names = Names.merging(:gender, source.languages.flat_map(language => language.genders))
   sorted = source.languages.sorted_by(language => language.name)
-  languages = sorted.map(language => Grammar {
-    name: language.name,
-    chain: fallback_chain(language_names.id(language.name), sorted, language_names),
-    plural_code: plural_rules.compile(language.plurals),
-    ordinal_code: plural_rules.compile(language.ordinals),
-    categories: plural_rules.categories(language.plurals),
-    ordinal_categories: plural_rules.categories(language.ordinals),
-    cases: language.cases.map(name => Feature { name: numbers.get(name), id: case_names.id(name) }),
-    genders: language.genders.map(name => Feature {
-      name: numbers.get(name),
-      id: gender_names.id(name),
-    }),
-    style: style_of(language),
-    has_dotted_i: language.has_dotted_i,
+  languages = sorted.map(language => {
+    (plurals, ordinals) = rules_of(language)
+    Grammar {
+      name: language.name,
+      chain: fallback_chain(language_names.id(language.name), sorted, language_names),
+      plural_code: plural_rules.compile(plurals),
+      ordinal_code: plural_rules.compile(ordinals),
+      categories: plural_rules.categories(plurals),
+      ordinal_categories: plural_rules.categories(ordinals),
+      cases: language.cases.map(name => Feature {
+        name: numbers.get(name),
+        id: case_names.id(name),
+      }),
+      genders: language.genders.map(name => Feature {
+        name: numbers.get(name),
+        id: gender_names.id(name),
+      }),
+      style: style_of(language),
+      has_dotted_i: language.has_dotted_i,
+    }
   })
 
   var parameters = List.filled(message_names.ids.size, List<Parameter>())
@@ -204,6 +211,13 @@ fn check_lists(source: Source) fails Mistake {
     } catch problem {
       fail Mistake { language: language.name, problem }
     }
+  }
+}
+
+// Returns its plural rules and its ordinal rules.
+fn rules_of(language: Language) -> (List<Rule>, List<Rule>) fails Mistake {
+  (rules.check(:plural, language.plurals), rules.check(:ordinal, language.ordinals)) catch problem {
+    fail Mistake { language: language.name, problem }
   }
 }
 

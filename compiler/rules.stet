@@ -1,0 +1,38 @@
+// Checks the numbers in a language's plural or ordinal rules, which may be any that a file held.
+
+must not panic
+
+import ../block/plural_rules { Condition, Modulus, Rule }
+import ../source
+import ./mistakes { Problem, RuleKind }
+
+pub fn check(kind: RuleKind, given: [source.Rule]) -> List<Rule> fails Problem {
+  given.map(rule => Rule {
+    category: rule.category,
+    conditions: rule.conditions.map(condition => check_condition(kind, condition)),
+  })
+}
+
+fn check_condition(kind: RuleKind, given: source.Condition) -> Condition fails Problem {
+  claim succeeds
+    == (0 <= given.low <= given.high <= 1 << 56 and 1 <= (given.modulus else 1) <= 1 << 56)
+  claim if succeeds {
+    (result.subject, result.is_negated) == (given.subject, given.is_negated)
+      and (result.low, result.high, result.modulus) == (given.low, given.high, given.modulus)
+  }
+
+  if given.low > given.high { fail :backward_range(kind, given.low, given.high) }
+  Condition {
+    subject: given.subject,
+    low: range_end(kind, given.low),
+    high: range_end(kind, given.high),
+    modulus: given.modulus.map(
+      divisor => Modulus.of(divisor) else fail Problem.bad_divisor(kind, divisor)
+    ),
+    is_negated: given.is_negated,
+  }
+}
+
+fn range_end(kind: RuleKind, end: Int) -> Size fails Problem {
+  Size.of(end) else fail :bad_range_end(kind, end)
+}
