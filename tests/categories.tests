@@ -1,0 +1,59 @@
+// A form for a category that its language's rules never name could never be chosen.
+
+import parley/source { Part, Rule, Source, by_count, by_ordinal, exactly, item, plural, show, text }
+import ./helpers { common_plurals, load, mistake_in, say }
+
+fn axe(key: source.CountKey) -> List<Part> {
+  [by_count("count", [source.Form { key, parts: [text("axe")] }], [text("axes")])]
+}
+
+fn in_british(take plurals: List<Rule>, take own_axe: List<Part>?) -> Source {
+  var texts = Source()
+  texts.add_language("English", common_plurals())
+  texts.add_language("British", plurals, fallback: "English")
+  texts.add_term("English", "axe", axe(:category(:one)))
+  if own_axe is some(parts) { texts.add_term("British", "axe", parts) }
+  texts.declare("found", [("n", :count), ("what", :item)])
+  texts.add_message("British", "found", [show("n"), text(" "), item("what", count: "n")])
+  texts
+}
+
+test "a language's forms can't rely on its fallback's rules" {
+  expect mistake_in(in_british([], axe(:category(:one))))
+    == `British: axe: there's a form for "one", which none of this language's plural rules names`
+}
+
+test "its own rule, an exact form or a borrowed term gives the singular" {
+  catalog = load(
+    each(
+      in_british(common_plurals(), axe(:category(:one))),
+      in_british([], axe(:exactly(1))),
+      in_british([], none),
+    )
+  )
+  expect say(catalog, "British", "found", [:count(1), :item(catalog.term("axe"))]).text == "1 axe"
+}
+
+// English has the plural category "one", and no ordinal rules.
+fn mistake_with(choice: Part) -> Text {
+  var texts = Source()
+  texts.add_language("English", common_plurals())
+  texts.declare("won", [("n", :count)])
+  texts.add_message("English", "won", [each(choice, by_count("n", [exactly(7, [choice])], []))])
+  mistake_in(texts)
+}
+
+test "a choice by count goes by the plural rules, at any depth" {
+  expect mistake_with(by_count("n", [plural(:zero, [])], []))
+    == `English: won: there's a form for "zero", which none of this language's plural rules names`
+}
+
+test "a choice by ordinal goes by the ordinal rules, at any depth" {
+  expect mistake_with(by_ordinal("n", [plural(:one, [])], []))
+    == `English: won: there's a form for "one", which none of this language's ordinal rules names`
+}
+
+test "a form for `other` needs no rule" {
+  forms = [plural(:other, [])].list()
+  expect mistake_with(each(by_count("n", forms, []), by_ordinal("n", forms, []))) == "no mistake"
+}
