@@ -1,6 +1,8 @@
 // A form for a category that its language's rules never name could never be chosen.
 
+import random
 import parley/source { Part, Rule, Source, by_count, by_ordinal, exactly, item, plural, show, text }
+import ./games { Language, Variety }
 import ./helpers { common_plurals, load, mistake_in, say }
 
 fn axe(key: source.CountKey) -> List<Part> {
@@ -56,4 +58,39 @@ test "a choice by ordinal goes by the ordinal rules, at any depth" {
 test "a form for `other` needs no rule" {
   forms = [plural(:other, [])].list()
   expect mistake_with(each(by_count("n", forms, []), by_ordinal("n", forms, []))) == "no mistake"
+}
+
+// Returns what's wrong with each form, at any depth, that the language could never choose.
+fn unnamed_in(parts: [Part], language: Language) -> List<Text> {
+  parts.flat_map(part => match part {
+    :by_count(_, choice) | :by_ordinal(_, choice) => {
+      is_ordinal = part is :by_ordinal(_, _)
+      rules = if is_ordinal { "ordinal rules" } else { "plural rules" }
+      own = choice.forms.filter_map(form => {
+        :category(category) = form.key else return none
+        if language.categories(is_ordinal).has(category) { return none }
+        "there's a form for \"{category.name}\", which none of this language's {rules} names"
+      })
+
+      own + unnamed_in(choice.forms.flat_map(form => form.parts) + choice.otherwise, language)
+    }
+    :by_case(choice) | :by_gender(_, choice) =>
+      unnamed_in(choice.forms.flat_map(form => form.parts) + choice.otherwise, language)
+    :text(_) | :show(_) | :show_ungrouped(_) | :name(_, _) => []
+  })
+}
+
+test "with some rules forgotten, a game compiles just when no form needed them" (seed: u64) {
+  var rng = random.new(seed)
+  var game = games.invent(edit rng, each(Variety.all), has_plain_terms: each(false, true))
+  edit forgetful = game.languages[rng.below(game.languages.size)]
+  forgetful.plurals.retain(_ => rng.below(2) == 0)
+  forgetful.ordinals.retain(_ => rng.below(2) == 0)
+  faults = (game.terms + game.messages).flat_map(wording => {
+    unnamed_in(wording.parts, game.language(wording.language))
+      .map(problem => "{wording.language}: {wording.name}: {problem}")
+  })
+
+  found = mistake_in(game.source())
+  expect if faults.is_empty() { found == "no mistake" } else { faults.has(found) }
 }

@@ -34,6 +34,12 @@ pub fn Game.language(self, name: Str) -> read Language {
   @languages.first_where(language => language.name == name) else panic("it was invented")
 }
 
+// Returns those that a choice by count, or by ordinal, may have forms for.
+pub fn Language.categories(self, is_ordinal: Bool = false) -> List<Category> {
+  rules = if is_ordinal { @ordinals } else { @plurals }
+  Category.all.filter(category => category is :other or rules.any(one => one.category == category))
+}
+
 // Returns a language's own wording, or else its fallback's.
 pub fn Game.find(self, wordings: [Wording], language: Str, name: Str) -> Wording? {
   if wordings.first_where(each => each.language == language and each.name == name) is some(own) {
@@ -283,8 +289,12 @@ fn Translator.part(self, edit rng: Rng, depth: Int) -> Part? {
       exact = @exact_counts(edit rng).map(count => CountKey.exactly(count))
       keys = exact + Category.all.map(category => CountKey.category(category))
       count = pick(edit rng, counts)
-      choice = @choice(edit rng, keys, depth)
+      var choice = @choice(edit rng, keys, depth)
       is_ordinal = @variety.has_numbers() and rng.below(3) == 0
+
+      // These are drawn and then dropped, since the saved blocks were compiled with them.
+      named = @language.categories(is_ordinal)
+      choice.forms.retain(form => not (form.key is :category(category) and not named.has(category)))
       if is_ordinal { Part.by_ordinal(count, choice) } else { Part.by_count(count, choice) }
     }
     7 => Part.by_gender(

@@ -348,20 +348,28 @@ test "so do terms that are declined" (seed: u64) {
 }
 
 // Writes nothing for any count that's tried, but its first form puts the others out of near reach.
-fn long_detour(count: Str) -> Part {
+fn long_detour(language: Language, count: Str) -> Part {
   unused = source.exactly(-7777, [source.text("x".repeat(9000))])
-  source.by_count(count, [unused].list() + Category.all.map(one => source.plural(one, [])), [])
+  source.by_count(
+    count,
+    [unused].list() + language.categories().map(one => source.plural(one, [])),
+    [],
+  )
 }
 
 test "so do routines that are too long for near jumps" (seed: u64) {
   var rng = random.new(seed)
-  var game = games.invent(edit rng, each(Variety.all))
-  for edit term in game.terms { term.parts.insert(0, long_detour("count")) }
+  original = games.invent(edit rng, each(Variety.all))
+  var game = copy original
+  for edit term in game.terms {
+    term.parts.insert(0, long_detour(original.language(term.language), "count"))
+  }
+
   for edit message in game.messages {
     (count, _) = game.declarations[message.name].first_where(
       ((_, kind)) => kind is :count | :decimal
     ) else continue
-    message.parts.insert(0, long_detour(count))
+    message.parts.insert(0, long_detour(original.language(message.language), count))
   }
 
   catalog = load(game.source())
