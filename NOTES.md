@@ -28,7 +28,7 @@ None.
 - For a capital, a letter is a code point of Unicode's category L. So "ⅷ" and "ⓐ" stay as they are, though Unicode gives them titlecase forms.
 - A style's minus sign may be the same as its mark or its separator, since only the sign comes before the first digit.
 - A negative number has the plural and ordinal category of its positive, but an exact form has to match its sign.
-- A form for a category that the language never gives is accepted, and never chosen.
+- A rule names its category even if no number can meet it, so a form for that category compiles, and is never chosen.
 - Cases and genders are matched between languages by name. One that the text's language lacks gets the default form.
 - A borrowed message looks for an item in its own language and that one's fallbacks, and only then in the player's.
 - A message or an item may be missing from a language and all of its fallbacks, as regional content is. That fails when it's formatted, and not when it's compiled.

@@ -81,6 +81,8 @@ A message's parameters are each a `:count` (a whole number), a `:decimal`, `:tex
 | `by_gender(parameter, forms, otherwise)` | Chooses `form("moon", …)` by an item's or a person's gender. `by_term_gender` asks a named term. |
 | `by_case(forms, otherwise)` | In a term, chooses `form("dative", …)` by the case that it was asked for. |
 
+Rules aren't taken from a fallback. So a form for a category is a mistake unless one of its own language's rules names it: a plural rule in `by_count`, and an ordinal rule in `by_ordinal`. A form for `:other` or an exact number is always allowed.
+
 `compile` fails with the first mistake that it finds, such as `Velmic: found: there's no case "vocative"`. It uses the `Source` up, freeing it as it goes, so write `(copy texts).compile()` to keep it.
 
 It writes a block of version 4 if the source has a capital or a dotted I anywhere, or else of version 3 if it uses styles, decimals or ordinals in any way, or else of version 2. A game built before a version refuses it. Blocks of version 1 still load, and run about as fast as they used to. Compile them again to get the speed below.

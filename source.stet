@@ -213,6 +213,7 @@ pub fn exactly(count: Int, take parts: List<Part>) -> Form<CountKey> {
   Form { key: :exactly(count), parts }
 }
 
+// Apart from `:other`, one of the language's own rules for that kind of choice has to name it.
 pub fn plural(category: Category, take parts: List<Part>) -> Form<CountKey> {
   Form { key: :category(category), parts }
 }

@@ -66,9 +66,6 @@ pub inline fn Assembler.add_to_step(edit self, words: [u8]) {
   @code.extend(words)
 }
 
-// Removes a form that's never chosen.
-pub fn Assembler.discard_from(edit self, start: Size) { @code.truncate(start) }
-
 // A choice that's being written.
 pub type Choice {
   start: Size,

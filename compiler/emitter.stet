@@ -216,8 +216,7 @@ fn Emitter.by_count(edit self, name: Size, is_ordinal: Bool, is_last: Bool) -> B
   for _ in 0..header.form_count {
     key = keys.count_key()
     if key is :category(category) and not categories.has(category) {
-      @check_only()
-      continue
+      fail :unnamed_category(if is_ordinal { :ordinal } else { :plural }, category)
     }
 
     start = @form(edit branches, is_default: false)
@@ -232,15 +231,6 @@ fn Emitter.by_count(edit self, name: Size, is_ordinal: Bool, is_last: Bool) -> B
   forms.otherwise = @default_form(edit branches)
   forms.write(edit @out, table, categories, rule_code)
   branches.leaves
-}
-
-// A form for a category that the language lacks is checked, and left out.
-fn Emitter.check_only(edit self) fails Problem {
-  count = @count
-  start = @out.start_step()
-  @sequence(is_last: true)
-  @out.discard_from(start)
-  @count = count
 }
 
 fn Emitter.by_case(edit self, is_last: Bool) -> Bool fails Problem {

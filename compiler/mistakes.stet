@@ -2,6 +2,7 @@
 
 import ../block/number_styles { max_glyph_size }
 import ../block/opcodes { max_term_depth }
+import ../block/plural_rules { Category }
 
 // The compiler takes some stack for each, and JavaScript and Wasm can run out before 1,000.
 pub const max_choice_depth = 256
@@ -26,6 +27,7 @@ pub type Problem =
   | not_an_item(Text)
   | has_no_gender(Text)
   | untranslated_term(Text)
+  | unnamed_category(RuleKind, Category)
   | case_outside_term
   | circular_fallback
   | circular_term(Text)
@@ -67,6 +69,8 @@ pub Problem is Shown {
       :not_an_item(name) => "the parameter \"{name}\" isn't an item"
       :has_no_gender(name) => "the parameter \"{name}\" isn't an item or a person"
       :untranslated_term(name) => "neither this language nor a fallback has the term \"{name}\""
+      :unnamed_category(kind, category) => "there's a form for \"{category.name}\", "
+        + "which none of this language's {kind.name} rules names"
       :case_outside_term => "only a term can choose by case"
       :circular_fallback => "its fallbacks go round in a circle"
       :circular_term(name) => "the term \"{name}\" contains itself"

@@ -164,7 +164,7 @@ test "a capital makes a block version 4, even if nothing reaches it" {
     texts.add_term("English", "unused", [term("empty", capital: true)])
   } else {
     texts.add_message("English", "line", [
-      by_count("n", [plural(:few, [item("what", capital: true)])], []),
+      by_count("n", [plural(:one, []), plural(:other, [])], [item("what", capital: true)]),
     ])
   }
 

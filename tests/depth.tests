@@ -22,7 +22,7 @@ fn wrapped(take parts: List<Part>, place: Place) -> Part {
   match place {
     :exact_form => by_count("count", [exactly(1, parts)], [])
     :plural_form => by_count("count", [exactly(99, []), plural(:one, parts)], [])
-    :unused_form => by_count("count", [plural(:few, parts)], [show("count")])
+    :unused_form => by_count("count", [plural(:other, parts)], [show("count")])
     :count_default => by_count("count", [], parts)
     :ordinal_form => by_ordinal("count", [plural(:other, parts)], [])
     :ordinal_default => by_ordinal("count", [], parts)

@@ -6,9 +6,11 @@ import ./helpers {
   common_plurals, english_style, load, mistake_in, say, velmic_plurals, velmic_style,
 }
 
-fn ranked(count: Str) -> List<Part> {
+// Velmic has no ordinal rules, so it can only have the exact form.
+fn ranked(language: Str, count: Str) -> List<Part> {
   forms = [plural(:one, [text("st")]), exactly(1, [text("st!")]), plural(:two, [text("nd")])]
-  [show(count), by_ordinal(count, forms.list(), [text("th")])]
+  usable = forms.filter(form => language == "English" or form.key is :exactly(_))
+  [show(count), by_ordinal(count, usable, [text("th")])]
 }
 
 // Only `language` has the message "rank".
@@ -22,7 +24,7 @@ fn with_rank(language: Str) -> Source {
   ])
   texts.add_language("Velmic", velmic_plurals(), fallback: "English", style: velmic_style())
   texts.declare("rank", [("n", :count)])
-  texts.add_message(language, "rank", ranked("n"))
+  texts.add_message(language, "rank", ranked(language, "n"))
   texts
 }
 
@@ -50,9 +52,13 @@ test "a borrowed message keeps its own ordinal rules" {
 // Velmic's own choice, and then that of a term that it borrows.
 fn both_ranks(units: Int, places: Int) -> Text {
   var texts = with_rank("English")
-  texts.add_term("English", "place", ranked("count"))
+  texts.add_term("English", "place", ranked("English", "count"))
   texts.declare("both", [("n", :decimal)])
-  texts.add_message("Velmic", "both", ranked("n") + [text(" "), term("place", count: "n")])
+  texts.add_message(
+    "Velmic",
+    "both",
+    ranked("Velmic", "n") + [text(" "), term("place", count: "n")],
+  )
   say(load(texts), "Velmic", "both", [:decimal(units, places)]).text
 }
 

@@ -73,5 +73,5 @@ test "of several mistakes, the same one is found first" {
     sum = crc.crc32(sum, mistake_in(careless_game(edit rng).source()))
   }
 
-  expect sum == 290_592_325
+  expect sum == 2_015_701_135
 }

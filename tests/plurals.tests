@@ -20,7 +20,6 @@ fn chosen(count: Int) -> Text {
     exactly(-1, [text("=-1")]),
     exactly(Int.min_value(), [text("=min")]),
     exactly(0, []),
-    plural(:many, [text("not Velmic")]),
   ]
 
   said = tally([by_count("a", forms.list(), [text("default")])], count)
