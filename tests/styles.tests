@@ -71,7 +71,7 @@ fn saelic_buffer(room: Size) -> (Text, Size) {
 
 test saelic_buffer {
   0  => ("", 0)
-  6  => ("१,\0\0", 4)
+  6  => ("\0\0\0\0\0\0", 0)
   13 => ("१,२३४", 13)
   14 => ("१,२३४#", 13)
 }

@@ -1,0 +1,87 @@
+// A cut never leaves just a part of a number.
+
+import parley { Argument, Catalog, Fallback }
+import parley/source { NumberStyle, ParameterKind, Part, Source, item, show, text }
+import ./helpers { Said, common_plurals, english_style, load, say }
+
+fn with_line(language: Str, kinds: [ParameterKind], take parts: List<Part>) -> Catalog {
+  var texts = Source()
+  texts.add_language("English", common_plurals(), style: english_style())
+  texts.add_language("Orrish", fallback: "English")
+  texts.add_term("English", "pack", [text("pack of "), show("count")])
+  texts.declare("line", List.filled_by(kinds.size, index => ("{index}", kinds[index])))
+  texts.add_message(language, "line", parts)
+  load(texts)
+}
+
+// Also expects the rest of the buffer to be zeroed, and the same report as with room to spare.
+fn cut(catalog: Catalog, language: Str, arguments: [Argument], room: Size) -> Said {
+  whole = say(catalog, language, "line", arguments).report
+  var buffer = List.filled(room, u8('#'))
+  report =
+    catalog.format(catalog.language(language), catalog.message("line"), arguments, edit buffer)
+  expect buffer[report.written..].all(byte => byte == 0)
+  expect (report.full_size, report.fallback) == (whole.full_size, whole.fallback)
+  Said { text: buffer[..report.written].utf8_lossy(), report }
+}
+
+fn price(kind: ParameterKind, argument: Argument, room: Size) -> Said {
+  catalog = with_line("English", [kind], [text("Price: "), show("0"), text(" gold")])
+  cut(catalog, "English", [argument], room)
+}
+
+test "a count is shown whole or not at all" {
+  for room in 7..=15 {
+    expect price(:count, :count(1_234_567), room).text == "Price: "
+  }
+
+  expect price(:count, :count(1_234_567), 16).text == "Price: 1,234,567"
+  said = price(:count, :count(1_234_567), 18)
+  expect said.text == "Price: 1,234,567 g" and said.report.full_size == 21
+}
+
+test "so is a decimal, with its sign and its places" {
+  for room in 8..=11 {
+    expect price(:decimal, :decimal(-450, 2), room).text == "Price: "
+  }
+
+  expect price(:decimal, :decimal(-450, 2), 12).text == "Price: -4.50"
+}
+
+test "other digits are ordinary text" {
+  expect price(:text, :text("1234567"), 12).text == "Price: 12345"
+  expect price(:person, :person("1234567", none), 12).text == "Price: 12345"
+  expect cut(with_line("English", [], [text("1234567")]), "English", [], 5).text == "12345"
+}
+
+fn packs(room: Size) -> Text {
+  parts: List<Part> = [show("0"), text(": "), item("1", count: "0", capital: true)]
+  catalog = with_line("Orrish", [:count, :item], parts)
+  pack = catalog.term("pack")
+  said = cut(catalog, "Orrish", [:count(2500), :item(pack)], room)
+  expect said.report.full_size == 19
+  expect said.report.fallback == Fallback { term_from: (pack, catalog.language("English")) }
+  said.text
+}
+
+test packs {
+  3  => ""
+  4  => "2500"
+  18 => "2500: Pack of "
+  19 => "2500: Pack of 2,500"
+}
+
+test "a number goes with a mark that joins its last digit" {
+  catalog = with_line("English", [:count], [text("No. "), show("0"), text("\u{20e3}")])
+  for room in 5..=8 {
+    said = cut(catalog, "English", [:count(12)], room)
+    expect said.text == "No. " and said.report.full_size == 9
+  }
+}
+
+test "a sign that joins a number's first digit goes with the number" {
+  catalog = with_line("English", [:count], [show("0"), text("\u{600}"), show("0"), text(".")])
+  for room in 2..=5 {
+    expect cut(catalog, "English", [:count(12)], room).text == "12"
+  }
+}
