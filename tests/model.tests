@@ -30,10 +30,20 @@ type Model {
 }
 
 // `language` is that of the translation that holds the words, or none for a number or an argument.
-data Piece { words: Text, language: Text? = none }
+data Piece { words: Text, language: Text? = none, is_number: Bool = false }
 
-fn Model.read_message(edit self, message: Wording) -> Text {
-  @read(message.parts, Scope { language: message.language }).map(piece => piece.words).join("")
+// A message's text, and where each of its numbers starts and ends.
+data Whole { text: Text = "", numbers: List<(Size, Size)> = [] }
+
+fn Model.read_message(edit self, message: Wording) -> Whole {
+  var whole = Whole {}
+  for piece in @read(message.parts, Scope { language: message.language }) {
+    start = whole.text.size
+    whole.text.add(piece.words)
+    if piece.is_number { whole.numbers.push((start, whole.text.size)) }
+  }
+
+  whole
 }
 
 fn Model.read(edit self, parts: [Part], scope: Scope) -> List<Piece> {
@@ -44,12 +54,12 @@ fn Model.read_part(edit self, part: Part, scope: Scope) -> List<Piece> {
   match part {
     :text(words) => [Piece { words, language: scope.language }]
     :show(name) => match @value(name, scope) {
-      :count(_) | :decimal(_) => [Piece { words: shown(@count(name, scope), @style(scope)) }]
+      :count(_) | :decimal(_) => [number_piece(@count(name, scope), @style(scope))]
       :text(words) | :person(words, _) => [Piece { words }]
       :item(_) => @read_part(:name(:parameter(name), Inflection {}), scope)
     }
     :show_ungrouped(name) => [
-      Piece { words: shown(@count(name, scope), NumberStyle { ..@style(scope), grouping: none }) },
+      number_piece(@count(name, scope), NumberStyle { ..@style(scope), grouping: none }),
     ]
     :name(noun, inflection) => {
       @terms_written += 1
@@ -119,7 +129,7 @@ fn Number.digits(self) -> (Text, Text) {
   (all[..all.size - @places], all[all.size - @places..])
 }
 
-fn shown(number: Number, style: NumberStyle) -> Text {
+fn number_piece(number: Number, style: NumberStyle) -> Piece {
   (digits, fraction) = number.digits()
   var words: Text = if number.units < 0 { style.minus } else { "" }
   for index, digit in digits.bytes {
@@ -132,7 +142,7 @@ fn shown(number: Number, style: NumberStyle) -> Text {
 
   if not fraction.is_empty() { words.add(style.mark) }
   for digit in fraction.bytes { words.push_char(style.digits.char_list()[digit - '0']) }
-  words
+  Piece { words, is_number: true }
 }
 
 fn Model.value(self, name: Str, scope: Scope) -> Value {
@@ -193,23 +203,34 @@ fn category_of(rules: [Rule], number: Number) -> Category {
   first?.category else :other
 }
 
-fn cut_to(whole: Str, room: Size) -> Text {
-  var kept = ""
-  for character in unicode.graphemes(whole) {
-    if kept.size + character.size > room { break }
-    kept.add(character)
+// Returns the last place that fits, is between whole characters and isn't inside a number.
+fn Whole.last_cut(self, room: Size) -> Size {
+  var kept: Size = 0, end: Size = 0
+  for character in unicode.graphemes(@text) {
+    end += character.size
+    if end > room { break }
+    if not @numbers.any(((start, stop)) => start < end < stop) { kept = end }
   }
 
   kept
+}
+
+fn Whole.cut_to(self, room: Size) -> Text {
+  kept = @last_cut(room)
+
+  // If two numbers could only have been kept together, as a character spans them, none is kept.
+  reached = unicode.grapheme_start(@text, room)
+  is_spanned = @numbers.count(((start, _)) => kept <= start < reached) > 1
+  @text[..if is_spanned { @last_cut(@numbers[0].0) } else { kept }]
 }
 
 // No text has this byte, so any that's written shows.
 const untouched: u8 = 0xff
 
 // What a buffer of `room` bytes should hold in the end.
-fn expected_buffer(whole: Str, room: Size) -> List<u8> {
-  kept = cut_to(whole, room)
-  concat([kept, List.filled(room - kept.size, if kept == whole { untouched } else { 0 })])
+fn expected_buffer(whole: Whole, room: Size) -> List<u8> {
+  kept = whole.cut_to(room)
+  concat([kept, List.filled(room - kept.size, if kept == whole.text { untouched } else { 0 })])
 }
 
 pub fn Request.arguments(self, catalog: Catalog) -> List<Argument> {
@@ -253,12 +274,19 @@ fn compare(game: Game, catalog: Catalog, request: Request, edit rng: Rng) {
 
   used_default = fallback.default_plural or fallback.default_case or fallback.default_gender
   used_fallback = is_borrowed or not model.borrowed_terms.is_empty() or used_default
-  just_short = max(0, whole.size - 1)
-  for room in [whole.size + 40, whole.size + rng.below(2), just_short, rng.below(whole.size + 1)] {
+  size = whole.text.size
+  near_number = rng.choice(whole.numbers).map(((start, end)) => start + rng.below(end - start + 4))
+  for room in [
+    size + 40,
+    size + rng.below(2),
+    max(0, size - 1),
+    rng.below(size + 1),
+    near_number else 0,
+  ] {
     buffer = List.filled(room, untouched)
     report = catalog.format(language, id, arguments, edit buffer)
     expect buffer == expected_buffer(whole, room)
-    expect report == Report { written: cut_to(whole, room).size, full_size: whole.size, fallback }
+    expect report == Report { written: whole.cut_to(room).size, full_size: size, fallback }
     expect report.used_fallback() == used_fallback
   }
 }
@@ -347,6 +375,36 @@ test "so do terms that are declined" (seed: u64) {
   compare_many(game, load(game.source()), edit rng)
 }
 
+// Each of these joins the character before it or after it, in some company.
+const joiners: List<Text> = ["", " ", "\u{301}", "\u{20e3}", "\u{600}", "\u{200d}", "🇳", "7"]
+
+test "numbers among text that joins them are cut whole, at every size" (seed: u64) {
+  var rng = random.new(seed)
+  style = if rng.below(4) > 0 { some(games.invent_style(edit rng)) } else { none }
+  parts = List.filled_by(10, _ => match rng.below(4) {
+    0 => source.show("count")
+    1 => source.show("decimal")
+    else => source.text(pick(edit rng, joiners))
+  })
+
+  var game = Game {
+    languages: [
+      Language { name: "root", plurals: [], fallback: none, cases: [], genders: [], style },
+    ],
+    messages: [Wording { language: "root", name: "win", parts }],
+  }
+
+  game.declarations["win"] = [("count", :count), ("decimal", :decimal)]
+  var values = Map<Text, Value>()
+  values["count"] = :count(rng.below(120) - 20)
+  values["decimal"] = :decimal(invent_decimal(edit rng))
+  request = Request { language: "root", message: "win", values }
+  var model = Model { game, request }
+  whole = model.read_message(game.messages[0])
+  catalog = load(game.source())
+  for room in 0..=whole.text.size { expect request.text_in(catalog, room) == whole.cut_to(room) }
+}
+
 // Writes nothing for any count that's tried, but its first form puts the others out of near reach.
 fn long_detour(language: Language, count: Str) -> Part {
   unused = source.exactly(-7777, [source.text("x".repeat(9000))])
@@ -401,8 +459,8 @@ test "any message may write 10,000 terms in all, and not one more" (seed: u64) {
     var model = Model { game, request }
     whole = model.read_message(message) catch _ { continue }
     spare = 10_000 - model.terms_written
-    room = rng.below(2 * whole.size + 1)
-    expect request.text_in(padded(game, message, spare), room) == cut_to(whole, room)
+    room = rng.below(2 * whole.text.size + 1)
+    expect request.text_in(padded(game, message, spare), room) == whole.cut_to(room)
     expect request.text_in(padded(game, message, spare + 1), room) fails FormatError.too_long
   }
 }
