@@ -7,13 +7,13 @@ None.
 1. A form for the exact number beats one for its plural or ordinal category, which beats the default. An exact form goes by value, so 1.00 takes the one for 1.
 2. A borrowed message reads just as it does in the language that it came from, with that language's plural rules, ordinal rules and number style.
 3. An item is named in the case that was asked for, and the words around it agree with its gender.
-4. Text that won't fit is cut only between whole characters, and its full length is reported.
+4. Text that won't fit is cut only between whole characters and never inside a number, and its full length is reported.
 5. No fallback is silent. Whenever a default form stands in for an item's or a term's gender, the report says so, even if the word has none.
 6. Formatting never allocates.
 7. A damaged block or a wrong argument never crashes the game. Loading takes time and memory in proportion to the block's size.
 8. Text that fits leaves the rest of the buffer alone. After a cut, the rest is zeroed.
 9. No call of `format` writes more than 10,000 terms, and none fails for this limit while it's within it. A block of version 2 from before the limit may count too few terms, until it's compiled again.
-10. A number that's shown whole reads back, by its style, as exactly what the game passed: its sign, every digit and its places.
+10. A number that's shown reads back, by its style, as exactly what the game passed: its sign, every digit and its places.
 11. A game built before styles, decimals and ordinals refuses a block that uses any of them.
 12. Asking for a capital changes one letter at most, the first of that term's or item's text. The same forms are chosen, and the same fallbacks are reported.
 13. A game built before capitals refuses a block that asks for one, or has a language with a dotted capital I.
@@ -21,6 +21,7 @@ None.
 ## Other rules
 - A whole character is what a player sees as one (a Unicode grapheme), so a letter keeps its accents and a flag keeps both halves.
 - A last character of over 252 bytes may be left out of a cut, even if it just fits. It's never split.
+- One character can span two numbers, in a style whose digits or signs join their neighbors. A cut that would drop both goes back to before the text's first number.
 - A term that a borrowed message's language lacks too is borrowed in its turn. A borrowed term keeps the plural rules, ordinal rules and number style of the language that it was written in.
 - Both kinds of fallback are reported, apart: text that came from another language, and a default that stood in for a category, a gender or a case.
 - A word with no gender is reported only when a choice asks for it. A person passed with no gender isn't reported, and nor is a term that never chooses by the case or the count that it's given.

@@ -120,12 +120,14 @@ A range's ends are 0 to 2^56, with the low one first, and a `modulo` is 1 to 2^5
 
 A rule that tests neither the places nor the fraction never takes a number that has places. So English's rule above gives "1 axe", but "1.0 axes".
 
+**Cuts.** A count or a decimal is shown whole or not at all, with its sign and its places. So "Price: 1,234,567" in 12 bytes is "Price: ". A cut falls at the last place that fits, is between whole characters and isn't inside a number. It may keep less in a style whose digits or signs join the character before them, as accents do. Digits in a translation's own words, a text argument or a name are ordinary text.
+
 **Ordinals.** A language's `ordinals` are written and work as its plural rules do. With none, every number is `:other`.
 
 ## What `format` reports
 | Field | Meaning |
 |-|-|
-| `written`, `full_size` | The bytes of text in the buffer, and in the whole message. A cut never splits what a player sees as one character. An empty buffer just measures. |
+| `written`, `full_size` | The bytes of text in the buffer, and in the whole message. A cut never splits a number, or what a player sees as one character. An empty buffer just measures. |
 | `fallback.message_from` | The language that the message was borrowed from. It then uses that language's rules, number style and terms. |
 | `fallback.term_from` | The first term that was borrowed, and its language. |
 | `fallback.default_plural`, `default_gender`, `default_case` | `otherwise` stood in for a plural or ordinal category (apart from `:other`), a gender or a case. |

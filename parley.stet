@@ -201,9 +201,9 @@ pub FormatError is Shown {
 }
 
 // Writes a message at the start of `buffer`. If it fits, the rest of the buffer is left alone.
-// Otherwise it's cut between whole characters, and the rest is zeroed. After a failure the buffer
-// may hold part of the text. It fails with `too_long` on coming to write more than 10,000 terms,
-// whatever the buffer's size.
+// Otherwise it's cut between whole characters and outside any number, and the rest is zeroed. After
+// a failure the buffer may hold part of the text. It fails with `too_long` on coming to write more
+// than 10,000 terms, whatever the buffer's size.
 //
 // This is inlined, so that plain text takes no call.
 pub inline fn Catalog.format(

@@ -76,17 +76,17 @@ fn Catalog.interpret(
     )
   }
 
-  machine.report(output, buffer, language)
+  machine.report(output, edit buffer, language)
 }
 
-inline fn Machine.report(self, output: Output, buffer: [u8], language: Language) -> Report {
+inline fn Machine.report(self, output: Output, edit buffer: [u8], language: Language) -> Report {
   claim if output.is_in(buffer) { result.describes(buffer, output.original) }
   claim if output.is_in(buffer) {
     answer = Answer { player: @player.id, written_in: language.id, whole: @reading(output) }
     @catalog.delivers(answer, result, buffer, output.original)
   }
 
-  written = output.written(buffer)
+  written = output.finish(edit buffer)
   if (@marks % (1 << opcodes.mark_bits)) == 0 and @borrowed is none and language.id == @player.id {
     return Report { written, full_size: output.full_size, fallback: Fallback {} }
   }

@@ -9,6 +9,7 @@ import ../block/numbers { Number }
 import ../block/packed { Damaged }
 import ./capitals { capital_of, capitalized, put_code_point }
 import ./cutting { fill_and_cut, holds_cut }
+import ./number_spans { NumberSpans, Span }
 
 pub type TooLong {}
 
@@ -37,6 +38,8 @@ pub type Output {
   pub readonly full_size: Size = 0,
   // If that's more than the buffer's size, how much of it was kept.
   pub readonly kept: Size = 0,
+  // Those that start in what was kept.
+  numbers: NumberSpans = NumberSpans(),
   pub readonly original: ProofOnly<List<u8>>,
   pub readonly given: ProofOnly<Transcript> = proof_only(Transcript {}),
 }
@@ -71,12 +74,14 @@ pub spec fn Output.adds(self, earlier: Output, piece: [u8]) -> Bool {
   @original == earlier.original and @given == earlier.given.add(piece)
 }
 
-pub inline fn Output.written(self, buffer: [u8]) -> Size {
-  claim if @is_in(buffer) {
-    @full_size == @given.text.size and holds_text(buffer, @original, result, @given.text)
-  }
+// Ends the text, and returns how much of it the buffer holds. A cut moves back out of any number.
+pub inline fn Output.finish(self, edit buffer: [u8]) -> Size {
+  if @full_size <= buffer.size { @full_size } else { @numbers.trim(edit buffer[..@kept]) }
+}
 
-  if @full_size <= buffer.size { @full_size } else { @kept }
+// What's been written since `start` is a number.
+inline fn Output.mark_number(edit self, start: Size, buffer: [u8]) {
+  if @full_size <= buffer.size or start < @kept { @numbers.add(Span { start, end: @full_size }) }
 }
 
 // Adds whole code points. The first that don't fit cut the text, and zero the rest of the buffer.
@@ -148,6 +153,7 @@ pub fn Output.with_styled_number(
   var longer = self, text = [u8(0); number_styles.max_text_size]
   size = style.put(edit text, number, is_grouped)
   longer.write(edit buffer, text[..size])
+  longer.mark_number(@full_size, buffer)
   longer
 }
 
@@ -197,6 +203,7 @@ pub inline fn Output.write_number(edit self, edit buffer: [u8], number: Int)
     if succeeds { @is_in(buffer) } else { not (old @given).add(signed_decimal(number)).is_writable }
   }
 
+  start = @full_size
   if 0 <= number < 100 and @full_size + 2 <= buffer.size {
     proof small_decimal(number)
     proof if is_utf8(@given.text) { utf8_join(@given.text, signed_decimal(number)) }
@@ -211,6 +218,8 @@ pub inline fn Output.write_number(edit self, edit buffer: [u8], number: Int)
   } else {
     self = with_any_number(self, edit buffer, number)
   }
+
+  @mark_number(start, buffer)
 }
 
 fn with_any_number(take output: Output, edit buffer: [u8], number: Int) -> Output

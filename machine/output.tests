@@ -3,7 +3,7 @@ import unicode
 fn cut(pieces: [Str], room: Size) -> Text {
   var buffer = List.filled(room, u8(0)), output = Output(buffer)
   for piece in pieces { output.write(edit buffer, piece) }
-  kept = output.written(buffer)
+  kept = output.finish(edit buffer)
   expect output.full_size == pieces.sum(piece => piece.size)
   expect buffer[kept..].all(byte => byte == 0)
   buffer[..kept].utf8() else panic("a code point was split")
@@ -67,7 +67,7 @@ test "so is one that only Unicode's own rules can measure" {
   expect cut(["a", joined, "yz"], joined.size + 2) == "a{joined}y"
 }
 
-test "a number is written in decimal" (drawn: Int) {
+test "a number is written in decimal, whole or not at all" (drawn: Int) {
   power = 10.pow(each(0..10))
   number = each(drawn, drawn % power, power - 1, power, -1, Int.min_value(), Int.max_value())
   digits = "{number}"
@@ -75,8 +75,12 @@ test "a number is written in decimal" (drawn: Int) {
     var buffer = List.filled(room, u8('.')), output = Output(buffer)
     output.write_number(edit buffer, number)
     expect output.full_size == digits.size
-    expect output.written(buffer) == min(room, digits.size)
-    expect buffer == digits.pad_end(21, '.').first_bytes(room).bytes
+    written = output.finish(edit buffer)
+    if room < digits.size {
+      expect written == 0 and buffer == List.filled(room, u8(0))
+    } else {
+      expect written == digits.size and buffer == digits.pad_end(room, '.').bytes
+    }
   }
 }
 
@@ -88,7 +92,7 @@ test "a capital is measured and cut by its own size" {
     var plain = Output(expected)
     plain.write(edit expected, capital + rest)
     output = Output(buffer).with_capitalized(edit buffer, small + rest, has_dotted_i: true)
-    expect buffer == expected
-    expect (output.written(buffer), output.full_size) == (plain.written(expected), plain.full_size)
+    expect output.finish(edit buffer) == plain.finish(edit expected)
+    expect buffer == expected and output.full_size == plain.full_size
   }
 }

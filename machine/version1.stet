@@ -33,7 +33,7 @@ fn Catalog.interpret_old(
   language = @languages.get(header.number()) else fail Damaged {}
   var machine = Machine { catalog: self, player, arguments }, output = Output(buffer)
   machine.run_old(header.at, language, 1, opcodes.no_feature, edit output, edit buffer)
-  machine.report(output, buffer, language)
+  machine.report(output, edit buffer, language)
 }
 
 fn Machine.run_old(

@@ -3,7 +3,7 @@
 set -e
 stet build bench/main.stet -o tmp/large_game
 tmp/large_game digest > tmp/large_game.printed
-grep -x 'digest 1506492834' tmp/large_game.printed
+grep -x 'digest 2559463728' tmp/large_game.printed
 
 # The claims would let the compiler decline no terms at all, which the block's size would show.
 size=$(sed -n 's/^compiled to \(.*\) bytes.*/\1/p' tmp/large_game.printed | tr -d ,)

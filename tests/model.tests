@@ -218,9 +218,10 @@ fn Whole.last_cut(self, room: Size) -> Size {
 fn Whole.cut_to(self, room: Size) -> Text {
   kept = @last_cut(room)
 
-  // If two numbers could only have been kept together, as a character spans them, none is kept.
+  // If that drops two numbers that the buffer reaches, a character spans them, and none is kept.
   reached = unicode.grapheme_start(@text, room)
-  is_spanned = @numbers.count(((start, _)) => kept <= start < reached) > 1
+  is_spanned =
+    @numbers.count(((start, end)) => kept <= start and (start < reached or end <= room)) > 1
   @text[..if is_spanned { @last_cut(@numbers[0].0) } else { kept }]
 }
 
