@@ -1,12 +1,12 @@
 // Checks the numbers in a language's plural or ordinal rules, which may be any that a file held.
 
-must not panic
-
 import ../block/plural_rules { Condition, Modulus, Rule }
 import ../source
 import ./mistakes { Problem, RuleKind }
 
 pub fn check(kind: RuleKind, given: [source.Rule]) -> List<Rule> fails Problem {
+  claim never panics
+
   given.map(rule => Rule {
     category: rule.category,
     conditions: rule.conditions.map(condition => check_condition(kind, condition)),
