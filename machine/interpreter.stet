@@ -80,11 +80,10 @@ fn Catalog.interpret(
 }
 
 inline fn Machine.report(self, output: Output, edit buffer: [u8], language: Language) -> Report {
-  claim if output.is_in(buffer) { result.describes(buffer, output.original) }
-  claim if output.is_in(buffer) {
-    answer = Answer { player: @player.id, written_in: language.id, whole: @reading(output) }
-    @catalog.delivers(answer, result, buffer, output.original)
-  }
+  spec answer = Answer { player: @player.id, written_in: language.id, whole: @reading(output) }
+  proved require output.is_in(buffer)
+  claim result.describes(buffer, output.original)
+  claim @catalog.delivers(answer, result, buffer, output.original)
 
   written = output.finish(edit buffer)
   if (@marks % (1 << opcodes.mark_bits)) == 0 and @borrowed is none and language.id == @player.id {
@@ -312,7 +311,7 @@ inline fn write_count(
   spec shown = style_of(language).shown(count, is_grouped)
   proved require output.is_in(buffer)
   claim if succeeds {
-    output.adds(old output, shown) and output.is_in(buffer)
+    output.adds_number(old output, shown) and output.is_in(buffer)
   } else {
     not (old output).given.add(shown).is_writable
   }

@@ -17,6 +17,18 @@ pub type NumberSpans {
 
 pub inline fn NumberSpans.new() -> NumberSpans { NumberSpans {} }
 
+// A cut that's outside both spans is outside this stretch too.
+pub spec fn NumberSpans.covers(self, start: Int, end: Int) -> Bool {
+  end <= start
+    or (@earlier.start <= start and end <= @earlier.end)
+    or (@last.start == start and end == @last.end)
+}
+
+// The numbers are in order, and end by `size`.
+pub spec fn NumberSpans.are_within(self, size: Int) -> Bool {
+  @earlier.end <= @last.end <= size and (@last.end == 0 or @earlier.start <= @last.start)
+}
+
 pub inline fn NumberSpans.add(edit self, number: Span) {
   @earlier = Span { start: min(@earlier.start, number.start), end: @last.end }
   @last = number
@@ -25,11 +37,27 @@ pub inline fn NumberSpans.add(edit self, number: Span) {
 // `kept` is text that was cut between characters. Returns how much of it splits no number either,
 // and zeroes the rest.
 pub inline fn NumberSpans.trim(self, edit kept: [u8]) -> Size {
+  proved require is_utf8(kept), @are_within(1 << 56)
+  claim @trims(old kept, kept, result)
+
   if kept.size >= @last.end { return kept.size }
   trim_before(self, edit kept)
 }
 
+pub spec fn NumberSpans.trims(self, before: [u8], after: [u8], size: Int) -> Bool {
+  0 <= size <= before.size
+    and after.size == before.size
+    and after[..size] == before[..size]
+    and is_utf8(before[..size])
+    and (every at in size..after.size { after[at] == 0 })
+    and not @earlier.start < size < @earlier.end
+    and not @last.start < size < @last.end
+}
+
 fn trim_before(numbers: NumberSpans, edit kept: [u8]) -> Size {
+  proved require is_utf8(kept), numbers.are_within(1 << 56)
+  claim numbers.trims(old kept, kept, result)
+
   text = kept.utf8() else panic("a cut is UTF-8")
   var size = text.size
   if numbers.last.is_split_at(size) { size = unicode.grapheme_start(text, numbers.last.start) }

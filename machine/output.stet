@@ -23,12 +23,30 @@ pub spec fn holds_text(buffer: [u8], original: [u8], written: Int, text: [u8]) -
 
 // A whole text, as if there were always room. It `is_writable` if each piece of it was UTF-8, and
 // it isn't too long to measure.
-pub spec data Transcript { text: List<u8> = [], is_writable: Bool = true }
+pub spec data Transcript {
+  text: List<u8> = [],
+  is_writable: Bool = true,
+  // Where each number in it starts and ends.
+  numbers: List<(Int, Int)> = [],
+}
 
 pub spec fn Transcript.add(self, piece: [u8]) -> Transcript {
   if piece.is_empty() { return self }
   text = @text + piece
-  Transcript { text, is_writable: @is_writable and is_utf8(piece) and text.size <= 1 << 56 }
+  Transcript { ..self, text, is_writable: @is_writable and is_utf8(piece) and text.size <= 1 << 56 }
+}
+
+pub spec fn Transcript.add_number(self, shown: [u8]) -> Transcript {
+  @add(shown).ending_in_number(@text.size)
+}
+
+spec fn Transcript.ending_in_number(self, start: Int) -> Transcript {
+  Transcript { ..self, numbers: @numbers + [(start, @text.size)] }
+}
+
+// So many bytes from the start have each number whole, or none of it.
+pub spec fn Transcript.splits_no_number(self, size: Int) -> Bool {
+  every number in @numbers { not number.0 < size < number.1 }
 }
 
 // The buffer isn't held here, so each call has to be given the same one. On the quick path, what
@@ -62,6 +80,10 @@ pub spec fn Output.is_in(self, buffer: [u8]) -> Bool {
       @given.text,
     )
     and (is_utf8(@given.text) or not @given.is_writable)
+    and @numbers.are_within(@full_size)
+    and every number in @given.numbers {
+      @numbers.covers(number.0, number.1) or (@full_size > buffer.size and @kept <= number.0)
+    }
 }
 
 // This is `earlier`, perhaps with more text, and the buffer holds it.
@@ -74,13 +96,25 @@ pub spec fn Output.adds(self, earlier: Output, piece: [u8]) -> Bool {
   @original == earlier.original and @given == earlier.given.add(piece)
 }
 
+pub spec fn Output.adds_number(self, earlier: Output, shown: [u8]) -> Bool {
+  @original == earlier.original and @given == earlier.given.add_number(shown)
+}
+
 // Ends the text, and returns how much of it the buffer holds. A cut moves back out of any number.
 pub inline fn Output.finish(self, edit buffer: [u8]) -> Size {
+  proved require @is_in(buffer)
+  claim @full_size == @given.text.size and holds_text(buffer, @original, result, @given.text)
+  claim @given.splits_no_number(result)
+
   if @full_size <= buffer.size { @full_size } else { @numbers.trim(edit buffer[..@kept]) }
 }
 
 // What's been written since `start` is a number.
 inline fn Output.mark_number(edit self, start: Size, buffer: [u8]) {
+  claim @original == old @original and @given == (old @given).ending_in_number(start)
+  claim if (old self).is_in(buffer) { @is_in(buffer) }
+
+  @given = proof_only(@given.ending_in_number(start))
   if @full_size <= buffer.size or start < @kept { @numbers.add(Span { start, end: @full_size }) }
 }
 
@@ -145,9 +179,12 @@ pub fn Output.with_styled_number(
   is_grouped: Bool,
 ) -> Output fails TooLong | Damaged {
   spec shown = style.shown(number, is_grouped)
-  claim if succeeds { result.adds(self, shown) }
   claim if @is_in(old buffer) {
-    if succeeds { result.is_in(buffer) } else { not @given.add(shown).is_writable }
+    if succeeds {
+      result.adds_number(self, shown) and result.is_in(buffer)
+    } else {
+      not @given.add(shown).is_writable
+    }
   }
 
   var longer = self, text = [u8(0); number_styles.max_text_size]
@@ -198,9 +235,12 @@ fn digit_pair_table() -> [u16; 100] {
 // Writes a count for a language that has no style.
 pub inline fn Output.write_number(edit self, edit buffer: [u8], number: Int)
     fails TooLong | Damaged {
-  claim if succeeds { @adds(old self, signed_decimal(number)) }
   claim if (old self).is_in(old buffer) {
-    if succeeds { @is_in(buffer) } else { not (old @given).add(signed_decimal(number)).is_writable }
+    if succeeds {
+      @adds_number(old self, signed_decimal(number)) and @is_in(buffer)
+    } else {
+      not (old @given).add(signed_decimal(number)).is_writable
+    }
   }
 
   start = @full_size

@@ -25,9 +25,13 @@ spec fn Reading.write(self, words: [u8], language: Language) -> Reading {
   @write_as_is(if @wants_capital { capitalized(words, language.has_dotted_i) } else { words })
 }
 
-// A number takes no capital even if its style has letters, since it has to read back.
 spec fn Reading.write_as_is(self, piece: [u8]) -> Reading {
   Reading { ..self, said: @said.add(piece), wants_capital: false }
+}
+
+// A number takes no capital even if its style has letters, since it has to read back.
+spec fn Reading.write_number(self, shown: [u8]) -> Reading {
+  Reading { ..self, said: @said.add_number(shown), wants_capital: false }
 }
 
 spec fn Reading.write_declined(self, form: Declension, language: Language) -> Reading {
@@ -79,8 +83,9 @@ spec fn Catalog.answer(self, player: Size, message: Size, arguments: [Argument])
 
 spec fn is_sound(answer: Answer?) -> Bool { answer is some(found) and found.whole.is_writable() }
 
-// The buffer, which was `original`, holds the answer's text or a cut of it. The report has its full
-// size, and just the fallbacks that it used. It took no more terms than a call may write.
+// The buffer, which was `original`, holds the answer's text or a cut of it that splits no number.
+// The report has its full size, and just the fallbacks that it used. It took no more terms than a
+// call may write.
 spec fn Catalog.delivers(
   self,
   answer: Answer?,
@@ -108,6 +113,7 @@ spec fn Catalog.delivers(
   }
 
   holds_text(buffer, original, report.written, whole.said.text)
+    and whole.said.splits_no_number(report.written)
     and report.full_size == whole.said.text.size
     and report.fallback == fallback
     and whole.terms <= 10_000
@@ -157,7 +163,7 @@ spec fn Call.instruction(self, opcode: u8, frame: Frame, reading: Reading) -> (F
     opcodes.next => (frame, reading)
     opcodes.write_count | opcodes.write_ungrouped => {
       is_grouped = opcode == opcodes.write_count
-      (frame, reading.write_as_is(style_of(language).shown(frame.count, is_grouped)))
+      (frame, reading.write_number(style_of(language).shown(frame.count, is_grouped)))
     }
     opcodes.write_string => {
       (index, at) = try operand_at(bytes, frame.at)
