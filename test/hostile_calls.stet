@@ -1,0 +1,156 @@
+// Repeats each costly kind of part, in languages whose rules are from short to very long. A call of
+// 100,000 parts has to succeed, one of far more has to fail, and neither may take long.
+
+import parley { Argument, Catalog }
+import parley/source {
+  Grouping, NumberStyle, ParameterKind, Part, Rule, Source, by_count, by_ordinal, by_term_gender,
+  count_in, exactly, fraction_in, plural, rule, show, term, text,
+}
+import unix { Process }
+import ../block/layout { Section, Writer }
+import ../block/packed
+import ../block/plural_rules
+
+// Each takes under a tenth of this.
+const max_cpu_time = 1s
+
+// Every condition has to be tested, and the rule then fails at its last.
+fn slow_rules(size: Size) -> List<Rule> {
+  holding = List.filled_by(size - 1, index => count_in(0, 1 << 56, modulo: 1_000_003 + index))
+  [rule(:one, holding + [fraction_in(99, 99)])]
+}
+
+fn add_language(edit texts: Source, name: Str, rule_size: Size, take fallback: Text? = none) {
+  grouping = Grouping { separator: "🇿🇿", rightmost: 1, others: 1, starts_at: 1 }
+  style = NumberStyle { digits: "𝟘𝟙𝟚𝟛𝟜𝟝𝟞𝟟𝟠𝟡", minus: "🇳🇳", grouping }
+  rules = slow_rules(rule_size)
+  texts.add_language(name, rules, fallback, style: style, ordinals: rules)
+}
+
+type Kind = words | number | plural_choice | ordinal_choice | exact_choice | gender_choice
+
+fn part_of(kind: Kind, parameter: Str) -> Part {
+  match kind {
+    :words => text("x".repeat(100))
+    :number => show(parameter)
+    :plural_choice => by_count(parameter, [plural(:one, [])], [])
+    :ordinal_choice => by_ordinal(parameter, [plural(:one, [])], [])
+    :exact_choice => by_count(parameter, List.filled_by(8, at => exactly(100 + at, [])), [])
+    :gender_choice => by_term_gender("noun", [], [])
+  }
+}
+
+// Its message takes a count and a decimal, and may write the terms "noun" and "inner".
+fn game(rule_size: Size, take parts: List<Part>, take inner: List<Part> = []) -> List<u8> {
+  var texts = Source()
+  add_language(edit texts, "common", rule_size)
+  texts.add_term("common", "noun", [by_count("count", [plural(:one, [])], [text("s")])])
+  texts.add_term("common", "inner", inner)
+  texts.declare("all", [("0", :count), ("1", :decimal)])
+  texts.add_message("common", "all", parts)
+  texts.compile()
+}
+
+fn by_turns(size: Size, part: fn(Str) -> Part) -> List<Part> {
+  List.filled_by(size, index => part("{index % 2}"))
+}
+
+// Each language of a chain has one term, and the message gives them all each of its counts in turn.
+fn chain(language_count: Size, rule_size: Size, parameter_count: Size) -> List<u8> {
+  var texts = Source()
+  for index in 0..language_count {
+    add_language(edit texts, "{index}", rule_size, if index > 0 { "{index - 1}" } else { none })
+    texts.add_term("{index}", "{index}", [part_of(:plural_choice, "count")])
+  }
+
+  add_language(edit texts, "common", 1, "{language_count - 1}")
+  texts.declare("all", List.filled_by(parameter_count, index => ("{index}", ParameterKind.count)))
+  texts.add_message("common", "all", List.filled_by(10_000, index => {
+    term("{index % language_count}", count: "{index / language_count % parameter_count}")
+  }))
+
+  texts.compile()
+}
+
+// Its message gives its count to a term so many times. The term is one instruction, repeated.
+fn version1(rule_size: Size, instruction: [u8], repeats: Size, times: Size) -> List<u8> {
+  never_holds = plural_rules.Condition { modulus: 1_000_003, low: 0, high: 0, is_negated: false }
+  rules = List.filled(rule_size, plural_rules.Rule { category: :one, conditions: [never_holds] })
+  write_term: List<u8> = [5, 0, 2, 0]
+  var writer = Writer(1), tables = Map.of(Section.all, section => (section, List<u64>()))
+  tables[:language_names] = [writer.add_string("common")]
+  tables[:message_names] = [writer.add_string("all")]
+  tables[:term_names] = [writer.add_string("inner")]
+  tables[:plural_rules] = [writer.add(plural_rules.compile(rules))]
+  tables[:signatures] = [writer.add_string([0])]
+  tables[:message_code] = [writer.add(concat([[0], write_term.repeat(times), [0]]))]
+  tables[:term_code] = [writer.add(concat([[0, 0], instruction.repeat(repeats), [0]]))]
+  writer.finish(tables)
+}
+
+// These show the count, choose by it, and write the longest text, which here is all damaged.
+fn version1_instructions() -> List<List<u8>> {
+  var choice: List<u8> = [4, 1]
+  packed.put_table(edit choice, [])
+  packed.put_table(edit choice, [0, 0])
+  [[1, 1], choice, concat([[255], List.filled(248, u8(0x80))])]
+}
+
+fn cpu_time() -> Duration {
+  :ok(user, kernel, _) = Process.resource_usage() else panic("usage can't be measured")
+  Duration.from_ms((user + kernel) / 1000)
+}
+
+fn check(title: Str, is_within_limit: Bool, take block: List<u8>, arguments: [Argument]) {
+  catalog = Catalog.load(block)
+  (language, message) = (catalog.language("common"), catalog.message("all"))
+  for room in [0, 10, 100_000] {
+    var buffer = List.filled(room, u8(0)), has_succeeded = true
+    start = cpu_time()
+    _ = catalog.format(language, message, arguments, edit buffer) catch :too_long {
+      has_succeeded = false
+    }
+
+    spent = cpu_time() - start
+    Console.print("{title}, in {room} bytes: succeeds is {has_succeeded}, in {spent}")
+    if spent > max_cpu_time { panic("that's too slow") }
+    if has_succeeded != is_within_limit { panic("that's the wrong answer") }
+  }
+}
+
+fn main() {
+  // No table gives their categories, and the decimal has the longest text that a number can.
+  both: [Argument; 2] = [:count(Int.max_value()), :decimal(Int.min_value(), 1)]
+  for rule_size in [1, 30, 62, 1000, 100_000] {
+    for kind in Kind.all {
+      title = "{kind.name} with {rule_size} conditions"
+      parts = by_turns(100_000, name => part_of(kind, name))
+      check("100,000 of {title}", true, game(rule_size, parts), both)
+
+      // Showing the count keeps the compiler from turning the term into a table.
+      inner = List.filled(100_000, part_of(kind, "count")) + [show("count")]
+      outer = List.filled(9999, term("inner", count: "1", capital: true))
+      check("a billion of {title}", false, game(rule_size, outer, inner), both)
+    }
+
+    nouns = by_turns(10_000, name => term("noun", count: name))
+    check("10,000 terms with {rule_size} conditions", true, game(rule_size, nouns), both)
+    for instruction in version1_instructions() {
+      title = "version 1's {instruction[0]} with {rule_size} rules"
+      check("100,000 of {title}", true, version1(rule_size, instruction, 9, 10_000), both[..1])
+      check(
+        "a billion of {title}",
+        false,
+        version1(rule_size, instruction, 100_000, 9999),
+        both[..1],
+      )
+    }
+  }
+
+  counts = List.filled_by(16, index => Argument.count(Int.max_value() - index))
+  check("4 languages with long rules", true, chain(4, 20_000, counts.size), counts)
+  check("200 languages with short rules", true, chain(200, 60, counts.size), counts)
+
+  // This has few parts, but would take seconds.
+  check("20 languages with long rules", false, chain(20, 100_000, counts.size), counts)
+}
