@@ -17,6 +17,7 @@ None.
 11. A game built before styles, decimals and ordinals refuses a block that uses any of them.
 12. Asking for a capital changes one letter at most, the first of that term's or item's text. The same forms are chosen, and the same fallbacks are reported.
 13. A game built before capitals refuses a block that asks for one, or has a language with a dotted capital I.
+14. No translation can hold up the game for long: no call of `format` takes more than 500,000 steps, whatever the buffer's size.
 
 ## Other rules
 - A whole character is what a player sees as one (a Unicode grapheme), so a letter keeps its accents and a flag keeps both halves.
@@ -34,7 +35,6 @@ None.
 - A borrowed message looks for an item in its own language and that one's fallbacks, and only then in the player's.
 - A message or an item may be missing from a language and all of its fallbacks, as regional content is. That fails when it's formatted, and not when it's compiled.
 - The limit on terms is tested before a term is looked up, so a 10,001st that has no translation gives `too_long`.
-- Only its terms limit a call's work. A term of 100,000 parts that's written 9,999 times is allowed, and takes about 5 seconds, or a minute if each part is a long number in a style.
 - Terms nest at most 64 deep, which bounds the stack that formatting needs. The compiler refuses more, and refuses circles.
 - Choices nest at most 256 deep in one translation, which bounds the stack that compiling needs. The compiler refuses more.
 - `load` refuses as damaged a block whose language names are out of order, or whose language names, plural rules or ordinal rules add up to more than the block. The compiler never writes one.

@@ -194,7 +194,8 @@ pub FormatError is Shown {
       :wrong_argument(index) => "argument {index} doesn't match the message's declaration"
       :untranslated_message => "the message has no translation that this language can use"
       :untranslated_item(_) => "an item has no name that this language can use"
-      :too_long => "the text is too long to measure, or has over {max_terms.with_commas()} terms"
+      :too_long => "the text is too long to measure, has over {max_terms.with_commas()} terms, "
+        + "or takes over {max_steps.with_commas()} steps"
       :damaged => "the block is damaged"
     }
   }
@@ -203,7 +204,7 @@ pub FormatError is Shown {
 // Writes a message at the start of `buffer`. If it fits, the rest of the buffer is left alone.
 // Otherwise it's cut between whole characters and outside any number, and the rest is zeroed. After
 // a failure the buffer may hold part of the text. It fails with `too_long` on coming to write more
-// than 10,000 terms, whatever the buffer's size.
+// than 10,000 terms or take more than 500,000 steps, whatever the buffer's size.
 //
 // This is inlined, so that plain text takes no call.
 pub inline fn Catalog.format(

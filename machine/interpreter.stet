@@ -7,6 +7,12 @@ const max_terms = 10_000
 
 type TermCount = Int where 0 <= it <= max_terms
 
+// This keeps a call to about a tenth of a second. A part takes at most 4 steps, and text one more
+// for each 252 bytes, so 100,000 parts and 10 MB take under 442,000.
+const max_steps = 500_000
+
+type StepCount = Int where 0 <= it <= max_steps
+
 // What all the routines in a call of `Catalog.format` share, apart from the output.
 type Machine {
   catalog: read Catalog,
@@ -18,6 +24,7 @@ type Machine {
   // The ids of the first term that was borrowed, and of its language.
   borrowed: (Size, Size)? = none,
   terms_left: TermCount = max_terms,
+  steps_left: StepCount = max_steps,
   // A term that was asked for with a capital is running, and has written nothing yet.
   wants_capital: Bool = false,
 }
@@ -173,6 +180,7 @@ inline fn Machine.run(
     invariant whole == call.steps(Frame { ..frame, at: code.at, count }, @reading(output))
 
     spec here = Frame { ..frame, at: code.at, count }
+    @count_steps(1)
     spec earlier = @reading(output)
     code.check()
     words = code.text()
@@ -438,6 +446,12 @@ inline fn Machine.write_term(
 inline fn Machine.count_terms(edit self, count: u8) fails FormatError {
   if count > @terms_left { fail :too_long }
   @terms_left -= count
+}
+
+// Comes before so many steps are taken.
+inline fn Machine.count_steps(edit self, count: Size) fails FormatError {
+  if count > @steps_left { fail :too_long }
+  @steps_left -= count
 }
 
 inline fn Machine.mark(edit self, entry: u64) {

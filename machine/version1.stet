@@ -50,6 +50,7 @@ fn Machine.run_old(
 
   var code = Reader { bytes: @catalog.block.bytes, at: start }
   loop {
+    @count_steps(1)
     byte = Int(code.byte())
     opcode = OldOpcode.all.get(byte) else {
       write_old_text(edit code, byte - OldOpcode.all.size + 1, edit output, edit buffer)

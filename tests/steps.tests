@@ -40,3 +40,25 @@ test "a call may go through 100,000 parts" {
   lowest = say(catalog, "English", "all", [:count(Int.min_value())], room: 30)
   expect lowest.text == "-9,223,372,036,854,775,808" and lowest.report.full_size == 2_340_000
 }
+
+// Each choice changes the count, searches for it, follows its slot and jumps out of the form.
+test "even if each takes the most steps that a part can, beside 10 MB of text" {
+  var texts = Source()
+  texts.add_language("English")
+  texts.declare("all", [("0", :count), ("1", :count)])
+  words = "👩".repeat(10 * 1024 * 1024 / 4)
+  forms = [exactly(99, []), exactly(5, [])].list()
+  choices = List.filled_by(99_999, index => by_count("{index % 2}", forms, []))
+  texts.add_message("English", "all", choices + [text(words)])
+  expect say(load(texts), "English", "all", [:count(5), :count(5)]).report.full_size == words.size
+}
+
+// Showing a count takes a step, and so do writing a term, leaving it and leaving the message.
+test "each call may take just 500,000 steps" {
+  full = repeating(List.filled(3935, show("count")), 127)
+  over = repeating(List.filled(4998, show("count")), 100)
+  for room in [0, 10, 1_000_000] {
+    expect say(full, "English", "all", [:count(7)], room).report.full_size == 3935 * 127
+    expect say(over, "English", "all", [:count(7)], room) fails FormatError.too_long
+  }
+}
