@@ -1,7 +1,7 @@
 # Notes
 
 ## Open questions about the spec
-None.
+**Should `compile` limit the size of a language's rules?** The limit on steps is meant never to stop a call of at most 100,000 parts and 10 MB, and no call may take over about a tenth of a second. Rules may be of any length, so both can't always hold, and for now rule 14 wins. Such a call can fail only if its rules take over 300,000 steps. That needs 10 million conditions for one number, 150,000 for 64 numbers, or over 125 with more answers than the 64 that a call remembers.
 
 ## Rules that must always hold
 1. A form for the exact number beats one for its plural or ordinal category, which beats the default. An exact form goes by value, so 1.00 takes the one for 1.
@@ -17,7 +17,7 @@ None.
 11. A game built before styles, decimals and ordinals refuses a block that uses any of them.
 12. Asking for a capital changes one letter at most, the first of that term's or item's text. The same forms are chosen, and the same fallbacks are reported.
 13. A game built before capitals refuses a block that asks for one, or has a language with a dotted capital I.
-14. No translation can hold up the game for long: no call of `format` takes more than 500,000 steps, whatever the buffer's size.
+14. No translation can hold up the game for long: no call of `format` takes more than 750,000 steps, whatever the buffer's size.
 
 ## Other rules
 - A whole character is what a player sees as one (a Unicode grapheme), so a letter keeps its accents and a flag keeps both halves.

@@ -140,7 +140,9 @@ It fails if the arguments don't match the declaration, an id is from another blo
 
 **One call may write at most 10,000 terms,** and fails with `too_long` on coming to write one more. Each time that a term or an item is written counts as one, at any depth, even if it's borrowed, empty or written by `show`. Asking a gender doesn't count, and nor does a form that isn't chosen. The buffer's size makes no difference, and `compile` accepts a translation that goes over.
 
-**One call may take at most 500,000 steps,** and fails with `too_long` on coming to take one more. That keeps any call to about a tenth of a second at most. A step is one instruction of the bytecode. A part takes at most 4 each time that it's reached, and text one more for every 252 bytes, so 100,000 parts with a full size of 10 MB are within the limit. Here too, the buffer's size makes no difference, and `compile` accepts a translation that goes over.
+**One call may take at most 750,000 steps,** and fails with `too_long` on coming to take one more. That keeps any call to about a tenth of a second at most. A step is one instruction of the bytecode. A part takes at most 4 each time that it's reached, and text one more for every 252 bytes, so 100,000 parts with a full size of 10 MB are within the limit. Here too, the buffer's size makes no difference, and `compile` accepts a translation that goes over.
+
+Very long plural or ordinal rules take steps too: one for every 32 rules and conditions, to find the category of a decimal or of a count outside 0 to 255. A call remembers 64 such answers, and finding one again takes no steps. So this can stop a call of 100,000 parts or fewer only if a language has 128 or more rules and conditions of one kind.
 
 Both limits hold for every block. But in one of version 2 from before the limit on terms, a term whose text the compiler copied into another can't be seen, and isn't counted. Compile it again for an exact count.
 

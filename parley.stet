@@ -5,7 +5,8 @@ pub module
 
 must only panic explicitly
 
-part machine/arguments, machine/code, machine/interpreter, machine/reading, machine/version1
+part machine/arguments, machine/categories, machine/code, machine/interpreter, machine/reading
+part machine/version1
 part machine/proofs/borrowing, machine/proofs/capitalizing, machine/proofs/running
 part machine/proofs/signatures
 
@@ -204,7 +205,7 @@ pub FormatError is Shown {
 // Writes a message at the start of `buffer`. If it fits, the rest of the buffer is left alone.
 // Otherwise it's cut between whole characters and outside any number, and the rest is zeroed. After
 // a failure the buffer may hold part of the text. It fails with `too_long` on coming to write more
-// than 10,000 terms or take more than 500,000 steps, whatever the buffer's size.
+// than 10,000 terms or take more than 750,000 steps, whatever the buffer's size.
 //
 // This is inlined, so that plain text takes no call.
 pub inline fn Catalog.format(

@@ -149,6 +149,8 @@ fn read_clauses(edit code: Reader) -> List<Clause> fails Damaged {
 pub type Plurals {
   clauses: List<Clause>,
   small_slots: [u8; small_count_limit],
+  // How many of the machine's steps it takes to go through them.
+  steps: Size = 0,
   // A larger count that fits in a u32 has the slot for its remainder by `period`, unless that's
   // `undecided`.
   period: Period = 1,
@@ -179,7 +181,17 @@ pub fn Plurals.empty() -> Plurals { Plurals { clauses: [], small_slots: [0; smal
 pub fn Plurals.read(edit code: Reader) -> Plurals fails Damaged {
   var small_slots = [u8(0); small_count_limit]
   small_slots.copy_from(code.slice(small_count_limit))
-  Plurals { clauses: read_clauses(edit code), small_slots }
+  clauses = read_clauses(edit code)
+  size = clauses.size + clauses.sum(clause => clause.conditions.size)
+  Plurals { clauses, small_slots, steps: size / size_per_step }
+}
+
+// Testing this many rules and conditions takes about as long as the machine's slowest step.
+const size_per_step = 32
+
+// A small count's slot is in the block, and takes none.
+pub inline fn Plurals.steps_for(self, number: Number) -> Size {
+  if number.places == 0 and 0 <= number.units < small_count_limit { 0 } else { @steps }
 }
 
 // Makes large counts quicker, by going through the rules up to `max_period` times now.

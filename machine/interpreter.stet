@@ -8,8 +8,8 @@ const max_terms = 10_000
 type TermCount = Int where 0 <= it <= max_terms
 
 // This keeps a call to about a tenth of a second. A part takes at most 4 steps, and text one more
-// for each 252 bytes, so 100,000 parts and 10 MB take under 442,000.
-const max_steps = 500_000
+// for each 252 bytes, so 100,000 parts and 10 MB take under 442,000. The rest is for long rules.
+const max_steps = 750_000
 
 type StepCount = Int where 0 <= it <= max_steps
 
@@ -27,6 +27,8 @@ type Machine {
   steps_left: StepCount = max_steps,
   // A term that was asked for with a capital is running, and has written nothing yet.
   wants_capital: Bool = false,
+  // Only a call that meets long rules spends time on setting this up.
+  memory: Memory? = none,
 }
 
 // `language` is the one that it's written in, which decides what its jump tables' slots mean.
@@ -197,8 +199,8 @@ inline fn Machine.run(
 
     // A choice gives a slot, and every other step goes straight on to the next.
     slot = match code.byte() {
-      opcodes.by_count => count_slot(edit code, language.plurals, count)
-      opcodes.by_ordinal => count_slot(edit code, language.ordinals, count)
+      opcodes.by_count => @count_slot(edit code, language, is_ordinal: false, count)
+      opcodes.by_ordinal => @count_slot(edit code, language, is_ordinal: true, count)
       opcodes.by_case => language.case_slots.get(case) else fail Damaged {}
       opcodes.by_gender => {
         gender = @gender(bytes, code.operand(), language)
@@ -425,19 +427,13 @@ inline fn Machine.write_term(
       edit buffer,
     )
   } else {
+    column = @category_slot(term.language, is_ordinal: false, term_count)
     if term.language.tally_distances.get(id) is some(distance) and distance != 0 {
-      @count_terms(tally(bytes, term, distance, term_count, term_case))
+      @count_terms(tally(bytes, term, distance, column, term_case))
     }
 
-    entry = @write_declined(
-      bytes,
-      term,
-      term_count,
-      term_case,
-      may_want_capital,
-      edit output,
-      edit buffer,
-    )
+    entry =
+      @write_declined(bytes, term, column, term_case, may_want_capital, edit output, edit buffer)
     @mark(entry)
   }
 }
@@ -461,19 +457,28 @@ inline fn Machine.mark(edit self, entry: u64) {
 }
 
 // Reads a choice by count up to its style, and returns the slot to follow.
-inline fn count_slot(edit code: Code, rules: Plurals, count: Number) -> Int fails Damaged {
-  spec slot = count_slot_at((old code).bytes, (old code).at, rules, count)
+inline fn Machine.count_slot(
+  edit self,
+  edit code: Code,
+  language: Language,
+  is_ordinal: Bool,
+  count: Number,
+) -> Int {
+  spec rules = language.rules(is_ordinal)
+  spec expected = count_slot_at((old code).bytes, (old code).at, rules, count)
   proved require code.is_inside_step()
   claim code.bytes == (old code).bytes and code.at == (old code).at + 1
-  claim if succeeds { slot == result and 0 <= result < 512 } else { slot is none }
+  claim if succeeds { expected == result and 0 <= result < 512 } else { expected is none }
 
   direct = code.byte()
-  if count.places != 0 { return decimal_slot(code, direct, rules, count) }
-  if 0 <= count.units < direct { count.units } else { direct + rules.slot_of(count) }
+  if count.places == 0 and 0 <= count.units < direct { return count.units }
+  slot = direct + @category_slot(language, is_ordinal, count)
+  if count.places == 0 { return slot }
+  exact_slot(code, direct, language.rules(is_ordinal), count) else slot
 }
 
-fn decimal_slot(take choice: Code, direct: u8, rules: Plurals, number: Number) -> Int
-    fails Damaged {
+// Returns the slot of a decimal's value, if that has an exact form.
+fn exact_slot(take choice: Code, direct: u8, rules: Plurals, number: Number) -> Int? fails Damaged {
   require choice.at < choice.bytes.size
 
   if number.as_count() is some(count) and 0 <= count < direct {
@@ -481,7 +486,7 @@ fn decimal_slot(take choice: Code, direct: u8, rules: Plurals, number: Number) -
     if has_exact_form { return count }
   }
 
-  direct + rules.slot_of(number)
+  none
 }
 
 // Follows a slot of the choice that `code` is at, and returns its entry.
@@ -531,11 +536,11 @@ inline fn Machine.choose(
   entry
 }
 
-// Returns how many other terms a declined one writes for this count and case.
-inline fn tally(bytes: [u8], term: Term, distance: u16, count: Number, case: Size) -> u8
+// Returns how many other terms a declined one writes for this plural slot and case.
+inline fn tally(bytes: [u8], term: Term, distance: u16, column: Size, case: Size) -> u8
     fails Damaged {
   row = term.language.case_slots.get(case) else fail Damaged {}
-  cell = row * (bytes[term.start] / 2) + term.language.plurals.slot_of(count)
+  cell = row * (bytes[term.start] / 2) + column
   bytes.get(term.start + distance + cell) else fail Damaged {}
 }
 
@@ -544,13 +549,12 @@ inline fn Machine.write_declined(
   edit self,
   bytes: [u8],
   term: Term,
-  count: Number,
+  column: Size,
   case: Size,
   may_want_capital: Bool,
   edit output: Output,
   edit buffer: [u8],
 ) -> u64 {
-  spec column = term.language.plurals.plain_slot(count)
   spec declined = if term.language.case_slots.get(case) is some(row) {
     declined_at(bytes, term.start, row, column)
   } else {
@@ -572,7 +576,7 @@ inline fn Machine.write_declined(
   row_size = Int(code.byte())
   @write(code.text(), term.language, may_want_capital, edit output, edit buffer)
   row = term.language.case_slots.get(case) else fail Damaged {}
-  entry = code.near_entry(row * row_size + 2 * term.language.plurals.slot_of(count))
+  entry = code.near_entry(row * row_size + 2 * column)
   code.at += Int(entry >> opcodes.mark_bits)
   code.check()
   @write(code.text(), term.language, may_want_capital, edit output, edit buffer)

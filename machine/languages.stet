@@ -28,6 +28,10 @@ pub data Language {
   has_dotted_i: Bool,
 }
 
+pub inline fn Language.rules(self, is_ordinal: Bool) -> read Plurals {
+  if is_ordinal { @ordinals } else { @plurals }
+}
+
 // Rules beyond this many bytes get no table for large counts, which only makes those slower. Real
 // languages' rules take about 300 bytes, and there are only some dozens that differ.
 const max_tabulated_size = 65_536

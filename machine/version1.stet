@@ -67,7 +67,7 @@ fn Machine.run_old(
       }
       :by_count => {
         chosen_by = @old_count(code.number(), count)
-        if skip_by_count(edit code, language, chosen_by) { @marks |= opcodes.plural_mark }
+        if @skip_by_count(edit code, language, chosen_by) { @marks |= opcodes.plural_mark }
       }
       :call_term => {
         @count_terms(1)
@@ -111,13 +111,18 @@ inline fn write_old_text(edit code: Reader, size: Size, edit output: Output, edi
 }
 
 // Returns true if the default had to stand in for a category.
-inline fn skip_by_count(edit code: Reader, language: Language, count: Int) -> Bool {
+inline fn Machine.skip_by_count(
+  edit self,
+  edit code: Reader,
+  language: Language,
+  count: Int,
+) -> Bool {
   exact_counts = code.table()
   jumps = code.table()
   slot = if exact_counts.find(code.bytes, leb128.zigzag(count)) is some(index) {
     jumps.size - exact_counts.size + index
   } else {
-    language.plurals.slot_of(Number(count))
+    @category_slot(language, is_ordinal: false, Number(count))
   }
 
   distance = jumps.get(code.bytes, slot)

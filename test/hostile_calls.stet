@@ -11,7 +11,7 @@ import ../block/layout { Section, Writer }
 import ../block/packed
 import ../block/plural_rules
 
-// Each takes under a tenth of this.
+// Each takes about a tenth of this at most.
 const max_cpu_time = 1s
 
 // Every condition has to be tested, and the rule then fails at its last.
@@ -69,6 +69,19 @@ fn chain(language_count: Size, rule_size: Size, parameter_count: Size) -> List<u
     term("{index % language_count}", count: "{index / language_count % parameter_count}")
   }))
 
+  texts.compile()
+}
+
+// Each of its choices takes as many steps as one can, and is by the next of its counts.
+fn forgetful(rule_size: Size, parameter_count: Size) -> List<u8> {
+  var texts = Source()
+  add_language(edit texts, "common", rule_size)
+  texts.declare("all", List.filled_by(parameter_count, index => ("{index}", ParameterKind.count)))
+  choices = List.filled_by(99_999, index => {
+    by_count("{index % parameter_count}", [exactly(99, []), plural(:other, [])], [])
+  })
+
+  texts.add_message("common", "all", choices + [text("x".repeat(10_000_000))])
   texts.compile()
 }
 
@@ -149,7 +162,11 @@ fn main() {
 
   counts = List.filled_by(16, index => Argument.count(Int.max_value() - index))
   check("4 languages with long rules", true, chain(4, 20_000, counts.size), counts)
-  check("200 languages with short rules", true, chain(200, 60, counts.size), counts)
+  check("200 languages with short rules", true, chain(200, 126, counts.size), counts)
+
+  // These are the longest rules that no 100,000 parts are stopped by.
+  many = List.filled_by(200, index => Argument.count(Int.max_value() - index))
+  check("too many answers to remember", true, forgetful(126, many.size), many)
 
   // This has few parts, but would take seconds.
   check("20 languages with long rules", false, chain(20, 100_000, counts.size), counts)

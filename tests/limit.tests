@@ -74,7 +74,7 @@ test "only the chosen forms count, in a term that's inside another" {
 }
 
 expect "{FormatError.too_long}"
-  == "the text is too long to measure, has over 10,000 terms, or takes over 500,000 steps"
+  == "the text is too long to measure, has over 10,000 terms, or takes over 750,000 steps"
 
 fn full_size(catalog: Catalog, message: Str, term_count: u64, room: Size = 0) -> Size {
   say(catalog, "common", message, powers.arguments_for(term_count), room).report.full_size

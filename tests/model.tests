@@ -376,6 +376,18 @@ test "so do terms that are declined" (seed: u64) {
   compare_many(game, load(game.source()), edit rng)
 }
 
+test "so do languages whose rules are long enough to be remembered" (seed: u64) {
+  var rng = random.new(seed)
+  var game = games.invent(edit rng, each(Variety.all), has_plain_terms: each(false, true))
+  unmet = source.rule(:other, List.filled(40, source.count_not_in(0, 0, modulo: 1)))
+  for edit language in game.languages {
+    language.plurals.insert(0, unmet)
+    language.ordinals.insert(0, unmet)
+  }
+
+  compare_many(game, load(game.source()), edit rng)
+}
+
 // Each of these joins the character before it or after it, in some company.
 const joiners: List<Text> = ["", " ", "\u{301}", "\u{20e3}", "\u{600}", "\u{200d}", "🇳", "7"]
 

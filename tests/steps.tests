@@ -1,7 +1,10 @@
 // A call that would do far more than any real message fails as too long.
 
-import parley { Catalog, FormatError }
-import parley/source { Part, Source, by_count, exactly, show, term, text }
+import parley { Argument, Catalog, FormatError }
+import parley/source {
+  ParameterKind, Part, Source, by_count, by_ordinal, count_in, exactly, plural, rule, show, term,
+  text,
+}
 import ./helpers { common_plurals, english_style, load, say }
 
 // Its message writes a term so many times, passing its count.
@@ -54,11 +57,43 @@ test "even if each takes the most steps that a part can, beside 10 MB of text" {
 }
 
 // Showing a count takes a step, and so do writing a term, leaving it and leaving the message.
-test "each call may take just 500,000 steps" {
-  full = repeating(List.filled(3935, show("count")), 127)
-  over = repeating(List.filled(4998, show("count")), 100)
+test "each call may take just 750,000 steps" {
+  full = repeating(List.filled(1691, show("count")), 443)
+  over = repeating(List.filled(7498, show("count")), 100)
   for room in [0, 10, 1_000_000] {
-    expect say(full, "English", "all", [:count(7)], room).report.full_size == 3935 * 127
+    expect say(full, "English", "all", [:count(7)], room).report.full_size == 1691 * 443
     expect say(over, "English", "all", [:count(7)], room) fails FormatError.too_long
   }
+}
+
+// Its rules take 1,000 steps, and give "one" to an odd count and to an even ordinal.
+fn with_long_rules(parameter_count: Size, rounds: Size) -> Text {
+  always = List.filled(31_998, count_in(0, 1 << 56))
+  var texts = Source()
+  texts.add_language(
+    "English",
+    [rule(:one, [count_in(1, 1, modulo: 2)].list() + always)],
+    ordinals: [rule(:one, [count_in(0, 0, modulo: 2)].list() + always)],
+  )
+
+  names = List.filled_by(parameter_count, index => "{index}")
+  choices = names.flat_map(
+    name => [
+      by_count(name, [plural(:one, [text("o")])], []),
+      by_ordinal(name, [plural(:one, [text("e")])], []),
+    ].list()
+  )
+  texts.declare("all", names.map(name => (name, ParameterKind.count)))
+  texts.add_message("English", "all", List.filled(rounds, choices).flat_map(round => round))
+  counts = List.filled_by(parameter_count, index => Argument.count(1000 + index))
+  say(load(texts), "English", "all", counts, room: 100_000).text
+}
+
+test "long rules take their steps once for each of 64 answers" {
+  expect with_long_rules(32, rounds: 1000) == "eo".repeat(16_000)
+}
+
+test "and each time for any more" {
+  expect with_long_rules(40, rounds: 40) == "eo".repeat(800)
+  expect with_long_rules(40, rounds: 41) fails FormatError.too_long
 }
