@@ -6,9 +6,8 @@ pub module
 must only panic explicitly
 
 part machine/arguments, machine/categories, machine/code, machine/interpreter, machine/reading
-part machine/version1
-part machine/proofs/borrowing, machine/proofs/capitalizing, machine/proofs/running
-part machine/proofs/signatures
+part machine/version1, machine/proofs/borrowing, machine/proofs/capitalizing
+part machine/proofs/running, machine/proofs/signatures
 
 import leb128
 import ./block/layout { Block, Section, reach }
@@ -266,7 +265,7 @@ inline fn Catalog.plain_text(self, player: Language, message: Size) -> (Size, [u
   proved require @has(player)
   claim if result is some((written_in, words)) and @accepts(message, []) {
     @answer(player.id, message, [])
-      == Answer { player: player.id, written_in, whole: Reading {}.write_as_is(words) }
+      == Answer { player: player.id, written_in, whole: Reading {}.step().write_as_is(words) }
   }
 
   var code = try (Code.find(@block.bytes, player.messages, message) catch _ { return none })

@@ -182,7 +182,11 @@ pub fn Plurals.read(edit code: Reader) -> Plurals fails Damaged {
   var small_slots = [u8(0); small_count_limit]
   small_slots.copy_from(code.slice(small_count_limit))
   clauses = read_clauses(edit code)
-  size = clauses.size + clauses.sum(clause => clause.conditions.size)
+  var size: Size = clauses.size
+  for clause in clauses {
+    size = Size.of(size + clause.conditions.size) else fail Damaged {}
+  }
+
   Plurals { clauses, small_slots, steps: size / size_per_step }
 }
 

@@ -30,6 +30,7 @@ type Machine {
   // Only a call that meets long rules spends time on setting this up.
   memory: Memory? = none,
 }
+  claim if @memory is some(memory) { memory.is_true_of(@catalog) }
 
 // `language` is the one that it's written in, which decides what its jump tables' slots mean.
 // `start` is where its shape is, and `gender` is a feature operand.
@@ -464,11 +465,14 @@ inline fn Machine.count_slot(
   is_ordinal: Bool,
   count: Number,
 ) -> Int {
-  spec rules = language.rules(is_ordinal)
-  spec expected = count_slot_at((old code).bytes, (old code).at, rules, count)
-  proved require code.is_inside_step()
+  spec expected = count_slot_at((old code).bytes, (old code).at, language.rules(is_ordinal), count)
+  proved require @catalog.has(language), code.is_inside_step()
   claim code.bytes == (old code).bytes and code.at == (old code).at + 1
-  claim if succeeds { expected == result and 0 <= result < 512 } else { expected is none }
+  claim if succeeds { expected == result and 0 <= result < 512 }
+  claim every output: Output {
+    asked = (old self).reading(output).ask(language, is_ordinal, count)
+    if succeeds { @reading(output) == asked } else { expected is none or not asked.is_writable() }
+  }
 
   direct = code.byte()
   if count.places == 0 and 0 <= count.units < direct { return count.units }

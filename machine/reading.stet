@@ -8,8 +8,11 @@ part of parley
 // The whole text so far, and what has stood in for missing wording.
 spec data Reading {
   said: Transcript = Transcript {},
-  // How many times a term has been written. The reading itself has no limit.
+  // How many times a term has been written, and a step taken. The reading itself has no limit.
   terms: Int = 0,
+  steps: Int = 0,
+  // What long rules have been asked, and would take no steps to be asked again.
+  remembered: List<Question> = [],
   // The ids of the first term that was borrowed, and of its language.
   borrowed: (Size, Size)? = none,
   default_plural: Bool = false,
@@ -40,7 +43,20 @@ spec fn Reading.write_declined(self, form: Declension, language: Language) -> Re
 
 spec fn Reading.count(self, terms: Int) -> Reading { Reading { ..self, terms: @terms + terms } }
 
-spec fn Reading.is_writable(self) -> Bool { @said.is_writable and @terms <= 10_000 }
+spec fn Reading.step(self) -> Reading { Reading { ..self, steps: @steps + 1 } }
+
+// Counts the steps that it takes to find a number's category.
+spec fn Reading.ask(self, language: Language, is_ordinal: Bool, number: Number) -> Reading {
+  steps = language.rules(is_ordinal).steps_for(number)
+  question = Question { language: language.id, is_ordinal, number }
+  if steps == 0 or @remembered.has(question) { return self }
+  remembered = @remembered[..min(@remembered.size, 63)] + [question]
+  Reading { ..self, steps: @steps + steps, remembered }
+}
+
+spec fn Reading.is_within_limits(self) -> Bool { @terms <= 10_000 and @steps <= 750_000 }
+
+spec fn Reading.is_writable(self) -> Bool { @said.is_writable and @is_within_limits() }
 
 // Reading on never makes a text writable again, and leaves a capital wanted only if it already was
 // and nothing has been written.
@@ -84,8 +100,8 @@ spec fn Catalog.answer(self, player: Size, message: Size, arguments: [Argument])
 spec fn is_sound(answer: Answer?) -> Bool { answer is some(found) and found.whole.is_writable() }
 
 // The buffer, which was `original`, holds the answer's text or a cut of it that splits no number.
-// The report has its full size, and just the fallbacks that it used. It took no more terms than a
-// call may write.
+// The report has its full size, and just the fallbacks that it used. It took no more terms or steps
+// than a call may write.
 spec fn Catalog.delivers(
   self,
   answer: Answer?,
@@ -116,7 +132,7 @@ spec fn Catalog.delivers(
     and whole.said.splits_no_number(report.written)
     and report.full_size == whole.said.text.size
     and report.fallback == fallback
-    and whole.terms <= 10_000
+    and whole.is_within_limits()
 }
 
 spec fn Call.message(self, start: Int) -> (Size, Reading)? {
@@ -144,7 +160,7 @@ spec fn Call.steps(self, frame: Frame, so_far: Reading) -> Reading? {
   bytes = @catalog.block.bytes
   if not is_in_reach(bytes, frame.at) { return none }
   words = text_at(bytes, frame.at)
-  reading = so_far.write(words, try @catalog.languages.get(frame.language))
+  reading = so_far.step().write(words, try @catalog.languages.get(frame.language))
   opcode = byte_at(bytes, frame.at + 1 + words.size)
   operands = Frame { ..frame, at: frame.at + 2 + words.size }
   if opcode == opcodes.end { return reading }
@@ -191,9 +207,11 @@ spec fn Call.instruction(self, opcode: u8, frame: Frame, reading: Reading) -> (F
     opcodes.by_exact_count =>
       (Frame { ..frame, at: try exact_form_at(bytes, frame.at, frame.count) }, reading)
     opcodes.by_count | opcodes.by_ordinal => {
-      rules = if opcode == opcodes.by_count { language.plurals } else { language.ordinals }
+      is_ordinal = opcode == opcodes.by_ordinal
+      rules = if is_ordinal { language.ordinals } else { language.plurals }
       slot = try count_slot_at(bytes, frame.at, rules, frame.count)
-      follow(frame, try choice_at(bytes, frame.at + 1, slot), language, reading)
+      asked = reading.ask(language, is_ordinal, frame.count)
+      follow(frame, try choice_at(bytes, frame.at + 1, slot), language, asked)
     }
     opcodes.by_case => follow(
       frame,
@@ -246,7 +264,8 @@ spec fn Call.write_term(self, frame: Frame, reading: Reading) -> (Frame, Reading
     column = language.plurals.plain_slot(inner.count)
     declined = try declined_at(bytes, term.shape, row, column)
     distance = language.tally_distances.get(term.id) else 0
-    counted = noted.count(try tally_at(bytes, term.shape, distance, row, column))
+    counted = noted.ask(language, is_ordinal: false, inner.count)
+      .count(try tally_at(bytes, term.shape, distance, row, column))
     return (Frame { ..frame, at }, counted.write_declined(declined, language).mark(declined.entry))
   }
 

@@ -46,6 +46,7 @@ fn Machine.run_old(
   edit buffer: [u8],
 ) {
   max_depth opcodes.max_term_depth + 1
+  proved require @catalog.has(language)
   claim if succeeds and (old output).is_in(old buffer) { output.continues(old output, buffer) }
 
   var code = Reader { bytes: @catalog.block.bytes, at: start }
@@ -117,6 +118,8 @@ inline fn Machine.skip_by_count(
   language: Language,
   count: Int,
 ) -> Bool {
+  proved require @catalog.has(language)
+
   exact_counts = code.table()
   jumps = code.table()
   slot = if exact_counts.find(code.bytes, leb128.zigzag(count)) is some(index) {
@@ -150,12 +153,17 @@ inline fn Machine.old_count(self, operand: Size, term_count: Int) -> Int fails D
 }
 
 fn Machine.old_gender(edit self, noun: Size, language: Language) -> Int {
+  proved require @catalog.has(language)
+
   if person_gender(@arguments, noun) is some(gender) { return gender }
   term = @old_term(noun, language)
   @word_gender(term.gender)
 }
 
 fn Machine.old_term(edit self, noun: Size, language: Language) -> Term {
+  proved require @catalog.has(language)
+  claim if succeeds { @catalog.has(result.language) }
+
   bytes = @catalog.block.bytes[..]
   id = term_id(@arguments, noun)
   var header = Reader { bytes, at: @term_code(bytes, id, language).at }

@@ -58,9 +58,9 @@ proof fn steps_ignore_player(call: Call, player: Size, frame: Frame, so_far: Rea
   opcode = byte_at(bytes, operands.at - 1)
   if is_in_reach(bytes, frame.at)
       and call.catalog.languages.get(frame.language) is some(language)
-      and call.instruction(opcode, operands, so_far.write(words, language))
+      and call.instruction(opcode, operands, so_far.step().write(words, language))
         is some((next, further)) {
-    instruction_ignores_player(call, player, opcode, operands, so_far.write(words, language))
+    instruction_ignores_player(call, player, opcode, operands, so_far.step().write(words, language))
     steps_ignore_player(call, player, Frame { ..frame, at: next.at, count: next.count }, further)
   }
 }

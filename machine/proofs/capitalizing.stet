@@ -83,7 +83,8 @@ proof fn steps_read_alike(call: Call, frame: Frame, asked: Reading, plain: Readi
   operands = Frame { ..frame, at: frame.at + 2 + words.size }
   opcode = byte_at(bytes, operands.at - 1)
   if is_in_reach(bytes, frame.at) and call.catalog.languages.get(frame.language) is some(language) {
-    (longer, plain_longer) = (asked.write(words, language), plain.write(words, language))
+    (longer, plain_longer) =
+      (asked.step().write(words, language), plain.step().write(words, language))
     instruction_reads_alike(call, opcode, operands, longer, plain_longer, start)
     if call.instruction(opcode, operands, longer) is some((next, further))
         and call.instruction(opcode, operands, plain_longer) is some((_, plain_further)) {

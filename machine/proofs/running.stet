@@ -10,6 +10,8 @@ spec fn Machine.reading(self, output: Output) -> Reading {
   Reading {
     said: output.given,
     terms: max_terms - @terms_left,
+    steps: max_steps - @steps_left,
+    remembered: if @memory is some(memory) { memory.questions[..memory.size] } else { [] },
     borrowed: @borrowed,
     wants_capital: @wants_capital,
   }.mark(@marks)
