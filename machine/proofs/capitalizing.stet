@@ -51,11 +51,6 @@ spec fn lead_alike(asked: (Frame, Reading)?, plain: (Frame, Reading)?, start: In
     and are_alike(further, plain_further, start)
 }
 
-proof fn piece_reads_alike(piece: [u8], asked: Reading, plain: Reading, start: Int) {
-  require are_alike(asked, plain, start)
-  claim are_alike(asked.write_as_is(piece), plain.write_as_is(piece), start)
-}
-
 proof fn words_read_alike(
   words: [u8],
   language: Language,
@@ -65,8 +60,6 @@ proof fn words_read_alike(
 ) {
   require are_alike(asked, plain, start)
   claim are_alike(asked.write(words, language), plain.write(words, language), start)
-
-  piece_reads_alike(capitalized(words, language.has_dotted_i), asked, plain, start)
 }
 
 proof fn steps_read_alike(call: Call, frame: Frame, asked: Reading, plain: Reading, start: Int) {
