@@ -147,15 +147,15 @@ Very long plural or ordinal rules take steps too: one for every 32 rules and con
 Both limits hold for every block. But in one of version 2 from before the limit on terms, a term whose text the compiler copied into another can't be seen, and isn't counted. Compile it again for an exact count.
 
 ## Speed
-bench/main.stet plays a game of 5,000 messages and 1,000 items in 40 languages, and formats 50 million messages in screens that are each redrawn 100 times. On one x86-64 core that takes 1.1 s and 33 MB in all, and up to twice as long when the machine is busy.
+bench/main.stet plays a game of 5,000 messages and 1,000 items in 40 languages, and formats 50 million messages in screens that are each redrawn 100 times. On one x86-64 core that takes 1.2 s and 33 MB in all, and up to twice as long when the machine is busy.
 
 | Part | Time |
 |-|-|
 | Describing the game, and compiling it to 24 MB | 90 ms and 75 ms |
 | Loading it, and looking up each id | 2 ms |
 | A plain message | 6 ns |
-| One with a count and its plural forms | 16 ns |
-| One with a name, a count, a gender and a declined item | 37 ns |
+| One with a count and its plural forms | 18 ns |
+| One with a name, a count, a gender and a declined item | 40 ns |
 | A number in a style | About 10 ns more |
 | A decimal | About 25 ns more |
 | A capital | About 10 to 15 ns more |
@@ -167,26 +167,27 @@ Build it with `stet build bench/main.stet`, and pass it `parts` for the times of
 `format` is inlined, so if thousands of lines call it, have them share a function of your own. package.counts is a profile that's worth about 3%. After changing the machine, take it again with `stet build bench/main.stet --profile --for-package -- tmp/main 2000`.
 
 ## What's proved
-The proofs cover formatting from a loaded block, and five parts of the compiler. That a block says what its translators wrote is only tested. So is loading it correctly, including its version and its checksum.
+The proofs cover formatting from a loaded block, and six parts of the compiler. That a block says what its translators wrote is only tested. So is loading it correctly, including its version and its checksum.
 
 **For any block, even a damaged one:**
 - Loading, a lookup and formatting never panic, given stack room for 64 nested terms.
-- Formatting never allocates in a native build, and always ends. No limit on its time is proved: each of a call's 10,000 terms may have any number of parts, so a large and hostile translation can still take a minute or more.
+- Formatting never allocates in a native build, and always ends. How long it takes is only tested.
 - When `format` succeeds, text that fits leaves the rest of the buffer unchanged. Text that doesn't is reported as cut, what's kept of it is valid UTF-8, and the rest is zeroed.
 - A lookup that succeeds gives an id and a name that the block lists together. That it finds every name that's there is only tested.
 - `format` refuses a language's or a message's id whose checksum isn't this block's, and `language_name` and `term_name` give no name for such an id.
 - With a message id that this catalog gave, `format` never accepts arguments that differ from the block's declaration, or a decimal whose places aren't 0 to 9.
 
 **For a block of version 2, 3 or 4, `format` gives what the block says.** That's defined by machine/reading.stet, a plain interpreter with no buffer and none of the machine's shortcuts. With ids that this catalog gave:
-- The buffer holds the message's text, or a start of it if that doesn't fit. `full_size` is the whole text's size, and the report has just the fallbacks that the block calls for.
-- It succeeds only if the message writes at most 10,000 terms. Terms that the compiler copied into another count as the block records them.
-- Within that limit it succeeds, unless an argument is wrong, a translation is missing, the block is damaged or the text is too long to measure.
+- The buffer holds the message's text, or a start of it if that doesn't fit. A cut never falls inside a count or a decimal. `full_size` is the whole text's size, and the report has just the fallbacks that the block calls for.
+- It succeeds only if the message writes at most 10,000 terms and takes at most 750,000 steps. Terms that the compiler copied into another count as the block records them.
+- Within those limits it succeeds, unless an argument is wrong, a translation is missing, the block is damaged or the text is too long to measure.
 - A number is written in the style of the translation that shows it. With any grouping, it keeps its sign, every digit and its places.
 - Asking for a capital changes at most the first code point of that term's text. The term reports the same fallbacks and writes as many terms as it does without one, and an empty one doesn't pass its capital on to later text.
 - A message that two languages share has the same text and default forms in both, whatever the player's rules and style are. The exception is a message with an item that its own language can't name.
 
-**Five parts of the compiler are proved,** each assuming that the rest of the compiler gives it the right input:
+**Six parts of the compiler are proved,** each assuming that the rest of the compiler gives it the right input:
 - In a choice by count or by ordinal, an exact form beats the category's, which beats the default. A default that stands in for a category is marked, so that it's reported. This relies on two things. Each exact form needs its own entry in the jump table, which is checked on every compile. Exact counts outside 0 to 15 have to be stored in order, which is only tested.
+- A rule's condition is accepted just when its numbers are within the limits, and it keeps them. Checking them never panics.
 - Each count from 0 to 255 gets the category that the plural or ordinal rules give it. For other numbers, storing the rules and loading them again is only tested.
 - A language's list of places to look has itself, then its fallback, and so on to one that has none.
 - A language gets each translation from the first in that list that has one.
@@ -195,12 +196,13 @@ The proofs cover formatting from a loaded block, and five parts of the compiler.
 ## What's only tested
 - **That the compiler as a whole writes what the translators meant.** That includes turning parts into bytecode, cases, genders and capitals, writing rules, styles and the dotted I and reading them back, choosing the block's version, and whether a term's table needs a row for each case. Generated games are compared with a plain model that walks the translators' own parts (tests/model.tests), as well as with examples.
 - **That a number's bytes can be read only one way** in a style that `compile` accepts. The proof stops at the series of digits and signs. tests/reading_back.tests reads the text itself, in generated styles.
-- **That a cut falls between whole characters, and keeps as many as fit,** apart from a last one of over 252 bytes. The proof stops at code points, and would allow keeping nothing. Two `tested claim`s in machine/cutting.stet check the cuts that tests make against Unicode's rules, and the shortcut for cuts, which isn't proved either, is tried on every code point.
+- **That a cut falls between whole characters, and keeps as many as it may,** apart from a last one of over 252 bytes. The proof stops at code points and numbers, and would allow keeping nothing. Two `tested claim`s in machine/cutting.stet check the cuts that tests make against Unicode's rules, and the shortcut for cuts, which isn't proved either, is tried on every code point.
 - That each letter gets the right capital, and that any other first character stays as it is. The machine and the plain interpreter share `capital_of`, which uses Stet's Unicode tables (machine/capitals.tests and tests/capitals.tests).
 - Fetching an entry from one of the block's tables (block/packed.stet), which the machine and the plain interpreter also share.
 - Which error a failure gives, and `used_fallback`.
-- That the limit of 10,000 terms is exact from the translators' parts on, that a call stops as soon as it's over, and that the limit and `default_gender` hold in version 1 (tests/limit.tests, tests/genders.tests and tests/model.tests).
+- That the limit of 10,000 terms is exact from the translators' parts on, that a call stops as soon as it's over, and that both limits, whole numbers and `default_gender` hold in version 1 (tests/limit.tests, tests/genders.tests, tests/model.tests and test/hostile_calls.stet).
+- That a part takes at most 4 steps, how many long rules take, which the machine and the plain interpreter also share, and how long a step takes (tests/steps.tests and test/hostile_calls.stet). The slowest call there takes about 90 ms.
 - That loading takes time and memory in proportion to a block's size. The worst forged megabyte in test/hostile_blocks.stet takes under 50 ms and about 50 MB.
 - That blocks of version 1 read as they did (tests/version1.tests), and that the benchmark's game says and reports what it's pinned to (test/large_game.sh).
-- That the compiler ends, has stack enough, catches mistakes and says where they are, and that `load` refuses a block that's truncated or has a flipped bit. The compiler's indexes and sums are checked at run time.
+- That the compiler ends, has stack enough, catches mistakes such as a form that no rule names and says where they are, and that `load` refuses a block that's truncated or has a flipped bit. The compiler's indexes and sums are checked at run time.
 - That the example above builds and runs in a project that adds this package (test/readme_example.sh).

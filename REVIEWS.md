@@ -1,4 +1,5 @@
 # Reviews
+Known gaps 1, 2, 8 and 11 below have since been mended.
 
 ## 2027-01-08, at 18160b9
 **No bug found.**
