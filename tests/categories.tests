@@ -1,7 +1,9 @@
 // A form for a category that its language's rules never name could never be chosen.
 
 import random
-import parley/source { Part, Rule, Source, by_count, by_ordinal, exactly, item, plural, show, text }
+import parley/source {
+  Part, Rule, Source, by_count, by_ordinal, count_in, exactly, item, plural, rule, show, text,
+}
 import ./games { Language, Variety }
 import ./helpers { common_plurals, load, mistake_in, say }
 
@@ -58,6 +60,14 @@ test "a choice by ordinal goes by the ordinal rules, at any depth" {
 test "a form for `other` needs no rule" {
   forms = [plural(:other, [])].list()
   expect mistake_with(each(by_count("n", forms, []), by_ordinal("n", forms, []))) == "no mistake"
+}
+
+test "a rule names its category even if no number meets it" {
+  var texts = Source()
+  texts.add_language("Velmic", [rule(:few, [count_in(10, 12, modulo: 10)])])
+  texts.declare("won", [("n", :count)])
+  texts.add_message("Velmic", "won", [by_count("n", [plural(:few, [text("few")])], [text("rest")])])
+  expect say(load(texts), "Velmic", "won", [:count(each(10, 12, 1010))]).with_remark() == "rest"
 }
 
 // Returns what's wrong with each form, at any depth, that the language could never choose.

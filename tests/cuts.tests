@@ -1,13 +1,19 @@
-// A cut never leaves just a part of a number.
+// A cut falls between whole characters, and never leaves just a part of a number.
 
 import parley { Argument, Catalog, Fallback }
 import parley/source { NumberStyle, ParameterKind, Part, Source, item, show, text }
 import ./helpers { Said, common_plurals, english_style, load, say }
 
-fn with_line(language: Str, kinds: [ParameterKind], take parts: List<Part>) -> Catalog {
+// `style` is Orrish's.
+fn with_line(
+  language: Str,
+  kinds: [ParameterKind],
+  take parts: List<Part>,
+  take style: NumberStyle? = none,
+) -> Catalog {
   var texts = Source()
   texts.add_language("English", common_plurals(), style: english_style())
-  texts.add_language("Orrish", fallback: "English")
+  texts.add_language("Orrish", fallback: "English", style: style)
   texts.add_term("English", "pack", [text("pack of "), show("count")])
   texts.declare("line", List.filled_by(kinds.size, index => ("{index}", kinds[index])))
   texts.add_message(language, "line", parts)
@@ -84,4 +90,44 @@ test "a sign that joins a number's first digit goes with the number" {
   for room in 2..=5 {
     expect cut(catalog, "English", [:count(12)], room).text == "12"
   }
+}
+
+// The minus sign is an accent, so one character has the end of 12 and the start of -34.
+fn spanned(room: Size) -> Text {
+  parts: List<Part> = [text("x "), show("0"), text(" "), show("1"), show("2")]
+  catalog = with_line("Orrish", [:count, :count, :count], parts, NumberStyle { minus: "\u{301}" })
+  said = cut(catalog, "Orrish", [:count(7), :count(12), :count(-34)], room)
+  expect said.report.full_size == 10
+  said.text
+}
+
+test "where a character that fits spans two numbers, a cut goes back to before the first of all" {
+  expect spanned(3) == "x 7"
+  for room in 4..=7 { expect spanned(room) == "x 7 " }
+  for room in 8..=9 { expect spanned(room) == "x " }
+  expect spanned(10) == "x 7 12\u{301}34"
+}
+
+test "a number is whole even if its minus sign is also its mark" {
+  catalog = with_line("Orrish", [:decimal], [show("0")], NumberStyle { minus: "-", mark: "-" })
+  expect cut(catalog, "Orrish", [:decimal(450, 2)], 4).text == "4-50"
+  expect cut(catalog, "Orrish", [:decimal(-450, 2)], 5).text == "-4-50"
+  said = cut(catalog, "Orrish", [:decimal(-450, 2)], 4)
+  expect said.text == "" and said.report.full_size == 5
+}
+
+fn cut_text(words: Str, room: Size) -> Said {
+  cut(with_line("Orrish", [:text], [show("0")]), "Orrish", [:text(words)], room)
+}
+
+test "a cut can leave a direction mark open" {
+  said = cut_text("\u{2067}\u{5e9}\u{5dc}\u{5d5}\u{5dd}\u{2069}", 7)
+  expect said.text == "\u{2067}\u{5e9}\u{5dc}" and said.report.full_size == 14
+}
+
+test "a cut can split a Sinhala conjunct, which Unicode counts as two characters" {
+  (first, second) = ("\u{dc1}\u{dca}\u{200d}", "\u{dbb}\u{dd3}")
+  expect cut_text(first + second, 8).text == ""
+  expect cut_text(first + second, each(9, 14)).text == first
+  expect cut_text(first + second, 15).text == first + second
 }

@@ -88,6 +88,25 @@ test velmic_form {
   15, 1    => "Z [default plural]"
 }
 
+fn french_days(tests_places: Bool, units: Int, places: Int) -> Text {
+  var texts = Source(), conditions = [count_in(0, 1)].list()
+  if tests_places { conditions.push(places_in(0, 9)) }
+  texts.add_language("French", [rule(:one, conditions)])
+  texts.declare("days", [("n", :decimal)])
+  days = by_count("n", [plural(:one, [text(" jour")])], [text(" jours")])
+  texts.add_message("French", "days", [show("n"), days])
+  say(load(texts), "French", "days", [:decimal(units, places)]).with_remark()
+}
+
+test french_days {
+  false, 1, 0  => "1 jour"
+  false, 15, 1 => "1.5 jours"
+  false, 20, 1 => "2.0 jours"
+  true, 1, 0   => "1 jour"
+  true, 15, 1  => "1.5 jour"
+  true, 20, 1  => "2.0 jours"
+}
+
 // The form for 2 gives 1 a slot too, which leads to "one".
 fn exact_form(units: Int, places: Int) -> Text {
   forms = [2, -2, 100].map(value => exactly(value, [text("={value}")]))

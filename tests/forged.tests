@@ -3,6 +3,7 @@
 import crc
 import parley { Catalog }
 import random { Rng }
+import parley/source { Source, text }
 import ./games { Game, Variety, pick }
 import ./model
 
@@ -63,4 +64,19 @@ test "a forged block may be refused or misread, but doesn't panic" (seed: u64) {
   var rng = random.new(seed)
   game = games.invent(edit rng, each(Variety.all))
   forge_many(game, game.source().compile(), edit rng)
+}
+
+test "text that isn't UTF-8 is written if it fits, and is found damaged only by a cut" {
+  var texts = Source()
+  texts.add_language("English")
+  texts.declare("greeting")
+  texts.add_message("English", "greeting", [text("hello")])
+  var block = texts.compile(), buffer = [u8(0); 5]
+  block[(try block.find_bytes("hello")) + 2] = 0xff
+  reseal(edit block)
+  catalog = Catalog.load(block)
+  (english, greeting) = (catalog.language("English"), catalog.message("greeting"))
+  expect catalog.format(english, greeting, [], edit buffer).written == 5
+  expect buffer == ['h', 'e', 0xff, 'l', 'o']
+  expect catalog.format(english, greeting, [], edit buffer[..4]) fails :damaged
 }

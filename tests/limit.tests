@@ -1,6 +1,6 @@
 // One call may write 10,000 terms, and no more.
 
-import parley { Catalog, FormatError }
+import parley { Catalog, Fallback, FormatError }
 import parley/source { Source, by_case, by_count, form, item, plural, term, text }
 import ./helpers { common_plurals, load, say }
 import ./powers
@@ -71,6 +71,36 @@ test "only the chosen forms count, in a term that's inside another" {
   catalog = load(texts)
   expect say(catalog, "English", "full", [:count(count)]).text == "c"
   expect say(catalog, "English", "over", [:count(count)]) fails FormatError.too_long
+}
+
+// Its English message writes so many dots and then an item. Only Velmic has the item "cake".
+fn dots_and_cake(dot_count: Size) -> Catalog {
+  var texts = Source()
+  texts.add_language("English")
+  texts.add_language("Velmic", fallback: "English")
+  texts.add_term("English", "dot", [text(".")])
+  texts.add_term("Velmic", "cake", [text("kolac")])
+  texts.declare("all", [("what", :item)])
+  texts.add_message("English", "all", List.filled(dot_count, term("dot")) + [item("what")])
+  load(texts)
+}
+
+test "the 10,000th term is looked up as any other is" {
+  catalog = dots_and_cake(9999)
+  cake = catalog.term("cake")
+  expect say(catalog, "English", "all", [:item(cake)], 10) fails FormatError.untranslated_item(cake)
+  said = say(catalog, "Velmic", "all", [:item(cake)], room: 10)
+  expect said.text == ".........." and said.report.full_size == 10_004
+  expect said.report.fallback == Fallback {
+    message_from: catalog.language("English"),
+    term_from: (cake, catalog.language("Velmic")),
+  }
+}
+
+test "one more is too long, even if it has no translation" {
+  catalog = dots_and_cake(10_000)
+  (language, cake) = (each("English", "Velmic"), catalog.term("cake"))
+  expect say(catalog, language, "all", [:item(cake)], room: 10) fails FormatError.too_long
 }
 
 expect "{FormatError.too_long}"
