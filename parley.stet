@@ -62,7 +62,10 @@ pub fn Catalog.message(self, name: Str) -> MessageId fails LookupError {
 
   id = @find(:message_names, name)
   kinds = @block.string(:signatures, id.index) catch _ { fail :damaged }
-  MessageId { id, signature: if @block.is_old { long_signature } else { signature_of(kinds) } }
+  MessageId {
+    id,
+    signature: if @block.version == 1 { long_signature } else { signature_of(kinds) },
+  }
 }
 
 // The id is as this catalog would give it, and not just one with the same checksum.
@@ -231,7 +234,7 @@ pub inline fn Catalog.format(
 
   // It gives what a plain reading of the block does, and fails only if that finds no sound text.
   spec answer = @answer(language.id.index, message.id.index, arguments)
-  claim if @gave(message) and language.id.checksum == @block.checksum and not @block.is_old {
+  claim if @gave(message) and language.id.checksum == @block.checksum and @block.version != 1 {
     if succeeds { @delivers(answer, result, buffer, old buffer) } else { not is_sound(answer) }
   }
 

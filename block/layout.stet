@@ -1,6 +1,6 @@
 // Writes and opens a block, which is laid out as:
 //
-//   magic      "PRLY" and the version, 2 to 4
+//   magic      "PRLY" and the Version
 //   pool       names and code, in which equal pieces are shared
 //   directory  a table for each Section, in order
 //   footer     where the directory starts (8 bytes), and the CRC-32 of all before it (4 bytes)
@@ -13,16 +13,16 @@ import crc
 import ./packed { Damaged, Reader, Table }
 
 const magic = "PRLY"
-pub const base_version: u8 = 2
 
-// Adds styles, decimals and ordinals, which a game that only knows version 2 would misread.
-pub const numbers_version: u8 = 3
+// A version goes by its number. A game refuses a later one than it knows, which it would misread.
+//
+//   1  has instructions of its own, which machine/version1 runs. The compiler doesn't write it.
+//   2  has those of block/opcodes
+//   3  adds styles, decimals and ordinals
+//   4  adds capitals, and the dotted capital I
+pub type Version = u8 where 1 <= it <= latest_version
 
-// Adds capitals, and the dotted capital I.
-pub const capitals_version: u8 = 4
-
-// This differs only in its instructions, which machine/version1 runs.
-const old_version: u8 = 1
+const latest_version: u8 = 4
 
 const checksum_size = 4
 const footer_size = 8 + checksum_size
@@ -63,23 +63,27 @@ pub type Section =
 
 const section_count = Section.all.size
 
-fn Section.is_in(self, version: u8) -> Bool {
-  match self {
-    :dotted_i => version >= capitals_version
-    :styles | :ordinal_rules => version >= numbers_version
-    else => true
-  }
+table first_version_with(section: Section) -> Version {
+  :styles or :ordinal_rules => 3
+  :dotted_i                 => 4
+  else                      => 1
+}
+
+// Tallies came without a new version, so a directory from before them is known only by ending where
+// they would start.
+fn Section.is_listed(self, version: Version, has_directory_ended: Bool) -> Bool {
+  if self is :tallies { not has_directory_ended } else { version >= first_version_with(self) }
 }
 
 pub type Writer {
-  version: u8,
+  version: Version,
   pub readonly bytes: List<u8>,
   // Where the recent pieces are, by their checksums.
   pooled: Map<u32, Size> = Map(),
 }
 
 // `likely_size` only saves copying.
-pub fn Writer.new(version: u8 = base_version, likely_size: Size = 0) -> Writer {
+pub fn Writer.new(version: Version = 2, likely_size: Size = 0) -> Writer {
   var bytes = concat([magic, [version]])
   bytes.reserve(likely_size)
   Writer { version, bytes }
@@ -109,7 +113,7 @@ pub fn Writer.finish(take self, tables: Map<Section, List<u64>>) -> List<u8> {
   var bytes = take @bytes
   directory_start = bytes.size
   for section in Section.all {
-    if not section.is_in(@version) { break }
+    if @version < first_version_with(section) { break }
     packed.put_table(edit bytes, tables.get(section) else panic("each section has a table"))
   }
 
@@ -124,8 +128,7 @@ pub LoadError is Shown {
   fn text(self) -> Text {
     match self {
       :not_a_block => "this isn't a block of messages"
-      :unknown_version(found) =>
-        "the block is of version {found}, and not {old_version} to {capitals_version}"
+      :unknown_version(found) => "the block is of version {found}, and not 1 to {latest_version}"
       :damaged => "the block is damaged"
     }
   }
@@ -134,31 +137,32 @@ pub LoadError is Shown {
 pub type Block {
   pub readonly bytes: List<u8>,
   pub readonly checksum: u32,
-  pub readonly is_old: Bool,
+  pub readonly version: Version,
   tables: [Table; section_count],
 } where bytes.size >= reach
 
 pub fn Block.open(take bytes: List<u8>) -> Block fails LoadError {
   if not bytes.starts_with(magic) { fail :not_a_block }
   if bytes.size <= magic.size + footer_size { fail :damaged }
-  found_version = bytes[magic.size]
-  if not old_version <= found_version <= capitals_version { fail :unknown_version(found_version) }
+  version = Version.of(bytes[magic.size]) else fail :unknown_version(bytes[magic.size])
 
   checksum = bytes.load_le32(bytes.size - checksum_size)
   if crc.crc32(0, bytes[..bytes.size - checksum_size]) != checksum { fail :damaged }
 
-  directory_start = Size.of(bytes.load_le64(bytes.size - footer_size)) else fail :damaged
+  footer_start = bytes.size - footer_size
+  directory_start = Size.of(bytes.load_le64(footer_start)) else fail :damaged
   var directory = Reader { bytes, at: directory_start }
+
+  // The tables that follow the last one in the directory stay empty.
   var tables = [Table.empty(); section_count]
   for index, edit found in tables {
-    if not Section.all[index].is_in(found_version) { break }
-    if index == Int(Section.tallies) and directory.at == bytes.size - footer_size { break }
+    if not Section.all[index].is_listed(version, directory.at == footer_start) { break }
     found = directory.table() catch _ { fail :damaged }
   }
 
   var padded = take bytes
   padded.grow_to(directory_start + reach, 0)
-  Block { bytes: padded, checksum, is_old: found_version == old_version, tables }
+  Block { bytes: padded, checksum, version, tables }
 }
 
 pub inline fn Block.count(self, section: Section) -> Size { @tables[Int(section)].size }

@@ -49,7 +49,7 @@ pub inline fn Table.bits(self, bytes: [u8], index: Int) -> u64 fails Damaged {
 
 // Returns an item that's a position, a count or an index.
 pub inline fn Table.get(self, bytes: [u8], index: Int) -> Size fails Damaged {
-  // Nearly every jump table in an old block is a byte wide.
+  // Nearly every jump table in a block of version 1 is a byte wide.
   if @width == 1 and 0 <= index < @size { return bytes.get(@start + index) else fail Damaged {} }
   Size.of(@bits(bytes, index)) else fail Damaged {}
 }

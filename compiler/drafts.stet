@@ -13,6 +13,7 @@
 //             each one's key, each one's sequence, and the default's
 
 import leb128
+import ../block/layout { Version }
 import ../source { Category, Choice, CountKey, Noun, Part }
 import ./mistakes { Earliest, Mistake, max_choice_depth }
 
@@ -54,9 +55,8 @@ pub fn Drafts.new() -> Drafts { Drafts {} }
 // Returns every name that a translation has used, of any kind, and its number.
 pub fn Drafts.names(self) -> read Map<Text, Size> { @writer.names }
 
-pub fn Drafts.needs_version3(self) -> Bool { @writer.needs_version3 }
-
-pub fn Drafts.has_capitals(self) -> Bool { @writer.has_capitals }
+// The earliest that can hold all of their parts.
+pub fn Drafts.version(self) -> Version { @writer.version }
 
 pub fn Drafts.add_message(edit self, language: Str, name: Str, parts: [Part]) {
   if not nests_within(parts, max_choice_depth) { return @refuse(language, name) }
@@ -96,12 +96,9 @@ fn choice_nests_within<K>(choice: Choice<K>, depth: Size) -> Bool {
     and choice.forms.all(form => nests_within(form.parts, depth - 1))
 }
 
-type Writer {
-  names: Map<Text, Size> = Map(),
-  bytes: List<u8> = [],
-  needs_version3: Bool = false,
-  has_capitals: Bool = false,
-}
+type Writer { names: Map<Text, Size> = Map(), bytes: List<u8> = [], version: Version = 2 }
+
+fn Writer.need_version(edit self, version: Version) { @version = max(@version, version) }
 
 fn Writer.start(edit self, name: Str) {
   @bytes.clear()
@@ -143,11 +140,11 @@ fn Writer.sequence(edit self, parts: [Part]) {
       :text(words) => @text(words)
       :show(parameter) => @start_part(:show, 2 * @name(parameter))
       :show_ungrouped(parameter) => {
-        @needs_version3 = true
+        @need_version(3)
         @start_part(:show, 2 * @name(parameter) + 1)
       }
       :name(noun, inflection) => {
-        if inflection.capital { @has_capitals = true }
+        if inflection.capital { @need_version(4) }
         @start_part(:name, 2 * @noun(noun) + Int(inflection.capital))
         @optional_name(inflection.count)
         @optional_name(inflection.case)
@@ -157,7 +154,7 @@ fn Writer.sequence(edit self, parts: [Part]) {
         @count_choice(choice, is_last)
       }
       :by_ordinal(count, choice) => {
-        @needs_version3 = true
+        @need_version(3)
         @start_part(:by_ordinal, @name(count))
         @count_choice(choice, is_last)
       }

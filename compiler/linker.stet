@@ -3,8 +3,8 @@
 // It works a language at a time, and frees each one's drafts as the block grows. That also keeps a
 // language's routines together, and a game reads only one language.
 
-import ../block/layout { Section, Writer }
-import ../source { Language, Source }
+import ../block/layout { Section, Version, Writer }
+import ../source { Declaration, Language, Source }
 import ./declension { Declined, Decliner }
 import ./drafts { Cursor, Header, Shelf }
 import ./emitter { Emitter }
@@ -45,24 +45,30 @@ pub fn link(take source: Source) -> List<u8> fails Mistake {
   linker.writer.finish(tables)
 }
 
-// The oldest that can hold the source, so that as many games as possible can load it.
-fn version_for(source: Source) -> u8 {
-  if source.drafts.has_capitals() or source.languages.any(language => language.has_dotted_i) {
-    return layout.capitals_version
+// The earliest that can hold the source, so that as many games as possible can load it.
+fn version_for(source: Source) -> Version {
+  var version = source.drafts.version()
+  for language in source.languages { version = max(version, language_version(language)) }
+  for declaration in source.declarations {
+    version = max(version, declaration_version(declaration))
   }
 
-  uses_numbers = source.drafts.needs_version3()
-    or source.languages.any(needs_version3)
-    or source.declarations.any(
-      declaration => declaration.parameters.any(((_, kind)) => kind is :decimal)
-    )
-  if uses_numbers { layout.numbers_version } else { layout.base_version }
+  version
 }
 
-fn needs_version3(language: Language) -> Bool {
-  language.style is not none
-    or not language.ordinals.is_empty()
-    or language.plurals.any(rule => rule.conditions.any(one => one.subject is not :whole))
+fn language_version(language: Language) -> Version {
+  if language.has_dotted_i { return 4 }
+  tests_decimals =
+    language.plurals.any(rule => rule.conditions.any(one => one.subject is not :whole))
+  if language.style is not none or tests_decimals or not language.ordinals.is_empty() {
+    3
+  } else {
+    2
+  }
+}
+
+fn declaration_version(declaration: Declaration) -> Version {
+  if declaration.parameters.any(((_, kind)) => kind is :decimal) { 3 } else { 2 }
 }
 
 // Returns the drafts by their language's id, and frees the rest.

@@ -44,7 +44,7 @@ spec fn last_count(arguments: [Argument]) -> Int {
 
 // The kinds of a message's parameters, which its id carries so that a call needn't look them up.
 // It's a 1 and then a digit in base 4 for each, or else `long_signature`, for which each call
-// takes the slow way, if those wouldn't fit, one is a decimal or the block is old.
+// takes the slow way, if those wouldn't fit, one is a decimal or the block is of version 1.
 type Signature = u64
 
 const max_short_signature_size = 31
@@ -65,7 +65,7 @@ spec fn signature_for(kinds: [u8]) -> Int {
 spec fn Catalog.signs(self, message: Size, signature: Signature) -> Bool {
   if signature == long_signature { return true }
   kinds = @block.string(:signatures, message) catch _ { return false }
-  not @block.is_old and signature == signature_for(kinds) and every kind in kinds { kind < 4 }
+  @block.version != 1 and signature == signature_for(kinds) and every kind in kinds { kind < 4 }
 }
 
 fn with_kind(signature: Signature, kind: ParameterKind) -> Signature {

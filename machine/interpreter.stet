@@ -49,7 +49,7 @@ fn Catalog.interpret(
   claim if succeeds { result.describes(buffer, old buffer) }
   claim if succeeds and @signs(message, signature) { @accepts(message, arguments) }
   spec answer = @answer(player.id, message, arguments)
-  claim if @signs(message, signature) and not @block.is_old {
+  claim if @signs(message, signature) and @block.version != 1 {
     if succeeds { @delivers(answer, result, buffer, old buffer) } else { not is_sound(answer) }
   }
 
@@ -57,8 +57,8 @@ fn Catalog.interpret(
   var count = 1, has_decimals = false
   if @signature_given(arguments, edit count) != signature {
     count = @check_arguments(message, arguments)
-    if @block.is_old {
-      return @interpret_old(player, message, arguments, edit buffer)
+    if @block.version == 1 {
+      return @interpret_version1(player, message, arguments, edit buffer)
     }
 
     has_decimals = arguments.any(argument => argument is :decimal(_, _))

@@ -7,7 +7,7 @@
 part of parley
 
 // In the order of their numbers. Any higher opcode writes the bytes that follow it, from 1 up.
-type OldOpcode =
+type Version1Opcode =
   | end
   | write_count
   | write_string
@@ -18,7 +18,7 @@ type OldOpcode =
   | by_case
   | by_gender
 
-fn Catalog.interpret_old(
+fn Catalog.interpret_version1(
   self,
   player: Language,
   message: Size,
@@ -32,11 +32,11 @@ fn Catalog.interpret_old(
   var header = Reader { bytes: @block.bytes, at: start }
   language = @languages.get(header.number()) else fail Damaged {}
   var machine = Machine { catalog: self, player, arguments }, output = Output(buffer)
-  machine.run_old(header.at, language, 1, opcodes.no_feature, edit output, edit buffer)
+  machine.run_version1(header.at, language, 1, opcodes.no_feature, edit output, edit buffer)
   machine.report(output, edit buffer, language)
 }
 
-fn Machine.run_old(
+fn Machine.run_version1(
   edit self,
   start: Size,
   language: Language,
@@ -53,36 +53,36 @@ fn Machine.run_old(
   loop {
     @count_steps(1)
     byte = Int(code.byte())
-    opcode = OldOpcode.all.get(byte) else {
-      write_old_text(edit code, byte - OldOpcode.all.size + 1, edit output, edit buffer)
+    opcode = Version1Opcode.all.get(byte) else {
+      write_version1_text(edit code, byte - Version1Opcode.all.size + 1, edit output, edit buffer)
       continue
     }
 
     match opcode {
       :end => return
-      :write_count => output.write_number(edit buffer, @old_count(code.number(), count))
+      :write_count => output.write_number(edit buffer, @version1_count(code.number(), count))
       :write_string => output.write(edit buffer, string_at(@arguments, code.number()))
       :jump => {
         distance = code.number()
         code.skip(distance)
       }
       :by_count => {
-        chosen_by = @old_count(code.number(), count)
+        chosen_by = @version1_count(code.number(), count)
         if @skip_by_count(edit code, language, chosen_by) { @marks |= opcodes.plural_mark }
       }
       :call_term => {
         @count_terms(1)
-        term = @old_term(code.number(), language)
-        term_count = @old_count(code.number(), count)
+        term = @version1_term(code.number(), language)
+        term_count = @version1_count(code.number(), count)
         given = code.number()
         term_case = if given == opcodes.no_feature { case } else { given }
-        @run_old(term.start, term.language, term_count, term_case, edit output, edit buffer)
+        @run_version1(term.start, term.language, term_count, term_case, edit output, edit buffer)
       }
       :by_case => {
         if skip_by_feature(edit code, language.case_slots, case) { @marks |= opcodes.case_mark }
       }
       :by_gender => {
-        gender = @old_gender(code.number(), language)
+        gender = @version1_gender(code.number(), language)
         is_missing = skip_by_feature(edit code, language.gender_slots, gender)
         if is_missing { @marks |= opcodes.gender_mark }
       }
@@ -91,14 +91,19 @@ fn Machine.run_old(
 }
 
 // Long text took several instructions, each of this size but the last.
-const old_text_size = 248
+const version1_text_size = 248
 
 // Those can split a code point, and Output needs it whole. So the ends of the two are joined, and
 // the start of the next is passed over.
-inline fn write_old_text(edit code: Reader, size: Size, edit output: Output, edit buffer: [u8]) {
+inline fn write_version1_text(
+  edit code: Reader,
+  size: Size,
+  edit output: Output,
+  edit buffer: [u8],
+) {
   var words = code.slice(size)
   while words.size > 0 and words[0] is 0x80..=0xbf { words = words[1..] }
-  whole = if size == old_text_size { words.trim_partial_char() } else { words }
+  whole = if size == version1_text_size { words.trim_partial_char() } else { words }
   output.write(edit buffer, whole)
   if whole.size == words.size { return }
 
@@ -144,7 +149,7 @@ inline fn skip_by_feature(edit code: Reader, slots: [Slot], feature: Int) -> Boo
   distance == 0
 }
 
-inline fn Machine.old_count(self, operand: Size, term_count: Int) -> Int fails Damaged {
+inline fn Machine.version1_count(self, operand: Size, term_count: Int) -> Int fails Damaged {
   match operand {
     0 => 1
     1 => term_count
@@ -152,15 +157,15 @@ inline fn Machine.old_count(self, operand: Size, term_count: Int) -> Int fails D
   }
 }
 
-fn Machine.old_gender(edit self, noun: Size, language: Language) -> Int {
+fn Machine.version1_gender(edit self, noun: Size, language: Language) -> Int {
   proved require @catalog.has(language)
 
   if person_gender(@arguments, noun) is some(gender) { return gender }
-  term = @old_term(noun, language)
+  term = @version1_term(noun, language)
   @word_gender(term.gender)
 }
 
-fn Machine.old_term(edit self, noun: Size, language: Language) -> Term {
+fn Machine.version1_term(edit self, noun: Size, language: Language) -> Term {
   proved require @catalog.has(language)
   claim if succeeds { @catalog.has(result.language) }
 

@@ -55,7 +55,7 @@ fn sharing_rules(language_count: Size, code: [u8], case_count: Size = 0) -> List
 }
 
 fn with_styles_and_ordinals(language_count: Size, code: [u8]) -> List<u8> {
-  var writer = Writer(layout.numbers_version)
+  var writer = Writer(version: 3)
   style = writer.add(plain_style.compile())
   rules = List.filled(language_count, writer.add(code))
   names = short_names(edit writer, language_count)

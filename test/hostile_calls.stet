@@ -90,7 +90,7 @@ fn version1(rule_size: Size, instruction: [u8], repeats: Size, times: Size) -> L
   never_holds = plural_rules.Condition { modulus: 1_000_003, low: 0, high: 0, is_negated: false }
   rules = List.filled(rule_size, plural_rules.Rule { category: :one, conditions: [never_holds] })
   write_term: List<u8> = [5, 0, 2, 0]
-  var writer = Writer(1), tables = Map.of(Section.all, section => (section, List<u64>()))
+  var writer = Writer(version: 1), tables = Map.of(Section.all, section => (section, List<u64>()))
   tables[:language_names] = [writer.add_string("common")]
   tables[:message_names] = [writer.add_string("all")]
   tables[:term_names] = [writer.add_string("inner")]

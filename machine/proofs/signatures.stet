@@ -21,7 +21,7 @@ proof fn signature_decides(
       and signature == signature_for(arguments.map(kind_of))
       and has_no_decimal(arguments)
       and every argument in arguments { catalog.allows(argument) } {
-    catalog.accepts(message, arguments) and not catalog.block.is_old
+    catalog.accepts(message, arguments) and catalog.block.version != 1
   }
 
   if catalog.signs(message, signature)
