@@ -15,7 +15,7 @@ import ./block/number_styles { Style, plain_style }
 import ./block/numbers { Number, Places }
 import ./block/opcodes { ParameterKind }
 import ./block/packed { Damaged, Reader, Table }
-import ./block/plural_rules { Plurals }
+import ./block/category_rules { RuleKind, RuleSet }
 import ./machine/capitals { capitalized }
 import ./machine/cutting
 import ./machine/languages { Language, Slot }

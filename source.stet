@@ -6,21 +6,21 @@ pub module
 
 import ./block/number_styles
 import ./block/opcodes
-import ./block/plural_rules
+import ./block/category_rules
 import ./compiler/drafts { Drafts }
 import ./compiler/linker
 import ./compiler/mistakes
 
-pub type Category = plural_rules.Category
-pub type Subject = plural_rules.Subject
-pub type Modulus = plural_rules.Modulus
+pub type RuleKind = category_rules.RuleKind
+pub type Category = category_rules.Category
+pub type Subject = category_rules.Subject
+pub type Modulus = category_rules.Modulus
 pub type NumberStyle = number_styles.NumberStyle
 pub type Grouping = number_styles.Grouping
 pub type ParameterKind = opcodes.ParameterKind
 pub type Mistake = mistakes.Mistake
 pub type Problem = mistakes.Problem
 pub type NameKind = mistakes.NameKind
-pub type RuleKind = mistakes.RuleKind
 pub type StylePart = mistakes.StylePart
 
 pub type Source {

@@ -25,7 +25,7 @@ pub const write_string: u8 = 3
 pub const write_term: u8 = 4
 
 // `by_count size choice` has a slot for each count from 0 up to the byte `size`, and then one for
-// each of the language's plural categories (see plural_rules).
+// each of the language's plural categories (see category_rules).
 //
 // A count with no exact form has just the entry that its category has, and one with an exact form
 // never does. A decimal such as 1.0 relies on that, since it shares 1's exact form, but may have

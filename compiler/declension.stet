@@ -42,7 +42,7 @@ pub fn Decliner.write(
   }
 
   steps = first_step + 1 + routine[first_step]
-  columns = @grammar.categories.size
+  columns = @grammar.plurals.categories.size
   rows = if asks_case { opcodes.first_declared_slot + @grammar.cases.size } else { 1 }
   out.clear()
   out.extend(routine[..steps])
@@ -225,7 +225,7 @@ fn Decliner.inner_cell(self, outer: Cell, inflection: Size) -> Cell {
   case = @grammar.cases.find_where(feature => feature.id + 1 == inflection / 2)
   Cell {
     row: if case is some(position) { opcodes.first_declared_slot + position } else { outer.row },
-    column: if inflection % 2 == 1 { outer.column } else { @grammar.plural_code[1] },
+    column: if inflection % 2 == 1 { outer.column } else { @grammar.plurals.slot_of(1) },
   }
 }
 

@@ -1,7 +1,7 @@
 // Compiles one translation to a routine.
 
 import ../block/opcodes
-import ../source { Category, ParameterKind }
+import ../source { Category, ParameterKind, RuleKind }
 import ./assembler { Assembler }
 import ./count_forms { CountForms, DirectSize, direct_count_limit }
 import ./drafts { ChoiceHeader, Cursor }
@@ -81,7 +81,8 @@ fn Emitter.sequence(edit self, is_last: Bool) fails Problem {
         case = @draft.optional()
         @write_term(number / 2, count, case, has_capital: number % 2 == 1)
       }
-      :by_count | :by_ordinal => has_left = @by_count(number, kind is :by_ordinal, is_last)
+      :by_count => has_left = @by_count(number, :plural, is_last)
+      :by_ordinal => has_left = @by_count(number, :ordinal, is_last)
       :by_case => has_left = @by_case(is_last)
       :by_gender => has_left = @by_gender(number, is_last)
     }
@@ -192,21 +193,16 @@ fn Emitter.exact_counts(edit self, form_count: Size) -> ExactCounts fails Proble
 }
 
 // Like the other choices, this returns true if it has left the routine.
-fn Emitter.by_count(edit self, name: Size, is_ordinal: Bool, is_last: Bool) -> Bool fails Problem {
-  (opcode, categories, rule_code) = if is_ordinal {
-    (opcodes.by_ordinal, @language.ordinal_categories[..], @language.ordinal_code[..])
-  } else {
-    (opcodes.by_count, @language.categories[..], @language.plural_code[..])
-  }
-
+fn Emitter.by_count(edit self, name: Size, kind: RuleKind, is_last: Bool) -> Bool fails Problem {
+  rules = @language.rules(kind)
   header = @draft.choice()
   ExactCounts { direct_size, searched } = @exact_counts(header.form_count)
   @use_count(name)
   pairs = if searched.is_empty() { 0 } else { @out.exact_counts(searched) }
-  @out.byte(opcode)
+  @out.byte(if kind is :plural { opcodes.by_count } else { opcodes.by_ordinal })
   @out.byte(u8(direct_size))
   var branches = @start_branches(
-    direct_size + categories.size,
+    direct_size + rules.categories.size,
     if searched.is_empty() { header.text_size } else { none },
     is_last and header.ends_sequence,
   )
@@ -215,13 +211,13 @@ fn Emitter.by_count(edit self, name: Size, is_ordinal: Bool, is_last: Bool) -> B
   var keys = Cursor { bytes: @draft.bytes, at: header.keys }, forms = CountForms { direct_size }
   for _ in 0..header.form_count {
     key = keys.count_key()
-    if key is :category(category) and not categories.has(category) {
-      fail :unnamed_category(if is_ordinal { :ordinal } else { :plural }, category)
+    if key is :category(category) and not rules.categories.has(category) {
+      fail :unnamed_category(kind, category)
     }
 
     start = @form(edit branches, is_default: false)
     match key {
-      :category(category) => forms.plural[Int(category)] = table.entry_for(start)
+      :category(category) => forms.by_category[Int(category)] = table.entry_for(start)
       :exactly(count) if 0 <= count < direct_size => forms.exact[count] = table.entry_for(start)
       :exactly(count) =>
         @out.set_exact_form(pairs, searched.partition_point(other => other < count), start)
@@ -229,7 +225,7 @@ fn Emitter.by_count(edit self, name: Size, is_ordinal: Bool, is_last: Bool) -> B
   }
 
   forms.otherwise = @default_form(edit branches)
-  forms.write(edit @out, table, categories, rule_code)
+  forms.write(edit @out, table, rules)
   branches.leaves
 }
 

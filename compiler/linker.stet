@@ -97,13 +97,13 @@ fn Linker.add_symbols(edit self) -> Map<Section, List<u64>> {
   tables[:term_names] = add_names(edit @writer, symbols.term_names)
   tables[:case_names] = add_names(edit @writer, symbols.case_names)
   tables[:gender_names] = add_names(edit @writer, symbols.gender_names)
-  tables[:plural_rules] = symbols.languages.map(language => @writer.add(language.plural_code))
+  tables[:plural_rules] = symbols.languages.map(language => @writer.add(language.plurals.code))
   tables[:styles] = symbols.languages.map(language => {
     if language.style is some(style) { @writer.add(style.compile()) } else { 0 }
   })
 
   tables[:ordinal_rules] = symbols.languages.map(language => {
-    if language.ordinal_categories == [:other] { 0 } else { @writer.add(language.ordinal_code) }
+    if language.ordinals.categories == [:other] { 0 } else { @writer.add(language.ordinals.code) }
   })
 
   tables[:dotted_i] = symbols.languages.map(language => u64(Int(language.has_dotted_i)))

@@ -2,14 +2,12 @@
 
 import ../block/number_styles { max_glyph_size }
 import ../block/opcodes { max_term_depth }
-import ../block/plural_rules { Category }
+import ../block/category_rules { Category, RuleKind }
 
 // The compiler takes some stack for each, and JavaScript and Wasm can run out before 1,000.
 pub const max_choice_depth = 256
 
 pub type NameKind = language | message | term | case | gender | parameter | form
-
-pub type RuleKind = plural | ordinal
 
 pub table StylePart | words: Str {
   minus             | "the minus sign"

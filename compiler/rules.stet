@@ -1,8 +1,8 @@
 // Checks the numbers in a language's plural or ordinal rules, which may be any that a file held.
 
-import ../block/plural_rules { Condition, Modulus, Rule }
+import ../block/category_rules { Condition, Modulus, Rule, RuleKind }
 import ../source
-import ./mistakes { Problem, RuleKind }
+import ./mistakes { Problem }
 
 pub fn check(kind: RuleKind, given: [source.Rule]) -> List<Rule> fails Problem {
   claim never panics

@@ -1,8 +1,8 @@
 // Gives each name in a Source its id, and works out which translations each language uses.
 
 import ../block/number_styles { Style }
-import ../block/plural_rules { Rule }
-import ../source { Category, Language, ParameterKind, Source }
+import ../block/category_rules { CompiledRules, RuleKind }
+import ../source { Language, ParameterKind, Source }
 import ./drafts { Drafts, each_draft }
 import ./mistakes { Earliest, Mistake, NameKind, Problem }
 import ./rules
@@ -48,15 +48,17 @@ pub data Grammar {
   name: Text,
   // The ids of the languages to look in, starting with its own.
   chain: List<Size>,
-  plural_code: List<u8>,
-  ordinal_code: List<u8>,
+  plurals: CompiledRules,
+  ordinals: CompiledRules,
   // Each of these is in the order of its slots.
-  categories: List<Category>,
-  ordinal_categories: List<Category>,
   cases: List<Feature>,
   genders: List<Feature>,
   style: Style?,
   has_dotted_i: Bool,
+}
+
+pub fn Grammar.rules(self, kind: RuleKind) -> read CompiledRules {
+  if kind is :plural { @plurals } else { @ordinals }
 }
 
 // Each list is indexed by id, apart from `meanings`, which is by a name's number.
@@ -83,14 +85,13 @@ pub fn Symbols.new(source: Source) -> Symbols fails Mistake | Problem {
   gender_names = Names.merging(:gender, source.languages.flat_map(language => language.genders))
   sorted = source.languages.sorted_by(language => language.name)
   languages = sorted.map(language => {
-    (plurals, ordinals) = rules_of(language)
+    plurals = rules_of(language, :plural)
+    ordinals = rules_of(language, :ordinal)
     Grammar {
       name: language.name,
       chain: fallback_chain(language_names.id(language.name), sorted, language_names),
-      plural_code: plural_rules.compile(plurals),
-      ordinal_code: plural_rules.compile(ordinals),
-      categories: plural_rules.categories(plurals),
-      ordinal_categories: plural_rules.categories(ordinals),
+      plurals,
+      ordinals,
       cases: language.cases.map(name => Feature {
         name: numbers.get(name),
         id: case_names.id(name),
@@ -214,11 +215,13 @@ fn check_lists(source: Source) fails Mistake {
   }
 }
 
-// Returns its plural rules and its ordinal rules.
-fn rules_of(language: Language) -> (List<Rule>, List<Rule>) fails Mistake {
-  (rules.check(:plural, language.plurals), rules.check(:ordinal, language.ordinals)) catch problem {
+fn rules_of(language: Language, kind: RuleKind) -> CompiledRules fails Mistake {
+  given = if kind is :plural { language.plurals[..] } else { language.ordinals[..] }
+  checked = rules.check(kind, given) catch problem {
     fail Mistake { language: language.name, problem }
   }
+
+  CompiledRules.of(checked)
 }
 
 fn style_of(language: Language) -> Style? fails Mistake {

@@ -29,9 +29,9 @@ spec fn Decliner.agrees(
   tallies: [u8],
 ) -> Bool {
   0 < first_step <= declined.size and every row in 0..rows {
-    every column in 0..@grammar.categories.size {
+    every column in 0..@grammar.plurals.categories.size {
       cell = Cell { row, column }
-      terms = byte_in(tallies, row * @grammar.categories.size + column)
+      terms = byte_in(tallies, row * @grammar.plurals.categories.size + column)
       @routine_says(routine, first_step, cell)
         == Said { ..table_says(declined[first_step - 1..], cell), terms }
     }
@@ -96,7 +96,7 @@ spec fn Decliner.cell_for(self, outer: Cell, inflection: Size) -> Cell? {
   case = @grammar.cases.find_where(feature => feature.id + 1 == inflection / 2)
   Cell {
     row: if case is some(position) { opcodes.first_declared_slot + position } else { outer.row },
-    column: if inflection % 2 == 1 { outer.column } else { try @grammar.plural_code.get(1) },
+    column: if inflection % 2 == 1 { outer.column } else { try @grammar.plurals.code.get(1) },
   }
 }
 

@@ -28,9 +28,9 @@ type Machine {
   // A term that was asked for with a capital is running, and has written nothing yet.
   wants_capital: Bool = false,
   // Only a call that meets long rules spends time on setting this up.
-  memory: Memory? = none,
+  category_cache: CategoryCache? = none,
 }
-  claim if @memory is some(memory) { memory.is_true_of(@catalog) }
+  claim if @category_cache is some(cache) { cache.is_true_of(@catalog) }
 
 // `language` is the one that it's written in, which decides what its jump tables' slots mean.
 // `start` is where its shape is, and `gender` is a feature operand.
@@ -200,8 +200,8 @@ inline fn Machine.run(
 
     // A choice gives a slot, and every other step goes straight on to the next.
     slot = match code.byte() {
-      opcodes.by_count => @count_slot(edit code, language, is_ordinal: false, count)
-      opcodes.by_ordinal => @count_slot(edit code, language, is_ordinal: true, count)
+      opcodes.by_count => @count_slot(edit code, language, :plural, count)
+      opcodes.by_ordinal => @count_slot(edit code, language, :ordinal, count)
       opcodes.by_case => language.case_slots.get(case) else fail Damaged {}
       opcodes.by_gender => {
         gender = @gender(bytes, code.operand(), language)
@@ -428,7 +428,7 @@ inline fn Machine.write_term(
       edit buffer,
     )
   } else {
-    column = @category_slot(term.language, is_ordinal: false, term_count)
+    column = @category_slot(term.language, :plural, term_count)
     if term.language.tally_distances.get(id) is some(distance) and distance != 0 {
       @count_terms(tally(bytes, term, distance, column, term_case))
     }
@@ -462,27 +462,27 @@ inline fn Machine.count_slot(
   edit self,
   edit code: Code,
   language: Language,
-  is_ordinal: Bool,
+  kind: RuleKind,
   count: Number,
 ) -> Int {
-  spec expected = count_slot_at((old code).bytes, (old code).at, language.rules(is_ordinal), count)
+  spec expected = count_slot_at((old code).bytes, (old code).at, language.rules(kind), count)
   proved require @catalog.has(language), code.is_inside_step()
   claim code.bytes == (old code).bytes and code.at == (old code).at + 1
   claim if succeeds { expected == result and 0 <= result < 512 }
   claim every output: Output {
-    asked = (old self).reading(output).ask(language, is_ordinal, count)
+    asked = (old self).reading(output).ask(language, kind, count)
     if succeeds { @reading(output) == asked } else { expected is none or not asked.is_writable() }
   }
 
   direct = code.byte()
   if count.places == 0 and 0 <= count.units < direct { return count.units }
-  slot = direct + @category_slot(language, is_ordinal, count)
+  slot = direct + @category_slot(language, kind, count)
   if count.places == 0 { return slot }
-  exact_slot(code, direct, language.rules(is_ordinal), count) else slot
+  exact_slot(code, direct, language.rules(kind), count) else slot
 }
 
 // Returns the slot of a decimal's value, if that has an exact form.
-fn exact_slot(take choice: Code, direct: u8, rules: Plurals, number: Number) -> Int? fails Damaged {
+fn exact_slot(take choice: Code, direct: u8, rules: RuleSet, number: Number) -> Int? fails Damaged {
   require choice.at < choice.bytes.size
 
   if number.as_count() is some(count) and 0 <= count < direct {

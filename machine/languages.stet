@@ -6,7 +6,7 @@ import ../block/layout { Block, Section }
 import ../block/number_styles { Style }
 import ../block/opcodes
 import ../block/packed { Damaged, Reader, Table }
-import ../block/plural_rules { Plurals }
+import ../block/category_rules { RuleKind, RuleSet }
 
 // A block can't have more features than it has bytes.
 pub type Slot = Int where 0 <= it <= 1 << 48
@@ -22,14 +22,14 @@ pub data Language {
   case_slots: List<Slot>,
   gender_slots: List<Slot>,
   // Languages with the same rules share them.
-  plurals: Frozen<Plurals>,
-  ordinals: Frozen<Plurals>,
+  plurals: Frozen<RuleSet>,
+  ordinals: Frozen<RuleSet>,
   style: Frozen<Style>?,
   has_dotted_i: Bool,
 }
 
-pub inline fn Language.rules(self, is_ordinal: Bool) -> read Plurals {
-  if is_ordinal { @ordinals } else { @plurals }
+pub inline fn Language.rules(self, kind: RuleKind) -> read RuleSet {
+  if kind is :plural { @plurals } else { @ordinals }
 }
 
 // Rules beyond this many bytes get no table for large counts, which only makes those slower. Real
@@ -42,7 +42,7 @@ pub fn read_all(block: Block) -> List<Language> fails Damaged {
 
   // These are apart, so that ordinal rules never cost plural rules their tables.
   var plural_sets = RuleSets {}, ordinal_sets = RuleSets {}
-  ordinal_sets.known[0] = Frozen.of(Plurals.empty())
+  ordinal_sets.known[0] = Frozen.of(RuleSet.empty())
   List.filled_by(block.count(:language_names), id => Language {
     id,
     messages: block.row(:message_code, id, :message_names),
@@ -67,20 +67,20 @@ fn style(block: Block, language: Size) -> Frozen<Style>? fails Damaged {
   if at == 0 { none } else { Frozen.of(Style.read(Reader { bytes: block.bytes, at })) }
 }
 
-// The plural rules that have been read so far, by their positions, and their size in all.
-type RuleSets { known: Map<Size, Frozen<Plurals>> = Map(), size: Size = 0 }
+// The rules of one kind that have been read so far, by their positions, and their size in all.
+type RuleSets { known: Map<Size, Frozen<RuleSet>> = Map(), size: Size = 0 }
 
-fn RuleSets.find(edit self, bytes: [u8], start: Size) -> Frozen<Plurals> fails Damaged {
+fn RuleSets.find(edit self, bytes: [u8], start: Size) -> Frozen<RuleSet> fails Damaged {
   if @known.get(start) is some(known) { return known }
   var code = Reader { bytes, at: start }
-  var plurals = Plurals.read(edit code)
+  var rules = RuleSet.read(edit code)
 
   // Only rules that overlap can add up to more than the block, and the compiler never writes those.
   size = @size + (code.at - start)
   if size > bytes.size { fail Damaged {} }
   @size = size
-  if size <= max_tabulated_size { plurals.tabulate() }
-  shared = Frozen.of(plurals)
+  if size <= max_tabulated_size { rules.tabulate() }
+  shared = Frozen.of(rules)
   @known[start] = shared
   shared
 }

@@ -20,7 +20,7 @@ test "rules get a table for large counts only until they add up to 64 KB" {
   for language in read_all(block) {
     start = block.item(:plural_rules, language.id)
     var code = Reader { bytes: block.bytes, at: start }
-    has_table = language.plurals != Frozen.of(Plurals.read(edit code))
+    has_table = language.plurals != Frozen.of(RuleSet.read(edit code))
     size += code.at - start
     expect has_table == (size <= 65_536)
   }

@@ -12,7 +12,7 @@ spec data Reading {
   terms: Int = 0,
   steps: Int = 0,
   // What long rules have been asked, and would take no steps to be asked again.
-  remembered: List<Question> = [],
+  remembered: List<CategoryQuery> = [],
   // The ids of the first term that was borrowed, and of its language.
   borrowed: (Size, Size)? = none,
   default_plural: Bool = false,
@@ -46,11 +46,11 @@ spec fn Reading.count(self, terms: Int) -> Reading { Reading { ..self, terms: @t
 spec fn Reading.step(self) -> Reading { Reading { ..self, steps: @steps + 1 } }
 
 // Counts the steps that it takes to find a number's category.
-spec fn Reading.ask(self, language: Language, is_ordinal: Bool, number: Number) -> Reading {
-  steps = language.rules(is_ordinal).steps_for(number)
-  question = Question { language: language.id, is_ordinal, number }
-  if steps == 0 or @remembered.has(question) { return self }
-  remembered = @remembered[..min(@remembered.size, 63)] + [question]
+spec fn Reading.ask(self, language: Language, kind: RuleKind, number: Number) -> Reading {
+  steps = language.rules(kind).steps_for(number)
+  query = CategoryQuery { language: language.id, kind, number }
+  if steps == 0 or @remembered.has(query) { return self }
+  remembered = @remembered[..min(@remembered.size, 63)] + [query]
   Reading { ..self, steps: @steps + steps, remembered }
 }
 
@@ -207,10 +207,10 @@ spec fn Call.instruction(self, opcode: u8, frame: Frame, reading: Reading) -> (F
     opcodes.by_exact_count =>
       (Frame { ..frame, at: try exact_form_at(bytes, frame.at, frame.count) }, reading)
     opcodes.by_count | opcodes.by_ordinal => {
-      is_ordinal = opcode == opcodes.by_ordinal
-      rules = if is_ordinal { language.ordinals } else { language.plurals }
+      kind: RuleKind = if opcode == opcodes.by_ordinal { :ordinal } else { :plural }
+      rules = if kind is :ordinal { language.ordinals } else { language.plurals }
       slot = try count_slot_at(bytes, frame.at, rules, frame.count)
-      asked = reading.ask(language, is_ordinal, frame.count)
+      asked = reading.ask(language, kind, frame.count)
       follow(frame, try choice_at(bytes, frame.at + 1, slot), language, asked)
     }
     opcodes.by_case => follow(
@@ -264,7 +264,7 @@ spec fn Call.write_term(self, frame: Frame, reading: Reading) -> (Frame, Reading
     column = language.plurals.plain_slot(inner.count)
     declined = try declined_at(bytes, term.shape, row, column)
     distance = language.tally_distances.get(term.id) else 0
-    counted = noted.ask(language, is_ordinal: false, inner.count)
+    counted = noted.ask(language, :plural, inner.count)
       .count(try tally_at(bytes, term.shape, distance, row, column))
     return (Frame { ..frame, at }, counted.write_declined(declined, language).mark(declined.entry))
   }
@@ -362,7 +362,7 @@ spec fn entry_at(bytes: [u8], choice: Int, slot: Int) -> u64? {
 }
 
 // `at` is where the instruction's operands are.
-spec fn count_slot_at(bytes: [u8], at: Int, rules: Plurals, number: Number) -> Int? {
+spec fn count_slot_at(bytes: [u8], at: Int, rules: RuleSet, number: Number) -> Int? {
   opaque
 
   size = Int(byte_at(bytes, at))

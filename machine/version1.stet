@@ -130,7 +130,7 @@ inline fn Machine.skip_by_count(
   slot = if exact_counts.find(code.bytes, leb128.zigzag(count)) is some(index) {
     jumps.size - exact_counts.size + index
   } else {
-    @category_slot(language, is_ordinal: false, Number(count))
+    @category_slot(language, :plural, Number(count))
   }
 
   distance = jumps.get(code.bytes, slot)

@@ -5,7 +5,7 @@ import parley { Catalog }
 import unix { Process }
 import ../block/layout { Section, Writer }
 import ../block/number_styles { plain_style }
-import ../block/plural_rules { Condition, Rule }
+import ../block/category_rules { Condition, Rule }
 
 // Each takes under a tenth of this, and one whose cost grew with the square of its size would take
 // minutes.
@@ -44,7 +44,7 @@ fn slow_rules(count: Size, seed: Size = 0) -> List<u8> {
     is_negated: false,
   })
 
-  plural_rules.compile(List.filled(count, Rule { category: :one, conditions }))
+  category_rules.compile(List.filled(count, Rule { category: :one, conditions }))
 }
 
 fn sharing_rules(language_count: Size, code: [u8], case_count: Size = 0) -> List<u8> {

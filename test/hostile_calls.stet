@@ -9,7 +9,7 @@ import parley/source {
 import unix { Process }
 import ../block/layout { Section, Writer }
 import ../block/packed
-import ../block/plural_rules
+import ../block/category_rules
 
 // Each takes about a tenth of this at most.
 const max_cpu_time = 1s
@@ -87,14 +87,14 @@ fn forgetful(rule_size: Size, parameter_count: Size) -> List<u8> {
 
 // Its message gives its count to a term so many times. The term is one instruction, repeated.
 fn version1(rule_size: Size, instruction: [u8], repeats: Size, times: Size) -> List<u8> {
-  never_holds = plural_rules.Condition { modulus: 1_000_003, low: 0, high: 0, is_negated: false }
-  rules = List.filled(rule_size, plural_rules.Rule { category: :one, conditions: [never_holds] })
+  never_holds = category_rules.Condition { modulus: 1_000_003, low: 0, high: 0, is_negated: false }
+  rules = List.filled(rule_size, category_rules.Rule { category: :one, conditions: [never_holds] })
   write_term: List<u8> = [5, 0, 2, 0]
   var writer = Writer(version: 1), tables = Map.of(Section.all, section => (section, List<u64>()))
   tables[:language_names] = [writer.add_string("common")]
   tables[:message_names] = [writer.add_string("all")]
   tables[:term_names] = [writer.add_string("inner")]
-  tables[:plural_rules] = [writer.add(plural_rules.compile(rules))]
+  tables[:plural_rules] = [writer.add(category_rules.compile(rules))]
   tables[:signatures] = [writer.add_string([0])]
   tables[:message_code] = [writer.add(concat([[0], write_term.repeat(times), [0]]))]
   tables[:term_code] = [writer.add(concat([[0, 0], instruction.repeat(repeats), [0]]))]

@@ -2,7 +2,8 @@
 
 import random
 import parley/source {
-  Part, Rule, Source, by_count, by_ordinal, count_in, exactly, item, plural, rule, show, text,
+  Part, Rule, RuleKind, Source, by_count, by_ordinal, count_in, exactly, item, plural, rule, show,
+  text,
 }
 import ./games { Language, Variety }
 import ./helpers { common_plurals, load, mistake_in, say }
@@ -74,12 +75,12 @@ test "a rule names its category even if no number meets it" {
 fn unnamed_in(parts: [Part], language: Language) -> List<Text> {
   parts.flat_map(part => match part {
     :by_count(_, choice) | :by_ordinal(_, choice) => {
-      is_ordinal = part is :by_ordinal(_, _)
-      rules = if is_ordinal { "ordinal rules" } else { "plural rules" }
+      kind: RuleKind = if part is :by_ordinal(_, _) { :ordinal } else { :plural }
       own = choice.forms.filter_map(form => {
         :category(category) = form.key else return none
-        if language.categories(is_ordinal).has(category) { return none }
-        "there's a form for \"{category.name}\", which none of this language's {rules} names"
+        if language.categories(kind).has(category) { return none }
+        "there's a form for \"{category.name}\", "
+          + "which none of this language's {kind.name} rules names"
       })
 
       own + unnamed_in(choice.forms.flat_map(form => form.parts) + choice.otherwise, language)

@@ -3,7 +3,7 @@
 import random { Rng }
 import parley/source {
   Category, Choice, Condition, CountKey, Form, Grouping, Modulus, NumberStyle, ParameterKind, Part,
-  Rule, Source,
+  Rule, RuleKind, Source,
 }
 
 pub data Language {
@@ -35,8 +35,8 @@ pub fn Game.language(self, name: Str) -> read Language {
 }
 
 // Returns those that a choice by count, or by ordinal, may have forms for.
-pub fn Language.categories(self, is_ordinal: Bool = false) -> List<Category> {
-  rules = if is_ordinal { @ordinals } else { @plurals }
+pub fn Language.categories(self, kind: RuleKind) -> List<Category> {
+  rules = if kind is :ordinal { @ordinals } else { @plurals }
   Category.all.filter(category => category is :other or rules.any(one => one.category == category))
 }
 
@@ -290,12 +290,12 @@ fn Translator.part(self, edit rng: Rng, depth: Int) -> Part? {
       keys = exact + Category.all.map(category => CountKey.category(category))
       count = pick(edit rng, counts)
       var choice = @choice(edit rng, keys, depth)
-      is_ordinal = @variety.has_numbers() and rng.below(3) == 0
+      kind: RuleKind = if @variety.has_numbers() and rng.below(3) == 0 { :ordinal } else { :plural }
 
       // These are drawn and then dropped, since the saved blocks were compiled with them.
-      named = @language.categories(is_ordinal)
+      named = @language.categories(kind)
       choice.forms.retain(form => not (form.key is :category(category) and not named.has(category)))
-      if is_ordinal { Part.by_ordinal(count, choice) } else { Part.by_count(count, choice) }
+      if kind is :ordinal { Part.by_ordinal(count, choice) } else { Part.by_count(count, choice) }
     }
     7 => Part.by_gender(
       :term(try maybe(edit rng, @terms)),

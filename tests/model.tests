@@ -423,7 +423,7 @@ fn long_detour(language: Language, count: Str) -> Part {
   unused = source.exactly(-7777, [source.text("x".repeat(9000))])
   source.by_count(
     count,
-    [unused].list() + language.categories().map(one => source.plural(one, [])),
+    [unused].list() + language.categories(:plural).map(one => source.plural(one, [])),
     [],
   )
 }

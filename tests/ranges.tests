@@ -3,8 +3,8 @@
 import parley { Catalog }
 import random { Rng }
 import parley/source {
-  Condition, Source, by_count, count_in, count_not_in, fraction_in, fraction_not_in, places_in,
-  places_not_in, plural, rule, text,
+  Condition, RuleKind, Source, by_count, count_in, count_not_in, fraction_in, fraction_not_in,
+  places_in, places_not_in, plural, rule, text,
 }
 import ./helpers { load, mistake_in, say }
 
@@ -19,11 +19,11 @@ fn each_condition(low: Int, high: Int, modulo: Int? = none) -> Condition {
   }
 }
 
-fn with_condition(kind: Str, condition: Condition) -> Source {
+fn with_condition(kind: RuleKind, condition: Condition) -> Source {
   rules = [rule(:one, [count_in(1, 1)]), rule(:many, [count_in(0, 9), condition])].list()
   var texts = Source()
   texts.add_language("British", fallback: "English")
-  if kind == "plural" {
+  if kind is :plural {
     texts.add_language("English", rules)
   } else {
     texts.add_language("English", ordinals: rules)
@@ -33,7 +33,7 @@ fn with_condition(kind: Str, condition: Condition) -> Source {
 }
 
 test "a bad range or divisor is a mistake that names its language" {
-  kind = each("plural", "ordinal")
+  (kind, word) = each((RuleKind.plural, "plural"), (RuleKind.ordinal, "ordinal"))
   (low, high, modulo, problem) = each<(Int, Int, Int?, Text)>(
     (4, 2, none, "the range 4 to 2, whose low end is above its high one"),
     (-1, 3, none, "a range that ends at -1, which isn't 0 to 2^56"),
@@ -41,11 +41,11 @@ test "a bad range or divisor is a mistake that names its language" {
     (1, 1, 0, "the divisor 0, which isn't 1 to 2^56"),
   )
   expect mistake_in(with_condition(kind, each_condition(low, high, modulo)))
-    == "English: one of its {kind} rules has {problem}"
+    == "English: one of its {word} rules has {problem}"
 }
 
 test "a range may end at 2^56" {
-  texts = with_condition(each("plural", "ordinal"), each_condition(5, 1 << 56))
+  texts = with_condition(each(RuleKind.all), each_condition(5, 1 << 56))
   expect mistake_in(texts) == "no mistake"
 }
 
@@ -76,7 +76,7 @@ test "a condition takes any numbers, and compiles just when they're within the l
   (low, high) = (any_number(edit rng, drawn[0]), any_number(edit rng, drawn[1]))
   modulo = if rng.below(2) == 0 { some(any_number(edit rng, drawn[2])) } else { none }
   is_good = 0 <= low <= high <= 1 << 56 and 1 <= (modulo else 1) <= 1 << 56
-  texts = with_condition(each("plural", "ordinal"), each_condition(low, high, modulo))
+  texts = with_condition(each(RuleKind.all), each_condition(low, high, modulo))
   block = texts.compile() catch mistake {
     expect not is_good and mistake.language == "English"
     return

@@ -126,7 +126,7 @@ proof fn table_agrees(
   endings: [Said],
   tallies: [u8],
 ) {
-  spec columns = decliner.grammar.categories.size
+  spec columns = decliner.grammar.plurals.categories.size
   spec steps = first_step + 1 + byte_in(routine, first_step)
   spec table = first_step + 1 + byte_in(out, first_step)
 

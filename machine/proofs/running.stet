@@ -11,7 +11,7 @@ spec fn Machine.reading(self, output: Output) -> Reading {
     said: output.given,
     terms: max_terms - @terms_left,
     steps: max_steps - @steps_left,
-    remembered: if @memory is some(memory) { memory.questions[..memory.size] } else { [] },
+    remembered: if @category_cache is some(cache) { cache.queries[..cache.size] } else { [] },
     borrowed: @borrowed,
     wants_capital: @wants_capital,
   }.mark(@marks)

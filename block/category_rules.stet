@@ -12,7 +12,14 @@ must only panic explicitly
 import ./numbers { Number }
 import ./packed { Damaged, Reader, put_number }
 
+// A language has a set of rules of each kind, and they work alike.
+pub type RuleKind = plural | ordinal
+
 const small_count_limit = 256
+
+inline fn is_small_count(number: Number) -> Bool {
+  number.places == 0 and 0 <= number.units < small_count_limit
+}
 
 pub type Category = zero | one | two | few | many | other
 
@@ -128,6 +135,16 @@ pub fn compile(rules: [Rule]) -> List<u8> {
   code
 }
 
+// What the compiler needs of a language's rules of one kind. `categories` is in the order of the
+// slots.
+pub data CompiledRules { code: List<u8>, categories: List<Category> }
+
+pub fn CompiledRules.of(rules: [Rule]) -> CompiledRules {
+  CompiledRules { code: compile(rules), categories: categories(rules) }
+}
+
+pub inline fn CompiledRules.slot_of(self, small_count: u8) -> u8 { @code[small_count] }
+
 fn read_clauses(edit code: Reader) -> List<Clause> fails Damaged {
   List.filled_by(code.item_count(least_size: 2), _ => {
     slot = code.number()
@@ -145,8 +162,8 @@ fn read_clauses(edit code: Reader) -> List<Clause> fails Damaged {
   })
 }
 
-// A language's rules, ready to run.
-pub type Plurals {
+// A language's rules of one kind, ready to run.
+pub type RuleSet {
   clauses: List<Clause>,
   small_slots: [u8; small_count_limit],
   // How many of the machine's steps it takes to go through them.
@@ -162,7 +179,7 @@ pub type Plurals {
   }
 
 // A number's slot, found without the table for large ones.
-pub spec fn Plurals.plain_slot(self, number: Number) -> Int {
+pub spec fn RuleSet.plain_slot(self, number: Number) -> Int {
   claim 0 <= result < 256
 
   is_small = number.places == 0 and 0 <= number.units < small_count_limit
@@ -175,10 +192,10 @@ const undecided: u8 = 255
 type Period = Int where 1 <= it <= max_period
 
 // With no rules, every number is `other`.
-pub fn Plurals.empty() -> Plurals { Plurals { clauses: [], small_slots: [0; small_count_limit] } }
+pub fn RuleSet.empty() -> RuleSet { RuleSet { clauses: [], small_slots: [0; small_count_limit] } }
 
 // Leaves `code` after the rules.
-pub fn Plurals.read(edit code: Reader) -> Plurals fails Damaged {
+pub fn RuleSet.read(edit code: Reader) -> RuleSet fails Damaged {
   var small_slots = [u8(0); small_count_limit]
   small_slots.copy_from(code.slice(small_count_limit))
   clauses = read_clauses(edit code)
@@ -187,19 +204,19 @@ pub fn Plurals.read(edit code: Reader) -> Plurals fails Damaged {
     size = Size.of(size + clause.conditions.size) else fail Damaged {}
   }
 
-  Plurals { clauses, small_slots, steps: size / size_per_step }
+  RuleSet { clauses, small_slots, steps: size / size_per_step }
 }
 
 // Testing this many rules and conditions takes about as long as the machine's slowest step.
 const size_per_step = 32
 
 // A small count's slot is in the block, and takes none.
-pub inline fn Plurals.steps_for(self, number: Number) -> Size {
-  if number.places == 0 and 0 <= number.units < small_count_limit { 0 } else { @steps }
+pub inline fn RuleSet.steps_for(self, number: Number) -> Size {
+  if is_small_count(number) { 0 } else { @steps }
 }
 
 // Makes large counts quicker, by going through the rules up to `max_period` times now.
-pub fn Plurals.tabulate(edit self) {
+pub fn RuleSet.tabulate(edit self) {
   claim every number: Number { @plain_slot(number) == (old self).plain_slot(number) }
 
   period = period_of(@clauses)
@@ -213,15 +230,13 @@ pub fn Plurals.tabulate(edit self) {
 }
 
 // A negative number goes with its positive.
-pub inline fn Plurals.slot_of(self, number: Number) -> Size {
+pub inline fn RuleSet.slot_of(self, number: Number) -> Size {
   claim result == @plain_slot(number)
 
-  if number.places == 0 {
-    if 0 <= number.units < small_count_limit { return @small_slots[number.units] }
-    if u32.of(number.units) is some(large) {
-      slot = @large_slots[large % u32(@period)]
-      if slot != undecided { return slot }
-    }
+  if is_small_count(number) { return @small_slots[number.units] }
+  if number.places == 0 and u32.of(number.units) is some(large) {
+    slot = @large_slots[large % u32(@period)]
+    if slot != undecided { return slot }
   }
 
   evaluate(@clauses, number)

@@ -1,10 +1,10 @@
 import random
 import ./numbers { Places }
 
-fn loaded(rules: [Rule]) -> Plurals {
+fn loaded(rules: [Rule]) -> RuleSet {
   bytes = compile(rules)
   var code = Reader { bytes, at: 0 }
-  var plurals = Plurals.read(edit code)
+  var plurals = RuleSet.read(edit code)
   expect code.at == bytes.size
   plurals.tabulate()
   plurals
