@@ -13,7 +13,7 @@ import leb128
 import ./block/layout { Block, Section, reach }
 import ./block/number_styles { Style, plain_style }
 import ./block/numbers { Number, Places }
-import ./block/opcodes { ParameterKind }
+import ./block/opcodes { Inflection, Noun, ParameterKind }
 import ./block/packed { Damaged, Reader, Table }
 import ./block/category_rules { RuleKind, RuleSet }
 import ./machine/capitals { capitalized }
@@ -62,10 +62,7 @@ pub fn Catalog.message(self, name: Str) -> MessageId fails LookupError {
 
   id = @find(:message_names, name)
   kinds = @block.string(:signatures, id.index) catch _ { fail :damaged }
-  MessageId {
-    id,
-    signature: if @block.version == 1 { long_signature } else { signature_of(kinds) },
-  }
+  MessageId { id, signature: if @block.version == 1 { no_signature } else { signature_of(kinds) } }
 }
 
 // The id is as this catalog would give it, and not just one with the same checksum.

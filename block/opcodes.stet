@@ -96,6 +96,12 @@ pub const has_steps: u8 = 255
 // a byte for each cell of its table, which says how many other terms that cell writes.
 pub const has_one_row: u8 = 0
 
+// Returns which of a declined term's tallies is for this cell.
+pub inline fn tally_index(shape: u8, row: Size, column: Size) -> Int {
+  cells_in_row = shape / 2
+  row * cells_in_row + column
+}
+
 // A *feature* operand is a case's or a gender's id plus 1, or else this. Ids are the same in every
 // language, so borrowed text understands a case or a gender of the same name.
 pub const no_feature = 0
@@ -107,11 +113,31 @@ pub const first_declared_slot = 2
 
 // An *inflection* operand has the case, or `no_feature` to pass on this routine's. Its lowest bit
 // says whether the term is given the count, or else 1.
-pub fn inflection(case: Size, has_count: Bool) -> Int { 2 * case + Int(has_count) }
+pub data Inflection { case: Size, has_count: Bool }
 
-// A *noun* operand is a term or an argument, told apart by its lowest bit.
-pub fn term_noun(id: Size) -> Int { 2 * id }
-pub fn argument_noun(index: Size) -> Int { 2 * index + 1 }
+pub fn Inflection.pack(self) -> Int { 2 * @case + Int(@has_count) }
+
+pub inline fn Inflection.unpack(operand: Size) -> Inflection {
+  claim result.pack() == operand
+
+  Inflection { case: operand / 2, has_count: operand % 2 == 1 }
+}
+
+// A *noun* operand is a term's id or an argument's index, told apart by its lowest bit.
+pub type Noun = term(Size) | argument(Size)
+
+pub fn Noun.pack(self) -> Int {
+  match self {
+    :term(id) => 2 * id
+    :argument(index) => 2 * index + 1
+  }
+}
+
+pub inline fn Noun.unpack(operand: Size) -> Noun {
+  claim result.pack() == operand
+
+  if operand % 2 == 0 { :term(operand / 2) } else { :argument(operand / 2) }
+}
 
 // Each running term takes a frame of the caller's stack, which this limit keeps small.
 pub const max_term_depth = 64

@@ -4,7 +4,7 @@
 
 part term_reading, proofs/endings
 
-import ../block/opcodes { mark_bits, max_text_size }
+import ../block/opcodes { Inflection, Noun, mark_bits, max_text_size }
 import ./symbols { Grammar }
 
 // The table repeats what the steps share, so it's only used if it's at most this many times the
@@ -190,7 +190,7 @@ inline fn Decliner.run(
       }
       opcodes.write_term => {
         inner = try @inner_term(code, edit at)
-        inner_cell = @inner_cell(cell, read_operand(code, edit at))
+        inner_cell = @inner_cell(cell, Inflection.unpack(read_operand(code, edit at)))
         marks |= write_declined(edit out, @code_of(inner), inner_cell)
         terms = try u8.of(Int(terms) + 1 + @tally(inner, inner_cell))
         replaced_size = max(replaced_size, code.size + inner.size)
@@ -209,23 +209,24 @@ inline fn Decliner.run(
   }
 }
 
-// Reads a noun operand, which in a term is always a term's id.
+// Reads a noun operand, and returns its term if that has been declined.
 fn Decliner.inner_term(self, code: [u8], edit at: Size) -> Declined? {
-  @declined[read_operand(code, edit at) / 2]
+  :term(id) = Noun.unpack(read_operand(code, edit at)) else panic("a term has no items")
+  @declined[id]
 }
 
 fn Decliner.code_of(self, term: Declined) -> [u8] { @pool[term.start..term.start + term.size] }
 
 fn Decliner.tally(self, term: Declined, cell: Cell) -> u8 {
   if not term.has_tallies { return 0 }
-  @pool[term.start + term.size + cell.row * (@pool[term.start] / 2) + cell.column]
+  @pool[term.start + term.size + opcodes.tally_index(@pool[term.start], cell.row, cell.column)]
 }
 
-fn Decliner.inner_cell(self, outer: Cell, inflection: Size) -> Cell {
-  case = @grammar.cases.find_where(feature => feature.id + 1 == inflection / 2)
+fn Decliner.inner_cell(self, outer: Cell, inflection: Inflection) -> Cell {
+  case = @grammar.cases.find_where(feature => feature.id + 1 == inflection.case)
   Cell {
     row: if case is some(position) { opcodes.first_declared_slot + position } else { outer.row },
-    column: if inflection % 2 == 1 { outer.column } else { @grammar.plurals.slot_of(1) },
+    column: if inflection.has_count { outer.column } else { @grammar.plurals.slot_of(1) },
   }
 }
 

@@ -1,6 +1,6 @@
 // Compiles one translation to a routine.
 
-import ../block/opcodes
+import ../block/opcodes { Inflection, Noun }
 import ../source { Category, ParameterKind, RuleKind }
 import ./assembler { Assembler }
 import ./count_forms { CountForms, DirectSize, direct_count_limit }
@@ -100,8 +100,8 @@ fn Emitter.show(edit self, name: Size) fails Problem {
     }
     :text | :person => @out.instruction(opcodes.write_string, [index])
     :item => {
-      asked = opcodes.inflection(opcodes.no_feature, has_count: false)
-      @out.instruction(opcodes.write_term, [opcodes.argument_noun(index), asked])
+      asked = Inflection { case: opcodes.no_feature, has_count: false }
+      @out.instruction(opcodes.write_term, [Noun.argument(index).pack(), asked.pack()])
     }
   }
 }
@@ -116,9 +116,9 @@ fn Emitter.write_term(edit self, noun: Size, count: Size?, case: Size?, has_capi
   if noun % 2 == 1 and @kind_of(noun / 2) is not :item { fail :not_an_item(@text_of(noun / 2)) }
   if count is some(name) { @use_count(name) }
   if case is none { @asks_case = true }
-  asked = opcodes.inflection(@feature(:case, case, @language.cases), has_count: count is not none)
+  asked = Inflection { case: @feature(:case, case, @language.cases), has_count: count is not none }
   opcode = if has_capital { opcodes.write_capitalized } else { opcodes.write_term }
-  @out.instruction(opcode, [@noun(noun), asked])
+  @out.instruction(opcode, [@noun(noun).pack(), asked.pack()])
 }
 
 // A choice whose forms are being written.
@@ -244,7 +244,7 @@ fn Emitter.by_gender(edit self, noun: Size, is_last: Bool) -> Bool fails Problem
 
   header = @feature_choice(:gender, @language.genders)
   @out.byte(opcodes.by_gender)
-  @out.operand(@noun(noun))
+  @out.operand(@noun(noun).pack())
   @by_feature(:gender, header, @language.genders, is_last)
 }
 
@@ -311,10 +311,10 @@ fn Emitter.use_count(edit self, name: Size) fails Problem {
 }
 
 // Turns a draft's noun into an operand.
-fn Emitter.noun(self, noun: Size) -> Size fails Problem {
-  if noun % 2 == 1 { return opcodes.argument_noun(@index_of(noun / 2)) }
+fn Emitter.noun(self, noun: Size) -> Noun fails Problem {
+  if noun % 2 == 1 { return :argument(@index_of(noun / 2)) }
   (id, _) = @symbols.find_term(@language_id, noun / 2)
-  opcodes.term_noun(id)
+  :term(id)
 }
 
 inline fn Emitter.index_of(self, name: Size) -> Size fails Problem {

@@ -43,12 +43,15 @@ spec fn last_count(arguments: [Argument]) -> Int {
 }
 
 // The kinds of a message's parameters, which its id carries so that a call needn't look them up.
-// It's a 1 and then a digit in base 4 for each, or else `long_signature`, for which each call
-// takes the slow way, if those wouldn't fit, one is a decimal or the block is of version 1.
+// It's a 1 and then a digit in base 4 for each. A message has `no_signature` if those wouldn't fit,
+// or one is a decimal, and its arguments are then checked one at a time.
 type Signature = u64
 
-const max_short_signature_size = 31
-const long_signature: Signature = 0
+// A decimal is left out, so a call that matches a signature is also known to have none.
+const kinds_with_digits: [ParameterKind; 4] = [:count, :text, :item, :person]
+
+const max_signature_size = 31
+const no_signature: Signature = 0
 const empty_signature: Signature = 1
 
 // No message has this one.
@@ -63,7 +66,7 @@ spec fn signature_for(kinds: [u8]) -> Int {
 
 // An id that carries this signature is right for the message.
 spec fn Catalog.signs(self, message: Size, signature: Signature) -> Bool {
-  if signature == long_signature { return true }
+  if signature == no_signature { return true }
   kinds = @block.string(:signatures, message) catch _ { return false }
   @block.version != 1 and signature == signature_for(kinds) and every kind in kinds { kind < 4 }
 }
@@ -73,16 +76,16 @@ fn with_kind(signature: Signature, kind: ParameterKind) -> Signature {
 }
 
 fn signature_of(kinds: [u8]) -> Signature {
-  claim result == long_signature
+  claim result == no_signature
     or (result == signature_for(kinds) and every kind in kinds { kind < 4 })
 
-  if kinds.size > max_short_signature_size { return long_signature }
+  if kinds.size > max_signature_size { return no_signature }
   var signature = empty_signature
   for done, kind in kinds {
     invariant signature == signature_for(kinds[..done]), signature < 2 << (2 * done)
 
-    if kind >= 4 { return long_signature }
-    signature = with_kind(signature, ParameterKind.all[kind])
+    digit = kinds_with_digits.get(kind) else return no_signature
+    signature = with_kind(signature, digit)
   }
 
   signature
@@ -91,13 +94,13 @@ fn signature_of(kinds: [u8]) -> Signature {
 // Returns the arguments' signature, or `wrong_signature` if that doesn't describe them. Sets
 // `count` to the last count among them, if there is one.
 inline fn Catalog.signature_given(self, arguments: [Argument], edit count: Int) -> Signature {
-  claim result != long_signature
+  claim result != no_signature
   claim result == wrong_signature or result == signature_for(arguments.map(kind_of))
   claim result == wrong_signature or every argument in arguments { @allows(argument) }
   claim result == wrong_signature or has_no_decimal(arguments)
   claim result == wrong_signature or old count != 1 or count == last_count(arguments)
 
-  if arguments.size > max_short_signature_size { return wrong_signature }
+  if arguments.size > max_signature_size { return wrong_signature }
   var given = empty_signature
   for done, argument in arguments {
     invariant given == signature_for(arguments[..done].map(kind_of)), given < 2 << (2 * done)

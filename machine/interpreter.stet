@@ -204,7 +204,7 @@ inline fn Machine.run(
       opcodes.by_ordinal => @count_slot(edit code, language, :ordinal, count)
       opcodes.by_case => language.case_slots.get(case) else fail Damaged {}
       opcodes.by_gender => {
-        gender = @gender(bytes, code.operand(), language)
+        gender = @gender(bytes, Noun.unpack(code.operand()), language)
         language.gender_slots.get(gender) else fail Damaged {}
       }
       opcodes.end => return
@@ -409,11 +409,11 @@ inline fn Machine.write_term(
   proof unfold @call().write_term(frame, @reading(output))
   bytes = code.bytes
   @count_terms(1)
-  id = term_id(@arguments, code.operand())
+  id = term_id(@arguments, Noun.unpack(code.operand()))
   term = @find_term(bytes, id, language)
-  inflection = code.operand()
-  term_case = if inflection / 2 == opcodes.no_feature { case } else { inflection / 2 }
-  term_count = if inflection % 2 == 1 { count } else { Number(1) }
+  inflection = Inflection.unpack(code.operand())
+  term_case = if inflection.case == opcodes.no_feature { case } else { inflection.case }
+  term_count = if inflection.has_count { count } else { Number(1) }
   if bytes[term.start] == opcodes.has_steps {
     if depth == 0 { fail Damaged {} }
 
@@ -482,11 +482,16 @@ inline fn Machine.count_slot(
 }
 
 // Returns the slot of a decimal's value, if that has an exact form.
+//
+// A count below `direct` has a slot even if it has no exact form, and then its entry is a copy of
+// its category's. 1.0 can't follow that, as it may not have the category of 1. An exact form's
+// entry is never such a copy, so comparing the two entries tells which it is.
 fn exact_slot(take choice: Code, direct: u8, rules: RuleSet, number: Number) -> Int? fails Damaged {
   require choice.at < choice.bytes.size
 
   if number.as_count() is some(count) and 0 <= count < direct {
-    has_exact_form = choice.entry(count) != choice.entry(direct + rules.slot_of(Number(count)))
+    category_slot = direct + rules.slot_of(Number(count))
+    has_exact_form = choice.entry(count) != choice.entry(category_slot)
     if has_exact_form { return count }
   }
 
@@ -544,7 +549,7 @@ inline fn Machine.choose(
 inline fn tally(bytes: [u8], term: Term, distance: u16, column: Size, case: Size) -> u8
     fails Damaged {
   row = term.language.case_slots.get(case) else fail Damaged {}
-  cell = row * (bytes[term.start] / 2) + column
+  cell = opcodes.tally_index(bytes[term.start], row, column)
   bytes.get(term.start + distance + cell) else fail Damaged {}
 }
 
@@ -605,20 +610,22 @@ inline fn string_at(arguments: [Argument], index: Size) -> Str fails Damaged {
   }
 }
 
-inline fn term_id(arguments: [Argument], noun: Size) -> Size fails Damaged {
-  if noun % 2 == 0 { return noun / 2 }
-  some(:item(item)) = arguments.get(noun / 2) else fail Damaged {}
-  item.id.index
+inline fn term_id(arguments: [Argument], noun: Noun) -> Size fails Damaged {
+  match noun {
+    :term(id) => id
+    :argument(index) if arguments.get(index) is some(:item(item)) => item.id.index
+    :argument(_) => fail Damaged {}
+  }
 }
 
 // Returns a person's gender as a feature operand, or none if the noun isn't a person.
-inline fn person_gender(arguments: [Argument], noun: Size) -> Int? {
-  if noun % 2 == 0 { return none }
-  some(:person(_, gender)) = arguments.get(noun / 2) else return none
+inline fn person_gender(arguments: [Argument], noun: Noun) -> Int? {
+  :argument(index) = noun else return none
+  some(:person(_, gender)) = arguments.get(index) else return none
   if gender is some(known) { known.id.index + 1 } else { opcodes.no_feature }
 }
 
-inline fn Machine.gender(edit self, bytes: [u8], noun: Size, language: Language) -> Int {
+inline fn Machine.gender(edit self, bytes: [u8], noun: Noun, language: Language) -> Int {
   if person_gender(@arguments, noun) is some(gender) { return gender }
   term = @find_term(bytes, term_id(@arguments, noun), language)
   @word_gender(term.gender)

@@ -361,7 +361,9 @@ spec fn entry_at(bytes: [u8], choice: Int, slot: Int) -> u64? {
   }
 }
 
-// `at` is where the instruction's operands are.
+// `at` is where the instruction's operands are. A decimal shares its value's exact form, but
+// perhaps not its category. The value has an exact form just when its entry differs from its
+// category's.
 spec fn count_slot_at(bytes: [u8], at: Int, rules: RuleSet, number: Number) -> Int? {
   opaque
 

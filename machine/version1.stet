@@ -72,7 +72,7 @@ fn Machine.run_version1(
       }
       :call_term => {
         @count_terms(1)
-        term = @version1_term(code.number(), language)
+        term = @version1_term(Noun.unpack(code.number()), language)
         term_count = @version1_count(code.number(), count)
         given = code.number()
         term_case = if given == opcodes.no_feature { case } else { given }
@@ -82,7 +82,7 @@ fn Machine.run_version1(
         if skip_by_feature(edit code, language.case_slots, case) { @marks |= opcodes.case_mark }
       }
       :by_gender => {
-        gender = @version1_gender(code.number(), language)
+        gender = @version1_gender(Noun.unpack(code.number()), language)
         is_missing = skip_by_feature(edit code, language.gender_slots, gender)
         if is_missing { @marks |= opcodes.gender_mark }
       }
@@ -157,7 +157,7 @@ inline fn Machine.version1_count(self, operand: Size, term_count: Int) -> Int fa
   }
 }
 
-fn Machine.version1_gender(edit self, noun: Size, language: Language) -> Int {
+fn Machine.version1_gender(edit self, noun: Noun, language: Language) -> Int {
   proved require @catalog.has(language)
 
   if person_gender(@arguments, noun) is some(gender) { return gender }
@@ -165,7 +165,7 @@ fn Machine.version1_gender(edit self, noun: Size, language: Language) -> Int {
   @word_gender(term.gender)
 }
 
-fn Machine.version1_term(edit self, noun: Size, language: Language) -> Term {
+fn Machine.version1_term(edit self, noun: Noun, language: Language) -> Term {
   proved require @catalog.has(language)
   claim if succeeds { @catalog.has(result.language) }
 

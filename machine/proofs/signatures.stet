@@ -24,9 +24,7 @@ proof fn signature_decides(
     catalog.accepts(message, arguments) and catalog.block.version != 1
   }
 
-  if catalog.signs(message, signature)
-      and signature != long_signature
-      and has_no_decimal(arguments) {
+  if catalog.signs(message, signature) and signature != no_signature and has_no_decimal(arguments) {
     signatures_differ(catalog.block.string(:signatures, message), arguments.map(kind_of))
   }
 }
