@@ -2,29 +2,30 @@
 // Parts. No name is checked here, since what a translation refers to may not have been added yet.
 //
 // All numbers are varints, a name is its number in `Drafts.names`, and one that's optional is 0 for
-// none and otherwise 1 more.
+// none and otherwise 1 more. A number that may be *flagged* has one more bit, at its low end.
 //
 //   draft     how many were added before it, the size of the rest, and its name. A term's then has
 //             the optional names of the terms that it writes, up to a none, and its gender. Each
 //             ends with a sequence.
 //   sequence  parts, up to one of the kind `end`
 //   part      a Kind and a number in one varint, and then what that kind has
-//   choice    how many forms it has and whether it ends its sequence, their optional `text_size`,
+//   noun      a name, flagged if it's a parameter's
+//   choice    how many forms it has, flagged if it ends its sequence, their optional `text_size`,
 //             each one's key, each one's sequence, and the default's
 
 import leb128
 import ../block/layout { Version }
-import ../source { Category, Choice, CountKey, Noun, Part }
+import ../source { Category, Choice, CountKey, Noun, Part, RuleKind }
 import ./mistakes { Earliest, Mistake, max_choice_depth }
 
-pub type Kind =
+type Kind =
   | end
   // Its number is a size, and that many bytes follow.
   | text
-  // Its number is twice a parameter, plus 1 if that's ungrouped.
+  // Its number is a parameter, flagged if that's ungrouped.
   | show
-  // Its number is twice a noun, plus 1 if that has a capital. The optional names of a count and a
-  // case follow.
+  // Its number is a noun, flagged if that has a capital. The optional names of a count and a case
+  // follow.
   | name
   // These are followed by a choice. Their numbers are a parameter for the first two, nothing and a
   // noun.
@@ -34,6 +35,10 @@ pub type Kind =
   | by_gender
 
 const kind_bits = 3
+
+inline fn with_flag(number: Int, is_flagged: Bool) -> Int { 2 * number + Int(is_flagged) }
+
+inline fn split_flag(packed: Size) -> (Size, Bool) { (packed / 2, packed % 2 == 1) }
 
 // A key is a category's position, or else this and then a zigzag code.
 const exact_key = Category.all.size
@@ -121,11 +126,10 @@ fn Writer.optional_name(edit self, name: Text?) {
   @number(if name is some(given) { @name(given) + 1 } else { 0 })
 }
 
-// A noun's lowest bit says whether it's a parameter.
 fn Writer.noun(edit self, noun: Noun) -> Int {
   match noun {
-    :term(name) => 2 * @name(name)
-    :parameter(name) => 2 * @name(name) + 1
+    :term(name) => with_flag(@name(name), false)
+    :parameter(name) => with_flag(@name(name), true)
   }
 }
 
@@ -138,14 +142,14 @@ fn Writer.sequence(edit self, parts: [Part]) {
     is_last = index == parts.size - 1
     match part {
       :text(words) => @text(words)
-      :show(parameter) => @start_part(:show, 2 * @name(parameter))
+      :show(parameter) => @start_part(:show, with_flag(@name(parameter), false))
       :show_ungrouped(parameter) => {
         @need_version(3)
-        @start_part(:show, 2 * @name(parameter) + 1)
+        @start_part(:show, with_flag(@name(parameter), true))
       }
       :name(noun, inflection) => {
         if inflection.capital { @need_version(4) }
-        @start_part(:name, 2 * @noun(noun) + Int(inflection.capital))
+        @start_part(:name, with_flag(@noun(noun), inflection.capital))
         @optional_name(inflection.count)
         @optional_name(inflection.case)
       }
@@ -195,7 +199,7 @@ fn Writer.feature_choice(edit self, choice: Choice<Text>, is_last: Bool) {
 }
 
 fn Writer.start_choice<K>(edit self, choice: Choice<K>, is_last: Bool) {
-  @number(2 * choice.forms.size + Int(is_last))
+  @number(with_flag(choice.forms.size, is_last))
   @number(if text_size(choice) is some(size) { size + 1 } else { 0 })
 }
 
@@ -288,21 +292,69 @@ fn Cursor.long_number(edit self) -> u64 {
 
 pub inline fn Cursor.optional(edit self) -> Size? { Size.of(@number() - 1) }
 
-pub inline fn Cursor.part(edit self) -> (Kind, Size) {
+// These are a Part and a Noun, with numbers in place of names.
+pub type DraftPart =
+  | end
+  | text([u8])
+  | show(Size)
+  | show_ungrouped(Size)
+  | name(Mention)
+  | by_count(Size, RuleKind)
+  | by_case
+  | by_gender(DraftNoun)
+
+pub type DraftNoun = term(Size) | parameter(Size)
+
+pub data Mention { noun: DraftNoun, count: Size?, case: Size?, has_capital: Bool }
+
+// If the part is a choice, this leaves the cursor at that.
+pub inline fn Cursor.part(edit self) -> DraftPart {
+  (kind, number) = @part_start()
+  match kind {
+    :end => :end
+    :text => :text(@text(number))
+    :show => {
+      (parameter, is_ungrouped) = split_flag(number)
+      if is_ungrouped { :show_ungrouped(parameter) } else { :show(parameter) }
+    }
+    :name => {
+      (noun, has_capital) = split_flag(number)
+      count = @optional()
+      case = @optional()
+      :name(Mention { noun: noun_from(noun), count, case, has_capital })
+    }
+    :by_count => :by_count(number, :plural)
+    :by_ordinal => :by_count(number, :ordinal)
+    :by_case => :by_case
+    :by_gender => :by_gender(noun_from(number))
+  }
+}
+
+// Reads a part of a sequence that's all text, or returns none at its end.
+pub inline fn Cursor.text_part(edit self) -> [u8]? {
+  if @part_start() is (:text, size) { @text(size) } else { none }
+}
+
+inline fn Cursor.part_start(edit self) -> (Kind, Size) {
   number = @number()
   (Kind.all[number % (1 << kind_bits)], number >> kind_bits)
+}
+
+inline fn noun_from(number: Size) -> DraftNoun {
+  (name, is_parameter) = split_flag(number)
+  if is_parameter { :parameter(name) } else { :term(name) }
 }
 
 // `keys` is where the forms' keys start, which is also where this leaves the cursor.
 pub data ChoiceHeader { form_count: Size, ends_sequence: Bool, text_size: Size?, keys: Size }
 
 pub inline fn Cursor.choice(edit self) -> ChoiceHeader {
-  first = @number()
+  (form_count, ends_sequence) = split_flag(@number())
   size = @optional()
-  ChoiceHeader { form_count: first / 2, ends_sequence: first % 2 == 1, text_size: size, keys: @at }
+  ChoiceHeader { form_count, ends_sequence, text_size: size, keys: @at }
 }
 
-pub inline fn Cursor.text(edit self, size: Size) -> [u8] {
+inline fn Cursor.text(edit self, size: Size) -> [u8] {
   @at += size
   @bytes[@at - size..@at]
 }

@@ -4,7 +4,7 @@ import ../block/opcodes { Inflection, Noun }
 import ../source { Category, ParameterKind, RuleKind }
 import ./assembler { Assembler }
 import ./count_forms { CountForms, DirectSize, direct_count_limit }
-import ./drafts { ChoiceHeader, Cursor }
+import ./drafts { ChoiceHeader, Cursor, DraftNoun, Mention }
 import ./mistakes { NameKind, Problem }
 import ./symbols { Feature, Grammar, Parameter, Symbols }
 
@@ -71,20 +71,15 @@ fn Emitter.routine(edit self, start: Size) fails Problem {
 fn Emitter.sequence(edit self, is_last: Bool) fails Problem {
   var has_left = false
   loop {
-    (kind, number) = @draft.part()
-    match kind {
+    match @draft.part() {
       :end => break
-      :text => @out.text(@draft.text(number))
-      :show => if number % 2 == 0 { @show(number / 2) } else { @show_ungrouped(number / 2) }
-      :name => {
-        count = @draft.optional()
-        case = @draft.optional()
-        @write_term(number / 2, count, case, has_capital: number % 2 == 1)
-      }
-      :by_count => has_left = @by_count(number, :plural, is_last)
-      :by_ordinal => has_left = @by_count(number, :ordinal, is_last)
+      :text(words) => @out.text(words)
+      :show(name) => @show(name)
+      :show_ungrouped(name) => @show_ungrouped(name)
+      :name(mention) => @write_term(mention)
+      :by_count(name, kind) => has_left = @by_count(name, kind, is_last)
       :by_case => has_left = @by_case(is_last)
-      :by_gender => has_left = @by_gender(number, is_last)
+      :by_gender(noun) => has_left = @by_gender(noun, is_last)
     }
   }
 
@@ -111,9 +106,9 @@ fn Emitter.show_ungrouped(edit self, name: Size) fails Problem {
   @out.instruction(opcodes.write_ungrouped)
 }
 
-fn Emitter.write_term(edit self, noun: Size, count: Size?, case: Size?, has_capital: Bool)
-    fails Problem {
-  if noun % 2 == 1 and @kind_of(noun / 2) is not :item { fail :not_an_item(@text_of(noun / 2)) }
+fn Emitter.write_term(edit self, mention: Mention) fails Problem {
+  Mention { noun, count, case, has_capital } = mention
+  if noun is :parameter(name) and @kind_of(name) is not :item { fail :not_an_item(@text_of(name)) }
   if count is some(name) { @use_count(name) }
   if case is none { @asks_case = true }
   asked = Inflection { case: @feature(:case, case, @language.cases), has_count: count is not none }
@@ -145,7 +140,7 @@ inline fn Emitter.start_branches(
 inline fn Emitter.form(edit self, edit branches: Branches, is_default: Bool) -> Size fails Problem {
   start = @out.start_step()
   if branches.choice.is_text {
-    while @draft.part() is (:text, size) { @out.add_to_step(@draft.text(size)) }
+    while @draft.text_part() is some(words) { @out.add_to_step(words) }
     return start
   }
 
@@ -237,9 +232,9 @@ fn Emitter.by_case(edit self, is_last: Bool) -> Bool fails Problem {
   @by_feature(:case, header, @language.cases, is_last)
 }
 
-fn Emitter.by_gender(edit self, noun: Size, is_last: Bool) -> Bool fails Problem {
-  if noun % 2 == 1 and @kind_of(noun / 2) is :count | :decimal | :text {
-    fail :has_no_gender(@text_of(noun / 2))
+fn Emitter.by_gender(edit self, noun: DraftNoun, is_last: Bool) -> Bool fails Problem {
+  if noun is :parameter(name) and @kind_of(name) is :count | :decimal | :text {
+    fail :has_no_gender(@text_of(name))
   }
 
   header = @feature_choice(:gender, @language.genders)
@@ -311,10 +306,14 @@ fn Emitter.use_count(edit self, name: Size) fails Problem {
 }
 
 // Turns a draft's noun into an operand.
-fn Emitter.noun(self, noun: Size) -> Noun fails Problem {
-  if noun % 2 == 1 { return :argument(@index_of(noun / 2)) }
-  (id, _) = @symbols.find_term(@language_id, noun / 2)
-  :term(id)
+fn Emitter.noun(self, noun: DraftNoun) -> Noun fails Problem {
+  match noun {
+    :parameter(name) => :argument(@index_of(name))
+    :term(name) => {
+      (id, _) = @symbols.find_term(@language_id, name)
+      :term(id)
+    }
+  }
 }
 
 inline fn Emitter.index_of(self, name: Size) -> Size fails Problem {
