@@ -58,22 +58,6 @@ test "the quick way agrees with Unicode's rules" (picks: List<u8>, is_long: Bool
   }
 }
 
-test "UTF-8 is told from other bytes" {
-  edges: List<u8> = [
-    0, 0x7f, 0x80, 0x8f, 0x90, 0x9f, 0xa0, 0xbf, 0xc0, 0xc1, 0xc2, 0xdf, 0xe0, 0xe1, 0xed, 0xef,
-    0xf0, 0xf1, 0xf4, 0xf5, 0xff,
-  ]
-
-  start = "a".repeat(each(0, max_short_size - 4, max_short_size))
-  rest = each("".bytes, [0x80], [0x80, 0xbf], [0x80, 0x80, 0x80], "a".bytes, [0x80, 'a'])
-  for first in edges {
-    for second in edges {
-      bytes = concat([start, [first, second], rest])
-      expect passes_as_utf8(bytes) == (bytes.utf8() is not none)
-    }
-  }
-}
-
 test "text that isn't UTF-8 can't be cut" {
   var buffer = [u8(0); 3]
   bytes: [u8] = each([0xff, 'a', 'b', 'c'], ['a', 'b', 'c', 0xff], [0x80, 0x80, 0x80, 0x80])

@@ -1,11 +1,11 @@
 // Relates the quick ways of writing a number to its decimal digits.
 
-part of output
+part of ascii_digits
 
 // The last digit of a number, in ASCII.
-spec fn digit(number: Int) -> Int { 48 + number % 10 }
+pub spec fn digit(number: Int) -> Int { 48 + number % 10 }
 
-proof fn small_decimal(number: Int) {
+pub proof fn small_decimal(number: Int) {
   require 0 <= number < 100
   claim is_utf8(signed_decimal(number))
   claim if number < 10 {

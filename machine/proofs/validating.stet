@@ -1,6 +1,6 @@
-// Shows that the table of `cutting.after` accepts only UTF-8.
+// Shows that the table of `utf8.after` accepts only UTF-8.
 
-part of cutting
+part of utf8
 
 spec fn expected_after(text: [u8]) -> Expected {
   last = text.last() else return :first_byte
@@ -43,7 +43,7 @@ proof fn table_reads_utf8(text: [u8]) {
 }
 
 // Every byte is part of a code point that starts at most 3 bytes before it.
-proof fn start_is_near(text: [u8], at: Int) {
+pub proof fn start_is_near(text: [u8], at: Int) {
   require is_utf8(text), 0 <= at < text.size
   claim any start in max(0, at - 3)..=at { not is_continuation_byte(text, start) }
 
