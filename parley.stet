@@ -141,7 +141,8 @@ pub type Argument =
   | decimal(Int, Int)
 
 pub data Report {
-  // The text is `buffer[..written]`, in UTF-8.
+  // The text is `buffer[..written]`. It's UTF-8 if `compile` wrote the block, but a forged block
+  // can give other bytes.
   written: Size,
   // The size of buffer that the whole text needs.
   full_size: Size,
@@ -244,7 +245,7 @@ pub inline fn Catalog.format(
       output.copy_text(edit buffer[..words.size], words)
       words.size
     } else {
-      cutting.fill_and_cut(edit buffer, 0, words) catch _ { fail :damaged }
+      cutting.fit_characters(edit buffer, 0, words) catch _ { fail :damaged }
     }
 
     fallback = Fallback { message_from: @lender(written_in, player.id) }

@@ -28,7 +28,7 @@ pub spec fn holds_cut(buffer: [u8], kept: Int, text: [u8]) -> Bool {
 // much of it then holds whole characters, and zeroes the rest. Fails if the text isn't UTF-8.
 //
 // It's `simd` for the sake of newer processors' shifts, and so that it's never inlined.
-pub simd fn fill_and_cut(edit buffer: [u8], start: Size, bytes: [u8]) -> Size fails Damaged {
+pub simd fn fit_characters(edit buffer: [u8], start: Size, bytes: [u8]) -> Size fails Damaged {
   require start <= buffer.size < start + bytes.size
   spec before = (old buffer)[..start]
   claim if succeeds { holds_cut(buffer, result, before + bytes) }

@@ -61,5 +61,5 @@ test "the quick way agrees with Unicode's rules" (picks: List<u8>, is_long: Bool
 test "text that isn't UTF-8 can't be cut" {
   var buffer = [u8(0); 3]
   bytes: [u8] = each([0xff, 'a', 'b', 'c'], ['a', 'b', 'c', 0xff], [0x80, 0x80, 0x80, 0x80])
-  expect fill_and_cut(edit buffer, 0, bytes) fails Damaged {}
+  expect fit_characters(edit buffer, 0, bytes) fails Damaged {}
 }

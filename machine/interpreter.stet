@@ -333,7 +333,7 @@ inline fn write_count(
     output = output.with_styled_number(edit buffer, plain_style, count, is_grouped)
   } else {
     proof number_styles.plain_count_is_decimal(count, is_grouped)
-    output.write_number(edit buffer, count.units)
+    output.write_plain_count(edit buffer, count.units)
   }
 }
 

@@ -9,9 +9,12 @@ pub data Span { start: Size, end: Size }
 
 inline fn Span.is_split_at(self, at: Size) -> Bool { @start < at < @end }
 
+// No text is longer, so a span that starts here is empty until a number moves its start back.
+const max_text_size: Size = 1 << 56
+
 // Formatting can't allocate, so all but the last number share one span.
 pub type NumberSpans {
-  earlier: Span = Span { start: 1 << 56, end: 0 },
+  earlier: Span = Span { start: max_text_size, end: 0 },
   last: Span = Span { start: 0, end: 0 },
 }
 
@@ -34,17 +37,17 @@ pub inline fn NumberSpans.add(edit self, number: Span) {
   @last = number
 }
 
-// `kept` is text that was cut between characters. Returns how much of it splits no number either,
-// and zeroes the rest.
-pub inline fn NumberSpans.trim(self, edit kept: [u8]) -> Size {
-  proved require is_utf8(kept), @are_within(1 << 56)
-  claim @trims(old kept, kept, result)
+// `fitted` is the whole characters that the buffer had room for. Returns how much of that to keep
+// so that no number is split, and zeroes the rest.
+pub inline fn NumberSpans.cut(self, edit fitted: [u8]) -> Size {
+  proved require is_utf8(fitted), @are_within(max_text_size)
+  claim @is_cut_around(old fitted, fitted, result)
 
-  if kept.size >= @last.end { return kept.size }
-  trim_before(self, edit kept)
+  if fitted.size >= @last.end { return fitted.size }
+  cut_before_number(self, edit fitted)
 }
 
-pub spec fn NumberSpans.trims(self, before: [u8], after: [u8], size: Int) -> Bool {
+pub spec fn NumberSpans.is_cut_around(self, before: [u8], after: [u8], size: Int) -> Bool {
   0 <= size <= before.size
     and after.size == before.size
     and after[..size] == before[..size]
@@ -54,11 +57,12 @@ pub spec fn NumberSpans.trims(self, before: [u8], after: [u8], size: Int) -> Boo
     and not @last.start < size < @last.end
 }
 
-fn trim_before(numbers: NumberSpans, edit kept: [u8]) -> Size {
-  proved require is_utf8(kept), numbers.are_within(1 << 56)
-  claim numbers.trims(old kept, kept, result)
+// This is apart so that only the test above is inlined.
+fn cut_before_number(numbers: NumberSpans, edit fitted: [u8]) -> Size {
+  proved require is_utf8(fitted), numbers.are_within(max_text_size)
+  claim numbers.is_cut_around(old fitted, fitted, result)
 
-  text = kept.utf8() else panic("a cut is UTF-8")
+  text = fitted.utf8() else panic("what fitted is UTF-8")
   var size = text.size
   if numbers.last.is_split_at(size) { size = unicode.grapheme_start(text, numbers.last.start) }
 
@@ -67,6 +71,6 @@ fn trim_before(numbers: NumberSpans, edit kept: [u8]) -> Size {
     size = unicode.grapheme_start(text, numbers.earlier.start)
   }
 
-  kept[size..].fill(0)
+  fitted[size..].fill(0)
   size
 }

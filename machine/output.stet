@@ -1,4 +1,8 @@
 // Fills the caller's buffer, and measures what doesn't fit.
+//
+// Writing fits in as many whole characters as it can. That can't wait for the end, since it needs
+// the piece that overflowed. `Output.finish` then decides how much is kept, once it's known where
+// the numbers are.
 
 must not panic
 
@@ -7,7 +11,7 @@ import ../block/numbers { Number }
 import ../block/packed { Damaged }
 import ./ascii_digits { digit_pairs, put_any_number, put_short_number, small_decimal }
 import ./capitals { capital_of, capitalized, put_code_point }
-import ./cutting { fill_and_cut, holds_cut }
+import ./cutting { fit_characters, holds_cut }
 import ./number_spans { NumberSpans, Span }
 
 pub type TooLong {}
@@ -53,9 +57,9 @@ pub spec fn Transcript.splits_no_number(self, size: Int) -> Bool {
 pub type Output {
   // The size of all the text so far, whether or not it fitted.
   pub readonly full_size: Size = 0,
-  // If that's more than the buffer's size, how much of it was kept.
-  pub readonly kept: Size = 0,
-  // Those that start in what was kept.
+  // If that's more than the buffer's size, the size of the whole characters that fitted.
+  fitted_size: Size = 0,
+  // Those that start in what fitted.
   numbers: NumberSpans = NumberSpans(),
   pub readonly original: ProofOnly<List<u8>>,
   pub readonly given: ProofOnly<Transcript> = proof_only(Transcript {}),
@@ -75,13 +79,13 @@ pub spec fn Output.is_in(self, buffer: [u8]) -> Bool {
     and holds_text(
       buffer,
       @original,
-      if @full_size <= buffer.size { @full_size } else { @kept },
+      if @full_size <= buffer.size { @full_size } else { @fitted_size },
       @given.text,
     )
     and (is_utf8(@given.text) or not @given.is_writable)
     and @numbers.are_within(@full_size)
     and every number in @given.numbers {
-      @numbers.covers(number.0, number.1) or (@full_size > buffer.size and @kept <= number.0)
+      @numbers.covers(number.0, number.1) or (@full_size > buffer.size and @fitted_size <= number.0)
     }
 }
 
@@ -99,26 +103,8 @@ pub spec fn Output.adds_number(self, earlier: Output, shown: [u8]) -> Bool {
   @original == earlier.original and @given == earlier.given.add_number(shown)
 }
 
-// Ends the text, and returns how much of it the buffer holds. A cut moves back out of any number.
-pub inline fn Output.finish(self, edit buffer: [u8]) -> Size {
-  proved require @is_in(buffer)
-  claim @full_size == @given.text.size and holds_text(buffer, @original, result, @given.text)
-  claim @given.splits_no_number(result)
-
-  if @full_size <= buffer.size { @full_size } else { @numbers.trim(edit buffer[..@kept]) }
-}
-
-// What's been written since `start` is a number.
-inline fn Output.mark_number(edit self, start: Size, buffer: [u8]) {
-  claim @original == old @original and @given == (old @given).ending_in_number(start)
-  claim if (old self).is_in(buffer) { @is_in(buffer) }
-
-  @given = proof_only(@given.ending_in_number(start))
-  if @full_size <= buffer.size or start < @kept { @numbers.add(Span { start, end: @full_size }) }
-}
-
-// Adds whole code points. The first that don't fit cut the text, and zero the rest of the buffer.
-// That fails if it isn't UTF-8.
+// Adds whole code points. The first that overflow leave the buffer with the whole characters that
+// fit, and then zeros. That fails if the text isn't UTF-8.
 pub inline fn Output.write(edit self, edit buffer: [u8], bytes: [u8]) fails TooLong | Damaged {
   claim if succeeds { @full_size == old @full_size + bytes.size }
   claim if succeeds { @adds(old self, bytes) }
@@ -134,9 +120,136 @@ pub inline fn Output.write(edit self, edit buffer: [u8], bytes: [u8]) fails TooL
     copy_text(edit buffer[start..end], bytes)
     @full_size = end
   } else {
-    if start <= buffer.size { @kept = fill_and_cut(edit buffer, start, bytes) }
+    if start <= buffer.size { @fitted_size = fit_characters(edit buffer, start, bytes) }
     @full_size = Size.of(end) else fail TooLong {}
   }
+}
+
+// Writes a count for a language that has no style.
+pub inline fn Output.write_plain_count(edit self, edit buffer: [u8], number: Int)
+    fails TooLong | Damaged {
+  claim if (old self).is_in(old buffer) {
+    if succeeds {
+      @adds_number(old self, signed_decimal(number)) and @is_in(buffer)
+    } else {
+      not (old @given).add(signed_decimal(number)).is_writable
+    }
+  }
+
+  // Most counts have one or two digits, which go straight into the buffer with no call.
+  if 0 <= number < 100 and @full_size + 2 <= buffer.size {
+    start = @full_size
+    proof small_decimal(number)
+    proof if is_utf8(@given.text) { utf8_join(@given.text, signed_decimal(number)) }
+    @given = proof_only(@given.add(signed_decimal(number)))
+    if number < 10 {
+      buffer[@full_size] = '0' + u8(number)
+      @full_size += 1
+    } else {
+      buffer.store_le16(@full_size, digit_pairs[number])
+      @full_size += 2
+    }
+
+    @mark_number(start, buffer)
+  } else {
+    self = @with_plain_count(edit buffer, number)
+  }
+}
+
+fn Output.with_plain_count(take self, edit buffer: [u8], number: Int) -> Output
+    fails TooLong | Damaged {
+  claim if succeeds { result.adds_number(self, signed_decimal(number)) }
+  claim if @is_in(old buffer) {
+    if succeeds { result.is_in(buffer) } else { not @given.add(signed_decimal(number)).is_writable }
+  }
+
+  var longer = self
+  if 0 < number < 100_000_000 {
+    var digits = [u8(0); 8]
+    start = put_short_number(edit digits, u32(number))
+    longer.write_number(edit buffer, digits[start..])
+  } else {
+    var digits = [u8(0); 20]
+    start = put_any_number(edit digits, number)
+    longer.write_number(edit buffer, digits[start..])
+  }
+
+  longer
+}
+
+pub fn Output.with_styled_number(
+  take self,
+  edit buffer: [u8],
+  style: Style,
+  number: Number,
+  is_grouped: Bool,
+) -> Output fails TooLong | Damaged {
+  spec shown = style.shown(number, is_grouped)
+  claim if @is_in(old buffer) {
+    if succeeds {
+      result.adds_number(self, shown) and result.is_in(buffer)
+    } else {
+      not @given.add(shown).is_writable
+    }
+  }
+
+  var longer = self, text = [u8(0); number_styles.max_text_size]
+  size = style.put(edit text, number, is_grouped)
+  longer.write_number(edit buffer, text[..size])
+  longer
+}
+
+// Adds a number's text, which a cut will keep whole or not at all.
+inline fn Output.write_number(edit self, edit buffer: [u8], shown: [u8]) fails TooLong | Damaged {
+  start = @full_size
+  @write(edit buffer, shown)
+  @mark_number(start, buffer)
+}
+
+// What's been written since `start` is a number.
+inline fn Output.mark_number(edit self, start: Size, buffer: [u8]) {
+  claim @original == old @original and @given == (old @given).ending_in_number(start)
+  claim if (old self).is_in(buffer) { @is_in(buffer) }
+
+  @given = proof_only(@given.ending_in_number(start))
+  if @full_size <= buffer.size or start < @fitted_size {
+    @numbers.add(Span { start, end: @full_size })
+  }
+}
+
+// Writes words with a capital. That's chosen first, since it may not be the size of the small
+// letter.
+pub fn Output.with_capitalized(
+  take self,
+  edit buffer: [u8],
+  words: [u8],
+  has_dotted_i: Bool,
+) -> Output fails TooLong | Damaged {
+  spec shown = capitalized(words, has_dotted_i)
+  claim if succeeds { result.adds(self, shown) }
+  claim if @is_in(old buffer) {
+    if succeeds { result.is_in(buffer) } else { not @given.add(shown).is_writable }
+  }
+
+  var longer = self, capital = [u8(0); 4]
+  (first, first_size) = words.decode_char(0) else {
+    longer.write(edit buffer, words)
+    return longer
+  }
+
+  size = put_code_point(edit capital, capital_of(first, has_dotted_i))
+  longer.write(edit buffer, capital[..size])
+  longer.write(edit buffer, words[first_size..])
+  longer
+}
+
+// Ends the text, cuts it if it didn't all fit, and returns how much of it is kept.
+pub inline fn Output.finish(self, edit buffer: [u8]) -> Size {
+  proved require @is_in(buffer)
+  claim @full_size == @given.text.size and holds_text(buffer, @original, result, @given.text)
+  claim @given.splits_no_number(result)
+
+  if @full_size <= buffer.size { @full_size } else { @numbers.cut(edit buffer[..@fitted_size]) }
 }
 
 // `copy_from`, with no call, and with fewer tests on the way to the size of a word or two.
@@ -167,109 +280,4 @@ inline fn copy_long(edit to: [u8], from: [u8]) {
   last = from.size - 32
   for at in 0..last by 32 { to[at..at + 32].copy_from(from[at..at + 32]) }
   to[last..last + 32].copy_from(from[last..last + 32])
-}
-
-// Like `with_any_number`, this takes the Output by value.
-pub fn Output.with_styled_number(
-  take self,
-  edit buffer: [u8],
-  style: Style,
-  number: Number,
-  is_grouped: Bool,
-) -> Output fails TooLong | Damaged {
-  spec shown = style.shown(number, is_grouped)
-  claim if @is_in(old buffer) {
-    if succeeds {
-      result.adds_number(self, shown) and result.is_in(buffer)
-    } else {
-      not @given.add(shown).is_writable
-    }
-  }
-
-  var longer = self, text = [u8(0); number_styles.max_text_size]
-  size = style.put(edit text, number, is_grouped)
-  longer.write(edit buffer, text[..size])
-  longer.mark_number(@full_size, buffer)
-  longer
-}
-
-// Writes words with a capital. That's chosen first, since it may not be the size of the small
-// letter.
-pub fn Output.with_capitalized(
-  take self,
-  edit buffer: [u8],
-  words: [u8],
-  has_dotted_i: Bool,
-) -> Output fails TooLong | Damaged {
-  spec shown = capitalized(words, has_dotted_i)
-  claim if succeeds { result.adds(self, shown) }
-  claim if @is_in(old buffer) {
-    if succeeds { result.is_in(buffer) } else { not @given.add(shown).is_writable }
-  }
-
-  var longer = self, capital = [u8(0); 4]
-  (first, first_size) = words.decode_char(0) else {
-    longer.write(edit buffer, words)
-    return longer
-  }
-
-  size = put_code_point(edit capital, capital_of(first, has_dotted_i))
-  longer.write(edit buffer, capital[..size])
-  longer.write(edit buffer, words[first_size..])
-  longer
-}
-
-// Writes a count for a language that has no style.
-pub inline fn Output.write_number(edit self, edit buffer: [u8], number: Int)
-    fails TooLong | Damaged {
-  claim if (old self).is_in(old buffer) {
-    if succeeds {
-      @adds_number(old self, signed_decimal(number)) and @is_in(buffer)
-    } else {
-      not (old @given).add(signed_decimal(number)).is_writable
-    }
-  }
-
-  start = @full_size
-  if 0 <= number < 100 and @full_size + 2 <= buffer.size {
-    proof small_decimal(number)
-    proof if is_utf8(@given.text) { utf8_join(@given.text, signed_decimal(number)) }
-    @given = proof_only(@given.add(signed_decimal(number)))
-    if number < 10 {
-      buffer[@full_size] = '0' + u8(number)
-      @full_size += 1
-    } else {
-      buffer.store_le16(@full_size, digit_pairs[number])
-      @full_size += 2
-    }
-  } else {
-    self = with_any_number(self, edit buffer, number)
-  }
-
-  @mark_number(start, buffer)
-}
-
-fn with_any_number(take output: Output, edit buffer: [u8], number: Int) -> Output
-    fails TooLong | Damaged {
-  claim if succeeds { result.adds(output, signed_decimal(number)) }
-  claim if output.is_in(old buffer) {
-    if succeeds {
-      result.is_in(buffer)
-    } else {
-      not output.given.add(signed_decimal(number)).is_writable
-    }
-  }
-
-  var longer = output
-  if 0 < number < 100_000_000 {
-    var digits = [u8(0); 8]
-    start = put_short_number(edit digits, u32(number))
-    longer.write(edit buffer, digits[start..])
-  } else {
-    var digits = [u8(0); 20]
-    start = put_any_number(edit digits, number)
-    longer.write(edit buffer, digits[start..])
-  }
-
-  longer
 }

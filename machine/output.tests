@@ -73,7 +73,7 @@ test "a number is written in decimal, whole or not at all" (drawn: Int) {
   digits = "{number}"
   for room in 0..=21 {
     var buffer = List.filled(room, u8('.')), output = Output(buffer)
-    output.write_number(edit buffer, number)
+    output.write_plain_count(edit buffer, number)
     expect output.full_size == digits.size
     written = output.finish(edit buffer)
     if room < digits.size {

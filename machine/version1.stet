@@ -60,7 +60,7 @@ fn Machine.run_version1(
 
     match opcode {
       :end => return
-      :write_count => output.write_number(edit buffer, @version1_count(code.number(), count))
+      :write_count => output.write_plain_count(edit buffer, @version1_count(code.number(), count))
       :write_string => output.write(edit buffer, string_at(@arguments, code.number()))
       :jump => {
         distance = code.number()
