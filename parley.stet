@@ -5,9 +5,11 @@ pub module
 
 must only panic explicitly
 
-part machine/arguments, machine/categories, machine/code, machine/interpreter, machine/reading
-part machine/version1, machine/proofs/borrowing, machine/proofs/capitalizing
-part machine/proofs/running, machine/proofs/signatures
+part machine/arguments, machine/categories, machine/choices, machine/code, machine/fetching
+part machine/interpreter, machine/limits, machine/reading, machine/report, machine/terms
+part machine/version1, machine/writing
+part machine/proofs/borrowing, machine/proofs/capitalizing, machine/proofs/running
+part machine/proofs/signatures
 
 import leb128
 import ./block/layout { Block, Section, reach }
