@@ -61,25 +61,24 @@ inline fn Machine.choose(
   edit self,
   edit code: Code,
   slot: Int,
-  language: Language,
-  may_want_capital: Bool,
+  routine: Routine,
   edit output: Output,
   edit buffer: [u8],
 ) -> u64 {
   spec chosen = choice_at((old code).bytes, (old code).at, slot)
   spec earlier = (old self).reading(old output)
   proved require output.is_in(buffer), code.is_inside_step(), 0 <= slot < 1 << 50
-  proved require may_want_capital or not @wants_capital
+  proved require @can_write_in(routine)
   claim code.bytes == (old code).bytes
   claim if succeeds {
     chosen is some(form)
       and code.at == form.next
       and result == form.entry
-      and @reading(output) == earlier.write(form.text, language)
+      and @reading(output) == earlier.write(form.text, routine.language)
       and output.continues(old output, buffer)
   } else {
     not (chosen is some(form)
-      and earlier.write(form.text, language).is_writable()
+      and earlier.write(form.text, routine.language).is_writable()
       and is_in_reach(code.bytes, form.next))
   }
 
@@ -96,7 +95,7 @@ inline fn Machine.choose(
     code.at = form.at
   } else {
     form.check()
-    @write(form.text(), language, may_want_capital, edit output, edit buffer)
+    @write(form.text(), routine, edit output, edit buffer)
     code.at += style
   }
 

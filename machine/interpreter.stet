@@ -21,6 +21,24 @@ type Machine {
 }
   claim if @category_cache is some(cache) { cache.is_true_of(@catalog) }
 
+// The message or the term that's running.
+data Routine {
+  // The one that it's written in.
+  language: read Language,
+  count: Number,
+  // The one that it was asked for, as a feature operand.
+  case: Size = opcodes.no_feature,
+  // How many terms may run inside it.
+  depth: Size = opcodes.max_term_depth,
+  // Only a general routine tests whether a number has places or a capital is wanted. This is a
+  // constant wherever `run` is inlined, so the copy that runs most messages has neither test.
+  is_general: Bool = false,
+}
+
+// A function that isn't inlined calls this itself, to have `is_general` as a constant. The loop
+// also calls it to pass a copy, so that its own routine can stay in registers.
+inline fn Routine.as_general(self) -> Routine { Routine { ..self, is_general: true } }
+
 // Does what `Catalog.format` does, for any message.
 fn Catalog.interpret(
   self,
@@ -54,42 +72,27 @@ fn Catalog.interpret(
     Code.find(@block.bytes, player.messages, message) else fail FormatError.untranslated_message
   id = code.operand()
   language = if id == player.id { player } else { @languages.get(id) else fail Damaged {} }
-  (first, case, depth) = (Number(count), opcodes.no_feature, opcodes.max_term_depth)
+  routine = Routine { language, count: Number(count) }
   if has_decimals {
-    output = machine.run_apart(code.at, language, first, case, depth, output, edit buffer)
+    output = machine.run_general(code.at, routine, output, edit buffer)
   } else {
-    machine.run(
-      code.at,
-      language,
-      first,
-      case,
-      depth,
-      may_have_places: false,
-      may_want_capital: false,
-      edit output,
-      edit buffer,
-    )
+    machine.run(code.at, routine, edit output, edit buffer)
   }
 
   machine.report(output, edit buffer, language)
 }
 
-// Only a term that has steps or a capital, or a message that has decimals, takes a call. The rest
-// are run inline.
-fn Machine.run_apart(
+// Holds the general copy of `run`, for a term that has steps or a message that has decimals.
+fn Machine.run_general(
   edit self,
   start: Size,
-  language: Language,
-  count: Number,
-  case: Size,
-  depth: Size,
+  routine: Routine,
   take output: Output,
   edit buffer: [u8],
 ) -> Output {
-  decreases (depth, 3)
-  spec frame = Frame { at: start, language: language.id, count, case, depth }
-  spec whole = (old self).call().steps(frame, (old self).reading(old output))
-  proved require @catalog.has(@player), @catalog.has(language), output.is_in(buffer)
+  decreases (routine.depth, 3)
+  spec whole = (old self).call().steps(routine.frame(start), (old self).reading(old output))
+  proved require @knows(routine), output.is_in(buffer)
   claim if succeeds {
     result.continues(old output, buffer) and whole == @reading(result)
   } else {
@@ -97,64 +100,44 @@ fn Machine.run_apart(
   }
 
   var longer = output
-  @run(
-    start,
-    language,
-    count,
-    case,
-    depth,
-    may_have_places: true,
-    may_want_capital: true,
-    edit longer,
-    edit buffer,
-  )
+  @run(start, routine.as_general(), edit longer, edit buffer)
   longer
 }
 
-// `case` is a feature operand, and `depth` is how many terms may run inside this routine.
-// `may_have_places` and `may_want_capital` are always constants, so that the copy for most messages
-// never tests for either.
+// Takes a routine's steps, from `start` until it ends.
 inline fn Machine.run(
   edit self,
   start: Size,
-  language: Language,
-  first_count: Number,
-  case: Size,
-  depth: Size,
-  may_have_places: Bool,
-  may_want_capital: Bool,
+  entered: Routine,
   edit output: Output,
   edit buffer: [u8],
 ) {
-  decreases (depth, 2)
-  spec frame = Frame { at: start, language: language.id, count: first_count, case, depth }
-  spec whole = (old self).call().steps(frame, (old self).reading(old output))
-  proved require @catalog.has(@player), @catalog.has(language), output.is_in(buffer)
-  proved require may_want_capital or not @wants_capital
+  decreases (entered.depth, 2)
+  spec whole = (old self).call().steps(entered.frame(start), (old self).reading(old output))
+  proved require @knows(entered), @can_write_in(entered), output.is_in(buffer)
   claim if succeeds {
     output.continues(old output, buffer) and whole == @reading(output)
   } else {
-    not (is_writable(whole) and (may_have_places or has_no_decimal(@arguments)))
+    not (is_writable(whole) and (entered.is_general or has_no_decimal(@arguments)))
   }
 
   spec call = @call()
   bytes = @catalog.block.bytes[..]
-  var code = Code { bytes, at: start }, count = first_count
+  language = entered.language
+  var code = Code { bytes, at: start }, count = entered.count
   loop {
     // Reading on from here, after what the buffer has so far, gives the whole.
-    invariant output.continues(old output, buffer), may_want_capital or not @wants_capital
-    invariant whole == call.steps(Frame { ..frame, at: code.at, count }, @reading(output))
+    invariant output.continues(old output, buffer), @can_write_in(entered)
+    invariant whole == call.steps(Frame { ..entered.frame(code.at), count }, @reading(output))
 
-    spec here = Frame { ..frame, at: code.at, count }
+    routine = Routine { ..entered, count }
+    spec here = routine.frame(code.at)
     @count_steps(1)
     spec earlier = @reading(output)
     code.check()
     words = code.text()
-    if not words.is_empty() {
-      @write(words, language, may_want_capital, edit output, edit buffer)
-    }
-
-    spec (operands, reading) = (Frame { ..here, at: code.at + 1 }, @reading(output))
+    if not words.is_empty() { @write(words, routine, edit output, edit buffer) }
+    spec (operands, reading) = (routine.frame(code.at + 1), @reading(output))
     spec next = call.instruction(bytes[code.at], operands, reading)
     prove words == text_at(bytes, here.at)
     prove reading == earlier.write(words, language)
@@ -165,52 +148,35 @@ inline fn Machine.run(
     slot = match code.byte() {
       opcodes.by_count => @count_slot(edit code, language, :plural, count)
       opcodes.by_ordinal => @count_slot(edit code, language, :ordinal, count)
-      opcodes.by_case => language.case_slots.get(case) else fail Damaged {}
+      opcodes.by_case => language.case_slots.get(routine.case) else fail Damaged {}
       opcodes.by_gender => {
         gender = @gender(bytes, Noun.unpack(code.operand()), language)
         language.gender_slots.get(gender) else fail Damaged {}
       }
       opcodes.end => return
       opcodes.next => continue
+      // One arm for both of these would make a message with a count about 4% more work.
       opcodes.write_count => {
-        if may_want_capital { @wants_capital = false }
-        write_count(language, count, is_grouped: true, edit output, edit buffer)
-        prove next == some((Frame { ..frame, at: code.at, count }, @reading(output)))
+        @write_count(routine, is_grouped: true, edit output, edit buffer)
+        prove next == some((routine.frame(code.at), @reading(output)))
         continue
       }
       opcodes.write_ungrouped => {
-        if may_want_capital { @wants_capital = false }
-        write_count(language, count, is_grouped: false, edit output, edit buffer)
-        prove next == some((Frame { ..frame, at: code.at, count }, @reading(output)))
+        @write_count(routine, is_grouped: false, edit output, edit buffer)
+        prove next == some((routine.frame(code.at), @reading(output)))
         continue
       }
       opcodes.write_string => {
-        @write(
-          string_at(@arguments, code.operand()),
-          language,
-          may_want_capital,
-          edit output,
-          edit buffer,
-        )
-        prove next == some((Frame { ..frame, at: code.at, count }, @reading(output)))
+        @write(string_at(@arguments, code.operand()), routine, edit output, edit buffer)
+        prove next == some((routine.frame(code.at), @reading(output)))
         continue
       }
       opcodes.write_term => {
-        @write_term(
-          edit code,
-          language,
-          count,
-          case,
-          depth,
-          may_want_capital,
-          edit output,
-          edit buffer,
-        )
+        @write_term(edit code, routine, edit output, edit buffer)
         continue
       }
       opcodes.write_capitalized => {
-        (after, longer) =
-          @write_capitalized(code.at, language, count, case, depth, output, edit buffer)
+        (after, longer) = @write_capitalized(code.at, routine.as_general(), output, edit buffer)
         code.at = after
         output = longer
         continue
@@ -221,18 +187,18 @@ inline fn Machine.run(
       }
       opcodes.far_jump => {
         code.far_jump()
-        prove next == some((Frame { ..frame, at: code.at, count }, @reading(output)))
+        prove next == some((routine.frame(code.at), @reading(output)))
         continue
       }
       opcodes.use_count => {
         index = code.operand()
-        count = if may_have_places {
+        count = if routine.is_general {
           number_at(@arguments, index)
         } else {
           Number(count_at(@arguments, index))
         }
 
-        prove next == some((Frame { ..frame, at: code.at, count }, @reading(output)))
+        prove next == some((Frame { ..here, at: code.at, count }, @reading(output)))
         continue
       }
       opcodes.by_exact_count => {
@@ -244,8 +210,8 @@ inline fn Machine.run(
 
     prove next == choice_at(bytes, code.at, slot)
       .map(chosen => follow(operands, chosen, language, @reading(output)))
-    entry = @choose(edit code, slot, language, may_want_capital, edit output, edit buffer)
+    entry = @choose(edit code, slot, routine, edit output, edit buffer)
     @mark(entry)
-    prove next == some((Frame { ..frame, at: code.at, count }, @reading(output)))
+    prove next == some((routine.frame(code.at), @reading(output)))
   }
 }

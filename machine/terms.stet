@@ -52,22 +52,15 @@ inline fn Machine.term_language(
 inline fn Machine.write_term(
   edit self,
   edit code: Code,
-  language: Language,
-  count: Number,
-  case: Size,
-  depth: Size,
-  may_want_capital: Bool,
+  routine: Routine,
   edit output: Output,
   edit buffer: [u8],
 ) {
-  decreases (depth, 0)
-  spec frame = Frame { at: (old code).at, language: language.id, count, case, depth }
+  decreases (routine.depth, 0)
+  spec frame = routine.frame((old code).at)
   spec next = (old self).call().write_term(frame, (old self).reading(old output))
-  proved require @catalog.has(@player),
-    @catalog.has(language),
-    output.is_in(buffer),
-    code.bytes == @catalog.block.bytes
-  proved require code.is_inside_step(), may_want_capital or not @wants_capital
+  proved require @knows(routine), output.is_in(buffer), code.bytes == @catalog.block.bytes
+  proved require code.is_inside_step(), @can_write_in(routine)
   claim code.bytes == (old code).bytes
   claim if succeeds {
     output.continues(old output, buffer)
@@ -80,32 +73,32 @@ inline fn Machine.write_term(
   bytes = code.bytes
   @count_terms(1)
   id = term_id(@arguments, Noun.unpack(code.operand()))
-  term = @find_term(bytes, id, language)
-  inflection = Inflection.unpack(code.operand())
-  term_case = if inflection.case == opcodes.no_feature { case } else { inflection.case }
-  term_count = if inflection.has_count { count } else { Number(1) }
+  term = @find_term(bytes, id, routine.language)
+  inner = routine.passing_to(term, Inflection.unpack(code.operand()))
   if bytes[term.start] == opcodes.has_steps {
-    if depth == 0 { fail Damaged {} }
+    if routine.depth == 0 { fail Damaged {} }
+    deeper = Routine { ..inner, depth: routine.depth - 1 }
 
     // allow(deep-input): `depth` counts down from `max_term_depth`.
-    output = @run_apart(
-      term.start + 1,
-      term.language,
-      term_count,
-      term_case,
-      depth - 1,
-      output,
-      edit buffer,
-    )
+    output = @run_general(term.start + 1, deeper, output, edit buffer)
   } else {
-    column = @category_slot(term.language, :plural, term_count)
+    column = @category_slot(term.language, :plural, inner.count)
     if term.language.tally_distances.get(id) is some(distance) and distance != 0 {
-      @count_terms(tally(bytes, term, distance, column, term_case))
+      @count_terms(tally(bytes, term, distance, column, inner.case))
     }
 
-    entry =
-      @write_declined(bytes, term, column, term_case, may_want_capital, edit output, edit buffer)
+    entry = @write_declined(bytes, term.start, column, inner, edit output, edit buffer)
     @mark(entry)
+  }
+}
+
+// A term has its own language, this routine's count or else 1, and a named case or else this one's.
+inline fn Routine.passing_to(self, term: Term, inflection: Inflection) -> Routine {
+  Routine {
+    ..self,
+    language: term.language,
+    count: if inflection.has_count { @count } else { Number(1) },
+    case: if inflection.case == opcodes.no_feature { @case } else { inflection.case },
   }
 }
 
@@ -117,41 +110,41 @@ inline fn tally(bytes: [u8], term: Term, distance: u16, column: Size, case: Size
   bytes.get(term.start + distance + cell) else fail Damaged {}
 }
 
-// Returns the entry of the ending that it wrote.
+// Writes the term that `routine` stands for, whose shape is at `start`. Returns the entry of the
+// ending that it wrote.
 inline fn Machine.write_declined(
   edit self,
   bytes: [u8],
-  term: Term,
+  start: Size,
   column: Size,
-  case: Size,
-  may_want_capital: Bool,
+  routine: Routine,
   edit output: Output,
   edit buffer: [u8],
 ) -> u64 {
-  spec declined = if term.language.case_slots.get(case) is some(row) {
-    declined_at(bytes, term.start, row, column)
+  spec declined = if routine.language.case_slots.get(routine.case) is some(row) {
+    declined_at(bytes, start, row, column)
   } else {
     none
   }
 
   spec earlier = (old self).reading(old output)
-  proved require output.is_in(buffer), may_want_capital or not @wants_capital
+  proved require output.is_in(buffer), @can_write_in(routine)
   claim if succeeds {
     declined is some(form)
       and result == form.entry
-      and @reading(output) == earlier.write_declined(form, term.language)
+      and @reading(output) == earlier.write_declined(form, routine.language)
       and output.continues(old output, buffer)
   } else {
-    not (declined is some(form) and earlier.write_declined(form, term.language).is_writable())
+    not (declined is some(form) and earlier.write_declined(form, routine.language).is_writable())
   }
 
-  var code = Code { bytes, at: term.start }
+  var code = Code { bytes, at: start }
   row_size = Int(code.byte())
-  @write(code.text(), term.language, may_want_capital, edit output, edit buffer)
-  row = term.language.case_slots.get(case) else fail Damaged {}
+  @write(code.text(), routine, edit output, edit buffer)
+  row = routine.language.case_slots.get(routine.case) else fail Damaged {}
   entry = code.near_entry(row * row_size + 2 * column)
   code.at += Int(entry >> opcodes.mark_bits)
   code.check()
-  @write(code.text(), term.language, may_want_capital, edit output, edit buffer)
+  @write(code.text(), routine, edit output, edit buffer)
   entry
 }

@@ -3,39 +3,39 @@
 
 part of parley
 
-// `language` is that of the translation that holds the words.
+// `routine` is the one that holds the words, whose language decides their capital.
 inline fn Machine.write(
   edit self,
   words: [u8],
-  language: Language,
-  may_want_capital: Bool,
+  routine: Routine,
   edit output: Output,
   edit buffer: [u8],
 ) {
-  spec further = (old self).reading(old output).write(words, language)
-  proved require output.is_in(buffer), may_want_capital or not @wants_capital
+  spec further = (old self).reading(old output).write(words, routine.language)
+  proved require output.is_in(buffer), @can_write_in(routine)
   claim if succeeds {
     output.continues(old output, buffer) and further == @reading(output)
   } else {
     not further.is_writable()
   }
 
-  if may_want_capital and @wants_capital and not words.is_empty() {
+  if routine.is_general and @wants_capital and not words.is_empty() {
     @wants_capital = false
-    output = output.with_capitalized(edit buffer, words, language.has_dotted_i)
+    output = output.with_capitalized(edit buffer, words, routine.language.has_dotted_i)
   } else {
     output.write(edit buffer, words)
   }
 }
 
-inline fn write_count(
-  language: Language,
-  count: Number,
+// A number uses up a capital that's wanted, and stays as it is.
+inline fn Machine.write_count(
+  edit self,
+  routine: Routine,
   is_grouped: Bool,
   edit output: Output,
   edit buffer: [u8],
 ) {
-  spec shown = style_of(language).shown(count, is_grouped)
+  spec shown = style_of(routine.language).shown(routine.count, is_grouped)
   proved require output.is_in(buffer)
   claim if succeeds {
     output.adds_number(old output, shown) and output.is_in(buffer)
@@ -43,7 +43,9 @@ inline fn write_count(
     not (old output).given.add(shown).is_writable
   }
 
-  if language.style is some(style) {
+  if routine.is_general { @wants_capital = false }
+  count = routine.count
+  if routine.language.style is some(style) {
     output = output.with_styled_number(edit buffer, style, count, is_grouped)
   } else if count.places != 0 {
     output = output.with_styled_number(edit buffer, plain_style, count, is_grouped)
@@ -57,17 +59,14 @@ inline fn write_count(
 fn Machine.write_capitalized(
   edit self,
   operands: Size,
-  language: Language,
-  count: Number,
-  case: Size,
-  depth: Size,
+  routine: Routine,
   take output: Output,
   edit buffer: [u8],
 ) -> (Size, Output) {
-  decreases (depth, 1)
-  spec frame = Frame { at: operands, language: language.id, count, case, depth }
+  decreases (routine.depth, 1)
+  spec frame = routine.frame(operands)
   spec next = (old self).call().write_capitalized(frame, (old self).reading(old output))
-  proved require @catalog.has(@player), @catalog.has(language), output.is_in(buffer)
+  proved require @knows(routine), output.is_in(buffer)
   require operands <= @catalog.block.bytes.size - operand_room, reach <= @catalog.block.bytes.size
   claim if succeeds {
     result.1.continues(old output, buffer)
@@ -78,16 +77,7 @@ fn Machine.write_capitalized(
 
   var code = Code { bytes: @catalog.block.bytes, at: operands }, longer = output
   was_wanted = replace(edit @wants_capital, true)
-  @write_term(
-    edit code,
-    language,
-    count,
-    case,
-    depth,
-    may_want_capital: true,
-    edit longer,
-    edit buffer,
-  )
+  @write_term(edit code, routine.as_general(), edit longer, edit buffer)
 
   // An empty term doesn't pass its own capital on, but a term around it may still want one.
   if not was_wanted { @wants_capital = false }

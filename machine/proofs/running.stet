@@ -21,6 +21,20 @@ spec fn Catalog.has(self, language: Language) -> Bool {
   language.id < @languages.size and identical(@languages[language.id], language)
 }
 
+spec fn Routine.frame(self, at: Int) -> Frame {
+  Frame { at, language: @language.id, count: @count, case: @case, depth: @depth }
+}
+
+// The player's language and the routine's are both the catalog's.
+spec fn Machine.knows(self, routine: Routine) -> Bool {
+  @catalog.has(@player) and @catalog.has(routine.language)
+}
+
+// Only a general routine would notice that a capital is wanted.
+spec fn Machine.can_write_in(self, routine: Routine) -> Bool {
+  routine.is_general or not @wants_capital
+}
+
 // The rest of a routine, after an instruction has led to `next`.
 spec fn Call.go_on(self, frame: Frame, next: (Frame, Reading)?) -> Reading? {
   (then, reading) = try next
