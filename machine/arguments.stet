@@ -42,9 +42,31 @@ spec fn last_count(arguments: [Argument]) -> Int {
   if last is :count(count) { count } else { last_count(arguments[..arguments.size - 1]) }
 }
 
+// What running a message needs to know of its arguments. `last_count` is 1 if none is a count.
+data CheckedArguments { last_count: Int, has_decimal: Bool }
+
+// The signature is only a shortcut. Without a match, the arguments are checked one at a time.
+inline fn Catalog.check_arguments(
+  self,
+  message: Size,
+  signature: Signature,
+  arguments: [Argument],
+) -> CheckedArguments fails FormatError {
+  proof signature_decides(self, message, signature, arguments)
+  var count = 1
+  if @signature_given(arguments, edit count) == signature {
+    return CheckedArguments { last_count: count, has_decimal: false }
+  }
+
+  CheckedArguments {
+    last_count: @check_each_argument(message, arguments),
+    has_decimal: arguments.any(argument => argument is :decimal(_, _)),
+  }
+}
+
 // The kinds of a message's parameters, which its id carries so that a call needn't look them up.
 // It's a 1 and then a digit in base 4 for each. A message has `no_signature` if those wouldn't fit,
-// or one is a decimal, and its arguments are then checked one at a time.
+// or one is a decimal.
 type Signature = u64
 
 // A decimal is left out, so a call that matches a signature is also known to have none.
@@ -121,7 +143,8 @@ inline fn Catalog.signature_given(self, arguments: [Argument], edit count: Int) 
 }
 
 // Fails at the first that's wrong, or returns the last count among them.
-fn Catalog.check_arguments(self, message: Size, arguments: [Argument]) -> Int fails FormatError {
+fn Catalog.check_each_argument(self, message: Size, arguments: [Argument]) -> Int
+    fails FormatError {
   claim succeeds == @accepts(message, arguments)
   claim if succeeds { result == last_count(arguments) }
 

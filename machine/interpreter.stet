@@ -56,24 +56,18 @@ fn Catalog.interpret(
     if succeeds { @delivers(answer, result, buffer, old buffer) } else { not is_sound(answer) }
   }
 
-  proof signature_decides(self, message, signature, arguments)
-  var count = 1, has_decimals = false
-  if @signature_given(arguments, edit count) != signature {
-    count = @check_arguments(message, arguments)
-    if @block.version == 1 {
-      return @interpret_version1(player, message, arguments, edit buffer)
-    }
-
-    has_decimals = arguments.any(argument => argument is :decimal(_, _))
+  if @block.version == 1 {
+    return @interpret_version1(player, message, arguments, edit buffer)
   }
 
+  checked = @check_arguments(message, signature, arguments)
   var machine = Machine { catalog: self, player, arguments }, output = Output(buffer)
   var code =
     Code.find(@block.bytes, player.messages, message) else fail FormatError.untranslated_message
   id = code.operand()
   language = if id == player.id { player } else { @languages.get(id) else fail Damaged {} }
-  routine = Routine { language, count: Number(count) }
-  if has_decimals {
+  routine = Routine { language, count: Number(checked.last_count) }
+  if checked.has_decimal {
     output = machine.run_general(code.at, routine, output, edit buffer)
   } else {
     machine.run(code.at, routine, edit output, edit buffer)

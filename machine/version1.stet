@@ -26,7 +26,9 @@ fn Catalog.interpret_version1(
   edit buffer: [u8],
 ) -> Report {
   claim if succeeds { result.describes(buffer, old buffer) }
+  claim if succeeds { @accepts(message, arguments) }
 
+  _ = @check_each_argument(message, arguments)
   start = player.messages.get(@block.bytes, message)
   if start == 0 { fail FormatError.untranslated_message }
   var header = Reader { bytes: @block.bytes, at: start }
