@@ -18,7 +18,8 @@ pub type RuleKind = plural | ordinal
 const small_count_limit = 256
 
 inline fn is_small_count(number: Number) -> Bool {
-  number.places == 0 and 0 <= number.units < small_count_limit
+  // A negative count wraps to a large one, which saves a test.
+  number.places == 0 and u64.wrap(number.units) < small_count_limit
 }
 
 pub type Category = zero | one | two | few | many | other

@@ -20,7 +20,9 @@ inline fn Machine.count_slot(
   }
 
   direct = code.byte()
-  if count.places == 0 and 0 <= count.units < direct { return count.units }
+
+  // A negative count wraps to a large one, which saves a test.
+  if count.places == 0 and u64.wrap(count.units) < direct { return count.units }
   slot = direct + @category_slot(language, kind, count)
   if count.places == 0 { return slot }
   exact_slot(code, direct, language.rules(kind), count) else slot

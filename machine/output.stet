@@ -158,22 +158,27 @@ pub inline fn Output.write_plain_count(edit self, edit buffer: [u8], number: Int
 
 fn Output.with_plain_count(take self, edit buffer: [u8], number: Int) -> Output
     fails TooLong | Damaged {
-  claim if succeeds { result.adds_number(self, signed_decimal(number)) }
+  spec shown = signed_decimal(number)
+  claim if succeeds {
+    result.original == @original and result.given == @given.add(shown).ending_in_number(@full_size)
+  }
+
   claim if @is_in(old buffer) {
-    if succeeds { result.is_in(buffer) } else { not @given.add(signed_decimal(number)).is_writable }
+    if succeeds { result.is_in(buffer) } else { not @given.add(shown).is_writable }
   }
 
   var longer = self
   if 0 < number < 100_000_000 {
     var digits = [u8(0); 8]
     start = put_short_number(edit digits, u32(number))
-    longer.write_number(edit buffer, digits[start..])
+    longer.write(edit buffer, digits[start..])
   } else {
     var digits = [u8(0); 20]
     start = put_any_number(edit digits, number)
-    longer.write_number(edit buffer, digits[start..])
+    longer.write(edit buffer, digits[start..])
   }
 
+  longer.mark_number(@full_size, buffer)
   longer
 }
 
@@ -195,18 +200,12 @@ pub fn Output.with_styled_number(
 
   var longer = self, text = [u8(0); number_styles.max_text_size]
   size = style.put(edit text, number, is_grouped)
-  longer.write_number(edit buffer, text[..size])
+  longer.write(edit buffer, text[..size])
+  longer.mark_number(@full_size, buffer)
   longer
 }
 
-// Adds a number's text, which a cut will keep whole or not at all.
-inline fn Output.write_number(edit self, edit buffer: [u8], shown: [u8]) fails TooLong | Damaged {
-  start = @full_size
-  @write(edit buffer, shown)
-  @mark_number(start, buffer)
-}
-
-// What's been written since `start` is a number.
+// What's been written since `start` is a number, which a cut will keep whole or not at all.
 inline fn Output.mark_number(edit self, start: Size, buffer: [u8]) {
   claim @original == old @original and @given == (old @given).ending_in_number(start)
   claim if (old self).is_in(buffer) { @is_in(buffer) }
