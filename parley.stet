@@ -15,12 +15,12 @@ import leb128
 import ./block/layout { Block, Section, reach }
 import ./block/number_styles { Style, plain_style }
 import ./block/numbers { Number, Places }
-import ./block/opcodes { Inflection, Noun, ParameterKind }
+import ./block/opcodes { Inflection, Noun, ParameterKind, Slot }
 import ./block/packed { Damaged, Reader, Table }
 import ./block/category_rules { RuleKind, RuleSet }
 import ./machine/capitals { capitalized }
 import ./machine/cutting
-import ./machine/languages { Language, Slot }
+import ./machine/languages { Language }
 import ./machine/output { Output, TooLong, Transcript, holds_text }
 
 pub type LoadError = layout.LoadError

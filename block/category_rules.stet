@@ -136,16 +136,6 @@ pub fn compile(rules: [Rule]) -> List<u8> {
   code
 }
 
-// What the compiler needs of a language's rules of one kind. `categories` is in the order of the
-// slots.
-pub data CompiledRules { code: List<u8>, categories: List<Category> }
-
-pub fn CompiledRules.of(rules: [Rule]) -> CompiledRules {
-  CompiledRules { code: compile(rules), categories: categories(rules) }
-}
-
-pub inline fn CompiledRules.slot_of(self, small_count: u8) -> u8 { @code[small_count] }
-
 fn read_clauses(edit code: Reader) -> List<Clause> fails Damaged {
   List.filled_by(code.item_count(least_size: 2), _ => {
     slot = code.number()

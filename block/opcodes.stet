@@ -97,7 +97,7 @@ pub const has_steps: u8 = 255
 pub const has_one_row: u8 = 0
 
 // Returns which of a declined term's tallies is for this cell.
-pub inline fn tally_index(shape: u8, row: Size, column: Size) -> Int {
+pub inline fn tally_index(shape: u8, row: Slot, column: Size) -> Int {
   cells_in_row = shape / 2
   row * cells_in_row + column
 }
@@ -110,6 +110,9 @@ pub const no_feature = 0
 // each that it declared.
 pub const no_feature_slot = 0
 pub const first_declared_slot = 2
+
+// A block can't have more features than it has bytes.
+pub type Slot = Int where 0 <= it <= 1 << 48
 
 // An *inflection* operand has the case, or `no_feature` to pass on this routine's. Its lowest bit
 // says whether the term is given the count, or else 1.

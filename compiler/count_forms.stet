@@ -2,8 +2,9 @@
 
 import ../block/numbers { Number }
 import ../block/opcodes { count_slot, plural_mark }
-import ../block/category_rules { Category, CompiledRules, Rule, category_by }
+import ../block/category_rules { Category, Rule, category_by }
 import ./assembler { Assembler, Choice }
+import ./rules { CompiledRules }
 
 // Exact counts from 0 up to this have slots in the jump table, and the rest have to be searched
 // for.

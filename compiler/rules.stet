@@ -1,6 +1,7 @@
-// Checks the numbers in a language's plural or ordinal rules, which may be any that a file held.
+// Checks the numbers in a language's plural or ordinal rules, which may be any that a file held,
+// and keeps what they compile to.
 
-import ../block/category_rules { Condition, Modulus, Rule, RuleKind }
+import ../block/category_rules { Category, Condition, Modulus, Rule, RuleKind }
 import ../source
 import ./mistakes { Problem }
 
@@ -36,3 +37,16 @@ fn check_condition(kind: RuleKind, given: source.Condition) -> Condition fails P
 fn range_end(kind: RuleKind, end: Int) -> Size fails Problem {
   Size.of(end) else fail :bad_range_end(kind, end)
 }
+
+// What the compiler needs of a language's rules of one kind. `categories` is in the order of the
+// slots.
+pub data CompiledRules { code: List<u8>, categories: List<Category> }
+
+pub fn CompiledRules.of(rules: [Rule]) -> CompiledRules {
+  CompiledRules {
+    code: category_rules.compile(rules),
+    categories: category_rules.categories(rules),
+  }
+}
+
+pub inline fn CompiledRules.slot_of(self, small_count: u8) -> u8 { @code[small_count] }

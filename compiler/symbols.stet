@@ -1,11 +1,10 @@
 // Gives each name in a Source its id, and works out which translations each language uses.
 
 import ../block/number_styles { Style }
-import ../block/category_rules { CompiledRules, RuleKind }
-import ../source { Language, ParameterKind, Source }
+import ../source { Language, ParameterKind, RuleKind, Source }
 import ./drafts { Drafts, each_draft }
 import ./mistakes { Earliest, Mistake, NameKind, Problem }
-import ./rules
+import ./rules { CompiledRules }
 import ./styles
 
 // A name's id is its position in sorted order.

@@ -4,12 +4,9 @@ must only panic explicitly
 
 import ../block/layout { Block, Section }
 import ../block/number_styles { Style }
-import ../block/opcodes
+import ../block/opcodes { Slot }
 import ../block/packed { Damaged, Reader, Table }
 import ../block/category_rules { RuleKind, RuleSet }
-
-// A block can't have more features than it has bytes.
-pub type Slot = Int where 0 <= it <= 1 << 48
 
 pub data Language {
   id: Size,
