@@ -3,14 +3,12 @@ import parley/source {
   NumberStyle, Part, Source, by_case, by_count, by_gender, exactly, form, item, plural, show,
   show_ungrouped, term, text,
 }
-import ./helpers { Said, common_plurals, load, say }
+import ./helpers { Said, common_plurals, load, noun, say }
 
 fn game() -> Source {
   var texts = Source()
   texts.add_language("English", common_plurals())
-  texts.add_term("English", "axe", [
-    by_count("count", [plural(:one, [text("axe")])], [text("axes")]),
-  ])
+  texts.add_term("English", "axe", [noun("axe", "axes")])
   texts.add_term("English", "empty", [])
   texts.add_term("English", "royal", [text("royal")])
 

@@ -6,33 +6,29 @@ import parley/source {
   text,
 }
 import ./games { Language, Variety }
-import ./helpers { common_plurals, load, mistake_in, say }
+import ./helpers { common_plurals, load, mistake_in, noun, say }
 
-fn axe(key: source.CountKey) -> List<Part> {
-  [by_count("count", [source.Form { key, parts: [text("axe")] }], [text("axes")])]
-}
-
-fn in_british(take plurals: List<Rule>, take own_axe: List<Part>?) -> Source {
+fn in_british(take plurals: List<Rule>, take own_axe: Part?) -> Source {
   var texts = Source()
   texts.add_language("English", common_plurals())
   texts.add_language("British", plurals, fallback: "English")
-  texts.add_term("English", "axe", axe(:category(:one)))
-  if own_axe is some(parts) { texts.add_term("British", "axe", parts) }
+  texts.add_term("English", "axe", [noun("axe", "axes")])
+  if own_axe is some(axe) { texts.add_term("British", "axe", [axe]) }
   texts.declare("found", [("n", :count), ("what", :item)])
   texts.add_message("British", "found", [show("n"), text(" "), item("what", count: "n")])
   texts
 }
 
 test "a language's forms can't rely on its fallback's rules" {
-  expect mistake_in(in_british([], axe(:category(:one))))
+  expect mistake_in(in_british([], noun("axe", "axes")))
     == `British: axe: there's a form for "one", which none of this language's plural rules names`
 }
 
 test "its own rule, an exact form or a borrowed term gives the singular" {
   catalog = load(
     each(
-      in_british(common_plurals(), axe(:category(:one))),
-      in_british([], axe(:exactly(1))),
+      in_british(common_plurals(), noun("axe", "axes")),
+      in_british([], by_count("count", [exactly(1, [text("axe")])], [text("axes")])),
       in_british([], none),
     )
   )

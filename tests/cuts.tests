@@ -20,15 +20,12 @@ fn with_line(
   load(texts)
 }
 
-// Also expects the rest of the buffer to be zeroed, and the same report as with room to spare.
+// Also expects the same full size and fallbacks as with room to spare.
 fn cut(catalog: Catalog, language: Str, arguments: [Argument], room: Size) -> Said {
   whole = say(catalog, language, "line", arguments).report
-  var buffer = List.filled(room, u8('#'))
-  report =
-    catalog.format(catalog.language(language), catalog.message("line"), arguments, edit buffer)
-  expect buffer[report.written..].all(byte => byte == 0)
-  expect (report.full_size, report.fallback) == (whole.full_size, whole.fallback)
-  Said { text: buffer[..report.written].utf8_lossy(), report }
+  said = say(catalog, language, "line", arguments, room)
+  expect (said.report.full_size, said.report.fallback) == (whole.full_size, whole.fallback)
+  said
 }
 
 fn price(kind: ParameterKind, argument: Argument, room: Size) -> Said {

@@ -3,7 +3,7 @@ import parley/source {
   Part, Source, by_count, by_gender, count_in, exactly, fraction_in, item, places_in, plural, rule,
   show, term, text,
 }
-import ./helpers { Said, common_plurals, english_style, load, mistake_in, say, velmic_style }
+import ./helpers { Said, common_plurals, english_style, load, mistake_in, noun, say, velmic_style }
 
 // Only `language` has the message "rating".
 fn with_rating(language: Str, take parts: List<Part>) -> Source {
@@ -19,9 +19,7 @@ fn with_rating(language: Str, take parts: List<Part>) -> Source {
     fallback: "English",
     style: velmic_style(),
   )
-  texts.add_term("English", "star", [
-    by_count("count", [plural(:one, [text("star")])], [text("stars")]),
-  ])
+  texts.add_term("English", "star", [noun("star", "stars")])
   texts.declare("rating", [("n", :decimal)])
   texts.add_message(language, "rating", parts)
   texts

@@ -1,5 +1,7 @@
 import parley { Argument, Catalog, Fallback, Report }
-import parley/source { Grouping, NumberStyle, Rule, Source, count_in, count_not_in, rule }
+import parley/source {
+  Grouping, NumberStyle, Part, Rule, Source, by_count, count_in, count_not_in, plural, rule, text,
+}
 
 pub fn common_plurals() -> List<Rule> { [rule(:one, [count_in(1, 1)])] }
 
@@ -18,6 +20,11 @@ pub fn velmic_style() -> NumberStyle {
   NumberStyle { minus: "\u{2212}", mark: ",", grouping: Grouping { separator: ".", starts_at: 5 } }
 }
 
+// A term's singular and its plural.
+pub fn noun(one: Str, other: Str) -> Part {
+  by_count("count", [plural(:one, [text(one)])], [text(other)])
+}
+
 pub fn load(texts: Source) -> Catalog { Catalog.load(texts.compile()) }
 
 pub data Said { text: Text, report: Report }
@@ -29,6 +36,11 @@ pub fn Said.with_remark(self) -> Text {
   "{@text} [default plural]"
 }
 
+// No text has this byte, so any that's written shows.
+const untouched: u8 = 0xff
+
+// Formats into a buffer of `room` bytes. Also expects the rest of it to be left alone if the text
+// fits, and zeroed if it doesn't.
 pub fn say(
   catalog: Catalog,
   language: Str,
@@ -36,9 +48,11 @@ pub fn say(
   arguments: [Argument] = [],
   room: Size = 200,
 ) -> Said {
-  var buffer = List.filled(room, u8(0))
+  var buffer = List.filled(room, untouched)
   report =
     catalog.format(catalog.language(language), catalog.message(message), arguments, edit buffer)
+  filler = if report.full_size <= room { untouched } else { 0 }
+  expect buffer[report.written..] == List.filled(room - report.written, filler)
   Said { text: buffer[..report.written].utf8() else panic("the text isn't UTF-8"), report }
 }
 

@@ -33,10 +33,7 @@ test "text of any length comes out whole, and the rest of the buffer is left alo
   words = "剣".repeat(each(0, 1, 82, 83, 165, 30_000)) + "x".repeat(each(0..3))
   var texts = menu()
   texts.add_message("velmic", "quit", [text(words)])
-  catalog = load(texts)
-  var buffer = List.filled(words.size + 40, u8('.'))
-  report = catalog.format(catalog.language("velmic"), catalog.message("quit"), [], edit buffer)
-  expect report.written == words.size and buffer == concat([words, ".".repeat(40)])
+  expect say(load(texts), "velmic", "quit", room: words.size + 40).text == words
 }
 
 test "text that takes several steps is cut between characters too" {

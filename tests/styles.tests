@@ -1,4 +1,4 @@
-import parley { Catalog, Fallback }
+import parley { Fallback }
 import parley/source { Grouping, NumberStyle, Part, Source, show, show_ungrouped, term, text }
 import ./helpers { english_style, load, mistake_in, say, velmic_style }
 
@@ -56,24 +56,17 @@ test "a borrowed term shows its count in the style that it was written for" {
     == Fallback { term_from: (catalog.term("amount"), catalog.language("English")) }
 }
 
-fn saelic_buffer(room: Size) -> (Text, Size) {
-  catalog = load(with_score(show("n")))
-  var buffer = List.filled(room, u8('#'))
-  report = catalog.format(
-    catalog.language("Saelic"),
-    catalog.message("score"),
-    [:count(1234)],
-    edit buffer,
-  )
-  expect report.full_size == 13
-  (buffer.utf8_lossy(), report.written)
+fn saelic_score(room: Size) -> Text {
+  said = say(load(with_score(show("n"))), "Saelic", "score", [:count(1234)], room)
+  expect said.report.full_size == 13
+  said.text
 }
 
-test saelic_buffer {
-  0  => ("", 0)
-  6  => ("\0\0\0\0\0\0", 0)
-  13 => ("१,२३४", 13)
-  14 => ("१,२३४#", 13)
+test saelic_score {
+  0  => ""
+  6  => ""
+  13 => "१,२३४"
+  14 => "१,२३४"
 }
 
 test "the longest number that a style can give is written whole" {

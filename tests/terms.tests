@@ -1,10 +1,6 @@
 import parley { FormatError }
 import parley/source { Part, Source, by_count, item, plural, show, term, text }
-import ./helpers { Said, common_plurals, load, mistake_in, say, velmic_plurals }
-
-fn noun(one: Str, other: Str) -> Part {
-  by_count("count", [plural(:one, [text(one)])], [text(other)])
-}
+import ./helpers { Said, common_plurals, load, mistake_in, noun, say, velmic_plurals }
 
 fn armory() -> Source {
   var texts = Source()
