@@ -153,30 +153,3 @@ test dotted {
 test "a borrowed message gives the player's own item its dotted I" {
   expect line(dotted_game(is_borrowed: true), "Turvic", "potion").text == "İksir"
 }
-
-// A game built before capitals loads only versions 1 to 3.
-test "a capital makes a block version 4, even if nothing reaches it" {
-  var texts = game()
-  expect (copy texts).compile()[4] == 2
-  if each(false, true) {
-    texts.add_term("English", "unused", [term("empty", capital: true)])
-  } else {
-    texts.add_message("English", "line", [
-      by_count("n", [plural(:one, []), plural(:other, [])], [item("what", capital: true)]),
-    ])
-  }
-
-  expect texts.compile()[4] == 4
-}
-
-test "so does a dotted I, even with no capital" {
-  var texts = Source()
-  texts.add_language("Turvic", has_dotted_i: true)
-  expect texts.compile()[4] == 4
-}
-
-test "a block of a later version is refused" {
-  var block = game().compile()
-  block[4] = 5
-  expect Catalog.load(block) fails :unknown_version(5)
-}

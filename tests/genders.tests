@@ -1,6 +1,7 @@
 import parley { Catalog, Fallback, FormatError, Report }
 import parley/source { Part, Source, by_gender, by_term_gender, form, item, show, term, text }
 import ./helpers { Said, load, mistake_in, say }
+import ./saved_blocks { saved_block }
 
 fn forge() -> Source {
   var texts = Source()
@@ -116,16 +117,23 @@ fn forgetful() -> Source {
   texts
 }
 
-// That game, as earlier compilers wrote it.
-const version1: [u8] = embed "version1/forgetful.block"
-const early_version2: [u8] = embed "version2/forgetful.block"
+// That game, as today's compiler and two earlier ones write it.
+fn each_forgetful_catalog() -> Catalog {
+  Catalog.load(
+    each(
+      forgetful().compile(),
+      saved_block("forgetful", version: 1),
+      saved_block("forgetful", version: 2),
+    )
+  )
+}
 
 fn whole(text: Str, fallback: Fallback = Fallback {}) -> Said {
   Said { text, report: Report { written: text.size, full_size: text.size, fallback } }
 }
 
 test "asking the gender of a word that has none is reported" {
-  catalog = Catalog.load(each(forgetful().compile(), copy version1, copy early_version2))
+  catalog = each_forgetful_catalog()
   (gem, orb) = (catalog.term("gem"), catalog.term("orb"))
   fallback = Fallback { default_gender: true }
   said = say(catalog, "Velmic", "broke", [:item(gem)])
@@ -138,7 +146,7 @@ test "asking the gender of a word that has none is reported" {
 }
 
 test "a word with a gender, a person without one and a word that isn't asked report nothing" {
-  catalog = Catalog.load(each(forgetful().compile(), copy version1, copy early_version2))
+  catalog = each_forgetful_catalog()
   expect say(catalog, "Velmic", "broke", [:item(catalog.term("axe"))]) == whole("sekra broka")
   expect say(catalog, "Velmic", "fell", [:person("Ash", none)]) == whole("Ash broko")
   expect say(catalog, "Velmic", "given", [:count(5), :item(catalog.term("gem"))]) == whole("kamen")

@@ -1,9 +1,11 @@
 // One call may write 10,000 terms, and no more.
 
-import parley { Catalog, Fallback, FormatError }
-import parley/source { Source, by_case, by_count, form, item, plural, term, text }
+import parley { Argument, Catalog, Fallback, FormatError }
+import parley/source {
+  ParameterKind, Part, Source, by_case, by_count, exactly, form, item, plural, show, term, text,
+}
 import ./helpers { common_plurals, load, say }
-import ./powers
+import ./saved_blocks { saved_block, saved_language }
 
 fn doubling(last: Size) -> Source {
   var texts = Source()
@@ -106,21 +108,50 @@ test "one more is too long, even if it has no translation" {
 expect "{FormatError.too_long}"
   == "the text is too long to measure, has over 10,000 terms, or takes over 750,000 steps"
 
-fn full_size(catalog: Catalog, message: Str, term_count: u64, room: Size = 0) -> Size {
-  say(catalog, "common", message, powers.arguments_for(term_count), room).report.full_size
+const bit_count = 64
+
+// A game whose messages write as many terms as their arguments ask for. Earlier compilers' blocks
+// of it are saved, so it can't change.
+//
+// The terms of the message "plain" come down to a text, and those of "counted" to a count, which
+// keeps any of them from being declined.
+fn powers() -> Source {
+  var texts = Source()
+  texts.add_language(saved_language)
+  add_family(edit texts, "plain", text("1"))
+  add_family(edit texts, "counted", show("count"))
+  texts
 }
 
-const version1: [u8] = embed "version1/powers.block"
+fn add_family(edit texts: Source, name: Str, leaf: Part) {
+  texts.add_term(saved_language, "{name} 1", [leaf])
+  for level in 2..bit_count {
+    texts.add_term(saved_language, "{name} {level}", List.filled(2, term("{name} {level - 1}")))
+  }
 
-// From before the compiler recorded how many terms a table of endings takes in.
-const early_version2: [u8] = embed "version2/powers.block"
+  texts.declare(name, List.filled_by(bit_count, bit => ("{bit}", ParameterKind.count)))
+  texts.add_message(saved_language, name, List.filled_by(bit_count, bit => {
+    var power: List<Part> = [term("{name} 1")]
+    if bit > 0 { power.push(term("{name} {bit}")) }
+    by_count("{bit}", [exactly(1, power)], [])
+  }))
+}
+
+fn arguments_for(term_count: u64) -> List<Argument> {
+  List.filled_by(bit_count, bit => Argument.count(Int((term_count >> bit) & 1)))
+}
+
+fn full_size(catalog: Catalog, message: Str, term_count: u64, room: Size = 0) -> Size {
+  say(catalog, saved_language, message, arguments_for(term_count), room).report.full_size
+}
 
 test "the limit holds for blocks that were already compiled" (drawn: u16, room: u16) {
-  fresh = load(powers.game())
+  fresh = load(powers())
   message = each("plain", "counted")
-  for block in [powers.game().compile(), copy version1, copy early_version2] {
-    // There, a term that has taken others in counts as one.
-    is_undercounted = block == early_version2 and message == "plain"
+  without_tallies = saved_block("powers", version: 2)
+  for block in [powers().compile(), saved_block("powers", version: 1), without_tallies] {
+    // Without tallies, a term that has taken others in counts as one.
+    is_undercounted = block == without_tallies and message == "plain"
     least_refused: u64 = if is_undercounted { 1 << 40 } else { 10_001 }
     catalog = Catalog.load(block)
     for within in [10_000, u64(drawn % 10_000)] {
