@@ -43,11 +43,11 @@ fn part_of(kind: Kind, parameter: Str) -> Part {
 // Its message takes a count and a decimal, and may write the terms "noun" and "inner".
 fn game(rule_size: Size, take parts: List<Part>, take inner: List<Part> = []) -> List<u8> {
   var texts = Source()
-  add_language(edit texts, "common", rule_size)
-  texts.add_term("common", "noun", [by_count("count", [plural(:one, [])], [text("s")])])
-  texts.add_term("common", "inner", inner)
+  add_language(edit texts, "English", rule_size)
+  texts.add_term("English", "noun", [by_count("count", [plural(:one, [])], [text("s")])])
+  texts.add_term("English", "inner", inner)
   texts.declare("all", [("0", :count), ("1", :decimal)])
-  texts.add_message("common", "all", parts)
+  texts.add_message("English", "all", parts)
   texts.compile()
 }
 
@@ -63,9 +63,9 @@ fn chain(language_count: Size, rule_size: Size, parameter_count: Size) -> List<u
     texts.add_term("{index}", "{index}", [part_of(:plural_choice, "count")])
   }
 
-  add_language(edit texts, "common", 1, "{language_count - 1}")
+  add_language(edit texts, "English", 1, "{language_count - 1}")
   texts.declare("all", List.filled_by(parameter_count, index => ("{index}", ParameterKind.count)))
-  texts.add_message("common", "all", List.filled_by(10_000, index => {
+  texts.add_message("English", "all", List.filled_by(10_000, index => {
     term("{index % language_count}", count: "{index / language_count % parameter_count}")
   }))
 
@@ -75,13 +75,13 @@ fn chain(language_count: Size, rule_size: Size, parameter_count: Size) -> List<u
 // Each of its choices takes as many steps as one can, and is by the next of its counts.
 fn forgetful(rule_size: Size, parameter_count: Size) -> List<u8> {
   var texts = Source()
-  add_language(edit texts, "common", rule_size)
+  add_language(edit texts, "English", rule_size)
   texts.declare("all", List.filled_by(parameter_count, index => ("{index}", ParameterKind.count)))
   choices = List.filled_by(99_999, index => {
     by_count("{index % parameter_count}", [exactly(99, []), plural(:other, [])], [])
   })
 
-  texts.add_message("common", "all", choices + [text("x".repeat(10_000_000))])
+  texts.add_message("English", "all", choices + [text("x".repeat(10_000_000))])
   texts.compile()
 }
 
@@ -91,7 +91,7 @@ fn version1(rule_size: Size, instruction: [u8], repeats: Size, times: Size) -> L
   rules = List.filled(rule_size, category_rules.Rule { category: :one, conditions: [never_holds] })
   write_term: List<u8> = [5, 0, 2, 0]
   var writer = Writer(version: 1), tables = Map.of(Section.all, section => (section, List<u64>()))
-  tables[:language_names] = [writer.add_string("common")]
+  tables[:language_names] = [writer.add_string("English")]
   tables[:message_names] = [writer.add_string("all")]
   tables[:term_names] = [writer.add_string("inner")]
   tables[:plural_rules] = [writer.add(category_rules.compile(rules))]
@@ -116,7 +116,7 @@ fn cpu_time() -> Duration {
 
 fn check(title: Str, is_within_limit: Bool, take block: List<u8>, arguments: [Argument]) {
   catalog = Catalog.load(block)
-  (language, message) = (catalog.language("common"), catalog.message("all"))
+  (language, message) = (catalog.language("English"), catalog.message("all"))
   for room in [0, 10, 100_000] {
     var buffer = List.filled(room, u8(0)), has_succeeded = true
     start = cpu_time()

@@ -3,11 +3,11 @@ import parley/source {
   NumberStyle, Part, Source, by_case, by_count, by_gender, exactly, form, item, plural, show,
   show_ungrouped, term, text,
 }
-import ./helpers { Said, common_plurals, load, noun, say }
+import ./helpers { Said, english_plurals, load, noun, say }
 
 fn game() -> Source {
   var texts = Source()
-  texts.add_language("English", common_plurals())
+  texts.add_language("English", english_plurals())
   texts.add_term("English", "axe", [noun("axe", "axes")])
   texts.add_term("English", "empty", [])
   texts.add_term("English", "royal", [text("royal")])
@@ -95,11 +95,11 @@ test "a number stays as it is, even in a style of letters, and so does what foll
   expect with_capital(parts, 3) == "3keys"
 
   var texts = game()
-  texts.add_language("Sael", style: NumberStyle { digits: "abcdefghij", minus: "sous " })
-  texts.add_term("Sael", "keys", parts)
-  catalog = with_line(texts, "Sael", [item("what", count: "n", capital: true)])
-  expect line(catalog, "Sael", "keys", 12).text == "bckeys"
-  expect line(catalog, "Sael", "keys", -12).text == "sous bckeys"
+  texts.add_language("Saelic", style: NumberStyle { digits: "abcdefghij", minus: "sous " })
+  texts.add_term("Saelic", "keys", parts)
+  catalog = with_line(texts, "Saelic", [item("what", count: "n", capital: true)])
+  expect line(catalog, "Saelic", "keys", 12).text == "bckeys"
+  expect line(catalog, "Saelic", "keys", -12).text == "sous bckeys"
 }
 
 test "a capital reaches through 64 terms, whether or not each asks for one" {

@@ -6,11 +6,11 @@ import parley/source {
   text,
 }
 import ./games { Language, Variety }
-import ./helpers { common_plurals, load, mistake_in, noun, say }
+import ./helpers { english_plurals, load, mistake_in, noun, say }
 
 fn in_british(take plurals: List<Rule>, take own_axe: Part?) -> Source {
   var texts = Source()
-  texts.add_language("English", common_plurals())
+  texts.add_language("English", english_plurals())
   texts.add_language("British", plurals, fallback: "English")
   texts.add_term("English", "axe", [noun("axe", "axes")])
   if own_axe is some(axe) { texts.add_term("British", "axe", [axe]) }
@@ -27,7 +27,7 @@ test "a language's forms can't rely on its fallback's rules" {
 test "its own rule, an exact form or a borrowed term gives the singular" {
   catalog = load(
     each(
-      in_british(common_plurals(), noun("axe", "axes")),
+      in_british(english_plurals(), noun("axe", "axes")),
       in_british([], by_count("count", [exactly(1, [text("axe")])], [text("axes")])),
       in_british([], none),
     )
@@ -38,7 +38,7 @@ test "its own rule, an exact form or a borrowed term gives the singular" {
 // English has the plural category "one", and no ordinal rules.
 fn mistake_with(choice: Part) -> Text {
   var texts = Source()
-  texts.add_language("English", common_plurals())
+  texts.add_language("English", english_plurals())
   texts.declare("won", [("n", :count)])
   texts.add_message("English", "won", [each(choice, by_count("n", [exactly(7, [choice])], []))])
   mistake_in(texts)

@@ -2,7 +2,7 @@
 
 import parley { Argument, Catalog, Fallback }
 import parley/source { NumberStyle, ParameterKind, Part, Source, item, show, text }
-import ./helpers { Said, common_plurals, english_style, load, say }
+import ./helpers { Said, english_plurals, english_style, load, say }
 
 // `style` is Orrish's.
 fn with_line(
@@ -12,7 +12,7 @@ fn with_line(
   take style: NumberStyle? = none,
 ) -> Catalog {
   var texts = Source()
-  texts.add_language("English", common_plurals(), style: english_style())
+  texts.add_language("English", english_plurals(), style: english_style())
   texts.add_language("Orrish", fallback: "English", style: style)
   texts.add_term("English", "pack", [text("pack of "), show("count")])
   texts.declare("line", List.filled_by(kinds.size, index => ("{index}", kinds[index])))

@@ -3,12 +3,12 @@ import parley/source {
   Part, Source, by_count, by_gender, count_in, exactly, fraction_in, item, places_in, plural, rule,
   show, term, text,
 }
-import ./helpers { Said, common_plurals, english_style, load, mistake_in, noun, say, velmic_style }
+import ./helpers { Said, english_plurals, english_style, load, mistake_in, noun, say, velmic_style }
 
 // Only `language` has the message "rating".
 fn with_rating(language: Str, take parts: List<Part>) -> Source {
   var texts = Source()
-  texts.add_language("English", common_plurals(), style: english_style())
+  texts.add_language("English", english_plurals(), style: english_style())
   texts.add_language(
     "Velmic",
     [

@@ -3,7 +3,7 @@
 import parley/source {
   Part, Source, by_case, by_count, by_ordinal, by_term_gender, exactly, form, plural, show, term,
 }
-import ./helpers { common_plurals, load, mistake_in, say }
+import ./helpers { english_plurals, load, mistake_in, say }
 
 // Where in a choice the next one is.
 type Place =
@@ -38,14 +38,14 @@ fn with_choices(depth: Size, place: Place, is_term: Bool) -> Source {
   for _ in 0..depth { parts = [term("orb"), wrapped(parts, place)] }
 
   var texts = Source()
-  texts.add_language("common", common_plurals(), cases: ["of"], genders: ["sun"])
-  texts.add_term("common", "orb", [], gender: "sun")
+  texts.add_language("English", english_plurals(), cases: ["of"], genders: ["sun"])
+  texts.add_term("English", "orb", [], gender: "sun")
   texts.declare("deep", [("count", :count)])
   if is_term {
-    texts.add_term("common", "deep", parts)
-    texts.add_message("common", "deep", [term("deep", case: "of")])
+    texts.add_term("English", "deep", parts)
+    texts.add_message("English", "deep", [term("deep", case: "of")])
   } else {
-    texts.add_message("common", "deep", parts)
+    texts.add_message("English", "deep", parts)
   }
 
   texts
@@ -54,23 +54,23 @@ fn with_choices(depth: Size, place: Place, is_term: Bool) -> Source {
 test "choices of any kind nest 256 deep, and no deeper" {
   place = each(Place.all)
   is_term = place is :case_form | :case_default or each(false, true)
-  expect say(load(with_choices(256, place, is_term)), "common", "deep", [:count(1)]).text == "1"
+  expect say(load(with_choices(256, place, is_term)), "English", "deep", [:count(1)]).text == "1"
   for depth in [200_000, 257] {
     expect mistake_in(with_choices(depth, place, is_term))
-      == "common: deep: choices are nested more than 256 deep"
+      == "English: deep: choices are nested more than 256 deep"
   }
 }
 
 // A term that shows its count keeps its steps, so each of these takes a frame.
 test "terms nest 64 deep, even if none of them can be declined" {
   var texts = Source()
-  texts.add_language("common")
-  texts.add_term("common", "1", [show("count")])
+  texts.add_language("English")
+  texts.add_term("English", "1", [show("count")])
   for level in 2..=64 {
-    texts.add_term("common", "{level}", [show("count"), term("{level - 1}")])
+    texts.add_term("English", "{level}", [show("count"), term("{level - 1}")])
   }
 
   texts.declare("deep")
-  texts.add_message("common", "deep", [term("64")])
-  expect say(load(texts), "common", "deep").text == "1".repeat(64)
+  texts.add_message("English", "deep", [term("64")])
+  expect say(load(texts), "English", "deep").text == "1".repeat(64)
 }

@@ -3,7 +3,7 @@ import parley/source {
   Grouping, NumberStyle, Part, Rule, Source, by_count, count_in, count_not_in, plural, rule, text,
 }
 
-pub fn common_plurals() -> List<Rule> { [rule(:one, [count_in(1, 1)])] }
+pub fn english_plurals() -> List<Rule> { [rule(:one, [count_in(1, 1)])] }
 
 // The last digit decides, except in the teens.
 pub fn velmic_plurals() -> List<Rule> {

@@ -13,27 +13,27 @@ fn names(count: Size) -> List<Text> { List.filled_by(count, index => "{index}") 
 
 test "thousands of messages each find their own term" {
   var texts = Source()
-  texts.add_language("common")
+  texts.add_language("English")
   for name in names(3000) {
     texts.declare(name)
-    texts.add_term("common", name, [text(name)])
-    texts.add_message("common", name, [text("#"), term(name)])
+    texts.add_term("English", name, [text(name)])
+    texts.add_message("English", name, [text("#"), term(name)])
   }
 
   catalog = load(texts)
-  for name in names(3000) { expect say(catalog, "common", name).text == "#{name}" }
+  for name in names(3000) { expect say(catalog, "English", name).text == "#{name}" }
 }
 
 test "hundreds of languages, cases, genders, exact forms and parameters" {
   var texts = Source()
   all = names(many)
-  texts.add_language("common", cases: all, genders: all)
-  for name in all { texts.add_language(name, fallback: "common") }
+  texts.add_language("English", cases: all, genders: all)
+  for name in all { texts.add_language(name, fallback: "English") }
   forms = all.map(name => form(name, [text("{name} ")]))
   exact = List.filled_by(many, count => exactly(count, [text("={count} ")]))
-  texts.add_term("common", "orb", [by_case(forms, [])], gender: "98")
+  texts.add_term("English", "orb", [by_case(forms, [])], gender: "98")
   texts.declare("roll", all.map(name => (name, ParameterKind.count)))
-  texts.add_message("common", "roll", [
+  texts.add_message("English", "roll", [
     term("orb", case: "99"),
     term("orb", case: "299"),
     by_term_gender("orb", forms, []),
@@ -44,7 +44,7 @@ test "hundreds of languages, cases, genders, exact forms and parameters" {
   catalog = load(texts)
   said = say(catalog, "99", "roll", List.filled_by(many, count => Argument.count(count)))
   expect said.text == "99 299 98 =298 299"
-  expect said.report.fallback.message_from == catalog.language("common")
+  expect said.report.fallback.message_from == catalog.language("English")
 }
 
 test "each language keeps its own plural rules, even when there are too many to tabulate" {

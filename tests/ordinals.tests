@@ -3,7 +3,7 @@ import parley/source {
   Part, Source, by_ordinal, count_in, count_not_in, exactly, plural, rule, show, term, text,
 }
 import ./helpers {
-  common_plurals, english_style, load, mistake_in, say, velmic_plurals, velmic_style,
+  english_plurals, english_style, load, mistake_in, say, velmic_plurals, velmic_style,
 }
 
 // Velmic has no ordinal rules, so it can only have the exact form.
@@ -17,7 +17,7 @@ fn ranked(language: Str, count: Str) -> List<Part> {
 fn with_rank(language: Str) -> Source {
   not_teen = count_not_in(11, 13, modulo: 100)
   var texts = Source()
-  texts.add_language("English", common_plurals(), style: english_style(), ordinals: [
+  texts.add_language("English", english_plurals(), style: english_style(), ordinals: [
     rule(:one, [count_in(1, 1, modulo: 10), not_teen]),
     rule(:two, [count_in(2, 2, modulo: 10), not_teen]),
     rule(:few, [count_in(3, 3, modulo: 10), not_teen]),

@@ -3,14 +3,14 @@ import ./helpers { Said, load, mistake_in, say, velmic_plurals }
 
 fn in_velmic(take parts: List<Part>) -> Source {
   var texts = Source()
-  texts.add_language("velmic", velmic_plurals())
+  texts.add_language("Velmic", velmic_plurals())
   texts.declare("tally", [("a", :count), ("b", :count), ("who", :text)])
-  texts.add_message("velmic", "tally", parts)
+  texts.add_message("Velmic", "tally", parts)
   texts
 }
 
 fn tally(take parts: List<Part>, a: Int, b: Int = 0) -> Said {
-  say(load(in_velmic(parts)), "velmic", "tally", [:count(a), :count(b), :text("")])
+  say(load(in_velmic(parts)), "Velmic", "tally", [:count(a), :count(b), :text("")])
 }
 
 fn chosen(count: Int) -> Text {
@@ -66,16 +66,16 @@ test "a jump clears a form of any length" {
 
 test "a choice needs a count, and forms that differ" {
   expect mistake_in(in_velmic([by_count("who", [], [])]))
-    == `velmic: tally: the parameter "who" isn't a count`
+    == `Velmic: tally: the parameter "who" isn't a count`
   count = each(2, 0, 15, 16, -1, Int.min_value())
   expect mistake_in(in_velmic([by_count("a", [exactly(count, []), exactly(count, [])], [])]))
-    == "velmic: tally: the form \"{count}\" is given twice"
+    == "Velmic: tally: the form \"{count}\" is given twice"
   expect mistake_in(in_velmic([by_count("a", [plural(:few, []), plural(:few, [])], [])]))
-    == `velmic: tally: the form "few" is given twice`
+    == `Velmic: tally: the form "few" is given twice`
 }
 
 test "choices that are nested too deep for the stack are a mistake, and not a crash" {
   var part = text("x")
   for _ in 0..200_000 { part = by_count("a", [], [part]) }
-  expect mistake_in(in_velmic([part])) == "velmic: tally: choices are nested more than 256 deep"
+  expect mistake_in(in_velmic([part])) == "Velmic: tally: choices are nested more than 256 deep"
 }

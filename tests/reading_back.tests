@@ -31,9 +31,9 @@ fn read_back(shown: Str, style: NumberStyle) -> (i128, Int) {
 test "a number reads back as just what the game passed" (seed: u64, drawn: Int) {
   var rng = random.new(seed), texts = Source()
   style = games.invent_style(edit rng)
-  texts.add_language("common", style: style)
+  texts.add_language("English", style: style)
   texts.declare("number", [("n", :decimal)])
-  texts.add_message("common", "number", [each(show("n"), show_ungrouped("n"))])
+  texts.add_message("English", "number", [each(show("n"), show_ungrouped("n"))])
   catalog = load(texts)
   power = 10.pow(rng.below(19))
   for units in [
@@ -47,7 +47,7 @@ test "a number reads back as just what the game passed" (seed: u64, drawn: Int) 
     Int.max_value(),
   ] {
     for places in 0..=9 {
-      said = say(catalog, "common", "number", [:decimal(units, places)], room: 256)
+      said = say(catalog, "English", "number", [:decimal(units, places)], room: 256)
       expect read_back(said.text, style) == (i128(units), places)
     }
   }

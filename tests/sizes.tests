@@ -1,7 +1,7 @@
 // Tries every size of text around those at which a choice or a term has to be compiled another way.
 
 import parley/source { Part, Source, by_count, plural, show, term, text }
-import ./helpers { common_plurals, load, say }
+import ./helpers { english_plurals, load, say }
 
 // A step's text and a choice of texts reach 255 bytes, an entry 8,191 and a near jump 65,535.
 fn sizes_near_limits() -> List<Size> {
@@ -18,16 +18,16 @@ fn sizes_near_limits() -> List<Size> {
 // Expects the parts to say `one` for a count of 1 and `other` for 2, in a message and in a term.
 fn check(parts: List<Part>, one: Str, other: Str, stem: Str = "") {
   var texts = Source()
-  texts.add_language("common", common_plurals())
-  texts.add_term("common", "inner", parts)
-  texts.add_term("common", "outer", [text(stem), term("inner", count: "count")])
+  texts.add_language("English", english_plurals())
+  texts.add_term("English", "inner", parts)
+  texts.add_term("English", "outer", [text(stem), term("inner", count: "count")])
   for name in ["direct", "nested"] { texts.declare(name, [("count", :count)]) }
-  texts.add_message("common", "direct", [text(stem)].list() + parts)
-  texts.add_message("common", "nested", [term("outer", count: "count")])
+  texts.add_message("English", "direct", [text(stem)].list() + parts)
+  texts.add_message("English", "nested", [term("outer", count: "count")])
   catalog = load(texts)
   for name in ["direct", "nested"] {
-    expect say(catalog, "common", name, [:count(1)], room: 70_000).text == "{stem}{one}"
-    expect say(catalog, "common", name, [:count(2)], room: 70_000).text == "{stem}{other}"
+    expect say(catalog, "English", name, [:count(1)], room: 70_000).text == "{stem}{one}"
+    expect say(catalog, "English", name, [:count(2)], room: 70_000).text == "{stem}{other}"
   }
 }
 

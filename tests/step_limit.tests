@@ -5,12 +5,12 @@ import parley/source {
   ParameterKind, Part, Source, by_count, by_ordinal, count_in, exactly, plural, rule, show, term,
   text,
 }
-import ./helpers { common_plurals, english_style, load, say }
+import ./helpers { english_plurals, english_style, load, say }
 
 // Its message writes a term so many times, passing its count.
 fn repeating(take parts: List<Part>, times: Size) -> Catalog {
   var texts = Source()
-  texts.add_language("English", common_plurals(), style: english_style())
+  texts.add_language("English", english_plurals(), style: english_style())
   texts.add_term("English", "long", parts)
   texts.declare("all", [("n", :count)])
   texts.add_message("English", "all", List.filled(times, term("long", count: "n")))

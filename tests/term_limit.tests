@@ -4,7 +4,7 @@ import parley { Argument, Catalog, Fallback, FormatError }
 import parley/source {
   ParameterKind, Part, Source, by_case, by_count, exactly, form, item, plural, show, term, text,
 }
-import ./helpers { common_plurals, load, say }
+import ./helpers { english_plurals, load, say }
 import ./saved_blocks { saved_block, saved_language }
 
 fn doubling(last: Size) -> Source {
@@ -56,7 +56,7 @@ test "only the chosen forms count, in a term that's inside another" {
   (case, for_case) = each(("of", 4), ("to", 0))
   (count, for_count) = each((1, 1), (2, 2))
   var texts = Source()
-  texts.add_language("English", common_plurals(), cases: ["of", "to"])
+  texts.add_language("English", english_plurals(), cases: ["of", "to"])
   a = term("a")
   texts.add_term("English", "a", [])
   texts.add_term("English", "b", [

@@ -1,14 +1,14 @@
 import parley { FormatError }
 import parley/source { Part, Source, by_count, item, plural, show, term, text }
-import ./helpers { Said, common_plurals, load, mistake_in, noun, say, velmic_plurals }
+import ./helpers { Said, english_plurals, load, mistake_in, noun, say, velmic_plurals }
 
 fn armory() -> Source {
   var texts = Source()
-  texts.add_language("common", common_plurals())
-  texts.add_language("velmic", velmic_plurals(), fallback: "common")
-  texts.add_term("common", "sword", [noun("sword", "swords")])
+  texts.add_language("English", english_plurals())
+  texts.add_language("Velmic", velmic_plurals(), fallback: "English")
+  texts.add_term("English", "sword", [noun("sword", "swords")])
   texts.declare("loot", [("n", :count), ("what", :item)])
-  texts.add_message("common", "loot", [show("n"), text(" "), item("what", count: "n")])
+  texts.add_message("English", "loot", [show("n"), text(" "), item("what", count: "n")])
   texts
 }
 
@@ -19,44 +19,44 @@ fn loot(texts: Source, language: Str, count: Int, name: Str) -> Said {
 
 test "a term gets the count that it's given, or else 1" {
   var texts = armory()
-  texts.add_term("common", "rack", [term("sword"), text(" "), noun("rack", "racks")])
-  texts.add_term("common", "iron sword", [text("iron "), term("sword", count: "count")])
-  expect loot(texts, "common", 1, "sword").text == "1 sword"
-  expect loot(texts, "common", 2, "rack").text == "2 sword racks"
-  said = loot(texts, "common", 2, "iron sword")
+  texts.add_term("English", "rack", [term("sword"), text(" "), noun("rack", "racks")])
+  texts.add_term("English", "iron sword", [text("iron "), term("sword", count: "count")])
+  expect loot(texts, "English", 1, "sword").text == "1 sword"
+  expect loot(texts, "English", 2, "rack").text == "2 sword racks"
+  said = loot(texts, "English", 2, "iron sword")
   expect said.text == "2 iron swords" and not said.report.used_fallback()
 }
 
 test "a borrowed message has its own language's terms and rules throughout" {
   var texts = armory()
-  texts.add_term("velmic", "sword", [noun("meč", "mečov")])
-  said = loot(texts, "velmic", 21, "sword")
+  texts.add_term("Velmic", "sword", [noun("meč", "mečov")])
+  said = loot(texts, "Velmic", 21, "sword")
   expect said.text == "21 swords" and said.report.fallback.term_from is none
 }
 
 test "a borrowed term keeps its own plural rules, and is reported" {
   var texts = armory()
-  texts.add_message("velmic", "loot", [item("what", count: "n"), text("!")])
-  said = loot(texts, "velmic", 21, "sword")
+  texts.add_message("Velmic", "loot", [item("what", count: "n"), text("!")])
+  said = loot(texts, "Velmic", 21, "sword")
   expect said.text == "swords!" and said.report.fallback.message_from is none
   (borrowed, language) = try said.report.fallback.term_from
   catalog = load(texts)
-  expect catalog.term_name(borrowed) == "sword" and catalog.language_name(language) == "common"
+  expect catalog.term_name(borrowed) == "sword" and catalog.language_name(language) == "English"
 }
 
 test "an item that only one language names can be shown only to its players" {
   var texts = armory()
-  texts.add_term("velmic", "festival cake", [noun("koláč", "koláčov")])
-  said = loot(texts, "velmic", 21, "festival cake")
+  texts.add_term("Velmic", "festival cake", [noun("koláč", "koláčov")])
+  said = loot(texts, "Velmic", 21, "festival cake")
   expect said.text == "21 koláč" and said.report.fallback.term_from is not none
-  expect loot(texts, "common", 1, "festival cake") fails FormatError.untranslated_item(_)
+  expect loot(texts, "English", 1, "festival cake") fails FormatError.untranslated_item(_)
 }
 
 test "an item from another catalog is refused" {
   var texts = armory()
   stale = load(texts).term("sword")
-  texts.add_term("common", "axe", [text("axe")])
-  expect say(load(texts), "common", "loot", [:count(1), :item(stale)]) fails FormatError.foreign_id
+  texts.add_term("English", "axe", [text("axe")])
+  expect say(load(texts), "English", "loot", [:count(1), :item(stale)]) fails FormatError.foreign_id
 }
 
 fn nested(depth: Int, is_inside_out: Bool) -> Source {
@@ -64,7 +64,7 @@ fn nested(depth: Int, is_inside_out: Bool) -> Source {
   for step in 1..depth {
     level = if is_inside_out { depth - step } else { step }
     inner = if level == depth - 1 { "sword" } else { "box {level + 1}" }
-    texts.add_term("common", "box {level}", [text("["), term(inner), text("]")])
+    texts.add_term("English", "box {level}", [text("["), term(inner), text("]")])
   }
 
   texts
@@ -72,33 +72,33 @@ fn nested(depth: Int, is_inside_out: Bool) -> Source {
 
 test "whatever nesting compiles also runs" {
   is_inside_out = each(false, true)
-  expect loot(nested(64, is_inside_out), "common", 1, "box 1").text
+  expect loot(nested(64, is_inside_out), "English", 1, "box 1").text
     == "1 " + "[".repeat(63) + "sword" + "]".repeat(63)
   expect mistake_in(nested(65, is_inside_out))
-    == "common: box 1: terms are nested more than 64 deep"
+    == "English: box 1: terms are nested more than 64 deep"
 }
 
 fn mistake_with(take parts: List<Part>) -> Text {
   var texts = armory()
-  texts.add_term("common", "egg", parts)
-  texts.add_term("common", "hen", [by_count("count", [plural(:one, [term("egg")])], [])])
-  texts.add_term("velmic", "cake", [])
+  texts.add_term("English", "egg", parts)
+  texts.add_term("English", "hen", [by_count("count", [plural(:one, [term("egg")])], [])])
+  texts.add_term("Velmic", "cake", [])
   mistake_in(texts)
 }
 
 test mistake_with {
-  [term("egg")]   => `common: egg: the term "egg" contains itself`
-  [term("hen")]   => `common: egg: the term "egg" contains itself`
-  [term("swrod")] => `common: egg: there's no term "swrod"`
-  [term("cake")]  => `common: egg: neither this language nor a fallback has the term "cake"`
-  [item("count")] => `common: egg: the parameter "count" isn't an item`
+  [term("egg")]   => `English: egg: the term "egg" contains itself`
+  [term("hen")]   => `English: egg: the term "egg" contains itself`
+  [term("swrod")] => `English: egg: there's no term "swrod"`
+  [term("cake")]  => `English: egg: neither this language nor a fallback has the term "cake"`
+  [item("count")] => `English: egg: the parameter "count" isn't an item`
 }
 
 test "a circle isn't blamed on a term that only leads to it" {
   var texts = armory()
-  texts.add_term("velmic", "nest", [term("egg")])
-  texts.add_term("velmic", "hen", [text("kura")])
-  texts.add_term("common", "egg", [term("hen")])
-  texts.add_term("common", "hen", [term("hen")])
-  expect mistake_in(texts) == `common: hen: the term "hen" contains itself`
+  texts.add_term("Velmic", "nest", [term("egg")])
+  texts.add_term("Velmic", "hen", [text("kura")])
+  texts.add_term("English", "egg", [term("hen")])
+  texts.add_term("English", "hen", [term("hen")])
+  expect mistake_in(texts) == `English: hen: the term "hen" contains itself`
 }

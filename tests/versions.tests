@@ -7,11 +7,11 @@ import parley/source {
   NumberStyle, Source, by_count, fraction_not_in, item, places_in, plural, rule, term,
 }
 import ./games
-import ./helpers { common_plurals }
+import ./helpers { english_plurals }
 
 fn game() -> Source {
   var texts = Source()
-  texts.add_language("English", common_plurals())
+  texts.add_language("English", english_plurals())
   texts.add_term("English", "empty", [])
   texts.declare("line", [("what", :item), ("n", :count)])
   texts
@@ -28,15 +28,15 @@ type Novelty = style | ungrouped | condition | decimal | ordinal_rule | ordinal_
 
 test "any use of a style, a decimal or an ordinal makes it version 3, even if nothing reaches it" {
   var texts = Source()
-  texts.add_language("common")
+  texts.add_language("English")
   match each(Novelty.all) {
     :style => texts.add_language("new", style: NumberStyle {})
     :condition =>
       texts.add_language("new", [rule(:one, [each(places_in(0, 0), fraction_not_in(1, 1))])])
     :decimal => texts.declare("rating", [("stars", :decimal)])
     :ordinal_rule => texts.add_language("new", ordinals: [rule(:one, [])])
-    :ordinal_choice => texts.add_term("common", "rank", [source.by_ordinal("count", [], [])])
-    :ungrouped => texts.add_term("common", "year", [source.show_ungrouped("count")])
+    :ordinal_choice => texts.add_term("English", "rank", [source.by_ordinal("count", [], [])])
+    :ungrouped => texts.add_term("English", "year", [source.show_ungrouped("count")])
   }
 
   expect version_of(texts) == 3
