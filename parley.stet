@@ -18,6 +18,7 @@ import ./block/numbers { Number, Places }
 import ./block/opcodes { Inflection, Noun, ParameterKind, Slot }
 import ./block/packed { Damaged, Reader, Table }
 import ./block/category_rules { RuleKind, RuleSet }
+import ./block/version1_opcodes { Version1Opcode }
 import ./machine/capitals { capitalized }
 import ./machine/cutting
 import ./machine/languages { Language }

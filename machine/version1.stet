@@ -1,22 +1,6 @@
 // Runs blocks of version 1, which games have shipped and the compiler no longer writes.
-//
-// Their routines start as today's do, but each instruction is an opcode followed by numbers and
-// tables (see block/packed). A choice ends with a jump table, which gives for each slot how many
-// bytes to skip after the table. The default form comes first, so it's the one at distance 0.
 
 part of parley
-
-// In the order of their numbers. Any higher opcode writes the bytes that follow it, from 1 up.
-type Version1Opcode =
-  | end
-  | write_count
-  | write_string
-  | jump
-  // This has a table of exact counts, as zigzag codes, whose slots follow the categories'.
-  | by_count
-  | call_term
-  | by_case
-  | by_gender
 
 fn Catalog.interpret_version1(
   self,
@@ -92,11 +76,8 @@ fn Machine.run_version1(
   }
 }
 
-// Long text took several instructions, each of this size but the last.
-const version1_text_size = 248
-
-// Those can split a code point, and Output needs it whole. So the ends of the two are joined, and
-// the start of the next is passed over.
+// A long text's instructions can split a code point, and Output needs it whole. So the ends of the
+// two are joined, and the start of the next is passed over.
 inline fn write_version1_text(
   edit code: Reader,
   size: Size,
@@ -105,7 +86,7 @@ inline fn write_version1_text(
 ) {
   var words = code.slice(size)
   while words.size > 0 and words[0] is 0x80..=0xbf { words = words[1..] }
-  whole = if size == version1_text_size { words.trim_partial_char() } else { words }
+  whole = if size == version1_opcodes.max_text_size { words.trim_partial_char() } else { words }
   output.write(edit buffer, whole)
   if whole.size == words.size { return }
 

@@ -2,10 +2,10 @@
 // that they take. Each has a good checksum.
 
 import parley { Catalog }
-import unix { Process }
 import ../block/layout { Section, Writer }
 import ../block/number_styles { plain_style }
 import ../block/category_rules { Condition, Rule }
+import ./support/usage { Usage }
 
 // Each takes under a tenth of this, and one whose cost grew with the square of its size would take
 // minutes.
@@ -95,20 +95,13 @@ fn with_overlapping_rules(language_count: Size, pattern: [u8]) -> List<u8> {
   finish(writer, names, rules)
 }
 
-data Usage { cpu_time: Duration, peak_memory: Int }
-
-fn usage() -> Usage {
-  :ok(user, kernel, peak_memory) = Process.resource_usage() else panic("usage can't be measured")
-  Usage { cpu_time: Duration.from_ms((user + kernel) / 1000), peak_memory }
-}
-
 fn check(title: Str, expected: Str, take block: List<u8>) {
   size = block.size
-  start = usage().cpu_time
+  start = Usage.so_far().cpu_time
   var outcome = "it loads"
   _ = Catalog.load(block) catch error { outcome = "{error}" }
-  spent = usage().cpu_time - start
-  peak = usage().peak_memory
+  spent = Usage.so_far().cpu_time - start
+  peak = Usage.so_far().peak_memory
   Console.print("{title}, in {size} bytes: {outcome}, in {spent}, and the peak is now {peak} bytes")
   if outcome != expected { panic("expected: {expected}") }
   if spent > max_cpu_time or peak > max_peak_memory { panic("that's too costly") }

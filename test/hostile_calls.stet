@@ -6,10 +6,11 @@ import parley/source {
   Grouping, NumberStyle, ParameterKind, Part, Rule, Source, by_count, by_ordinal, by_term_gender,
   count_in, exactly, fraction_in, plural, rule, show, term, text,
 }
-import unix { Process }
 import ../block/layout { Section, Writer }
 import ../block/packed
 import ../block/category_rules
+import ../block/version1_opcodes { Version1Opcode }
+import ./support/usage { Usage }
 
 // Each takes about a tenth of this at most.
 const max_cpu_time = 1s
@@ -85,33 +86,44 @@ fn forgetful(rule_size: Size, parameter_count: Size) -> List<u8> {
   texts.compile()
 }
 
+fn encode(opcode: Version1Opcode, operands: [u8] = []) -> List<u8> {
+  concat([[u8(Int(opcode))], operands])
+}
+
+// These are operands of version 1. The block below has one language and one term.
+const only_language: u8 = 0
+const only_term: u8 = 0
+const no_feature: u8 = 0
+const own_count: u8 = 1
+const first_argument: u8 = 2
+
 // Its message gives its count to a term so many times. The term is one instruction, repeated.
 fn version1(rule_size: Size, instruction: [u8], repeats: Size, times: Size) -> List<u8> {
   never_holds = category_rules.Condition { modulus: 1_000_003, low: 0, high: 0, is_negated: false }
   rules = List.filled(rule_size, category_rules.Rule { category: :one, conditions: [never_holds] })
-  write_term: List<u8> = [5, 0, 2, 0]
+  call_term = encode(:call_term, [only_term, first_argument, no_feature])
+  message_code = concat([[only_language], call_term.repeat(times), encode(:end)])
+  term_code = concat([[only_language, no_feature], instruction.repeat(repeats), encode(:end)])
   var writer = Writer(version: 1), tables = Map.of(Section.all, section => (section, List<u64>()))
   tables[:language_names] = [writer.add_string("English")]
   tables[:message_names] = [writer.add_string("all")]
   tables[:term_names] = [writer.add_string("inner")]
   tables[:plural_rules] = [writer.add(category_rules.compile(rules))]
-  tables[:signatures] = [writer.add_string([0])]
-  tables[:message_code] = [writer.add(concat([[0], write_term.repeat(times), [0]]))]
-  tables[:term_code] = [writer.add(concat([[0, 0], instruction.repeat(repeats), [0]]))]
+  tables[:signatures] = [writer.add_string([u8(Int(ParameterKind.count))])]
+  tables[:message_code] = [writer.add(message_code)]
+  tables[:term_code] = [writer.add(term_code)]
   writer.finish(tables)
 }
 
-// These show the count, choose by it, and write the longest text, which here is all damaged.
-fn version1_instructions() -> List<List<u8>> {
-  var choice: List<u8> = [4, 1]
+// Returns a name for each, and its bytes. The text is the longest that there can be, and all
+// damaged.
+fn version1_instructions() -> List<(Text, List<u8>)> {
+  var choice = encode(:by_count, [own_count])
   packed.put_table(edit choice, [])
   packed.put_table(edit choice, [0, 0])
-  [[1, 1], choice, concat([[255], List.filled(248, u8(0x80))])]
-}
-
-fn cpu_time() -> Duration {
-  :ok(user, kernel, _) = Process.resource_usage() else panic("usage can't be measured")
-  Duration.from_ms((user + kernel) / 1000)
+  longest_text_opcode = u8.max_value()
+  words = concat([[longest_text_opcode], List.filled(version1_opcodes.max_text_size, u8(0x80))])
+  [("number", encode(:write_count, [own_count])), ("plural_choice", choice), ("words", words)]
 }
 
 fn check(title: Str, is_within_limit: Bool, take block: List<u8>, arguments: [Argument]) {
@@ -119,12 +131,12 @@ fn check(title: Str, is_within_limit: Bool, take block: List<u8>, arguments: [Ar
   (language, message) = (catalog.language("English"), catalog.message("all"))
   for room in [0, 10, 100_000] {
     var buffer = List.filled(room, u8(0)), has_succeeded = true
-    start = cpu_time()
+    start = Usage.so_far().cpu_time
     _ = catalog.format(language, message, arguments, edit buffer) catch :too_long {
       has_succeeded = false
     }
 
-    spent = cpu_time() - start
+    spent = Usage.so_far().cpu_time - start
     Console.print("{title}, in {room} bytes: succeeds is {has_succeeded}, in {spent}")
     if spent > max_cpu_time { panic("that's too slow") }
     if has_succeeded != is_within_limit { panic("that's the wrong answer") }
@@ -148,8 +160,8 @@ fn main() {
 
     nouns = by_turns(10_000, name => term("noun", count: name))
     check("10,000 terms with {rule_size} conditions", true, game(rule_size, nouns), both)
-    for instruction in version1_instructions() {
-      title = "version 1's {instruction[0]} with {rule_size} rules"
+    for (name, instruction) in version1_instructions() {
+      title = "version 1's {name} with {rule_size} rules"
       check("100,000 of {title}", true, version1(rule_size, instruction, 9, 10_000), both[..1])
       check(
         "a billion of {title}",
