@@ -52,8 +52,8 @@ test "an id from before an update is refused" {
   before = load(texts)
   texts.declare("about")
   after = load(texts)
-  (common, quit) = (after.language("English"), after.message("quit"))
-  expect after.format(common, before.message("quit"), [], edit buffer) fails :foreign_id
+  (english, quit) = (after.language("English"), after.message("quit"))
+  expect after.format(english, before.message("quit"), [], edit buffer) fails :foreign_id
   expect after.format(before.language("English"), quit, [], edit buffer) fails :foreign_id
   expect after.language_name(before.language("English")) fails :foreign_id
 }
