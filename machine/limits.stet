@@ -7,7 +7,7 @@ const max_terms = 10_000
 
 type TermCount = Int where 0 <= it <= max_terms
 
-// This keeps a call to about a tenth of a second. A part takes at most 4 steps, and text one more
+// This keeps a call to a tenth or two of a second. A part takes at most 4 steps, and text one more
 // for each 252 bytes, so 100,000 parts and 10 MB take under 442,000. The rest is for long rules.
 const max_steps = 750_000
 

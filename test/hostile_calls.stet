@@ -12,7 +12,7 @@ import ../block/category_rules
 import ../block/version1_opcodes { Version1Opcode }
 import ./support/usage { Usage }
 
-// Each takes about a tenth of this at most.
+// Each takes about a fifth of this at most.
 const max_cpu_time = 1s
 
 // Every condition has to be tested, and the rule then fails at its last.

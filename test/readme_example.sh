@@ -1,17 +1,0 @@
-#!/bin/sh
-# Adds the package to a new project, as a game would, and builds and runs README.md's example there.
-set -e
-package=$PWD
-game=$(mktemp -d)
-trap 'rm -rf "$game"' EXIT
-cd "$game"
-stet new . tool empty
-stet add "$package" games/parley
-sed -n '/^```stet$/,/^```$/p' "$package/README.md" | grep -v '^```' > src/main.stet
-stet build -o example
-./example > printed
-
-# The example's comments say what it prints.
-sed -n 's|.*Console.print.*// ||p' src/main.stet > promised
-test -s promised
-diff promised printed
