@@ -66,7 +66,8 @@ pub fn Catalog.message(self, name: Str) -> MessageId fails LookupError {
   id = @find(:message_names, name)
   kinds = @block.string(:signatures, id.index) catch _ { fail :damaged }
 
-  // `format` reads a message that has the empty signature itself, and can't read version 1.
+  // The empty signature would lead `format` to its shortcut for plain text, which can't read
+  // version 1.
   MessageId { id, signature: if @block.version == 1 { no_signature } else { signature_of(kinds) } }
 }
 
